@@ -1,0 +1,2 @@
+# unstack
+Turns a grid with several tiers of row and column headings into plain records.
