@@ -1,0 +1,43 @@
+// Cells and their coordinates. A grid is a list of rows, which may differ in length.
+import unicode
+
+// Both count from 0.
+pub data Position { row: Size, column: Size }
+
+// Prints as a spreadsheet names it, so row 3 and column 2 is C4.
+pub Position is Shown {
+  fn text(self) -> Text {
+    var letters = "", left = @column + 1
+    while left > 0 {
+      letters.insert(0, "{Char(u8('A' + (left - 1) % 26))}")
+      left = (left - 1) / 26
+    }
+
+    "{letters}{@row + 1}"
+  }
+}
+
+// A cell that isn't blank, with its text just as the grid has it.
+pub data Cell { at: Position, text: Text }
+
+pub fn width(grid: [List<Text>]) -> Size {
+  claim every row in grid { row.size <= result }
+
+  grid.map(row => row.size).max() else 0
+}
+
+// A cell past the end of a short row is blank.
+pub fn text_at(grid: [List<Text>], row: Size, column: Size) -> Str {
+  if column < grid[row].size { grid[row][column] } else { "" }
+}
+
+// Exports leave byte-order marks and zero-width spaces in cells that look empty.
+fn is_invisible(c: Char) -> Bool { c.is_space() or c is '\u{feff}' | '\u{200b}' }
+
+pub fn trim(text: Str) -> Str { unicode.trim_where(text, is_invisible) }
+
+pub fn is_blank(text: Str) -> Bool { text.chars.all(is_invisible) }
+
+// Returns a heading as a person reads it, without its indent and line breaks, and with one
+// spelling for each accented letter.
+pub fn tidy(text: Str) -> Text { unicode.nfc(unicode.words(trim(text)).join(" ")) }

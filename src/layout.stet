@@ -1,0 +1,49 @@
+// How the user describes a grid. A line is a row or a column, and lines count from 0.
+
+// One tier of headings, and the line that it's written along. Records find a heading by this name.
+pub data Tier { name: Text, at: Size }
+
+pub data Layout {
+  // The rows that head the columns, such as years and then quarters. Parents come first.
+  heading_rows: List<Tier> = [],
+  // The columns that head the rows, such as regions and then towns. Parents come first.
+  heading_columns: List<Tier> = [],
+}
+
+pub type Direction = row | column
+
+// A layout that contradicts itself, or doesn't fit the grid.
+pub type LayoutError =
+  | name_used_twice(Text)
+  | line_used_twice(Direction, Size)
+  | outside_grid(Direction, Size)
+
+pub LayoutError is Shown {
+  fn text(self) -> Text {
+    match self {
+      :name_used_twice(name) => "two tiers are named \"{name}\""
+      :line_used_twice(direction, at) => "the layout gives the {line_name(direction, at)} two jobs"
+      :outside_grid(direction, at) => "the grid has no {line_name(direction, at)}"
+    }
+  }
+}
+
+fn line_name(direction: Direction, at: Size) -> Text { "{direction.name} at index {at}" }
+
+pub fn Layout.check(self, height: Size, width: Size) fails LayoutError {
+  var names = Set<Text>()
+  for tier in @heading_rows + @heading_columns {
+    if not names.add(tier.name) { fail :name_used_twice(tier.name) }
+  }
+
+  check_lines(:row, height, @heading_rows)
+  check_lines(:column, width, @heading_columns)
+}
+
+fn check_lines(direction: Direction, count: Size, tiers: [Tier]) fails LayoutError {
+  var used = Set<Size>()
+  for tier in tiers {
+    if tier.at >= count { fail :outside_grid(direction, tier.at) }
+    if not used.add(tier.at) { fail :line_used_twice(direction, tier.at) }
+  }
+}

@@ -1,0 +1,22 @@
+const plain = Layout {
+  heading_rows: [Tier { name: "year", at: 0 }, Tier { name: "quarter", at: 1 }],
+  heading_columns: [Tier { name: "town", at: 0 }],
+}
+
+test "the tiers have to be inside the grid" {
+  plain.check(2, 1)
+  expect plain.check(1, 1) fails :outside_grid(:row, 1)
+  expect plain.check(2, 0) fails :outside_grid(:column, 0)
+}
+
+test "tiers can't share a name, even across the two bands" {
+  layout = Layout { ..plain, heading_columns: [Tier { name: "year", at: 0 }] }
+  expect layout.check(5, 5) fails :name_used_twice("year")
+}
+
+test "tiers can't share a line" {
+  layout = Layout { heading_columns: [Tier { name: "a", at: 1 }, Tier { name: "b", at: 1 }] }
+  expect layout.check(5, 5) fails :line_used_twice(:column, 1)
+}
+
+expect "{LayoutError.outside_grid(:row, 7)}" == "the grid has no row at index 7"
