@@ -1,0 +1,72 @@
+// Says what each line of a grid is for, and so what each cell is.
+import ./grid { Cell, Position, is_blank, width }
+import ./layout { Layout, Tier }
+
+// A line that's set aside holds notes, or nothing at all.
+pub type Kind = aside | tier | data
+
+pub data Kinds { rows: List<Kind>, columns: List<Kind> }
+
+// The layout has to fit the grid.
+pub fn of_lines(cells: [List<Text>], plan: Layout) -> Kinds {
+  var rows = as_described(cells.size, plan.heading_rows)
+  var columns = as_described(width(cells), plan.heading_columns)
+
+  // A line is a spacer if it has nothing but what's set aside.
+  var filled_rows = List.filled(rows.size, false), filled_columns = List.filled(columns.size, false)
+  for row, texts in cells {
+    for column, text in texts {
+      if rows[row] is :aside or columns[column] is :aside or is_blank(text) { continue }
+      filled_rows[row] = true
+      filled_columns[column] = true
+    }
+  }
+
+  set_spacers_aside(edit rows, filled_rows)
+  set_spacers_aside(edit columns, filled_columns)
+  Kinds { rows, columns }
+}
+
+// The data starts after the last tier. Other lines before it, such as a title, are set aside.
+fn as_described(line_count: Size, tiers: [Tier]) -> List<Kind> {
+  first_data = tiers.map(tier => tier.at + 1).max() else 0
+  var kinds = List.filled_by(line_count, line => if line < first_data { Kind.aside } else { :data })
+  for tier in tiers { kinds[tier.at] = :tier }
+  kinds
+}
+
+fn set_spacers_aside(edit kinds: List<Kind>, filled: [Bool]) {
+  for line, is_filled in filled {
+    if kinds[line] is :data and not is_filled { kinds[line] = :aside }
+  }
+}
+
+type Role = heading | data | note
+
+table role(row: Kind, column: Kind) -> Role {
+  :aside | _      => :note
+  _      | :aside => :note
+  :tier  | _      => :heading
+  _      | :tier  => :heading
+  :data  | :data  => :data
+}
+
+// The nonblank cells by what they are, each list in reading order.
+pub data Account { headings: List<Cell> = [], data: List<Cell> = [], notes: List<Cell> = [] }
+
+pub fn account_for(cells: [List<Text>], kinds: Kinds) -> Account {
+  var account = Account {}
+  for row, texts in cells {
+    for column, text in texts {
+      if is_blank(text) { continue }
+      cell = Cell { at: Position { row, column }, text }
+      match role(kinds.rows[row], kinds.columns[column]) {
+        :heading => account.headings.push(cell)
+        :data => account.data.push(cell)
+        :note => account.notes.push(cell)
+      }
+    }
+  }
+
+  account
+}

@@ -1,0 +1,23 @@
+import unstack { Cell, Layout, Record, Tier }
+
+// A grid is drawn with a bar between cells.
+pub fn drawn(picture: Str) -> List<List<Text>> {
+  picture.lines().map(line => line.split('|').map(text => Text(text.trim())))
+}
+
+// Tiers on the first lines, in order.
+pub fn tiers(names: [Str]) -> List<Tier> {
+  List.filled_by(names.size, at => Tier { name: names[at], at })
+}
+
+pub fn stacked(top: [Str], side: [Str]) -> Layout {
+  Layout { heading_rows: tiers(top), heading_columns: tiers(side) }
+}
+
+pub fn shown(records: [Record]) -> List<Text> {
+  records.map(record => {
+    "{record.at} {record.headings.map(heading => heading.text).join("/")} = {record.value}"
+  })
+}
+
+pub fn places(cells: [Cell]) -> Text { cells.map(cell => "{cell.at}").join(" ") }
