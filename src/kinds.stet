@@ -1,5 +1,5 @@
 // Says what each line of a grid is for, and so what each cell is.
-import ./grid { Cell, Position, is_blank, width }
+import ./grid { Cell, Position, is_blank, trim, width }
 import ./layout { Layout, Tier }
 
 // A line that's set aside holds notes, or nothing at all.
@@ -9,8 +9,11 @@ pub data Kinds { rows: List<Kind>, columns: List<Kind> }
 
 // The layout has to fit the grid.
 pub fn of_lines(cells: [List<Text>], plan: Layout) -> Kinds {
-  var rows = as_described(cells.size, plan.heading_rows)
-  var columns = as_described(width(cells), plan.heading_columns)
+  var rows = as_described(cells.size, plan.heading_rows, plan.note_rows)
+  var columns = as_described(width(cells), plan.heading_columns, plan.note_columns)
+  for row, texts in cells {
+    if rows[row] is :data and is_footnote(texts, columns, plan.note_prefixes) { rows[row] = :aside }
+  }
 
   // A line is a spacer if it has nothing but what's set aside.
   var filled_rows = List.filled(rows.size, false), filled_columns = List.filled(columns.size, false)
@@ -28,11 +31,29 @@ pub fn of_lines(cells: [List<Text>], plan: Layout) -> Kinds {
 }
 
 // The data starts after the last tier. Other lines before it, such as a title, are set aside.
-fn as_described(line_count: Size, tiers: [Tier]) -> List<Kind> {
+fn as_described(line_count: Size, tiers: [Tier], notes: [Size]) -> List<Kind> {
   first_data = tiers.map(tier => tier.at + 1).max() else 0
   var kinds = List.filled_by(line_count, line => if line < first_data { Kind.aside } else { :data })
   for tier in tiers { kinds[tier.at] = :tier }
+  for line in notes { kinds[line] = :aside }
   kinds
+}
+
+// A table with the footnote "* Estimated" may well have the town "* Leeds" too, so a row with data
+// after its first cell is kept.
+fn is_footnote(texts: [Text], columns: [Kind], prefixes: [Text]) -> Bool {
+  var has_prefix = false
+  for column, text in texts {
+    if columns[column] is :aside or is_blank(text) { continue }
+    if not has_prefix {
+      has_prefix = prefixes.any(prefix => trim(text).starts_with(prefix))
+      if not has_prefix { return false }
+    } else if columns[column] is :data {
+      return false
+    }
+  }
+
+  has_prefix
 }
 
 fn set_spacers_aside(edit kinds: List<Kind>, filled: [Bool]) {

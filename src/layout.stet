@@ -8,6 +8,11 @@ pub data Layout {
   heading_rows: List<Tier> = [],
   // The columns that head the rows, such as regions and then towns. Parents come first.
   heading_columns: List<Tier> = [],
+  // Lines of notes among or after the data. Those before the last tier needn't be listed.
+  note_rows: List<Size> = [],
+  note_columns: List<Size> = [],
+  // A row is a note if it starts with one of these, such as "Source:", and has no data after it.
+  note_prefixes: List<Text> = [],
 }
 
 pub type Direction = row | column
@@ -36,14 +41,14 @@ pub fn Layout.check(self, height: Size, width: Size) fails LayoutError {
     if not names.add(tier.name) { fail :name_used_twice(tier.name) }
   }
 
-  check_lines(:row, height, @heading_rows)
-  check_lines(:column, width, @heading_columns)
+  check_lines(:row, height, @heading_rows, @note_rows)
+  check_lines(:column, width, @heading_columns, @note_columns)
 }
 
-fn check_lines(direction: Direction, count: Size, tiers: [Tier]) fails LayoutError {
+fn check_lines(direction: Direction, count: Size, tiers: [Tier], notes: [Size]) fails LayoutError {
   var used = Set<Size>()
-  for tier in tiers {
-    if tier.at >= count { fail :outside_grid(direction, tier.at) }
-    if not used.add(tier.at) { fail :line_used_twice(direction, tier.at) }
+  for at in tiers.map(tier => tier.at) + Set.of(notes).keys() {
+    if at >= count { fail :outside_grid(direction, at) }
+    if not used.add(at) { fail :line_used_twice(direction, at) }
   }
 }

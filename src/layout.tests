@@ -20,3 +20,9 @@ test "tiers can't share a line" {
 }
 
 expect "{LayoutError.outside_grid(:row, 7)}" == "the grid has no row at index 7"
+
+test "a note line has to be inside the grid, and can't be a tier" {
+  Layout { ..plain, note_rows: [2, 2] }.check(3, 1)
+  expect Layout { ..plain, note_rows: [3] }.check(3, 1) fails :outside_grid(:row, 3)
+  expect Layout { ..plain, note_columns: [0] }.check(3, 1) fails :line_used_twice(:column, 0)
+}

@@ -1,0 +1,37 @@
+import unstack { Layout }
+import ./helpers { drawn, places, shown, stacked }
+
+test "note lines are set aside, and headings continue across them" {
+  cells = drawn("""
+                |       | 2023 | Remarks |
+                |       | Q1   |         | Q2
+    North       | Leeds | 1    | revised | 2
+    (continued) |       | £    |         | £
+                | York  | 3    |         | 4
+    """)
+  plain = stacked(["year", "quarter"], ["region", "town"])
+  found = unstack.inspect(cells, Layout { ..plain, note_rows: [3], note_columns: [3] })
+  expect shown(found.records) == [
+    "C3 North/Leeds/2023/Q1 = 1",
+    "E3 North/Leeds/2023/Q2 = 2",
+    "C5 North/York/2023/Q1 = 3",
+    "E5 North/York/2023/Q2 = 4",
+  ]
+
+  expect places(found.notes) == "D1 D3 A4 C4 E4"
+}
+
+test "a prefix finds footnotes in any column, but never takes a row of data" {
+  cells = drawn("""
+                |         | Q1
+    North       | Leeds   | 1
+    * Estimated
+                | * York  | 2
+                |         | * Rounded
+    Source:     | A survey
+    """)
+  plain = stacked(["quarter"], ["region", "town"])
+  found = unstack.inspect(cells, Layout { ..plain, note_prefixes: ["*", "Source:"] })
+  expect shown(found.records) == ["C2 North/Leeds/Q1 = 1", "C4 North/* York/Q1 = 2"]
+  expect places(found.notes) == "A3 C5 A6 B6"
+}
