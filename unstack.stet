@@ -2,6 +2,7 @@
 
 pub module
 
+import ./src/ambiguity
 import ./src/band { Band }
 import ./src/grid
 import ./src/kinds
@@ -33,6 +34,26 @@ pub fn Record.heading(self, tier: Str) -> Str? {
   none
 }
 
+// A reason not to trust the records as they are.
+pub type Problem =
+  // These data cells have identical headings.
+  | ambiguous(List<Position>)
+
+pub Problem is Shown {
+  fn text(self) -> Text {
+    match self {
+      :ambiguous(cells) => "{cells.map(at => "{at}").join(", ")} have identical headings"
+    }
+  }
+}
+
+// How `read` fails on a table that has any.
+pub data Problems { all: List<Problem> }
+
+pub Problems is Shown {
+  fn text(self) -> Text { @all.map(problem => "{problem}").join("; ") }
+}
+
 // Every nonblank cell is in just one of the first lists, and they're all in reading order.
 pub data Table {
   records: List<Record>,
@@ -42,9 +63,19 @@ pub data Table {
   // Each heading with its reach, a tier at a time.
   row_headings: List<Frozen<Heading>>,
   column_headings: List<Frozen<Heading>>,
+  problems: List<Problem>,
 }
 
-// Reads a grid, which is a list of rows that may differ in length.
+// Reads a grid, which is a list of rows that may differ in length. Fails if it has any problem.
+pub fn read(cells: [List<Text>], plan: Layout) -> Table fails LayoutError | Problems {
+  claim if succeeds { result.problems.is_empty() }
+
+  found = inspect(cells, plan)
+  if not found.problems.is_empty() { fail Problems { all: found.problems } }
+  found
+}
+
+// Like `read`, but returns the table whatever its problems, for the caller to go through.
 pub fn inspect(cells: [List<Text>], plan: Layout) -> Table fails LayoutError {
   plan.check(cells.size, grid.width(cells))
   lines = kinds.of_lines(cells, plan)
@@ -57,10 +88,18 @@ pub fn inspect(cells: [List<Text>], plan: Layout) -> Table fails LayoutError {
     notes: account.notes,
     row_headings: rows.headings,
     column_headings: columns.headings,
+    problems: ambiguities(account.data, rows, columns),
   }
 }
 
 fn record_of(cell: Cell, rows: Band, columns: Band) -> Record {
   headings = rows.over[cell.at.row] + columns.over[cell.at.column]
   Record { at: cell.at, value: grid.trim(cell.text), headings }
+}
+
+fn ambiguities(data_cells: [Cell], rows: Band, columns: Band) -> List<Problem> {
+  row_numbers = ambiguity.number_paths(rows.paths())
+  column_numbers = ambiguity.number_paths(columns.paths())
+  keys = data_cells.map(cell => (row_numbers[cell.at.row], column_numbers[cell.at.column]))
+  ambiguity.repeats(keys).map(group => Problem.ambiguous(group.map(at => data_cells[at].at)))
 }

@@ -21,3 +21,5 @@ pub fn shown(records: [Record]) -> List<Text> {
 }
 
 pub fn places(cells: [Cell]) -> Text { cells.map(cell => "{cell.at}").join(" ") }
+
+pub fn problems(found: unstack.Table) -> List<Text> { found.problems.map(problem => "{problem}") }
