@@ -1,0 +1,100 @@
+// Reads numbers as tables print them, and adds them up exactly.
+import big { Integer, Nat }
+import decimal
+import unicode
+import ./grid { trim }
+
+pub table DecimalMark | mark: Ascii | other: Ascii {
+  point               | '.'         | ','
+  comma               | ','         | '.'
+}
+
+// The number is units / 10^places.
+pub data Figure { units: Integer, places: Size }
+
+// The sum has as many places as its finest part.
+pub fn sum(parts: [read Figure]) -> Figure {
+  places = parts.map(part => part.places).max() else 0
+  var units = Integer.from_int(0)
+  for part in parts { units = units.add(part.units_at(places)) }
+  Figure { units, places }
+}
+
+// Returns the number in units of a place that's at least as fine as its own.
+pub fn Figure.units_at(self, places: Size) -> Integer {
+  require places >= @places
+
+  if places == @places { @units } else { @units.mul(power_of_ten(places - @places)) }
+}
+
+fn power_of_ten(exponent: Size) -> Integer { Nat.from_u64(10).pow(exponent).to_integer() }
+
+pub Figure is Shown {
+  fn text(self) -> Text {
+    var digits = @units.magnitude.decimal().pad_start(@places + 1, '0')
+    if @places > 0 { digits.insert(digits.size - @places, ".") }
+    if @units.negative { "-{digits}" } else { digits }
+  }
+}
+
+// Reads text such as "1,234.5", "(12)", "-£3" or "1.2E+05", where "£" is one of the symbols.
+// Returns none for anything else.
+pub fn parse(text: Str, decimal_mark: DecimalMark, symbols: [Text]) -> Figure? {
+  (is_negative, signless) = split_sign(strip(text, symbols))
+  digits = try without_grouping(strip(signless, symbols), decimal_mark)
+  written = try decimal.split(digits)
+
+  // Without a limit, the few bytes of "1e9999999999" would fill the memory.
+  scale = written.scale()
+  if scale.abs() > big.max_decimal_digits { return none }
+  magnitude = try Nat.parse_decimal(written.digits())
+  units = Integer.from_sign_and_magnitude(is_negative, magnitude)
+  if scale <= 0 { return Figure { units, places: -scale } }
+  Figure { units: units.mul(power_of_ten(scale)), places: 0 }
+}
+
+// Removes the symbols and spaces at either end.
+fn strip(text: Str, symbols: [Text]) -> Str {
+  var rest = trim(text)
+  loop {
+    decreases rest.size
+
+    size = rest.size
+    for symbol in symbols { rest = trim(rest.trim_prefix(symbol).trim_suffix(symbol)) }
+    if rest.size >= size { return rest }
+  }
+}
+
+// Returns whether the number is negative, and the rest of it.
+fn split_sign(text: Str) -> (Bool, Str) {
+  if text.strip_prefix("(")?.strip_suffix(")") is some(inside) { return (true, inside) }
+  for minus in ["-", "−", "–"] {
+    if text.strip_prefix(minus) is some(rest) { return (true, rest) }
+  }
+
+  (false, text.trim_prefix("+"))
+}
+
+// Returns the number with a decimal point and no marks between thousands.
+fn without_grouping(text: Str, decimal_mark: DecimalMark) -> Text? {
+  if text.starts_with("-") or text.starts_with("+") { return none }
+  (whole, fraction) = text.cut(decimal_mark.mark)
+  var digits = try ungrouped(whole, decimal_mark)
+  if fraction is some(rest) { digits.add(".{rest}") }
+  digits
+}
+
+// The groups have to be of the usual sizes, with one kind of mark, or "1,5" would be read as 15 and
+// "1 234,567" as a million. India has groups of two before the last.
+fn ungrouped(whole: Str, decimal_mark: DecimalMark) -> Text? {
+  other = Char(decimal_mark.other)
+  mark = whole.chars.first_where(c => c == other or c.is_space() or c is '\'' | '’')
+    else return Text(whole)
+  groups = unicode.split_where(whole, c => c == mark)
+  for at, group in groups {
+    shortest = if at == 0 { 1 } else if at < groups.size - 1 { 2 } else { 3 }
+    if not (shortest <= group.size <= 3 and group.bytes.all(b => b.is_digit())) { return none }
+  }
+
+  if whole.starts_with("0") { none } else { groups.join("") }
+}
