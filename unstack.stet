@@ -4,12 +4,14 @@ pub module
 
 import ./src/ambiguity
 import ./src/band { Band }
+import ./src/cover
 import ./src/grid
 import ./src/kinds
 import ./src/layout
 
 pub type Layout = layout.Layout
 pub type Tier = layout.Tier
+pub type Mark = layout.Mark
 pub type Direction = layout.Direction
 pub type LayoutError = layout.LayoutError
 pub type Position = grid.Position
@@ -34,15 +36,25 @@ pub fn Record.heading(self, tier: Str) -> Str? {
   none
 }
 
+pub data Subtotal {
+  cell: Record,
+  // It covers the cells where these cross. They're lines of data, and never other subtotals.
+  rows: Frozen<List<Size>>,
+  columns: Frozen<List<Size>>,
+}
+
 // A reason not to trust the records as they are.
 pub type Problem =
   // These data cells have identical headings.
   | ambiguous(List<Position>)
+  // The mark found no line, so subtotals that are spelled another way may be among the records.
+  | unused_mark(Direction, Mark)
 
 pub Problem is Shown {
   fn text(self) -> Text {
     match self {
       :ambiguous(cells) => "{cells.map(at => "{at}").join(", ")} have identical headings"
+      :unused_mark(direction, mark) => "the mark {mark} finds no {direction.name}"
     }
   }
 }
@@ -57,6 +69,7 @@ pub Problems is Shown {
 // Every nonblank cell is in just one of the first lists, and they're all in reading order.
 pub data Table {
   records: List<Record>,
+  subtotals: List<Subtotal>,
   // These include repeated headings, and the corner where the two bands cross.
   heading_cells: List<Cell>,
   notes: List<Cell>,
@@ -78,17 +91,29 @@ pub fn read(cells: [List<Text>], plan: Layout) -> Table fails LayoutError | Prob
 // Like `read`, but returns the table whatever its problems, for the caller to go through.
 pub fn inspect(cells: [List<Text>], plan: Layout) -> Table fails LayoutError {
   plan.check(cells.size, grid.width(cells))
-  lines = kinds.of_lines(cells, plan)
+  var lines = kinds.of_lines(cells, plan)
   rows = Band.read(cells, :row, plan.heading_columns, lines.rows)
   columns = Band.read(cells, :column, plan.heading_rows, lines.columns)
+  row_covers = cover.mark_subtotals(rows, plan.subtotal_rows, edit lines.rows)
+  column_covers = cover.mark_subtotals(columns, plan.subtotal_columns, edit lines.columns)
   account = kinds.account_for(cells, lines)
+  subtotals = account.subtotals.map(cell => Subtotal {
+    cell: record_of(cell, rows, columns),
+    rows: row_covers.of(cell.at.row),
+    columns: column_covers.of(cell.at.column),
+  })
+
+  problems = row_covers.unused.map(mark => Problem.unused_mark(:row, mark))
+    + column_covers.unused.map(mark => Problem.unused_mark(:column, mark))
+    + ambiguities(account.data, rows, columns)
   Table {
     records: account.data.map(cell => record_of(cell, rows, columns)),
+    subtotals,
     heading_cells: account.headings,
     notes: account.notes,
     row_headings: rows.headings,
     column_headings: columns.headings,
-    problems: ambiguities(account.data, rows, columns),
+    problems,
   }
 }
 

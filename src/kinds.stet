@@ -3,11 +3,11 @@ import ./grid { Cell, Position, is_blank, trim, width }
 import ./layout { Layout, Tier }
 
 // A line that's set aside holds notes, or nothing at all.
-pub type Kind = aside | tier | data
+pub type Kind = aside | tier | data | subtotal
 
 pub data Kinds { rows: List<Kind>, columns: List<Kind> }
 
-// The layout has to fit the grid.
+// The layout has to fit the grid. Subtotals count as data here, since their headings mark them.
 pub fn of_lines(cells: [List<Text>], plan: Layout) -> Kinds {
   var rows = as_described(cells.size, plan.heading_rows, plan.note_rows)
   var columns = as_described(width(cells), plan.heading_columns, plan.note_columns)
@@ -62,7 +62,7 @@ fn set_spacers_aside(edit kinds: List<Kind>, filled: [Bool]) {
   }
 }
 
-type Role = heading | data | note
+type Role = heading | data | subtotal | note
 
 table role(row: Kind, column: Kind) -> Role {
   :aside | _      => :note
@@ -70,10 +70,16 @@ table role(row: Kind, column: Kind) -> Role {
   :tier  | _      => :heading
   _      | :tier  => :heading
   :data  | :data  => :data
+  _      | _      => :subtotal
 }
 
 // The nonblank cells by what they are, each list in reading order.
-pub data Account { headings: List<Cell> = [], data: List<Cell> = [], notes: List<Cell> = [] }
+pub data Account {
+  headings: List<Cell> = [],
+  data: List<Cell> = [],
+  subtotals: List<Cell> = [],
+  notes: List<Cell> = [],
+}
 
 pub fn account_for(cells: [List<Text>], kinds: Kinds) -> Account {
   var account = Account {}
@@ -84,6 +90,7 @@ pub fn account_for(cells: [List<Text>], kinds: Kinds) -> Account {
       match role(kinds.rows[row], kinds.columns[column]) {
         :heading => account.headings.push(cell)
         :data => account.data.push(cell)
+        :subtotal => account.subtotals.push(cell)
         :note => account.notes.push(cell)
       }
     }

@@ -3,11 +3,25 @@
 // One tier of headings, and the line that it's written along. Records find a heading by this name.
 pub data Tier { name: Text, at: Size }
 
+// Marks lines as subtotals, and says what they cover. A label is matched against headings in every
+// tier, ignoring case, and its first * stands for any text. The first mark that matches is used.
+pub type Mark =
+  // Covers everything under its parent heading, or the whole table if it's in the outermost tier.
+  | group(Text)
+
+pub fn Mark.label(self) -> Str {
+  match self {
+    :group(label) => label
+  }
+}
+
 pub data Layout {
   // The rows that head the columns, such as years and then quarters. Parents come first.
   heading_rows: List<Tier> = [],
   // The columns that head the rows, such as regions and then towns. Parents come first.
   heading_columns: List<Tier> = [],
+  subtotal_rows: List<Mark> = [],
+  subtotal_columns: List<Mark> = [],
   // Lines of notes among or after the data. Those before the last tier needn't be listed.
   note_rows: List<Size> = [],
   note_columns: List<Size> = [],

@@ -23,3 +23,8 @@ pub fn shown(records: [Record]) -> List<Text> {
 pub fn places(cells: [Cell]) -> Text { cells.map(cell => "{cell.at}").join(" ") }
 
 pub fn problems(found: unstack.Table) -> List<Text> { found.problems.map(problem => "{problem}") }
+
+// Each subtotal, with the rows and the columns that it covers.
+pub fn covers(found: unstack.Table) -> List<Text> {
+  found.subtotals.map(total => "{total.cell.at} {total.rows.value} x {total.columns.value}")
+}

@@ -1,0 +1,58 @@
+import unstack { Layout, Mark, Table }
+import ./helpers { covers, drawn, problems, shown, stacked }
+
+fn marked(side: [Str], marks: [Mark], picture: Str) -> Table {
+  unstack.inspect(drawn(picture), Layout { ..stacked([], side), subtotal_rows: marks })
+}
+
+test "a group's total covers the data under its parent, wherever it stands" {
+  found = marked(["region", "town"], [:group("Total")], """
+    North | Leeds | 1
+
+          | York  | 2
+          | TOTAL | 3
+    South | Total | 4
+          | Bath  | 4
+    Total |       | 7
+    """)
+  expect shown(found.records) == ["C1 North/Leeds = 1", "C3 North/York = 2", "C6 South/Bath = 4"]
+  expect covers(found) == ["C4 [0, 2] x [2]", "C5 [5] x [2]", "C7 [0, 2, 5] x [2]"]
+  expect found.subtotals[1].cell.heading("region") == "South" and found.problems.is_empty()
+}
+
+test "a total with headings under it covers the lines that have the same ones" {
+  found = marked(["region", "sex"], [:group("All *"), :group("Both")], """
+    North       | Men   | 1
+                | Women | 2
+    South       | Women | 4
+                | Men   | 8
+    All regions | men   | 9
+                | Women | 6
+                | Both  | 15
+    """)
+  expect covers(found) == ["C5 [0, 3] x [2]", "C6 [1, 2] x [2]", "C7 [0, 1, 2, 3] x [2]"]
+}
+
+test "where two totals cross, the cell covers the block of data" {
+  cells = drawn("""
+          | Q1 | Q2 | Total
+    Leeds | 1  | 2  | 3
+    York  | 4  |    | 4
+    Total | 5  |    | 7
+    """)
+  total: List<Mark> = [:group("Total")]
+  layout = Layout {
+    ..stacked(["quarter"], ["town"]),
+    subtotal_rows: total,
+    subtotal_columns: total,
+  }
+
+  expect covers(unstack.read(cells, layout))
+    == ["D2 [1] x [1, 2]", "D3 [2] x [1, 2]", "B4 [1, 2] x [1]", "D4 [1, 2] x [1, 2]"]
+}
+
+test "a label has to match the whole heading, and one that matches none is reported" {
+  found = marked(["town"], [:group("Total")], "Totnes | 1\nTotals | 1")
+  expect found.records.size == 2
+  expect problems(found) == [`the mark group("Total") finds no row`]
+}
