@@ -3,8 +3,10 @@
 pub module
 
 import ./src/ambiguity
+import ./src/audit { Auditor }
 import ./src/band { Band }
 import ./src/cover
+import ./src/figure
 import ./src/grid
 import ./src/kinds
 import ./src/layout
@@ -12,11 +14,14 @@ import ./src/layout
 pub type Layout = layout.Layout
 pub type Tier = layout.Tier
 pub type Mark = layout.Mark
+pub type Figures = layout.Figures
+pub type DecimalMark = figure.DecimalMark
 pub type Direction = layout.Direction
 pub type LayoutError = layout.LayoutError
 pub type Position = grid.Position
 pub type Cell = grid.Cell
 pub type Heading = band.Heading
+pub type Verdict = audit.Verdict
 
 pub data Record {
   at: Position,
@@ -41,12 +46,17 @@ pub data Subtotal {
   // It covers the cells where these cross. They're lines of data, and never other subtotals.
   rows: Frozen<List<Size>>,
   columns: Frozen<List<Size>>,
+  verdict: Verdict,
 }
 
 // A reason not to trust the records as they are.
 pub type Problem =
   // These data cells have identical headings.
   | ambiguous(List<Position>)
+  // This subtotal isn't what its cells add up to, which is the text.
+  | wrong_subtotal(Position, Text)
+  // This subtotal can't be checked, since the second cell isn't a number.
+  | unchecked_subtotal(Position, Position)
   // The mark found no line, so subtotals that are spelled another way may be among the records.
   | unused_mark(Direction, Mark)
 
@@ -54,6 +64,8 @@ pub Problem is Shown {
   fn text(self) -> Text {
     match self {
       :ambiguous(cells) => "{cells.map(at => "{at}").join(", ")} have identical headings"
+      :wrong_subtotal(at, sum) => "the subtotal in {at} differs from its cells' sum of {sum}"
+      :unchecked_subtotal(at, cell) => "can't check the subtotal in {at}: {cell} isn't a number"
       :unused_mark(direction, mark) => "the mark {mark} finds no {direction.name}"
     }
   }
@@ -97,15 +109,26 @@ pub fn inspect(cells: [List<Text>], plan: Layout) -> Table fails LayoutError {
   row_covers = cover.mark_subtotals(rows, plan.subtotal_rows, edit lines.rows)
   column_covers = cover.mark_subtotals(columns, plan.subtotal_columns, edit lines.columns)
   account = kinds.account_for(cells, lines)
-  subtotals = account.subtotals.map(cell => Subtotal {
-    cell: record_of(cell, rows, columns),
-    rows: row_covers.of(cell.at.row),
-    columns: column_covers.of(cell.at.column),
-  })
+  var subtotals = List<Subtotal>()
+  if not account.subtotals.is_empty() {
+    auditor = Auditor.new(cells, plan.figures)
+    for cell in account.subtotals {
+      down = row_covers.of(cell.at.row)
+      across = column_covers.of(cell.at.column)
+      verdict = auditor.check(cell.at, down.value, across.value)
+      subtotals.push(Subtotal {
+        cell: record_of(cell, rows, columns),
+        rows: down,
+        columns: across,
+        verdict,
+      })
+    }
+  }
 
   problems = row_covers.unused.map(mark => Problem.unused_mark(:row, mark))
     + column_covers.unused.map(mark => Problem.unused_mark(:column, mark))
     + ambiguities(account.data, rows, columns)
+    + subtotals.filter_map(problem_with)
   Table {
     records: account.data.map(cell => record_of(cell, rows, columns)),
     subtotals,
@@ -127,4 +150,12 @@ fn ambiguities(data_cells: [Cell], rows: Band, columns: Band) -> List<Problem> {
   column_numbers = ambiguity.number_paths(columns.paths())
   keys = data_cells.map(cell => (row_numbers[cell.at.row], column_numbers[cell.at.column]))
   ambiguity.repeats(keys).map(group => Problem.ambiguous(group.map(at => data_cells[at].at)))
+}
+
+fn problem_with(subtotal: Subtotal) -> Problem? {
+  match subtotal.verdict {
+    :agrees | :withheld(_) => none
+    :differs(sum) => :wrong_subtotal(subtotal.cell.at, sum)
+    :not_a_number(cell) => :unchecked_subtotal(subtotal.cell.at, cell)
+  }
 }

@@ -1,4 +1,5 @@
 // How the user describes a grid. A line is a row or a column, and lines count from 0.
+import ./figure { DecimalMark }
 
 // One tier of headings, and the line that it's written along. Records find a heading by this name.
 pub data Tier { name: Text, at: Size }
@@ -15,6 +16,17 @@ pub fn Mark.label(self) -> Str {
   }
 }
 
+// How the table prints its numbers. This only matters for checking subtotals.
+pub data Figures {
+  decimal_mark: DecimalMark = :point,
+  // Text to ignore before or after a number, such as "£", "%" or a footnote's "*".
+  symbols: List<Text> = [],
+  // Cells that stand for zero, such as "-".
+  zeros: List<Text> = [],
+  // Cells that stand for a number that isn't given, such as "x" or "..".
+  withheld: List<Text> = [],
+}
+
 pub data Layout {
   // The rows that head the columns, such as years and then quarters. Parents come first.
   heading_rows: List<Tier> = [],
@@ -27,6 +39,7 @@ pub data Layout {
   note_columns: List<Size> = [],
   // A row is a note if it starts with one of these, such as "Source:", and has no data after it.
   note_prefixes: List<Text> = [],
+  figures: Figures = Figures {},
 }
 
 pub type Direction = row | column

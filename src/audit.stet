@@ -1,0 +1,57 @@
+// Checks subtotals against the cells that they cover.
+import ./figure { Figure }
+import ./grid { Position, trim }
+import ./layout { Figures }
+
+// A sum is that of the covered cells, with a decimal point and no other marks.
+pub type Verdict =
+  | agrees
+  | differs(Text)
+  // It can't be checked, since this cell is withheld.
+  | withheld(Position)
+  // It can't be checked, since this cell isn't a number.
+  | not_a_number(Position)
+
+type Value = blank | number(Figure) | withheld | other
+
+// The value of each cell. A cell is part of several totals, so it's parsed once, beforehand.
+pub type Auditor { values: List<List<Value>> }
+
+pub fn Auditor.new(cells: [List<Text>], figures: Figures) -> Auditor {
+  Auditor { values: cells.map(texts => texts.map(text => value_of(trim(text), figures))) }
+}
+
+fn value_of(text: Str, figures: Figures) -> Value {
+  if text.is_empty() { return :blank }
+  if figures.withheld.any(mark => mark == text) { return :withheld }
+  digits = if figures.zeros.any(mark => mark == text) { "0" } else { text }
+  number = figure.parse(digits, figures.decimal_mark, figures.symbols) else return :other
+  :number(number)
+}
+
+// Checks the subtotal in a cell against the cells where the rows and the columns cross.
+pub fn Auditor.check(self, at: Position, rows: [Size], columns: [Size]) -> Verdict {
+  var parts = List<read Figure>(), withheld: Position? = none
+  for row in rows {
+    for column in columns {
+      match @values[row].get(column) else continue {
+        :blank => {}
+        :number(part) => parts.push(part)
+        :withheld => withheld = withheld else Position { row, column }
+        :other => return :not_a_number(Position { row, column })
+      }
+    }
+  }
+
+  match @values[at.row][at.column] {
+    :number(stated) => if withheld is some(part) { :withheld(part) } else { compare(stated, parts) }
+    :withheld => :withheld(at)
+    :blank | :other => :not_a_number(at)
+  }
+}
+
+fn compare(stated: Figure, parts: [read Figure]) -> Verdict {
+  sum = figure.sum(parts)
+  places = max(stated.places, sum.places)
+  if stated.units_at(places) == sum.units_at(places) { :agrees } else { :differs("{sum}") }
+}
