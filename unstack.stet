@@ -11,6 +11,8 @@ import ./src/grid
 import ./src/kinds
 import ./src/layout
 
+pub type Figure = figure.Figure
+
 pub type Layout = layout.Layout
 pub type Tier = layout.Tier
 pub type Mark = layout.Mark
@@ -103,6 +105,7 @@ pub fn read(cells: [List<Text>], plan: Layout) -> Table fails LayoutError | Prob
 // Like `read`, but returns the table whatever its problems, for the caller to go through.
 pub fn inspect(cells: [List<Text>], plan: Layout) -> Table fails LayoutError {
   plan.check(cells.size, grid.width(cells))
+  step = plan.figures.rounding_step()
   var lines = kinds.of_lines(cells, plan)
   rows = Band.read(cells, :row, plan.heading_columns, lines.rows)
   columns = Band.read(cells, :column, plan.heading_rows, lines.columns)
@@ -111,7 +114,7 @@ pub fn inspect(cells: [List<Text>], plan: Layout) -> Table fails LayoutError {
   account = kinds.account_for(cells, lines)
   var subtotals = List<Subtotal>()
   if not account.subtotals.is_empty() {
-    auditor = Auditor.new(cells, plan.figures)
+    auditor = Auditor.new(cells, plan.figures, step)
     for cell in account.subtotals {
       down = row_covers.of(cell.at.row)
       across = column_covers.of(cell.at.column)
@@ -154,7 +157,7 @@ fn ambiguities(data_cells: [Cell], rows: Band, columns: Band) -> List<Problem> {
 
 fn problem_with(subtotal: Subtotal) -> Problem? {
   match subtotal.verdict {
-    :agrees | :withheld(_) => none
+    :agrees | :within_rounding(_) | :withheld(_) => none
     :differs(sum) => :wrong_subtotal(subtotal.cell.at, sum)
     :not_a_number(cell) => :unchecked_subtotal(subtotal.cell.at, cell)
   }

@@ -6,6 +6,8 @@ import ./layout { Figures }
 // A sum is that of the covered cells, with a decimal point and no other marks.
 pub type Verdict =
   | agrees
+  // It differs from this sum, but by no more than rounding can explain.
+  | within_rounding(Text)
   | differs(Text)
   // It can't be checked, since this cell is withheld.
   | withheld(Position)
@@ -15,10 +17,10 @@ pub type Verdict =
 type Value = blank | number(Figure) | withheld | other
 
 // The value of each cell. A cell is part of several totals, so it's parsed once, beforehand.
-pub type Auditor { values: List<List<Value>> }
+pub type Auditor { values: List<List<Value>>, step: Figure }
 
-pub fn Auditor.new(cells: [List<Text>], figures: Figures) -> Auditor {
-  Auditor { values: cells.map(texts => texts.map(text => value_of(trim(text), figures))) }
+pub fn Auditor.new(cells: [List<Text>], figures: Figures, step: Figure) -> Auditor {
+  Auditor { values: cells.map(texts => texts.map(text => value_of(trim(text), figures))), step }
 }
 
 fn value_of(text: Str, figures: Figures) -> Value {
@@ -44,14 +46,25 @@ pub fn Auditor.check(self, at: Position, rows: [Size], columns: [Size]) -> Verdi
   }
 
   match @values[at.row][at.column] {
-    :number(stated) => if withheld is some(part) { :withheld(part) } else { compare(stated, parts) }
+    :number(stated) => if withheld is some(part) {
+      :withheld(part)
+    } else {
+      compare(stated, parts, @step)
+    }
     :withheld => :withheld(at)
     :blank | :other => :not_a_number(at)
   }
 }
 
-fn compare(stated: Figure, parts: [read Figure]) -> Verdict {
+fn compare(stated: Figure, parts: [read Figure], step: Figure) -> Verdict {
   sum = figure.sum(parts)
-  places = max(stated.places, sum.places)
-  if stated.units_at(places) == sum.units_at(places) { :agrees } else { :differs("{sum}") }
+  places = max(max(stated.places, sum.places), step.places)
+  gap = stated.units_at(places).sub(sum.units_at(places)).abs()
+  if gap.is_zero() { return :agrees }
+
+  // The total and each part may be off by half a step. A lone part is the same number as its
+  // total, so the two would have been rounded alike.
+  half_steps = if parts.size < 2 { 0 } else { parts.size + 1 }
+  allowed = step.units_at(places).mul_int(half_steps)
+  if gap.mul_int(2).compare(allowed) <= 0 { :within_rounding("{sum}") } else { :differs("{sum}") }
 }

@@ -1,5 +1,5 @@
 // How the user describes a grid. A line is a row or a column, and lines count from 0.
-import ./figure { DecimalMark }
+import ./figure { DecimalMark, Figure }
 
 // One tier of headings, and the line that it's written along. Records find a heading by this name.
 pub data Tier { name: Text, at: Size }
@@ -25,6 +25,13 @@ pub data Figures {
   zeros: List<Text> = [],
   // Cells that stand for a number that isn't given, such as "x" or "..".
   withheld: List<Text> = [],
+  // The step that each number was rounded to, such as "0.1" or "5", with a decimal point.
+  rounded_to: Text = "0",
+}
+
+pub fn Figures.rounding_step(self) -> Figure fails LayoutError {
+  if figure.parse(@rounded_to, :point, []) is some(step) and not step.units.negative { return step }
+  fail :bad_rounding(@rounded_to)
 }
 
 pub data Layout {
@@ -49,6 +56,7 @@ pub type LayoutError =
   | name_used_twice(Text)
   | line_used_twice(Direction, Size)
   | outside_grid(Direction, Size)
+  | bad_rounding(Text)
 
 pub LayoutError is Shown {
   fn text(self) -> Text {
@@ -56,6 +64,7 @@ pub LayoutError is Shown {
       :name_used_twice(name) => "two tiers are named \"{name}\""
       :line_used_twice(direction, at) => "the layout gives the {line_name(direction, at)} two jobs"
       :outside_grid(direction, at) => "the grid has no {line_name(direction, at)}"
+      :bad_rounding(text) => "rounded_to has to be a number such as 0.1, and not \"{text}\""
     }
   }
 }

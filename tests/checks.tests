@@ -67,3 +67,21 @@ test "a wrong cell shows in every total that it's part of" {
     == "the subtotal in C2 differs from its cells' sum of 9; "
       + "the subtotal in C5 differs from its cells' sum of 11"
 }
+
+test "rounding explains up to half a step for each number, and no more" {
+  tenths = Figures { rounded_to: "0.1" }
+  expect verdict(["0.3", "0.3", "0.6"], tenths) == :agrees
+  expect verdict(["0.3", "0.3", each("0.5", "0.7")], tenths) == :within_rounding("0.6")
+  expect verdict(["0.3", "", "", "0.3", each("0.4", "0.8")], tenths) == :differs("0.6")
+
+  fives = Figures { rounded_to: "5" }
+  expect verdict(["10", "10", "10", "40"], fives) == :within_rounding("30")
+  expect verdict(["10", "10", "10", "41"], fives) == :differs("30")
+  expect totaled(["10", "10", "10", "40"], fives).problems.is_empty()
+}
+
+test "rounding doesn't excuse a total that differs from its only part" {
+  expect verdict(["4", "5"], Figures { rounded_to: "1" }) == :differs("4")
+}
+
+expect totaled(["1"], Figures { rounded_to: each("", "-1", "0,1") }) fails :bad_rounding(_)
