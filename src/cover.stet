@@ -35,10 +35,18 @@ pub fn mark_subtotals(band: Band, marks: [Mark], edit kinds: List<Kind>) -> Cove
 
 // A subtotal covers the lines of data in a range that have the wanted headings.
 data Scope { first: Size, end: Size, wanted: List<Wanted> = [] }
-data Wanted { depth: Size, key: Text }
+data Wanted { depth: Size, keys: Set<Text> }
 
-// A line's heading in one tier. The key is empty if it has none.
-data Label { key: Text, mark: Mark? }
+// A line's heading in one tier.
+data Label {
+  // This is empty if the line has no heading there.
+  key: Text,
+  mark: Mark? = none,
+  // What the mark's * stands for.
+  starred: Text = "",
+  // The line after the last marked heading before this one, or else where its parent starts.
+  section_start: Size,
+}
 
 type Finder {
   band: read Band,
@@ -55,7 +63,14 @@ fn Finder.new(band: Band, marks: [Mark]) -> Finder {
   for depth, texts in band.labels {
     var tier = List<Label>()
     for line, start in band.levels[depth + 1].starts {
-      label = if start < line { tier[start] } else { label_of(texts[line], marks, patterns) }
+      label = if start < line {
+        tier[start]
+      } else {
+        is_first = band.levels[depth].starts[line] == line or tier[line - 1].mark is not none
+        section_start = if is_first { line } else { tier[line - 1].section_start }
+        label_of(texts[line], section_start, marks, patterns)
+      }
+
       lines_with.get_or_insert((depth, label.key), []).push(line)
       tier.push(label)
     }
@@ -69,15 +84,15 @@ fn Finder.new(band: Band, marks: [Mark]) -> Finder {
 // Marks ignore case, so that "Total" finds "TOTAL".
 fn key_of(text: Str) -> Text { unicode.name_key(tidy(text)) }
 
-fn label_of(text: Str, marks: [Mark], patterns: [Text]) -> Label {
+fn label_of(text: Str, section_start: Size, marks: [Mark], patterns: [Text]) -> Label {
   key = key_of(text)
   for at, pattern in patterns {
-    if not key.is_empty() and matched(pattern, key) is not none {
-      return Label { key, mark: marks[at] }
+    if not key.is_empty() and matched(pattern, key) is some(starred) {
+      return Label { key, mark: marks[at], starred: starred.trim(), section_start }
     }
   }
 
-  Label { key, mark: none }
+  Label { key, section_start }
 }
 
 // If the key fits the pattern, returns the part of it that the * stands for.
@@ -96,41 +111,69 @@ fn matched(pattern: Str, key: Str) -> Str? {
 // Returns what a line covers, or none if it isn't a subtotal. Its outermost mark gives the range.
 // The headings under that narrow it, so that "Total / Q1" covers just the first quarters.
 fn Finder.scope(edit self, line: Size) -> Scope? {
-  outer = try @labels.find_where(tier => tier[line].mark is not none)
-  parent = @band.levels[outer]
-  var scope = Scope { first: parent.starts[line], end: parent.last_of(line) + 1 }
+  // A grand total in an inner tier only happens to stand under the last group.
+  outer = try (@labels.find_last_where(tier => tier[line].mark is some(:grand(_)))
+    else @labels.find_where(tier => tier[line].mark is not none))
+  var wanted = List<Wanted>()
   for depth in outer..@labels.size {
-    label = @labels[depth][line]
-    if label.mark is some(mark) {
-      @used.add(mark)
-    } else if not label.key.is_empty() {
-      scope.wanted.push(Wanted { depth, key: label.key })
+    if @labels[depth][line].mark is some(mark) { @used.add(mark) }
+    if @wanted_keys(depth, line, depth > outer) is some(keys) {
+      wanted.push(Wanted { depth, keys })
     }
   }
 
-  scope
+  (first, end) = @range(outer, line)
+  Scope { first, end, wanted }
+}
+
+// Returns the lines that a marked heading looks over, as the first and the one after the last.
+fn Finder.range(self, depth: Size, line: Size) -> (Size, Size) {
+  label = @labels[depth][line]
+  parent = @band.levels[depth]
+  match label.mark {
+    some(:grand(_)) => (0, parent.starts.size)
+    some(:section(_)) => (label.section_start, @band.levels[depth + 1].starts[line])
+    some(:group(_) | :named(_)) | none => (parent.starts[line], parent.last_of(line) + 1)
+  }
+}
+
+// Returns the keys that a covered line may have in a tier, or none if any will do.
+fn Finder.wanted_keys(self, depth: Size, line: Size, is_under_mark: Bool) -> Set<Text>? {
+  label = @labels[depth][line]
+  match label.mark {
+    none => if label.key.is_empty() { none } else { Set.of([label.key]) }
+    some(:named(_)) => Set.of([label.starred])
+    some(:section(_)) if is_under_mark => {
+      // The section's own lines are subtotals too, so it stands for their headings.
+      (first, end) = @range(depth, line)
+      Set.of(@labels[depth][first..end].map(other => other.key))
+    }
+    some(:group(_) | :section(_) | :grand(_)) => none
+  }
 }
 
 fn Finder.covered(self, scope: Scope, kinds: [Kind]) -> List<Size> {
   @candidates(scope).filter(line => {
     kinds[line] is :data
-      and scope.wanted.all(wanted => @labels[wanted.depth][line].key == wanted.key)
+      and scope.wanted.all(wanted => wanted.keys.has(@labels[wanted.depth][line].key))
   })
 }
 
-// Starts from the rarest wanted heading. Scanning the whole range for each line under "Total" would
-// take quadratic time.
+// Starts from the rarest wanted headings. Scanning the whole range for each line under "Total"
+// would take quadratic time.
 fn Finder.candidates(self, scope: Scope) -> List<Size> {
-  rarest = scope.wanted.min_by(wanted => @having(wanted, scope).size)
-    else return List.filled_by(scope.end - scope.first, at => Size(scope.first + at))
-  copy @having(rarest, scope)
+  rarest = scope.wanted.min_by(
+    wanted => wanted.keys.keys().sum(key => @having(wanted.depth, key, scope).size)
+  ) else return List.filled_by(scope.end - scope.first, at => Size(scope.first + at))
+  var lines = List<Size>()
+  for key in rarest.keys { lines.extend(@having(rarest.depth, key, scope)) }
+  lines.sort()
+  lines
 }
 
-fn Finder.having(self, wanted: Wanted, scope: Scope) -> [Size] {
-  lines = @lines_with.get((wanted.depth, wanted.key)) else return []
-  lines[
-    lines.partition_point(line => line < scope.first)..lines.partition_point(
-      line => line < scope.end
-    )
-  ]
+// Returns the lines in the scope's range that have a key.
+fn Finder.having(self, depth: Size, key: Str, scope: Scope) -> [Size] {
+  lines = @lines_with.get((depth, Text(key))) else return []
+  start = lines.partition_point(line => line < scope.first)
+  lines[start..lines.partition_point(line => line < scope.end)]
 }

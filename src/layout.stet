@@ -9,10 +9,16 @@ pub data Tier { name: Text, at: Size }
 pub type Mark =
   // Covers everything under its parent heading, or the whole table if it's in the outermost tier.
   | group(Text)
+  // Covers what's before it under its parent, back to the last marked heading in its tier.
+  | section(Text)
+  // Covers the whole table, whichever tier it's written in.
+  | grand(Text)
+  // Covers the heading beside it that the * stands for, as "* total" does in "North total".
+  | named(Text)
 
 pub fn Mark.label(self) -> Str {
   match self {
-    :group(label) => label
+    :group(label) | :section(label) | :grand(label) | :named(label) => label
   }
 }
 
@@ -56,6 +62,7 @@ pub type LayoutError =
   | name_used_twice(Text)
   | line_used_twice(Direction, Size)
   | outside_grid(Direction, Size)
+  | no_star(Text)
   | bad_rounding(Text)
 
 pub LayoutError is Shown {
@@ -64,6 +71,7 @@ pub LayoutError is Shown {
       :name_used_twice(name) => "two tiers are named \"{name}\""
       :line_used_twice(direction, at) => "the layout gives the {line_name(direction, at)} two jobs"
       :outside_grid(direction, at) => "the grid has no {line_name(direction, at)}"
+      :no_star(label) => "the label \"{label}\" needs a * to stand for the heading that it names"
       :bad_rounding(text) => "rounded_to has to be a number such as 0.1, and not \"{text}\""
     }
   }
@@ -75,6 +83,10 @@ pub fn Layout.check(self, height: Size, width: Size) fails LayoutError {
   var names = Set<Text>()
   for tier in @heading_rows + @heading_columns {
     if not names.add(tier.name) { fail :name_used_twice(tier.name) }
+  }
+
+  for mark in @subtotal_rows + @subtotal_columns {
+    if mark is :named(label) and not label.has('*') { fail :no_star(label) }
   }
 
   check_lines(:row, height, @heading_rows, @note_rows)

@@ -26,3 +26,5 @@ test "a note line has to be inside the grid, and can't be a tier" {
   expect Layout { ..plain, note_rows: [3] }.check(3, 1) fails :outside_grid(:row, 3)
   expect Layout { ..plain, note_columns: [0] }.check(3, 1) fails :line_used_twice(:column, 0)
 }
+
+expect Layout { subtotal_rows: [:named("Total")] }.check(1, 1) fails :no_star("Total")

@@ -56,3 +56,62 @@ test "a label has to match the whole heading, and one that matches none is repor
   expect found.records.size == 2
   expect problems(found) == [`the mark group("Total") finds no row`]
 }
+
+test "a section's subtotal goes back to the last one, and not past its parent's edge" {
+  found = marked(["shop", "item"], [:section("Subtotal"), :group("Total")], """
+    East  | Apples   | 1
+          | Pears    | 2
+          | Subtotal | 3
+          | Beef     | 4
+          | Subtotal | 4
+          | Milk     | 8
+    West  | Beef     | 16
+          | Subtotal | 16
+    Total | Apples   | 1
+          | Subtotal | 1
+          | Beef     | 20
+          | Milk     | 8
+          | Subtotal | 28
+    """)
+  expect covers(found) == [
+    "C3 [0, 1] x [2]",
+    "C5 [3] x [2]",
+    "C8 [6] x [2]",
+    "C9 [0] x [2]",
+    "C10 [0] x [2]",
+    "C11 [3, 6] x [2]",
+    "C12 [5] x [2]",
+    "C13 [3, 5, 6] x [2]",
+  ]
+
+  expect found.problems.is_empty()
+}
+
+test "a pivot table's totals name the headings beside them" {
+  found = marked(["region", "town"], [:grand("Grand Total"), :named("* Total")], """
+    North       | Leeds | 1
+                | York  | 2
+    North Total |       | 3
+    South       | Bath  | 4
+    South Total |       | 4
+    Grand Total |       | 7
+    """)
+  expect covers(found) == ["C3 [0, 1] x [2]", "C5 [3] x [2]", "C6 [0, 1, 3] x [2]"]
+  expect found.problems.is_empty()
+}
+
+test "a grand total isn't held in by the heading that it stands under" {
+  found = marked(["region", "town"], [:named("Total *"), :grand("All")], """
+    North       | Leeds | 1
+    South       | Bath  | 2
+    Total South |       | 2
+                | All   | 3
+    """)
+  expect covers(found) == ["C3 [1] x [2]", "C4 [0, 1] x [2]"]
+}
+
+test "a total that names no heading covers nothing, and is reported" {
+  found = marked(["region"], [:named("* total")], "North | 1\nNroth total | 1")
+  expect covers(found) == ["B2 [] x [1]"]
+  expect problems(found) == ["the subtotal in B2 differs from its cells' sum of 0"]
+}
