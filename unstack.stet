@@ -11,8 +11,6 @@ import ./src/grid
 import ./src/kinds
 import ./src/layout
 
-pub type Figure = figure.Figure
-
 pub type Layout = layout.Layout
 pub type Tier = layout.Tier
 pub type Mark = layout.Mark
@@ -105,7 +103,7 @@ pub fn read(cells: [List<Text>], plan: Layout) -> Table fails LayoutError | Prob
 // Like `read`, but returns the table whatever its problems, for the caller to go through.
 pub fn inspect(cells: [List<Text>], plan: Layout) -> Table fails LayoutError {
   plan.check(cells.size, grid.width(cells))
-  step = plan.figures.rounding_step()
+  step = layout.rounding_step(plan.figures)
   var lines = kinds.of_lines(cells, plan)
   rows = Band.read(cells, :row, plan.heading_columns, lines.rows)
   columns = Band.read(cells, :column, plan.heading_rows, lines.columns)

@@ -35,9 +35,12 @@ pub data Figures {
   rounded_to: Text = "0",
 }
 
-pub fn Figures.rounding_step(self) -> Figure fails LayoutError {
-  if figure.parse(@rounded_to, :point, []) is some(step) and not step.units.negative { return step }
-  fail :bad_rounding(@rounded_to)
+pub fn rounding_step(figures: Figures) -> Figure fails LayoutError {
+  if figure.parse(figures.rounded_to, :point, []) is some(step) and not step.units.negative {
+    return step
+  }
+
+  fail :bad_rounding(figures.rounded_to)
 }
 
 pub data Layout {
