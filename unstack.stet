@@ -14,6 +14,7 @@ import ./src/layout
 pub type Layout = layout.Layout
 pub type Tier = layout.Tier
 pub type Mark = layout.Mark
+pub type Fixed = layout.Fixed
 pub type Figures = layout.Figures
 pub type DecimalMark = figure.DecimalMark
 pub type Direction = layout.Direction

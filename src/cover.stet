@@ -3,7 +3,7 @@ import unicode
 import ./band { Band }
 import ./grid { tidy }
 import ./kinds { Kind }
-import ./layout { Mark }
+import ./layout { Fixed, Mark }
 
 pub data Covers {
   // For each line of subtotals, the lines that it covers, in order.
@@ -54,11 +54,13 @@ type Finder {
   labels: List<List<Label>>,
   // The lines that have each key in each tier, in order.
   lines_with: Map<(Size, Text), List<Size>>,
+  fixed: Map<Size, Fixed>,
+  finds_unlabeled: Bool,
   used: Set<Mark>,
 }
 
 fn Finder.new(band: Band, marks: [Mark]) -> Finder {
-  patterns = marks.map(mark => key_of(mark.label()))
+  patterns = marks.filter_map(mark => mark.label().map(label => (key_of(label), mark)))
   var labels = List<List<Label>>(), lines_with = Map<(Size, Text), List<Size>>()
   for depth, texts in band.labels {
     var tier = List<Label>()
@@ -68,7 +70,7 @@ fn Finder.new(band: Band, marks: [Mark]) -> Finder {
       } else {
         is_first = band.levels[depth].starts[line] == line or tier[line - 1].mark is not none
         section_start = if is_first { line } else { tier[line - 1].section_start }
-        label_of(texts[line], section_start, marks, patterns)
+        label_of(texts[line], section_start, patterns)
       }
 
       lines_with.get_or_insert((depth, label.key), []).push(line)
@@ -78,17 +80,22 @@ fn Finder.new(band: Band, marks: [Mark]) -> Finder {
     labels.push(tier)
   }
 
-  Finder { band, labels, lines_with, used: Set() }
+  var fixed = Map<Size, Fixed>()
+  for mark in marks {
+    if mark is :fixed(given) { fixed[given.at] = given }
+  }
+
+  Finder { band, labels, lines_with, fixed, finds_unlabeled: marks.has(:unlabeled), used: Set() }
 }
 
 // Marks ignore case, so that "Total" finds "TOTAL".
 fn key_of(text: Str) -> Text { unicode.name_key(tidy(text)) }
 
-fn label_of(text: Str, section_start: Size, marks: [Mark], patterns: [Text]) -> Label {
+fn label_of(text: Str, section_start: Size, patterns: [(Text, Mark)]) -> Label {
   key = key_of(text)
-  for at, pattern in patterns {
+  for (pattern, mark) in patterns {
     if not key.is_empty() and matched(pattern, key) is some(starred) {
-      return Label { key, mark: marks[at], starred: starred.trim(), section_start }
+      return Label { key, mark, starred: starred.trim(), section_start }
     }
   }
 
@@ -108,9 +115,31 @@ fn matched(pattern: Str, key: Str) -> Str? {
   }
 }
 
-// Returns what a line covers, or none if it isn't a subtotal. Its outermost mark gives the range.
-// The headings under that narrow it, so that "Total / Q1" covers just the first quarters.
+// Returns what a line covers, or none if it isn't a subtotal.
 fn Finder.scope(edit self, line: Size) -> Scope? {
+  @fixed_scope(line) else @labeled_scope(line) else @unlabeled_scope(line)
+}
+
+fn Finder.fixed_scope(edit self, line: Size) -> Scope? {
+  fixed = try @fixed.get(line)
+  @used.add(:fixed(fixed))
+  Scope { first: fixed.first, end: fixed.last + 1 }
+}
+
+fn Finder.unlabeled_scope(edit self, line: Size) -> Scope? {
+  if not @finds_unlabeled { return none }
+  depth = try @labels.find_last_where(tier => not tier[line].key.is_empty())
+  own = @band.levels[depth + 1]
+
+  // A heading that has no children at all, such as a region with no towns, heads plain data.
+  if @band.levels[@labels.size].last_of(line) == own.last_of(line) { return none }
+  @used.add(:unlabeled)
+  Scope { first: own.starts[line], end: own.last_of(line) + 1 }
+}
+
+// The line's outermost mark gives the range. The headings under that narrow it, so that
+// "Total / Q1" covers just the first quarters.
+fn Finder.labeled_scope(edit self, line: Size) -> Scope? {
   // A grand total in an inner tier only happens to stand under the last group.
   outer = try (@labels.find_last_where(tier => tier[line].mark is some(:grand(_)))
     else @labels.find_where(tier => tier[line].mark is not none))
@@ -133,7 +162,7 @@ fn Finder.range(self, depth: Size, line: Size) -> (Size, Size) {
   match label.mark {
     some(:grand(_)) => (0, parent.starts.size)
     some(:section(_)) => (label.section_start, @band.levels[depth + 1].starts[line])
-    some(:group(_) | :named(_)) | none => (parent.starts[line], parent.last_of(line) + 1)
+    else => (parent.starts[line], parent.last_of(line) + 1)
   }
 }
 
@@ -148,7 +177,7 @@ fn Finder.wanted_keys(self, depth: Size, line: Size, is_under_mark: Bool) -> Set
       (first, end) = @range(depth, line)
       Set.of(@labels[depth][first..end].map(other => other.key))
     }
-    some(:group(_) | :section(_) | :grand(_)) => none
+    some(_) => none
   }
 }
 

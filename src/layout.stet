@@ -15,10 +15,19 @@ pub type Mark =
   | grand(Text)
   // Covers the heading beside it that the * stands for, as "* total" does in "North total".
   | named(Text)
+  // A line that has a heading but none of that heading's children, such as a region's own row
+  // above its towns. It covers the rest of the heading's reach.
+  | unlabeled
+  // For any other subtotal. It comes before the marks that go by headings.
+  | fixed(Fixed)
 
-pub fn Mark.label(self) -> Str {
+// The line at `at` covers those from `first` to `last`, including both.
+pub data Fixed { at: Size, first: Size, last: Size }
+
+pub fn Mark.label(self) -> Str? {
   match self {
     :group(label) | :section(label) | :grand(label) | :named(label) => label
+    :unlabeled | :fixed(_) => none
   }
 }
 
@@ -65,6 +74,7 @@ pub type LayoutError =
   | name_used_twice(Text)
   | line_used_twice(Direction, Size)
   | outside_grid(Direction, Size)
+  | backward_range(Direction, Size)
   | no_star(Text)
   | bad_rounding(Text)
 
@@ -74,6 +84,7 @@ pub LayoutError is Shown {
       :name_used_twice(name) => "two tiers are named \"{name}\""
       :line_used_twice(direction, at) => "the layout gives the {line_name(direction, at)} two jobs"
       :outside_grid(direction, at) => "the grid has no {line_name(direction, at)}"
+      :backward_range(direction, at) => "the {line_name(direction, at)} covers a backward range"
       :no_star(label) => "the label \"{label}\" needs a * to stand for the heading that it names"
       :bad_rounding(text) => "rounded_to has to be a number such as 0.1, and not \"{text}\""
     }
@@ -88,17 +99,24 @@ pub fn Layout.check(self, height: Size, width: Size) fails LayoutError {
     if not names.add(tier.name) { fail :name_used_twice(tier.name) }
   }
 
-  for mark in @subtotal_rows + @subtotal_columns {
-    if mark is :named(label) and not label.has('*') { fail :no_star(label) }
-  }
-
-  check_lines(:row, height, @heading_rows, @note_rows)
-  check_lines(:column, width, @heading_columns, @note_columns)
+  check_lines(:row, height, @heading_rows, @note_rows, @subtotal_rows)
+  check_lines(:column, width, @heading_columns, @note_columns, @subtotal_columns)
 }
 
-fn check_lines(direction: Direction, count: Size, tiers: [Tier], notes: [Size]) fails LayoutError {
+fn check_lines(direction: Direction, count: Size, tiers: [Tier], notes: [Size], marks: [Mark])
+    fails LayoutError {
+  var lines = tiers.map(tier => tier.at) + Set.of(notes).keys()
+  for mark in marks {
+    if mark is :named(label) and not label.has('*') { fail :no_star(label) }
+    if mark is :fixed(fixed) {
+      if fixed.first > fixed.last { fail :backward_range(direction, fixed.at) }
+      if fixed.last >= count { fail :outside_grid(direction, fixed.last) }
+      lines.push(fixed.at)
+    }
+  }
+
   var used = Set<Size>()
-  for at in tiers.map(tier => tier.at) + Set.of(notes).keys() {
+  for at in lines {
     if at >= count { fail :outside_grid(direction, at) }
     if not used.add(at) { fail :line_used_twice(direction, at) }
   }

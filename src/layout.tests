@@ -28,3 +28,15 @@ test "a note line has to be inside the grid, and can't be a tier" {
 }
 
 expect Layout { subtotal_rows: [:named("Total")] }.check(1, 1) fails :no_star("Total")
+
+fn with_fixed(at: Size, first: Size, last: Size) {
+  Layout { ..plain, subtotal_rows: [:fixed(Fixed { at, first, last })] }.check(5, 1)
+}
+
+test "a fixed subtotal has to fit the grid, on a line of its own" {
+  with_fixed(4, 2, 3)
+  expect with_fixed(5, 2, 3) fails :outside_grid(:row, 5)
+  expect with_fixed(4, 2, 5) fails :outside_grid(:row, 5)
+  expect with_fixed(4, 3, 2) fails :backward_range(:row, 4)
+  expect with_fixed(1, 2, 3) fails :line_used_twice(:row, 1)
+}

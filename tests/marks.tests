@@ -1,4 +1,4 @@
-import unstack { Layout, Mark, Table }
+import unstack { Fixed, Layout, Mark, Table }
 import ./helpers { covers, drawn, problems, shown, stacked }
 
 fn marked(side: [Str], marks: [Mark], picture: Str) -> Table {
@@ -114,4 +114,31 @@ test "a total that names no heading covers nothing, and is reported" {
   found = marked(["region"], [:named("* total")], "North | 1\nNroth total | 1")
   expect covers(found) == ["B2 [] x [1]"]
   expect problems(found) == ["the subtotal in B2 differs from its cells' sum of 0"]
+}
+
+test "a region's own row totals its towns, if it has any" {
+  found = marked(["region", "town"], [:unlabeled], """
+    North   |       | 3
+            | Leeds | 1
+            | York  | 2
+    Islands |       | 4
+    """)
+  expect covers(found) == ["C1 [1, 2] x [2]"]
+  expect shown(found.records) == ["C2 North/Leeds = 1", "C3 North/York = 2", "C4 Islands = 4"]
+}
+
+test "a fixed subtotal needs no heading, and leaves out the subtotals in its range" {
+  found = marked(["item"], [:section("Sum"), :fixed(Fixed { at: 4, first: 1, last: 4 })], """
+    a   | 1
+    b   | 2
+    Sum | 3
+    c   | 4
+        | 6
+    """)
+  expect covers(found) == ["B3 [0, 1] x [1]", "B5 [1, 3] x [1]"] and found.problems.is_empty()
+}
+
+test "a fixed mark on a spacer is reported" {
+  mark: Mark = :fixed(Fixed { at: 1, first: 0, last: 0 })
+  expect marked(["item"], [mark], "a | 1\n\nb | 1").problems == [:unused_mark(:row, mark)]
 }
