@@ -5,7 +5,7 @@ pub module
 import ./src/ambiguity
 import ./src/audit { Auditor }
 import ./src/band { Band }
-import ./src/cover
+import ./src/cover { Covers }
 import ./src/figure
 import ./src/grid
 import ./src/kinds
@@ -92,6 +92,14 @@ pub data Table {
   problems: List<Problem>,
 }
 
+// How many times a cell is listed, as a record, a subtotal, a heading or a note.
+pub spec fn Table.times_listed(self, at: Position) -> Int {
+  @records.count(record => record.at == at)
+    + @subtotals.count(total => total.cell.at == at)
+    + @heading_cells.count(cell => cell.at == at)
+    + @notes.count(cell => cell.at == at)
+}
+
 // Reads a grid, which is a list of rows that may differ in length. Fails if it has any problem.
 pub fn read(cells: [List<Text>], plan: Layout) -> Table fails LayoutError | Problems {
   claim if succeeds { result.problems.is_empty() }
@@ -103,6 +111,11 @@ pub fn read(cells: [List<Text>], plan: Layout) -> Table fails LayoutError | Prob
 
 // Like `read`, but returns the table whatever its problems, for the caller to go through.
 pub fn inspect(cells: [List<Text>], plan: Layout) -> Table fails LayoutError {
+  // Every nonblank cell is accounted for just once, and nothing else is.
+  claim if succeeds {
+    every at: Position { result.times_listed(at) == Int(grid.is_filled(cells, at)) }
+  }
+
   plan.check(cells.size, grid.width(cells))
   step = layout.rounding_step(plan.figures)
   var lines = kinds.of_lines(cells, plan)
@@ -111,20 +124,11 @@ pub fn inspect(cells: [List<Text>], plan: Layout) -> Table fails LayoutError {
   row_covers = cover.mark_subtotals(rows, plan.subtotal_rows, edit lines.rows)
   column_covers = cover.mark_subtotals(columns, plan.subtotal_columns, edit lines.columns)
   account = kinds.account_for(cells, lines)
-  var subtotals = List<Subtotal>()
-  if not account.subtotals.is_empty() {
+  subtotals = if account.subtotals.is_empty() {
+    List<Subtotal>()  // This saves parsing the numbers.
+  } else {
     auditor = Auditor.new(cells, plan.figures, step)
-    for cell in account.subtotals {
-      down = row_covers.of(cell.at.row)
-      across = column_covers.of(cell.at.column)
-      verdict = auditor.check(cell.at, down.value, across.value)
-      subtotals.push(Subtotal {
-        cell: record_of(cell, rows, columns),
-        rows: down,
-        columns: across,
-        verdict,
-      })
-    }
+    audit_all(records_of(account.subtotals, rows, columns), row_covers, column_covers, auditor)
   }
 
   problems = row_covers.unused.map(mark => Problem.unused_mark(:row, mark))
@@ -132,7 +136,7 @@ pub fn inspect(cells: [List<Text>], plan: Layout) -> Table fails LayoutError {
     + ambiguities(account.data, rows, columns)
     + subtotals.filter_map(problem_with)
   Table {
-    records: account.data.map(cell => record_of(cell, rows, columns)),
+    records: records_of(account.data, rows, columns),
     subtotals,
     heading_cells: account.headings,
     notes: account.notes,
@@ -142,9 +146,43 @@ pub fn inspect(cells: [List<Text>], plan: Layout) -> Table fails LayoutError {
   }
 }
 
-fn record_of(cell: Cell, rows: Band, columns: Band) -> Record {
-  headings = rows.over[cell.at.row] + columns.over[cell.at.column]
-  Record { at: cell.at, value: grid.trim(cell.text), headings }
+fn records_of(cells: [Cell], rows: Band, columns: Band) -> List<Record> {
+  claim every at: Position {
+    result.count(record => record.at == at) == cells.count(cell => cell.at == at)
+  }
+
+  var records = List<Record>()
+  for done, cell in cells {
+    invariant every at: Position {
+      records.count(record => record.at == at) == cells[..done].count(other => other.at == at)
+    }
+
+    headings = rows.over[cell.at.row] + columns.over[cell.at.column]
+    records.push(Record { at: cell.at, value: grid.trim(cell.text), headings })
+  }
+
+  records
+}
+
+fn audit_all(cells: [Record], down: Covers, across: Covers, auditor: Auditor) -> List<Subtotal> {
+  claim every at: Position {
+    result.count(total => total.cell.at == at) == cells.count(record => record.at == at)
+  }
+
+  var subtotals = List<Subtotal>()
+  for done, cell in cells {
+    invariant every at: Position {
+      subtotals.count(total => total.cell.at == at)
+        == cells[..done].count(record => record.at == at)
+    }
+
+    rows = down.of(cell.at.row)
+    columns = across.of(cell.at.column)
+    verdict = auditor.check(cell.at, rows.value, columns.value)
+    subtotals.push(Subtotal { cell, rows, columns, verdict })
+  }
+
+  subtotals
 }
 
 fn ambiguities(data_cells: [Cell], rows: Band, columns: Band) -> List<Problem> {

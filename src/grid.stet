@@ -38,6 +38,10 @@ pub fn trim(text: Str) -> Str { unicode.trim_where(text, is_invisible) }
 
 pub fn is_blank(text: Str) -> Bool { text.chars.all(is_invisible) }
 
+pub spec fn is_filled(grid: [List<Text>], at: Position) -> Bool {
+  at.row < grid.size and at.column < grid[at.row].size and not is_blank(grid[at.row][at.column])
+}
+
 // Returns a heading as a person reads it, without its indent and line breaks, and with one
 // spelling for each accented letter.
 pub fn tidy(text: Str) -> Text { unicode.nfc(unicode.words(trim(text)).join(" ")) }

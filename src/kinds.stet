@@ -1,5 +1,5 @@
 // Says what each line of a grid is for, and so what each cell is.
-import ./grid { Cell, Position, is_blank, trim, width }
+import ./grid { Cell, Position, is_blank, is_filled, trim, width }
 import ./layout { Layout, Tier }
 
 // A line that's set aside holds notes, or nothing at all.
@@ -81,10 +81,28 @@ pub data Account {
   notes: List<Cell> = [],
 }
 
+pub spec fn Account.times_listed(self, at: Position) -> Int {
+  @headings.count(cell => cell.at == at)
+    + @data.count(cell => cell.at == at)
+    + @subtotals.count(cell => cell.at == at)
+    + @notes.count(cell => cell.at == at)
+}
+
 pub fn account_for(cells: [List<Text>], kinds: Kinds) -> Account {
+  claim every at: Position { result.times_listed(at) == Int(is_filled(cells, at)) }
+
   var account = Account {}
   for row, texts in cells {
+    invariant every at: Position {
+      account.times_listed(at) == Int(at.row < row and is_filled(cells, at))
+    }
+
     for column, text in texts {
+      invariant every at: Position {
+        account.times_listed(at)
+          == Int((at.row < row or (at.row == row and at.column < column)) and is_filled(cells, at))
+      }
+
       if is_blank(text) { continue }
       cell = Cell { at: Position { row, column }, text }
       match role(kinds.rows[row], kinds.columns[column]) {
