@@ -11,6 +11,12 @@ pub type Runs { pub readonly starts: List<Size> }
     @starts[line] == line or @starts[line] == @starts[line - 1]
   }
 
+// Whether each line is in the same outer run as the line where its own run starts.
+pub spec fn Runs.is_inside(self, outer: Runs) -> Bool {
+  @starts.size == outer.starts.size
+    and every line, start in @starts { outer.starts[start] == outer.starts[line] }
+}
+
 // The parent of the outermost tier: one run over all the lines.
 pub fn Runs.whole(line_count: Size) -> Runs {
   claim result.starts.size == line_count and every start in result.starts { start == 0 }
@@ -26,7 +32,7 @@ pub fn Runs.divide(self, labels: [Text]) -> Runs {
   claim result.starts.size == labels.size
 
   // No heading reaches past the edge of its parent.
-  claim every line, start in result.starts { @starts[start] == @starts[line] }
+  claim result.is_inside(self)
 
   // No label is passed over: a line with one of its own is in a run that starts with it.
   claim every line, start in result.starts {
@@ -61,7 +67,22 @@ pub fn Runs.last_of(self, line: Size) -> Size {
 pub fn nest(line_count: Size, tiers: [List<Text>]) -> List<Runs> {
   require tiers.all(labels => labels.size == line_count)
 
+  claim result.size == tiers.size + 1 and every runs in result { runs.starts.size == line_count }
+
+  // No heading reaches past the edge of any heading above it.
+  claim every inner in 0..result.size {
+    every outer in 0..inner { result[inner].is_inside(result[outer]) }
+  }
+
   var levels: List<Runs> = [Runs.whole(line_count)]
-  for tier, labels in tiers { levels.push(levels[tier].divide(labels)) }
+  for tier, labels in tiers {
+    invariant levels.size == tier + 1 and every runs in levels { runs.starts.size == line_count }
+    invariant every inner in 0..levels.size {
+      every outer in 0..inner { levels[inner].is_inside(levels[outer]) }
+    }
+
+    levels.push(levels[tier].divide(labels))
+  }
+
   levels
 }
