@@ -2,14 +2,59 @@
 
 // Returns the positions of each set of two or more equal keys.
 pub fn repeats(keys: [(Size, Size)]) -> List<List<Size>> {
+  // Any two equal keys are reported together.
+  claim every a in 0..keys.size {
+    every b in 0..a {
+      if keys[a] == keys[b] {
+        any group in result { group.has(a) and group.has(b) }
+      }
+    }
+  }
+
+  // No others are.
+  claim every group in result { group.size > 1 and are_alike(keys, group) }
+
   var groups = Map<(Size, Size), List<Size>>()
-  for at, key in keys { groups.get_or_insert(key, []).push(at) }
+  for at, key in keys {
+    invariant every done in 0..at { groups.get(keys[done]) is some(group) and group.has(done) }
+    invariant every shared, group in groups {
+      every member in group { member < at and keys[member] == shared }
+    }
+
+    invariant every _, group in groups {
+      every i in 1..group.size { group[i - 1] < group[i] }
+    }
+
+    groups.get_or_insert(key, []).push(at)
+  }
+
   groups.values().filter(group => group.size > 1)
+}
+
+// Whether these are different positions that all hold the same key.
+pub spec fn are_alike(keys: [(Size, Size)], group: [Size]) -> Bool {
+  (every at in group { at < keys.size }) and every i in 1..group.size {
+    group[i - 1] < group[i] and keys[group[i - 1]] == keys[group[i]]
+  }
 }
 
 // Returns a number for each line, which two lines share exactly when their headings are the same.
 // A cell's headings are then two numbers, however long they are.
 pub fn number_paths(paths: [List<Text>]) -> List<Size> {
-  var numbers = Map<List<Text>, Size>()
-  paths.map(path => numbers.get_or_insert(path, numbers.size))
+  claim result.size == paths.size
+  claim every a in 0..paths.size {
+    every b in 0..paths.size { (result[a] == result[b]) == (paths[a] == paths[b]) }
+  }
+
+  // A path's number is the first line that has it.
+  var first_with = Map<List<Text>, Size>(), numbers = List<Size>()
+  for line, path in paths {
+    invariant numbers.size == line
+    invariant every done in 0..line { first_with.get(paths[done]) == numbers[done] }
+    invariant every known, first in first_with { first < line and paths[first] == known }
+
+    numbers.push(first_with.get_or_insert(path, line))
+  }
+
+  numbers
 }
