@@ -57,8 +57,17 @@ pub fn Auditor.check(self, at: Position, rows: [Size], columns: [Size]) -> Verdi
 }
 
 fn compare(stated: Figure, parts: [read Figure], step: Figure) -> Verdict {
+  spec finest = max(max(stated.places, parts.map(part => part.places).max() else 0), step.places)
+  spec error = stated.exact(finest) - parts.sum(part => part.exact(finest))
+  spec is_near = 2 * max(error, -error) <= (parts.size + 1) * step.exact(finest)
+
+  claim (result is :agrees) == (error == 0)
+  claim (result is :within_rounding(_)) == (error != 0 and parts.size >= 2 and is_near)
+  claim result is :agrees | :within_rounding(_) | :differs(_)
+
   sum = figure.sum(parts)
   places = max(max(stated.places, sum.places), step.places)
+  proof figure.sum_holds_when_finer(sum, parts, places)
   gap = stated.units_at(places).sub(sum.units_at(places)).abs()
   if gap.is_zero() { return :agrees }
 

@@ -12,22 +12,64 @@ pub table DecimalMark | mark: Ascii | other: Ascii {
 // The number is units / 10^places.
 pub data Figure { units: Integer, places: Size }
 
+// The exact number, in units of a place that's at least as fine as its own.
+pub spec fn Figure.exact(self, places: Int) -> Int {
+  @units.value() * Int(10).power(max(places - @places, 0))
+}
+
 // The sum has as many places as its finest part.
 pub fn sum(parts: [read Figure]) -> Figure {
+  claim every part in parts { part.places <= result.places }
+  claim result.places == (parts.map(part => part.places).max() else 0)
+  claim result.units.value() == parts.sum(part => part.exact(result.places))
+
   places = parts.map(part => part.places).max() else 0
   var units = Integer.from_int(0)
-  for part in parts { units = units.add(part.units_at(places)) }
+  for done, part in parts {
+    invariant units.value() == parts[..done].sum(other => other.exact(places))
+
+    units = units.add(part.units_at(places))
+  }
+
   Figure { units, places }
+}
+
+// A sum that's right in its own place is right in any finer one.
+pub proof fn sum_holds_when_finer(total: Figure, parts: [read Figure], places: Int) {
+  require places >= total.places, every part in parts { part.places <= total.places }
+  require total.units.value() == parts.sum(part => part.exact(total.places))
+  claim total.exact(places) == parts.sum(part => part.exact(places))
+
+  factor = Int(10).power(places - total.places)
+  prove every part in parts { part.exact(places) == factor * part.exact(total.places) } by {
+    power_of_sum(10, total.places - part.places, places - total.places)
+  }
+
+  sum_scaled(parts, factor, part => part.exact(total.places), part => part.exact(places))
 }
 
 // Returns the number in units of a place that's at least as fine as its own.
 pub fn Figure.units_at(self, places: Size) -> Integer {
   require places >= @places
+  claim result.value() == @exact(places)
 
   if places == @places { @units } else { @units.mul(power_of_ten(places - @places)) }
 }
 
-fn power_of_ten(exponent: Size) -> Integer { Nat.from_u64(10).pow(exponent).to_integer() }
+fn power_of_ten(exponent: Size) -> Integer {
+  claim result.value() == Int(10).power(exponent)
+
+  proof powers_agree(exponent)
+  Nat.from_u64(10).pow(exponent).to_integer()
+}
+
+// The package big has its own definition of a power.
+proof fn powers_agree(exponent: Int) {
+  require exponent >= 0
+  claim big.power(10, exponent) == Int(10).power(exponent)
+
+  if exponent > 0 { powers_agree(exponent - 1) }
+}
 
 pub Figure is Shown {
   fn text(self) -> Text {
