@@ -19,6 +19,9 @@ pub fn Covers.of(self, line: Size) -> Frozen<List<Size>> {
 
 // Changes the kind of each marked line to :subtotal.
 pub fn mark_subtotals(band: Band, marks: [Mark], edit kinds: List<Kind>) -> Covers {
+  // Nothing is counted twice by way of another subtotal.
+  claim every _, covered in result.lines { are_data(covered.value, kinds) }
+
   if marks.is_empty() { return Covers { lines: Map(), unused: [] } }
   var finder = Finder.new(band, marks), scopes = Map<Size, Scope>()
   for line, edit kind in kinds {
@@ -29,8 +32,17 @@ pub fn mark_subtotals(band: Band, marks: [Mark], edit kinds: List<Kind>) -> Cove
   }
 
   var lines = Map<Size, Frozen<List<Size>>>()
-  for line, scope in scopes { lines[line] = Frozen.of(finder.covered(scope, kinds)) }
+  for line, scope in scopes {
+    invariant every _, covered in lines { are_data(covered.value, kinds) }
+
+    lines[line] = Frozen.of(finder.covered(scope, kinds))
+  }
+
   Covers { lines, unused: marks.filter(mark => not finder.used.has(mark)) }
+}
+
+pub spec fn are_data(lines: [Size], kinds: [Kind]) -> Bool {
+  every line in lines { line < kinds.size and kinds[line] is :data }
 }
 
 // A subtotal covers the lines of data in a range that have the wanted headings.
@@ -182,10 +194,15 @@ fn Finder.wanted_keys(self, depth: Size, line: Size, is_under_mark: Bool) -> Set
 }
 
 fn Finder.covered(self, scope: Scope, kinds: [Kind]) -> List<Size> {
-  @candidates(scope).filter(line => {
-    kinds[line] is :data
-      and scope.wanted.all(wanted => wanted.keys.has(@labels[wanted.depth][line].key))
-  })
+  claim are_data(result, kinds)
+
+  var lines = List<Size>()
+  for line in @candidates(scope) {
+    is_wanted = scope.wanted.all(wanted => wanted.keys.has(@labels[wanted.depth][line].key))
+    if is_wanted and kinds[line] is :data { lines.push(line) }
+  }
+
+  lines
 }
 
 // Starts from the rarest wanted headings. Scanning the whole range for each line under "Total"
