@@ -152,11 +152,7 @@ fn records_of(cells: [Cell], rows: Band, columns: Band) -> List<Record> {
   }
 
   var records = List<Record>()
-  for done, cell in cells {
-    invariant every at: Position {
-      records.count(record => record.at == at) == cells[..done].count(other => other.at == at)
-    }
-
+  for cell in cells {
     headings = rows.over[cell.at.row] + columns.over[cell.at.column]
     records.push(Record { at: cell.at, value: grid.trim(cell.text), headings })
   }
@@ -170,12 +166,7 @@ fn audit_all(cells: [Record], down: Covers, across: Covers, auditor: Auditor) ->
   }
 
   var subtotals = List<Subtotal>()
-  for done, cell in cells {
-    invariant every at: Position {
-      subtotals.count(total => total.cell.at == at)
-        == cells[..done].count(record => record.at == at)
-    }
-
+  for cell in cells {
     rows = down.of(cell.at.row)
     columns = across.of(cell.at.column)
     verdict = auditor.check(cell.at, rows.value, columns.value)

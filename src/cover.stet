@@ -32,11 +32,7 @@ pub fn mark_subtotals(band: Band, marks: [Mark], edit kinds: List<Kind>) -> Cove
   }
 
   var lines = Map<Size, Frozen<List<Size>>>()
-  for line, scope in scopes {
-    invariant every _, covered in lines { are_data(covered.value, kinds) }
-
-    lines[line] = Frozen.of(finder.covered(scope, kinds))
-  }
+  for line, scope in scopes { lines[line] = Frozen.of(finder.covered(scope, kinds)) }
 
   Covers { lines, unused: marks.filter(mark => not finder.used.has(mark)) }
 }

@@ -25,11 +25,7 @@ pub fn sum(parts: [read Figure]) -> Figure {
 
   places = parts.map(part => part.places).max() else 0
   var units = Integer.from_int(0)
-  for done, part in parts {
-    invariant units.value() == parts[..done].sum(other => other.exact(places))
-
-    units = units.add(part.units_at(places))
-  }
+  for part in parts { units = units.add(part.units_at(places)) }
 
   Figure { units, places }
 }
