@@ -7,6 +7,8 @@ The spec is a short brief. These are the readings taken, for the owner to confir
   cells are often exported. "2023, 2023" is one heading over two columns.
 - **Is a subtotal checked against other subtotals?** Taken as no. It's checked against the data
   cells that it covers, so one wrong cell shows in every total that it's part of.
+- **Does a blank data cell give a record?** Taken as no.
+- **Can two tiers share a column, told apart by indents?** Taken as no. They're read as one tier.
 
 ## Rules that must always hold
 1. A heading never reaches past the edge of its parent heading.
@@ -15,3 +17,15 @@ The spec is a short brief. These are the readings taken, for the owner to confir
 4. Two data cells with identical headings are reported as ambiguous, and no others are.
 5. A marked subtotal never becomes a record, and nothing is counted twice in checking one.
 6. A subtotal is never said to agree unless the cells that it covers add up to it.
+
+## Other rules
+- A cell is blank if it has only whitespace, byte-order marks and zero-width spaces.
+- Headings are compared without regard to spacing or to how an accent was typed. Case counts.
+- A cell that no heading reaches in some tier still gives a record, without that tier.
+- The corner where the bands cross, and the label of a subtotal, count as heading cells.
+- A row that starts with a note prefix is kept as data if it has a later cell in a data column.
+- A `:fixed` mark overrides the labels on its line, and a label overrides `:unlabeled`.
+- A `:grand` total keeps the headings that reach it, though they don't limit what it covers.
+- A subtotal that covers no numbers is compared with 0, and a blank subtotal isn't checked.
+- Marks between thousands have to be in the usual places, so "1,5" isn't read as 15.
+- A cell with over 5,000 digits or places, or an exponent past that, isn't taken as a number.
