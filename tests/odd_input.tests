@@ -1,0 +1,45 @@
+import sim
+import unstack { Fixed, Layout, Mark, Table, Tier }
+
+fn listed_count(found: Table) -> Int {
+  found.records.size + found.subtotals.size + found.heading_cells.size + found.notes.size
+}
+
+test "any layout is read or refused, without a panic" (cells: List<List<Text>>, layout: Layout) {
+  _ = unstack.inspect(cells, layout) catch _ { return }
+}
+
+// Few of those layouts fit their grids, so these are made to: the lines may come in any order.
+type Job = plain | tier | note | fixed
+
+fn assigned(jobs: [Job], prefix: Str) -> (List<Tier>, List<Size>, List<Mark>) {
+  var tiers = List<Tier>(), notes = List<Size>(), marks = List<Mark>()
+  for at, job in jobs {
+    match job {
+      :plain => {}
+      :tier => tiers.insert(Sim.below(tiers.size + 1), Tier { name: "{prefix}{at}", at })
+      :note => notes.push(at)
+      :fixed => marks.push(:fixed(Fixed { at, first: 0, last: jobs.size - 1 }))
+    }
+  }
+
+  (tiers, notes, marks + [:unlabeled, :section("1"), :named("a*"), :grand("-"), :group("*é")])
+}
+
+test "a layout that fits is read, wherever its lines are" (rows: [Job; 7], columns: [Job; 6]) {
+  texts: List<Text> = ["", "", "\u{a0}", "1", "-", "a", "a1", "aé", "* note", "2.50"]
+  cells = List.filled_by(7, _ => List.filled_by(6, _ => texts[Sim.below(texts.size)]))
+  (heading_rows, note_rows, subtotal_rows) = assigned(rows, "row ")
+  (heading_columns, note_columns, subtotal_columns) = assigned(columns, "column ")
+  found = unstack.inspect(cells, Layout {
+    heading_rows,
+    heading_columns,
+    subtotal_rows,
+    subtotal_columns,
+    note_rows,
+    note_columns,
+    note_prefixes: ["*"],
+  })
+
+  expect listed_count(found) == cells.sum(row => row.count(text => text != "" and text != "\u{a0}"))
+}
