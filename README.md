@@ -84,9 +84,9 @@ A verdict is `:agrees`, `:within_rounding(sum)`, `:withheld(cell)`, `:differs(su
 ## What's proved, and what's tested
 These are proved for every call that returns:
 - **Every nonblank cell is listed just once,** as a record, a subtotal, a heading or a note, and nothing else is listed. That it's in the right list, and what counts as blank, are only tested.
-- **A heading's reach never passes the edge of any heading above it,** never passes over another label in its tier, and ends for no other reason. Reading the labels from the grid, and attaching headings to records by their reach, are only tested.
+- **A heading's reach never passes the edge of any heading above it,** or another heading in its tier, and it ends at nothing else. That's the step that divides a tier among its headings. Giving it each tier's labels, and turning its answer into `first`, `last` and each record's headings, are only tested.
 - **Any two cells with the same key are grouped as ambiguous, and no others are,** and two lines get the same number in that key exactly when their headings are the same. Putting those together, and into the report, is only tested.
 - **A subtotal agrees exactly when it equals the sum of its numbers,** and is within rounding exactly when it has two or more and is off by at most half a step for itself and for each. It never covers another line of subtotals. Choosing which lines of data it covers, and gathering and parsing their numbers, are only tested.
-- **`read` never returns a table that lists a problem.**
+- **`read` never returns a table that lists a problem.** That it returns the others is only tested.
 
 The tests also compare records, ambiguities and subtotals with a plain model on random grids, and read a grid of a million cells, which takes about a second. Indexes are checked at run time, and it isn't proved that no call panics.
