@@ -1,35 +1,107 @@
 // Compares the package with a slow, plain model on random grids. The model shares no code with it:
 // it fills headings in line by line, and asks of each pair of lines whether one covers the other.
 import random
-import unstack { Fixed, Layout, Mark, Position, Table, Verdict }
-import ./helpers { tiers }
+import unstack { Direction, Fixed, Heading, Layout, Mark, Position, Problem, Table, Tier, Verdict }
 
 // There are few labels, so that they often repeat. Those in capitals are subtotals.
 const labels: List<Text> = ["", "", "", "", "a", "a", "b", "b", "c", "T", "S", "G", "a N", "b N"]
 const values: List<Text> = ["", "", "0", "0", "1", "1", "2", "-1"]
 const marks: List<Mark> = [:group("T"), :section("S"), :grand("G"), :named("* N")]
 
-// The rows of a grid, or its columns.
-data Side { depth: Size, size: Size, notes: List<Size>, marks: List<Mark> }
+// The rows of a grid, or its columns. The tiers are written along some of these lines.
+data Side { size: Size, tiers: List<Tier>, notes: List<Size>, marks: List<Mark> }
 
-fn random_side(edit rng: random.Rng) -> Side {
+fn Side.has_tier(self, line: Size) -> Bool { @tiers.any(tier => tier.at == line) }
+
+fn Side.is_note(self, line: Size) -> Bool {
+  is_title = not @has_tier(line) and @tiers.any(tier => tier.at > line)
+  is_title or @notes.has(line)
+}
+
+data Sample { grid: List<List<Text>>, down: Side, across: Side, prefixes: List<Text> }
+
+fn indexes(count: Size) -> List<Size> { List.filled_by(count, at => Size(at)) }
+
+fn random_side(edit rng: random.Rng, names: [Str]) -> Side {
+  // The tiers come in any order, with up to two lines of titles among them.
   depth = rng.below(4)
-  size = 4 + rng.below(9)
-  var side = Side { depth, size, notes: [], marks: marks.filter(_ => rng.below(3) > 0) }
+  var top = indexes(depth + max(rng.below(5) - 2, 0))
+  rng.shuffle(edit top)
+  tiers = List.filled_by(depth, tier => Tier { name: names[tier], at: top[tier] })
+  size = top.size + 1 + rng.below(10)
+  var side = Side { size, tiers, notes: [], marks: marks.filter(_ => rng.below(3) > 0) }
   if rng.below(3) == 0 { side.marks.push(:unlabeled) }
-  special = depth + rng.below(size - depth)
-  first = rng.below(size)
-  match rng.below(4) {
-    0 => side.notes.push(special)
-    1 => side.marks.push(:fixed(Fixed {
-      at: special,
-      first,
-      last: first + rng.below(size - first),
-    }))
-    else => {}
+  for at in 0..size {
+    if side.has_tier(at) { continue }
+    first = rng.below(size)
+    match rng.below(20) {
+      0 => side.notes.push(at)
+      1 => side.marks.push(:fixed(Fixed { at, first, last: first + rng.below(size - first) }))
+      else => {}
+    }
   }
 
   side
+}
+
+fn random_sample(edit rng: random.Rng) -> Sample {
+  down = random_side(edit rng, ["p", "q", "r"])
+  across = random_side(edit rng, ["x", "y", "z"])
+  var grid = List.filled(down.size, List.filled(across.size, Text("")))
+  blank_columns = indexes(across.size).filter(_ => rng.below(12) == 0)
+  for row, edit texts in grid {
+    // Some rows are blank but for a footnote, and some of those have a cell or two as well.
+    is_sparse = rng.below(5) == 0
+    for column, edit text in texts {
+      if blank_columns.has(column) or (is_sparse and rng.below(12) > 0) { continue }
+      is_heading = down.has_tier(row) or across.has_tier(column)
+      text = if is_heading {
+        labels[rng.below(labels.size)]
+      } else {
+        values[rng.below(values.size)]
+      }
+    }
+
+    if is_sparse and rng.below(2) == 0 { texts[rng.below(texts.size)] = "* f" }
+  }
+
+  prefixes: List<Text> = if rng.below(4) == 0 { [] } else { ["Source:", "*"] }
+  Sample { grid, down, across, prefixes }
+}
+
+fn Sample.layout(self) -> Layout {
+  Layout {
+    heading_rows: @down.tiers,
+    heading_columns: @across.tiers,
+    subtotal_rows: @down.marks,
+    subtotal_columns: @across.marks,
+    note_rows: @down.notes,
+    note_columns: @across.notes,
+    note_prefixes: @prefixes,
+  }
+}
+
+// Rows after the first leave off their trailing blanks.
+fn Sample.ragged(self) -> List<List<Text>> {
+  var rows = copy @grid
+  for edit texts in rows[1..] {
+    texts.truncate((texts.find_last_where(text => text != "") else -1) + 1)
+  }
+
+  rows
+}
+
+// Returns the rows, with the footnotes among their notes.
+fn Sample.with_footnotes(self) -> Side {
+  footnotes = indexes(@down.size).filter(row => {
+    filled = indexes(@across.size).filter(at => @grid[row][at] != "" and not @across.is_note(at))
+    not @down.has_tier(row)
+      and not filled.is_empty()
+      and @prefixes.any(prefix => @grid[row][filled[0]].starts_with(prefix))
+      and filled[1..].all(column => @across.has_tier(column))
+  })
+
+  Side { ..@down, notes: @down.notes + footnotes }
 }
 
 // A line that isn't a tier, a note or a spacer, with its heading in each tier.
@@ -37,16 +109,15 @@ data Line { at: Size, path: List<Text> }
 
 // Copies the line before, until a tier says something new. From there on, nothing is copied.
 fn lines_of(grid: [List<Text>], side: Side, across: Side) -> List<Line> {
-  var lines = List<Line>(), path = List.filled(across.depth, Text(""))
-  for at in side.depth..side.size {
-    is_spacer = List
-      .filled_by(across.size, other => other)
-      .all(other => grid[at][other] == "" or across.notes.has(other))
-    if is_spacer or side.notes.has(at) { continue }
+  var lines = List<Line>(), path = List.filled(across.tiers.size, Text(""))
+  for at in 0..side.size {
+    is_spacer = indexes(across.size).all(other => grid[at][other] == "" or across.is_note(other))
+    if is_spacer or side.is_note(at) or side.has_tier(at) { continue }
     var is_new = false
-    for tier in 0..across.depth {
-      if grid[at][tier] != "" and grid[at][tier] != path[tier] { is_new = true }
-      if is_new { path[tier] = grid[at][tier] }
+    for depth, tier in across.tiers {
+      text = grid[at][tier.at]
+      if text != "" and text != path[depth] { is_new = true }
+      if is_new { path[depth] = text }
     }
 
     lines.push(Line { at, path })
@@ -60,12 +131,44 @@ fn are_together(lines: [Line], a: Size, b: Size, tier_count: Size) -> Bool {
   lines[min(a, b)..=max(a, b)].all(line => line.path[..tier_count] == lines[a].path[..tier_count])
 }
 
-fn is_marked(text: Str, side: Side) -> Bool {
-  side.marks.any(mark => match mark {
+fn headings_of(lines: [Line], tiers: [Tier], direction: Direction) -> List<Heading> {
+  var headings = List<Heading>()
+  for depth, tier in tiers {
+    for at, line in lines {
+      reached = indexes(lines.size).filter(other => are_together(lines, at, other, depth + 1))
+      if line.path[depth] == "" or reached[0] != at { continue }
+      (row, column) = if direction is :row { (line.at, tier.at) } else { (tier.at, line.at) }
+      headings.push(Heading {
+        tier: tier.name,
+        text: line.path[depth],
+        at: Position { row, column },
+        first: line.at,
+        last: lines[reached[reached.size - 1]].at,
+      })
+    }
+  }
+
+  headings
+}
+
+fn mark_of(text: Str, side: Side) -> Mark? {
+  side.marks.first_where(mark => match mark {
     :group(label) | :section(label) | :grand(label) => text == label
     :named(_) => text.ends_with(" N")
     :unlabeled | :fixed(_) => false
   })
+}
+
+fn is_marked(text: Str, side: Side) -> Bool { mark_of(text, side) is not none }
+
+fn fixed_mark(line: Line, side: Side) -> Mark? {
+  side.marks.first_where(mark => mark is :fixed(fixed) and fixed.at == line.at)
+}
+
+// The tier whose mark says where a line's subtotal looks.
+fn top_mark(line: Line, side: Side) -> Int? {
+  line.path.find_last_where(text => mark_of(text, side) is some(:grand(_)))
+    else line.path.find_where(text => is_marked(text, side))
 }
 
 fn is_in_section(lines: [Line], total: Size, other: Size, tier: Size, side: Side) -> Bool {
@@ -78,17 +181,12 @@ fn is_in_section(lines: [Line], total: Size, other: Size, tier: Size, side: Side
 
 // Returns none if the line isn't a subtotal, and otherwise whether it takes in the other line.
 fn takes_in(lines: [Line], total: Size, other: Size, side: Side) -> Bool? {
-  for mark in side.marks {
-    if mark is :fixed(fixed) and fixed.at == lines[total].at {
-      return fixed.first <= lines[other].at <= fixed.last
-    }
+  if fixed_mark(lines[total], side) is some(:fixed(fixed)) {
+    return fixed.first <= lines[other].at <= fixed.last
   }
 
   path = lines[total].path
-  indexes = List.filled_by(lines.size, at => Size(at))
-  outer = path.find_last_where(text => text == "G" and is_marked(text, side))
-    else path.find_where(text => is_marked(text, side))
-  if outer is some(top) {
+  if top_mark(lines[total], side) is some(top) {
     for tier in top..path.size {
       theirs = lines[other].path[tier]
       fits = if not is_marked(path[tier], side) {
@@ -96,9 +194,8 @@ fn takes_in(lines: [Line], total: Size, other: Size, side: Side) -> Bool? {
       } else if path[tier] == "S" and tier == top {
         is_in_section(lines, total, other, tier, side)
       } else if path[tier] == "S" {
-        indexes.any(
-          at => is_in_section(lines, total, at, tier, side) and lines[at].path[tier] == theirs
-        )
+        indexes(lines.size)
+          .any(at => is_in_section(lines, total, at, tier, side) and lines[at].path[tier] == theirs)
       } else {
         not path[tier].ends_with(" N") or path[tier] == "{theirs} N"
       }
@@ -110,7 +207,8 @@ fn takes_in(lines: [Line], total: Size, other: Size, side: Side) -> Bool? {
   }
 
   count = 1 + try path.find_last_where(text => text != "")
-  has_children = indexes.any(at => are_together(lines, total, at, count) and lines[at].path != path)
+  has_children =
+    indexes(lines.size).any(at => are_together(lines, total, at, count) and lines[at].path != path)
   if side.marks.has(:unlabeled) and has_children {
     are_together(lines, total, other, count)
   } else {
@@ -124,20 +222,49 @@ fn is_total(lines: [Line], at: Size, side: Side) -> Bool {
 
 fn covered(lines: [Line], total: Size, side: Side) -> List<Size> {
   if not is_total(lines, total, side) { return [lines[total].at] }
-  List
-    .filled_by(lines.size, at => Size(at))
+  indexes(lines.size)
     .filter(at => not is_total(lines, at, side) and takes_in(lines, total, at, side) == true)
     .map(at => lines[at].at)
 }
 
-fn number(text: Str) -> Int {
-  if text == "" { 0 } else { text.to_int() else panic("it's a value") }
+// A mark that's overridden wherever it matches has found nothing.
+fn unused_marks(lines: [Line], side: Side) -> List<Mark> {
+  var used = List<Mark>()
+  for at, line in lines {
+    if fixed_mark(line, side) is some(mark) {
+      used.push(mark)
+    } else if top_mark(line, side) is some(top) {
+      used.extend(line.path[top..].filter_map(text => mark_of(text, side)))
+    } else if is_total(lines, at, side) {
+      used.push(:unlabeled)
+    }
+  }
+
+  side.marks.filter(mark => not used.has(mark))
 }
 
-fn expect_as_modeled(grid: [List<Text>], down: Side, across: Side, found: Table) {
+fn number(text: Str) -> Int? {
+  if text == "" { 0 } else { text.to_int() }
+}
+
+fn verdict_on(grid: [List<Text>], total: Position, rows: [Size], columns: [Size]) -> Verdict {
+  parts = rows.flat_map(row => columns.map(column => Position { row, column }))
+  if (parts + [total]).first_where(at => number(grid[at.row][at.column]) is none) is some(at) {
+    return :not_a_number(at)
+  }
+
+  sum = parts.sum(at => number(grid[at.row][at.column]) else 0)
+  if number(grid[total.row][total.column]) == sum { :agrees } else { :differs("{sum}") }
+}
+
+fn expect_as_modeled(sample: Sample, found: Table) {
+  (grid, down, across) = (sample.grid, sample.with_footnotes(), sample.across)
   turned = List.filled_by(across.size, column => grid.map(row => row[column]))
   rows = lines_of(grid, down, across)
   columns = lines_of(turned, across, down)
+  expect found.row_headings.map(each => each.value) == headings_of(rows, across.tiers, :row)
+  expect found.column_headings.map(each => each.value) == headings_of(columns, down.tiers, :column)
+
   var records = List<(Position, Text, List<Text>)>()
   var subtotals = List<(Position, List<Size>, List<Size>, Verdict)>()
   for r, row in rows {
@@ -147,37 +274,40 @@ fn expect_as_modeled(grid: [List<Text>], down: Side, across: Side, found: Table)
       if text == "" { continue }
       if is_total(rows, r, down) or is_total(columns, c, across) {
         (in_rows, in_columns) = (covered(rows, r, down), covered(columns, c, across))
-        sum = in_rows.sum(y => in_columns.sum(x => number(grid[y][x])))
-        verdict: Verdict = if sum == number(text) { :agrees } else { :differs("{sum}") }
-        subtotals.push((at, in_rows, in_columns, verdict))
+        subtotals.push((at, in_rows, in_columns, verdict_on(grid, at, in_rows, in_columns)))
       } else {
         records.push((at, text, row.path + column.path))
       }
     }
   }
 
-  names = ["x", "y", "z"][..across.depth] + ["p", "q", "r"][..down.depth]
+  tiers = across.tiers + down.tiers
   expect records == found.records.map(record => {
-    (record.at, record.value, names.map(name => Text(record.heading(name) else "")))
+    (record.at, record.value, tiers.map(tier => Text(record.heading(tier.name) else "")))
   })
 
   expect subtotals == found.subtotals.map(total => {
     (total.cell.at, total.rows.value, total.columns.value, total.verdict)
   })
 
-  var twins = List<List<Position>>()
+  var problems = unused_marks(rows, down).map(mark => Problem.unused_mark(:row, mark))
+    + unused_marks(columns, across).map(mark => Problem.unused_mark(:column, mark))
   for (at, _, path) in records {
     same = records.filter(record => record.2 == path).map(record => record.0)
-    if same.size > 1 and same[0] == at { twins.push(same) }
+    if same.size > 1 and same[0] == at { problems.push(:ambiguous(same)) }
   }
 
-  expect twins == found.problems.filter_map(problem => {
-    if problem is :ambiguous(cells) { copy cells } else { none }
-  })
+  for (at, _, _, verdict) in subtotals {
+    if verdict is :differs(sum) { problems.push(:wrong_subtotal(at, sum)) }
+    if verdict is :not_a_number(cell) { problems.push(:unchecked_subtotal(at, cell)) }
+  }
+
+  expect found.problems == problems
 }
 
-// These look only at the answer, and not at the model.
-fn expect_no_harm(grid: [List<Text>], down: Side, across: Side, found: Table) {
+// These look only at the answer, and not at the model's lines.
+fn expect_no_harm(sample: Sample, found: Table) {
+  (grid, down, across) = (sample.grid, sample.with_footnotes(), sample.across)
   listed = found.records.map(record => record.at)
     + found.subtotals.map(total => total.cell.at)
     + (found.heading_cells + found.notes).map(cell => cell.at)
@@ -185,7 +315,7 @@ fn expect_no_harm(grid: [List<Text>], down: Side, across: Side, found: Table) {
     for column, text in texts {
       at = Position { row, column }
       expect listed.count(other => other == at) == Int(text != "")
-      is_note = down.notes.has(row) or across.notes.has(column)
+      is_note = down.is_note(row) or across.is_note(column)
       expect found.notes.any(cell => cell.at == at) == (text != "" and is_note)
     }
   }
@@ -206,37 +336,9 @@ fn expect_no_harm(grid: [List<Text>], down: Side, across: Side, found: Table) {
 test "random grids are read as the model reads them" (seed: u64) {
   var rng = random.new(seed)
   for _ in 0..10 {
-    down = random_side(edit rng)
-    across = random_side(edit rng)
-    var grid = List.filled(down.size, List.filled(across.size, Text("")))
-    for row, edit texts in grid {
-      if rng.below(8) == 0 { continue }
-      for column, edit text in texts {
-        is_heading = row < down.depth or column < across.depth
-        text = if is_heading {
-          labels[rng.below(labels.size)]
-        } else {
-          values[rng.below(values.size)]
-        }
-      }
-    }
-
-    // Rows after the first leave off their trailing blanks.
-    var ragged = copy grid
-    for edit texts in ragged[1..] {
-      texts.truncate((texts.find_last_where(text => text != "") else -1) + 1)
-    }
-
-    found = unstack.inspect(ragged, Layout {
-      heading_rows: tiers(["p", "q", "r"][..down.depth]),
-      heading_columns: tiers(["x", "y", "z"][..across.depth]),
-      subtotal_rows: down.marks,
-      subtotal_columns: across.marks,
-      note_rows: down.notes,
-      note_columns: across.notes,
-    })
-
-    expect_as_modeled(grid, down, across, found)
-    expect_no_harm(grid, down, across, found)
+    sample = random_sample(edit rng)
+    found = unstack.inspect(sample.ragged(), sample.layout())
+    expect_as_modeled(sample, found)
+    expect_no_harm(sample, found)
   }
 }
