@@ -1,12 +1,24 @@
 // Compares the package with a slow, plain model on random grids. The model shares no code with it:
 // it fills headings in line by line, and asks of each pair of lines whether one covers the other.
+// The model reads what each cell means, and the package gets one of many ways to write that.
+import decimal
 import random
-import unstack { Direction, Fixed, Heading, Layout, Mark, Position, Problem, Table, Tier, Verdict }
+import unstack {
+  Direction, Figures, Fixed, Heading, Layout, Mark, Position, Problem, Problems, Table, Tier,
+  Verdict,
+}
 
-// There are few labels, so that they often repeat. Those in capitals are subtotals.
-const labels: List<Text> = ["", "", "", "", "a", "a", "b", "b", "c", "T", "S", "G", "a N", "b N"]
-const values: List<Text> = ["", "", "0", "0", "1", "1", "2", "-1"]
-const marks: List<Mark> = [:group("T"), :section("S"), :grand("G"), :named("* N")]
+// There are few labels, so that they often repeat. T, S, G and N mark subtotals, in either case.
+const labels: List<Text> = [
+  "", "", "", "", "", "", "a", "a", "a", "A", "b é", "b é", "c",
+  "T", "t", "S", "s", "G", "a N", "b é n",
+]
+
+const marks: List<Mark> = [:group("T"), :section(" s"), :grand("G"), :named("*  N")]
+const values: List<Text> = ["", "", "", "0", "0", "1", "1", "2", "-1", "0.5", "1.0", "-0.25"]
+
+// A layout may say that "-" is zero, and that "x" is withheld.
+const rare_values: List<Text> = ["-", "-", "x", "x", "1000", "n/a"]
 
 // The rows of a grid, or its columns. The tiers are written along some of these lines.
 data Side { size: Size, tiers: List<Tier>, notes: List<Size>, marks: List<Mark> }
@@ -18,7 +30,15 @@ fn Side.is_note(self, line: Size) -> Bool {
   is_title or @notes.has(line)
 }
 
-data Sample { grid: List<List<Text>>, down: Side, across: Side, prefixes: List<Text> }
+data Sample {
+  grid: List<List<Text>>,
+  down: Side,
+  across: Side,
+  prefixes: List<Text>,
+  figures: Figures,
+}
+
+fn pick(edit rng: random.Rng, choices: [Text]) -> Text { choices[rng.below(choices.size)] }
 
 fn indexes(count: Size) -> List<Size> { List.filled_by(count, at => Size(at)) }
 
@@ -28,6 +48,12 @@ fn random_side(edit rng: random.Rng, names: [Str]) -> Side {
   var top = indexes(depth + max(rng.below(5) - 2, 0))
   rng.shuffle(edit top)
   tiers = List.filled_by(depth, tier => Tier { name: names[tier], at: top[tier] })
+
+  // Some sides are short and have no marks, or no grid would be free of problems.
+  if rng.below(5) == 0 {
+    return Side { size: top.size + 2, tiers, notes: [], marks: [] }
+  }
+
   size = top.size + 1 + rng.below(10)
   var side = Side { size, tiers, notes: [], marks: marks.filter(_ => rng.below(3) > 0) }
   if rng.below(3) == 0 { side.marks.push(:unlabeled) }
@@ -55,18 +81,23 @@ fn random_sample(edit rng: random.Rng) -> Sample {
     for column, edit text in texts {
       if blank_columns.has(column) or (is_sparse and rng.below(12) > 0) { continue }
       is_heading = down.has_tier(row) or across.has_tier(column)
-      text = if is_heading {
-        labels[rng.below(labels.size)]
-      } else {
-        values[rng.below(values.size)]
-      }
+      choices = if is_heading { labels } else if rng.below(12) == 0 { rare_values } else { values }
+      text = pick(edit rng, choices)
     }
 
     if is_sparse and rng.below(2) == 0 { texts[rng.below(texts.size)] = "* f" }
   }
 
   prefixes: List<Text> = if rng.below(4) == 0 { [] } else { ["Source:", "*"] }
-  Sample { grid, down, across, prefixes }
+  figures = Figures {
+    decimal_mark: if rng.below(2) == 0 { :point } else { :comma },
+    symbols: if rng.below(2) == 0 { [] } else { ["£"] },
+    zeros: if rng.below(4) == 0 { [] } else { ["-"] },
+    withheld: if rng.below(4) == 0 { [] } else { ["x"] },
+    rounded_to: pick(edit rng, ["0", "0", "0.1", "0.5", "1"]),
+  }
+
+  Sample { grid, down, across, prefixes, figures }
 }
 
 fn Sample.layout(self) -> Layout {
@@ -78,14 +109,43 @@ fn Sample.layout(self) -> Layout {
     note_rows: @down.notes,
     note_columns: @across.notes,
     note_prefixes: @prefixes,
+    figures: @figures,
   }
 }
 
-// Rows after the first leave off their trailing blanks.
-fn Sample.ragged(self) -> List<List<Text>> {
+// Writes a number in the layout's notation, and leaves other text alone.
+fn printed(text: Str, figures: Figures) -> Text {
+  if hundredths(text) is none { return text }
+  digits = if figures.decimal_mark is :point {
+    text.replace("1000", "1,000")
+  } else {
+    text.replace(".", ",").replace("1000", "1.000")
+  }
+
+  symbol = figures.symbols.first() else return digits
+  if digits.strip_prefix("-") is some(rest) { "({symbol}{rest})" } else { "{symbol}{digits}" }
+}
+
+// Returns the grid as a person might have typed it.
+fn Sample.written(self, edit rng: random.Rng) -> List<List<Text>> {
   var rows = copy @grid
-  for edit texts in rows[1..] {
-    texts.truncate((texts.find_last_where(text => text != "") else -1) + 1)
+  for row, edit texts in rows {
+    // Rows after the first leave off their trailing blanks.
+    if row > 0 {
+      texts.truncate((texts.find_last_where(text => text != "") else -1) + 1)
+    }
+
+    for edit text in texts {
+      spelled = if labels.has(text) {
+        gap = pick(edit rng, [" ", "  ", "\r\n", "\u{a0}"])
+        text.replace(" ", gap).replace("é", pick(edit rng, ["é", "e\u{301}"]))
+      } else {
+        printed(text, @figures)
+      }
+
+      margins: List<Text> = ["", "", "", " ", "\t", "\u{a0}", "\u{feff}", "\u{200b} "]
+      text = pick(edit rng, margins) + spelled + pick(edit rng, margins)
+    }
   }
 
   rows
@@ -151,10 +211,12 @@ fn headings_of(lines: [Line], tiers: [Tier], direction: Direction) -> List<Headi
   headings
 }
 
+fn is_alike(a: Str, b: Str) -> Bool { a.equals_no_case_ascii(b) }
+
 fn mark_of(text: Str, side: Side) -> Mark? {
   side.marks.first_where(mark => match mark {
-    :group(label) | :section(label) | :grand(label) => text == label
-    :named(_) => text.ends_with(" N")
+    :group(label) | :section(label) | :grand(label) => is_alike(text, label.trim())
+    :named(_) => text.lower_ascii().ends_with(" n")
     :unlabeled | :fixed(_) => false
   })
 }
@@ -189,15 +251,14 @@ fn takes_in(lines: [Line], total: Size, other: Size, side: Side) -> Bool? {
   if top_mark(lines[total], side) is some(top) {
     for tier in top..path.size {
       theirs = lines[other].path[tier]
-      fits = if not is_marked(path[tier], side) {
-        path[tier] == "" or theirs == path[tier]
-      } else if path[tier] == "S" and tier == top {
-        is_in_section(lines, total, other, tier, side)
-      } else if path[tier] == "S" {
-        indexes(lines.size)
-          .any(at => is_in_section(lines, total, at, tier, side) and lines[at].path[tier] == theirs)
-      } else {
-        not path[tier].ends_with(" N") or path[tier] == "{theirs} N"
+      fits = match mark_of(path[tier], side) {
+        none => path[tier] == "" or is_alike(theirs, path[tier])
+        some(:section(_)) if tier == top => is_in_section(lines, total, other, tier, side)
+        some(:section(_)) => indexes(lines.size).any(at => {
+          is_in_section(lines, total, at, tier, side) and is_alike(lines[at].path[tier], theirs)
+        })
+        some(:named(_)) => is_alike(path[tier], "{theirs} N")
+        some(_) => true
       }
 
       if not fits { return false }
@@ -243,18 +304,37 @@ fn unused_marks(lines: [Line], side: Side) -> List<Mark> {
   side.marks.filter(mark => not used.has(mark))
 }
 
-fn number(text: Str) -> Int? {
-  if text == "" { 0 } else { text.to_int() }
+fn places_in(text: Str) -> Int { text.cut('.').1?.size else 0 }
+
+fn hundredths(text: Str) -> Int? {
+  (try text.replace(".", "").to_int()) * 10.pow(2 - places_in(text))
 }
 
-fn verdict_on(grid: [List<Text>], total: Position, rows: [Size], columns: [Size]) -> Verdict {
-  parts = rows.flat_map(row => columns.map(column => Position { row, column }))
-  if (parts + [total]).first_where(at => number(grid[at.row][at.column]) is none) is some(at) {
+fn Sample.text(self, at: Position) -> Str { @grid[at.row][at.column] }
+
+fn Sample.number(self, at: Position) -> Int? {
+  if @figures.zeros.has(@text(at)) { 0 } else { hundredths(@text(at)) }
+}
+
+fn Sample.verdict(self, total: Position, rows: [Size], columns: [Size]) -> Verdict {
+  parts = rows
+    .flat_map(row => columns.map(column => Position { row, column }))
+    .filter(at => @text(at) != "")
+  unknown = (parts + [total]).filter(at => @number(at) is none)
+  if unknown.first_where(at => not @figures.withheld.has(@text(at))) is some(at) {
     return :not_a_number(at)
   }
 
-  sum = parts.sum(at => number(grid[at.row][at.column]) else 0)
-  if number(grid[total.row][total.column]) == sum { :agrees } else { :differs("{sum}") }
+  if unknown.has(total) { return :withheld(total) }
+  if unknown.first() is some(at) { return :withheld(at) }
+  sum = parts.sum(at => @number(at) else panic("it's a number"))
+  gap = (sum - (@number(total) else panic("it's a number"))).abs()
+  if gap == 0 { return :agrees }
+  places = parts.map(at => places_in(@text(at))).max() else 0
+  shown = decimal.text(sum / 10.pow(2 - places), places)
+  step = hundredths(@figures.rounded_to) else panic("it's a number")
+  is_near = parts.size >= 2 and 2 * gap <= step * (parts.size + 1)
+  if is_near { :within_rounding(shown) } else { :differs(shown) }
 }
 
 fn expect_as_modeled(sample: Sample, found: Table) {
@@ -274,9 +354,9 @@ fn expect_as_modeled(sample: Sample, found: Table) {
       if text == "" { continue }
       if is_total(rows, r, down) or is_total(columns, c, across) {
         (in_rows, in_columns) = (covered(rows, r, down), covered(columns, c, across))
-        subtotals.push((at, in_rows, in_columns, verdict_on(grid, at, in_rows, in_columns)))
+        subtotals.push((at, in_rows, in_columns, sample.verdict(at, in_rows, in_columns)))
       } else {
-        records.push((at, text, row.path + column.path))
+        records.push((at, printed(text, sample.figures), row.path + column.path))
       }
     }
   }
@@ -337,8 +417,36 @@ test "random grids are read as the model reads them" (seed: u64) {
   var rng = random.new(seed)
   for _ in 0..10 {
     sample = random_sample(edit rng)
-    found = unstack.inspect(sample.ragged(), sample.layout())
+    (cells, layout) = (sample.written(edit rng), sample.layout())
+    found = unstack.inspect(cells, layout)
     expect_as_modeled(sample, found)
     expect_no_harm(sample, found)
+    for cell in found.heading_cells + found.notes {
+      expect cell.text == cells[cell.at.row][cell.at.column]
+    }
+
+    if found.problems.is_empty() {
+      expect unstack.read(cells, layout) == found
+    } else {
+      expect unstack.read(cells, layout) fails Problems { all } and all == found.problems
+    }
   }
+}
+
+// Otherwise a change to the generator could leave the model with nothing to compare.
+test "random grids have every kind of verdict and problem, and some have no problem" {
+  var rng = random.new(1), seen = Set<Text>()
+  for _ in 0..300 {
+    sample = random_sample(edit rng)
+    found = unstack.inspect(sample.written(edit rng), sample.layout())
+    if found.problems.is_empty() and not found.records.is_empty() { seen.add("no problem") }
+    for total in found.subtotals { seen.add("{total.verdict}".cut('(').0) }
+    for problem in found.problems {
+      if problem is :ambiguous(_) { seen.add("ambiguous") }
+      if problem is :unused_mark(_, _) { seen.add("unused_mark") }
+    }
+  }
+
+  expect seen.keys().sorted().join(", ")
+    == "agrees, ambiguous, differs, no problem, not_a_number, unused_mark, withheld, within_rounding"
 }
