@@ -111,6 +111,10 @@ pub fn read(cells: [List<Text>], plan: Layout) -> Table fails LayoutError | Prob
 
 // Like `read`, but returns the table whatever its problems, for the caller to go through.
 pub fn inspect(cells: [List<Text>], plan: Layout) -> Table fails LayoutError {
+  // Only a bad layout is refused.
+  claim succeeds
+    == (plan.fits(cells.size, grid.width(cells)) and layout.rounding_step(plan.figures) returns _)
+
   // Every nonblank cell is accounted for just once, and nothing else is.
   claim if succeeds {
     every at: Position { result.times_listed(at) == Int(grid.is_filled(cells, at)) }

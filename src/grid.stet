@@ -22,8 +22,9 @@ pub data Cell { at: Position, text: Text }
 
 pub fn width(grid: [List<Text>]) -> Size {
   claim every row in grid { row.size <= result }
+  claim result == 0 or any row in grid { row.size == result }
 
-  grid.map(row => row.size).max() else 0
+  grid.map(row => Size(row.size)).max() else 0
 }
 
 // A cell past the end of a short row is blank.

@@ -45,6 +45,10 @@ pub data Figures {
 }
 
 pub fn rounding_step(figures: Figures) -> Figure fails LayoutError {
+  claim succeeds
+    == (figure.parse(figures.rounded_to, :point, []) is some(step) and not step.units.negative)
+  claim if succeeds { figure.parse(figures.rounded_to, :point, []) == result }
+
   if figure.parse(figures.rounded_to, :point, []) is some(step) and not step.units.negative {
     return step
   }
@@ -93,31 +97,113 @@ pub LayoutError is Shown {
 
 fn line_name(direction: Direction, at: Size) -> Text { "{direction.name} at index {at}" }
 
-pub fn Layout.check(self, height: Size, width: Size) fails LayoutError {
-  var names = Set<Text>()
-  for tier in @heading_rows + @heading_columns {
-    if not names.add(tier.name) { fail :name_used_twice(tier.name) }
+pub spec fn have_own_names(tiers: [Tier]) -> Bool {
+  every a in 0..tiers.size {
+    every b in 0..a { tiers[a].name != tiers[b].name }
   }
+}
 
+// Whether a mark makes sense in a grid that has this many lines.
+pub spec fn Mark.fits(self, count: Int) -> Bool {
+  match self {
+    :named(label) => label.has('*')
+    :fixed(fixed) => fixed.first <= fixed.last < count
+    else => true
+  }
+}
+
+// Whether all the lines that are named are in the grid, and none of them has two jobs.
+pub spec fn lines_fit(count: Int, tiers: [Tier], notes: [Size], marks: [Mark]) -> Bool {
+  (every mark in marks { mark.fits(count) })
+    and (every line in notes { line < count })
+    and (every index, tier in tiers {
+      tier.at < count and not notes.has(tier.at) and not is_tier(tiers[..index], tier.at)
+    })
+    and every index, mark in marks {
+      if mark is :fixed(fixed) {
+        fixed.at < count
+          and not notes.has(fixed.at)
+          and not is_tier(tiers, fixed.at)
+          and not is_fixed(marks[..index], fixed.at)
+      }
+    }
+}
+
+pub spec fn is_tier(tiers: [Tier], line: Int) -> Bool {
+  any tier in tiers { tier.at == line }
+}
+
+pub spec fn is_fixed(marks: [Mark], line: Int) -> Bool {
+  any mark in marks { mark is :fixed(fixed) and fixed.at == line }
+}
+
+pub spec fn Layout.fits(self, height: Int, width: Int) -> Bool {
+  have_own_names(@heading_rows + @heading_columns)
+    and lines_fit(height, @heading_rows, @note_rows, @subtotal_rows)
+    and lines_fit(width, @heading_columns, @note_columns, @subtotal_columns)
+}
+
+pub fn Layout.check(self, height: Size, width: Size) fails LayoutError {
+  claim succeeds == @fits(height, width)
+
+  check_names(@heading_rows + @heading_columns)
   check_lines(:row, height, @heading_rows, @note_rows, @subtotal_rows)
   check_lines(:column, width, @heading_columns, @note_columns, @subtotal_columns)
 }
 
+fn check_names(tiers: [Tier]) fails LayoutError {
+  claim succeeds == have_own_names(tiers)
+
+  var names = Set<Text>()
+  for index, tier in tiers {
+    invariant have_own_names(tiers[..index])
+    invariant every done in 0..index { names.has(tiers[done].name) }
+    invariant every name in names {
+      any done in 0..index { tiers[done].name == name }
+    }
+
+    if not names.add(tier.name) { fail :name_used_twice(tier.name) }
+  }
+}
+
 fn check_lines(direction: Direction, count: Size, tiers: [Tier], notes: [Size], marks: [Mark])
     fails LayoutError {
-  var lines = tiers.map(tier => tier.at) + Set.of(notes).keys()
+  claim succeeds == lines_fit(count, tiers, notes, marks)
+
   for mark in marks {
     if mark is :named(label) and not label.has('*') { fail :no_star(label) }
     if mark is :fixed(fixed) {
       if fixed.first > fixed.last { fail :backward_range(direction, fixed.at) }
       if fixed.last >= count { fail :outside_grid(direction, fixed.last) }
-      lines.push(fixed.at)
     }
   }
 
-  var used = Set<Size>()
-  for at in lines {
-    if at >= count { fail :outside_grid(direction, at) }
-    if not used.add(at) { fail :line_used_twice(direction, at) }
+  if notes.first_where(line => line >= count) is some(line) { fail :outside_grid(direction, line) }
+  var used = Set.of(notes)
+  for index, tier in tiers {
+    invariant every line: Size {
+      used.has(line) == (notes.has(line) or is_tier(tiers[..index], line))
+    }
+
+    invariant every done, other in tiers[..index] {
+      other.at < count and not notes.has(other.at) and not is_tier(tiers[..done], other.at)
+    }
+
+    use_line(direction, count, tier.at, edit used)
   }
+
+  for index, mark in marks {
+    invariant every line: Size {
+      used.has(line) == (notes.has(line) or is_tier(tiers, line) or is_fixed(marks[..index], line))
+    }
+
+    invariant lines_fit(count, tiers, notes, marks[..index])
+
+    if mark is :fixed(fixed) { use_line(direction, count, fixed.at, edit used) }
+  }
+}
+
+fn use_line(direction: Direction, count: Size, line: Size, edit used: Set<Size>) fails LayoutError {
+  if line >= count { fail :outside_grid(direction, line) }
+  if not used.add(line) { fail :line_used_twice(direction, line) }
 }
