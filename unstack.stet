@@ -10,6 +10,7 @@ import ./src/figure
 import ./src/grid
 import ./src/kinds
 import ./src/layout
+import ./src/rules
 
 pub type Layout = layout.Layout
 pub type Tier = layout.Tier
@@ -102,7 +103,19 @@ pub spec fn Table.times_listed(self, at: Position) -> Int {
 
 // Reads a grid, which is a list of rows that may differ in length. Fails if it has any problem.
 pub fn read(cells: [List<Text>], plan: Layout) -> Table fails LayoutError | Problems {
-  claim if succeeds { result.problems.is_empty() }
+  // It returns the table that `inspect` does, just when that lists no problem.
+  claim succeeds == (inspect(cells, plan) returns whole and whole.problems.is_empty())
+  claim if succeeds {
+    result == inspect(cells, plan) and result.problems.is_empty()
+  }
+
+  claim if inspect(cells, plan) returns whole and not whole.problems.is_empty() {
+    fails Problems { all } and all == whole.problems
+  }
+
+  claim if succeeds {
+    every at: Position { result.times_listed(at) == Int(grid.is_filled(cells, at)) }
+  }
 
   found = inspect(cells, plan)
   if not found.problems.is_empty() { fail Problems { all: found.problems } }
@@ -119,6 +132,9 @@ pub fn inspect(cells: [List<Text>], plan: Layout) -> Table fails LayoutError {
   claim if succeeds {
     every at: Position { result.times_listed(at) == Int(grid.is_filled(cells, at)) }
   }
+
+  // Each is in the right list, with its own text.
+  claim if succeeds { rules.sorts_cells(result, cells, plan) }
 
   plan.check(cells.size, grid.width(cells))
   step = layout.rounding_step(plan.figures)
@@ -151,6 +167,11 @@ pub fn inspect(cells: [List<Text>], plan: Layout) -> Table fails LayoutError {
 }
 
 fn records_of(cells: [Cell], rows: Band, columns: Band) -> List<Record> {
+  claim result.size == cells.size
+  claim every index, record in result {
+    record.at == cells[index].at and record.value == grid.trim(cells[index].text)
+  }
+
   claim every at: Position {
     result.count(record => record.at == at) == cells.count(cell => cell.at == at)
   }
@@ -165,6 +186,8 @@ fn records_of(cells: [Cell], rows: Band, columns: Band) -> List<Record> {
 }
 
 fn audit_all(cells: [Record], down: Covers, across: Covers, auditor: Auditor) -> List<Subtotal> {
+  claim result.size == cells.size
+  claim every index, total in result { total.cell == cells[index] }
   claim every at: Position {
     result.count(total => total.cell.at == at) == cells.count(record => record.at == at)
   }

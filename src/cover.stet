@@ -19,6 +19,11 @@ pub fn Covers.of(self, line: Size) -> Frozen<List<Size>> {
 
 // Changes the kind of each marked line to :subtotal.
 pub fn mark_subtotals(band: Band, marks: [Mark], edit kinds: List<Kind>) -> Covers {
+  claim kinds.size == old kinds.size
+  claim every line, kind in old kinds {
+    kinds[line] == kind or (kind is :data and kinds[line] is :subtotal)
+  }
+
   // Nothing is counted twice by way of another subtotal.
   claim every _, covered in result.lines { are_data(covered.value, kinds) }
 

@@ -43,6 +43,10 @@ pub spec fn is_filled(grid: [List<Text>], at: Position) -> Bool {
   at.row < grid.size and at.column < grid[at.row].size and not is_blank(grid[at.row][at.column])
 }
 
+pub spec fn Cell.is_from(self, grid: [List<Text>]) -> Bool {
+  is_filled(grid, @at) and @text == grid[@at.row][@at.column]
+}
+
 // Returns a heading as a person reads it, without its indent and line breaks, and with one
 // spelling for each accented letter.
 pub fn tidy(text: Str) -> Text { unicode.nfc(unicode.words(trim(text)).join(" ")) }
