@@ -8,6 +8,7 @@ import ./src/band { Band }
 import ./src/cover { Covers }
 import ./src/figure
 import ./src/grid
+import ./src/heading
 import ./src/kinds
 import ./src/layout
 import ./src/rules
@@ -22,7 +23,7 @@ pub type Direction = layout.Direction
 pub type LayoutError = layout.LayoutError
 pub type Position = grid.Position
 pub type Cell = grid.Cell
-pub type Heading = band.Heading
+pub type Heading = heading.Heading
 pub type Verdict = audit.Verdict
 
 pub data Record {
@@ -136,6 +137,30 @@ pub fn inspect(cells: [List<Text>], plan: Layout) -> Table fails LayoutError {
   // Each is in the right list, with its own text.
   claim if succeeds { rules.sorts_cells(result, cells, plan) }
 
+  // Each heading reaches as far as it should, and never past the edge of one above it.
+  claim if succeeds {
+    heading.are_right(
+      result.row_headings,
+      cells,
+      :row,
+      plan.heading_columns,
+      kinds.of_lines(cells, plan).rows,
+    )
+  }
+
+  claim if succeeds {
+    heading.are_right(
+      result.column_headings,
+      cells,
+      :column,
+      plan.heading_rows,
+      kinds.of_lines(cells, plan).columns,
+    )
+  }
+
+  // A record or a subtotal has just the headings that reach it.
+  claim if succeeds { rules.attaches_headings(result) }
+
   plan.check(cells.size, grid.width(cells))
   step = layout.rounding_step(plan.figures)
   var lines = kinds.of_lines(cells, plan)
@@ -167,9 +192,15 @@ pub fn inspect(cells: [List<Text>], plan: Layout) -> Table fails LayoutError {
 }
 
 fn records_of(cells: [Cell], rows: Band, columns: Band) -> List<Record> {
+  proved require every cell in cells {
+    cell.at.row < rows.over.size and cell.at.column < columns.over.size
+  }
+
   claim result.size == cells.size
   claim every index, record in result {
-    record.at == cells[index].at and record.value == grid.trim(cells[index].text)
+    record.at == cells[index].at
+      and record.value == grid.trim(cells[index].text)
+      and record.headings == rows.over[record.at.row] + columns.over[record.at.column]
   }
 
   claim every at: Position {

@@ -1,57 +1,191 @@
 // The headings along one side of a grid.
-import ./grid { Position, text_at, tidy }
+
+part proofs/band
+
+import ./grid { text_at, tidy }
+import ./heading {
+  Heading, are_in_order, are_nested, are_written, is_label, miss_no_label, none_stops_short,
+  position,
+}
 import ./kinds { Kind }
-import ./layout { Direction, Tier }
-import ./reach { Runs }
+import ./layout { Direction, Tier, have_own_names }
+import ./reach { Runs, are_levels }
 
-pub data Heading {
-  tier: Text,
-  // Without its indent and line breaks.
-  text: Text,
-  // Where it's written.
-  at: Position,
-  // The first and last of the rows or columns that it reaches.
-  first: Size,
-  last: Size,
-}
-
-pub data Band {
+pub type Band {
   // For each tier, what's written on each line.
-  labels: List<List<Text>>,
+  pub readonly labels: List<List<Text>>,
   // The runs of the whole table and then of each tier, so a tier's index finds its parent's.
-  levels: List<Runs>,
+  pub readonly levels: List<Runs>,
   // Every heading, a tier at a time.
-  headings: List<Frozen<Heading>>,
+  pub readonly headings: List<Frozen<Heading>>,
   // For each line, the headings that reach it, from the outermost in.
-  over: List<List<Frozen<Heading>>>,
+  pub readonly over: List<List<Frozen<Heading>>>,
 }
+  claim are_levels(@levels, @over.size, @labels)
 
 // Reads the headings of a grid's rows, or those of its columns.
 pub fn Band.read(cells: [List<Text>], direction: Direction, tiers: [Tier], kinds: [Kind]) -> Band {
-  labels = tiers.map(tier => List.filled_by(kinds.size, line => {
+  proved require have_own_names(tiers)
+  proved require if direction is :row {
+    kinds.size == cells.size
+  } else {
+    every tier in tiers { tier.at < cells.size }
+  }
+
+  claim result.over.size == kinds.size and result.labels.size == tiers.size
+  claim every line, reaching in result.over {
+    reaching == result.headings.filter(heading => heading.value.reaches(line))
+  }
+
+  claim are_written(result.headings, cells, direction, tiers, kinds)
+  claim are_nested(result.headings, tiers)
+  claim miss_no_label(result.headings, cells, direction, tiers, kinds)
+  claim none_stops_short(result.headings, tiers, kinds)
+
+  labels = tiers.map(tier => labels_in(cells, direction, tier, kinds))
+  levels = reach.nest(kinds.size, labels)
+  headings = headings_of(direction, tiers, labels, levels, kinds)
+  proof reaches_are_nested(headings, direction, tiers, labels, levels, kinds)
+  proof reaches_are_whole(headings, direction, tiers, labels, levels, kinds)
+  Band { labels, levels, headings, over: spread(headings, kinds.size) }
+}
+
+fn labels_in(cells: [List<Text>], direction: Direction, tier: Tier, kinds: [Kind]) -> List<Text> {
+  proved require if direction is :row { kinds.size == cells.size } else { tier.at < cells.size }
+
+  claim result.size == kinds.size
+  claim every line, text in result {
+    is_label(text, cells, position(direction, tier, line), kinds[line])
+  }
+
+  List.filled_by(kinds.size, line => {
     at = position(direction, tier, line)
     if kinds[line] is :data { tidy(text_at(cells, at.row, at.column)) } else { Text("") }
-  }))
+  })
+}
 
-  levels = reach.nest(kinds.size, labels)
-  var headings = List<Frozen<Heading>>(), over = List.filled(kinds.size, List<Frozen<Heading>>())
-  for depth, tier in tiers {
-    runs = levels[depth + 1]
-    for first, text in labels[depth] {
-      if text.is_empty() or runs.starts[first] != first { continue }
+fn headings_of(
+  direction: Direction,
+  tiers: [Tier],
+  labels: [List<Text>],
+  levels: [Runs],
+  kinds: [Kind],
+) -> List<Frozen<Heading>> {
+  proved require are_sound(tiers, labels, levels, kinds)
 
-      // A run may end with spacers and notes, which aren't part of the heading's reach.
-      var last = runs.last_of(first)
-      while kinds[last] is not :data { last -= 1 }
-
-      at = position(direction, tier, first)
-      heading = Frozen.of(Heading { tier: tier.name, text, at, first, last })
-      for line in first..=last { over[line].push(heading) }
-      headings.push(heading)
+  claim are_runs(result, direction, tiers, labels, levels, kinds)
+  claim are_in_order(result, tiers)
+  claim every depth, tier in tiers {
+    every line in 0..kinds.size {
+      has_heading(result, tier, labels[depth], levels[depth + 1], line)
     }
   }
 
-  Band { labels, levels, headings, over }
+  var headings = List<Frozen<Heading>>()
+  for depth, tier in tiers {
+    invariant are_runs(headings, direction, tiers, labels, levels, kinds)
+    invariant are_in_order(headings, tiers)
+    invariant every heading in headings { heading.value.depth(tiers) < depth }
+    invariant every done in 0..depth {
+      every line in 0..kinds.size {
+        has_heading(headings, tiers[done], labels[done], levels[done + 1], line)
+      }
+    }
+
+    found = headings_in(direction, tier, labels[depth], levels[depth + 1], kinds)
+    prove every heading in found { heading.value.depth(tiers) == depth }
+    headings.append(found)
+  }
+
+  headings
+}
+
+fn headings_in(
+  direction: Direction,
+  tier: Tier,
+  labels: [Text],
+  runs: Runs,
+  kinds: [Kind],
+) -> List<Frozen<Heading>> {
+  proved require labels.size == runs.starts.size == kinds.size
+  proved require every line, text in labels { text.is_empty() or kinds[line] is :data }
+
+  claim every heading in result {
+    heading.tier == tier.name
+      and heading.at == position(direction, tier, heading.first)
+      and is_run(heading.value, labels, runs, kinds)
+  }
+
+  claim every index, later in result {
+    every earlier in result[..index] { earlier.last < later.first }
+  }
+
+  claim every line in 0..kinds.size { has_heading(result, tier, labels, runs, line) }
+
+  var headings = List<Frozen<Heading>>()
+  for first, text in labels {
+    invariant every heading in headings {
+      heading.first < first
+        and heading.tier == tier.name
+        and heading.at == position(direction, tier, heading.first)
+        and is_run(heading.value, labels, runs, kinds)
+    }
+
+    invariant every index, later in headings {
+      every earlier in headings[..index] { earlier.last < later.first }
+    }
+
+    invariant every line in 0..first { has_heading(headings, tier, labels, runs, line) }
+
+    if text.is_empty() or runs.starts[first] != first { continue }
+
+    // A run may end with spacers and notes, which aren't part of the heading's reach.
+    var last = runs.last_of(first)
+    while kinds[last] is not :data {
+      invariant first <= last < kinds.size and runs.starts[last] == first
+      invariant every line in last + 1..kinds.size {
+        runs.starts[line] != first or kinds[line] is not :data
+      }
+
+      last -= 1
+    }
+
+    at = position(direction, tier, first)
+    headings.push(Frozen.of(Heading { tier: tier.name, text, at, first, last }))
+  }
+
+  headings
+}
+
+// Returns the headings that reach each line.
+fn spread(headings: [Frozen<Heading>], line_count: Size) -> List<List<Frozen<Heading>>> {
+  proved require every heading in headings { heading.last < line_count }
+
+  claim result.size == line_count
+  claim every line, reaching in result {
+    reaching == headings.filter(heading => heading.value.reaches(line))
+  }
+
+  var over = List.filled(line_count, List<Frozen<Heading>>())
+  for index, heading in headings {
+    invariant over.size == line_count
+    invariant every line, reaching in over {
+      reaching == headings[..index].filter(other => other.value.reaches(line))
+    }
+
+    spec before = over
+    for reached in heading.first..heading.last + 1 {
+      invariant over.size == line_count
+      invariant every line, reaching in over {
+        reaching
+          == if heading.first <= line < reached { before[line] + [heading] } else { before[line] }
+      }
+
+      over[reached].push(heading)
+    }
+  }
+
+  over
 }
 
 // Returns the text of a line's heading in one tier, which is empty if it has none there.
@@ -65,11 +199,4 @@ pub fn Band.paths(self) -> List<List<Text>> {
     @over.size,
     line => List.filled_by(@labels.size, depth => Text(@text(depth, line))),
   )
-}
-
-fn position(direction: Direction, tier: Tier, line: Size) -> Position {
-  match direction {
-    :row => Position { row: line, column: tier.at }
-    :column => Position { row: tier.at, column: line }
-  }
 }

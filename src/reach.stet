@@ -10,6 +10,9 @@ pub type Runs { pub readonly starts: List<Size> }
   claim every line in 1..@starts.size {
     @starts[line] == line or @starts[line] == @starts[line - 1]
   }
+  claim every line, start in @starts {
+    every between in start..line { @starts[between] == start }
+  }
 
 // Whether each line is in the same outer run as the line where its own run starts.
 pub spec fn Runs.is_inside(self, outer: Runs) -> Bool {
@@ -24,28 +27,28 @@ pub fn Runs.whole(line_count: Size) -> Runs {
   Runs { starts: List.filled(line_count, Size(0)) }
 }
 
+// Whether these are the runs that a tier's labels make under a parent.
+pub spec fn Runs.divides(self, parent: Runs, labels: [Text]) -> Bool {
+  @starts.size == labels.size
+    // No heading reaches past the edge of its parent.
+    and @is_inside(parent)
+    // No label is passed over: a line with one of its own is in a run that starts with it.
+    and (every line, start in @starts { labels[line].is_empty() or labels[line] == labels[start] })
+    // No heading stops short: only its parent's edge or another label ends it.
+    and every line in 1..labels.size {
+      if @starts[line] == line {
+        parent.starts[line] == line
+          or (not labels[line].is_empty() and labels[line] != labels[@starts[line - 1]])
+      }
+    }
+}
+
 // Divides a parent tier's runs by the labels of the next tier. A blank continues a heading, and so
 // does the same label written again.
 pub fn Runs.divide(self, labels: [Text]) -> Runs {
   require labels.size == @starts.size
 
-  claim result.starts.size == labels.size
-
-  // No heading reaches past the edge of its parent.
-  claim result.is_inside(self)
-
-  // No label is passed over: a line with one of its own is in a run that starts with it.
-  claim every line, start in result.starts {
-    labels[line].is_empty() or labels[line] == labels[start]
-  }
-
-  // No heading stops short: only its parent's edge or another label ends it.
-  claim every line in 1..labels.size {
-    if result.starts[line] == line {
-      @starts[line] == line
-        or (not labels[line].is_empty() and labels[line] != labels[result.starts[line - 1]])
-    }
-  }
+  claim result.divides(self, labels)
 
   var starts = List<Size>()
   for line, label in labels {
@@ -60,29 +63,68 @@ pub fn Runs.divide(self, labels: [Text]) -> Runs {
 pub fn Runs.last_of(self, line: Size) -> Size {
   require line < @starts.size
 
+  claim line <= result < @starts.size
+  claim every other, start in @starts {
+    (start == @starts[line]) == (@starts[line] <= other <= result)
+  }
+
+  prove @starts.is_partitioned(start => start <= line)
   @starts.partition_point(start => start <= line) - 1
 }
 
-// Returns the runs of the whole table, and then those of each tier from the outermost in.
+// Whether these are the runs of the whole table, and then those of each tier from the outermost in.
+pub spec fn are_levels(levels: [Runs], line_count: Size, tiers: [List<Text>]) -> Bool {
+  levels.size == tiers.size + 1
+    and (every runs in levels { runs.starts.size == line_count })
+    and (every start in levels[0].starts { start == 0 })
+    and (every depth, labels in tiers { levels[depth + 1].divides(levels[depth], labels) })
+    // No heading reaches past the edge of any heading above it.
+    and every inner in 0..levels.size {
+      every outer in 0..inner { levels[inner].is_inside(levels[outer]) }
+    }
+}
+
 pub fn nest(line_count: Size, tiers: [List<Text>]) -> List<Runs> {
   require tiers.all(labels => labels.size == line_count)
 
-  claim result.size == tiers.size + 1 and every runs in result { runs.starts.size == line_count }
-
-  // No heading reaches past the edge of any heading above it.
-  claim every inner in 0..result.size {
-    every outer in 0..inner { result[inner].is_inside(result[outer]) }
-  }
+  claim are_levels(result, line_count, tiers)
 
   var levels: List<Runs> = [Runs.whole(line_count)]
   for tier, labels in tiers {
-    invariant levels.size == tier + 1 and every runs in levels { runs.starts.size == line_count }
-    invariant every inner in 0..levels.size {
-      every outer in 0..inner { levels[inner].is_inside(levels[outer]) }
-    }
+    invariant are_levels(levels, line_count, tiers[..tier])
 
     levels.push(levels[tier].divide(labels))
   }
 
   levels
+}
+
+// Returns the tier whose label starts a run, which is the run's own or one above it.
+pub spec fn starter(levels: [Runs], depth: Int, line: Int) -> Int {
+  decreases depth
+
+  if 0 < depth < levels.size and levels[depth].starts.get(line) == line {
+    starter(levels, depth - 1, line)
+  } else {
+    depth
+  }
+}
+
+// Every run but the first starts at a label, in its own tier or one above it.
+pub proof fn starts_at_a_label(
+  levels: [Runs],
+  line_count: Size,
+  tiers: [List<Text>],
+  depth: Int,
+  line: Int,
+) {
+  require are_levels(levels, line_count, tiers), 0 <= depth < tiers.size, 0 < line < line_count
+  require levels[depth + 1].starts[line] == line
+  claim 0 <= starter(levels, depth, line) <= depth
+  claim levels[starter(levels, depth, line) + 1].starts[line] == line
+  claim levels[starter(levels, depth, line)].starts[line] != line
+
+  if levels[depth].starts[line] == line {
+    starts_at_a_label(levels, line_count, tiers, depth - 1, line)
+  }
 }

@@ -21,3 +21,14 @@ pub spec fn is_from_body(record: Record, cells: [List<Text>], plan: Layout) -> B
     and not is_note(cells, plan, record.at)
     and not is_on_tier(plan, record.at)
 }
+
+pub spec fn attaches_headings(found: Table) -> Bool {
+  (every record in found.records { has_its_headings(record, found) })
+    and every total in found.subtotals { has_its_headings(total.cell, found) }
+}
+
+pub spec fn has_its_headings(record: Record, found: Table) -> Bool {
+  record.headings
+    == found.row_headings.filter(heading => heading.value.reaches(record.at.row))
+      + found.column_headings.filter(heading => heading.value.reaches(record.at.column))
+}

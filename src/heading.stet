@@ -1,0 +1,130 @@
+// A heading, and the rules that the headings along one side of a grid keep.
+import ./grid { Position, text_at, tidy }
+import ./kinds { Kind }
+import ./layout { Direction, Tier }
+
+pub data Heading {
+  tier: Text,
+  // Without its indent and line breaks.
+  text: Text,
+  // Where it's written.
+  at: Position,
+  // The first and last of the rows or columns that it reaches.
+  first: Size,
+  last: Size,
+}
+
+// Returns where a tier has its label for a line.
+pub fn position(direction: Direction, tier: Tier, line: Size) -> Position {
+  match direction {
+    :row => Position { row: line, column: tier.at }
+    :column => Position { row: tier.at, column: line }
+  }
+}
+
+pub spec fn Heading.reaches(self, line: Int) -> Bool { @first <= line <= @last }
+
+// Its tier's place among the tiers, with 0 for the outermost.
+pub spec fn Heading.depth(self, tiers: [Tier]) -> Int {
+  tiers.find_where(tier => tier.name == @tier) else -1
+}
+
+// What's written for a line in a tier, which is nothing unless it's a line of data.
+pub spec fn is_label(text: Str, cells: [List<Text>], at: Position, kind: Kind) -> Bool {
+  if kind is :data {
+    at.row < cells.size and text == tidy(text_at(cells, at.row, at.column))
+  } else {
+    text.is_empty()
+  }
+}
+
+pub spec fn are_right(
+  headings: [Frozen<Heading>],
+  cells: [List<Text>],
+  direction: Direction,
+  tiers: [Tier],
+  kinds: [Kind],
+) -> Bool {
+  are_written(headings, cells, direction, tiers, kinds)
+    and are_nested(headings, tiers)
+    and miss_no_label(headings, cells, direction, tiers, kinds)
+    and none_stops_short(headings, tiers, kinds)
+}
+
+// Each heading is a label in one of the tiers, and its reach runs from there to a line of data.
+pub spec fn are_written(
+  headings: [Frozen<Heading>],
+  cells: [List<Text>],
+  direction: Direction,
+  tiers: [Tier],
+  kinds: [Kind],
+) -> Bool {
+  every heading in headings {
+    heading.value.depth(tiers) >= 0
+      and heading.at == position(direction, tiers[heading.value.depth(tiers)], heading.first)
+      and heading.first <= heading.last < kinds.size
+      and not heading.text.is_empty()
+      and is_label(heading.text, cells, heading.at, kinds[heading.first])
+      and kinds[heading.last] is :data
+  }
+}
+
+// A heading that shares a line with one in a tier above is wholly inside it, and no two in a tier
+// share a line.
+pub spec fn are_nested(headings: [Frozen<Heading>], tiers: [Tier]) -> Bool {
+  are_in_order(headings, tiers) and every outer in headings {
+    every inner in headings {
+      if outer.value.depth(tiers) < inner.value.depth(tiers)
+          and inner.first <= outer.last
+          and outer.first <= inner.last {
+        outer.first <= inner.first and inner.last <= outer.last
+      }
+    }
+  }
+}
+
+pub spec fn are_in_order(headings: [Frozen<Heading>], tiers: [Tier]) -> Bool {
+  every index, later in headings {
+    every earlier in headings[..index] {
+      earlier.value.depth(tiers) < later.value.depth(tiers)
+        or (earlier.tier == later.tier and earlier.last < later.first)
+    }
+  }
+}
+
+// A line of data with a label of its own is reached by a heading that says the same.
+pub spec fn miss_no_label(
+  headings: [Frozen<Heading>],
+  cells: [List<Text>],
+  direction: Direction,
+  tiers: [Tier],
+  kinds: [Kind],
+) -> Bool {
+  every tier in tiers {
+    every line, kind in kinds {
+      is_label("", cells, position(direction, tier, line), kind) or any heading in headings {
+        heading.tier == tier.name
+          and heading.value.reaches(line)
+          and is_label(heading.text, cells, position(direction, tier, line), kind)
+      }
+    }
+  }
+}
+
+// A heading reaches every line of data until a new one in a tier above, or another text in its own.
+pub spec fn none_stops_short(headings: [Frozen<Heading>], tiers: [Tier], kinds: [Kind]) -> Bool {
+  every heading in headings {
+    every line in heading.last + 1..kinds.size {
+      if kinds[line] is :data {
+        any next in headings {
+          next.value.cuts_off(heading.value, tiers) and next.first <= line
+        }
+      }
+    }
+  }
+}
+
+pub spec fn Heading.cuts_off(self, earlier: Heading, tiers: [Tier]) -> Bool {
+  earlier.last < @first
+    and (@depth(tiers) < earlier.depth(tiers) or (@tier == earlier.tier and @text != earlier.text))
+}

@@ -1,0 +1,145 @@
+// Gets from the runs of each tier to the rules about headings.
+
+part of band
+
+// Whether a heading is a run that starts at a label, up to its last line of data.
+spec fn is_run(heading: Heading, labels: [Text], runs: Runs, kinds: [Kind]) -> Bool {
+  labels.size == runs.starts.size == kinds.size
+    and heading.first <= heading.last < kinds.size
+    and not heading.text.is_empty()
+    and heading.text == labels[heading.first]
+    and runs.starts[heading.last] == heading.first
+    and kinds[heading.last] is :data
+    and every line in heading.last + 1..kinds.size {
+      runs.starts[line] != heading.first or kinds[line] is not :data
+    }
+}
+
+spec fn are_runs(
+  headings: [Frozen<Heading>],
+  direction: Direction,
+  tiers: [Tier],
+  labels: [List<Text>],
+  levels: [Runs],
+  kinds: [Kind],
+) -> Bool {
+  labels.size == tiers.size and levels.size == tiers.size + 1 and every heading in headings {
+    depth = heading.value.depth(tiers)
+    depth >= 0
+      and heading.at == position(direction, tiers[depth], heading.first)
+      and is_run(heading.value, labels[depth], levels[depth + 1], kinds)
+  }
+}
+
+// Whether a label that starts a run on this line has its heading.
+spec fn has_heading(
+  headings: [Frozen<Heading>],
+  tier: Tier,
+  labels: [Text],
+  runs: Runs,
+  line: Size,
+) -> Bool {
+  if line < labels.size and not labels[line].is_empty() and runs.starts.get(line) == line {
+    any heading in headings { heading.tier == tier.name and heading.first == line }
+  }
+}
+
+spec fn are_sound(tiers: [Tier], labels: [List<Text>], levels: [Runs], kinds: [Kind]) -> Bool {
+  have_own_names(tiers)
+    and labels.size == tiers.size
+    and are_levels(levels, kinds.size, labels)
+    and every texts in labels {
+      every line, text in texts { text.is_empty() or kinds[line] is :data }
+    }
+}
+
+proof fn reaches_are_nested(
+  headings: [Frozen<Heading>],
+  direction: Direction,
+  tiers: [Tier],
+  labels: [List<Text>],
+  levels: [Runs],
+  kinds: [Kind],
+) {
+  require are_sound(tiers, labels, levels, kinds), are_in_order(headings, tiers)
+  require are_runs(headings, direction, tiers, labels, levels, kinds)
+  claim are_nested(headings, tiers)
+}
+
+proof fn reaches_are_whole(
+  headings: [Frozen<Heading>],
+  direction: Direction,
+  tiers: [Tier],
+  labels: [List<Text>],
+  levels: [Runs],
+  kinds: [Kind],
+) {
+  require are_sound(tiers, labels, levels, kinds)
+  require are_runs(headings, direction, tiers, labels, levels, kinds)
+  require every depth, tier in tiers {
+    every line in 0..kinds.size {
+      has_heading(headings, tier, labels[depth], levels[depth + 1], line)
+    }
+  }
+
+  claim none_stops_short(headings, tiers, kinds)
+  claim every depth, texts in labels {
+    every line, text in texts {
+      text.is_empty() or any heading in headings {
+        heading.tier == tiers[depth].name and heading.value.reaches(line) and heading.text == text
+      }
+    }
+  }
+
+  prove every heading in headings {
+    every line in heading.last + 1..kinds.size {
+      if kinds[line] is :data {
+        any next in headings {
+          next.value.cuts_off(heading.value, tiers) and next.first <= line
+        }
+      }
+    }
+  } by {
+    is_cut_off(heading, line, headings, direction, tiers, labels, levels, kinds)
+  }
+}
+
+// The next run starts at a label, and that label's heading is the one that ends this one.
+proof fn is_cut_off(
+  heading: Frozen<Heading>,
+  line: Int,
+  headings: [Frozen<Heading>],
+  direction: Direction,
+  tiers: [Tier],
+  labels: [List<Text>],
+  levels: [Runs],
+  kinds: [Kind],
+) {
+  require are_sound(tiers, labels, levels, kinds)
+  require are_runs(headings, direction, tiers, labels, levels, kinds)
+  require every depth, tier in tiers {
+    every at in 0..kinds.size {
+      has_heading(headings, tier, labels[depth], levels[depth + 1], at)
+    }
+  }
+
+  require headings.has(heading), heading.last < line < kinds.size, kinds[line] is :data
+  claim any next in headings {
+    next.value.cuts_off(heading.value, tiers) and next.first <= line
+  }
+
+  own = heading.value.depth(tiers)
+  runs = levels[own + 1]
+  edge = runs.last_of(heading.last) + 1
+  prove heading.last < edge <= line
+  prove runs.starts[edge] == edge and runs.starts[edge - 1] == heading.first
+  reach.starts_at_a_label(levels, kinds.size, labels, own, edge)
+  cutter = reach.starter(levels, own, edge)
+  prove not labels[cutter][edge].is_empty()
+  prove has_heading(headings, tiers[cutter], labels[cutter], levels[cutter + 1], edge)
+  if headings.first_where(next => next.tier == tiers[cutter].name and next.first == edge)
+      is some(next) {
+    prove next.value.depth(tiers) == cutter
+    prove next.value.cuts_off(heading.value, tiers)
+  }
+}
