@@ -2,6 +2,8 @@
 
 pub module
 
+part src/proofs/unstack
+
 import ./src/ambiguity
 import ./src/audit { Auditor }
 import ./src/band { Band }
@@ -118,6 +120,13 @@ pub fn read(cells: [List<Text>], plan: Layout) -> Table fails LayoutError | Prob
     every at: Position { result.times_listed(at) == Int(grid.is_filled(cells, at)) }
   }
 
+  // No two records have identical headings.
+  claim if succeeds {
+    every a in 0..result.records.size {
+      every b in 0..a { not rules.are_twins(result.records[a], result.records[b]) }
+    }
+  }
+
   found = inspect(cells, plan)
   if not found.problems.is_empty() { fail Problems { all: found.problems } }
   found
@@ -161,6 +170,10 @@ pub fn inspect(cells: [List<Text>], plan: Layout) -> Table fails LayoutError {
   // A record or a subtotal has just the headings that reach it.
   claim if succeeds { rules.attaches_headings(result) }
 
+  // Records with identical headings are reported as ambiguous, and no others are.
+  claim if succeeds { rules.reports_all_twins(result.problems, result.records) }
+  claim if succeeds { rules.reports_only_twins(result.problems, result.records) }
+
   plan.check(cells.size, grid.width(cells))
   step = layout.rounding_step(plan.figures)
   var lines = kinds.of_lines(cells, plan)
@@ -176,12 +189,14 @@ pub fn inspect(cells: [List<Text>], plan: Layout) -> Table fails LayoutError {
     audit_all(records_of(account.subtotals, rows, columns), row_covers, column_covers, auditor)
   }
 
+  records = records_of(account.data, rows, columns)
+  proof bands_share_no_tier(rows, columns, plan.heading_columns, plan.heading_rows)
   problems = row_covers.unused.map(mark => Problem.unused_mark(:row, mark))
     + column_covers.unused.map(mark => Problem.unused_mark(:column, mark))
-    + ambiguities(account.data, rows, columns)
+    + ambiguities(records, rows, columns)
     + subtotals.filter_map(problem_with)
   Table {
-    records: records_of(account.data, rows, columns),
+    records,
     subtotals,
     heading_cells: account.headings,
     notes: account.notes,
@@ -234,11 +249,25 @@ fn audit_all(cells: [Record], down: Covers, across: Covers, auditor: Auditor) ->
   subtotals
 }
 
-fn ambiguities(data_cells: [Cell], rows: Band, columns: Band) -> List<Problem> {
-  row_numbers = ambiguity.number_paths(rows.paths())
-  column_numbers = ambiguity.number_paths(columns.paths())
-  keys = data_cells.map(cell => (row_numbers[cell.at.row], column_numbers[cell.at.column]))
-  ambiguity.repeats(keys).map(group => Problem.ambiguous(group.map(at => data_cells[at].at)))
+fn ambiguities(records: [Record], rows: Band, columns: Band) -> List<Problem> {
+  proved require share_no_tier(rows, columns)
+  proved require every record in records { is_headed_by(record, rows, columns) }
+
+  claim rules.reports_all_twins(result, records) and rules.reports_only_twins(result, records)
+  claim every problem in result { problem is :ambiguous(_) }
+
+  row_numbers = ambiguity.number_paths(rows.over.map(path => heading.names(path)))
+  column_numbers = ambiguity.number_paths(columns.over.map(path => heading.names(path)))
+  keys = records.map(record => (row_numbers[record.at.row], column_numbers[record.at.column]))
+  prove every a in 0..records.size {
+    every b in 0..a {
+      (keys[a] == keys[b]) == rules.are_twins(records[a], records[b])
+    }
+  } by {
+    twins_match_on_both_sides(records[a], records[b], rows, columns)
+  }
+
+  ambiguity.repeats(keys).map(group => Problem.ambiguous(group.map(at => records[at].at)))
 }
 
 fn problem_with(subtotal: Subtotal) -> Problem? {

@@ -1,4 +1,5 @@
 // Finds the items that can't be told apart.
+import ./heading { Name }
 
 // Returns the positions of each set of two or more equal keys.
 pub fn repeats(keys: [(Size, Size)]) -> List<List<Size>> {
@@ -22,7 +23,9 @@ pub fn repeats(keys: [(Size, Size)]) -> List<List<Size>> {
     }
 
     invariant every _, group in groups {
-      every i in 1..group.size { group[i - 1] < group[i] }
+      every i in 0..group.size {
+        every j in 0..i { group[j] < group[i] }
+      }
     }
 
     groups.get_or_insert(key, []).push(at)
@@ -33,21 +36,21 @@ pub fn repeats(keys: [(Size, Size)]) -> List<List<Size>> {
 
 // Whether these are different positions that all hold the same key.
 pub spec fn are_alike(keys: [(Size, Size)], group: [Size]) -> Bool {
-  (every at in group { at < keys.size }) and every i in 1..group.size {
-    group[i - 1] < group[i] and keys[group[i - 1]] == keys[group[i]]
+  (every at in group { at < keys.size }) and every i in 0..group.size {
+    every j in 0..i { group[j] < group[i] and keys[group[j]] == keys[group[i]] }
   }
 }
 
 // Returns a number for each line, which two lines share exactly when their headings are the same.
 // A cell's headings are then two numbers, however long they are.
-pub fn number_paths(paths: [List<Text>]) -> List<Size> {
+pub fn number_paths(paths: [List<Name>]) -> List<Size> {
   claim result.size == paths.size
   claim every a in 0..paths.size {
     every b in 0..paths.size { (result[a] == result[b]) == (paths[a] == paths[b]) }
   }
 
   // A path's number is the first line that has it.
-  var first_with = Map<List<Text>, Size>(), numbers = List<Size>()
+  var first_with = Map<List<Name>, Size>(), numbers = List<Size>()
   for line, path in paths {
     invariant numbers.size == line
     invariant every done in 0..line { first_with.get(paths[done]) == numbers[done] }

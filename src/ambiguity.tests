@@ -1,3 +1,7 @@
 expect repeats([(1, 2), (2, 1), (1, 2), (0, 0), (2, 1), (1, 2)]) == [[0, 2, 5], [1, 4]]
 expect repeats([]).is_empty()
-expect number_paths([["a", ""], ["", "a"], ["a", ""], ["a", "a"]]) == [0, 1, 0, 3]
+
+test "lines share a number just when their tiers and texts are the same" {
+  (region, town) = (Name { tier: "region", text: "a" }, Name { tier: "town", text: "a" })
+  expect number_paths([[region], [town], [region], [region, town]]) == [0, 1, 0, 3]
+}

@@ -187,16 +187,3 @@ fn spread(headings: [Frozen<Heading>], line_count: Size) -> List<List<Frozen<Hea
 
   over
 }
-
-// Returns the text of a line's heading in one tier, which is empty if it has none there.
-pub fn Band.text(self, depth: Size, line: Size) -> Str {
-  @labels[depth][@levels[depth + 1].starts[line]]
-}
-
-// Returns each line's text in every tier.
-pub fn Band.paths(self) -> List<List<Text>> {
-  List.filled_by(
-    @over.size,
-    line => List.filled_by(@labels.size, depth => Text(@text(depth, line))),
-  )
-}

@@ -14,6 +14,19 @@ pub data Heading {
   last: Size,
 }
 
+// What a heading says, wherever it's written.
+pub data Name { tier: Text, text: Text }
+
+pub fn names(headings: [Frozen<Heading>]) -> List<Name> {
+  claim result == names_of(headings)
+
+  headings.map(heading => Name { tier: heading.tier, text: heading.text })
+}
+
+pub spec fn names_of(headings: [Frozen<Heading>]) -> [Name] {
+  headings.map(heading => Name { tier: heading.tier, text: heading.text })
+}
+
 // Returns where a tier has its label for a line.
 pub fn position(direction: Direction, tier: Tier, line: Size) -> Position {
   match direction {

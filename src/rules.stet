@@ -1,7 +1,8 @@
 // The rules that a table keeps, in terms of what a caller passes in and gets back. Only claims use
 // these, so they cost nothing at run time.
-import ../unstack { Record, Table }
-import ./grid { is_filled, trim }
+import ../unstack { Problem, Record, Table }
+import ./grid { Position, is_filled, trim }
+import ./heading { names_of }
 import ./kinds { is_note, is_on_tier }
 import ./layout { Layout }
 
@@ -31,4 +32,37 @@ pub spec fn has_its_headings(record: Record, found: Table) -> Bool {
   record.headings
     == found.row_headings.filter(heading => heading.value.reaches(record.at.row))
       + found.column_headings.filter(heading => heading.value.reaches(record.at.column))
+}
+
+// Whether two records have the same texts in the same tiers.
+pub spec fn are_twins(a: Record, b: Record) -> Bool { names_of(a.headings) == names_of(b.headings) }
+
+pub spec fn reports_all_twins(problems: [Problem], records: [Record]) -> Bool {
+  every a in 0..records.size {
+    every b in 0..a {
+      if are_twins(records[a], records[b]) {
+        any problem in problems {
+          problem is :ambiguous(cells) and cells.has(records[a].at) and cells.has(records[b].at)
+        }
+      }
+    }
+  }
+}
+
+pub spec fn reports_only_twins(problems: [Problem], records: [Record]) -> Bool {
+  every problem in problems {
+    if problem is :ambiguous(cells) {
+      cells.size > 1 and every i in 0..cells.size {
+        every j in 0..i { has_twins_at(records, cells[i], cells[j]) }
+      }
+    }
+  }
+}
+
+pub spec fn has_twins_at(records: [Record], later: Position, earlier: Position) -> Bool {
+  any a in 0..records.size {
+    any b in 0..a {
+      records[a].at == later and records[b].at == earlier and are_twins(records[a], records[b])
+    }
+  }
 }
