@@ -127,6 +127,13 @@ pub fn read(cells: [List<Text>], plan: Layout) -> Table fails LayoutError | Prob
     }
   }
 
+  // No subtotal is wrong, or has a cell that can't be read.
+  claim if succeeds {
+    every total in result.subtotals {
+      total.verdict is :agrees | :within_rounding(_) | :withheld(_)
+    }
+  }
+
   found = inspect(cells, plan)
   if not found.problems.is_empty() { fail Problems { all: found.problems } }
   found
@@ -174,6 +181,19 @@ pub fn inspect(cells: [List<Text>], plan: Layout) -> Table fails LayoutError {
   claim if succeeds { rules.reports_all_twins(result.problems, result.records) }
   claim if succeeds { rules.reports_only_twins(result.problems, result.records) }
 
+  // A verdict follows from the cells that the subtotal covers, and a bad one is a problem.
+  claim if succeeds {
+    rules.have_right_verdicts(
+      result.subtotals,
+      audit.values_of(cells, plan.figures),
+      layout.rounding_step(plan.figures),
+    )
+  }
+
+  claim if succeeds {
+    rules.reports_bad_subtotals(result.problems, result.subtotals)
+  }
+
   plan.check(cells.size, grid.width(cells))
   step = layout.rounding_step(plan.figures)
   var lines = kinds.of_lines(cells, plan)
@@ -194,7 +214,7 @@ pub fn inspect(cells: [List<Text>], plan: Layout) -> Table fails LayoutError {
   problems = row_covers.unused.map(mark => Problem.unused_mark(:row, mark))
     + column_covers.unused.map(mark => Problem.unused_mark(:column, mark))
     + ambiguities(records, rows, columns)
-    + subtotals.filter_map(problem_with)
+    + bad_subtotals(subtotals)
   Table {
     records,
     subtotals,
@@ -232,6 +252,15 @@ fn records_of(cells: [Cell], rows: Band, columns: Band) -> List<Record> {
 }
 
 fn audit_all(cells: [Record], down: Covers, across: Covers, auditor: Auditor) -> List<Subtotal> {
+  proved require every cell in cells {
+    cell.at.row < auditor.values.size and cell.at.column < auditor.values[cell.at.row].size
+  }
+
+  proved require every _, covered in down.lines {
+    every row in covered.value { row < auditor.values.size }
+  }
+
+  claim rules.have_right_verdicts(result, auditor.values, auditor.step)
   claim result.size == cells.size
   claim every index, total in result { total.cell == cells[index] }
   claim every at: Position {
@@ -268,6 +297,13 @@ fn ambiguities(records: [Record], rows: Band, columns: Band) -> List<Problem> {
   }
 
   ambiguity.repeats(keys).map(group => Problem.ambiguous(group.map(at => records[at].at)))
+}
+
+fn bad_subtotals(subtotals: [Subtotal]) -> List<Problem> {
+  claim rules.reports_bad_subtotals(result, subtotals)
+  claim every problem in result { problem is :wrong_subtotal(_, _) | :unchecked_subtotal(_, _) }
+
+  subtotals.filter_map(problem_with)
 }
 
 fn problem_with(subtotal: Subtotal) -> Problem? {

@@ -17,10 +17,19 @@ pub spec fn Figure.exact(self, places: Int) -> Int {
   @units.value() * Int(10).power(max(places - @places, 0))
 }
 
+// The most places that any of them has.
+pub spec fn finest_of(parts: [Figure]) -> Int {
+  claim every part in parts { part.places <= result }
+  claim result == 0 or any part in parts { part.places == result }
+
+  last = parts.last() else return 0
+  max(finest_of(parts[..parts.size - 1]), last.places)
+}
+
 // The sum has as many places as its finest part.
 pub fn sum(parts: [read Figure]) -> Figure {
   claim every part in parts { part.places <= result.places }
-  claim result.places == (parts.map(part => part.places).max() else 0)
+  claim result.places == finest_of(parts)
   claim result.units.value() == parts.sum(part => part.exact(result.places))
 
   places = parts.map(part => part.places).max() else 0

@@ -1,6 +1,8 @@
 // The rules that a table keeps, in terms of what a caller passes in and gets back. Only claims use
 // these, so they cost nothing at run time.
-import ../unstack { Problem, Record, Table }
+import ../unstack { Problem, Record, Subtotal, Table }
+import ./audit { Value }
+import ./figure { Figure }
 import ./grid { Position, is_filled, trim }
 import ./heading { names_of }
 import ./kinds { is_note, is_on_tier }
@@ -65,4 +67,34 @@ pub spec fn has_twins_at(records: [Record], later: Position, earlier: Position) 
       records[a].at == later and records[b].at == earlier and are_twins(records[a], records[b])
     }
   }
+}
+
+pub spec fn have_right_verdicts(subtotals: [Subtotal], values: [[Value]], step: Figure) -> Bool {
+  every total in subtotals {
+    audit.is_right(
+      total.verdict, values, step, total.cell.at, total.rows.value, total.columns.value,
+    )
+  }
+}
+
+// The subtotals that differ or can't be read are among the problems, and no other subtotal is.
+pub spec fn reports_bad_subtotals(problems: [Problem], subtotals: [Subtotal]) -> Bool {
+  (every total in subtotals {
+    match total.verdict {
+      :differs(sum) => problems.has(:wrong_subtotal(total.cell.at, sum))
+      :not_a_number(cell) => problems.has(:unchecked_subtotal(total.cell.at, cell))
+      :agrees | :within_rounding(_) | :withheld(_) => true
+    }
+  })
+    and every problem in problems {
+      match problem {
+        :wrong_subtotal(at, sum) => any total in subtotals {
+          total.cell.at == at and total.verdict == :differs(sum)
+        }
+        :unchecked_subtotal(at, cell) => any total in subtotals {
+          total.cell.at == at and total.verdict == :not_a_number(cell)
+        }
+        :ambiguous(_) | :unused_mark(_, _) => true
+      }
+    }
 }
