@@ -1,0 +1,165 @@
+// Matches the headings of one tier against the marks for subtotals.
+import unicode
+import ./grid { tidy }
+import ./layout { Mark }
+import ./reach { Runs }
+
+// A line's heading in one tier.
+pub data Label {
+  // This is empty if the line has no heading there.
+  key: Text,
+  mark: Mark? = none,
+  // What the mark's * stands for.
+  starred: Text = "",
+}
+
+// Marks ignore case, so that "Total" finds "TOTAL".
+pub fn key_of(text: Str) -> Text { unicode.name_key(tidy(text)) }
+
+// Returns the marks that have labels, each with its label's key.
+pub fn patterns_of(marks: [Mark]) -> List<(Text, Mark)> {
+  marks.filter_map(mark => mark.label().map(label => (key_of(label), mark)))
+}
+
+pub fn label_of(text: Str, patterns: [(Text, Mark)]) -> Label {
+  key = key_of(text)
+  for (pattern, mark) in patterns {
+    if not key.is_empty() and matched(pattern, key) is some(starred) {
+      return Label { key, mark, starred: starred.trim() }
+    }
+  }
+
+  Label { key }
+}
+
+// If the key fits the pattern, returns the part of it that the * stands for.
+fn matched(pattern: Str, key: Str) -> Str? {
+  (before, after) = pattern.cut('*')
+  rest = try key.strip_prefix(before)
+  if after is some(ending) {
+    rest.strip_suffix(ending)
+  } else if rest.is_empty() {
+    rest
+  } else {
+    none
+  }
+}
+
+pub spec fn is_increasing(lines: [Size]) -> Bool {
+  every a in 0..lines.size {
+    every b in 0..a { lines[b] < lines[a] }
+  }
+}
+
+pub type Labels {
+  pub readonly by_line: List<Label>,
+  // The lines that have each key.
+  lines_with: Map<Text, List<Size>>,
+}
+  claim is_index(@lines_with, @by_line)
+
+spec fn is_index(lines_with: Map<Text, List<Size>>, labels: [Label]) -> Bool {
+  (every line, label in labels { lines_with.get(label.key) is some(lines) and lines.has(line) })
+    and every key, lines in lines_with {
+      is_increasing(lines)
+        and every line in lines { line < labels.size and labels[line].key == key }
+    }
+}
+
+pub fn Labels.new(texts: [Text], runs: Runs, patterns: [(Text, Mark)]) -> Labels {
+  proved require texts.size == runs.starts.size
+
+  claim result.by_line.size == texts.size
+  claim every line, start in runs.starts {
+    result.by_line[line] == label_of(texts[start], patterns)
+  }
+
+  var by_line = List<Label>(), lines_with = Map<Text, List<Size>>()
+  for line, start in runs.starts {
+    invariant by_line.size == line and is_index(lines_with, by_line)
+    invariant every done in 0..line {
+      by_line[done] == label_of(texts[runs.starts[done]], patterns)
+    }
+
+    label = if start < line { by_line[start] } else { label_of(texts[line], patterns) }
+    lines_with.get_or_insert(label.key, []).push(line)
+    by_line.push(label)
+  }
+
+  Labels { by_line, lines_with }
+}
+
+// Returns the lines in a range that have a key.
+pub fn Labels.having(self, key: Str, first: Size, end: Size) -> [Size] {
+  proved require first <= end
+
+  claim is_increasing(result)
+  claim every line in result {
+    first <= line < end and line < @by_line.size and @by_line[line].key == key
+  }
+
+  claim every line, label in @by_line {
+    if first <= line < end and label.key == key { result.has(line) }
+  }
+
+  lines = @lines_with.get(key) else return []
+  lines[lines.partition_point(line => line < first)..lines.partition_point(line => line < end)]
+}
+
+// Returns the lines in a range that have one of the keys.
+pub fn Labels.having_any(self, keys: Set<Text>, first: Size, end: Size) -> List<Size> {
+  proved require first <= end
+
+  claim is_increasing(result) and every line in result { first <= line < end }
+  claim every line, label in @by_line {
+    if first <= line < end and keys.has(label.key) { result.has(line) }
+  }
+
+  var lines = List<Size>()
+  for key in keys {
+    invariant every a in 0..lines.size {
+      every b in 0..a { lines[a] != lines[b] }
+    }
+
+    invariant every line in lines {
+      first <= line < end and line < @by_line.size and not _rest.has(@by_line[line].key)
+    }
+
+    invariant every line, label in @by_line {
+      if first <= line < end and keys.has(label.key) and not _rest.has(label.key) {
+        lines.has(line)
+      }
+    }
+
+    lines.extend(@having(key, first, end))
+  }
+
+  lines.sort()
+  lines
+}
+
+// Returns, for each line, the one after the last marked line before it, or else where its parent
+// starts.
+pub fn Labels.section_starts(self, parent: Runs) -> List<Size> {
+  proved require parent.starts.size == @by_line.size
+
+  claim result.size == @by_line.size and @are_section_starts(result, parent)
+
+  var starts = List<Size>()
+  for line, parent_start in parent.starts {
+    invariant starts.size == line and @are_section_starts(starts, parent)
+
+    is_first = parent_start == line or @by_line[line - 1].mark is not none
+    starts.push(if is_first { line } else { starts[line - 1] })
+  }
+
+  starts
+}
+
+pub spec fn Labels.are_section_starts(self, starts: [Size], parent: Runs) -> Bool {
+  starts.size <= parent.starts.size == @by_line.size and every line, start in starts {
+    parent.starts[line] <= start <= line
+      and (start == parent.starts[line] or @by_line[start - 1].mark is not none)
+      and every between in start..line { @by_line[between].mark is none }
+  }
+}
