@@ -2,7 +2,11 @@
 import ./band { Band }
 import ./kinds { Kind }
 import ./label { Labels, is_increasing, patterns_of }
-import ./layout { Fixed, Mark }
+import ./layout { Fixed, Mark, is_fixed }
+import ./marks {
+  are_covered, are_together, has_marked_heading, has_wanted_heading, is_own_line, is_top_mark,
+  is_total, label_at, looks_over, takes_in,
+}
 
 pub data Covers {
   // For each line of subtotals, the lines that it covers, in order.
@@ -19,11 +23,19 @@ pub fn Covers.of(self, line: Size) -> Frozen<List<Size>> {
 // Changes the kind of each marked line to :subtotal.
 pub fn mark_subtotals(band: Band, marks: [Mark], edit kinds: List<Kind>) -> Covers {
   proved require kinds.size == band.over.size
-  proved require every mark in marks { mark.fits(kinds.size) }
+  proved require layout.marks_fit(marks, kinds.size)
 
   claim kinds.size == old kinds.size
   claim every line, kind in old kinds {
-    kinds[line] == kind or (kind is :data and kinds[line] is :subtotal)
+    kinds[line] == if kind is :data and is_total(band, marks, line) { Kind.subtotal } else { kind }
+  }
+
+  claim every line, kind in kinds {
+    if old kinds[line] is :data { result.lines.has(line) == (kind is :subtotal) }
+  }
+
+  claim every total, covered in result.lines {
+    are_covered(covered.value, total, band, marks, old kinds)
   }
 
   // Nothing is counted twice, whether directly or by way of another subtotal.
@@ -31,11 +43,20 @@ pub fn mark_subtotals(band: Band, marks: [Mark], edit kinds: List<Kind>) -> Cove
     is_increasing(covered.value) and are_data(covered.value, kinds)
   }
 
+  prove if marks.is_empty() {
+    every line in 0..kinds.size { not is_total(band, marks, line) }
+  }
+
   if marks.is_empty() { return Covers { lines: Map(), unused: [] } }
   finder = Finder.new(band, marks)
   var scopes = Map<Size, Scope>(), used = Set<Mark>()
   for line, edit kind in kinds {
-    invariant every _, scope in scopes { finder.holds(scope) }
+    invariant every total, scope in scopes { finder.is_scope_of(scope, total) }
+    invariant kinds.size == old kinds.size
+    invariant every at, before in old kinds {
+      is_marked = at < line and before is :data and is_total(band, marks, at)
+      scopes.has(at) == is_marked and kinds[at] == if is_marked { Kind.subtotal } else { before }
+    }
 
     if kind is :data and finder.scope(line, edit used) is some(scope) {
       kind = :subtotal
@@ -44,7 +65,19 @@ pub fn mark_subtotals(band: Band, marks: [Mark], edit kinds: List<Kind>) -> Cove
   }
 
   var lines = Map<Size, Frozen<List<Size>>>()
-  for line, scope in scopes { lines[line] = Frozen.of(finder.covered(scope, kinds)) }
+  for line, scope in scopes {
+    invariant every total: Size {
+      lines.has(total) == (scopes.has(total) and not _rest.has(total))
+    }
+
+    invariant every total, covered in lines {
+      are_covered(covered.value, total, band, marks, old kinds)
+        and is_increasing(covered.value)
+        and are_data(covered.value, kinds)
+    }
+
+    lines[line] = Frozen.of(finder.covered(scope, kinds))
+  }
 
   Covers { lines, unused: marks.filter(mark => not used.has(mark)) }
 }
@@ -59,6 +92,7 @@ data Wanted { depth: Size, keys: Set<Text> }
 
 type Finder {
   band: read Band,
+  marks: [Mark],
   // These two have an item for each tier.
   labels: List<Labels>,
   section_starts: List<List<Size>>,
@@ -70,12 +104,22 @@ type Finder {
     tier.by_line.size == @section_starts[depth].size == @band.over.size
       and tier.are_section_starts(@section_starts[depth], @band.levels[depth])
   }
-  claim every _, fixed in @fixed { fixed.first <= fixed.last < @band.over.size }
+  claim every depth, tier in @labels {
+    every line, label in tier.by_line { label == label_at(@band, @marks, depth, line) }
+  }
+  claim layout.marks_fit(@marks, @band.over.size) and are_fixed_marks(@fixed, @marks)
+  claim @finds_unlabeled == @marks.has(:unlabeled)
+
+spec fn are_fixed_marks(by_line: Map<Size, Fixed>, marks: [Mark]) -> Bool {
+  (every mark in marks {
+    if mark is :fixed(fixed) { by_line.has(fixed.at) }
+  }) and every line, fixed in by_line { fixed.at == line and marks.has(:fixed(fixed)) }
+}
 
 fn Finder.new(band: Band, marks: [Mark]) -> Finder {
-  proved require every mark in marks { mark.fits(band.over.size) }
+  proved require layout.marks_fit(marks, band.over.size)
 
-  claim identical(result.band, band)
+  claim identical(result.band, band) and result.marks == marks
 
   patterns = patterns_of(marks)
   labels = List.filled_by(
@@ -85,11 +129,13 @@ fn Finder.new(band: Band, marks: [Mark]) -> Finder {
   section_starts =
     List.filled_by(labels.size, depth => labels[depth].section_starts(band.levels[depth]))
   var fixed = Map<Size, Fixed>()
-  for mark in marks {
+  for index, mark in marks {
+    invariant are_fixed_marks(fixed, marks[..index])
+
     if mark is :fixed(given) { fixed[given.at] = given }
   }
 
-  Finder { band, labels, section_starts, fixed, finds_unlabeled: marks.has(:unlabeled) }
+  Finder { band, marks, labels, section_starts, fixed, finds_unlabeled: marks.has(:unlabeled) }
 }
 
 // Whether a scope's lines and tiers are all in the band.
@@ -108,11 +154,18 @@ spec fn Finder.includes(self, scope: Scope, line: Size) -> Bool {
   scope.first <= line < scope.end and every wanted in scope.wanted { @admits(wanted, line) }
 }
 
+spec fn Finder.is_scope_of(self, scope: Scope, total: Size) -> Bool {
+  @holds(scope) and is_total(@band, @marks, total) and every line in 0..@band.over.size {
+    @includes(scope, line) == takes_in(@band, @marks, total, line)
+  }
+}
+
 // Returns what a line covers, or none if it isn't a subtotal. Adds the marks that say so to `used`.
 fn Finder.scope(self, line: Size, edit used: Set<Mark>) -> Scope? {
   proved require line < @band.over.size
 
-  claim if result is some(scope) { @holds(scope) }
+  claim (result is not none) == is_total(@band, @marks, line)
+  claim if result is some(scope) { @is_scope_of(scope, line) }
 
   @fixed_scope(line, edit used)
     else @labeled_scope(line, edit used)
@@ -120,6 +173,9 @@ fn Finder.scope(self, line: Size, edit used: Set<Mark>) -> Scope? {
 }
 
 fn Finder.fixed_scope(self, line: Size, edit used: Set<Mark>) -> Scope? {
+  claim (result is not none) == is_fixed(@marks, line)
+  claim if result is some(scope) { @is_scope_of(scope, line) }
+
   fixed = try @fixed.get(line)
   used.add(:fixed(fixed))
   Scope { first: fixed.first, end: fixed.last + 1 }
@@ -127,12 +183,24 @@ fn Finder.fixed_scope(self, line: Size, edit used: Set<Mark>) -> Scope? {
 
 fn Finder.unlabeled_scope(self, line: Size, edit used: Set<Mark>) -> Scope? {
   proved require line < @band.over.size
+  proved require not is_fixed(@marks, line) and not has_marked_heading(@band, @marks, line)
 
-  claim if result is some(scope) { @holds(scope) }
+  claim (result is not none) == is_total(@band, @marks, line)
+  claim if result is some(scope) { @is_scope_of(scope, line) }
 
   if not @finds_unlabeled { return none }
   depth = try @labels.find_last_where(tier => not tier.by_line[line].key.is_empty())
   own = @band.levels[depth + 1]
+  spec child = @band.levels[@labels.size].last_of(line) + 1
+  prove child <= own.last_of(line) + 1
+  prove if child <= own.last_of(line) {
+    are_together(@band, depth + 1, line, child)
+      and not are_together(@band, @labels.size, line, child)
+  }
+
+  prove every tier in 0..@labels.size {
+    is_own_line(@band, @marks, tier, line) == (tier == depth and child <= own.last_of(line))
+  }
 
   // A heading that has no children at all, such as a region with no towns, heads plain data.
   if @band.levels[@labels.size].last_of(line) == own.last_of(line) { return none }
@@ -144,14 +212,24 @@ fn Finder.unlabeled_scope(self, line: Size, edit used: Set<Mark>) -> Scope? {
 // "Total / Q1" covers just the first quarters.
 fn Finder.labeled_scope(self, line: Size, edit used: Set<Mark>) -> Scope? {
   proved require line < @band.over.size
+  proved require not is_fixed(@marks, line)
 
-  claim if result is some(scope) { @holds(scope) }
+  claim (result is not none) == has_marked_heading(@band, @marks, line)
+  claim if result is some(scope) { @is_scope_of(scope, line) }
 
   // A grand total in an inner tier only happens to stand under the last group.
   outer = try (@labels.find_last_where(tier => tier.by_line[line].mark is some(:grand(_)))
     else @labels.find_where(tier => tier.by_line[line].mark is not none))
+  prove every top in 0..@labels.size { is_top_mark(@band, @marks, top, line) == (top == outer) }
   var wanted = List<Wanted>()
   for depth in outer..@labels.size {
+    invariant every each in wanted { each.depth < @labels.size }
+    invariant every other in 0..@band.over.size {
+      (every each in wanted { @admits(each, other) }) == every done in outer..depth {
+        has_wanted_heading(@band, @marks, done, line, other, done > outer)
+      }
+    }
+
     if @labels[depth].by_line[line].mark is some(mark) { used.add(mark) }
     if @wanted_keys(depth, line, depth > outer) is some(keys) {
       wanted.push(Wanted { depth, keys })
@@ -167,6 +245,9 @@ fn Finder.range(self, depth: Size, line: Size) -> (Size, Size) {
   proved require depth < @labels.size and line < @band.over.size
 
   claim result.0 <= result.1 <= @band.over.size
+  claim every other in 0..@band.over.size {
+    (result.0 <= other < result.1) == looks_over(@band, @marks, depth, line, other)
+  }
 
   parent = @band.levels[depth]
   start = @band.levels[depth + 1].starts[line]
@@ -181,6 +262,11 @@ fn Finder.range(self, depth: Size, line: Size) -> (Size, Size) {
 fn Finder.wanted_keys(self, depth: Size, line: Size, is_under_mark: Bool) -> Set<Text>? {
   proved require depth < @labels.size and line < @band.over.size
 
+  claim every other in 0..@band.over.size {
+    has_wanted_heading(@band, @marks, depth, line, other, is_under_mark)
+      == if result is some(keys) { keys.has(@labels[depth].by_line[other].key) } else { true }
+  }
+
   label = @labels[depth].by_line[line]
   match label.mark {
     none => if label.key.is_empty() { none } else { Set.of([label.key]) }
@@ -188,7 +274,7 @@ fn Finder.wanted_keys(self, depth: Size, line: Size, is_under_mark: Bool) -> Set
     some(:section(_)) if is_under_mark => {
       // The section's own lines are subtotals too, so it stands for their headings.
       (first, end) = @range(depth, line)
-      Set.of(@labels[depth].by_line[first..end].map(other => other.key))
+      @labels[depth].keys_in(first, end)
     }
     some(_) => none
   }

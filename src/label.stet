@@ -16,21 +16,42 @@ pub data Label {
 // Marks ignore case, so that "Total" finds "TOTAL".
 pub fn key_of(text: Str) -> Text { unicode.name_key(tidy(text)) }
 
-// Returns the marks that have labels, each with its label's key.
-pub fn patterns_of(marks: [Mark]) -> List<(Text, Mark)> {
-  marks.filter_map(mark => mark.label().map(label => (key_of(label), mark)))
+// The marks that have labels, each with its label's key.
+pub spec fn patterns_for(marks: [Mark]) -> [(Text, Mark)] {
+  marks.filter_map(mark => if mark.label() is some(label) { (key_of(label), mark) } else { none })
 }
 
-pub fn label_of(text: Str, patterns: [(Text, Mark)]) -> Label {
+pub fn patterns_of(marks: [Mark]) -> List<(Text, Mark)> {
+  claim result == patterns_for(marks)
+
+  marks.filter_map(mark => if mark.label() is some(label) { (key_of(label), mark) } else { none })
+}
+
+pub spec fn fits(pattern: Text, text: Text) -> Bool {
+  not key_of(text).is_empty() and matched(pattern, key_of(text)) is not none
+}
+
+// A heading takes the first mark that it fits.
+pub spec fn label_for(text: Text, patterns: [(Text, Mark)]) -> Label {
+  key = key_of(text)
+  first = patterns.find_where(((pattern, _)) => fits(pattern, text)) else return Label { key }
+  Label { key, mark: patterns[first].1, starred: starred_in(patterns[first].0, key) }
+}
+
+fn label_of(text: Text, patterns: [(Text, Mark)]) -> Label {
+  claim result == label_for(text, patterns)
+
   key = key_of(text)
   for (pattern, mark) in patterns {
-    if not key.is_empty() and matched(pattern, key) is some(starred) {
-      return Label { key, mark, starred: starred.trim() }
+    if not key.is_empty() and matched(pattern, key) is not none {
+      return Label { key, mark, starred: starred_in(pattern, key) }
     }
   }
 
   Label { key }
 }
+
+fn starred_in(pattern: Str, key: Str) -> Text { (matched(pattern, key) else "").trim() }
 
 // If the key fits the pattern, returns the part of it that the * stands for.
 fn matched(pattern: Str, key: Str) -> Str? {
@@ -71,14 +92,14 @@ pub fn Labels.new(texts: [Text], runs: Runs, patterns: [(Text, Mark)]) -> Labels
 
   claim result.by_line.size == texts.size
   claim every line, start in runs.starts {
-    result.by_line[line] == label_of(texts[start], patterns)
+    result.by_line[line] == label_for(texts[start], patterns)
   }
 
   var by_line = List<Label>(), lines_with = Map<Text, List<Size>>()
   for line, start in runs.starts {
     invariant by_line.size == line and is_index(lines_with, by_line)
     invariant every done in 0..line {
-      by_line[done] == label_of(texts[runs.starts[done]], patterns)
+      by_line[done] == label_for(texts[runs.starts[done]], patterns)
     }
 
     label = if start < line { by_line[start] } else { label_of(texts[line], patterns) }
@@ -87,6 +108,19 @@ pub fn Labels.new(texts: [Text], runs: Runs, patterns: [(Text, Mark)]) -> Labels
   }
 
   Labels { by_line, lines_with }
+}
+
+pub fn Labels.keys_in(self, first: Size, end: Size) -> Set<Text> {
+  proved require first <= end <= @by_line.size
+
+  claim every line in first..end { result.has(@by_line[line].key) }
+  claim every key in result {
+    any line in first..end { @by_line[line].key == key }
+  }
+
+  var keys = Set<Text>()
+  for line in first..end { keys.add(@by_line[line].key) }
+  keys
 }
 
 // Returns the lines in a range that have a key.

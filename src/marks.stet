@@ -1,0 +1,135 @@
+// Says which lines the marks make subtotals, and what each of those covers. Only claims use this,
+// and cover.stet is the fast way to the same answers.
+import ./band { Band }
+import ./kinds { Kind }
+import ./label { Label, is_increasing, label_for, patterns_for }
+import ./layout { Mark, is_fixed }
+
+// Where a line's run starts at a level. Level 0 is the whole table, and a tier's is its depth + 1.
+pub spec fn start_of(band: Band, level: Int, line: Int) -> Int {
+  if 0 <= level < band.levels.size and 0 <= line < band.over.size {
+    band.levels[level].starts[line]
+  } else {
+    -1
+  }
+}
+
+pub spec fn are_together(band: Band, level: Int, a: Int, b: Int) -> Bool {
+  start_of(band, level, a) == start_of(band, level, b)
+}
+
+// The heading that reaches a line in a tier, with the mark that it matches.
+pub spec fn label_at(band: Band, marks: [Mark], depth: Int, line: Int) -> Label {
+  if 0 <= depth < band.labels.size and 0 <= line < band.over.size {
+    label_for(band.labels[depth][band.levels[depth + 1].starts[line]], patterns_for(marks))
+  } else {
+    Label { key: "" }
+  }
+}
+
+pub spec fn is_total(band: Band, marks: [Mark], line: Int) -> Bool {
+  is_fixed(marks, line)
+    or has_marked_heading(band, marks, line)
+    or any depth in 0..band.labels.size { is_own_line(band, marks, depth, line) }
+}
+
+pub spec fn has_marked_heading(band: Band, marks: [Mark], line: Int) -> Bool {
+  any depth in 0..band.labels.size { label_at(band, marks, depth, line).mark is not none }
+}
+
+// Whether :unlabeled finds a line: its last heading is in this tier, and has children further on.
+pub spec fn is_own_line(band: Band, marks: [Mark], depth: Int, line: Int) -> Bool {
+  marks.has(:unlabeled)
+    and not label_at(band, marks, depth, line).key.is_empty()
+    and (every inner in depth + 1..band.labels.size {
+      label_at(band, marks, inner, line).key.is_empty()
+    })
+    and any child in line + 1..band.over.size {
+      are_together(band, depth + 1, line, child)
+        and not are_together(band, band.labels.size, line, child)
+    }
+}
+
+// Whether the subtotal on one line takes in another, if that's a line of data.
+pub spec fn takes_in(band: Band, marks: [Mark], total: Int, line: Int) -> Bool {
+  if is_fixed(marks, total) {
+    any mark in marks {
+      mark is :fixed(fixed) and fixed.at == total and fixed.first <= line <= fixed.last
+    }
+  } else if has_marked_heading(band, marks, total) {
+    any top in 0..band.labels.size {
+      is_top_mark(band, marks, top, total)
+        and looks_over(band, marks, top, total, line)
+        and every depth in top..band.labels.size {
+          has_wanted_heading(band, marks, depth, total, line, depth > top)
+        }
+    }
+  } else {
+    any depth in 0..band.labels.size {
+      is_own_line(band, marks, depth, total) and are_together(band, depth + 1, total, line)
+    }
+  }
+}
+
+// The mark that counts is the innermost :grand one, or else the outermost of any kind.
+pub spec fn is_top_mark(band: Band, marks: [Mark], top: Int, total: Int) -> Bool {
+  label_at(band, marks, top, total).mark is some(mark)
+    and (every inner in top + 1..band.labels.size {
+      label_at(band, marks, inner, total).mark is not some(:grand(_))
+    })
+    and (mark is :grand(_)
+      or every outer in 0..top { label_at(band, marks, outer, total).mark is none })
+}
+
+pub spec fn looks_over(band: Band, marks: [Mark], depth: Int, total: Int, line: Int) -> Bool {
+  match label_at(band, marks, depth, total).mark {
+    some(:grand(_)) => true
+    some(:section(_)) => start_of(band, depth, total) <= line < start_of(band, depth + 1, total)
+      and every between in line..start_of(band, depth + 1, total) {
+        label_at(band, marks, depth, between).mark is none
+      }
+    else => are_together(band, depth, total, line)
+  }
+}
+
+// Whether a line's heading in one tier is among those that the subtotal's heading there stands for.
+pub spec fn has_wanted_heading(
+  band: Band,
+  marks: [Mark],
+  depth: Int,
+  total: Int,
+  line: Int,
+  is_under_mark: Bool,
+) -> Bool {
+  own = label_at(band, marks, depth, total)
+  key = label_at(band, marks, depth, line).key
+  match own.mark {
+    none => own.key.is_empty() or key == own.key
+    some(:named(_)) => key == own.starred
+    some(:section(_)) if is_under_mark => any other in 0..band.over.size {
+      looks_over(band, marks, depth, total, other)
+        and label_at(band, marks, depth, other).key == key
+    }
+    some(_) => true
+  }
+}
+
+// Whether these are the lines that a cell on a line covers, in order and once each. The kinds are
+// those from before any line was marked.
+pub spec fn are_covered(
+  lines: [Size],
+  total: Size,
+  band: Band,
+  marks: [Mark],
+  kinds: [Kind],
+) -> Bool {
+  if not is_total(band, marks, total) { return lines == [total] }
+  is_increasing(lines)
+    and (every line in lines { line < kinds.size })
+    and every line, kind in kinds {
+      lines.has(line)
+        == (kind is :data
+          and not is_total(band, marks, line)
+          and takes_in(band, marks, total, line))
+    }
+}
