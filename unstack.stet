@@ -181,6 +181,18 @@ pub fn inspect(cells: [List<Text>], plan: Layout) -> Table fails LayoutError {
   claim if succeeds { rules.reports_all_twins(result.problems, result.records) }
   claim if succeeds { rules.reports_only_twins(result.problems, result.records) }
 
+  // A marked cell is a subtotal, and covers just the lines of data that its marks say.
+  claim if succeeds {
+    unmarked = kinds.of_lines(cells, plan)
+    down = Band.read(cells, :row, plan.heading_columns, unmarked.rows)
+    across = Band.read(cells, :column, plan.heading_rows, unmarked.columns)
+    rules.follows_marks(result, plan, down, across, unmarked)
+  }
+
+  // So a subtotal never passes for data, and nothing is counted twice in checking one.
+  claim if succeeds { rules.has_no_marked_record(result, plan) }
+  claim if succeeds { rules.counts_nothing_twice(result, cells) }
+
   // A verdict follows from the cells that the subtotal covers, and a bad one is a problem.
   claim if succeeds {
     rules.have_right_verdicts(
@@ -199,6 +211,7 @@ pub fn inspect(cells: [List<Text>], plan: Layout) -> Table fails LayoutError {
   var lines = kinds.of_lines(cells, plan)
   rows = Band.read(cells, :row, plan.heading_columns, lines.rows)
   columns = Band.read(cells, :column, plan.heading_rows, lines.columns)
+  spec (left, top, before) = (rows, columns, lines)
   row_covers = cover.mark_subtotals(rows, plan.subtotal_rows, edit lines.rows)
   column_covers = cover.mark_subtotals(columns, plan.subtotal_columns, edit lines.columns)
   account = kinds.account_for(cells, lines)
@@ -215,7 +228,7 @@ pub fn inspect(cells: [List<Text>], plan: Layout) -> Table fails LayoutError {
     + column_covers.unused.map(mark => Problem.unused_mark(:column, mark))
     + ambiguities(records, rows, columns)
     + bad_subtotals(subtotals)
-  Table {
+  found = Table {
     records,
     subtotals,
     heading_cells: account.headings,
@@ -224,6 +237,13 @@ pub fn inspect(cells: [List<Text>], plan: Layout) -> Table fails LayoutError {
     column_headings: columns.headings,
     problems,
   }
+
+  proof marks_are_followed(found, plan, left, top, row_covers, column_covers, before, lines)
+  proof no_record_is_marked(found, plan, left, top)
+  proof covered_cells_are_records(
+    found, cells, plan, left, top, row_covers, column_covers, before, lines,
+  )
+  found
 }
 
 fn records_of(cells: [Cell], rows: Band, columns: Band) -> List<Record> {
@@ -262,7 +282,12 @@ fn audit_all(cells: [Record], down: Covers, across: Covers, auditor: Auditor) ->
 
   claim rules.have_right_verdicts(result, auditor.values, auditor.step)
   claim result.size == cells.size
-  claim every index, total in result { total.cell == cells[index] }
+  claim every index, total in result {
+    total.cell == cells[index]
+      and down.gives(total.cell.at.row, total.rows.value)
+      and across.gives(total.cell.at.column, total.columns.value)
+  }
+
   claim every at: Position {
     result.count(total => total.cell.at == at) == cells.count(record => record.at == at)
   }

@@ -23,6 +23,18 @@ pub type Band {
 }
   claim are_levels(@levels, @over.size, @labels)
 
+// Whether the runs and the headings agree about what each line's text is.
+pub spec fn Band.has_texts_of_its_headings(self, tiers: [Tier]) -> Bool {
+  every heading in @headings {
+    depth = heading.value.depth(tiers)
+    0 <= depth < @labels.size
+      and heading.last < @over.size
+      and every line in heading.first..heading.last + 1 {
+        @labels[depth][@levels[depth + 1].starts[line]] == heading.text
+      }
+  }
+}
+
 // Reads the headings of a grid's rows, or those of its columns.
 pub fn Band.read(cells: [List<Text>], direction: Direction, tiers: [Tier], kinds: [Kind]) -> Band {
   proved require have_own_names(tiers)
@@ -37,6 +49,13 @@ pub fn Band.read(cells: [List<Text>], direction: Direction, tiers: [Tier], kinds
     reaching == result.headings.filter(heading => heading.value.reaches(line))
   }
 
+  claim every depth, texts in result.labels {
+    every line, text in texts {
+      is_label(text, cells, position(direction, tiers[depth], line), kinds[line])
+    }
+  }
+
+  claim result.has_texts_of_its_headings(tiers)
   claim are_written(result.headings, cells, direction, tiers, kinds)
   claim are_nested(result.headings, tiers)
   claim miss_no_label(result.headings, cells, direction, tiers, kinds)

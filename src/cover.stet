@@ -16,8 +16,30 @@ pub data Covers {
 }
 
 // A line of data covers only itself.
+pub spec fn Covers.gives(self, line: Size, covered: [Size]) -> Bool {
+  if @lines.get(line) is some(listed) { covered == listed.value } else { covered == [line] }
+}
+
 pub fn Covers.of(self, line: Size) -> Frozen<List<Size>> {
+  claim @gives(line, result.value)
+
   @lines.get(line) else Frozen.of([line].list())
+}
+
+// Whether just the marked lines of data became subtotals, each with the lines that it covers.
+pub spec fn Covers.are_right(
+  self,
+  band: Band,
+  marks: [Mark],
+  before: [Kind],
+  after: [Kind],
+) -> Bool {
+  after.size == before.size == band.over.size
+    and (every line, kind in before {
+      is_marked = kind is :data and is_total(band, marks, line)
+      @lines.has(line) == is_marked and after[line] == if is_marked { Kind.subtotal } else { kind }
+    })
+    and every total, covered in @lines { are_covered(covered.value, total, band, marks, before) }
 }
 
 // Changes the kind of each marked line to :subtotal.
@@ -25,18 +47,7 @@ pub fn mark_subtotals(band: Band, marks: [Mark], edit kinds: List<Kind>) -> Cove
   proved require kinds.size == band.over.size
   proved require layout.marks_fit(marks, kinds.size)
 
-  claim kinds.size == old kinds.size
-  claim every line, kind in old kinds {
-    kinds[line] == if kind is :data and is_total(band, marks, line) { Kind.subtotal } else { kind }
-  }
-
-  claim every line, kind in kinds {
-    if old kinds[line] is :data { result.lines.has(line) == (kind is :subtotal) }
-  }
-
-  claim every total, covered in result.lines {
-    are_covered(covered.value, total, band, marks, old kinds)
-  }
+  claim result.are_right(band, marks, old kinds, kinds)
 
   // Nothing is counted twice, whether directly or by way of another subtotal.
   claim every _, covered in result.lines {

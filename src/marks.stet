@@ -28,6 +28,7 @@ pub spec fn label_at(band: Band, marks: [Mark], depth: Int, line: Int) -> Label 
 }
 
 pub spec fn is_total(band: Band, marks: [Mark], line: Int) -> Bool {
+  opaque
   is_fixed(marks, line)
     or has_marked_heading(band, marks, line)
     or any depth in 0..band.labels.size { is_own_line(band, marks, depth, line) }
@@ -52,6 +53,7 @@ pub spec fn is_own_line(band: Band, marks: [Mark], depth: Int, line: Int) -> Boo
 
 // Whether the subtotal on one line takes in another, if that's a line of data.
 pub spec fn takes_in(band: Band, marks: [Mark], total: Int, line: Int) -> Bool {
+  opaque
   if is_fixed(marks, total) {
     any mark in marks {
       mark is :fixed(fixed) and fixed.at == total and fixed.first <= line <= fixed.last

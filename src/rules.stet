@@ -2,11 +2,14 @@
 // these, so they cost nothing at run time.
 import ../unstack { Problem, Record, Subtotal, Table }
 import ./audit { Value }
+import ./band { Band }
 import ./figure { Figure }
 import ./grid { Position, is_filled, trim }
-import ./heading { names_of }
-import ./kinds { is_note, is_on_tier }
-import ./layout { Layout }
+import ./heading { Heading, names_of }
+import ./kinds { Kinds, is_note, is_on_tier }
+import ./label { is_increasing, label_for, patterns_for }
+import ./layout { Layout, Mark, is_fixed }
+import ./marks { are_covered, is_total }
 
 // Notes are where the layout puts them, headings are on its tiers, and the rest is in the body.
 pub spec fn sorts_cells(found: Table, cells: [List<Text>], plan: Layout) -> Bool {
@@ -66,6 +69,57 @@ pub spec fn has_twins_at(records: [Record], later: Position, earlier: Position) 
     any b in 0..a {
       records[a].at == later and records[b].at == earlier and are_twins(records[a], records[b])
     }
+  }
+}
+
+// The subtotals are the cells on marked lines, and each covers just what its marks say.
+pub spec fn follows_marks(
+  found: Table,
+  plan: Layout,
+  rows: Band,
+  columns: Band,
+  lines: Kinds,
+) -> Bool {
+  (every record in found.records { not is_marked(record.at, plan, rows, columns) })
+    and every total in found.subtotals {
+      is_marked(total.cell.at, plan, rows, columns)
+        and are_covered(total.rows.value, total.cell.at.row, rows, plan.subtotal_rows, lines.rows)
+        and are_covered(
+          total.columns.value, total.cell.at.column, columns, plan.subtotal_columns, lines.columns,
+        )
+    }
+}
+
+pub spec fn is_marked(at: Position, plan: Layout, rows: Band, columns: Band) -> Bool {
+  is_total(rows, plan.subtotal_rows, at.row) or is_total(columns, plan.subtotal_columns, at.column)
+}
+
+// No record is on a :fixed line, or under a heading that fits a mark's label.
+pub spec fn has_no_marked_record(found: Table, plan: Layout) -> Bool {
+  every record in found.records {
+    is_plain(record.at.row, found.row_headings, plan.subtotal_rows)
+      and is_plain(record.at.column, found.column_headings, plan.subtotal_columns)
+  }
+}
+
+pub spec fn is_plain(line: Size, headings: [Frozen<Heading>], marks: [Mark]) -> Bool {
+  not is_fixed(marks, line) and every heading in headings {
+    if heading.value.reaches(line) { label_for(heading.text, patterns_for(marks)).mark is none }
+  }
+}
+
+// A subtotal lists no line twice, and each cell that it covers is blank or a record.
+pub spec fn counts_nothing_twice(found: Table, cells: [List<Text>]) -> Bool {
+  every total in found.subtotals {
+    is_increasing(total.rows.value)
+      and is_increasing(total.columns.value)
+      and every row in total.rows.value {
+        every column in total.columns.value {
+          if is_filled(cells, Position { row, column }) {
+            any record in found.records { record.at == Position { row, column } }
+          }
+        }
+      }
   }
 }
 

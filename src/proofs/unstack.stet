@@ -2,6 +2,9 @@
 
 part of unstack
 
+import ../marks
+import ../label
+
 spec fn is_headed_by(record: Record, rows: Band, columns: Band) -> Bool {
   record.at.row < rows.over.size
     and record.at.column < columns.over.size
@@ -63,5 +66,105 @@ proof fn twins_match_on_both_sides(a: Record, b: Record, rows: Band, columns: Ba
     prove a_row.size == b_row.size
     prove a_row == (a_row + a_column)[..a_row.size] and a_column == (a_row + a_column)[a_row.size..]
     prove b_row == (b_row + b_column)[..b_row.size] and b_column == (b_row + b_column)[b_row.size..]
+  }
+}
+
+spec fn has_role(at: Position, wanted: kinds.Role, lines: kinds.Kinds) -> Bool {
+  at.row < lines.rows.size
+    and at.column < lines.columns.size
+    and kinds.role(lines.rows[at.row], lines.columns[at.column]) == wanted
+}
+
+spec fn is_unmarked(lines: kinds.Kinds) -> Bool {
+  not lines.rows.has(:subtotal) and not lines.columns.has(:subtotal)
+}
+
+proof fn marks_are_followed(
+  found: Table,
+  plan: Layout,
+  rows: Band,
+  columns: Band,
+  down: Covers,
+  across: Covers,
+  before: kinds.Kinds,
+  after: kinds.Kinds,
+) {
+  require is_unmarked(before)
+  require down.are_right(rows, plan.subtotal_rows, before.rows, after.rows)
+  require across.are_right(columns, plan.subtotal_columns, before.columns, after.columns)
+  require every record in found.records { has_role(record.at, :data, after) }
+  require every total in found.subtotals {
+    has_role(total.cell.at, :subtotal, after)
+      and down.gives(total.cell.at.row, total.rows.value)
+      and across.gives(total.cell.at.column, total.columns.value)
+  }
+
+  claim rules.follows_marks(found, plan, rows, columns, before)
+}
+
+proof fn no_record_is_marked(found: Table, plan: Layout, rows: Band, columns: Band) {
+  require found.row_headings == rows.headings and found.column_headings == columns.headings
+  require rows.has_texts_of_its_headings(plan.heading_columns)
+  require columns.has_texts_of_its_headings(plan.heading_rows)
+  require every record in found.records { not rules.is_marked(record.at, plan, rows, columns) }
+  claim rules.has_no_marked_record(found, plan)
+
+  prove every record in found.records {
+    rules.is_plain(record.at.row, rows.headings, plan.subtotal_rows)
+      and rules.is_plain(record.at.column, columns.headings, plan.subtotal_columns)
+  } by {
+    line_is_plain(record.at.row, rows, plan.heading_columns, plan.subtotal_rows)
+    line_is_plain(record.at.column, columns, plan.heading_rows, plan.subtotal_columns)
+  }
+}
+
+proof fn line_is_plain(line: Size, side: Band, tiers: [Tier], given: [Mark]) {
+  require side.has_texts_of_its_headings(tiers), not marks.is_total(side, given, line)
+  claim rules.is_plain(line, side.headings, given)
+
+  prove every each in side.headings {
+    if each.value.reaches(line) {
+      label.label_for(each.text, label.patterns_for(given)).mark is none
+    }
+  } by {
+    prove marks.label_at(side, given, each.value.depth(tiers), line).mark is none
+  }
+}
+
+proof fn covered_cells_are_records(
+  found: Table,
+  cells: [List<Text>],
+  plan: Layout,
+  rows: Band,
+  columns: Band,
+  down: Covers,
+  across: Covers,
+  before: kinds.Kinds,
+  after: kinds.Kinds,
+) {
+  require is_unmarked(before)
+  require down.are_right(rows, plan.subtotal_rows, before.rows, after.rows)
+  require across.are_right(columns, plan.subtotal_columns, before.columns, after.columns)
+  require rules.follows_marks(found, plan, rows, columns, before)
+  require every at: Position { found.times_listed(at) == Int(grid.is_filled(cells, at)) }
+  require every cell in found.notes { has_role(cell.at, :note, after) }
+  require every cell in found.heading_cells { has_role(cell.at, :heading, after) }
+  require every total in found.subtotals { has_role(total.cell.at, :subtotal, after) }
+  claim rules.counts_nothing_twice(found, cells)
+
+  prove every total in found.subtotals {
+    cover.are_data(total.rows.value, after.rows)
+      and cover.are_data(total.columns.value, after.columns)
+  }
+
+  prove every at: Position {
+    if grid.is_filled(cells, at) and has_role(at, :data, after) {
+      any record in found.records { record.at == at }
+    }
+  } by {
+    prove found.notes.count(cell => cell.at == at) == 0
+    prove found.heading_cells.count(cell => cell.at == at) == 0
+    prove found.subtotals.count(total => total.cell.at == at) == 0
+    prove found.records.count(record => record.at == at) == 1
   }
 }
