@@ -2,6 +2,9 @@
 
 pub module
 
+// No grid or layout can make an index, a range or a sum in this package fail.
+must only panic explicitly
+
 part src/proofs/unstack
 
 import ./src/ambiguity
