@@ -209,9 +209,8 @@ pub fn inspect(cells: [List<Text>], plan: Layout) -> Table fails LayoutError {
     rules.reports_bad_subtotals(result.problems, result.subtotals)
   }
 
-  plan.check(cells.size, grid.width(cells))
-  step = layout.rounding_step(plan.figures)
   var lines = kinds.of_lines(cells, plan)
+  step = layout.rounding_step(plan.figures)
   rows = Band.read(cells, :row, plan.heading_columns, lines.rows)
   columns = Band.read(cells, :column, plan.heading_rows, lines.columns)
   spec (left, top, before) = (rows, columns, lines)

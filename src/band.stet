@@ -36,12 +36,16 @@ pub spec fn Band.has_texts_of_its_headings(self, tiers: [Tier]) -> Bool {
 }
 
 // Reads the headings of a grid's rows, or those of its columns.
+// allow(slow-guard): there are only a few tiers.
 pub fn Band.read(cells: [List<Text>], direction: Direction, tiers: [Tier], kinds: [Kind]) -> Band {
-  proved require have_own_names(tiers)
-  proved require if direction is :row {
+  require every a in 0..tiers.size {
+    every b in 0..a { tiers[a].name != tiers[b].name }
+  }
+
+  require if direction is :row {
     kinds.size == cells.size
   } else {
-    every tier in tiers { tier.at < cells.size }
+    tiers.all(tier => tier.at < cells.size)
   }
 
   claim result.over.size == kinds.size and result.labels.size == tiers.size

@@ -4,8 +4,8 @@ import ./kinds { Kind }
 import ./label { Labels, is_increasing, patterns_of }
 import ./layout { Fixed, Mark, is_fixed }
 import ./marks {
-  are_covered, are_together, has_marked_heading, has_wanted_heading, is_own_line, is_top_mark,
-  is_total, label_at, looks_over, takes_in,
+  are_covered, are_together, fixed_on, has_marked_heading, has_wanted_heading, is_own_line,
+  is_top_mark, is_total, label_at, looks_over, takes_in,
 }
 
 pub data Covers {
@@ -43,9 +43,14 @@ pub spec fn Covers.are_right(
 }
 
 // Changes the kind of each marked line to :subtotal.
+// allow(slow-guard): it goes through the marks anyway.
 pub fn mark_subtotals(band: Band, marks: [Mark], edit kinds: List<Kind>) -> Covers {
-  proved require kinds.size == band.over.size
-  proved require layout.marks_fit(marks, kinds.size)
+  require kinds.size == band.over.size
+  require marks.all(mark => if mark is :fixed(fixed) {
+    fixed.first <= fixed.last < kinds.size
+  } else {
+    true
+  })
 
   claim result.are_right(band, marks, old kinds, kinds)
 
@@ -118,17 +123,18 @@ type Finder {
   claim every depth, tier in @labels {
     every line, label in tier.by_line { label == label_at(@band, @marks, depth, line) }
   }
-  claim layout.marks_fit(@marks, @band.over.size) and are_fixed_marks(@fixed, @marks)
+  claim every _, fixed in @fixed { fixed.first <= fixed.last < @band.over.size }
+  claim are_fixed_marks(@fixed, @marks)
   claim @finds_unlabeled == @marks.has(:unlabeled)
 
 spec fn are_fixed_marks(by_line: Map<Size, Fixed>, marks: [Mark]) -> Bool {
-  (every mark in marks {
-    if mark is :fixed(fixed) { by_line.has(fixed.at) }
-  }) and every line, fixed in by_line { fixed.at == line and marks.has(:fixed(fixed)) }
+  every line: Size { by_line.get(line) == fixed_on(marks, line) }
 }
 
 fn Finder.new(band: Band, marks: [Mark]) -> Finder {
-  proved require layout.marks_fit(marks, band.over.size)
+  proved require every mark in marks {
+    if mark is :fixed(fixed) { fixed.first <= fixed.last < band.over.size }
+  }
 
   claim identical(result.band, band) and result.marks == marks
 
@@ -142,8 +148,9 @@ fn Finder.new(band: Band, marks: [Mark]) -> Finder {
   var fixed = Map<Size, Fixed>()
   for index, mark in marks {
     invariant are_fixed_marks(fixed, marks[..index])
+    invariant every _, given in fixed { given.first <= given.last < band.over.size }
 
-    if mark is :fixed(given) { fixed[given.at] = given }
+    if mark is :fixed(given) { _ = fixed.get_or_insert(given.at, given) }
   }
 
   Finder { band, marks, labels, section_starts, fixed, finds_unlabeled: marks.has(:unlabeled) }

@@ -29,7 +29,7 @@ pub fn width(grid: [List<Text>]) -> Size {
 
 // A cell past the end of a short row is blank.
 pub fn text_at(grid: [List<Text>], row: Size, column: Size) -> Str {
-  proved require row < grid.size
+  require row < grid.size
 
   if column < grid[row].size { grid[row][column] } else { "" }
 }

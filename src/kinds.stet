@@ -1,6 +1,6 @@
 // Says what each line of a grid is for, and so what each cell is.
 import ./grid { Cell, Position, is_blank, is_filled, trim, width }
-import ./layout { Layout, Tier, is_tier }
+import ./layout { Layout, LayoutError, Tier, is_tier }
 
 // A line that's set aside holds notes, or nothing at all.
 pub type Kind = aside | tier | data | subtotal
@@ -54,45 +54,54 @@ pub spec fn is_in_table(cells: [List<Text>], plan: Layout, at: Position) -> Bool
   is_filled(cells, at) and not is_note(cells, plan, at)
 }
 
-// The layout has to fit the grid. Subtotals count as data here, since their headings mark them.
-pub fn of_lines(cells: [List<Text>], plan: Layout) -> Kinds {
-  proved require plan.fits(cells.size, width(cells))
-
-  claim result.rows.size == cells.size and result.columns.size == width(cells)
+// Fails unless the layout fits the grid. Subtotals count as data here, since their headings mark
+// them.
+pub fn of_lines(cells: [List<Text>], plan: Layout) -> Kinds fails LayoutError {
+  claim succeeds == plan.fits(cells.size, width(cells))
+  claim if succeeds {
+    result.rows.size == cells.size and result.columns.size == width(cells)
+  }
 
   // A line that isn't a tier is data if it has anything but notes, and otherwise it's set aside.
-  claim every row, kind in result.rows {
-    kind
-      == if is_tier(plan.heading_rows, row) {
-        Kind.tier
-      } else if any column in 0..width(cells) {
-        is_in_table(cells, plan, Position { row, column })
-      } {
-        :data
-      } else {
-        :aside
-      }
-  }
-
-  claim every column, kind in result.columns {
-    kind
-      == if is_tier(plan.heading_columns, column) {
-        Kind.tier
-      } else if any row in 0..cells.size { is_in_table(cells, plan, Position { row, column }) } {
-        :data
-      } else {
-        :aside
-      }
-  }
-
-  // So a cell is on a line that's set aside just when it's a note.
-  claim every at: Position {
-    if is_filled(cells, at) {
-      (result.rows[at.row] is :aside or result.columns[at.column] is :aside)
-        == is_note(cells, plan, at)
+  claim if succeeds {
+    every row, kind in result.rows {
+      kind
+        == if is_tier(plan.heading_rows, row) {
+          Kind.tier
+        } else if any column in 0..width(cells) {
+          is_in_table(cells, plan, Position { row, column })
+        } {
+          :data
+        } else {
+          :aside
+        }
     }
   }
 
+  claim if succeeds {
+    every column, kind in result.columns {
+      kind
+        == if is_tier(plan.heading_columns, column) {
+          Kind.tier
+        } else if any row in 0..cells.size { is_in_table(cells, plan, Position { row, column }) } {
+          :data
+        } else {
+          :aside
+        }
+    }
+  }
+
+  // So a cell is on a line that's set aside just when it's a note.
+  claim if succeeds {
+    every at: Position {
+      if is_filled(cells, at) {
+        (result.rows[at.row] is :aside or result.columns[at.column] is :aside)
+          == is_note(cells, plan, at)
+      }
+    }
+  }
+
+  plan.check(cells.size, width(cells))
   var rows = as_described(cells.size, plan.heading_rows, plan.note_rows)
   var columns = as_described(width(cells), plan.heading_columns, plan.note_columns)
   for row, texts in cells {
@@ -313,8 +322,9 @@ pub spec fn Account.is_sorted_by_role(self, cells: [List<Text>], kinds: Kinds) -
     and are_all(@notes, :note, cells, kinds)
 }
 
+// allow(slow-guard): it goes through the rows anyway.
 pub fn account_for(cells: [List<Text>], kinds: Kinds) -> Account {
-  proved require kinds.rows.size == cells.size and kinds.columns.size == width(cells)
+  require kinds.rows.size == cells.size and kinds.columns.size == width(cells)
 
   claim every at: Position { result.times_listed(at) == Int(is_filled(cells, at)) }
   claim result.is_sorted_by_role(cells, kinds)

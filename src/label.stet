@@ -88,7 +88,7 @@ spec fn is_index(lines_with: Map<Text, List<Size>>, labels: [Label]) -> Bool {
 }
 
 pub fn Labels.new(texts: [Text], runs: Runs, patterns: [(Text, Mark)]) -> Labels {
-  proved require texts.size == runs.starts.size
+  require texts.size == runs.starts.size
 
   claim result.by_line.size == texts.size
   claim every line, start in runs.starts {
@@ -111,7 +111,7 @@ pub fn Labels.new(texts: [Text], runs: Runs, patterns: [(Text, Mark)]) -> Labels
 }
 
 pub fn Labels.keys_in(self, first: Size, end: Size) -> Set<Text> {
-  proved require first <= end <= @by_line.size
+  require first <= end <= @by_line.size
 
   claim every line in first..end { result.has(@by_line[line].key) }
   claim every key in result {
@@ -125,7 +125,7 @@ pub fn Labels.keys_in(self, first: Size, end: Size) -> Set<Text> {
 
 // Returns the lines in a range that have a key.
 pub fn Labels.having(self, key: Str, first: Size, end: Size) -> [Size] {
-  proved require first <= end
+  require first <= end
 
   claim is_increasing(result)
   claim every line in result {
@@ -142,7 +142,7 @@ pub fn Labels.having(self, key: Str, first: Size, end: Size) -> [Size] {
 
 // Returns the lines in a range that have one of the keys.
 pub fn Labels.having_any(self, keys: Set<Text>, first: Size, end: Size) -> List<Size> {
-  proved require first <= end
+  require first <= end
 
   claim is_increasing(result) and every line in result { first <= line < end }
   claim every line, label in @by_line {
@@ -175,7 +175,7 @@ pub fn Labels.having_any(self, keys: Set<Text>, first: Size, end: Size) -> List<
 // Returns, for each line, the one after the last marked line before it, or else where its parent
 // starts.
 pub fn Labels.section_starts(self, parent: Runs) -> List<Size> {
-  proved require parent.starts.size == @by_line.size
+  require parent.starts.size == @by_line.size
 
   claim result.size == @by_line.size and @are_section_starts(result, parent)
 

@@ -112,22 +112,19 @@ pub spec fn Mark.fits(self, count: Int) -> Bool {
   }
 }
 
-pub spec fn marks_fit(marks: [Mark], count: Int) -> Bool {
-  every index, mark in marks {
-    mark.fits(count) and if mark is :fixed(fixed) { not is_fixed(marks[..index], fixed.at) }
-  }
-}
-
 // Whether all the lines that are named are in the grid, and none of them has two jobs.
 pub spec fn lines_fit(count: Int, tiers: [Tier], notes: [Size], marks: [Mark]) -> Bool {
-  marks_fit(marks, count)
+  (every mark in marks { mark.fits(count) })
     and (every line in notes { line < count })
     and (every index, tier in tiers {
       tier.at < count and not notes.has(tier.at) and not is_tier(tiers[..index], tier.at)
     })
-    and every mark in marks {
+    and every index, mark in marks {
       if mark is :fixed(fixed) {
-        fixed.at < count and not notes.has(fixed.at) and not is_tier(tiers, fixed.at)
+        fixed.at < count
+          and not notes.has(fixed.at)
+          and not is_tier(tiers, fixed.at)
+          and not is_fixed(marks[..index], fixed.at)
       }
     }
 }

@@ -3,7 +3,7 @@
 import ./band { Band }
 import ./kinds { Kind }
 import ./label { Label, is_increasing, label_for, patterns_for }
-import ./layout { Mark, is_fixed }
+import ./layout { Fixed, Mark, is_fixed }
 
 // Where a line's run starts at a level. Level 0 is the whole table, and a tier's is its depth + 1.
 pub spec fn start_of(band: Band, level: Int, line: Int) -> Int {
@@ -51,13 +51,19 @@ pub spec fn is_own_line(band: Band, marks: [Mark], depth: Int, line: Int) -> Boo
     }
 }
 
+pub spec fn fixed_on(marks: [Mark], line: Int) -> Fixed? {
+  claim (result is not none) == is_fixed(marks, line)
+
+  last = try marks.last()
+  fixed_on(marks[..marks.size - 1], line)
+    else if last is :fixed(fixed) and fixed.at == line { fixed } else { none }
+}
+
 // Whether the subtotal on one line takes in another, if that's a line of data.
 pub spec fn takes_in(band: Band, marks: [Mark], total: Int, line: Int) -> Bool {
   opaque
-  if is_fixed(marks, total) {
-    any mark in marks {
-      mark is :fixed(fixed) and fixed.at == total and fixed.first <= line <= fixed.last
-    }
+  if fixed_on(marks, total) is some(fixed) {
+    fixed.first <= line <= fixed.last
   } else if has_marked_heading(band, marks, total) {
     any top in 0..band.labels.size {
       is_top_mark(band, marks, top, total)
