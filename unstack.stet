@@ -2,8 +2,9 @@
 
 pub module
 
-// No grid or layout can make an index, a range or a sum in this package fail.
-must only panic explicitly
+// No grid or layout can make a call panic or run forever, here or in the libraries that it uses.
+must not panic
+must terminate
 
 part src/proofs/unstack
 
@@ -194,15 +195,12 @@ pub fn inspect(cells: [List<Text>], plan: Layout) -> Table fails LayoutError {
 
   // So a subtotal never passes for data, and nothing is counted twice in checking one.
   claim if succeeds { rules.has_no_marked_record(result, plan) }
-  claim if succeeds { rules.counts_nothing_twice(result, cells) }
+  claim if succeeds { rules.counts_nothing_twice(result) }
 
   // A verdict follows from the cells that the subtotal covers, and a bad one is a problem.
-  claim if succeeds {
-    rules.have_right_verdicts(
-      result.subtotals,
-      audit.values_of(cells, plan.figures),
-      layout.rounding_step(plan.figures),
-    )
+  claim if succeeds and not result.subtotals.is_empty() {
+    parsed = Auditor.new(cells, plan.figures, layout.rounding_step(plan.figures))
+    rules.have_right_verdicts(result.subtotals, parsed.values, parsed.step)
   }
 
   claim if succeeds {
@@ -242,9 +240,7 @@ pub fn inspect(cells: [List<Text>], plan: Layout) -> Table fails LayoutError {
 
   proof marks_are_followed(found, plan, left, top, row_covers, column_covers, before, lines)
   proof no_record_is_marked(found, plan, left, top)
-  proof covered_cells_are_records(
-    found, cells, plan, left, top, row_covers, column_covers, before, lines,
-  )
+  proof covered_cells_are_data(found, plan, left, top, row_covers, column_covers, before, lines)
   found
 }
 

@@ -20,13 +20,23 @@ pub type Value = blank | number(Figure) | withheld | other
 pub type Auditor { pub readonly values: List<List<Value>>, pub readonly step: Figure }
 
 pub fn Auditor.new(cells: [List<Text>], figures: Figures, step: Figure) -> Auditor {
-  claim result.values == values_of(cells, figures) and result.step == step
+  claim result.step == step and result.values.size == cells.size
+  claim every row, texts in cells {
+    result.values[row].size == texts.size and every column, text in texts {
+      result.values[row][column] == value_of(trim(text), figures)
+    }
+  }
 
-  Auditor { values: cells.map(texts => texts.map(text => value_of(trim(text), figures))), step }
+  var values = List<List<Value>>()
+  for texts in cells { values.push(values_of(texts, figures)) }
+  Auditor { values, step }
 }
 
-pub spec fn values_of(cells: [List<Text>], figures: Figures) -> [[Value]] {
-  cells.map(texts => texts.map(text => value_of(trim(text), figures)))
+fn values_of(texts: [Text], figures: Figures) -> List<Value> {
+  claim result.size == texts.size
+  claim every column, text in texts { result[column] == value_of(trim(text), figures) }
+
+  texts.map(text => value_of(trim(text), figures))
 }
 
 pub fn value_of(text: Str, figures: Figures) -> Value {

@@ -77,6 +77,7 @@ fn labels_in(cells: [List<Text>], direction: Direction, tier: Tier, kinds: [Kind
   proved require if direction is :row { kinds.size == cells.size } else { tier.at < cells.size }
 
   claim result.size == kinds.size
+  claim every line, text in result { text.is_empty() or kinds[line] is :data }
   claim every line, text in result {
     is_label(text, cells, position(direction, tier, line), kinds[line])
   }

@@ -52,3 +52,8 @@ pub spec fn Cell.is_from(self, grid: [List<Text>]) -> Bool {
 // Returns a heading as a person reads it, without its indent and line breaks, and with one
 // spelling for each accented letter.
 pub fn tidy(text: Str) -> Text { unicode.nfc(unicode.words(trim(text)).join(" ")) }
+
+// A proof's texts have no size limit. An importer's proofs only pass one to code after this test.
+pub spec fn tidied(text: Text) -> Text {
+  if text.size <= Size.max_items() { tidy(text) } else { "" }
+}

@@ -1,5 +1,5 @@
 // A heading, and the rules that the headings along one side of a grid keep.
-import ./grid { Position, text_at, tidy }
+import ./grid { Position, tidied }
 import ./kinds { Kind }
 import ./layout { Direction, Tier }
 
@@ -44,11 +44,9 @@ pub spec fn Heading.depth(self, tiers: [Tier]) -> Int {
 
 // What's written for a line in a tier, which is nothing unless it's a line of data.
 pub spec fn is_label(text: Str, cells: [List<Text>], at: Position, kind: Kind) -> Bool {
-  if kind is :data {
-    at.row < cells.size and text == tidy(text_at(cells, at.row, at.column))
-  } else {
-    text.is_empty()
-  }
+  if kind is not :data { return text == "" }
+  is_in_grid = at.row < cells.size and at.column < cells[at.row].size
+  text == tidied(if is_in_grid { cells[at.row][at.column] } else { "" })
 }
 
 pub spec fn are_right(

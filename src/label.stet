@@ -16,39 +16,64 @@ pub data Label {
 // Marks ignore case, so that "Total" finds "TOTAL".
 pub fn key_of(text: Str) -> Text { unicode.name_key(tidy(text)) }
 
-// The marks that have labels, each with its label's key.
-pub spec fn patterns_for(marks: [Mark]) -> [(Text, Mark)] {
-  marks.filter_map(mark => if mark.label() is some(label) { (key_of(label), mark) } else { none })
-}
-
+// Returns the marks that have labels, each with its label's key.
 pub fn patterns_of(marks: [Mark]) -> List<(Text, Mark)> {
   claim result == patterns_for(marks)
 
-  marks.filter_map(mark => if mark.label() is some(label) { (key_of(label), mark) } else { none })
-}
+  var patterns = List<(Text, Mark)>()
+  for index, mark in marks {
+    invariant patterns == patterns_for(marks[..index])
 
-pub spec fn fits(pattern: Text, text: Text) -> Bool {
-  not key_of(text).is_empty() and matched(pattern, key_of(text)) is not none
-}
+    if mark.label() is some(label) { patterns.push((key_of(label), mark)) }
+  }
 
-// A heading takes the first mark that it fits.
-pub spec fn label_for(text: Text, patterns: [(Text, Mark)]) -> Label {
-  key = key_of(text)
-  first = patterns.find_where(((pattern, _)) => fits(pattern, text)) else return Label { key }
-  Label { key, mark: patterns[first].1, starred: starred_in(patterns[first].0, key) }
+  patterns
 }
 
 fn label_of(text: Text, patterns: [(Text, Mark)]) -> Label {
   claim result == label_for(text, patterns)
 
   key = key_of(text)
-  for (pattern, mark) in patterns {
+  for index, (pattern, mark) in patterns {
+    invariant first_match(key, patterns[index..]) == first_match(key, patterns)
+
     if not key.is_empty() and matched(pattern, key) is not none {
       return Label { key, mark, starred: starred_in(pattern, key) }
     }
   }
 
   Label { key }
+}
+
+// A proof's texts have no size limit, so these test for that before they pass one to code.
+pub spec fn key_for(text: Text) -> Text {
+  if text.size <= Size.max_items() { key_of(text) } else { "" }
+}
+
+pub spec fn patterns_for(marks: [Mark]) -> [(Text, Mark)] {
+  last = marks.last() else return []
+  earlier = patterns_for(marks[..marks.size - 1])
+  match last {
+    :group(label) | :section(label) | :grand(label) | :named(label) =>
+      earlier + [(key_for(label), last)]
+    :unlabeled | :fixed(_) => earlier
+  }
+}
+
+// A heading takes the first mark that it fits.
+pub spec fn label_for(text: Text, patterns: [(Text, Mark)]) -> Label {
+  first_match(key_for(text), patterns)
+}
+
+pub spec fn first_match(key: Text, patterns: [(Text, Mark)]) -> Label {
+  if key.size > Size.max_items() { return Label { key: "" } }
+  if patterns.size == 0 { return Label { key } }
+  (pattern, mark) = patterns[0]
+  if key.size > 0 and pattern.size <= Size.max_items() and matched(pattern, key) is not none {
+    Label { key, mark, starred: starred_in(pattern, key) }
+  } else {
+    first_match(key, patterns[1..])
+  }
 }
 
 fn starred_in(pattern: Str, key: Str) -> Text { (matched(pattern, key) else "").trim() }

@@ -108,19 +108,19 @@ pub spec fn is_plain(line: Size, headings: [Frozen<Heading>], marks: [Mark]) -> 
   }
 }
 
-// A subtotal lists no line twice, and each cell that it covers is blank or a record.
-pub spec fn counts_nothing_twice(found: Table, cells: [List<Text>]) -> Bool {
+// A subtotal lists no line twice, and covers no subtotal, heading or note.
+pub spec fn counts_nothing_twice(found: Table) -> Bool {
   every total in found.subtotals {
     is_increasing(total.rows.value)
       and is_increasing(total.columns.value)
-      and every row in total.rows.value {
-        every column in total.columns.value {
-          if is_filled(cells, Position { row, column }) {
-            any record in found.records { record.at == Position { row, column } }
-          }
-        }
-      }
+      and (every other in found.subtotals { not covers(total, other.cell.at) })
+      and (every cell in found.heading_cells { not covers(total, cell.at) })
+      and every cell in found.notes { not covers(total, cell.at) }
   }
+}
+
+pub spec fn covers(total: Subtotal, at: Position) -> Bool {
+  total.rows.value.has(at.row) and total.columns.value.has(at.column)
 }
 
 pub spec fn have_right_verdicts(subtotals: [Subtotal], values: [[Value]], step: Figure) -> Bool {

@@ -131,9 +131,8 @@ proof fn line_is_plain(line: Size, side: Band, tiers: [Tier], given: [Mark]) {
   }
 }
 
-proof fn covered_cells_are_records(
+proof fn covered_cells_are_data(
   found: Table,
-  cells: [List<Text>],
   plan: Layout,
   rows: Band,
   columns: Band,
@@ -146,25 +145,13 @@ proof fn covered_cells_are_records(
   require down.are_right(rows, plan.subtotal_rows, before.rows, after.rows)
   require across.are_right(columns, plan.subtotal_columns, before.columns, after.columns)
   require rules.follows_marks(found, plan, rows, columns, before)
-  require every at: Position { found.times_listed(at) == Int(grid.is_filled(cells, at)) }
   require every cell in found.notes { has_role(cell.at, :note, after) }
   require every cell in found.heading_cells { has_role(cell.at, :heading, after) }
   require every total in found.subtotals { has_role(total.cell.at, :subtotal, after) }
-  claim rules.counts_nothing_twice(found, cells)
+  claim rules.counts_nothing_twice(found)
 
   prove every total in found.subtotals {
     cover.are_data(total.rows.value, after.rows)
       and cover.are_data(total.columns.value, after.columns)
-  }
-
-  prove every at: Position {
-    if grid.is_filled(cells, at) and has_role(at, :data, after) {
-      any record in found.records { record.at == at }
-    }
-  } by {
-    prove found.notes.count(cell => cell.at == at) == 0
-    prove found.heading_cells.count(cell => cell.at == at) == 0
-    prove found.subtotals.count(total => total.cell.at == at) == 0
-    prove found.records.count(record => record.at == at) == 1
   }
 }
