@@ -121,13 +121,6 @@ pub fn Auditor.check(self, at: Position, rows: [Size], columns: [Size]) -> Verdi
   for y, row in rows {
     invariant parts == numbers_in(@values, rows[..y], columns)
     invariant has_no(:other, @values, rows[..y], columns)
-    invariant if withheld is some(cell) {
-      rows.has(cell.row)
-        and columns.has(cell.column)
-        and value_at(@values, cell.row, cell.column) is :withheld
-    } else {
-      has_no(:withheld, @values, rows[..y], columns)
-    }
 
     for x, column in columns {
       invariant parts

@@ -107,18 +107,9 @@ fn headings_of(
 
   var headings = List<Frozen<Heading>>()
   for depth, tier in tiers {
-    invariant are_runs(headings, direction, tiers, labels, levels, kinds)
-    invariant are_in_order(headings, tiers)
     invariant every heading in headings { heading.value.depth(tiers) < depth }
-    invariant every done in 0..depth {
-      every line in 0..kinds.size {
-        has_heading(headings, tiers[done], labels[done], levels[done + 1], line)
-      }
-    }
 
-    found = headings_in(direction, tier, labels[depth], levels[depth + 1], kinds)
-    prove every heading in found { heading.value.depth(tiers) == depth }
-    headings.append(found)
+    headings.append(headings_in(direction, tier, labels[depth], levels[depth + 1], kinds))
   }
 
   headings
@@ -155,18 +146,11 @@ fn headings_in(
         and is_run(heading.value, labels, runs, kinds)
     }
 
-    invariant every index, later in headings {
-      every earlier in headings[..index] { earlier.last < later.first }
-    }
-
-    invariant every line in 0..first { has_heading(headings, tier, labels, runs, line) }
-
     if text.is_empty() or runs.starts[first] != first { continue }
 
     // A run may end with spacers and notes, which aren't part of the heading's reach.
     var last = runs.last_of(first)
     while kinds[last] is not :data {
-      invariant first <= last < kinds.size and runs.starts[last] == first
       invariant every line in last + 1..kinds.size {
         runs.starts[line] != first or kinds[line] is not :data
       }
@@ -192,21 +176,11 @@ fn spread(headings: [Frozen<Heading>], line_count: Size) -> List<List<Frozen<Hea
 
   var over = List.filled(line_count, List<Frozen<Heading>>())
   for index, heading in headings {
-    invariant over.size == line_count
     invariant every line, reaching in over {
       reaching == headings[..index].filter(other => other.value.reaches(line))
     }
 
-    spec before = over
-    for reached in heading.first..heading.last + 1 {
-      invariant over.size == line_count
-      invariant every line, reaching in over {
-        reaching
-          == if heading.first <= line < reached { before[line] + [heading] } else { before[line] }
-      }
-
-      over[reached].push(heading)
-    }
+    for reached in heading.first..heading.last + 1 { over[reached].push(heading) }
   }
 
   over

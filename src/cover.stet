@@ -59,16 +59,11 @@ pub fn mark_subtotals(band: Band, marks: [Mark], edit kinds: List<Kind>) -> Cove
     is_increasing(covered.value) and are_data(covered.value, kinds)
   }
 
-  prove if marks.is_empty() {
-    every line in 0..kinds.size { not is_total(band, marks, line) }
-  }
-
   if marks.is_empty() { return Covers { lines: Map(), unused: [] } }
   finder = Finder.new(band, marks)
   var scopes = Map<Size, Scope>(), used = Set<Mark>()
   for line, edit kind in kinds {
     invariant every total, scope in scopes { finder.is_scope_of(scope, total) }
-    invariant kinds.size == old kinds.size
     invariant every at, before in old kinds {
       is_marked = at < line and before is :data and is_total(band, marks, at)
       scopes.has(at) == is_marked and kinds[at] == if is_marked { Kind.subtotal } else { before }
@@ -108,6 +103,7 @@ data Wanted { depth: Size, keys: Set<Text> }
 
 type Finder {
   band: read Band,
+  // Only the claims read these.
   marks: [Mark],
   // These two have an item for each tier.
   labels: List<Labels>,
@@ -148,7 +144,6 @@ fn Finder.new(band: Band, marks: [Mark]) -> Finder {
   var fixed = Map<Size, Fixed>()
   for index, mark in marks {
     invariant are_fixed_marks(fixed, marks[..index])
-    invariant every _, given in fixed { given.first <= given.last < band.over.size }
 
     if mark is :fixed(given) { _ = fixed.get_or_insert(given.at, given) }
   }

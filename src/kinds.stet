@@ -54,6 +54,11 @@ pub spec fn is_in_table(cells: [List<Text>], plan: Layout, at: Position) -> Bool
   is_filled(cells, at) and not is_note(cells, plan, at)
 }
 
+// A line that isn't a tier is data if it has anything but notes, and otherwise it's set aside.
+pub spec fn kind_for(holds_tier: Bool, is_used: Bool) -> Kind {
+  if holds_tier { :tier } else if is_used { :data } else { :aside }
+}
+
 // Fails unless the layout fits the grid. Subtotals count as data here, since their headings mark
 // them.
 pub fn of_lines(cells: [List<Text>], plan: Layout) -> Kinds fails LayoutError {
@@ -62,32 +67,17 @@ pub fn of_lines(cells: [List<Text>], plan: Layout) -> Kinds fails LayoutError {
     result.rows.size == cells.size and result.columns.size == width(cells)
   }
 
-  // A line that isn't a tier is data if it has anything but notes, and otherwise it's set aside.
   claim if succeeds {
     every row, kind in result.rows {
-      kind
-        == if is_tier(plan.heading_rows, row) {
-          Kind.tier
-        } else if any column in 0..width(cells) {
-          is_in_table(cells, plan, Position { row, column })
-        } {
-          :data
-        } else {
-          :aside
-        }
+      is_used = any column in 0..width(cells) { is_in_table(cells, plan, Position { row, column }) }
+      kind == kind_for(is_tier(plan.heading_rows, row), is_used)
     }
   }
 
   claim if succeeds {
     every column, kind in result.columns {
-      kind
-        == if is_tier(plan.heading_columns, column) {
-          Kind.tier
-        } else if any row in 0..cells.size { is_in_table(cells, plan, Position { row, column }) } {
-          :data
-        } else {
-          :aside
-        }
+      is_used = any row in 0..cells.size { is_in_table(cells, plan, Position { row, column }) }
+      kind == kind_for(is_tier(plan.heading_columns, column), is_used)
     }
   }
 
@@ -105,16 +95,6 @@ pub fn of_lines(cells: [List<Text>], plan: Layout) -> Kinds fails LayoutError {
   var rows = as_described(cells.size, plan.heading_rows, plan.note_rows)
   var columns = as_described(width(cells), plan.heading_columns, plan.note_columns)
   for row, texts in cells {
-    invariant rows.size == cells.size
-    invariant every line, kind in rows {
-      kind
-        == if line < row and is_note_row(cells, plan, line) {
-          Kind.aside
-        } else {
-          described(plan.heading_rows, plan.note_rows, line)
-        }
-    }
-
     if rows[row] is :data and is_footnote(texts, columns, plan) { rows[row] = :aside }
   }
 
@@ -150,7 +130,6 @@ fn as_described(line_count: Size, tiers: [Tier], notes: [Size]) -> List<Kind> {
   var kinds = List.filled_by(line_count, line => if line < first_data { Kind.aside } else { :data })
   spec plain = kinds
   for index, tier in tiers {
-    invariant kinds.size == line_count
     invariant every line, kind in kinds {
       kind == if is_tier(tiers[..index], line) { Kind.tier } else { plain[line] }
     }
@@ -160,7 +139,6 @@ fn as_described(line_count: Size, tiers: [Tier], notes: [Size]) -> List<Kind> {
 
   spec with_tiers = kinds
   for index, note in notes {
-    invariant kinds.size == line_count
     invariant every line, kind in kinds {
       kind == if notes[..index].has(line) { Kind.aside } else { with_tiers[line] }
     }
@@ -193,7 +171,6 @@ fn is_footnote(texts: [Text], columns: [Kind], plan: Layout) -> Bool {
       }
     }
 
-    prove has_cell(texts, plan, column) == not (columns[column] is :aside or is_blank(text))
     if columns[column] is :aside or is_blank(text) { continue }
     if first is none {
       if not has_prefix(text, plan.note_prefixes) { return false }
@@ -237,7 +214,6 @@ fn filled_lines(cells: [List<Text>], rows: [Kind], columns: [Kind]) -> (List<Boo
 
   var filled_rows = List.filled(rows.size, false), filled_columns = List.filled(columns.size, false)
   for row, texts in cells {
-    invariant filled_rows.size == rows.size and filled_columns.size == columns.size
     invariant every y, is_used in filled_rows {
       is_used == (y < row and any x in 0..columns.size { counts(cells, rows, columns, y, x) })
     }
@@ -246,17 +222,9 @@ fn filled_lines(cells: [List<Text>], rows: [Kind], columns: [Kind]) -> (List<Boo
       is_used == any y in 0..row { counts(cells, rows, columns, y, x) }
     }
 
-    spec (rows_before, columns_before) = (filled_rows, filled_columns)
     for column, text in texts {
-      invariant filled_rows.size == rows.size and filled_columns.size == columns.size
-      invariant every y, is_used in filled_rows { y == row or is_used == rows_before[y] }
       invariant filled_rows[row] == any x in 0..column { counts(cells, rows, columns, row, x) }
-      invariant every x, is_used in filled_columns {
-        is_used == (columns_before[x] or (x < column and counts(cells, rows, columns, row, x)))
-      }
 
-      prove counts(cells, rows, columns, row, column)
-        == not (rows[row] is :aside or columns[column] is :aside or is_blank(text))
       if rows[row] is :aside or columns[column] is :aside or is_blank(text) { continue }
       filled_rows[row] = true
       filled_columns[column] = true
@@ -337,7 +305,6 @@ pub fn account_for(cells: [List<Text>], kinds: Kinds) -> Account {
     }
 
     for column, text in texts {
-      invariant account.is_sorted_by_role(cells, kinds)
       invariant every at: Position {
         account.times_listed(at)
           == Int((at.row < row or (at.row == row and at.column < column)) and is_filled(cells, at))

@@ -21,9 +21,7 @@ pub fn patterns_of(marks: [Mark]) -> List<(Text, Mark)> {
   claim result == patterns_for(marks)
 
   var patterns = List<(Text, Mark)>()
-  for index, mark in marks {
-    invariant patterns == patterns_for(marks[..index])
-
+  for mark in marks {
     if mark.label() is some(label) { patterns.push((key_of(label), mark)) }
   }
 

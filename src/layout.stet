@@ -156,7 +156,6 @@ fn check_names(tiers: [Tier]) fails LayoutError {
 
   var names = Set<Text>()
   for index, tier in tiers {
-    invariant have_own_names(tiers[..index])
     invariant every done in 0..index { names.has(tiers[done].name) }
     invariant every name in names {
       any done in 0..index { tiers[done].name == name }
@@ -196,8 +195,6 @@ fn check_lines(direction: Direction, count: Size, tiers: [Tier], notes: [Size], 
     invariant every line: Size {
       used.has(line) == (notes.has(line) or is_tier(tiers, line) or is_fixed(marks[..index], line))
     }
-
-    invariant lines_fit(count, tiers, notes, marks[..index])
 
     if mark is :fixed(fixed) { use_line(direction, count, fixed.at, edit used) }
   }

@@ -68,7 +68,6 @@ pub fn Runs.last_of(self, line: Size) -> Size {
     (start == @starts[line]) == (@starts[line] <= other <= result)
   }
 
-  prove @starts.is_partitioned(start => start <= line)
   @starts.partition_point(start => start <= line) - 1
 }
 

@@ -132,14 +132,8 @@ proof fn is_cut_off(
   runs = levels[own + 1]
   edge = runs.last_of(heading.last) + 1
   prove heading.last < edge <= line
-  prove runs.starts[edge] == edge and runs.starts[edge - 1] == heading.first
+
+  // A new run starts there, so one of these tiers has a label on that line.
+  prove runs.starts[edge] == edge
   reach.starts_at_a_label(levels, kinds.size, labels, own, edge)
-  cutter = reach.starter(levels, own, edge)
-  prove not labels[cutter][edge].is_empty()
-  prove has_heading(headings, tiers[cutter], labels[cutter], levels[cutter + 1], edge)
-  if headings.first_where(next => next.tier == tiers[cutter].name and next.first == edge)
-      is some(next) {
-    prove next.value.depth(tiers) == cutter
-    prove next.value.cuts_off(heading.value, tiers)
-  }
 }

@@ -2,8 +2,8 @@
 
 part of unstack
 
-import ../marks
 import ../label
+import ../marks
 
 spec fn is_headed_by(record: Record, rows: Band, columns: Band) -> Bool {
   record.at.row < rows.over.size
@@ -30,12 +30,6 @@ spec fn uses_only(side: Band, tiers: [Tier]) -> Bool {
 proof fn bands_share_no_tier(rows: Band, columns: Band, down: [Tier], across: [Tier]) {
   require layout.have_own_names(across + down), uses_only(rows, down), uses_only(columns, across)
   claim share_no_tier(rows, columns)
-
-  prove every i in 0..across.size {
-    every j in 0..down.size { across[i].name != down[j].name }
-  } by {
-    prove (across + down)[across.size + j] == down[j] and (across + down)[i] == across[i]
-  }
 }
 
 // A record's headings show where the row's end and the column's begin, by the names of their tiers.
@@ -47,26 +41,6 @@ proof fn twins_match_on_both_sides(a: Record, b: Record, rows: Band, columns: Ba
     == (heading.names_of(rows.over[a.at.row]) == heading.names_of(rows.over[b.at.row])
       and heading.names_of(columns.over[a.at.column])
         == heading.names_of(columns.over[b.at.column]))
-
-  (a_row, a_column) =
-    (heading.names_of(rows.over[a.at.row]), heading.names_of(columns.over[a.at.column]))
-  (b_row, b_column) =
-    (heading.names_of(rows.over[b.at.row]), heading.names_of(columns.over[b.at.column]))
-  prove heading.names_of(a.headings) == a_row + a_column
-  prove heading.names_of(b.headings) == b_row + b_column
-  if rules.are_twins(a, b) {
-    prove if a_row.size < b_row.size { a_column[0] == b_row[a_row.size] } by {
-      prove (a_row + a_column)[a_row.size] == a_column[0]
-    }
-
-    prove if b_row.size < a_row.size { b_column[0] == a_row[b_row.size] } by {
-      prove (b_row + b_column)[b_row.size] == b_column[0]
-    }
-
-    prove a_row.size == b_row.size
-    prove a_row == (a_row + a_column)[..a_row.size] and a_column == (a_row + a_column)[a_row.size..]
-    prove b_row == (b_row + b_column)[..b_row.size] and b_column == (b_row + b_column)[b_row.size..]
-  }
 }
 
 spec fn has_role(at: Position, wanted: kinds.Role, lines: kinds.Kinds) -> Bool {
@@ -113,6 +87,7 @@ proof fn no_record_is_marked(found: Table, plan: Layout, rows: Band, columns: Ba
     rules.is_plain(record.at.row, rows.headings, plan.subtotal_rows)
       and rules.is_plain(record.at.column, columns.headings, plan.subtotal_columns)
   } by {
+    // The same argument holds on both sides.
     line_is_plain(record.at.row, rows, plan.heading_columns, plan.subtotal_rows)
     line_is_plain(record.at.column, columns, plan.heading_rows, plan.subtotal_columns)
   }
@@ -121,14 +96,6 @@ proof fn no_record_is_marked(found: Table, plan: Layout, rows: Band, columns: Ba
 proof fn line_is_plain(line: Size, side: Band, tiers: [Tier], given: [Mark]) {
   require side.has_texts_of_its_headings(tiers), not marks.is_total(side, given, line)
   claim rules.is_plain(line, side.headings, given)
-
-  prove every each in side.headings {
-    if each.value.reaches(line) {
-      label.label_for(each.text, label.patterns_for(given)).mark is none
-    }
-  } by {
-    prove marks.label_at(side, given, each.value.depth(tiers), line).mark is none
-  }
 }
 
 proof fn covered_cells_are_data(
@@ -149,9 +116,4 @@ proof fn covered_cells_are_data(
   require every cell in found.heading_cells { has_role(cell.at, :heading, after) }
   require every total in found.subtotals { has_role(total.cell.at, :subtotal, after) }
   claim rules.counts_nothing_twice(found)
-
-  prove every total in found.subtotals {
-    cover.are_data(total.rows.value, after.rows)
-      and cover.are_data(total.columns.value, after.columns)
-  }
 }
