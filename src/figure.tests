@@ -36,6 +36,8 @@ expect read(each("1,5", "1,50", "0,500", "1234,567", ",123", "1 234,567", "1.234
   is none
 
 expect read(each("1e5001", "1e-5001", "1e99999999999999999999")) is none
+expect read(each("1e-9223372036854775808", "0.1e-9223372036854775807", "9".repeat(5001))) is none
+expect read(each("1e5000", "1e-5000", "9".repeat(5000))) is not none
 expect read("1.234,5", :comma) == "1234.5" and read("1 234,567", :comma) == "1234.567"
 expect read(each("1.5", "1,234.5"), :comma) is none
 

@@ -85,3 +85,15 @@ test "rounding doesn't excuse a total that differs from its only part" {
 }
 
 expect totaled(["1"], Figures { rounded_to: each("", "-1", "0,1") }) fails :bad_rounding(_)
+
+test "a mark for withheld cells comes before one for zeros, and both have to be the whole cell" {
+  figures = Figures { zeros: ["-", "nil"], withheld: ["-", "0*"], symbols: ["*"] }
+  expect verdict(["1", each("-", "0*"), "1"], figures) == :withheld(row(1))
+  expect verdict(["1", "-1", "nil", "0"], figures) == :agrees
+  expect verdict(["1", "nil.", "1"], figures) == :not_a_number(row(1))
+}
+
+test "a sum is shown with its sign and all of its places" {
+  expect verdict(["-0.05", "0.010", "1"]) == :differs("-0.040")
+  expect verdict(["1e3", "1", "1"]) == :differs("1001")
+}

@@ -35,3 +35,9 @@ test "a prefix finds footnotes in any column, but never takes a row of data" {
   expect shown(found.records) == ["C2 North/Leeds/Q1 = 1", "C4 North/* York/Q1 = 2"]
   expect places(found.notes) == "A3 C5 A6 B6"
 }
+
+test "a prefix has to start the cell, in the same case, but may be indented" {
+  cells: List<List<Text>> = [["\u{a0} Note: a"], ["note: b"], ["A Note: c"]]
+  found = unstack.inspect(cells, Layout { note_prefixes: ["Note:"] })
+  expect places(found.notes) == "A1" and found.records.size == 2
+}
