@@ -12,12 +12,15 @@ test "numbers are read as tables print them" {
     ("12,34,567", "1234567"),
     ("1\u{202f}234", "1234"),
     ("1'234", "1234"),
+    ("1’234", "1234"),
     ("−3", "-3"),
+    ("–3", "-3"),
     ("(1,200)", "-1200"),
     ("-£3", "-3"),
     ("£ -3", "-3"),
     ("(£0.05)*", "-0.05"),
     ("12 % (p)", "12"),
+    ("12%**(p)*", "12"),
     ("1.2E+05", "120000"),
     ("15e-3", "0.015"),
     (
@@ -35,6 +38,7 @@ expect read(each("", "-", ".", "£", "x", "$3", "--3", "(-3)", "(3", "1-2", "1.2
 expect read(each("1,5", "1,50", "0,500", "1234,567", ",123", "1 234,567", "1.234,5", "12 34"))
   is none
 
+expect read(each("1,2,345", "1,2345,678", "-+3", "++3", "(+3)")) is none
 expect read(each("1e5001", "1e-5001", "1e99999999999999999999")) is none
 expect read(each("1e-9223372036854775808", "0.1e-9223372036854775807", "9".repeat(5001))) is none
 expect read(each("1e5000", "1e-5000", "9".repeat(5000))) is not none
