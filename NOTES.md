@@ -24,8 +24,12 @@ The spec is a short brief. These are the readings taken, for the owner to confir
 - A cell that no heading reaches in some tier still gives a record, without that tier.
 - The corner where the bands cross, and the label of a subtotal, count as heading cells.
 - A row that starts with a note prefix is kept as data if it has a later cell in a data column.
+- Case counts in a note prefix.
 - A `:fixed` mark overrides the labels on its line, and a label overrides `:unlabeled`.
+- A mark that's overridden on every line that it matches is reported as unused.
+- The headings under a marked one narrow it without regard to case, so "men" covers "Men".
 - A `:grand` total keeps the headings that reach it, though they don't limit what it covers.
 - A subtotal that covers no numbers is compared with 0, and a blank subtotal isn't checked.
+- A text that's listed in both `withheld` and `zeros` is withheld.
 - Marks between thousands have to be in the usual places, so "1,5" isn't read as 15.
 - A cell with over 5,000 digits or places, or an exponent past that, isn't taken as a number.

@@ -82,11 +82,25 @@ Figures { decimal_mark: :comma, symbols: ["€", "*"], zeros: ["-"], withheld: [
 A verdict is `:agrees`, `:within_rounding(sum)`, `:withheld(cell)`, `:differs(sum)` or `:not_a_number(cell)`. Only the last two are problems. Every subtotal is checked as a sum, so one in a column of averages will differ. Use `inspect` for such a table.
 
 ## What's proved, and what's tested
-These are proved for every call that returns:
-- **Every nonblank cell is listed just once,** as a record, a subtotal, a heading or a note, and nothing else is listed. That it's in the right list, and what counts as blank, are only tested.
-- **A heading's reach never passes the edge of any heading above it,** or another heading in its tier, and it ends at nothing else. That's the step that divides a tier among its headings. Giving it each tier's labels, and turning its answer into `first`, `last` and each record's headings, are only tested.
-- **Any two cells with the same key are grouped as ambiguous, and no others are,** and two lines get the same number in that key exactly when their headings are the same. Putting those together, and into the report, is only tested.
-- **A subtotal agrees exactly when it equals the sum of its numbers,** and is within rounding exactly when it has two or more and is off by at most half a step for itself and for each. It never covers another line of subtotals. Choosing which lines of data it covers, and gathering and parsing their numbers, are only tested.
-- **`read` never returns a table that lists a problem.** That it returns the others is only tested.
+These are proved of what `inspect` returns, for every grid and layout:
+- **Only a bad layout is refused.** That's one with a line outside the grid or with two jobs, two tiers of one name, a backward `:fixed` range, a `:named` label with no `*`, or a `rounded_to` that isn't a number of 0 or more. Which `LayoutError` you get is only tested.
+- **Every nonblank cell is listed just once, in the right list,** with its own text, and nothing else is listed. The notes are just the cells on title lines, note lines and footnotes, and the headings are the other cells on the tiers.
+- **A heading never reaches past the edge of one above it,** or into another in its tier. It starts at the cell where it's written, and reaches every line of data until a new heading above it or another text in its own tier. No label is passed over.
+- **Each record and subtotal has just the headings that reach it.**
+- **Any two records with identical headings are reported together as ambiguous, and no others are.**
+- **The subtotals are just the cells on marked lines,** and each covers just the lines of data that its marks say, once each. It never covers another subtotal, a heading or a note. src/marks.stet says what each mark means.
+- **A subtotal agrees exactly when it equals the sum of the numbers that it covers,** and none of its cells is withheld or unreadable. It's within rounding exactly when it differs, has two or more numbers, and is off by at most half a step for itself and for each. A verdict that names a cell names one that's really withheld, or really isn't a number.
+- **A subtotal is among the problems exactly when it differs or has a cell that isn't a number.**
 
-The tests also compare records, ambiguities and subtotals with a plain model on random grids, and read a grid of a million cells, which takes about a second. Indexes are checked at run time, and it isn't proved that no call panics.
+`read` is proved to return the same table exactly when that lists no problem, and otherwise to fail with all of them. Both calls are proved to end and not to panic, unless memory runs out.
+
+**The proofs stop at the text of a single cell.** They take these as the code has them, and so these are only tested:
+- what counts as blank, and how a value is trimmed and a heading tidied
+- whether a heading fits a mark's label, and whether a cell starts with a note prefix
+- which number a cell holds, or whether it stands for zero or is withheld
+
+Also only tested are which marks are reported as unused, the order of the records, cells and problems, the sum that a verdict prints, the messages, and `Record.heading`.
+
+The tests compare whole tables with a plain model on random grids. Those have titles, footnotes, tiers in any order, differences of case and spacing, decimals, withheld cells and rounding. One script reads a million cells, which takes about a second, and another runs the example above in a new project.
+
+Your own claims can rely on the package's, as slow/rely.sh shows. To prove that a call of yours doesn't panic, write `claim never panics except ["deep recursion"]`, since `must not panic` in your file doesn't accept the package's proofs.
