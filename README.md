@@ -89,7 +89,7 @@ These are proved of what `inspect` returns, for every grid and layout:
 - **Each record and subtotal has just the headings that reach it.**
 - **Any two records with identical headings are reported together as ambiguous, and no others are.**
 - **The subtotals are just the cells on marked lines,** and each covers just the lines of data that its marks say, once each. It never covers another subtotal, a heading or a note. src/marks.stet says what each mark means.
-- **A subtotal agrees exactly when it equals the sum of the numbers that it covers,** and none of its cells is withheld or unreadable. It's within rounding exactly when it differs, has two or more numbers, and is off by at most half a step for itself and for each. A verdict that names a cell names one that's really withheld, or really isn't a number.
+- **A subtotal agrees exactly when it equals the sum of the numbers that it covers,** and none of its cells is withheld or unreadable. If it's not equal, it's within rounding exactly when it has two or more numbers, and is off by at most half a step for itself and for each. A verdict that names a cell names one that's really withheld, or really isn't a number.
 - **A subtotal is among the problems exactly when it differs or has a cell that isn't a number.**
 
 `read` is proved to return the same table exactly when that lists no problem, and otherwise to fail with all of them. Both calls are proved to end and not to panic, unless memory runs out.
