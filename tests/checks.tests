@@ -97,3 +97,10 @@ test "a sum is shown with its sign and all of its places" {
   expect verdict(["-0.05", "0.010", "1"]) == :differs("-0.040")
   expect verdict(["1e3", "1", "1"]) == :differs("1001")
 }
+
+test "no part of a symbol is read as part of the number" {
+  wrong = ["Rs.10", "Rs.20", "Rs.300"]
+  expect verdict(wrong, Figures { symbols: ["Rs", "Rs."] }) == :differs("30")
+  expect verdict(wrong, Figures { symbols: ["Rs"] }) == :not_a_number(row(0))
+  expect verdict(["1 US$", "$.50", "1.50 US$"], Figures { symbols: ["$", "US$"] }) == :agrees
+}
