@@ -1,3 +1,5 @@
+import random
+
 fn read(text: Str, mark: DecimalMark = :point) -> Text? {
   parse(text, mark, ["£", "%", "*", "(p)", ""]).map(figure => "{figure}")
 }
@@ -44,6 +46,25 @@ expect read(each("1e-9223372036854775808", "0.1e-9223372036854775807", "9".repea
 expect read(each("1e5000", "1e-5000", "9".repeat(5000))) is not none
 expect read("1.234,5", :comma) == "1234.5" and read("1 234,567", :comma) == "1234.567"
 expect read(each("1.5", "1,234.5"), :comma) is none
+
+// Many of these begin or end with another.
+const overlapping: List<Text> = [
+  "Rs", "Rs.", "R", "R$", "$", "US$", "S/", "S/.", "kr", "kr.", "m", "km", "p", "(p)", "*", "(*)",
+]
+
+test "a number beside a symbol is read as itself, or not at all" (amount: u16, seed: u64) {
+  var rng = random.new(seed)
+  var listed = overlapping.filter(_ => rng.below(2) == 0)
+  rng.shuffle(edit listed)
+  for symbol in overlapping {
+    for gap in ["", " "] {
+      for text in ["{symbol}{gap}{amount}", "{amount}{gap}{symbol}"] {
+        found = parse(text, :point, listed).map(figure => "{figure}")
+        expect found == "{amount}" or (found is none and not listed.has(symbol))
+      }
+    }
+  }
+}
 
 test "a printed figure reads back the same" (units: Int, places: u8) {
   figure = Figure { units: Integer.from_int(units), places }
