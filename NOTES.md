@@ -31,5 +31,7 @@ The spec is a short brief. These are the readings taken, for the owner to confir
 - A `:grand` total keeps the headings that reach it, though they don't limit what it covers.
 - A subtotal that covers no numbers is compared with 0, and a blank subtotal isn't checked.
 - A text that's listed in both `withheld` and `zeros` is withheld.
+- Where two symbols fit, the longer is taken, whatever their order. A dot after a symbol that ends
+  in a letter or "/" isn't taken as a decimal point, so "Rs.10" is only read if "Rs." is listed.
 - Marks between thousands have to be in the usual places, so "1,5" isn't read as 15.
 - A cell with over 5,000 digits or places, or an exponent past that, isn't taken as a number.

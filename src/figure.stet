@@ -107,9 +107,28 @@ fn strip(text: Str, symbols: [Text]) -> Str {
     decreases rest.size
 
     size = rest.size
-    for symbol in symbols { rest = trim(rest.trim_prefix(symbol).trim_suffix(symbol)) }
+    rest = trim(without_last_symbol(without_first_symbol(rest, symbols), symbols))
     if rest.size >= size { return rest }
   }
+}
+
+// Takes the longest that fits, since "R" would leave the "$" of "R$".
+fn without_first_symbol(text: Str, symbols: [Text]) -> Str {
+  symbol =
+    symbols.max_by(each => if text.starts_with(each) { each.size } else { 0 }) else return text
+  rest = text.trim_prefix(symbol)
+
+  // The dot in "Rs.10" or "S/.10" may belong to the symbol, so reading 0.10 would be a guess.
+  if rest.starts_with(".") and may_take_a_dot(symbol) { text } else { rest }
+}
+
+fn may_take_a_dot(symbol: Str) -> Bool {
+  symbol.char_list().last() is some(c) and (unicode.is_letter(c) or c == '/')
+}
+
+fn without_last_symbol(text: Str, symbols: [Text]) -> Str {
+  symbol = symbols.max_by(each => if text.ends_with(each) { each.size } else { 0 }) else return text
+  text.trim_suffix(symbol)
 }
 
 // Returns whether the number is negative, and the rest of it.
