@@ -142,3 +142,15 @@ test "a fixed mark on a spacer is reported" {
   mark: Mark = :fixed(Fixed { at: 1, first: 0, last: 0 })
   expect marked(["item"], [mark], "a | 1\n\nb | 1").problems == [:unused_mark(:row, mark)]
 }
+
+test "a total with no heading in the tier above belongs to the next one up, or the whole table" {
+  found = marked(["region", "district", "town"], [:group("Total")], """
+          |      | Total  | 1
+          |      | Abroad | 1
+    North |      | Total  | 6
+          | West | Leeds  | 2
+          | East | Hull   | 4
+    """)
+  expect covers(found) == ["D1 [1, 3, 4] x [3]", "D3 [3, 4] x [3]"]
+  expect problems(found) == ["the subtotal in D1 differs from its cells' sum of 7"]
+}
