@@ -92,11 +92,25 @@ pub spec fn is_top_mark(band: Band, marks: [Mark], top: Int, total: Int) -> Bool
 pub spec fn looks_over(band: Band, marks: [Mark], depth: Int, total: Int, line: Int) -> Bool {
   match label_at(band, marks, depth, total).mark {
     some(:grand(_)) => true
+    some(:group(_)) => shares_headings_above(band, marks, depth, total, line)
     some(:section(_)) => start_of(band, depth, total) <= line < start_of(band, depth + 1, total)
       and every between in line..start_of(band, depth + 1, total) {
         label_at(band, marks, depth, between).mark is none
       }
     else => are_together(band, depth, total, line)
+  }
+}
+
+// Whether a line is under every heading that the subtotal has above a tier. A blank isn't one.
+pub spec fn shares_headings_above(
+  band: Band,
+  marks: [Mark],
+  depth: Int,
+  total: Int,
+  line: Int,
+) -> Bool {
+  every outer in 0..depth {
+    label_at(band, marks, outer, total).key.is_empty() or are_together(band, outer + 1, total, line)
   }
 }
 

@@ -264,6 +264,11 @@ fn takes_in(lines: [Line], total: Size, other: Size, side: Side) -> Bool? {
       if not fits { return false }
     }
 
+    if mark_of(path[top], side) is some(:group(_)) {
+      return indexes(top)
+        .all(tier => path[tier] == "" or are_together(lines, total, other, tier + 1))
+    }
+
     return path[top] == "G" or are_together(lines, total, other, top)
   }
 
