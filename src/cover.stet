@@ -5,7 +5,7 @@ import ./label { Labels, is_increasing, patterns_of }
 import ./layout { Fixed, Mark, is_fixed }
 import ./marks {
   are_covered, are_together, fixed_on, has_marked_heading, has_wanted_heading, is_own_line,
-  is_top_mark, is_total, label_at, looks_over, takes_in,
+  is_top_mark, is_total, label_at, looks_over, shares_headings_above, takes_in,
 }
 
 pub data Covers {
@@ -262,13 +262,30 @@ fn Finder.range(self, depth: Size, line: Size) -> (Size, Size) {
     (result.0 <= other < result.1) == looks_over(@band, @marks, depth, line, other)
   }
 
-  parent = @band.levels[depth]
   start = @band.levels[depth + 1].starts[line]
-  match @labels[depth].by_line[line].mark {
-    some(:grand(_)) => (0, parent.starts.size)
-    some(:section(_)) => (@section_starts[depth][start], start)
-    else => (parent.starts[line], parent.last_of(line) + 1)
+  level = match @labels[depth].by_line[line].mark {
+    some(:grand(_)) => 0
+    some(:section(_)) => return (@section_starts[depth][start], start)
+    some(:group(_)) => @parent_level(depth, line)
+    else => depth
   }
+
+  (@band.levels[level].starts[line], @band.levels[level].last_of(line) + 1)
+}
+
+// Returns the level of a line's nearest heading above a tier, or the whole table's if it has none.
+fn Finder.parent_level(self, depth: Size, line: Size) -> Size {
+  proved require depth < @labels.size and line < @band.over.size
+
+  claim result <= depth
+  claim every other in 0..@band.over.size {
+    are_together(@band, result, line, other)
+      == shares_headings_above(@band, @marks, depth, line, other)
+  }
+
+  parent =
+    @labels[..depth].find_last_where(tier => not tier.by_line[line].key.is_empty()) else return 0
+  parent + 1
 }
 
 // Returns the keys that a covered line may have in a tier, or none if any will do.

@@ -7,7 +7,7 @@ pub data Tier { name: Text, at: Size }
 // Marks lines as subtotals, and says what they cover. A label is matched against headings in every
 // tier, ignoring case, and its first * stands for any text. The first mark that matches is used.
 pub type Mark =
-  // Covers everything under its parent heading, or the whole table if it's in the outermost tier.
+  // Covers everything under the nearest heading above it, or the whole table if there's none.
   | group(Text)
   // Covers what's before it under its parent, back to the last marked heading in its tier.
   | section(Text)
