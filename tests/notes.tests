@@ -1,4 +1,4 @@
-import unstack { Layout }
+import unstack { Layout, Tier }
 import ./helpers { drawn, places, shown, stacked }
 
 test "note lines are set aside, and headings continue across them" {
@@ -40,4 +40,20 @@ test "a prefix has to start the cell, in the same case, but may be indented" {
   cells: List<List<Text>> = [["\u{a0} Note: a"], ["note: b"], ["A Note: c"]]
   found = unstack.inspect(cells, Layout { note_prefixes: ["Note:"] })
   expect places(found.notes) == "A1" and found.records.size == 2
+}
+
+test "a footnote may start in a column that's set aside" {
+  cells = drawn("""
+    E01   | North          | Leeds | 1
+    Note: | revised in May
+    E02   |                | York  | 2
+    Note: |                | Hull  | 3
+    """)
+  found = unstack.read(cells, Layout {
+    heading_columns: [Tier { name: "region", at: 1 }, Tier { name: "town", at: 2 }],
+    note_prefixes: ["Note:"],
+  })
+
+  expect shown(found.records) == ["D1 North/Leeds = 1", "D3 North/York = 2", "D4 North/Hull = 3"]
+  expect places(found.notes) == "A1 A2 B2 A3 A4"
 }
