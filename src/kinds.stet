@@ -21,10 +21,10 @@ pub spec fn has_cell(texts: [Text], plan: Layout, column: Size) -> Bool {
   column < texts.size and not is_blank(texts[column]) and not is_note_column(plan, column)
 }
 
-// Whether a row's first cell has a note prefix, and no data comes after it.
+// Whether a cell has a note prefix, with only notes before it and no data after it.
 pub spec fn reads_as_footnote(texts: [Text], plan: Layout) -> Bool {
   any first in 0..texts.size {
-    has_cell(texts, plan, first)
+    not is_blank(texts[first])
       and has_prefix(texts[first], plan.note_prefixes)
       and every column in 0..texts.size {
         if column != first and has_cell(texts, plan, column) {

@@ -154,11 +154,12 @@ fn Sample.written(self, edit rng: random.Rng) -> List<List<Text>> {
 // Returns the rows, with the footnotes among their notes.
 fn Sample.with_footnotes(self) -> Side {
   footnotes = indexes(@down.size).filter(row => {
-    filled = indexes(@across.size).filter(at => @grid[row][at] != "" and not @across.is_note(at))
-    not @down.has_tier(row)
-      and not filled.is_empty()
-      and @prefixes.any(prefix => @grid[row][filled[0]].starts_with(prefix))
-      and filled[1..].all(column => @across.has_tier(column))
+    filled = indexes(@across.size).filter(at => @grid[row][at] != "")
+    not @down.has_tier(row) and indexes(filled.size).any(start => {
+      @prefixes.any(prefix => @grid[row][filled[start]].starts_with(prefix))
+        and filled[..start].all(column => @across.is_note(column))
+        and filled[start + 1..].all(column => @across.is_note(column) or @across.has_tier(column))
+    })
   })
 
   Side { ..@down, notes: @down.notes + footnotes }
