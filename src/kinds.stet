@@ -159,28 +159,35 @@ fn is_footnote(texts: [Text], columns: [Kind], plan: Layout) -> Bool {
 
   claim result == reads_as_footnote(texts, plan)
 
-  var first: Size? = none
+  // The prefix may be on any cell up to the first that isn't in a column of notes.
+  var prefixed: Size? = none, is_past_start = false
   for column, text in texts {
-    invariant if first is some(at) {
-      at < column and has_cell(texts, plan, at) and has_prefix(texts[at], plan.note_prefixes)
+    invariant is_past_start == any done in 0..column { has_cell(texts, plan, done) }
+    invariant if prefixed is some(at) {
+      at < column and not is_blank(texts[at]) and has_prefix(texts[at], plan.note_prefixes)
     }
 
     invariant every done in 0..column {
       if has_cell(texts, plan, done) {
-        first is some(at) and (done == at or (done > at and is_tier(plan.heading_columns, done)))
+        prefixed is some(at) and (done == at or (done > at and is_tier(plan.heading_columns, done)))
       }
     }
 
-    if columns[column] is :aside or is_blank(text) { continue }
-    if first is none {
-      if not has_prefix(text, plan.note_prefixes) { return false }
-      first = column
-    } else if columns[column] is :data {
+    invariant prefixed is not none or every done in 0..column {
+      is_blank(texts[done]) or not has_prefix(texts[done], plan.note_prefixes)
+    }
+
+    if is_blank(text) { continue }
+    if not is_past_start and has_prefix(text, plan.note_prefixes) {
+      prefixed = column
+    } else if columns[column] is :data or (columns[column] is :tier and prefixed is none) {
       return false
     }
+
+    if columns[column] is not :aside { is_past_start = true }
   }
 
-  first is not none
+  prefixed is not none
 }
 
 pub fn has_prefix(text: Str, prefixes: [Text]) -> Bool {
