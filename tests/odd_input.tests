@@ -1,5 +1,6 @@
 import sim
 import unstack { Fixed, Layout, Mark, Table, Tier }
+import ./helpers { drawn, places, problems, shown, stacked }
 
 fn listed_count(found: Table) -> Int {
   found.records.size + found.subtotals.size + found.heading_cells.size + found.notes.size
@@ -42,4 +43,23 @@ test "a layout that fits is read, wherever its lines are" (rows: [Job; 7], colum
   })
 
   expect listed_count(found) == cells.sum(row => row.count(text => text != "" and text != "\u{a0}"))
+}
+
+test "a character that doesn't show can't hide a twin, a subtotal or a note, or be a heading" {
+  cells = drawn("""
+    North            | New York         | 1
+                     | Total            | 1
+    Source\u{a0}: us
+    \u{200e}         | New \u{200b}York | 2
+                     | To\u{ad}tal      | 2
+    """)
+  found = unstack.inspect(cells, Layout {
+    ..stacked([], ["region", "town"]),
+    subtotal_rows: [:section("Total")],
+    note_prefixes: ["Source :"],
+  })
+
+  expect shown(found.records) == ["C1 North/New York = 1", "C4 North/New York = 2"]
+  expect problems(found) == ["C1, C4 have identical headings"]
+  expect places(found.notes) == "A3"
 }
