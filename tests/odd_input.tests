@@ -63,3 +63,62 @@ test "a character that doesn't show can't hide a twin, a subtotal or a note, or 
   expect problems(found) == ["C1, C4 have identical headings"]
   expect places(found.notes) == "A3"
 }
+
+const unseen: List<Text> = [
+  "\u{ad}",
+  "\u{61c}",
+  "\u{200b}",
+  "\u{200e}",
+  "\u{200f}",
+  "\u{202a}",
+  "\u{202e}",
+  "\u{2060}",
+  "\u{2066}",
+  "\u{2069}",
+  "\u{feff}",
+]
+
+fn one_of(choices: [Text]) -> Text { choices[Sim.below(choices.size)] }
+
+fn filler() -> Text {
+  if Sim.below(3) == 0 { one_of(unseen) } else { "" }
+}
+
+// Returns text that a reader would take for the same.
+fn retyped(text: Str) -> Text {
+  var typed = filler()
+  for c in text.chars {
+    typed += match c {
+      ' ' => one_of([" ", "\u{a0}", "\n", " {filler()} "])
+      'é' => one_of(["é", "e{filler()}\u{301}"])
+      else => "{c}"
+    }
+
+    typed += filler()
+  }
+
+  typed
+}
+
+test "a table reads the same however its text and its layout's are typed" (_run: u64) {
+  cells = drawn("""
+    Nord        | Le Pré  | 1
+    Légende : x
+                | Lille   | 2
+    a revised
+                | Le Pré  | 4
+    Nord en été |         | 7
+    alpes
+                | Gap     | 8
+    """)
+  found = unstack.inspect(cells.map(row => row.map(text => retyped(text))), Layout {
+    ..stacked([], ["region", "town"]),
+    subtotal_rows: [:named(retyped("* en été"))],
+    note_prefixes: [retyped("Légende :"), retyped("a ")],
+  })
+
+  expect shown(found.records)
+    == ["C1 Nord/Le Pré = 1", "C3 Nord/Lille = 2", "C5 Nord/Le Pré = 4", "C8 alpes/Gap = 8"]
+  expect problems(found) == ["C1, C5 have identical headings"]
+  expect places(found.notes) == "A2 A4"
+}
