@@ -19,12 +19,13 @@ The spec is a short brief. These are the readings taken, for the owner to confir
 6. A subtotal is never said to agree unless the cells that it covers add up to it.
 
 ## Other rules
-- A cell is blank if it has only whitespace, byte-order marks and zero-width spaces.
+- Byte-order marks, zero-width spaces, word joiners, soft hyphens and marks of direction are dropped
+  from a heading, and from the ends of a value. A cell with only those and whitespace is blank.
 - Headings are compared without regard to spacing or to how an accent was typed. Case counts.
 - A cell that no heading reaches in some tier still gives a record, without that tier.
 - The corner where the bands cross, and the label of a subtotal, count as heading cells.
 - A row that starts with a note prefix is kept as data if it has a later cell in a data column.
-- Case counts in a note prefix.
+- A note prefix is compared as a heading is, so case counts. So does a space at its end.
 - A `:fixed` mark overrides the labels on its line, and a label overrides `:unlabeled`.
 - A mark that's overridden on every line that it matches is reported as unused.
 - The headings under a marked one narrow it without regard to case, so "men" covers "Men".

@@ -34,8 +34,17 @@ pub fn text_at(grid: [List<Text>], row: Size, column: Size) -> Str {
   if column < grid[row].size { grid[row][column] } else { "" }
 }
 
-// Exports leave byte-order marks and zero-width spaces in cells that look empty.
-fn is_invisible(c: Char) -> Bool { c.is_space() or c is '\u{feff}' | '\u{200b}' }
+// Exports leave byte-order marks, hints for wrapping and marks of direction anywhere, even in cells
+// that look empty. Joiners and variation selectors are kept, since they change how letters look.
+fn is_unseen(c: Char) -> Bool {
+  c is '\u{feff}'
+    or c is '\u{ad}' | '\u{200b}' | '\u{2060}'
+    or c is '\u{61c}' | '\u{200e}' | '\u{200f}' | '\u{202a}'..='\u{202e}' | '\u{2066}'..='\u{2069}'
+}
+
+fn is_invisible(c: Char) -> Bool { c.is_space() or is_unseen(c) }
+
+fn without_unseen(text: Str) -> Text { unicode.split_where(text, is_unseen).join("") }
 
 pub fn trim(text: Str) -> Str { unicode.trim_where(text, is_invisible) }
 
@@ -51,7 +60,15 @@ pub spec fn Cell.is_from(self, grid: [List<Text>]) -> Bool {
 
 // Returns a heading as a person reads it, without its indent and line breaks, and with one
 // spelling for each accented letter.
-pub fn tidy(text: Str) -> Text { unicode.nfc(unicode.words(trim(text)).join(" ")) }
+pub fn tidy(text: Str) -> Text { unicode.nfc(unicode.words(without_unseen(text)).join(" ")) }
+
+// Compares the two as headings are compared, but a space that ends the prefix has to be there.
+pub fn starts_with(text: Str, prefix: Str) -> Bool {
+  tidy_text = tidy(text)
+  rest = tidy_text.strip_prefix(tidy(prefix)) else return false
+  needs_space = without_unseen(prefix).char_list().last() is some(c) and c.is_space()
+  not needs_space or rest.starts_with(" ")
+}
 
 // A proof's texts have no size limit. An importer's proofs only pass one to code after this test.
 pub spec fn tidied(text: Text) -> Text {

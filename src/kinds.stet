@@ -1,5 +1,5 @@
 // Says what each line of a grid is for, and so what each cell is.
-import ./grid { Cell, Position, is_blank, is_filled, trim, width }
+import ./grid { Cell, Position, is_blank, is_filled, starts_with, width }
 import ./layout { Layout, LayoutError, Tier, is_tier }
 
 // A line that's set aside holds notes, or nothing at all.
@@ -191,7 +191,7 @@ fn is_footnote(texts: [Text], columns: [Kind], plan: Layout) -> Bool {
 }
 
 pub fn has_prefix(text: Str, prefixes: [Text]) -> Bool {
-  prefixes.any(prefix => trim(text).starts_with(prefix))
+  prefixes.any(prefix => starts_with(text, prefix))
 }
 
 spec fn counts(
