@@ -1,4 +1,5 @@
 // Reads large grids of the shapes that would be slow if any step took quadratic time.
+import tasks
 import unstack { Layout, Table, Tier }
 
 const layout = Layout {
@@ -7,6 +8,9 @@ const layout = Layout {
   subtotal_rows: [:group("Total")],
   subtotal_columns: [:group("Total")],
 }
+
+// These are several times what any of the grids needs.
+const limits = tasks.Limits { cpu: :total(30s), memory: 3 << 30 }
 
 // A line's two labels, and how many lines of data it stands for.
 data Line { outer: Text, inner: Text, weight: Int }
@@ -45,9 +49,20 @@ fn grid_of(rows: [Line], columns: [Line]) -> List<List<Text>> {
   grid
 }
 
+// Two regions and their total, in which each product has a kind of its own, and then a subtotal.
+fn sectioned(products: Int) -> List<List<Text>> {
+  var grid = List<List<Text>>()
+  for (region, value) in [("North", "1"), ("South", "2"), ("Total", "3")] {
+    for at in 0..products { grid.push([region, "kind {at}", "product {at}", value]) }
+    for at in 0..products { grid.push([region, "Subtotal", "product {at}", value]) }
+  }
+
+  grid
+}
+
 fn timed(name: Str, grid: [List<Text>], plan: Layout) -> Table {
   start = Clock.monotonic()
-  found = unstack.inspect(grid, plan)
+  found = tasks.isolated(limits: limits, () => unstack.inspect(grid, plan))
   Console.print("{name}: {found.records.size} records in {Clock.monotonic() - start}")
   found
 }
@@ -58,6 +73,25 @@ fn main() -> u8 {
 
   tall = timed("tall", grid_of(lines(2, 100_000), lines(1, 1)), layout)
   if tall.records.size != 200_000 or not tall.problems.is_empty() { return 1 }
+
+  sections = timed("sections", sectioned(50_000), Layout {
+    heading_columns: List.filled_by(3, at => Tier { name: "tier {at}", at }),
+    subtotal_rows: [:group("Total"), :section("Subtotal")],
+  })
+
+  if sections.records.size != 100_000 or not sections.problems.is_empty() { return 1 }
+
+  // The mark should have been :section, so every total covers the whole table, and is wrong.
+  items = List.filled_by(
+    100_000,
+    at => [if at % 10 < 9 { Text("item {at}") } else { "Total" }, "1"].list(),
+  )
+  mismarked = timed("mismarked", items, Layout {
+    heading_columns: [Tier { name: "item", at: 0 }],
+    subtotal_rows: [:group("Total")],
+  })
+
+  if mismarked.problems.size != 10_000 { return 1 }
 
   // One row is very long and the rest are short. With no headings, all the cells are ambiguous.
   var ragged = List.filled(100_000, [Text("1")].list())
