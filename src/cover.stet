@@ -1,7 +1,7 @@
 // Finds the lines that are marked as subtotals, and the lines of data that each one covers.
 import ./band { Band }
 import ./kinds { Kind }
-import ./label { Labels, is_increasing, patterns_of }
+import ./label { Labels, Sections, is_increasing, patterns_of }
 import ./layout { Fixed, Mark, is_fixed }
 import ./marks {
   are_covered, are_together, fixed_on, has_marked_heading, has_wanted_heading, is_own_line,
@@ -99,22 +99,25 @@ pub spec fn are_data(lines: [Size], kinds: [Kind]) -> Bool {
 
 // A subtotal covers the lines of data in a range that have the wanted headings.
 data Scope { first: Size, end: Size, wanted: List<Wanted> = [] }
-data Wanted { depth: Size, keys: Set<Text> }
+data Wanted { depth: Size, keys: Keys }
+type Keys = one(Text) | of_section(Size)
 
 type Finder {
   band: read Band,
   // Only the claims read these.
   marks: [Mark],
-  // These two have an item for each tier.
+  // These three have an item for each tier.
   labels: List<Labels>,
   section_starts: List<List<Size>>,
+  sections: List<Sections>,
   fixed: Map<Size, Fixed>,
   finds_unlabeled: Bool,
 }
-  claim @labels.size == @section_starts.size == @band.labels.size
+  claim @labels.size == @section_starts.size == @sections.size == @band.labels.size
   claim every depth, tier in @labels {
     tier.by_line.size == @section_starts[depth].size == @band.over.size
       and tier.are_section_starts(@section_starts[depth], @band.levels[depth])
+      and tier.has_sections(@sections[depth], @section_starts[depth], @band.over.size)
   }
   claim every depth, tier in @labels {
     every line, label in tier.by_line { label == label_at(@band, @marks, depth, line) }
@@ -141,6 +144,7 @@ fn Finder.new(band: Band, marks: [Mark]) -> Finder {
   )
   section_starts =
     List.filled_by(labels.size, depth => labels[depth].section_starts(band.levels[depth]))
+  sections = List.filled_by(labels.size, depth => labels[depth].sections(section_starts[depth]))
   var fixed = Map<Size, Fixed>()
   for index, mark in marks {
     invariant are_fixed_marks(fixed, marks[..index])
@@ -148,19 +152,34 @@ fn Finder.new(band: Band, marks: [Mark]) -> Finder {
     if mark is :fixed(given) { _ = fixed.get_or_insert(given.at, given) }
   }
 
-  Finder { band, marks, labels, section_starts, fixed, finds_unlabeled: marks.has(:unlabeled) }
+  Finder {
+    band,
+    marks,
+    labels,
+    section_starts,
+    sections,
+    fixed,
+    finds_unlabeled: marks.has(:unlabeled),
+  }
 }
 
 // Whether a scope's lines and tiers are all in the band.
 spec fn Finder.holds(self, scope: Scope) -> Bool {
-  scope.first <= scope.end <= @band.over.size
-    and every wanted in scope.wanted { wanted.depth < @labels.size }
+  scope.first <= scope.end <= @band.over.size and every wanted in scope.wanted { @knows(wanted) }
+}
+
+spec fn Finder.knows(self, wanted: Wanted) -> Bool {
+  wanted.depth < @labels.size
+    and if wanted.keys is :of_section(number) { number < @sections[wanted.depth].keys.size }
 }
 
 spec fn Finder.admits(self, wanted: Wanted, line: Size) -> Bool {
-  wanted.depth < @labels.size
-    and line < @band.over.size
-    and wanted.keys.has(@labels[wanted.depth].by_line[line].key)
+  if line >= @band.over.size or not @knows(wanted) { return false }
+  key = @labels[wanted.depth].by_line[line].key
+  match wanted.keys {
+    :one(only) => key == only
+    :of_section(number) => @sections[wanted.depth].keys[number].has(key)
+  }
 }
 
 spec fn Finder.includes(self, scope: Scope, line: Size) -> Bool {
@@ -236,7 +255,7 @@ fn Finder.labeled_scope(self, line: Size, edit used: Set<Mark>) -> Scope? {
   prove every top in 0..@labels.size { is_top_mark(@band, @marks, top, line) == (top == outer) }
   var wanted = List<Wanted>()
   for depth in outer..@labels.size {
-    invariant every each in wanted { each.depth < @labels.size }
+    invariant every each in wanted { @knows(each) }
     invariant every other in 0..@band.over.size {
       (every each in wanted { @admits(each, other) }) == every done in outer..depth {
         has_wanted_heading(@band, @marks, done, line, other, done > outer)
@@ -289,22 +308,34 @@ fn Finder.parent_level(self, depth: Size, line: Size) -> Size {
 }
 
 // Returns the keys that a covered line may have in a tier, or none if any will do.
-fn Finder.wanted_keys(self, depth: Size, line: Size, is_under_mark: Bool) -> Set<Text>? {
+fn Finder.wanted_keys(self, depth: Size, line: Size, is_under_mark: Bool) -> Keys? {
   proved require depth < @labels.size and line < @band.over.size
 
+  claim if result is some(keys) { @knows(Wanted { depth, keys }) }
   claim every other in 0..@band.over.size {
     has_wanted_heading(@band, @marks, depth, line, other, is_under_mark)
-      == if result is some(keys) { keys.has(@labels[depth].by_line[other].key) } else { true }
+      == if result is some(keys) { @admits(Wanted { depth, keys }, other) } else { true }
   }
 
   label = @labels[depth].by_line[line]
   match label.mark {
-    none => if label.key.is_empty() { none } else { Set.of([label.key]) }
-    some(:named(_)) => Set.of([label.starred])
+    none => if label.key.is_empty() { none } else { :one(label.key) }
+    some(:named(_)) => :one(label.starred)
     some(:section(_)) if is_under_mark => {
       // The section's own lines are subtotals too, so it stands for their headings.
-      (first, end) = @range(depth, line)
-      @labels[depth].keys_in(first, end)
+      start = @band.levels[depth + 1].starts[line]
+      prove @labels[depth].by_line[start] == label
+      spec (first, end) = @range(depth, line)
+      number = @sections[depth].numbers[start]
+      prove @labels[depth].are_keys_in(@sections[depth].keys[number], first, end)
+      prove every key in @sections[depth].keys[number] {
+        any other in 0..@band.over.size {
+          looks_over(@band, @marks, depth, line, other)
+            and label_at(@band, @marks, depth, other).key == key
+        }
+      }
+
+      :of_section(number)
     }
     some(_) => none
   }
@@ -319,10 +350,25 @@ fn Finder.covered(self, scope: Scope, kinds: [Kind]) -> List<Size> {
     result.has(line) == (kind is :data and @includes(scope, line))
   }
 
-  @candidates(scope).filter(line => {
-    kinds[line] is :data
-      and scope.wanted.all(wanted => wanted.keys.has(@labels[wanted.depth].by_line[line].key))
-  })
+  @candidates(scope).filter(line => kinds[line] is :data and @has_wanted_keys(scope, line))
+}
+
+fn Finder.has_wanted_keys(self, scope: Scope, line: Size) -> Bool {
+  proved require @holds(scope) and line < @band.over.size
+
+  claim result == every wanted in scope.wanted { @admits(wanted, line) }
+
+  for wanted in scope.wanted {
+    key = @labels[wanted.depth].by_line[line].key
+    is_wanted = match wanted.keys {
+      :one(only) => key == only
+      :of_section(number) => @sections[wanted.depth].keys[number].has(key)
+    }
+
+    if not is_wanted { return false }
+  }
+
+  true
 }
 
 // Starts from the rarest wanted headings. Scanning the whole range for each line under "Total"
@@ -335,10 +381,31 @@ fn Finder.candidates(self, scope: Scope) -> List<Size> {
     if @includes(scope, line) { result.has(line) }
   }
 
-  rarest = scope.wanted.min_by(wanted => {
-    wanted.keys.keys()
-      .sum(key => i128(@labels[wanted.depth].having(key, scope.first, scope.end).size))
-  }) else return List.filled_by(scope.end - scope.first, at => Size(scope.first + at))
+  // Counting a section's lines takes a step for each of its keys, so single keys are tried first,
+  // and a section is passed over if it has more keys than they have lines.
+  var rarest: Wanted? = none, fewest = i128(scope.end - scope.first)
+  for wanted in scope.wanted.sorted_by(each => each.keys is :of_section(_)) {
+    invariant if rarest is some(chosen) { scope.wanted.has(chosen) }
 
-  @labels[rarest.depth].having_any(rarest.keys, scope.first, scope.end)
+    tier = @labels[wanted.depth]
+    count = match wanted.keys {
+      :one(key) => i128(tier.having(key, scope.first, scope.end).size)
+      :of_section(number) => {
+        keys = @sections[wanted.depth].keys[number]
+        if keys.size > fewest { continue }
+        keys.keys().sum(key => i128(tier.having(key, scope.first, scope.end).size))
+      }
+    }
+
+    if count < fewest { (rarest, fewest) = (wanted, count) }
+  }
+
+  Wanted { depth, keys } =
+    rarest else return List.filled_by(scope.end - scope.first, at => Size(scope.first + at))
+
+  match keys {
+    :one(key) => copy @labels[depth].having(key, scope.first, scope.end)
+    :of_section(number) =>
+      @labels[depth].having_any(@sections[depth].keys[number], scope.first, scope.end)
+  }
 }

@@ -133,17 +133,67 @@ pub fn Labels.new(texts: [Text], runs: Runs, patterns: [(Text, Mark)]) -> Labels
   Labels { by_line, lines_with }
 }
 
-pub fn Labels.keys_in(self, first: Size, end: Size) -> Set<Text> {
+// Whether these are just the keys that the lines in a range have.
+pub spec fn Labels.are_keys_in(self, keys: Set<Text>, first: Size, end: Size) -> Bool {
+  end <= @by_line.size
+    and (every line in first..end { keys.has(@by_line[line].key) })
+    and every key in keys {
+      any line in first..end { @by_line[line].key == key }
+    }
+}
+
+fn Labels.keys_in(self, first: Size, end: Size) -> Set<Text> {
   require first <= end <= @by_line.size
 
-  claim every line in first..end { result.has(@by_line[line].key) }
-  claim every key in result {
-    any line in first..end { @by_line[line].key == key }
-  }
+  claim @are_keys_in(result, first, end)
 
   var keys = Set<Text>()
   for line in first..end { keys.add(@by_line[line].key) }
   keys
+}
+
+// The keys in each section of a tier. Sections that have the same keys share a number.
+pub data Sections {
+  // By the line where the section's mark is.
+  numbers: Map<Size, Size>,
+  keys: List<Set<Text>>,
+}
+
+pub spec fn Labels.has_sections(self, sections: Sections, starts: [Size], done: Int) -> Bool {
+  done <= starts.size == @by_line.size and every end in 0..done {
+    if @by_line[end].mark is some(:section(_)) {
+      sections.numbers.get(end) is some(number)
+        and number < sections.keys.size
+        and @are_keys_in(sections.keys[number], starts[end], end)
+    }
+  }
+}
+
+// allow(slow-guard): it goes through the lines anyway.
+pub fn Labels.sections(self, starts: [Size]) -> Sections {
+  require starts.size == @by_line.size and every end, start in starts { start <= end }
+
+  claim @has_sections(result, starts, starts.size)
+
+  var sections = Sections { numbers: Map(), keys: [] }, known = Map<List<Text>, Size>()
+  for end, label in @by_line {
+    invariant @has_sections(sections, starts, end)
+    invariant every listed, number in known {
+      number < sections.keys.size
+        and every key: Text { sections.keys[number].has(key) == listed.has(key) }
+    }
+
+    if label.mark is not some(:section(_)) { continue }
+    keys = @keys_in(starts[end], end)
+    listed = keys.keys().sorted()
+    prove every key: Text { keys.has(key) == listed.has(key) }
+    number = known.get_or_insert(listed, sections.keys.size)
+    if number == sections.keys.size { sections.keys.push(keys) }
+    prove @are_keys_in(sections.keys[number], starts[end], end)
+    sections.numbers[end] = number
+  }
+
+  sections
 }
 
 // Returns the lines in a range that have a key.
