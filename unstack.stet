@@ -9,7 +9,7 @@ must terminate
 part src/proofs/unstack
 
 import ./src/ambiguity
-import ./src/audit { Auditor }
+import ./src/audit { Auditor, Tally }
 import ./src/band { Band }
 import ./src/cover { Covers }
 import ./src/figure
@@ -290,12 +290,24 @@ fn audit_all(cells: [Record], down: Covers, across: Covers, auditor: Auditor) ->
     result.count(total => total.cell.at == at) == cells.count(record => record.at == at)
   }
 
-  var subtotals = List<Subtotal>()
+  // Subtotals that cover the same cells share a sum, which is only kept once it has been repeated.
+  var subtotals = List<Subtotal>(), tallies = Map<Position, Tally>()
   for cell in cells {
-    rows = down.of(cell.at.row)
-    columns = across.of(cell.at.column)
-    verdict = auditor.check(cell.at, rows.value, columns.value)
-    subtotals.push(Subtotal { cell, rows, columns, verdict })
+    invariant every at, tally in tallies {
+      tally.is_right(auditor.values)
+        and down.gives(at.row, tally.rows.value)
+        and across.gives(at.column, tally.columns.value)
+    }
+
+    (rows, columns) = (down.of(cell.at.row), across.of(cell.at.column))
+    first = Position { row: down.original(cell.at.row), column: across.original(cell.at.column) }
+    tally = if first == cell.at {
+      auditor.add_up(rows, columns)
+    } else {
+      tallies.get_or_insert_by(first, () => auditor.add_up(rows, columns))
+    }
+
+    subtotals.push(Subtotal { cell, rows, columns, verdict: auditor.check(cell.at, tally) })
   }
 
   subtotals

@@ -109,64 +109,124 @@ pub spec fn compares(verdict: Verdict, stated: Figure, parts: [Figure], step: Fi
   }
 }
 
-// Checks the subtotal in a cell against the cells where the rows and the columns cross.
-// allow(slow-guard): it goes through the rows anyway.
-pub fn Auditor.check(self, at: Position, rows: [Size], columns: [Size]) -> Verdict {
-  require at.row < @values.size and at.column < @values[at.row].size
-  require rows.all(row => row < @values.size)
+// What the cells add up to, where some rows and columns cross.
+pub data Tally { rows: Frozen<List<Size>>, columns: Frozen<List<Size>>, sum: Sum }
 
-  claim is_right(result, @values, @step, at, rows, columns)
+// A sum that's known has a count of the numbers in it.
+pub type Sum = known(Figure, Size) | withheld(Position) | not_a_number(Position)
+
+pub spec fn Tally.is_right(self, values: [[Value]]) -> Bool {
+  (rows, columns) = (@rows.value, @columns.value)
+  match @sum {
+    :known(sum, count) => has_no(:other, values, rows, columns)
+      and has_no(:withheld, values, rows, columns)
+      and is_sum_of(sum, count, numbers_in(values, rows, columns))
+    :withheld(cell) =>
+      has_no(:other, values, rows, columns) and is_among(:withheld, cell, values, rows, columns)
+    :not_a_number(cell) => is_among(:other, cell, values, rows, columns)
+  }
+}
+
+spec fn is_among(
+  kind: Value,
+  cell: Position,
+  values: [[Value]],
+  rows: [Size],
+  columns: [Size],
+) -> Bool {
+  rows.has(cell.row)
+    and columns.has(cell.column)
+    and value_at(values, cell.row, cell.column) == kind
+}
+
+spec fn is_sum_of(sum: Figure, count: Size, parts: [Figure]) -> Bool {
+  count == parts.size
+    and sum.places == figure.finest_of(parts)
+    and sum.units.value() == parts.sum(part => part.exact(sum.places))
+}
+
+// allow(slow-guard): it goes through the rows anyway.
+pub fn Auditor.add_up(
+  self,
+  take rows: Frozen<List<Size>>,
+  take columns: Frozen<List<Size>>,
+) -> Tally {
+  require rows.value.all(row => row < @values.size)
+
+  claim result.rows == rows and result.columns == columns and result.is_right(@values)
 
   var parts = List<read Figure>(), withheld: Position? = none
-  for y, row in rows {
-    invariant parts == numbers_in(@values, rows[..y], columns)
-    invariant has_no(:other, @values, rows[..y], columns)
+  for y, row in rows.value {
+    invariant parts == numbers_in(@values, rows.value[..y], columns.value)
+    invariant has_no(:other, @values, rows.value[..y], columns.value)
 
-    for x, column in columns {
+    for x, column in columns.value {
       invariant parts
-        == numbers_in(@values, rows[..y], columns) + numbers_in_row(@values, row, columns[..x])
-      invariant every done in columns[..x] { value_at(@values, row, done) is not :other }
+        == numbers_in(@values, rows.value[..y], columns.value)
+          + numbers_in_row(@values, row, columns.value[..x])
+      invariant every done in columns.value[..x] { value_at(@values, row, done) is not :other }
       invariant if withheld is some(cell) {
-        rows.has(cell.row)
-          and columns.has(cell.column)
-          and value_at(@values, cell.row, cell.column) is :withheld
+        is_among(:withheld, cell, @values, rows.value, columns.value)
       } else {
-        has_no(:withheld, @values, rows[..y], columns)
-          and every done in columns[..x] { value_at(@values, row, done) is not :withheld }
+        has_no(:withheld, @values, rows.value[..y], columns.value)
+          and every done in columns.value[..x] { value_at(@values, row, done) is not :withheld }
       }
 
       match @values[row].get(column) else continue {
         :blank => {}
         :number(part) => parts.push(part)
         :withheld => withheld = withheld else Position { row, column }
-        :other => return :not_a_number(Position { row, column })
+        :other => return Tally { rows, columns, sum: :not_a_number(Position { row, column }) }
       }
     }
   }
 
-  match @values[at.row][at.column] {
-    :number(stated) => if withheld is some(part) {
-      :withheld(part)
-    } else {
-      compare(stated, parts, @step)
+  if withheld is some(cell) { return Tally { rows, columns, sum: :withheld(cell) } }
+  Tally { rows, columns, sum: :known(figure.sum(parts), parts.size) }
+}
+
+// Checks the subtotal in a cell against the cells that it covers.
+pub fn Auditor.check(self, at: Position, tally: Tally) -> Verdict {
+  require at.row < @values.size and at.column < @values[at.row].size
+
+  claim if tally.is_right(@values) {
+    is_right(result, @values, @step, at, tally.rows.value, tally.columns.value)
+  }
+
+  match (tally.sum, @values[at.row][at.column]) {
+    (:not_a_number(part), _) => :not_a_number(part)
+    (_, :blank | :other) => :not_a_number(at)
+    (_, :withheld) => :withheld(at)
+    (:withheld(part), :number(_)) => :withheld(part)
+    (:known(sum, count), :number(stated)) => {
+      spec parts = numbers_in(@values, tally.rows.value, tally.columns.value)
+      compare(stated, sum, count, @step, proof_only(parts))
     }
-    :withheld => :withheld(at)
-    :blank | :other => :not_a_number(at)
   }
 }
 
-fn compare(stated: Figure, parts: [read Figure], step: Figure) -> Verdict {
-  claim compares(result, stated, parts, step)
+fn compare(
+  stated: Figure,
+  sum: Figure,
+  count: Size,
+  step: Figure,
+  parts: ProofOnly<List<Figure>>,
+) -> Verdict {
+  claim if is_sum_of(sum, count, parts) { compares(result, stated, parts, step) }
 
-  sum = figure.sum(parts)
   places = max(max(stated.places, sum.places), step.places)
-  proof figure.sum_holds_when_finer(sum, parts, places)
+  prove if is_sum_of(sum, count, parts) {
+    sum.exact(places) == parts.sum(part => part.exact(places))
+  } by {
+    figure.sum_holds_when_finer(sum, parts, places)
+  }
+
   gap = stated.units_at(places).sub(sum.units_at(places)).abs()
   if gap.is_zero() { return :agrees }
 
   // The total and each part may be off by half a step. A lone part is the same number as its
   // total, so the two would have been rounded alike.
-  half_steps = if parts.size < 2 { 0 } else { parts.size + 1 }
+  half_steps = if count < 2 { 0 } else { count + 1 }
   allowed = step.units_at(places).mul_int(half_steps)
   if gap.mul_int(2).compare(allowed) <= 0 { :within_rounding("{sum}") } else { :differs("{sum}") }
 }

@@ -8,11 +8,21 @@ import ./marks {
   is_top_mark, is_total, label_at, looks_over, shares_headings_above, takes_in,
 }
 
-pub data Covers {
+pub type Covers {
   // For each line of subtotals, the lines that it covers, in order.
-  lines: Map<Size, Frozen<List<Size>>>,
+  pub readonly lines: Map<Size, Frozen<List<Size>>>,
+  // For a line that has the same scope as an earlier one, the first of those.
+  originals: Map<Size, Size>,
   // The marks that found no line.
-  unused: List<Mark>,
+  pub readonly unused: List<Mark>,
+}
+  claim repeat_their_originals(@originals, @lines)
+
+spec fn repeat_their_originals(
+  originals: Map<Size, Size>,
+  lines: Map<Size, Frozen<List<Size>>>,
+) -> Bool {
+  every line, original in originals { lines.has(line) and lines.get(line) == lines.get(original) }
 }
 
 // A line of data covers only itself.
@@ -24,6 +34,13 @@ pub fn Covers.of(self, line: Size) -> Frozen<List<Size>> {
   claim @gives(line, result.value)
 
   @lines.get(line) else Frozen.of([line].list())
+}
+
+// Returns a line that covers the same lines, and is the same for all that share a scope.
+pub fn Covers.original(self, line: Size) -> Size {
+  claim result == line or (@lines.has(line) and @lines.get(result) == @lines.get(line))
+
+  @originals.get(line) else line
 }
 
 // Whether just the marked lines of data became subtotals, each with the lines that it covers.
@@ -59,7 +76,7 @@ pub fn mark_subtotals(band: Band, marks: [Mark], edit kinds: List<Kind>) -> Cove
     is_increasing(covered.value) and are_data(covered.value, kinds)
   }
 
-  if marks.is_empty() { return Covers { lines: Map(), unused: [] } }
+  if marks.is_empty() { return Covers { lines: Map(), originals: Map(), unused: [] } }
   finder = Finder.new(band, marks)
   var scopes = Map<Size, Scope>(), used = Set<Mark>()
   for line, edit kind in kinds {
@@ -75,7 +92,9 @@ pub fn mark_subtotals(band: Band, marks: [Mark], edit kinds: List<Kind>) -> Cove
     }
   }
 
+  // Any number of subtotals may cover the same long range, so they share one list.
   var lines = Map<Size, Frozen<List<Size>>>()
+  var first_with = Map<Scope, Size>(), originals = Map<Size, Size>()
   for line, scope in scopes {
     invariant every total: Size {
       lines.has(total) == (scopes.has(total) and not _rest.has(total))
@@ -87,10 +106,19 @@ pub fn mark_subtotals(band: Band, marks: [Mark], edit kinds: List<Kind>) -> Cove
         and are_data(covered.value, kinds)
     }
 
-    lines[line] = Frozen.of(finder.covered(scope, kinds))
+    invariant repeat_their_originals(originals, lines)
+    invariant every known, first in first_with { lines.has(first) and scopes.get(first) == known }
+
+    original = first_with.get_or_insert(scope, line)
+    if original == line {
+      lines[line] = Frozen.of(finder.covered(scope, kinds))
+    } else {
+      lines[line] = lines[original]
+      originals[line] = original
+    }
   }
 
-  Covers { lines, unused: marks.filter(mark => not used.has(mark)) }
+  Covers { lines, originals, unused: marks.filter(mark => not used.has(mark)) }
 }
 
 pub spec fn are_data(lines: [Size], kinds: [Kind]) -> Bool {

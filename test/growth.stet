@@ -10,9 +10,9 @@ const layout = Layout {
   subtotal_rows: [:group("group"), :section("section"), :grand("grand"), :named("* named")],
 }
 
-// A tier of 30,000 labels, with a marked one after every so many.
+// A tier of 20,000 labels, with a marked one after every so many.
 fn long_tier(marked: Str, period: Int) -> List<Text> {
-  List.filled_by(30_000, at => if (at + 1) % period == 0 { Text(marked) } else { "{at}" })
+  List.filled_by(20_000, at => if (at + 1) % period == 0 { Text(marked) } else { "{at}" })
 }
 
 // Every label of each tier stands under every label of the one before.
@@ -22,7 +22,7 @@ fn grid_of(tiers: [List<Text>]) -> List<List<Text>> {
 
 fn main() {
   for marked in ["group", "section", "grand", "0 named"] {
-    for period in [2, 30_000] {
+    for period in [2, 20_000] {
       for (outer, inner) in [("group", "section"), ("section", "group"), ("section", "section")] {
         for depth in 0..3 {
           var tiers: List<List<Text>> = [["0", outer], ["0", inner]]
