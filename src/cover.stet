@@ -378,7 +378,19 @@ fn Finder.covered(self, scope: Scope, kinds: [Kind]) -> List<Size> {
     result.has(line) == (kind is :data and @includes(scope, line))
   }
 
-  @candidates(scope).filter(line => kinds[line] is :data and @has_wanted_keys(scope, line))
+  candidates = @candidates(scope)
+  var lines = List<Size>()
+  for index, line in candidates {
+    invariant is_increasing(lines) and are_data(lines, kinds)
+    invariant every kept in lines { @includes(scope, kept) and candidates[..index].has(kept) }
+    invariant every done in candidates[..index] {
+      if kinds[done] is :data and @includes(scope, done) { lines.has(done) }
+    }
+
+    if kinds[line] is :data and @has_wanted_keys(scope, line) { lines.push(line) }
+  }
+
+  lines
 }
 
 fn Finder.has_wanted_keys(self, scope: Scope, line: Size) -> Bool {
