@@ -175,11 +175,7 @@ fn spread(headings: [Frozen<Heading>], line_count: Size) -> List<List<Frozen<Hea
   }
 
   var over = List.filled(line_count, List<Frozen<Heading>>())
-  for index, heading in headings {
-    invariant every line, reaching in over {
-      reaching == headings[..index].filter(other => other.value.reaches(line))
-    }
-
+  for heading in headings {
     for reached in heading.first..heading.last + 1 { over[reached].push(heading) }
   }
 

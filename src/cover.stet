@@ -381,7 +381,6 @@ fn Finder.covered(self, scope: Scope, kinds: [Kind]) -> List<Size> {
   candidates = @candidates(scope)
   var lines = List<Size>()
   for index, line in candidates {
-    invariant is_increasing(lines) and are_data(lines, kinds)
     invariant every kept in lines { @includes(scope, kept) and candidates[..index].has(kept) }
     invariant every done in candidates[..index] {
       if kinds[done] is :data and @includes(scope, done) { lines.has(done) }

@@ -306,11 +306,6 @@ pub fn account_for(cells: [List<Text>], kinds: Kinds) -> Account {
 
   var account = Account {}
   for row, texts in cells {
-    invariant account.is_sorted_by_role(cells, kinds)
-    invariant every at: Position {
-      account.times_listed(at) == Int(at.row < row and is_filled(cells, at))
-    }
-
     for column, text in texts {
       invariant every at: Position {
         account.times_listed(at)

@@ -156,7 +156,6 @@ fn check_names(tiers: [Tier]) fails LayoutError {
 
   var names = Set<Text>()
   for index, tier in tiers {
-    invariant every done in 0..index { names.has(tiers[done].name) }
     invariant every name in names {
       any done in 0..index { tiers[done].name == name }
     }

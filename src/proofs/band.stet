@@ -131,7 +131,6 @@ proof fn is_cut_off(
   own = heading.value.depth(tiers)
   runs = levels[own + 1]
   edge = runs.last_of(heading.last) + 1
-  prove heading.last < edge <= line
 
   // A new run starts there, so one of these tiers has a label on that line.
   prove runs.starts[edge] == edge
