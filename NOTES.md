@@ -2,13 +2,32 @@
 
 ## Open questions
 The spec is a short brief. These are the readings taken, for the owner to confirm.
-- **Does a blank spacer end a heading?** Taken as no, since tables also space out long groups.
+- **Does a blank spacer end a heading?** Taken as no, since tables also space out long groups. So a
+  town after a gap, with no region beside it, is put in the region before.
 - **Is a heading that's written again at once a new heading?** Taken as no, since that's how merged
   cells are often exported. "2023, 2023" is one heading over two columns.
 - **Is a subtotal checked against other subtotals?** Taken as no. It's checked against the data
   cells that it covers, so one wrong cell shows in every total that it's part of.
 - **Does a blank data cell give a record?** Taken as no.
-- **Can two tiers share a column, told apart by indents?** Taken as no. They're read as one tier.
+- **Can two tiers share a column, told apart by indents?** Taken as no. They're read as one tier,
+  so the towns' records don't have their region.
+- **What does a `:group` total cover if the tier above is blank there?** Taken as everything under
+  the next heading up, or the whole table. It could instead cover just the unheaded lines beside it.
+- **Does a label that's written again in the next tier narrow its subtotal?** Taken as yes, so a
+  merged cell that's exported as "North total, North total" covers nothing, and is said to differ.
+- **Should a subtotal tell "mW" from "MW"?** Taken as no, so one under "Total" covers both.
+- **Is a total that's less than its known parts wrong, if one is withheld?** Taken as no, since that
+  part may be negative. So 100 and "x" may total 5.
+
+These give wrong records with no problem listed, unless a subtotal or an ambiguity shows it. Should
+`read` refuse them? It would then refuse some correct tables too.
+- **A centered heading.** With years over their second quarters, each first quarter gets the year
+  before, or none. A heading that's written on a line of notes is lost in the same way.
+- **A heading that starts with a note prefix,** on a row with no data. "* South" is taken for a
+  footnote, and its towns go to the region before.
+- **A footnote that runs into a data column.** "Source:, ONS, 2021" gives a record of 2021.
+- **A subtotal whose label has something extra.** "Total*" is data if the mark is "Total", and the
+  mark isn't reported as unused if it finds another line.
 
 ## Rules that must always hold
 1. A heading never reaches past the edge of its parent heading.
@@ -24,15 +43,18 @@ The spec is a short brief. These are the readings taken, for the owner to confir
 - Headings are compared without regard to spacing or to how an accent was typed. Case counts.
 - A cell that no heading reaches in some tier still gives a record, without that tier.
 - The corner where the bands cross, and the label of a subtotal, count as heading cells.
-- A row that starts with a note prefix is kept as data if it has a later cell in a data column.
+- A note prefix counts on a row's first cell, or on one with only columns of notes before it. The
+  row is kept as data if it has a later cell in a data column.
 - A note prefix is compared as a heading is, so case counts. So does a space at its end.
 - A `:fixed` mark overrides the labels on its line, and a label overrides `:unlabeled`.
 - A mark that's overridden on every line that it matches is reported as unused.
 - The headings under a marked one narrow it without regard to case, so "men" covers "Men".
 - A `:grand` total keeps the headings that reach it, though they don't limit what it covers.
 - A subtotal that covers no numbers is compared with 0, and a blank subtotal isn't checked.
-- A text that's listed in both `withheld` and `zeros` is withheld.
+- A text that's listed in both `withheld` and `zeros` is withheld. Each has to be the whole cell, so
+  "$ -" has to be listed as well as "-". A zero counts as a number in the allowance for rounding.
 - Where two symbols fit, the longer is taken, whatever their order. A dot after a symbol that ends
   in a letter or "/" isn't taken as a decimal point, so "Rs.10" is only read if "Rs." is listed.
-- Marks between thousands have to be in the usual places, so "1,5" isn't read as 15.
+- Marks between thousands have to be in the usual places, so "1,5" isn't read as 15. Any one kind
+  of space can be such a mark, even a line break.
 - A cell with over 5,000 digits or places, or an exponent past that, isn't taken as a number.

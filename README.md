@@ -56,7 +56,7 @@ Both take a grid, which is a list of rows of text that may differ in length, and
 Rows and columns count from 0. A position has `row` and `column`, and prints as a spreadsheet names it.
 
 ## Headings and notes
-List the tiers with parents first. A heading reaches right or down, over blanks, spacers and notes, until another heading in its tier or the edge of its parent. So a heading has to be written where its reach starts, and not centered over it. Each tier needs a row or a column of its own: indents don't make one.
+List the tiers with parents first. A heading reaches right or down, over blanks, spacers and notes, until another heading in its tier or the edge of its parent. So a heading has to be written where its reach starts. One that's centered gives wrong records, and that isn't reported. Each tier needs a row or a column of its own: indents don't make one.
 
 The data starts below and to the right of the last tiers. Other lines before that, such as a title, are notes. Mark later ones with `note_rows`, `note_columns` or `note_prefixes`.
 
@@ -65,7 +65,7 @@ Mark them in `subtotal_rows` and `subtotal_columns`. A label ignores case, and a
 
 | Mark | What the marked line covers |
 |-|-|
-| `:group("Total")` | Everything under its parent heading, or the whole table if it has none. |
+| `:group("Total")` | Everything under the nearest heading above it, or the whole table if it has none. |
 | `:section("Subtotal")` | What's before it under its parent, back to the last marked heading in its tier. |
 | `:grand("Grand total")` | The whole table, whichever tier it's written in. |
 | `:named("* total")` | The heading in its own tier that it names, as "North total" names "North". |
@@ -85,7 +85,7 @@ A verdict is `:agrees`, `:within_rounding(sum)`, `:withheld(cell)`, `:differs(su
 These are proved of what `inspect` returns, for every grid and layout:
 - **Only a bad layout is refused.** That's one with a line outside the grid or with two jobs, two tiers of one name, a backward `:fixed` range, a `:named` label with no `*`, or a `rounded_to` that isn't a number of 0 or more. Which `LayoutError` you get is only tested.
 - **Every nonblank cell is listed just once, in the right list,** with its own text, and nothing else is listed. The notes are just the cells on title lines, note lines and footnotes, and the headings are the other cells on the tiers.
-- **A heading never reaches past the edge of one above it,** or into another in its tier. It starts at the cell where it's written, and reaches every line of data until a new heading above it or another text in its own tier. No label is passed over.
+- **A heading never reaches past the edge of one above it,** or into another in its tier. It starts at the cell where it's written, and reaches every line of data until a new heading above it or another text in its own tier. No label is passed over, unless it's on a line of notes or in the corner.
 - **Each record and subtotal has just the headings that reach it.**
 - **Any two records with identical headings are reported together as ambiguous, and no others are.**
 - **The subtotals are just the cells on marked lines,** and each covers just the lines of data that its marks say, once each. It never covers another subtotal, a heading or a note. src/marks.stet says what each mark means.
@@ -101,6 +101,6 @@ These are proved of what `inspect` returns, for every grid and layout:
 
 Also only tested are which marks are reported as unused, the order of the records, cells and problems, the sum that a verdict prints, the messages, and `Record.heading`.
 
-The tests compare whole tables with a plain model on random grids. Those have titles, footnotes, tiers in any order, differences of case and spacing, decimals, withheld cells and rounding. One script reads a million cells, which takes about a second, and another runs the example above in a new project.
+The tests compare whole tables with a plain model on random grids. Those have titles, footnotes, tiers in any order, differences of case and spacing, decimals, withheld cells and rounding. One script reads a million cells, which takes a second or two. Another limits the time and memory for 72 ways to stack marks, and a third runs the example above in a new project.
 
 Your own claims can rely on the package's, as slow/rely.sh shows. To prove that a call of yours doesn't panic, write `claim never panics except ["deep recursion"]`, since `must not panic` in your file doesn't accept the package's proofs.
