@@ -68,6 +68,9 @@ pub type Problem =
   | unchecked_subtotal(Position, Position)
   // The mark found no line, so subtotals that are spelled another way may be among the records.
   | unused_mark(Direction, Mark)
+  // These rows or columns come before the named tier's first heading under their parents. If the
+  // tier's headings are centered, other records have the wrong ones.
+  | missing_heading(Text, Direction, List<Size>)
 
 pub Problem is Shown {
   fn text(self) -> Text {
@@ -76,6 +79,15 @@ pub Problem is Shown {
       :wrong_subtotal(at, sum) => "the subtotal in {at} differs from its cells' sum of {sum}"
       :unchecked_subtotal(at, cell) => "can't check the subtotal in {at}: {cell} isn't a number"
       :unused_mark(direction, mark) => "the mark {mark} finds no {direction.name}"
+      :missing_heading(tier, direction, lines) => {
+        names = lines.map(line => match direction {
+          :row => grid.row_name(line)
+          :column => grid.column_name(line)
+        })
+
+        (plural, verb) = if lines.size == 1 { ("", "has") } else { ("s", "have") }
+        "{direction.name}{plural} {names.join(", ")} {verb} no {tier}"
+      }
     }
   }
 }
@@ -131,6 +143,12 @@ pub fn read(cells: [List<Text>], plan: Layout) -> Table fails LayoutError | Prob
     }
   }
 
+  // No record comes before the first heading of a tier, unless that tier may start late.
+  claim if succeeds {
+    rules.miss_no_heading(result.records, result.row_headings, :row, plan.heading_columns)
+      and rules.miss_no_heading(result.records, result.column_headings, :column, plan.heading_rows)
+  }
+
   // No subtotal is wrong, or has a cell that can't be read.
   claim if succeeds {
     every total in result.subtotals {
@@ -184,6 +202,19 @@ pub fn inspect(cells: [List<Text>], plan: Layout) -> Table fails LayoutError {
   // Records with identical headings are reported as ambiguous, and no others are.
   claim if succeeds { rules.reports_all_twins(result.problems, result.records) }
   claim if succeeds { rules.reports_only_twins(result.problems, result.records) }
+
+  // The lines that come before the first heading of a tier are reported, and no others are.
+  claim if succeeds {
+    rules.reports_missing_headings(
+      result.problems, result.records, result.row_headings, :row, plan.heading_columns,
+    )
+  }
+
+  claim if succeeds {
+    rules.reports_missing_headings(
+      result.problems, result.records, result.column_headings, :column, plan.heading_rows,
+    )
+  }
 
   // A marked cell is a subtotal, and covers just the lines of data that its marks say.
   claim if succeeds {

@@ -6,15 +6,19 @@ pub data Position { row: Size, column: Size }
 
 // Prints as a spreadsheet names it, so row 3 and column 2 is C4.
 pub Position is Shown {
-  fn text(self) -> Text {
-    var letters = "", left = @column + 1
-    while left > 0 {
-      letters.insert(0, "{Char(u8('A' + (left - 1) % 26))}")
-      left = (left - 1) / 26
-    }
+  fn text(self) -> Text { column_name(@column) + row_name(@row) }
+}
 
-    "{letters}{@row + 1}"
+pub fn row_name(row: Size) -> Text { "{row + 1}" }
+
+pub fn column_name(column: Size) -> Text {
+  var letters = "", left = column + 1
+  while left > 0 {
+    letters.insert(0, "{Char(u8('A' + (left - 1) % 26))}")
+    left = (left - 1) / 26
   }
+
+  letters
 }
 
 // A cell that isn't blank, with its text just as the grid has it.

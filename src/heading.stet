@@ -42,6 +42,25 @@ pub spec fn Heading.depth(self, tiers: [Tier]) -> Int {
   tiers.find_where(tier => tier.name == @tier) else -1
 }
 
+pub spec fn is_reached(headings: [Frozen<Heading>], tiers: [Tier], depth: Int, line: Int) -> Bool {
+  any heading in headings {
+    heading.value.depth(tiers) == depth and heading.value.reaches(line)
+  }
+}
+
+// Whether the very same headings reach two lines, in the tiers above this one.
+pub spec fn share_parents(
+  headings: [Frozen<Heading>],
+  tiers: [Tier],
+  depth: Int,
+  a: Int,
+  b: Int,
+) -> Bool {
+  every heading in headings {
+    if heading.value.depth(tiers) < depth { heading.value.reaches(a) == heading.value.reaches(b) }
+  }
+}
+
 // What's written for a line in a tier, which is nothing unless it's a line of data.
 pub spec fn is_label(text: Str, cells: [List<Text>], at: Position, kind: Kind) -> Bool {
   if kind is not :data { return text == "" }

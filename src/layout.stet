@@ -1,8 +1,15 @@
 // How the user describes a grid. A line is a row or a column, and lines count from 0.
 import ./figure { DecimalMark, Figure }
+import ./grid { Position }
 
 // One tier of headings, and the line that it's written along. Records find a heading by this name.
-pub data Tier { name: Text, at: Size }
+pub data Tier {
+  name: Text,
+  at: Size,
+  // Whether lines may come before its first heading, as an "Area" column does before the years.
+  // Otherwise they're reported, since that's also how a centered heading looks.
+  may_start_late: Bool = false,
+}
 
 // Marks lines as subtotals, and says what they cover. A label is matched against headings in every
 // tier, ignoring case, and its first * stands for any text. The first mark that matches is used.
@@ -72,6 +79,14 @@ pub data Layout {
 }
 
 pub type Direction = row | column
+
+// Returns a cell's row, or its column.
+pub fn Direction.line_of(self, at: Position) -> Size {
+  match self {
+    :row => at.row
+    :column => at.column
+  }
+}
 
 // A layout that contradicts itself, or doesn't fit the grid.
 pub type LayoutError =

@@ -5,10 +5,10 @@ import ./audit { Value }
 import ./band { Band }
 import ./figure { Figure }
 import ./grid { Position, is_filled, trim }
-import ./heading { Heading, names_of }
+import ./heading { Heading, is_reached, names_of, share_parents }
 import ./kinds { Kinds, is_note, is_on_tier }
 import ./label { is_increasing, label_for, patterns_for }
-import ./layout { Layout, Mark, is_fixed }
+import ./layout { Direction, Layout, Mark, Tier, is_fixed }
 import ./marks { are_covered, is_total }
 
 // Notes are where the layout puts them, headings are on its tiers, and the rest is in the body.
@@ -70,6 +70,73 @@ pub spec fn has_twins_at(records: [Record], later: Position, earlier: Position) 
       records[a].at == later and records[b].at == earlier and are_twins(records[a], records[b])
     }
   }
+}
+
+// Whether a line has a record with no heading in a tier that can't start late, though it has one
+// in a tier below, and a later record under the same parents has one in this tier.
+pub spec fn misses_heading(
+  line: Int,
+  depth: Int,
+  records: [Record],
+  headings: [Frozen<Heading>],
+  direction: Direction,
+  tiers: [Tier],
+) -> Bool {
+  0 <= depth < tiers.size
+    and not tiers[depth].may_start_late
+    and (any record in records { direction.line_of(record.at) == line })
+    and not is_reached(headings, tiers, depth, line)
+    and (any below in depth + 1..tiers.size { is_reached(headings, tiers, below, line) })
+    and any record in records {
+      later = direction.line_of(record.at)
+      line < later
+        and share_parents(headings, tiers, depth, line, later)
+        and is_reached(headings, tiers, depth, later)
+    }
+}
+
+pub spec fn miss_no_heading(
+  records: [Record],
+  headings: [Frozen<Heading>],
+  direction: Direction,
+  tiers: [Tier],
+) -> Bool {
+  every depth in 0..tiers.size {
+    every line: Size {
+      not misses_heading(line, depth, records, headings, direction, tiers)
+    }
+  }
+}
+
+// Each line that misses a heading is in a problem that names the tier, and no other line is.
+pub spec fn reports_missing_headings(
+  problems: [Problem],
+  records: [Record],
+  headings: [Frozen<Heading>],
+  direction: Direction,
+  tiers: [Tier],
+) -> Bool {
+  (every depth, tier in tiers {
+    every line: Size {
+      if misses_heading(line, depth, records, headings, direction, tiers) {
+        any problem in problems {
+          problem is :missing_heading(name, side, lines)
+            and name == tier.name
+            and side == direction
+            and lines.has(line)
+        }
+      }
+    }
+  })
+    and every problem in problems {
+      if problem is :missing_heading(name, side, lines) and side == direction {
+        lines.size > 0 and any depth in 0..tiers.size {
+          name == tiers[depth].name and every line in lines {
+            misses_heading(line, depth, records, headings, direction, tiers)
+          }
+        }
+      }
+    }
 }
 
 // The subtotals are the cells on marked lines, and each covers just what its marks say.
@@ -148,7 +215,7 @@ pub spec fn reports_bad_subtotals(problems: [Problem], subtotals: [Subtotal]) ->
         :unchecked_subtotal(at, cell) => any total in subtotals {
           total.cell.at == at and total.verdict == :not_a_number(cell)
         }
-        :ambiguous(_) | :unused_mark(_, _) => true
+        :ambiguous(_) | :unused_mark(_, _) | :missing_heading(_, _, _) => true
       }
     }
 }

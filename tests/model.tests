@@ -47,7 +47,11 @@ fn random_side(edit rng: random.Rng, names: [Str]) -> Side {
   depth = rng.below(4)
   var top = indexes(depth + max(rng.below(5) - 2, 0))
   rng.shuffle(edit top)
-  tiers = List.filled_by(depth, tier => Tier { name: names[tier], at: top[tier] })
+  tiers = List.filled_by(depth, tier => Tier {
+    name: names[tier],
+    at: top[tier],
+    may_start_late: rng.below(4) == 0,
+  })
 
   // Some sides are short and have no marks, or no grid would be free of problems.
   if rng.below(5) == 0 {
@@ -310,6 +314,31 @@ fn unused_marks(lines: [Line], side: Side) -> List<Mark> {
   side.marks.filter(mark => not used.has(mark))
 }
 
+// Asks of each pair of lines with records whether the later has a heading that the other lacks.
+fn missing_headings(
+  lines: [Line],
+  with_records: [Size],
+  tiers: [Tier],
+  direction: Direction,
+) -> List<Problem> {
+  var problems = List<Problem>()
+  used = indexes(lines.size).filter(at => with_records.has(lines[at].at))
+  for depth, tier in tiers {
+    lacking = used.filter(at => {
+      lines[at].path[depth] == ""
+        and lines[at].path[depth + 1..].any(text => text != "")
+        and used.any(later => {
+          later > at and are_together(lines, at, later, depth) and lines[later].path[depth] != ""
+        })
+    })
+
+    if tier.may_start_late or lacking.is_empty() { continue }
+    problems.push(:missing_heading(tier.name, direction, lacking.map(at => lines[at].at)))
+  }
+
+  problems
+}
+
 fn places_in(text: Str) -> Int { text.cut('.').1?.size else 0 }
 
 fn hundredths(text: Str) -> Int? {
@@ -378,6 +407,8 @@ fn expect_as_modeled(sample: Sample, found: Table) {
 
   var problems = unused_marks(rows, down).map(mark => Problem.unused_mark(:row, mark))
     + unused_marks(columns, across).map(mark => Problem.unused_mark(:column, mark))
+    + missing_headings(rows, records.map(record => record.0.row), across.tiers, :row)
+    + missing_headings(columns, records.map(record => record.0.column), down.tiers, :column)
   for (at, _, path) in records {
     same = records.filter(record => record.2 == path).map(record => record.0)
     if same.size > 1 and same[0] == at { problems.push(:ambiguous(same)) }
@@ -450,9 +481,12 @@ test "random grids have every kind of verdict and problem, and some have no prob
     for problem in found.problems {
       if problem is :ambiguous(_) { seen.add("ambiguous") }
       if problem is :unused_mark(_, _) { seen.add("unused_mark") }
+      if problem is :missing_heading(_, _, _) { seen.add("missing_heading") }
     }
   }
 
-  expect seen.keys().sorted().join(", ")
-    == "agrees, ambiguous, differs, no problem, not_a_number, unused_mark, withheld, within_rounding"
+  expect seen.keys().sorted() == [
+    "agrees", "ambiguous", "differs", "missing_heading", "no problem", "not_a_number",
+    "unused_mark", "withheld", "within_rounding",
+  ]
 }
