@@ -21,8 +21,7 @@ The spec is a short brief. These are the readings taken, for the owner to confir
 
 These give wrong records with no problem listed, unless a subtotal or an ambiguity shows it. Should
 `read` refuse them? It would then refuse some correct tables too.
-- **A centered heading.** With years over their second quarters, each first quarter gets the year
-  before, or none. A heading that's written on a line of notes is lost in the same way.
+- **A heading that's written on a line of notes** is lost, and the one before it reaches on.
 - **A heading that starts with a note prefix,** on a row with no data. "* South" is taken for a
   footnote, and its towns go to the region before.
 - **A footnote that runs into a data column.** "Source:, ONS, 2021" gives a record of 2021.
@@ -36,12 +35,15 @@ These give wrong records with no problem listed, unless a subtotal or an ambigui
 4. Two data cells with identical headings are reported as ambiguous, and no others are.
 5. A marked subtotal never becomes a record, and nothing is counted twice in checking one.
 6. A subtotal is never said to agree unless the cells that it covers add up to it.
+7. `read` never returns a record that has no heading in a tier but has one below, if a later record
+   under the same parents has one in that tier, unless the tier may start late.
 
 ## Other rules
 - Byte-order marks, zero-width spaces, word joiners, soft hyphens and marks of direction are dropped
   from a heading, and from the ends of a value. A cell with only those and whitespace is blank.
 - Headings are compared without regard to spacing or to how an accent was typed. Case counts.
 - A cell that no heading reaches in some tier still gives a record, without that tier.
+- A tier's missing headings make one problem, whatever their parents. It lists only lines with records.
 - The corner where the bands cross, and the label of a subtotal, count as heading cells.
 - A note prefix counts on a row's first cell, or on one with only columns of notes before it. The
   row is kept as data if it has a later cell in a data column.

@@ -43,7 +43,7 @@ demo/main.stet is a larger example to start from.
 
 ## The two calls
 Both take a grid, which is a list of rows of text that may differ in length, and a `Layout`. Both fail with a `LayoutError` if the layout contradicts itself or doesn't fit the grid.
-- `read` also fails, with `Problems`, if data cells have identical headings, a subtotal is wrong or covers a cell that isn't a number, or a subtotal mark finds nothing.
+- `read` also fails, with `Problems`, if data cells have identical headings, a heading is missing, a subtotal is wrong or covers a cell that isn't a number, or a subtotal mark finds nothing.
 - `inspect` returns the table anyway, with those in its `problems`.
 
 | A `Table` has | Which are |
@@ -56,7 +56,13 @@ Both take a grid, which is a list of rows of text that may differ in length, and
 Rows and columns count from 0. A position has `row` and `column`, and prints as a spreadsheet names it.
 
 ## Headings and notes
-List the tiers with parents first. A heading reaches right or down, over blanks, spacers and notes, until another heading in its tier or the edge of its parent. So a heading has to be written where its reach starts. One that's centered gives wrong records, and that isn't reported. Each tier needs a row or a column of its own: indents don't make one.
+List the tiers with parents first. A heading reaches right or down, over blanks, spacers and notes, until another heading in its tier or the edge of its parent. So a heading has to be written where its reach starts. Each tier needs a row or a column of its own: indents don't make one.
+
+A heading that's centered starts too late, and the grid can't say by how much. So the problem `:missing_heading(tier, direction, lines)`, as in "column B has no year", lists the rows or columns where all of these hold. Subtotals don't count, on either side.
+- A record has no heading in the tier, though it has one in a tier below.
+- A later record under the same parents does have a heading in the tier.
+
+If that's how the table is meant to be, as with an "Area" column before the years, write `Tier { name: "year", at: 0, may_start_late: true }`.
 
 The data starts below and to the right of the last tiers. Other lines before that, such as a title, are notes. Mark later ones with `note_rows`, `note_columns` or `note_prefixes`.
 
@@ -87,6 +93,7 @@ These are proved of what `inspect` returns, for every grid and layout:
 - **Every nonblank cell is listed just once, in the right list,** with its own text, and nothing else is listed. The notes are just the cells on title lines, note lines and footnotes, and the headings are the other cells on the tiers.
 - **A heading never reaches past the edge of one above it,** or into another in its tier. It starts at the cell where it's written, and reaches every line of data until a new heading above it or another text in its own tier. No label is passed over, unless it's on a line of notes or in the corner.
 - **Each record and subtotal has just the headings that reach it.**
+- **A line is reported as missing a heading exactly when the rule above says so,** unless its tier may start late. So `read` never returns a record on such a line.
 - **Any two records with identical headings are reported together as ambiguous, and no others are.**
 - **The subtotals are just the cells on marked lines,** and each covers just the lines of data that its marks say, once each. It never covers another subtotal, a heading or a note. src/marks.stet says what each mark means.
 - **A subtotal agrees exactly when it equals the sum of the numbers that it covers,** and none of its cells is withheld or unreadable. If it's not equal, it's within rounding exactly when it has two or more numbers, and is off by at most half a step for itself and for each. A verdict that names a cell names one that's really withheld, or really isn't a number.
@@ -99,7 +106,7 @@ These are proved of what `inspect` returns, for every grid and layout:
 - whether a heading fits a mark's label, and whether a cell starts with a note prefix
 - which number a cell holds, or whether it stands for zero or is withheld
 
-Also only tested are which marks are reported as unused, the order of the records, cells and problems, the sum that a verdict prints, the messages, and `Record.heading`.
+Also only tested are which marks are reported as unused, the order of the records, cells and problems, that a tier's missing headings make one problem with its lines in order, the sum that a verdict prints, the messages, and `Record.heading`.
 
 The tests compare whole tables with a plain model on random grids. Those have titles, footnotes, tiers in any order, differences of case and spacing, decimals, withheld cells and rounding. One script reads a million cells, which takes a second or two. Another limits the time and memory for 72 ways to stack marks, and a third runs the example above in a new project.
 

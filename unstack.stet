@@ -255,10 +255,17 @@ pub fn inspect(cells: [List<Text>], plan: Layout) -> Table fails LayoutError {
 
   records = records_of(account.data, rows, columns)
   proof bands_share_no_tier(rows, columns, plan.heading_columns, plan.heading_rows)
+  early_rows = missing_headings(records, rows, :row, plan.heading_columns)
+  early_columns = missing_headings(records, columns, :column, plan.heading_rows)
+  spec (in_rows, in_columns) = (early_rows, early_columns)
   problems = row_covers.unused.map(mark => Problem.unused_mark(:row, mark))
     + column_covers.unused.map(mark => Problem.unused_mark(:column, mark))
+    + early_rows
+    + early_columns
     + ambiguities(records, rows, columns)
     + bad_subtotals(subtotals)
+  proof stay_reported(in_rows, problems, records, left.headings, :row, plan.heading_columns)
+  proof stay_reported(in_columns, problems, records, top.headings, :column, plan.heading_rows)
   found = Table {
     records,
     subtotals,
@@ -342,6 +349,54 @@ fn audit_all(cells: [Record], down: Covers, across: Covers, auditor: Auditor) ->
   }
 
   subtotals
+}
+
+fn missing_headings(
+  records: [Record],
+  side: Band,
+  direction: Direction,
+  tiers: [Tier],
+) -> List<Problem> {
+  proved require side.labels.size == tiers.size
+  proved require every record in records { direction.line_of(record.at) < side.over.size }
+  proved require every a in records {
+    every b in records {
+      side.runs_match_headings(tiers, direction.line_of(a.at), direction.line_of(b.at))
+    }
+  }
+
+  claim rules.reports_missing_headings(result, records, side.headings, direction, tiers)
+  claim every problem in result { problem is :missing_heading(_, own, _) and own == direction }
+
+  var has_record = List.filled(side.over.size, false)
+  for index, record in records {
+    invariant every line, is_used in has_record {
+      is_used == any done in records[..index] { direction.line_of(done.at) == line }
+    }
+
+    has_record[direction.line_of(record.at)] = true
+  }
+
+  var problems = List<Problem>()
+  for depth, tier in tiers {
+    invariant every done in 0..depth {
+      every line: Size {
+        if rules.misses_heading(line, done, records, side.headings, direction, tiers) {
+          rules.lists_line(problems, tiers[done].name, direction, line)
+        }
+      }
+    }
+
+    if tier.may_start_late { continue }
+    lines = side.early_lines(depth, has_record)
+    prove every line: Size {
+      lines.has(line) == rules.misses_heading(line, depth, records, side.headings, direction, tiers)
+    }
+
+    if not lines.is_empty() { problems.push(:missing_heading(tier.name, direction, lines)) }
+  }
+
+  problems
 }
 
 fn ambiguities(records: [Record], rows: Band, columns: Band) -> List<Problem> {

@@ -4,8 +4,8 @@ part proofs/band
 
 import ./grid { text_at, tidy }
 import ./heading {
-  Heading, are_in_order, are_nested, are_written, is_label, miss_no_label, none_stops_short,
-  position,
+  Heading, are_in_order, are_nested, are_written, is_label, is_reached, miss_no_label,
+  none_stops_short, position, share_parents,
 }
 import ./kinds { Kind }
 import ./layout { Direction, Tier, have_own_names }
@@ -35,6 +35,17 @@ pub spec fn Band.has_texts_of_its_headings(self, tiers: [Tier]) -> Bool {
   }
 }
 
+// Whether they agree about where one line has headings, and whether a later one has its parents.
+pub spec fn Band.runs_match_headings(self, tiers: [Tier], line: Size, other: Size) -> Bool {
+  line < @over.size and other < @over.size and every depth in 0..@labels.size {
+    is_reached(@headings, tiers, depth, line) == @is_headed(depth, line)
+      and if line < other {
+        share_parents(@headings, tiers, depth, line, other)
+          == (@levels[depth].starts[line] == @levels[depth].starts[other])
+      }
+  }
+}
+
 // Reads the headings of a grid's rows, or those of its columns.
 // allow(slow-guard): there are only a few tiers.
 pub fn Band.read(cells: [List<Text>], direction: Direction, tiers: [Tier], kinds: [Kind]) -> Band {
@@ -60,6 +71,12 @@ pub fn Band.read(cells: [List<Text>], direction: Direction, tiers: [Tier], kinds
   }
 
   claim result.has_texts_of_its_headings(tiers)
+  claim every a in 0..kinds.size {
+    every b in 0..kinds.size {
+      if kinds[a] is :data and kinds[b] is :data { result.runs_match_headings(tiers, a, b) }
+    }
+  }
+
   claim are_written(result.headings, cells, direction, tiers, kinds)
   claim are_nested(result.headings, tiers)
   claim miss_no_label(result.headings, cells, direction, tiers, kinds)
@@ -70,7 +87,76 @@ pub fn Band.read(cells: [List<Text>], direction: Direction, tiers: [Tier], kinds
   headings = headings_of(direction, tiers, labels, levels, kinds)
   proof reaches_are_nested(headings, direction, tiers, labels, levels, kinds)
   proof reaches_are_whole(headings, direction, tiers, labels, levels, kinds)
+  proof reaches_are_runs(headings, direction, tiers, labels, levels, kinds)
   Band { labels, levels, headings, over: spread(headings, kinds.size) }
+}
+
+pub fn Band.is_headed(self, depth: Size, line: Size) -> Bool {
+  require depth < @labels.size and line < @over.size
+
+  not @labels[depth][@levels[depth + 1].starts[line]].is_empty()
+}
+
+// Whether a line has no heading in a tier, though it has one in a tier below.
+pub fn Band.skips(self, depth: Size, line: Size) -> Bool {
+  require depth < @labels.size and line < @over.size
+
+  claim result
+    == (not @is_headed(depth, line)
+      and any below in depth + 1..@labels.size { @is_headed(below, line) })
+
+  if @is_headed(depth, line) { return false }
+  for below in depth + 1..@labels.size {
+    if @is_headed(below, line) { return true }
+  }
+
+  false
+}
+
+// Whether a line skips a tier in which a later line under the same parents has a heading. Lines
+// that aren't counted play no part.
+pub spec fn Band.is_early(self, depth: Size, line: Size, counted: [Bool]) -> Bool {
+  depth < @labels.size
+    and line < counted.size == @over.size
+    and counted[line]
+    and @skips(depth, line)
+    and any later in line + 1..counted.size {
+      counted[later]
+        and @is_headed(depth, later)
+        and @levels[depth].starts[later] == @levels[depth].starts[line]
+    }
+}
+
+// Returns the early lines in order. A run has no gaps, so only the next headed line can matter.
+pub fn Band.early_lines(self, depth: Size, counted: [Bool]) -> List<Size> {
+  require depth < @labels.size and counted.size == @over.size
+
+  claim every line: Size { result.has(line) == @is_early(depth, line, counted) }
+
+  parents = @levels[depth].starts
+  var lines = List<Size>(), next_headed: Size? = none
+  for line in reverse 0..counted.size {
+    invariant if next_headed is some(next) {
+      line <= next < counted.size and counted[next] and @is_headed(depth, next)
+    }
+
+    invariant every later in line..(next_headed else counted.size) {
+      not (counted[later] and @is_headed(depth, later))
+    }
+
+    invariant every done: Size {
+      lines.has(done) == (line <= done and @is_early(depth, done, counted))
+    }
+
+    if not counted[line] { continue }
+    if @is_headed(depth, line) {
+      next_headed = line
+    } else if next_headed is some(next) and parents[next] == parents[line] and @skips(depth, line) {
+      lines.push(line)
+    }
+  }
+
+  lines.reversed()
 }
 
 fn labels_in(cells: [List<Text>], direction: Direction, tier: Tier, kinds: [Kind]) -> List<Text> {

@@ -82,6 +82,7 @@ pub spec fn misses_heading(
   direction: Direction,
   tiers: [Tier],
 ) -> Bool {
+  opaque
   0 <= depth < tiers.size
     and not tiers[depth].may_start_late
     and (any record in records { direction.line_of(record.at) == line })
@@ -119,12 +120,7 @@ pub spec fn reports_missing_headings(
   (every depth, tier in tiers {
     every line: Size {
       if misses_heading(line, depth, records, headings, direction, tiers) {
-        any problem in problems {
-          problem is :missing_heading(name, side, lines)
-            and name == tier.name
-            and side == direction
-            and lines.has(line)
-        }
+        lists_line(problems, tier.name, direction, line)
       }
     }
   })
@@ -137,6 +133,15 @@ pub spec fn reports_missing_headings(
         }
       }
     }
+}
+
+pub spec fn lists_line(problems: [Problem], tier: Text, direction: Direction, line: Size) -> Bool {
+  any problem in problems {
+    problem is :missing_heading(name, side, lines)
+      and name == tier
+      and side == direction
+      and lines.has(line)
+  }
 }
 
 // The subtotals are the cells on marked lines, and each covers just what its marks say.

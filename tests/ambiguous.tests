@@ -39,7 +39,7 @@ test "the same text in another tier is a different heading" {
     York |      | 2
          | York | 3
     """)
-    .is_empty()
+    == ["row 2 has no region"]
 }
 
 test "read refuses an ambiguous table, and inspect keeps all of its records" {

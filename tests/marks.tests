@@ -152,5 +152,6 @@ test "a total with no heading in the tier above belongs to the next one up, or t
           | East | Hull   | 4
     """)
   expect covers(found) == ["D1 [1, 3, 4] x [3]", "D3 [3, 4] x [3]"]
-  expect problems(found) == ["the subtotal in D1 differs from its cells' sum of 7"]
+  expect problems(found)
+    == ["row 2 has no region", "the subtotal in D1 differs from its cells' sum of 7"]
 }

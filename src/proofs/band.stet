@@ -136,3 +136,78 @@ proof fn is_cut_off(
   prove runs.starts[edge] == edge
   reach.starts_at_a_label(levels, kinds.size, labels, own, edge)
 }
+
+proof fn reaches_are_runs(
+  headings: [Frozen<Heading>],
+  direction: Direction,
+  tiers: [Tier],
+  labels: [List<Text>],
+  levels: [Runs],
+  kinds: [Kind],
+) {
+  require are_sound(tiers, labels, levels, kinds)
+  require are_runs(headings, direction, tiers, labels, levels, kinds)
+  require every depth, tier in tiers {
+    every line in 0..kinds.size {
+      has_heading(headings, tier, labels[depth], levels[depth + 1], line)
+    }
+  }
+
+  claim every depth, texts in labels {
+    every line, kind in kinds {
+      if kind is :data {
+        is_reached(headings, tiers, depth, line)
+          == not texts[levels[depth + 1].starts[line]].is_empty()
+      }
+    }
+  }
+
+  claim every depth in 0..tiers.size {
+    every b in 0..kinds.size {
+      every a in 0..b {
+        if kinds[a] is :data and kinds[b] is :data {
+          share_parents(headings, tiers, depth, a, b)
+            == (levels[depth].starts[a] == levels[depth].starts[b])
+        }
+      }
+    }
+  } by {
+    parents_are_runs(depth, a, b, headings, direction, tiers, labels, levels, kinds)
+  }
+}
+
+// If the later line is in another run, that run starts at a label whose heading reaches only it.
+proof fn parents_are_runs(
+  depth: Int,
+  a: Int,
+  b: Int,
+  headings: [Frozen<Heading>],
+  direction: Direction,
+  tiers: [Tier],
+  labels: [List<Text>],
+  levels: [Runs],
+  kinds: [Kind],
+) {
+  require are_sound(tiers, labels, levels, kinds)
+  require are_runs(headings, direction, tiers, labels, levels, kinds)
+  require every outer, tier in tiers {
+    every line in 0..kinds.size {
+      has_heading(headings, tier, labels[outer], levels[outer + 1], line)
+    }
+  }
+
+  require 0 <= depth < tiers.size, 0 <= a < b < kinds.size
+  claim if kinds[a] is :data and kinds[b] is :data {
+    share_parents(headings, tiers, depth, a, b)
+      == (levels[depth].starts[a] == levels[depth].starts[b])
+  }
+
+  start = levels[depth].starts[b]
+  if a < start {
+    reach.starts_at_a_label(levels, kinds.size, labels, depth - 1, start)
+    outer = reach.starter(levels, depth - 1, start)
+    prove levels[outer + 1].starts[b] == start
+    prove has_heading(headings, tiers[outer], labels[outer], levels[outer + 1], start)
+    prove not labels[outer][start].is_empty()
+  }
+}

@@ -43,6 +43,24 @@ proof fn twins_match_on_both_sides(a: Record, b: Record, rows: Band, columns: Ba
         == heading.names_of(columns.over[b.at.column]))
 }
 
+// One side's missing headings are still reported rightly among problems of other kinds.
+proof fn stay_reported(
+  own: [Problem],
+  all: [Problem],
+  records: [Record],
+  headings: [Frozen<Heading>],
+  direction: Direction,
+  tiers: [Tier],
+) {
+  require rules.reports_missing_headings(own, records, headings, direction, tiers)
+  require every problem in own { all.has(problem) }
+  require every problem in all {
+    if problem is :missing_heading(_, side, _) and side == direction { own.has(problem) }
+  }
+
+  claim rules.reports_missing_headings(all, records, headings, direction, tiers)
+}
+
 spec fn has_role(at: Position, wanted: kinds.Role, lines: kinds.Kinds) -> Bool {
   at.row < lines.rows.size
     and at.column < lines.columns.size
