@@ -155,3 +155,32 @@ test "a total with no heading in the tier above belongs to the next one up, or t
   expect problems(found)
     == ["row 2 has no region", "the subtotal in D1 differs from its cells' sum of 7"]
 }
+
+fn with_north_total(label: Str, value: Str) -> Table {
+  cells = drawn("""
+          |         | 2023
+    North | Leeds   | 1
+          | York    | 2
+          | {label} | {value}
+    South | Bath    | 4
+          | Total   | 4
+    """)
+  layout = Layout { ..stacked(["year"], ["region", "town"]), subtotal_rows: [:group("Total")] }
+  unstack.inspect(cells, layout)
+}
+
+test "a total with a footnote mark is a subtotal, and keeps its text" {
+  label = each("Total*", "Total ¹²", "Total†")
+  found = with_north_total(label, "3")
+  expect found.records.map(record => "{record.at}") == ["C2", "C3", "C5"]
+  expect found.subtotals.map(total => "{total.cell.at} {total.verdict}")
+    == ["C4 agrees", "C6 agrees"]
+  expect found.subtotals[0].cell.heading("town") == label and found.problems.is_empty()
+  expect problems(with_north_total(label, "4"))
+    == ["the subtotal in C4 differs from its cells' sum of 3"]
+}
+
+test "a total with anything else after it is data" {
+  found = with_north_total(each("Totals", "Total (a)", "Total2", "Total* a"), "3")
+  expect found.records.map(record => "{record.at}") == ["C2", "C3", "C4", "C5"]
+}
