@@ -8,10 +8,12 @@ import unstack {
   Verdict,
 }
 
-// There are few labels, so that they often repeat. T, S, G and N mark subtotals, in either case.
+// There are few labels, so that they often repeat. T, S, G and N mark subtotals, in either case,
+// and with or without a footnote.
 const labels: List<Text> = [
-  "", "", "", "", "", "", "a", "a", "a", "A", "b é", "b é", "c",
+  "", "", "", "", "", "", "", "", "", "", "a", "a", "a", "a", "A", "b é", "b é", "b é", "c",
   "T", "t", "S", "s", "G", "a N", "b é n",
+  "T*", "S ¹²", "G†", "a N‡", "a*", "†",
 ]
 
 const marks: List<Mark> = [:group("T"), :section(" s"), :grand("G"), :named("*  N")]
@@ -218,7 +220,13 @@ fn headings_of(lines: [Line], tiers: [Tier], direction: Direction) -> List<Headi
 
 fn is_alike(a: Str, b: Str) -> Bool { a.equals_no_case_ascii(b) }
 
-fn mark_of(text: Str, side: Side) -> Mark? {
+// None of the model's marks ends in a footnote, so it can always be left off.
+fn bare(text: Str) -> Text {
+  Text(text.trim_suffix("*").trim_suffix(" ¹²").trim_suffix("†").trim_suffix("‡"))
+}
+
+fn mark_of(heading: Str, side: Side) -> Mark? {
+  text = bare(heading)
   side.marks.first_where(mark => match mark {
     :group(label) | :section(label) | :grand(label) => is_alike(text, label.trim())
     :named(_) => text.lower_ascii().ends_with(" n")
@@ -262,7 +270,7 @@ fn takes_in(lines: [Line], total: Size, other: Size, side: Side) -> Bool? {
         some(:section(_)) => indexes(lines.size).any(at => {
           is_in_section(lines, total, at, tier, side) and is_alike(lines[at].path[tier], theirs)
         })
-        some(:named(_)) => is_alike(path[tier], "{theirs} N")
+        some(:named(_)) => is_alike(bare(path[tier]), "{theirs} N")
         some(_) => true
       }
 
@@ -274,7 +282,7 @@ fn takes_in(lines: [Line], total: Size, other: Size, side: Side) -> Bool? {
         .all(tier => path[tier] == "" or are_together(lines, total, other, tier + 1))
     }
 
-    return path[top] == "G" or are_together(lines, total, other, top)
+    return bare(path[top]) == "G" or are_together(lines, total, other, top)
   }
 
   count = 1 + try path.find_last_where(text => text != "")

@@ -1,6 +1,6 @@
 import sim
 import unstack { Fixed, Layout, Mark, Table, Tier }
-import ./helpers { drawn, places, problems, shown, stacked }
+import ./helpers { covers, drawn, places, problems, shown, stacked }
 
 fn listed_count(found: Table) -> Int {
   found.records.size + found.subtotals.size + found.heading_cells.size + found.notes.size
@@ -121,4 +121,36 @@ test "a table reads the same however its text and its layout's are typed" (_run:
     == ["C1 Nord/Le Pré = 1", "C3 Nord/Lille = 2", "C5 Nord/Le Pré = 4", "C8 alpes/Gap = 8"]
   expect problems(found) == ["C1, C5 have identical headings"]
   expect places(found.notes) == "A2 A4"
+}
+
+fn footnote() -> Text {
+  symbols = "*†‡⁰¹²³⁴⁵⁶⁷⁸⁹".char_list().map(c => Text("{c}"))
+  retyped(one_of(["", " "]) + List.filled_by(1 + Sim.below(3), _ => one_of(symbols)).join(""))
+}
+
+test "footnotes on the marked headings change no record, subtotal or problem" (_run: u64) {
+  plain = drawn("""
+                |          | Q1 | Year
+    North       | Leeds    | 1  | 1
+                | Subtotal | 1  | 1
+                | York     | 2  | 2
+    North total |          | 3  | 3
+    South       | Bath     | 4  | 5
+                | All      | 4  | 4
+    Grand total |          | 7  | 7
+    """)
+  noted = plain.map(row => row.map(text => {
+    is_marked = text.ends_with("total") or text == "All" or text == "Year"
+    if is_marked { text + footnote() } else { text }
+  }))
+
+  layout = Layout {
+    ..stacked(["quarter"], ["region", "town"]),
+    subtotal_rows: [:grand("Grand total"), :section("Subtotal"), :named("* total"), :group("All")],
+    subtotal_columns: [:group("Year")],
+  }
+
+  (before, after) = (unstack.inspect(plain, layout), unstack.inspect(noted, layout))
+  expect after.records == before.records and covers(after) == covers(before)
+  expect problems(after) == ["the subtotal in D6 differs from its cells' sum of 4"]
 }
