@@ -25,8 +25,8 @@ These give wrong records with no problem listed, unless a subtotal or an ambigui
 - **A heading that starts with a note prefix,** on a row with no data. "* South" is taken for a
   footnote, and its towns go to the region before.
 - **A footnote that runs into a data column.** "Source:, ONS, 2021" gives a record of 2021.
-- **A subtotal whose label has something extra.** "Total*" is data if the mark is "Total", and the
-  mark isn't reported as unused if it finds another line.
+- **A subtotal whose label has something extra.** "Total (a)" is data if the mark is "Total", and
+  the mark isn't reported as unused if it finds another line.
 
 ## Rules that must always hold
 1. A heading never reaches past the edge of its parent heading.

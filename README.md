@@ -67,7 +67,7 @@ If that's how the table is meant to be, as with an "Area" column before the year
 The data starts below and to the right of the last tiers. Other lines before that, such as a title, are notes. Mark later ones with `note_rows`, `note_columns` or `note_prefixes`.
 
 ## Subtotals
-Mark them in `subtotal_rows` and `subtotal_columns`. A label ignores case, and a `*` in it stands for any text. The first label that matches is used, so put `:grand("Grand total")` before `:named("* total")`.
+Mark them in `subtotal_rows` and `subtotal_columns`. A label ignores case, and a `*` in it stands for any text. The first label that matches is used, so put `:grand("Grand total")` before `:named("* total")`. A heading that fits no label is tried again without the footnote marks at its end, which are any run of `*`, `†`, `‡` and superscript digits, and any space before it. It keeps its text.
 
 | Mark | What the marked line covers |
 |-|-|
@@ -103,7 +103,7 @@ These are proved of what `inspect` returns, for every grid and layout:
 
 **The proofs stop at the text of a single cell.** They take these as the code has them, and so these are only tested:
 - what counts as blank, and how a value is trimmed and a heading tidied
-- whether a heading fits a mark's label, and whether a cell starts with a note prefix
+- whether a heading fits a mark's label, what counts as a footnote mark, and whether a cell starts with a note prefix
 - which number a cell holds, or whether it stands for zero or is withheld
 
 Also only tested are which marks are reported as unused, the order of the records, cells and problems, that a tier's missing headings make one problem with its lines in order, the sum that a verdict prints, the messages, and `Record.heading`.

@@ -32,6 +32,15 @@ fn label_of(text: Text, patterns: [(Text, Mark)]) -> Label {
   claim result == label_for(text, patterns)
 
   key = key_of(text)
+  as_written = label_by(key, patterns)
+  if as_written.mark is not none { return as_written }
+  bare = without_footnote(key)
+  if bare == key { as_written } else { Label { ..label_by(bare, patterns), key } }
+}
+
+fn label_by(key: Text, patterns: [(Text, Mark)]) -> Label {
+  claim result == first_match(key, patterns)
+
   for index, (pattern, mark) in patterns {
     invariant first_match(key, patterns[index..]) == first_match(key, patterns)
 
@@ -41,6 +50,12 @@ fn label_of(text: Text, patterns: [(Text, Mark)]) -> Label {
   }
 
   Label { key }
+}
+
+fn is_footnote_mark(c: Char) -> Bool { c is '*' | '†' | '‡' | '⁰' | '¹' | '²' | '³' | '⁴'..='⁹' }
+
+fn without_footnote(key: Str) -> Text {
+  unicode.split_suffix_where(key, is_footnote_mark).0.trim_end()
 }
 
 // A proof's texts have no size limit, so these test for that before they pass one to code.
@@ -58,9 +73,14 @@ pub spec fn patterns_for(marks: [Mark]) -> [(Text, Mark)] {
   }
 }
 
-// A heading takes the first mark that it fits.
+// A heading takes the first mark that it fits, or else the first that it fits without its footnote.
 pub spec fn label_for(text: Text, patterns: [(Text, Mark)]) -> Label {
-  first_match(key_for(text), patterns)
+  key = key_for(text)
+  if first_match(key, patterns).mark is not none or key.size > Size.max_items() {
+    first_match(key, patterns)
+  } else {
+    Label { ..first_match(without_footnote(key), patterns), key }
+  }
 }
 
 pub spec fn first_match(key: Text, patterns: [(Text, Mark)]) -> Label {

@@ -27,3 +27,17 @@ test "the first mark that matches is used" {
   expect label_of("Grand total", patterns_of(marks)).mark == marks[1]
   expect label_of("Grand total", patterns_of(marks.reversed())).mark == marks[2]
 }
+
+test "a footnote is one run of marks at the end, with any space before it" {
+  expect starred("Total", "Total" + each("*", " **", "†‡*", "\u{a0}⁰¹²³⁴⁵⁶⁷⁸⁹")) == ""
+  expect starred("* total", "South total *") == "south"
+  expect starred("Total", each("*Total", "Total1", "Total₁", "Totalª", "Total* †", "*")) is none
+  expect starred("", "†") is none
+}
+
+test "a heading is tried against every label as it stands, before its footnote is dropped" {
+  marks: List<Mark> = [:group("Total"), :grand("Total†")]
+  expect label_of("Total†", patterns_of(marks)).mark == marks[1]
+  expect label_of("Total‡", patterns_of(marks)).mark == marks[0]
+  expect starred("Total *", "Total South*") == "south*"
+}

@@ -13,6 +13,7 @@ pub data Tier {
 
 // Marks lines as subtotals, and says what they cover. A label is matched against headings in every
 // tier, ignoring case, and its first * stands for any text. The first mark that matches is used.
+// A heading that fits none is tried again without the footnote marks at its end.
 pub type Mark =
   // Covers everything under the nearest heading above it, or the whole table if there's none.
   | group(Text)

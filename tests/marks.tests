@@ -184,3 +184,7 @@ test "a total with anything else after it is data" {
   found = with_north_total(each("Totals", "Total (a)", "Total2", "Total* a"), "3")
   expect found.records.map(record => "{record.at}") == ["C2", "C3", "C4", "C5"]
 }
+
+test "a mark that only finds a heading with a footnote is used" {
+  expect marked(["town"], [:group("Total")], "Leeds | 1\nTotal* | 1").problems.is_empty()
+}
