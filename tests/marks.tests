@@ -188,3 +188,38 @@ test "a total with anything else after it is data" {
 test "a mark that only finds a heading with a footnote is used" {
   expect marked(["town"], [:group("Total")], "Leeds | 1\nTotal* | 1").problems.is_empty()
 }
+
+test "a merged label that's written in both tiers covers what it would in one" {
+  cells = drawn("""
+                 |              | 2023
+    North        | Leeds        | 1
+    North        | York         | 2
+    North total  | North total  | 3
+    South        | Bath         | 4
+    South total* | South total* | 4
+    Grand total  | Grand total  | 7
+    """)
+  found = unstack.read(cells, Layout {
+    ..stacked(["year"], ["region", "town"]),
+    subtotal_rows: [:grand("Grand total"), :named("* total")],
+  })
+
+  expect found.records.map(record => "{record.at}") == ["C2", "C3", "C5"]
+  expect covers(found) == ["C4 [1, 2] x [2]", "C6 [4] x [2]", "C7 [1, 2, 4] x [2]"]
+  expect found.subtotals.all(total => total.verdict is :agrees)
+}
+
+test "a merged label may head a column, and differ in case" {
+  cells = drawn("""
+          | 2023 | 2023 | Subtotal | 2024 | Subtotal
+          | Q1   | Q2   | Subtotal | Q1   | SUBTOTAL
+    Leeds | 1    | 2    | 3        | 4    | 4
+    """)
+  found = unstack.read(cells, Layout {
+    ..stacked(["year", "quarter"], ["town"]),
+    subtotal_columns: [:section("Subtotal")],
+  })
+
+  expect found.records.size == 3 and covers(found) == ["D3 [2] x [1, 2]", "F3 [2] x [4]"]
+  expect found.subtotals.all(total => total.verdict is :agrees)
+}
