@@ -125,6 +125,7 @@ pub spec fn has_wanted_heading(
 ) -> Bool {
   own = label_at(band, marks, depth, total)
   key = label_at(band, marks, depth, line).key
+  if is_under_mark and repeats_mark(band, marks, depth, total) { return true }
   match own.mark {
     none => own.key.is_empty() or key == own.key
     some(:named(_)) => key == own.starred
@@ -134,6 +135,12 @@ pub spec fn has_wanted_heading(
     }
     some(_) => true
   }
+}
+
+// Whether a line's heading says the same as a marked one in the tier just above.
+pub spec fn repeats_mark(band: Band, marks: [Mark], depth: Int, line: Int) -> Bool {
+  above = label_at(band, marks, depth - 1, line)
+  above.mark is not none and above.key == label_at(band, marks, depth, line).key
 }
 
 // Whether these are the lines that a cell on a line covers, in order and once each. The kinds are

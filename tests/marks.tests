@@ -223,3 +223,29 @@ test "a merged label may head a column, and differ in case" {
   expect found.records.size == 3 and covers(found) == ["D3 [2] x [1, 2]", "F3 [2] x [4]"]
   expect found.subtotals.all(total => total.verdict is :agrees)
 }
+
+test "a label covers the same lines, however many tiers it's merged across" {
+  label = each("All", "Subtotal", "Grand total", "North total", "North total†")
+  (merged, last) = (each(1..4), each("", "Men"))
+  marks: List<Mark> = [
+    :group("All"),
+    :section("Subtotal"),
+    :grand("Grand total"),
+    :named("* total"),
+  ]
+  repeats = List.filled_by(3, at => if at < merged { label.upper_ascii() } else { Text("") })
+  rows = drawn("""
+    North | a | b | c | Men   | 1
+          |   |   |   | Women | 2
+    {label} | {repeats.join("|")} | {last} | 0
+    """)
+  names: List<Str> = ["p", "q", "r", "s", "sex"]
+  down = unstack.inspect(rows, Layout { ..stacked([], names), subtotal_rows: marks })
+  across = unstack.inspect(List.filled_by(6, at => rows.map(row => row[at])), Layout {
+    ..stacked(names, []),
+    subtotal_columns: marks,
+  })
+
+  lines = if last == "" { "[0, 1]" } else { "[0]" }
+  expect covers(down) == ["F3 {lines} x [5]"] and covers(across) == ["C6 [5] x {lines}"]
+}

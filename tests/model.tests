@@ -263,6 +263,8 @@ fn takes_in(lines: [Line], total: Size, other: Size, side: Side) -> Bool? {
   path = lines[total].path
   if top_mark(lines[total], side) is some(top) {
     for tier in top..path.size {
+      is_repeat = tier > top and is_alike(path[tier], path[tier - 1])
+      if is_repeat and is_marked(path[tier - 1], side) { continue }
       theirs = lines[other].path[tier]
       fits = match mark_of(path[tier], side) {
         none => path[tier] == "" or is_alike(theirs, path[tier])
