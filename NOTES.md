@@ -13,8 +13,6 @@ The spec is a short brief. These are the readings taken, for the owner to confir
   so the towns' records don't have their region.
 - **What does a `:group` total cover if the tier above is blank there?** Taken as everything under
   the next heading up, or the whole table. It could instead cover just the unheaded lines beside it.
-- **Does a label that's written again in the next tier narrow its subtotal?** Taken as yes, so a
-  merged cell that's exported as "North total, North total" covers nothing, and is said to differ.
 - **Should a subtotal tell "mW" from "MW"?** Taken as no, so one under "Total" covers both.
 - **Is a total that's less than its known parts wrong, if one is withheld?** Taken as no, since that
   part may be negative. So 100 and "x" may total 5.

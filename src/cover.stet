@@ -346,6 +346,12 @@ fn Finder.wanted_keys(self, depth: Size, line: Size, is_under_mark: Bool) -> Key
   }
 
   label = @labels[depth].by_line[line]
+  if is_under_mark and depth > 0 {
+    // A cell that's merged across tiers is often exported with its text in each.
+    above = @labels[depth - 1].by_line[line]
+    if above.mark is not none and above.key == label.key { return none }
+  }
+
   match label.mark {
     none => if label.key.is_empty() { none } else { :one(label.key) }
     some(:named(_)) => :one(label.starred)

@@ -7,7 +7,7 @@ const limits = tasks.Limits { cpu: :total(10s), memory: 1 << 30 }
 
 const layout = Layout {
   heading_columns: List.filled_by(3, at => Tier { name: "tier {at}", at }),
-  subtotal_rows: [:group("group"), :section("section"), :grand("grand"), :named("* named")],
+  subtotal_rows: [:group("*group"), :section("*section"), :grand("grand"), :named("* named")],
 }
 
 // A tier of 20,000 labels, with a marked one after every so many.
@@ -25,7 +25,8 @@ fn main() {
     for period in [2, 20_000] {
       for (outer, inner) in [("group", "section"), ("section", "group"), ("section", "section")] {
         for depth in 0..3 {
-          var tiers: List<List<Text>> = [["0", outer], ["0", inner]]
+          // Each tier has its own labels, since one that's repeated wouldn't narrow its subtotal.
+          var tiers: List<List<Text>> = [["0", "outer {outer}"], ["0", "inner {inner}"]]
           tiers.insert(depth, long_tier(marked, period))
           grid = grid_of(tiers)
           Log.line("{marked} every {period} in tier {depth}, with {outer} over {inner}")
