@@ -57,3 +57,26 @@ test "a footnote may start in a column that's set aside" {
   expect shown(found.records) == ["D1 North/Leeds = 1", "D3 North/York = 2", "D4 North/Hull = 3"]
   expect places(found.notes) == "A1 A2 B2 A3 A4"
 }
+
+test "a source line is a note, even if it runs into a data column" {
+  cells = drawn("""
+            |       | 2023
+    North   | Leeds | 1
+    * South | Bath  | 4
+    Source: | ONS   | 2021
+    """)
+  plain = stacked(["year"], ["region", "town"])
+  found = unstack.read(cells, Layout { ..plain, note_prefixes: ["Source:", "*"] })
+  expect shown(found.records) == ["C2 North/Leeds/2023 = 1", "C3 * South/Bath/2023 = 4"]
+  expect places(found.notes) == "A4 B4 C4"
+}
+
+test "a prefix in a column of notes doesn't take a row of data" {
+  found = unstack.read(drawn("| Town | 2023\nNote: revised | Leeds | 1"), Layout {
+    heading_rows: [Tier { name: "year", at: 0 }],
+    heading_columns: [Tier { name: "town", at: 1 }],
+    note_prefixes: ["Note:"],
+  })
+
+  expect shown(found.records) == ["C2 Leeds/2023 = 1"] and places(found.notes) == "A2"
+}
