@@ -1,5 +1,5 @@
 // Says what each line of a grid is for, and so what each cell is.
-import ./grid { Cell, Position, is_blank, is_filled, starts_with, width }
+import ./grid { Cell, Position, is_blank, is_filled, starts_with, trim, width }
 import ./layout { Layout, LayoutError, Tier, is_tier }
 
 // A line that's set aside holds notes, or nothing at all.
@@ -34,11 +34,20 @@ pub spec fn reads_as_footnote(texts: [Text], plan: Layout) -> Bool {
   }
 }
 
+// Whether a row's first cell outside the columns of notes has a prefix that ends in a colon.
+pub spec fn reads_as_source_line(texts: [Text], plan: Layout) -> Bool {
+  any first in 0..texts.size {
+    has_cell(texts, plan, first)
+      and has_colon_prefix(texts[first], plan.note_prefixes)
+      and every column in 0..first { not has_cell(texts, plan, column) }
+  }
+}
+
 pub spec fn is_note_row(cells: [List<Text>], plan: Layout, row: Size) -> Bool {
   is_set_aside(plan.heading_rows, plan.note_rows, row)
     or (row < cells.size
       and not is_tier(plan.heading_rows, row)
-      and reads_as_footnote(cells[row], plan))
+      and (reads_as_footnote(cells[row], plan) or reads_as_source_line(cells[row], plan)))
 }
 
 pub spec fn is_note(cells: [List<Text>], plan: Layout, at: Position) -> Bool {
@@ -192,6 +201,10 @@ fn is_footnote(texts: [Text], columns: [Kind], plan: Layout) -> Bool {
 
 pub fn has_prefix(text: Str, prefixes: [Text]) -> Bool {
   prefixes.any(prefix => starts_with(text, prefix))
+}
+
+pub fn has_colon_prefix(text: Str, prefixes: [Text]) -> Bool {
+  prefixes.any(prefix => trim(prefix).ends_with(":") and starts_with(text, prefix))
 }
 
 spec fn counts(

@@ -92,6 +92,7 @@ fn random_sample(edit rng: random.Rng) -> Sample {
     }
 
     if is_sparse and rng.below(2) == 0 { texts[rng.below(texts.size)] = "* f" }
+    if rng.below(10) == 0 { texts[rng.below(min(texts.size, 3))] = "Source: s" }
   }
 
   prefixes: List<Text> = if rng.below(4) == 0 { [] } else { ["Source:", "*"] }
@@ -161,7 +162,12 @@ fn Sample.written(self, edit rng: random.Rng) -> List<List<Text>> {
 fn Sample.with_footnotes(self) -> Side {
   footnotes = indexes(@down.size).filter(row => {
     filled = indexes(@across.size).filter(at => @grid[row][at] != "")
-    not @down.has_tier(row) and indexes(filled.size).any(start => {
+    if @down.has_tier(row) { return false }
+    if filled.first_where(column => not @across.is_note(column)) is some(first) {
+      if @prefixes.has("Source:") and @grid[row][first].starts_with("Source:") { return true }
+    }
+
+    indexes(filled.size).any(start => {
       @prefixes.any(prefix => @grid[row][filled[start]].starts_with(prefix))
         and filled[..start].all(column => @across.is_note(column))
         and filled[start + 1..].all(column => @across.is_note(column) or @across.has_tier(column))

@@ -80,3 +80,31 @@ test "a prefix in a column of notes doesn't take a row of data" {
 
   expect shown(found.records) == ["C2 Leeds/2023 = 1"] and places(found.notes) == "A2"
 }
+
+test "a prefix that ends in a colon takes its whole row, wherever it starts and whatever follows" {
+  prefix = each("Source:", "Source: ", "Source :\u{a0}", "Source:\u{200e}")
+  (start, rest) = (each(1..4), each("", "2021", "Total"))
+  var cells = drawn("""
+        | {prefix} us |       | 2023
+    E01 | North       | Leeds | 1
+    see
+    E02 |             | York  | 2
+    """)
+  cells[2] += List.filled(start - 1, Text("")) + ["{prefix} ONS", rest, rest]
+  found = unstack.read(cells, Layout {
+    heading_rows: [Tier { name: "year", at: 0 }],
+    heading_columns: [Tier { name: "region", at: 1 }, Tier { name: "town", at: 2 }],
+    note_prefixes: ["S", prefix],
+  })
+
+  expect shown(found.records) == ["D2 North/Leeds/2023 = 1", "D4 North/York/2023 = 2"]
+  expect found.notes.count(cell => cell.at.row == 2) == cells[2].count(text => text != "")
+  expect places(found.heading_cells) == "B1 D1 B2 C2 C4"
+}
+
+test "a row with data is kept if its prefix doesn't end in a colon, or isn't on its first cell" {
+  cells = drawn("Note: a | Leeds | 1\nNorth | Source: b | 2\nSource:c | York | 3")
+  plain = stacked([], ["region", "town"])
+  found = unstack.read(cells, Layout { ..plain, note_prefixes: ["Note", "Note: a", "Source: "] })
+  expect found.records.size == 3 and found.notes.is_empty()
+}
