@@ -22,7 +22,6 @@ These give wrong records with no problem listed, unless a subtotal or an ambigui
 - **A heading that's written on a line of notes** is lost, and the one before it reaches on.
 - **A heading that starts with a note prefix,** on a row with no data. "* South" is taken for a
   footnote, and its towns go to the region before.
-- **A footnote that runs into a data column.** "Source:, ONS, 2021" gives a record of 2021.
 - **A subtotal whose label has something extra.** "Total (a)" is data if the mark is "Total", and
   the mark isn't reported as unused if it finds another line.
 
@@ -44,7 +43,8 @@ These give wrong records with no problem listed, unless a subtotal or an ambigui
 - A tier's missing headings make one problem, whatever their parents. It lists only lines with records.
 - The corner where the bands cross, and the label of a subtotal, count as heading cells.
 - A note prefix counts on a row's first cell, or on one with only columns of notes before it. The
-  row is kept as data if it has a later cell in a data column.
+  row is kept as data if it has a later cell in a data column, unless README.md's rule for a prefix
+  that ends in a colon takes it.
 - A note prefix is compared as a heading is, so case counts. So does a space at its end.
 - A `:fixed` mark overrides the labels on its line, and a label overrides `:unlabeled`.
 - A mark that's overridden on every line that it matches is reported as unused.

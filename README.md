@@ -64,7 +64,7 @@ A heading that's centered starts too late, and the grid can't say by how much. S
 
 If that's how the table is meant to be, as with an "Area" column before the years, write `Tier { name: "year", at: 0, may_start_late: true }`.
 
-The data starts below and to the right of the last tiers. Other lines before that, such as a title, are notes. Mark later ones with `note_rows`, `note_columns` or `note_prefixes`.
+The data starts below and to the right of the last tiers. Other lines before that, such as a title, are notes. Mark later ones with `note_rows`, `note_columns` or `note_prefixes`. A row that starts with a prefix is a note if it has no data. If the prefix ends in a colon, as "Source:" does, and starts the row's first cell outside the columns of notes, the row is a note whatever else it holds. A row of column headings is never a note.
 
 ## Subtotals
 Mark them in `subtotal_rows` and `subtotal_columns`. A label ignores case, and a `*` in it stands for any text. The first label that matches is used, so put `:grand("Grand total")` before `:named("* total")`. A heading that fits no label is tried again without the footnote marks at its end, which are any run of `*`, `†`, `‡` and superscript digits, and any space before it. It keeps its text.
@@ -90,7 +90,7 @@ A verdict is `:agrees`, `:within_rounding(sum)`, `:withheld(cell)`, `:differs(su
 ## What's proved, and what's tested
 These are proved of what `inspect` returns, for every grid and layout:
 - **Only a bad layout is refused.** That's one with a line outside the grid or with two jobs, two tiers of one name, a backward `:fixed` range, a `:named` label with no `*`, or a `rounded_to` that isn't a number of 0 or more. Which `LayoutError` you get is only tested.
-- **Every nonblank cell is listed just once, in the right list,** with its own text, and nothing else is listed. The notes are just the cells on title lines, note lines and footnotes, and the headings are the other cells on the tiers.
+- **Every nonblank cell is listed just once, in the right list,** with its own text, and nothing else is listed. The notes are just the cells on title lines, note lines, footnotes and source lines, and the headings are the other cells on the tiers.
 - **A heading never reaches past the edge of one above it,** or into another in its tier. It starts at the cell where it's written, and reaches every line of data until a new heading above it or another text in its own tier. No label is passed over, unless it's on a line of notes or in the corner.
 - **Each record and subtotal has just the headings that reach it.**
 - **A line is reported as missing a heading exactly when the rule above says so,** unless its tier may start late. So `read` never returns a record on such a line.
@@ -103,7 +103,7 @@ These are proved of what `inspect` returns, for every grid and layout:
 
 **The proofs stop at the text of a single cell.** They take these as the code has them, and so these are only tested:
 - what counts as blank, and how a value is trimmed and a heading tidied
-- whether a heading fits a mark's label, what counts as a footnote mark, and whether a cell starts with a note prefix
+- whether a heading fits a mark's label, what counts as a footnote mark, and whether a cell starts with a note prefix and that ends in a colon
 - which number a cell holds, or whether it stands for zero or is withheld
 
 Also only tested are which marks are reported as unused, the order of the records, cells and problems, that a tier's missing headings make one problem with its lines in order, the sum that a verdict prints, the messages, and `Record.heading`.

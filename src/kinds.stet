@@ -104,7 +104,10 @@ pub fn of_lines(cells: [List<Text>], plan: Layout) -> Kinds fails LayoutError {
   var rows = as_described(cells.size, plan.heading_rows, plan.note_rows)
   var columns = as_described(width(cells), plan.heading_columns, plan.note_columns)
   for row, texts in cells {
-    if rows[row] is :data and is_footnote(texts, columns, plan) { rows[row] = :aside }
+    if rows[row] is not :data { continue }
+    if is_footnote(texts, columns, plan) or is_source_line(texts, columns, plan) {
+      rows[row] = :aside
+    }
   }
 
   (filled_rows, filled_columns) = filled_lines(cells, rows, columns)
@@ -197,6 +200,26 @@ fn is_footnote(texts: [Text], columns: [Kind], plan: Layout) -> Bool {
   }
 
   prefixed is not none
+}
+
+// No heading starts with a prefix such as "Source:", so the rest of its row doesn't matter.
+fn is_source_line(texts: [Text], columns: [Kind], plan: Layout) -> Bool {
+  proved require texts.size <= columns.size
+  proved require every column, kind in columns {
+    kind == described(plan.heading_columns, plan.note_columns, column)
+  }
+
+  claim result == reads_as_source_line(texts, plan)
+
+  for column, text in texts {
+    invariant every done in 0..column { not has_cell(texts, plan, done) }
+
+    if columns[column] is not :aside and not is_blank(text) {
+      return has_colon_prefix(text, plan.note_prefixes)
+    }
+  }
+
+  false
 }
 
 pub fn has_prefix(text: Str, prefixes: [Text]) -> Bool {

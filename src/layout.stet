@@ -74,7 +74,8 @@ pub data Layout {
   // Lines of notes among or after the data. Those before the last tier needn't be listed.
   note_rows: List<Size> = [],
   note_columns: List<Size> = [],
-  // A row is a note if it starts with one of these, such as "Source:", and has no data after it.
+  // A row is a note if it starts with one of these, such as "*", and has no data after it. One that
+  // ends in a colon, such as "Source:", takes the row whatever else it holds.
   note_prefixes: List<Text> = [],
   figures: Figures = Figures {},
 }

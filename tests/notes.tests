@@ -21,7 +21,7 @@ test "note lines are set aside, and headings continue across them" {
   expect places(found.notes) == "D1 D3 A4 C4 E4"
 }
 
-test "a prefix finds footnotes in any column, but never takes a row of data" {
+test "a prefix finds footnotes in any column, but one with no colon never takes a row of data" {
   cells = drawn("""
                 |         | Q1
     North       | Leeds   | 1
