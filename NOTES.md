@@ -1,29 +1,15 @@
 # Notes
 
 ## Open questions
-The spec is a short brief. These are the readings taken, for the owner to confirm.
-- **Does a blank spacer end a heading?** Taken as no, since tables also space out long groups. So a
-  town after a gap, with no region beside it, is put in the region before.
-- **Is a heading that's written again at once a new heading?** Taken as no, since that's how merged
-  cells are often exported. "2023, 2023" is one heading over two columns.
-- **Is a subtotal checked against other subtotals?** Taken as no. It's checked against the data
-  cells that it covers, so one wrong cell shows in every total that it's part of.
-- **Does a blank data cell give a record?** Taken as no.
-- **Can two tiers share a column, told apart by indents?** Taken as no. They're read as one tier,
-  so the towns' records don't have their region.
-- **What does a `:group` total cover if the tier above is blank there?** Taken as everything under
-  the next heading up, or the whole table. It could instead cover just the unheaded lines beside it.
-- **Should a subtotal tell "mW" from "MW"?** Taken as no, so one under "Total" covers both.
-- **Is a total that's less than its known parts wrong, if one is withheld?** Taken as no, since that
-  part may be negative. So 100 and "x" may total 5.
-
-These give wrong records with no problem listed, unless a subtotal or an ambiguity shows it. Should
-`read` refuse them? It would then refuse some correct tables too.
-- **A heading that's written on a line of notes** is lost, and the one before it reaches on.
-- **A heading that starts with a note prefix,** on a row with no data. "* South" is taken for a
-  footnote, and its towns go to the region before.
-- **A subtotal whose label has something extra.** "Total (a)" is data if the mark is "Total", and
-  the mark isn't reported as unused if it finds another line.
+These are the readings taken, for the owner to confirm.
+- **Are two lines under the same parents if a parent is written again further on?** Taken as no. If
+  "England" comes back after "Wales", its regions don't show that the first England lacks any.
+- **How exactly must a merged label repeat?** Taken as in the very next tier, with the same footnote
+  marks. So "North total* | North total" still narrows, covers nothing, and is said to differ.
+- **Is a label a repeat if the marked heading above only reaches it?** Taken as yes. So in a block
+  headed "Subtotal", each inner "Subtotal" covers all that the block does, and not its own section.
+- **Does the prefix "Source: " find a cell that's just "Source:"?** Taken as no, since a space at
+  the end of a prefix counts. "Source:" finds both. Only ":" is taken as a colon, and not "：".
 
 ## Rules that must always hold
 1. A heading never reaches past the edge of its parent heading.
@@ -36,11 +22,19 @@ These give wrong records with no problem listed, unless a subtotal or an ambigui
    under the same parents has one in that tier, unless the tier may start late.
 
 ## Other rules
+- A spacer doesn't end a heading, so a town after a gap is in the region before.
+- A heading that's written again at once is the same one. "2023, 2023" is one over two columns.
+- A blank cell gives no record, and indents alone don't make a tier.
+- A subtotal is checked against data cells only, so one wrong cell shows in every total over it.
+- A withheld part may be any number, so 100 and "x" may total 5.
+- A `:group` total under a blank goes up to the nearest heading, or the whole table.
+- "* South" on a row with no data is a note if "*" is a prefix. So is a heading on a line of notes.
 - Byte-order marks, zero-width spaces, word joiners, soft hyphens and marks of direction are dropped
   from a heading, and from the ends of a value. A cell with only those and whitespace is blank.
 - Headings are compared without regard to spacing or to how an accent was typed. Case counts.
 - A cell that no heading reaches in some tier still gives a record, without that tier.
-- A tier's missing headings make one problem, whatever their parents. It lists only lines with records.
+- A tier's missing headings make one problem, whatever their parents. A line with no record isn't
+  listed, and its headings don't show that another line lacks one.
 - The corner where the bands cross, and the label of a subtotal, count as heading cells.
 - A note prefix counts on a row's first cell, or on one with only columns of notes before it. The
   row is kept as data if it has a later cell in a data column, unless README.md's rule for a prefix
@@ -48,7 +42,8 @@ These give wrong records with no problem listed, unless a subtotal or an ambigui
 - A note prefix is compared as a heading is, so case counts. So does a space at its end.
 - A `:fixed` mark overrides the labels on its line, and a label overrides `:unlabeled`.
 - A mark that's overridden on every line that it matches is reported as unused.
-- The headings under a marked one narrow it without regard to case, so "men" covers "Men".
+- The headings under a marked one narrow it without regard to case, so "men" covers "Men", and
+  "mW" covers "MW". Their footnote marks count, so "Men*" doesn't cover "Men".
 - A `:grand` total keeps the headings that reach it, though they don't limit what it covers.
 - A subtotal that covers no numbers is compared with 0, and a blank subtotal isn't checked.
 - A text that's listed in both `withheld` and `zeros` is withheld. Each has to be the whole cell, so

@@ -87,6 +87,16 @@ Figures { decimal_mark: :comma, symbols: ["€", "*"], zeros: ["-"], withheld: [
 ```
 A verdict is `:agrees`, `:within_rounding(sum)`, `:withheld(cell)`, `:differs(sum)` or `:not_a_number(cell)`. Only the last two are problems. Every subtotal is checked as a sum, so one in a column of averages will differ. Use `inspect` for such a table.
 
+## Limits
+These give wrong records with no problem listed, unless a subtotal or an ambiguity shows it:
+- **A centered heading that the rule for missing headings doesn't find.** That's when the lines before its tier's first heading have no records or no heading below, or the tier may start late. It's also when the first heading is written at its start and a later one isn't: if 2023 is over its first month and 2024 over its second, January 2024 goes to 2023.
+- **A heading that's taken for a note.** "* South" on a row with no data is a note if "*" is a prefix, and so is a heading on a line of notes. The heading before it reaches on in its place.
+- **A subtotal whose label has anything but footnote marks after it.** "Total (a)" is data if the label is "Total", and the mark isn't reported as unused if it finds another line. The label "Total*" finds both.
+- **A note that runs into a data column,** if its prefix doesn't end in a colon, or is in a column of notes. List it in `note_rows`.
+- **Tiers that are only told apart by indents.** They're read as one tier.
+
+A right total is refused if `:named("Total *")` finds "Total South*", since that fits as it stands, and so names "South*" and not "South".
+
 ## What's proved, and what's tested
 These are proved of what `inspect` returns, for every grid and layout:
 - **Only a bad layout is refused.** That's one with a line outside the grid or with two jobs, two tiers of one name, a backward `:fixed` range, a `:named` label with no `*`, or a `rounded_to` that isn't a number of 0 or more. Which `LayoutError` you get is only tested.
