@@ -60,6 +60,20 @@ fn sectioned(products: Int) -> List<List<Text>> {
   grid
 }
 
+// Each country has a town before its first region, a merged total with a footnote, and a source.
+fn untidy(countries: Int) -> List<List<Text>> {
+  var grid = List<List<Text>>()
+  for at in 0..countries {
+    total = "country {at} total†"
+    grid.push(["country {at}", "", "Leeds", "1"])
+    grid.push(["", "North", "York", "2"])
+    grid.push([total, total, total, "3"])
+    grid.push(["Source:", "ONS", "", "2021"])
+  }
+
+  grid
+}
+
 fn timed(name: Str, grid: [List<Text>], plan: Layout) -> Table {
   start = Clock.monotonic()
   found = tasks.isolated(limits: limits, () => unstack.inspect(grid, plan))
@@ -80,6 +94,15 @@ fn main() -> u8 {
   })
 
   if sections.records.size != 100_000 or not sections.problems.is_empty() { return 1 }
+
+  late = timed("untidy", untidy(50_000), Layout {
+    heading_columns: List.filled_by(3, at => Tier { name: "tier {at}", at }),
+    subtotal_rows: [:named("* total")],
+    note_prefixes: ["Source:"],
+  })
+
+  [:missing_heading(_, :row, rows)] = late.problems else return 1
+  if late.records.size != 100_000 or rows.size != 50_000 { return 1 }
 
   // The mark should have been :section, so every total covers the whole table, and is wrong.
   items = List.filled_by(
