@@ -379,6 +379,7 @@ fn missing_headings(
 
   var problems = List<Problem>()
   for depth, tier in tiers {
+    // The tiers that are done have all of their lines listed.
     invariant every done in 0..depth {
       every line: Size {
         if rules.misses_heading(line, done, records, side.headings, direction, tiers) {

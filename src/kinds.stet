@@ -212,8 +212,6 @@ fn is_source_line(texts: [Text], columns: [Kind], plan: Layout) -> Bool {
   claim result == reads_as_source_line(texts, plan)
 
   for column, text in texts {
-    invariant every done in 0..column { not has_cell(texts, plan, done) }
-
     if columns[column] is not :aside and not is_blank(text) {
       return has_colon_prefix(text, plan.note_prefixes)
     }

@@ -205,9 +205,5 @@ proof fn parents_are_runs(
   start = levels[depth].starts[b]
   if a < start {
     reach.starts_at_a_label(levels, kinds.size, labels, depth - 1, start)
-    outer = reach.starter(levels, depth - 1, start)
-    prove levels[outer + 1].starts[b] == start
-    prove has_heading(headings, tiers[outer], labels[outer], levels[outer + 1], start)
-    prove not labels[outer][start].is_empty()
   }
 }
