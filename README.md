@@ -64,7 +64,7 @@ A heading that's centered starts too late, and the grid can't say by how much. S
 
 If that's how the table is meant to be, as with an "Area" column before the years, write `Tier { name: "year", at: 0, may_start_late: true }`.
 
-The data starts below and to the right of the last tiers. Other lines before that, such as a title, are notes. Mark later ones with `note_rows`, `note_columns` or `note_prefixes`. A row that starts with a prefix is a note if it has no data. If the prefix ends in a colon, as "Source:" does, and starts the row's first cell outside the columns of notes, the row is a note whatever else it holds. A row of column headings is never a note.
+The data starts below and to the right of the last tiers. Other lines before that, such as a title, are notes. Mark later ones with `note_rows`, `note_columns` or `note_prefixes`. A row that starts with a prefix is a note if it has no data. If the prefix ends in a colon, as "Source:" and "Source: " do, and starts the row's first cell outside the columns of notes, the row is a note whatever else it holds. A row of column headings is never a note.
 
 ## Subtotals
 Mark them in `subtotal_rows` and `subtotal_columns`. A label ignores case, and a `*` in it stands for any text. The first label that matches is used, so put `:grand("Grand total")` before `:named("* total")`. A heading that fits no label is tried again without the footnote marks at its end, which are any run of `*`, `†`, `‡` and superscript digits, and any space before it. It keeps its text.
