@@ -2,14 +2,10 @@
 
 ## Open questions
 These are the readings taken, for the owner to confirm.
-- **Are two lines under the same parents if a parent is written again further on?** Taken as no. If
-  "England" comes back after "Wales", its regions don't show that the first England lacks any.
-- **How exactly must a merged label repeat?** Taken as in the very next tier, with the same footnote
-  marks. So "North total* | North total" still narrows, covers nothing, and is said to differ.
-- **Is a label a repeat if the marked heading above only reaches it?** Taken as yes. So in a block
-  headed "Subtotal", each inner "Subtotal" covers all that the block does, and not its own section.
-- **Does the prefix "Source: " find a cell that's just "Source:"?** Taken as no, since a space at
-  the end of a prefix counts. "Source:" finds both. Only ":" is taken as a colon, and not "：".
+- **Is an indented total reported if no label marks it?** Taken as yes. Only a label in
+  `subtotal_rows` excuses a stray indent, so one on a `:fixed` or `:unlabeled` line is reported.
+- **Which rows does an empty panel list if it's written again at once?** Taken as just the first,
+  since it's one heading. A stray indent is listed on every row that has it, repeated or not.
 
 ## Rules that must always hold
 1. A heading never reaches past the edge of its parent heading.
@@ -20,11 +16,19 @@ These are the readings taken, for the owner to confirm.
 6. A subtotal is never said to agree unless the cells that it covers add up to it.
 7. `read` never returns a record that has no heading in a tier but has one below, if a later record
    under the same parents has one in that tier, unless the tier may start late.
+8. A table with a shared column reads just as it would with each tier in its own, apart from
+   positions, stray indents and empty panels. Each of that column's headings is in just one tier.
 
 ## Other rules
 - A spacer doesn't end a heading, so a town after a gap is in the region before.
 - A heading that's written again at once is the same one. "2023, 2023" is one over two columns.
-- A blank cell gives no record, and indents alone don't make a tier.
+- A blank cell gives no record, and an indent means nothing unless a tier in its column gives one.
+- Each whitespace character in an indent counts as one, even a line break.
+- Tiers that share a column needn't be next to each other in the layout, and several columns may be
+  shared.
+- A row of notes isn't a panel's data, and nor is a cell in a column of notes or in another tier. A
+  cell that's withheld or isn't a number is.
+- A heading with no figures is a panel even if it fits a subtotal's label, and is never a stray.
 - A subtotal is checked against data cells only, so one wrong cell shows in every total over it.
 - A withheld part may be any number, so 100 and "x" may total 5.
 - A `:group` total under a blank goes up to the nearest heading, or the whole table.
@@ -35,15 +39,22 @@ These are the readings taken, for the owner to confirm.
 - A cell that no heading reaches in some tier still gives a record, without that tier.
 - A tier's missing headings make one problem, whatever their parents. A line with no record isn't
   listed, and its headings don't show that another line lacks one.
+- Two lines have the same parents only if the very same headings reach them. If "England" comes back
+  after "Wales", its regions don't show that the first England lacks any.
 - The corner where the bands cross, and the label of a subtotal, count as heading cells.
 - A note prefix counts on a row's first cell, or on one with only columns of notes before it. The
   row is kept as data if it has a later cell in a data column, unless README.md's rule for a prefix
   that ends in a colon takes it.
-- A note prefix is compared as a heading is, so case counts. So does a space at its end.
+- A note prefix is compared as a heading is, so case counts. So does a space at its end, so
+  "Source: " doesn't find a cell that's just "Source:". Only ":" is a colon, and not "：".
 - A `:fixed` mark overrides the labels on its line, and a label overrides `:unlabeled`.
 - A mark that's overridden on every line that it matches is reported as unused.
 - The headings under a marked one narrow it without regard to case, so "men" covers "Men", and
   "mW" covers "MW". Their footnote marks count, so "Men*" doesn't cover "Men".
+- A merged label repeats only in the very next tier, with the same footnote marks. So
+  "North total* | North total" narrows, covers nothing, and is said to differ.
+- A section's label isn't a repeat if it starts on a later line than the marked heading above it, so
+  it covers its own section. Any other label is a repeat wherever that heading reaches it.
 - A `:grand` total keeps the headings that reach it, though they don't limit what it covers.
 - A subtotal that covers no numbers is compared with 0, and a blank subtotal isn't checked.
 - A text that's listed in both `withheld` and `zeros` is withheld. Each has to be the whole cell, so
