@@ -78,7 +78,7 @@ Mark them in `subtotal_rows` and `subtotal_columns`. A label ignores case, and a
 | `:unlabeled` | For a region's own row above its towns, those towns. |
 | `:fixed(Fixed { at: 9, first: 3, last: 8 })` | The lines that you give. |
 
-Headings under a marked one narrow it, so "Total" over "Q1" covers just the first quarters. One that repeats the marked heading just above it, ignoring case, doesn't, so a merged cell may be exported as "North total | North total".
+Headings under a marked one narrow it, so "Total" over "Q1" covers just the first quarters. One that repeats the marked heading just above it, ignoring case, doesn't, so a merged cell may be exported as "North total | North total". A `:section` label that starts on a later line than that heading isn't a repeat, and covers its own section.
 
 Sums are exact, and a blank cell adds nothing. Numbers such as `1,234.5`, `1 234`, `(12)` and `1.2E+05` are read as they are. For anything else, give the layout its `figures`:
 

@@ -347,9 +347,12 @@ fn Finder.wanted_keys(self, depth: Size, line: Size, is_under_mark: Bool) -> Key
 
   label = @labels[depth].by_line[line]
   if is_under_mark and depth > 0 {
-    // A cell that's merged across tiers is often exported with its text in each.
+    // A cell that's merged across tiers is often exported with its text in each. A section's label
+    // that starts further on is another cell, which ends a section of its own.
     above = @labels[depth - 1].by_line[line]
-    if above.mark is not none and above.key == label.key { return none }
+    starts_later = @band.levels[depth + 1].starts[line] > @band.levels[depth].starts[line]
+    ends_section = label.mark is some(:section(_)) and starts_later
+    if above.mark is not none and above.key == label.key and not ends_section { return none }
   }
 
   match label.mark {

@@ -137,10 +137,16 @@ pub spec fn has_wanted_heading(
   }
 }
 
-// Whether a line's heading says the same as a marked one in the tier just above.
+// Whether a line's heading says the same as a marked one in the tier just above. A section's
+// label also has to start on the same line as that one.
 pub spec fn repeats_mark(band: Band, marks: [Mark], depth: Int, line: Int) -> Bool {
   above = label_at(band, marks, depth - 1, line)
-  above.mark is not none and above.key == label_at(band, marks, depth, line).key
+  own = label_at(band, marks, depth, line)
+  above.mark is not none
+    and above.key == own.key
+    and if own.mark is some(:section(_)) {
+      start_of(band, depth + 1, line) == start_of(band, depth, line)
+    }
 }
 
 // Whether these are the lines that a cell on a line covers, in order and once each. The kinds are

@@ -249,3 +249,43 @@ test "a label covers the same lines, however many tiers it's merged across" {
   lines = if last == "" { "[0, 1]" } else { "[0]" }
   expect covers(down) == ["F3 {lines} x [5]"] and covers(across) == ["C6 [5] x {lines}"]
 }
+
+test "a section's label that starts after the same one above it covers its own section" {
+  cells = drawn("""
+             |          | 2023
+    North    | Jan      | 1
+             | Subtotal | 1
+             | Feb      | 2
+             | Subtotal | 2
+    Subtotal | Jan      | 1
+             | Subtotal | 1
+             | Feb      | 2
+             | Subtotal | 2
+    """)
+  found = unstack.read(cells, Layout {
+    ..stacked(["year"], ["region", "month"]),
+    subtotal_rows: [:section("Subtotal")],
+  })
+
+  expect found.records.map(record => "{record.at}") == ["C2", "C4"]
+  expect covers(found) == [
+    "C3 [1] x [2]",
+    "C5 [3] x [2]",
+    "C6 [1] x [2]",
+    "C7 [1] x [2]",
+    "C8 [3] x [2]",
+    "C9 [3] x [2]",
+  ]
+
+  expect found.subtotals.all(total => total.verdict is :agrees)
+}
+
+test "any other label is still a repeat if it starts after the same one above it" {
+  found = marked(["region", "month"], [:named("* total")], """
+    North       | Jan         | 1
+                | Feb         | 2
+    North total | Jan         | 1
+                | North total | 3
+    """)
+  expect covers(found) == ["C3 [0] x [2]", "C4 [0, 1] x [2]"] and found.problems.is_empty()
+}

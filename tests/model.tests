@@ -269,7 +269,13 @@ fn takes_in(lines: [Line], total: Size, other: Size, side: Side) -> Bool? {
   path = lines[total].path
   if top_mark(lines[total], side) is some(top) {
     for tier in top..path.size {
-      is_repeat = tier > top and is_alike(path[tier], path[tier - 1])
+      starts_later = indexes(total).any(at => {
+        are_together(lines, at, total, tier) and not are_together(lines, at, total, tier + 1)
+      })
+
+      is_repeat = tier > top
+        and is_alike(path[tier], path[tier - 1])
+        and not (starts_later and mark_of(path[tier], side) is some(:section(_)))
       if is_repeat and is_marked(path[tier - 1], side) { continue }
       theirs = lines[other].path[tier]
       fits = match mark_of(path[tier], side) {
