@@ -21,6 +21,7 @@ import ./src/rules
 
 pub type Layout = layout.Layout
 pub type Tier = layout.Tier
+pub type Indent = layout.Indent
 pub type Mark = layout.Mark
 pub type Fixed = layout.Fixed
 pub type Figures = layout.Figures

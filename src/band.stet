@@ -2,14 +2,15 @@
 
 part proofs/band
 
-import ./grid { text_at, tidy }
+import ./grid { indent, text_at, tidy }
 import ./heading {
   Heading, are_in_order, are_nested, are_written, is_label, is_reached, miss_no_label,
   none_stops_short, position, share_parents,
 }
 import ./kinds { Kind }
-import ./layout { Direction, Tier, have_own_names }
+import ./layout { Direction, Tier, can_share, have_own_names }
 import ./reach { Runs, are_levels }
+import ./sharing { tier_for }
 
 pub type Band {
   // For each tier, what's written on each line.
@@ -64,9 +65,9 @@ pub fn Band.read(cells: [List<Text>], direction: Direction, tiers: [Tier], kinds
     reaching == result.headings.filter(heading => heading.value.reaches(line))
   }
 
-  claim every depth, texts in result.labels {
-    every line, text in texts {
-      is_label(text, cells, position(direction, tiers[depth], line), kinds[line])
+  claim if can_share(tiers) {
+    every depth, texts in result.labels {
+      every line, text in texts { is_label(text, cells, direction, tiers, depth, line, kinds) }
     }
   }
 
@@ -77,12 +78,15 @@ pub fn Band.read(cells: [List<Text>], direction: Direction, tiers: [Tier], kinds
     }
   }
 
-  claim are_written(result.headings, cells, direction, tiers, kinds)
+  claim if can_share(tiers) { are_written(result.headings, cells, direction, tiers, kinds) }
   claim are_nested(result.headings, tiers)
-  claim miss_no_label(result.headings, cells, direction, tiers, kinds)
+  claim if can_share(tiers) {
+    miss_no_label(result.headings, cells, direction, tiers, kinds)
+  }
+
   claim none_stops_short(result.headings, tiers, kinds)
 
-  labels = tiers.map(tier => labels_in(cells, direction, tier, kinds))
+  labels = List.filled_by(tiers.size, depth => labels_in(cells, direction, tiers, depth, kinds))
   levels = reach.nest(kinds.size, labels)
   headings = headings_of(direction, tiers, labels, levels, kinds)
   proof reaches_are_nested(headings, direction, tiers, labels, levels, kinds)
@@ -159,18 +163,32 @@ pub fn Band.early_lines(self, depth: Size, counted: [Bool]) -> List<Size> {
   lines.reversed()
 }
 
-fn labels_in(cells: [List<Text>], direction: Direction, tier: Tier, kinds: [Kind]) -> List<Text> {
-  proved require if direction is :row { kinds.size == cells.size } else { tier.at < cells.size }
+fn labels_in(
+  cells: [List<Text>],
+  direction: Direction,
+  tiers: [Tier],
+  depth: Size,
+  kinds: [Kind],
+) -> List<Text> {
+  proved require depth < tiers.size
+  proved require if direction is :row {
+    kinds.size == cells.size
+  } else {
+    tiers[depth].at < cells.size
+  }
 
   claim result.size == kinds.size
   claim every line, text in result { text.is_empty() or kinds[line] is :data }
-  claim every line, text in result {
-    is_label(text, cells, position(direction, tier, line), kinds[line])
+  claim if can_share(tiers) {
+    every line, text in result { is_label(text, cells, direction, tiers, depth, line, kinds) }
   }
 
+  tier = tiers[depth]
   List.filled_by(kinds.size, line => {
+    if kinds[line] is not :data { return Text("") }
     at = position(direction, tier, line)
-    if kinds[line] is :data { tidy(text_at(cells, at.row, at.column)) } else { Text("") }
+    text = text_at(cells, at.row, at.column)
+    if tier_for(tiers, tier.at, indent(text)) == depth { tidy(text) } else { Text("") }
   })
 }
 

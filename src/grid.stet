@@ -54,6 +54,16 @@ pub fn trim(text: Str) -> Str { unicode.trim_where(text, is_invisible) }
 
 pub fn is_blank(text: Str) -> Bool { text.chars.all(is_invisible) }
 
+// Counts the whitespace characters before the first visible one.
+pub fn indent(text: Str) -> Size {
+  unicode.split_prefix_where(text, is_invisible).0.char_list().count(c => c.is_space())
+}
+
+pub spec fn indent_at(grid: [List<Text>], at: Position) -> Size {
+  is_in_grid = at.row < grid.size and at.column < grid[at.row].size
+  indent(if is_in_grid { grid[at.row][at.column] } else { "" })
+}
+
 pub spec fn is_filled(grid: [List<Text>], at: Position) -> Bool {
   at.row < grid.size and at.column < grid[at.row].size and not is_blank(grid[at.row][at.column])
 }

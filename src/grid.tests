@@ -14,6 +14,8 @@ expect is_blank(each("", " \t\r\n", "\u{a0}", "\u{feff}", "\u{200b} \u{3000}"))
 expect not is_blank(each("0", "-", " . "))
 expect tidy("\u{feff}  North\r\n East\u{a0}") == "North East"
 expect tidy("Orle\u{301}ans") == "Orléans"
+expect indent(each("  a b ", "\t\u{a0}a", "\u{feff} \u{200b}\u{3000}\u{ad}a", "\r\na")) == 2
+expect indent(each("a", "\u{feff}a  b", "")) == 0
 
 test "only a blank cell is tidied to nothing" (text: Text) {
   expect tidy(text).is_empty() == is_blank(text)

@@ -2,6 +2,7 @@
 import ./grid { Position, tidied }
 import ./kinds { Kind }
 import ./layout { Direction, Tier }
+import ./sharing { belongs }
 
 pub data Heading {
   tier: Text,
@@ -61,9 +62,20 @@ pub spec fn share_parents(
   }
 }
 
-// What's written for a line in a tier, which is nothing unless it's a line of data.
-pub spec fn is_label(text: Str, cells: [List<Text>], at: Position, kind: Kind) -> Bool {
-  if kind is not :data { return text == "" }
+// What's written for a line in a tier. That's nothing unless it's a line of data, or if the heading
+// there belongs to another tier.
+pub spec fn is_label(
+  text: Str,
+  cells: [List<Text>],
+  direction: Direction,
+  tiers: [Tier],
+  depth: Int,
+  line: Size,
+  kinds: [Kind],
+) -> Bool {
+  if depth < 0 or depth >= tiers.size or line >= kinds.size { return false }
+  at = position(direction, tiers[depth], line)
+  if kinds[line] is not :data or not belongs(cells, at, tiers, depth) { return text == "" }
   is_in_grid = at.row < cells.size and at.column < cells[at.row].size
   text == tidied(if is_in_grid { cells[at.row][at.column] } else { "" })
 }
@@ -94,7 +106,15 @@ pub spec fn are_written(
       and heading.at == position(direction, tiers[heading.value.depth(tiers)], heading.first)
       and heading.first <= heading.last < kinds.size
       and not heading.text.is_empty()
-      and is_label(heading.text, cells, heading.at, kinds[heading.first])
+      and is_label(
+        heading.text,
+        cells,
+        direction,
+        tiers,
+        heading.value.depth(tiers),
+        heading.first,
+        kinds,
+      )
       and kinds[heading.last] is :data
   }
 }
@@ -130,12 +150,12 @@ pub spec fn miss_no_label(
   tiers: [Tier],
   kinds: [Kind],
 ) -> Bool {
-  every tier in tiers {
-    every line, kind in kinds {
-      is_label("", cells, position(direction, tier, line), kind) or any heading in headings {
+  every depth, tier in tiers {
+    every line in 0..kinds.size {
+      is_label("", cells, direction, tiers, depth, line, kinds) or any heading in headings {
         heading.tier == tier.name
           and heading.value.reaches(line)
-          and is_label(heading.text, cells, position(direction, tier, line), kind)
+          and is_label(heading.text, cells, direction, tiers, depth, line, kinds)
       }
     }
   }

@@ -9,6 +9,23 @@ pub data Tier {
   // Whether lines may come before its first heading, as an "Area" column does before the years.
   // Otherwise they're reported, since that's also how a centered heading looks.
   may_start_late: Bool = false,
+  // The indent of its headings, which tells it from other tiers of row headings in its column.
+  indent: Indent? = none,
+}
+
+// A count of the whitespace characters before a heading. A range includes both of its ends.
+pub type Indent = exactly(Size) | between(Size, Size)
+
+pub fn Indent.least(self) -> Size {
+  match self {
+    :exactly(count) | :between(count, _) => count
+  }
+}
+
+pub fn Indent.most(self) -> Size {
+  match self {
+    :exactly(count) | :between(_, count) => count
+  }
 }
 
 // Marks lines as subtotals, and says what they cover. A label is matched against headings in every
@@ -98,6 +115,12 @@ pub type LayoutError =
   | backward_range(Direction, Size)
   | no_star(Text)
   | bad_rounding(Text)
+  // The rest name a tier.
+  | no_indent(Text)
+  | backward_indent(Text)
+  // The second tier is above it in its column.
+  | indent_too_small(Text, Text)
+  | only_for_row_headings(Text)
 
 pub LayoutError is Shown {
   fn text(self) -> Text {
@@ -108,6 +131,12 @@ pub LayoutError is Shown {
       :backward_range(direction, at) => "the {line_name(direction, at)} covers a backward range"
       :no_star(label) => "the label \"{label}\" needs a * to stand for the heading that it names"
       :bad_rounding(text) => "rounded_to has to be a number such as 0.1, and not \"{text}\""
+      :no_indent(tier) => "the tier \"{tier}\" shares its column, so it needs an indent"
+      :backward_indent(tier) => "the tier \"{tier}\" has a backward range of indents"
+      :indent_too_small(tier, above) =>
+        "the tier \"{tier}\" has to be indented more than \"{above}\""
+      :only_for_row_headings(tier) =>
+        "the tier \"{tier}\" heads columns, so it can't give an indent"
     }
   }
 }
@@ -129,13 +158,12 @@ pub spec fn Mark.fits(self, count: Int) -> Bool {
   }
 }
 
-// Whether all the lines that are named are in the grid, and none of them has two jobs.
+// Whether all the lines that are named are in the grid, and none of them has two jobs. Whether
+// tiers may share one is up to `can_share`.
 pub spec fn lines_fit(count: Int, tiers: [Tier], notes: [Size], marks: [Mark]) -> Bool {
   (every mark in marks { mark.fits(count) })
     and (every line in notes { line < count })
-    and (every index, tier in tiers {
-      tier.at < count and not notes.has(tier.at) and not is_tier(tiers[..index], tier.at)
-    })
+    and (every tier in tiers { tier.at < count and not notes.has(tier.at) })
     and every index, mark in marks {
       if mark is :fixed(fixed) {
         fixed.at < count
@@ -144,6 +172,23 @@ pub spec fn lines_fit(count: Int, tiers: [Tier], notes: [Size], marks: [Mark]) -
           and not is_fixed(marks[..index], fixed.at)
       }
     }
+}
+
+// Whether the tiers on each line can be told apart.
+pub spec fn can_share(tiers: [Tier]) -> Bool {
+  every depth in 0..tiers.size { has_its_place(tiers, depth) }
+}
+
+pub spec fn has_its_place(tiers: [Tier], depth: Int) -> Bool {
+  if depth < 0 or depth >= tiers.size { return false }
+  tier = tiers[depth]
+  (if tier.indent is some(indent) { indent.least() <= indent.most() }) and every above in 0..depth {
+    if tiers[above].at == tier.at { can_go_above(tiers[above], tier) }
+  }
+}
+
+pub spec fn can_go_above(outer: Tier, inner: Tier) -> Bool {
+  outer.indent is some(less) and inner.indent is some(more) and less.most() < more.least()
 }
 
 pub spec fn is_tier(tiers: [Tier], line: Int) -> Bool {
@@ -158,6 +203,9 @@ pub spec fn Layout.fits(self, height: Int, width: Int) -> Bool {
   have_own_names(@heading_rows + @heading_columns)
     and lines_fit(height, @heading_rows, @note_rows, @subtotal_rows)
     and lines_fit(width, @heading_columns, @note_columns, @subtotal_columns)
+    and (every tier in @heading_rows { tier.indent is none })
+    and can_share(@heading_rows)
+    and can_share(@heading_columns)
 }
 
 pub fn Layout.check(self, height: Size, width: Size) fails LayoutError {
@@ -166,6 +214,36 @@ pub fn Layout.check(self, height: Size, width: Size) fails LayoutError {
   check_names(@heading_rows + @heading_columns)
   check_lines(:row, height, @heading_rows, @note_rows, @subtotal_rows)
   check_lines(:column, width, @heading_columns, @note_columns, @subtotal_columns)
+  if @heading_rows.first_where(tier => tier.indent is not none) is some(tier) {
+    fail :only_for_row_headings(tier.name)
+  }
+
+  for depth in 0..@heading_rows.size { check_place(:row, @heading_rows, depth) }
+  for depth in 0..@heading_columns.size { check_place(:column, @heading_columns, depth) }
+}
+
+fn check_place(direction: Direction, tiers: [Tier], depth: Size) fails LayoutError {
+  proved require depth < tiers.size
+
+  claim succeeds == has_its_place(tiers, depth)
+
+  tier = tiers[depth]
+  if tier.indent is some(indent) and indent.least() > indent.most() {
+    fail :backward_indent(tier.name)
+  }
+
+  for outer in tiers[..depth] {
+    if outer.at == tier.at { check_pair(direction, outer, tier) }
+  }
+}
+
+fn check_pair(direction: Direction, outer: Tier, inner: Tier) fails LayoutError {
+  claim succeeds == can_go_above(outer, inner)
+
+  if outer.indent is none and inner.indent is none { fail :line_used_twice(direction, inner.at) }
+  less = outer.indent else fail :no_indent(outer.name)
+  more = inner.indent else fail :no_indent(inner.name)
+  if less.most() >= more.least() { fail :indent_too_small(inner.name, outer.name) }
 }
 
 fn check_names(tiers: [Tier]) fails LayoutError {
@@ -200,10 +278,10 @@ fn check_lines(direction: Direction, count: Size, tiers: [Tier], notes: [Size], 
       used.has(line) == (notes.has(line) or is_tier(tiers[..index], line))
     }
 
-    invariant every done, other in tiers[..index] {
-      other.at < count and not notes.has(other.at) and not is_tier(tiers[..done], other.at)
-    }
+    invariant every other in tiers[..index] { other.at < count and not notes.has(other.at) }
 
+    // Tiers that share a line are one job for it.
+    if tiers[..index].any(other => other.at == tier.at) { continue }
     use_line(direction, count, tier.at, edit used)
   }
 

@@ -22,12 +22,16 @@ test "tiers can't share a line" {
 fn message(error: LayoutError) -> Text { "{error}" }
 
 test message {
-  :outside_grid(:row, 7)       => "the grid has no row at index 7"
-  :name_used_twice("year")     => `two tiers are named "year"`
-  :line_used_twice(:column, 1) => "the layout gives the column at index 1 two jobs"
-  :backward_range(:row, 4)     => "the row at index 4 covers a backward range"
-  :no_star("Total")            => `the label "Total" needs a * to stand for the heading that it names`
-  :bad_rounding("0,1")         => `rounded_to has to be a number such as 0.1, and not "0,1"`
+  :outside_grid(:row, 7)         => "the grid has no row at index 7"
+  :name_used_twice("year")       => `two tiers are named "year"`
+  :line_used_twice(:column, 1)   => "the layout gives the column at index 1 two jobs"
+  :backward_range(:row, 4)       => "the row at index 4 covers a backward range"
+  :no_star("Total")              => `the label "Total" needs a * to stand for the heading that it names`
+  :bad_rounding("0,1")           => `rounded_to has to be a number such as 0.1, and not "0,1"`
+  :no_indent("town")             => `the tier "town" shares its column, so it needs an indent`
+  :backward_indent("town")       => `the tier "town" has a backward range of indents`
+  :indent_too_small("b", "a")    => `the tier "b" has to be indented more than "a"`
+  :only_for_row_headings("year") => `the tier "year" heads columns, so it can't give an indent`
 }
 
 test "a note line has to be inside the grid, and can't be a tier" {

@@ -5,6 +5,11 @@ pub fn drawn(picture: Str) -> List<List<Text>> {
   picture.lines().map(line => line.split('|').map(text => Text(text.trim())))
 }
 
+// Each · is a space of indent.
+pub fn with_indents(picture: Str) -> List<List<Text>> {
+  drawn(picture).map(row => row.map(text => text.replace("·", " ")))
+}
+
 // Tiers on the first lines, in order.
 pub fn tiers(names: [Str]) -> List<Tier> {
   List.filled_by(names.size, at => Tier { name: names[at], at })
