@@ -18,6 +18,7 @@ import ./src/heading
 import ./src/kinds
 import ./src/layout
 import ./src/rules
+import ./src/sharing
 
 pub type Layout = layout.Layout
 pub type Tier = layout.Tier
@@ -72,6 +73,8 @@ pub type Problem =
   // These rows or columns come before the named tier's first heading under their parents. If the
   // tier's headings are centered, other records have the wrong ones.
   | missing_heading(Text, Direction, List<Size>)
+  // In this column, the headings on these rows have an indent that fits no tier.
+  | stray_indent(Size, List<Size>)
 
 pub Problem is Shown {
   fn text(self) -> Text {
@@ -89,8 +92,16 @@ pub Problem is Shown {
         (plural, verb) = if lines.size == 1 { ("", "has") } else { ("s", "have") }
         "{direction.name}{plural} {names.join(", ")} {verb} no {tier}"
       }
+      :stray_indent(column, rows) =>
+        in_column(column, rows, "has a stray indent", "have stray indents")
     }
   }
+}
+
+fn in_column(column: Size, rows: [Size], of_one: Str, of_many: Str) -> Text {
+  names = rows.map(grid.row_name).join(", ")
+  said = if rows.size == 1 { "row {names} {of_one}" } else { "rows {names} {of_many}" }
+  "{said} in column {grid.column_name(column)}"
 }
 
 // How `read` fails on a table that has any.
@@ -217,6 +228,11 @@ pub fn inspect(cells: [List<Text>], plan: Layout) -> Table fails LayoutError {
     )
   }
 
+  // The headings whose indents fit no tier are reported, and no others are.
+  claim if succeeds {
+    rules.reports_strays(result.problems, cells, plan, kinds.of_lines(cells, plan))
+  }
+
   // A marked cell is a subtotal, and covers just the lines of data that its marks say.
   claim if succeeds {
     unmarked = kinds.of_lines(cells, plan)
@@ -243,6 +259,7 @@ pub fn inspect(cells: [List<Text>], plan: Layout) -> Table fails LayoutError {
   step = layout.rounding_step(plan.figures)
   rows = Band.read(cells, :row, plan.heading_columns, lines.rows)
   columns = Band.read(cells, :column, plan.heading_rows, lines.columns)
+  strays = stray_indents(cells, plan, lines)
   spec (left, top, before) = (rows, columns, lines)
   row_covers = cover.mark_subtotals(rows, plan.subtotal_rows, edit lines.rows)
   column_covers = cover.mark_subtotals(columns, plan.subtotal_columns, edit lines.columns)
@@ -261,6 +278,7 @@ pub fn inspect(cells: [List<Text>], plan: Layout) -> Table fails LayoutError {
   spec (in_rows, in_columns) = (early_rows, early_columns)
   problems = row_covers.unused.map(mark => Problem.unused_mark(:row, mark))
     + column_covers.unused.map(mark => Problem.unused_mark(:column, mark))
+    + strays
     + early_rows
     + early_columns
     + ambiguities(records, rows, columns)
@@ -350,6 +368,27 @@ fn audit_all(cells: [Record], down: Covers, across: Covers, auditor: Auditor) ->
   }
 
   subtotals
+}
+
+fn stray_indents(cells: [List<Text>], plan: Layout, lines: kinds.Kinds) -> List<Problem> {
+  proved require lines.rows.size == cells.size and lines.columns.size == grid.width(cells)
+
+  claim rules.reports_strays(result, cells, plan, lines)
+  claim every problem in result { problem is :stray_indent(_, _) }
+
+  var problems = List<Problem>()
+  for column in 0..lines.columns.size {
+    invariant every at: Position {
+      if at.column < column and sharing.is_stray(cells, plan, lines, at) {
+        rules.lists_stray(problems, at)
+      }
+    }
+
+    rows = sharing.stray_rows(cells, plan, lines, column)
+    if not rows.is_empty() { problems.push(:stray_indent(column, rows)) }
+  }
+
+  problems
 }
 
 fn missing_headings(

@@ -28,7 +28,7 @@ pub fn patterns_of(marks: [Mark]) -> List<(Text, Mark)> {
   patterns
 }
 
-fn label_of(text: Text, patterns: [(Text, Mark)]) -> Label {
+pub fn label_of(text: Text, patterns: [(Text, Mark)]) -> Label {
   claim result == label_for(text, patterns)
 
   key = key_of(text)

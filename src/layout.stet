@@ -28,6 +28,8 @@ pub fn Indent.most(self) -> Size {
   }
 }
 
+pub fn Indent.has(self, count: Size) -> Bool { @least() <= count <= @most() }
+
 // Marks lines as subtotals, and says what they cover. A label is matched against headings in every
 // tier, ignoring case, and its first * stands for any text. The first mark that matches is used.
 // A heading that fits none is tried again without the footnote marks at its end.

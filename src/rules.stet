@@ -10,6 +10,7 @@ import ./kinds { Kinds, is_note, is_on_tier }
 import ./label { is_increasing, label_for, patterns_for }
 import ./layout { Direction, Layout, Mark, Tier, is_fixed }
 import ./marks { are_covered, is_total }
+import ./sharing { is_stray }
 
 // Notes are where the layout puts them, headings are on its tiers, and the rest is in the body.
 pub spec fn sorts_cells(found: Table, cells: [List<Text>], plan: Layout) -> Bool {
@@ -144,6 +145,31 @@ pub spec fn lists_line(problems: [Problem], tier: Text, direction: Direction, li
   }
 }
 
+// Each heading with a stray indent is in a problem for its column, and no other cell is.
+pub spec fn reports_strays(
+  problems: [Problem],
+  cells: [List<Text>],
+  plan: Layout,
+  lines: Kinds,
+) -> Bool {
+  (every at: Position {
+    if is_stray(cells, plan, lines, at) { lists_stray(problems, at) }
+  })
+    and every problem in problems {
+      if problem is :stray_indent(column, rows) {
+        rows.size > 0
+          and is_increasing(rows)
+          and every row in rows { is_stray(cells, plan, lines, Position { row, column }) }
+      }
+    }
+}
+
+pub spec fn lists_stray(problems: [Problem], at: Position) -> Bool {
+  any problem in problems {
+    problem is :stray_indent(column, rows) and column == at.column and rows.has(at.row)
+  }
+}
+
 // The subtotals are the cells on marked lines, and each covers just what its marks say.
 pub spec fn follows_marks(
   found: Table,
@@ -220,7 +246,7 @@ pub spec fn reports_bad_subtotals(problems: [Problem], subtotals: [Subtotal]) ->
         :unchecked_subtotal(at, cell) => any total in subtotals {
           total.cell.at == at and total.verdict == :not_a_number(cell)
         }
-        :ambiguous(_) | :unused_mark(_, _) | :missing_heading(_, _, _) => true
+        :ambiguous(_) | :unused_mark(_, _) | :missing_heading(_, _, _) | :stray_indent(_, _) => true
       }
     }
 }

@@ -1,6 +1,8 @@
 // Says which tier each heading belongs to, where several tiers share a column.
-import ./grid { Position, indent_at }
-import ./layout { Tier, can_share }
+import ./grid { Position, indent_at, is_blank, is_filled, text_at, tidied, tidy }
+import ./kinds { Kind, Kinds }
+import ./label { is_increasing, label_for, label_of, patterns_for, patterns_of }
+import ./layout { Layout, Tier, can_share }
 
 // Whether the heading in a tier's own line at this position belongs to that tier.
 pub spec fn belongs(cells: [List<Text>], at: Position, tiers: [Tier], depth: Int) -> Bool {
@@ -47,4 +49,45 @@ pub fn tier_for(tiers: [Tier], column: Size, indent: Size) -> Int? {
   tiers.find_last_where(tier => {
     tier.at == column and tier.indent is some(own) and own.least() <= indent
   }) else tiers.find_where(tier => tier.at == column)
+}
+
+// Whether a cell is a heading whose indent fits none of those in its column. Accounts indent their
+// totals further, so one that fits a subtotal's label doesn't count.
+pub spec fn is_stray(cells: [List<Text>], plan: Layout, lines: Kinds, at: Position) -> Bool {
+  is_filled(cells, at)
+    and lines.rows.get(at.row) == Kind.data
+    and (any tier in plan.heading_columns { tier.at == at.column and tier.indent is not none })
+    and not fits_a_tier(plan.heading_columns, at.column, indent_at(cells, at))
+    and label_for(tidied(cells[at.row][at.column]), patterns_for(plan.subtotal_rows)).mark is none
+}
+
+pub fn stray_rows(cells: [List<Text>], plan: Layout, lines: Kinds, column: Size) -> List<Size> {
+  require lines.rows.size == cells.size
+
+  claim is_increasing(result)
+  claim every row: Size {
+    result.has(row) == is_stray(cells, plan, lines, Position { row, column })
+  }
+
+  tiers = plan.heading_columns
+  if not tiers.any(tier => tier.at == column and tier.indent is not none) { return [] }
+  patterns = patterns_of(plan.subtotal_rows)
+  var rows = List<Size>()
+  for row, kind in lines.rows {
+    invariant every done: Size {
+      rows.has(done)
+        == (done < row and is_stray(cells, plan, lines, Position { row: done, column }))
+    }
+
+    text = text_at(cells, row, column)
+    if kind is not :data or is_blank(text) { continue }
+    indent = grid.indent(text)
+    if tiers.any(tier => tier.at == column and tier.indent is some(own) and own.has(indent)) {
+      continue
+    }
+
+    if label_of(tidy(text), patterns).mark is none { rows.push(row) }
+  }
+
+  rows
 }

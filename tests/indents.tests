@@ -1,4 +1,4 @@
-import unstack { Indent, Layout, Table, Tier }
+import unstack { Fixed, Indent, Layout, Problems, Table, Tier }
 import ./helpers { covers, places, problems, shown, stacked, with_indents }
 
 const areas = """
@@ -61,6 +61,56 @@ test "a parent's own row is otherwise a record" {
 
 fn ragged_areas() -> List<List<Text>> {
   with_indents(areas.replace("Leeds", "·Leeds").replace("South", "·South"))
+}
+
+test "stray indents are reported together, and the table is still returned" {
+  found = unstack.inspect(ragged_areas(), by_twos)
+  expect_areas(found)
+  expect problems(found) == ["rows 4, 6 have stray indents in column A"]
+  expect unstack.read(ragged_areas(), by_twos) fails Problems { all }
+    and all == [:stray_indent(0, [3, 5])]
+}
+
+test "a stray goes in the innermost tier whose indent it exceeds, or else in the outermost" {
+  cells = List.filled_by(10, indent => [" ".repeat(indent) + "{indent}"].list())
+  layout = Layout {
+    heading_columns: by_area(:exactly(2), :between(4, 5), :exactly(7)).heading_columns,
+  }
+
+  found = unstack.inspect(cells, layout)
+  expect found.row_headings.map(heading => heading.tier.first_bytes(1) + heading.text).join(" ")
+    == "c0 c1 c2 c3 r4 r5 r6 t7 t8 t9"
+  expect found.problems == [:stray_indent(0, [0, 1, 3, 6, 8, 9])]
+}
+
+test "a tier that's alone may give an indent, which notes, the corner and totals needn't have" {
+  cells = with_indents("""
+    ···Title
+    ·Town    | 2023
+    Leeds    | 1
+    ·York    | 2
+    ··TOTAL† | 3
+    ··Sum    | 3
+    ·* Note
+    """)
+  found = unstack.inspect(cells, Layout {
+    heading_rows: [Tier { name: "year", at: 1 }],
+    heading_columns: [Tier { name: "town", at: 0, indent: :exactly(0) }],
+    subtotal_rows: [:group("Total"), :fixed(Fixed { at: 5, first: 2, last: 3 })],
+    note_prefixes: ["*"],
+  })
+
+  expect shown(found.records) == ["B3 Leeds/2023 = 1", "B4 York/2023 = 2"]
+  expect problems(found) == ["rows 4, 6 have stray indents in column A"]
+}
+
+test "each column has its own problem" {
+  found = unstack.inspect(with_indents("·North | Leeds | 1\nSouth | ·Bath | 2"), Layout {
+    heading_columns: List.filled_by(2, at => Tier { name: "{at}", at, indent: :exactly(0) }),
+  })
+
+  expect problems(found)
+    == ["row 1 has a stray indent in column A", "row 2 has a stray indent in column B"]
 }
 
 test "a range of indents reads a ragged table" {
