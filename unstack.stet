@@ -194,7 +194,7 @@ pub fn inspect(cells: [List<Text>], plan: Layout) -> Table fails LayoutError {
       cells,
       :row,
       plan.heading_columns,
-      kinds.of_lines(cells, plan).rows,
+      kinds.of_lines(cells, plan),
     )
   }
 
@@ -204,7 +204,7 @@ pub fn inspect(cells: [List<Text>], plan: Layout) -> Table fails LayoutError {
       cells,
       :column,
       plan.heading_rows,
-      kinds.of_lines(cells, plan).columns,
+      kinds.of_lines(cells, plan),
     )
   }
 
@@ -236,8 +236,8 @@ pub fn inspect(cells: [List<Text>], plan: Layout) -> Table fails LayoutError {
   // A marked cell is a subtotal, and covers just the lines of data that its marks say.
   claim if succeeds {
     unmarked = kinds.of_lines(cells, plan)
-    down = Band.read(cells, :row, plan.heading_columns, unmarked.rows)
-    across = Band.read(cells, :column, plan.heading_rows, unmarked.columns)
+    down = Band.read(cells, :row, plan.heading_columns, unmarked)
+    across = Band.read(cells, :column, plan.heading_rows, unmarked)
     rules.follows_marks(result, plan, down, across, unmarked)
   }
 
@@ -257,8 +257,8 @@ pub fn inspect(cells: [List<Text>], plan: Layout) -> Table fails LayoutError {
 
   var lines = kinds.of_lines(cells, plan)
   step = layout.rounding_step(plan.figures)
-  rows = Band.read(cells, :row, plan.heading_columns, lines.rows)
-  columns = Band.read(cells, :column, plan.heading_rows, lines.columns)
+  rows = Band.read(cells, :row, plan.heading_columns, lines)
+  columns = Band.read(cells, :column, plan.heading_rows, lines)
   strays = stray_indents(cells, plan, lines)
   spec (left, top, before) = (rows, columns, lines)
   row_covers = cover.mark_subtotals(rows, plan.subtotal_rows, edit lines.rows)

@@ -7,10 +7,10 @@ import ./heading {
   Heading, are_in_order, are_nested, are_written, is_label, is_reached, miss_no_label,
   none_stops_short, position, share_parents,
 }
-import ./kinds { Kind }
+import ./kinds { Kind, Kinds }
 import ./layout { Direction, Tier, can_share, have_own_names }
 import ./reach { Runs, are_levels }
-import ./sharing { tier_for }
+import ./sharing { is_panel, tier_for }
 
 pub type Band {
   // For each tier, what's written on each line.
@@ -49,44 +49,47 @@ pub spec fn Band.runs_match_headings(self, tiers: [Tier], line: Size, other: Siz
 
 // Reads the headings of a grid's rows, or those of its columns.
 // allow(slow-guard): there are only a few tiers.
-pub fn Band.read(cells: [List<Text>], direction: Direction, tiers: [Tier], kinds: [Kind]) -> Band {
+pub fn Band.read(cells: [List<Text>], direction: Direction, tiers: [Tier], lines: Kinds) -> Band {
   require every a in 0..tiers.size {
     every b in 0..a { tiers[a].name != tiers[b].name }
   }
 
   require if direction is :row {
-    kinds.size == cells.size
+    lines.rows.size == cells.size
   } else {
     tiers.all(tier => tier.at < cells.size)
   }
 
-  claim result.over.size == kinds.size and result.labels.size == tiers.size
+  claim result.over.size == lines.of(direction).size and result.labels.size == tiers.size
   claim every line, reaching in result.over {
     reaching == result.headings.filter(heading => heading.value.reaches(line))
   }
 
   claim if can_share(tiers) {
     every depth, texts in result.labels {
-      every line, text in texts { is_label(text, cells, direction, tiers, depth, line, kinds) }
+      every line, text in texts { is_label(text, cells, direction, tiers, depth, line, lines) }
     }
   }
 
   claim result.has_texts_of_its_headings(tiers)
-  claim every a in 0..kinds.size {
-    every b in 0..kinds.size {
-      if kinds[a] is :data and kinds[b] is :data { result.runs_match_headings(tiers, a, b) }
+  claim every a in 0..lines.of(direction).size {
+    every b in 0..lines.of(direction).size {
+      if lines.of(direction)[a] is :data and lines.of(direction)[b] is :data {
+        result.runs_match_headings(tiers, a, b)
+      }
     }
   }
 
-  claim if can_share(tiers) { are_written(result.headings, cells, direction, tiers, kinds) }
+  claim if can_share(tiers) { are_written(result.headings, cells, direction, tiers, lines) }
   claim are_nested(result.headings, tiers)
   claim if can_share(tiers) {
-    miss_no_label(result.headings, cells, direction, tiers, kinds)
+    miss_no_label(result.headings, cells, direction, tiers, lines)
   }
 
-  claim none_stops_short(result.headings, tiers, kinds)
+  claim none_stops_short(result.headings, tiers, lines.of(direction))
 
-  labels = List.filled_by(tiers.size, depth => labels_in(cells, direction, tiers, depth, kinds))
+  kinds = lines.of(direction)
+  labels = List.filled_by(tiers.size, depth => labels_in(cells, direction, tiers, depth, lines))
   levels = reach.nest(kinds.size, labels)
   headings = headings_of(direction, tiers, labels, levels, kinds)
   proof reaches_are_nested(headings, direction, tiers, labels, levels, kinds)
@@ -168,27 +171,28 @@ fn labels_in(
   direction: Direction,
   tiers: [Tier],
   depth: Size,
-  kinds: [Kind],
+  lines: Kinds,
 ) -> List<Text> {
   proved require depth < tiers.size
   proved require if direction is :row {
-    kinds.size == cells.size
+    lines.rows.size == cells.size
   } else {
     tiers[depth].at < cells.size
   }
 
-  claim result.size == kinds.size
-  claim every line, text in result { text.is_empty() or kinds[line] is :data }
+  claim result.size == lines.of(direction).size
+  claim every line, text in result { text.is_empty() or lines.of(direction)[line] is :data }
   claim if can_share(tiers) {
-    every line, text in result { is_label(text, cells, direction, tiers, depth, line, kinds) }
+    every line, text in result { is_label(text, cells, direction, tiers, depth, line, lines) }
   }
 
-  tier = tiers[depth]
+  (tier, kinds) = (tiers[depth], lines.of(direction))
   List.filled_by(kinds.size, line => {
     if kinds[line] is not :data { return Text("") }
     at = position(direction, tier, line)
     text = text_at(cells, at.row, at.column)
-    if tier_for(tiers, tier.at, indent(text)) == depth { tidy(text) } else { Text("") }
+    owner = tier_for(tiers, tier.at, indent(text), is_panel(cells, at, tiers, lines))
+    if owner == depth { tidy(text) } else { Text("") }
   })
 }
 

@@ -1,6 +1,6 @@
 // A heading, and the rules that the headings along one side of a grid keep.
 import ./grid { Position, tidied }
-import ./kinds { Kind }
+import ./kinds { Kind, Kinds }
 import ./layout { Direction, Tier }
 import ./sharing { belongs }
 
@@ -71,11 +71,12 @@ pub spec fn is_label(
   tiers: [Tier],
   depth: Int,
   line: Size,
-  kinds: [Kind],
+  lines: Kinds,
 ) -> Bool {
+  kinds = lines.of(direction)
   if depth < 0 or depth >= tiers.size or line >= kinds.size { return false }
   at = position(direction, tiers[depth], line)
-  if kinds[line] is not :data or not belongs(cells, at, tiers, depth) { return text == "" }
+  if kinds[line] is not :data or not belongs(cells, at, tiers, depth, lines) { return text == "" }
   is_in_grid = at.row < cells.size and at.column < cells[at.row].size
   text == tidied(if is_in_grid { cells[at.row][at.column] } else { "" })
 }
@@ -85,12 +86,12 @@ pub spec fn are_right(
   cells: [List<Text>],
   direction: Direction,
   tiers: [Tier],
-  kinds: [Kind],
+  lines: Kinds,
 ) -> Bool {
-  are_written(headings, cells, direction, tiers, kinds)
+  are_written(headings, cells, direction, tiers, lines)
     and are_nested(headings, tiers)
-    and miss_no_label(headings, cells, direction, tiers, kinds)
-    and none_stops_short(headings, tiers, kinds)
+    and miss_no_label(headings, cells, direction, tiers, lines)
+    and none_stops_short(headings, tiers, lines.of(direction))
 }
 
 // Each heading is a label in one of the tiers, and its reach runs from there to a line of data.
@@ -99,8 +100,9 @@ pub spec fn are_written(
   cells: [List<Text>],
   direction: Direction,
   tiers: [Tier],
-  kinds: [Kind],
+  lines: Kinds,
 ) -> Bool {
+  kinds = lines.of(direction)
   every heading in headings {
     heading.value.depth(tiers) >= 0
       and heading.at == position(direction, tiers[heading.value.depth(tiers)], heading.first)
@@ -113,7 +115,7 @@ pub spec fn are_written(
         tiers,
         heading.value.depth(tiers),
         heading.first,
-        kinds,
+        lines,
       )
       and kinds[heading.last] is :data
   }
@@ -148,14 +150,14 @@ pub spec fn miss_no_label(
   cells: [List<Text>],
   direction: Direction,
   tiers: [Tier],
-  kinds: [Kind],
+  lines: Kinds,
 ) -> Bool {
   every depth, tier in tiers {
-    every line in 0..kinds.size {
-      is_label("", cells, direction, tiers, depth, line, kinds) or any heading in headings {
+    every line in 0..lines.of(direction).size {
+      is_label("", cells, direction, tiers, depth, line, lines) or any heading in headings {
         heading.tier == tier.name
           and heading.value.reaches(line)
-          and is_label(heading.text, cells, direction, tiers, depth, line, kinds)
+          and is_label(heading.text, cells, direction, tiers, depth, line, lines)
       }
     }
   }

@@ -1,11 +1,18 @@
 // Says what each line of a grid is for, and so what each cell is.
 import ./grid { Cell, Position, is_blank, is_filled, starts_with, trim, width }
-import ./layout { Layout, LayoutError, Tier, is_tier }
+import ./layout { Direction, Layout, LayoutError, Tier, is_tier }
 
 // A line that's set aside holds notes, or nothing at all.
 pub type Kind = aside | tier | data | subtotal
 
 pub data Kinds { rows: List<Kind>, columns: List<Kind> }
+
+pub fn Kinds.of(self, direction: Direction) -> [Kind] {
+  match direction {
+    :row => @rows
+    :column => @columns
+  }
+}
 
 // Whether the layout lists a line as notes, or has it before a tier, as a title is.
 pub spec fn is_set_aside(tiers: [Tier], notes: [Size], line: Size) -> Bool {

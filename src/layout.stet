@@ -11,6 +11,8 @@ pub data Tier {
   may_start_late: Bool = false,
   // The indent of its headings, which tells it from other tiers of row headings in its column.
   indent: Indent? = none,
+  // Whether it takes the headings in its column that have no figures on their rows.
+  holds_panels: Bool = false,
 }
 
 // A count of the whitespace characters before a heading. A range includes both of its ends.
@@ -122,6 +124,9 @@ pub type LayoutError =
   | backward_indent(Text)
   // The second tier is above it in its column.
   | indent_too_small(Text, Text)
+  | panels_with_indent(Text)
+  | panels_alone(Text)
+  | panels_not_outermost(Text)
   | only_for_row_headings(Text)
 
 pub LayoutError is Shown {
@@ -137,8 +142,11 @@ pub LayoutError is Shown {
       :backward_indent(tier) => "the tier \"{tier}\" has a backward range of indents"
       :indent_too_small(tier, above) =>
         "the tier \"{tier}\" has to be indented more than \"{above}\""
+      :panels_with_indent(tier) => "the tier \"{tier}\" holds panels, so it can't give an indent"
+      :panels_alone(tier) => "the panels of \"{tier}\" need another tier in their column"
+      :panels_not_outermost(tier) => "the panels of \"{tier}\" have to be outermost in their column"
       :only_for_row_headings(tier) =>
-        "the tier \"{tier}\" heads columns, so it can't give an indent"
+        "the tier \"{tier}\" heads columns, so it can't give an indent or panels"
     }
   }
 }
@@ -184,12 +192,19 @@ pub spec fn can_share(tiers: [Tier]) -> Bool {
 pub spec fn has_its_place(tiers: [Tier], depth: Int) -> Bool {
   if depth < 0 or depth >= tiers.size { return false }
   tier = tiers[depth]
-  (if tier.indent is some(indent) { indent.least() <= indent.most() }) and every above in 0..depth {
-    if tiers[above].at == tier.at { can_go_above(tiers[above], tier) }
-  }
+  (if tier.indent is some(indent) { indent.least() <= indent.most() })
+    and (if tier.holds_panels {
+      tier.indent is none and any below in depth + 1..tiers.size { tiers[below].at == tier.at }
+    })
+    and every above in 0..depth {
+      if tiers[above].at == tier.at { can_go_above(tiers[above], tier) }
+    }
 }
 
+// Any two tiers in a column need indents, unless the outer one holds its panels.
 pub spec fn can_go_above(outer: Tier, inner: Tier) -> Bool {
+  if inner.holds_panels { return false }
+  if outer.holds_panels { return true }
   outer.indent is some(less) and inner.indent is some(more) and less.most() < more.least()
 }
 
@@ -205,7 +220,7 @@ pub spec fn Layout.fits(self, height: Int, width: Int) -> Bool {
   have_own_names(@heading_rows + @heading_columns)
     and lines_fit(height, @heading_rows, @note_rows, @subtotal_rows)
     and lines_fit(width, @heading_columns, @note_columns, @subtotal_columns)
-    and (every tier in @heading_rows { tier.indent is none })
+    and (every tier in @heading_rows { tier.indent is none and not tier.holds_panels })
     and can_share(@heading_rows)
     and can_share(@heading_columns)
 }
@@ -216,7 +231,7 @@ pub fn Layout.check(self, height: Size, width: Size) fails LayoutError {
   check_names(@heading_rows + @heading_columns)
   check_lines(:row, height, @heading_rows, @note_rows, @subtotal_rows)
   check_lines(:column, width, @heading_columns, @note_columns, @subtotal_columns)
-  if @heading_rows.first_where(tier => tier.indent is not none) is some(tier) {
+  if @heading_rows.first_where(tier => tier.indent is not none or tier.holds_panels) is some(tier) {
     fail :only_for_row_headings(tier.name)
   }
 
@@ -237,11 +252,17 @@ fn check_place(direction: Direction, tiers: [Tier], depth: Size) fails LayoutErr
   for outer in tiers[..depth] {
     if outer.at == tier.at { check_pair(direction, outer, tier) }
   }
+
+  if not tier.holds_panels { return }
+  if tier.indent is not none { fail :panels_with_indent(tier.name) }
+  if not tiers[depth + 1..].any(inner => inner.at == tier.at) { fail :panels_alone(tier.name) }
 }
 
 fn check_pair(direction: Direction, outer: Tier, inner: Tier) fails LayoutError {
   claim succeeds == can_go_above(outer, inner)
 
+  if inner.holds_panels { fail :panels_not_outermost(inner.name) }
+  if outer.holds_panels { return }
   if outer.indent is none and inner.indent is none { fail :line_used_twice(direction, inner.at) }
   less = outer.indent else fail :no_indent(outer.name)
   more = inner.indent else fail :no_indent(inner.name)

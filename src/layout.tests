@@ -31,7 +31,10 @@ test message {
   :no_indent("town")             => `the tier "town" shares its column, so it needs an indent`
   :backward_indent("town")       => `the tier "town" has a backward range of indents`
   :indent_too_small("b", "a")    => `the tier "b" has to be indented more than "a"`
-  :only_for_row_headings("year") => `the tier "year" heads columns, so it can't give an indent`
+  :only_for_row_headings("year") => `the tier "year" heads columns, so it can't give an indent or panels`
+  :panels_with_indent("sex")     => `the tier "sex" holds panels, so it can't give an indent`
+  :panels_alone("sex")           => `the panels of "sex" need another tier in their column`
+  :panels_not_outermost("sex")   => `the panels of "sex" have to be outermost in their column`
 }
 
 test "a note line has to be inside the grid, and can't be a tier" {

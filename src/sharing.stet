@@ -5,13 +5,29 @@ import ./label { is_increasing, label_for, label_of, patterns_for, patterns_of }
 import ./layout { Layout, Tier, can_share }
 
 // Whether the heading in a tier's own line at this position belongs to that tier.
-pub spec fn belongs(cells: [List<Text>], at: Position, tiers: [Tier], depth: Int) -> Bool {
-  takes(tiers, depth, indent_at(cells, at))
+pub spec fn belongs(
+  cells: [List<Text>],
+  at: Position,
+  tiers: [Tier],
+  depth: Int,
+  lines: Kinds,
+) -> Bool {
+  takes(tiers, depth, indent_at(cells, at), reads_as_panel(cells, at, tiers, lines))
 }
 
-pub spec fn takes(tiers: [Tier], depth: Int, indent: Int) -> Bool {
+// Whether a cell is in a column that has panels, and its row has nothing in a column of data. The
+// kinds are those from before any line was marked, so subtotals count too.
+pub spec fn reads_as_panel(cells: [List<Text>], at: Position, tiers: [Tier], lines: Kinds) -> Bool {
+  (any tier in tiers { tier.at == at.column and tier.holds_panels })
+    and every column, kind in lines.columns {
+      not (kind is :data and is_filled(cells, Position { row: at.row, column }))
+    }
+}
+
+pub spec fn takes(tiers: [Tier], depth: Int, indent: Int, is_a_panel: Bool) -> Bool {
   if depth < 0 or depth >= tiers.size { return false }
   tier = tiers[depth]
+  if is_a_panel or tier.holds_panels { return is_a_panel and tier.holds_panels }
   if tier.indent is none { return true }
   if fits_a_tier(tiers, tier.at, indent) { return fits(tier, indent) }
 
@@ -35,20 +51,34 @@ pub spec fn exceeds(tier: Tier, indent: Int) -> Bool {
   tier.indent is some(own) and own.most() < indent
 }
 
+pub fn is_panel(cells: [List<Text>], at: Position, tiers: [Tier], lines: Kinds) -> Bool {
+  require at.row < cells.size
+
+  claim result == reads_as_panel(cells, at, tiers, lines)
+
+  if not tiers.any(tier => tier.at == at.column and tier.holds_panels) { return false }
+  for column, text in cells[at.row] {
+    if lines.columns.get(column) == Kind.data and not is_blank(text) { return false }
+  }
+
+  true
+}
+
 // Returns the depth of the one tier in a column that takes a heading.
-pub fn tier_for(tiers: [Tier], column: Size, indent: Size) -> Int? {
+pub fn tier_for(tiers: [Tier], column: Size, indent: Size, is_a_panel: Bool) -> Int? {
   claim if can_share(tiers) {
     every depth, tier in tiers {
-      if tier.at == column { takes(tiers, depth, indent) == (result == depth) }
+      if tier.at == column { takes(tiers, depth, indent, is_a_panel) == (result == depth) }
     }
   }
 
-  claim if result is some(depth) { 0 <= depth < tiers.size and tiers[depth].at == column }
-  claim (result is not none) == any tier in tiers { tier.at == column }
+  if is_a_panel {
+    return tiers.find_where(tier => tier.at == column and tier.holds_panels)
+  }
 
   tiers.find_last_where(tier => {
     tier.at == column and tier.indent is some(own) and own.least() <= indent
-  }) else tiers.find_where(tier => tier.at == column)
+  }) else tiers.find_where(tier => tier.at == column and not tier.holds_panels)
 }
 
 // Whether a cell is a heading whose indent fits none of those in its column. Accounts indent their
@@ -57,6 +87,7 @@ pub spec fn is_stray(cells: [List<Text>], plan: Layout, lines: Kinds, at: Positi
   is_filled(cells, at)
     and lines.rows.get(at.row) == Kind.data
     and (any tier in plan.heading_columns { tier.at == at.column and tier.indent is not none })
+    and not reads_as_panel(cells, at, plan.heading_columns, lines)
     and not fits_a_tier(plan.heading_columns, at.column, indent_at(cells, at))
     and label_for(tidied(cells[at.row][at.column]), patterns_for(plan.subtotal_rows)).mark is none
 }
@@ -81,6 +112,7 @@ pub fn stray_rows(cells: [List<Text>], plan: Layout, lines: Kinds, column: Size)
 
     text = text_at(cells, row, column)
     if kind is not :data or is_blank(text) { continue }
+    if is_panel(cells, Position { row, column }, tiers, lines) { continue }
     indent = grid.indent(text)
     if tiers.any(tier => tier.at == column and tier.indent is some(own) and own.has(indent)) {
       continue
