@@ -75,6 +75,9 @@ pub type Problem =
   | missing_heading(Text, Direction, List<Size>)
   // In this column, the headings on these rows have an indent that fits no tier.
   | stray_indent(Size, List<Size>)
+  // In this column, the panels on these rows reach no data or subtotal cell. Each is likely to be a
+  // footer, or the upper of two panel headings.
+  | empty_panel(Size, List<Size>)
 
 pub Problem is Shown {
   fn text(self) -> Text {
@@ -94,6 +97,7 @@ pub Problem is Shown {
       }
       :stray_indent(column, rows) =>
         in_column(column, rows, "has a stray indent", "have stray indents")
+      :empty_panel(column, rows) => in_column(column, rows, "is an empty panel", "are empty panels")
     }
   }
 }
@@ -233,6 +237,13 @@ pub fn inspect(cells: [List<Text>], plan: Layout) -> Table fails LayoutError {
     rules.reports_strays(result.problems, cells, plan, kinds.of_lines(cells, plan))
   }
 
+  // So are the panels that reach no record or subtotal.
+  claim if succeeds {
+    rules.reports_empty_panels(
+      result.problems, plan.heading_columns, result.row_headings, result.records, result.subtotals,
+    )
+  }
+
   // A marked cell is a subtotal, and covers just the lines of data that its marks say.
   claim if succeeds {
     unmarked = kinds.of_lines(cells, plan)
@@ -273,12 +284,14 @@ pub fn inspect(cells: [List<Text>], plan: Layout) -> Table fails LayoutError {
 
   records = records_of(account.data, rows, columns)
   proof bands_share_no_tier(rows, columns, plan.heading_columns, plan.heading_rows)
+  panels = empty_panels(plan.heading_columns, rows, records, subtotals)
   early_rows = missing_headings(records, rows, :row, plan.heading_columns)
   early_columns = missing_headings(records, columns, :column, plan.heading_rows)
   spec (in_rows, in_columns) = (early_rows, early_columns)
   problems = row_covers.unused.map(mark => Problem.unused_mark(:row, mark))
     + column_covers.unused.map(mark => Problem.unused_mark(:column, mark))
     + strays
+    + panels
     + early_rows
     + early_columns
     + ambiguities(records, rows, columns)
@@ -389,6 +402,57 @@ fn stray_indents(cells: [List<Text>], plan: Layout, lines: kinds.Kinds) -> List<
   }
 
   problems
+}
+
+fn empty_panels(
+  tiers: [Tier],
+  side: Band,
+  records: [Record],
+  subtotals: [Subtotal],
+) -> List<Problem> {
+  proved require every heading in side.headings { heading.first <= heading.last < side.over.size }
+  proved require every record in records { record.at.row < side.over.size }
+  proved require every total in subtotals { total.cell.at.row < side.over.size }
+
+  claim rules.reports_empty_panels(result, tiers, side.headings, records, subtotals)
+  claim every problem in result { problem is :empty_panel(_, _) }
+
+  var problems = List<Problem>()
+  for depth, tier in tiers {
+    invariant rules.reports_empty_panels(
+      problems,
+      tiers[..depth],
+      side.headings,
+      records,
+      subtotals,
+    )
+
+    if not tier.holds_panels { continue }
+    is_used = rows_with_figures(side.over.size, records, subtotals)
+    rows = side.headings
+      .filter(panel => panel.tier == tier.name and not is_used[panel.first..=panel.last].has(true))
+      .map(panel => panel.first)
+    if not rows.is_empty() { problems.push(:empty_panel(tier.at, rows)) }
+  }
+
+  problems
+}
+
+fn rows_with_figures(row_count: Size, records: [Record], subtotals: [Subtotal]) -> List<Bool> {
+  proved require every record in records { record.at.row < row_count }
+  proved require every total in subtotals { total.cell.at.row < row_count }
+
+  claim result.size == row_count
+  claim every row, is_used in result {
+    is_used
+      == ((any record in records { record.at.row == row })
+        or any total in subtotals { total.cell.at.row == row })
+  }
+
+  var is_used = List.filled(row_count, false)
+  for record in records { is_used[record.at.row] = true }
+  for total in subtotals { is_used[total.cell.at.row] = true }
+  is_used
 }
 
 fn missing_headings(

@@ -170,6 +170,54 @@ pub spec fn lists_stray(problems: [Problem], at: Position) -> Bool {
   }
 }
 
+// Whether a tier has a heading that starts on this row, and reaches no record or subtotal.
+pub spec fn heads_nothing(
+  tier: Tier,
+  row: Size,
+  headings: [Frozen<Heading>],
+  records: [Record],
+  subtotals: [Subtotal],
+) -> Bool {
+  any heading in headings {
+    heading.tier == tier.name
+      and heading.first == row
+      and (every record in records { not heading.value.reaches(record.at.row) })
+      and every total in subtotals { not heading.value.reaches(total.cell.at.row) }
+  }
+}
+
+// Each empty panel is in a problem for its column, and no other row is.
+pub spec fn reports_empty_panels(
+  problems: [Problem],
+  tiers: [Tier],
+  headings: [Frozen<Heading>],
+  records: [Record],
+  subtotals: [Subtotal],
+) -> Bool {
+  (every tier in tiers {
+    every row: Size {
+      if tier.holds_panels and heads_nothing(tier, row, headings, records, subtotals) {
+        lists_panel(problems, tier.at, row)
+      }
+    }
+  })
+    and every problem in problems {
+      if problem is :empty_panel(column, rows) {
+        rows.size > 0 and any tier in tiers {
+          tier.holds_panels
+            and tier.at == column
+            and every row in rows { heads_nothing(tier, row, headings, records, subtotals) }
+        }
+      }
+    }
+}
+
+pub spec fn lists_panel(problems: [Problem], column: Size, row: Size) -> Bool {
+  any problem in problems {
+    problem is :empty_panel(own, rows) and own == column and rows.has(row)
+  }
+}
+
 // The subtotals are the cells on marked lines, and each covers just what its marks say.
 pub spec fn follows_marks(
   found: Table,
@@ -246,7 +294,8 @@ pub spec fn reports_bad_subtotals(problems: [Problem], subtotals: [Subtotal]) ->
         :unchecked_subtotal(at, cell) => any total in subtotals {
           total.cell.at == at and total.verdict == :not_a_number(cell)
         }
-        :ambiguous(_) | :unused_mark(_, _) | :missing_heading(_, _, _) | :stray_indent(_, _) => true
+        :ambiguous(_) | :unused_mark(_, _) | :missing_heading(_, _, _) => true
+        :stray_indent(_, _) | :empty_panel(_, _) => true
       }
     }
 }

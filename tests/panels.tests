@@ -1,4 +1,4 @@
-import unstack { Layout, Table, Tier }
+import unstack { Layout, Problems, Table, Tier }
 import ./helpers { covers, places, problems, shown, stacked, with_indents }
 
 const sex = Tier { name: "sex", at: 0, holds_panels: true }
@@ -36,6 +36,40 @@ test "a heading with no figures is a panel, whatever its indent" {
   found = unstack.read(with_indents(ages), by_age)
   expect_ages(found)
   expect covers(found)[1] == "B9 [5, 6, 7] x [1]"
+}
+
+test "a footer is an empty panel, unless it's a note" {
+  cells = with_indents(ages + "\nFigures are provisional")
+  found = unstack.inspect(cells, by_age)
+  expect_ages(found)
+  expect problems(found) == ["row 10 is an empty panel in column A"]
+  expect unstack.read(cells, by_age) fails Problems { all } and all == [:empty_panel(0, [9])]
+
+  noted = unstack.read(cells, Layout { ..by_age, note_prefixes: ["Figures"] })
+  expect places(noted.notes) == "A10"
+}
+
+test "the empty panels are reported together, and one with just a subtotal isn't empty" {
+  cells = with_indents("""
+           | 2023
+    Adults
+    Adults
+    Men
+    Young  | 1
+    Men
+    Women
+    Unit   | %
+    Others
+    Total  | 0
+    """)
+  expect problems(unstack.inspect(cells, Layout { ..by_age, note_rows: [7] }))
+    == ["rows 2, 7 are empty panels in column A"]
+}
+
+test "a panel is empty if its parent ends before its figures" {
+  cells = with_indents("| | 2023\nNorth | Men\nSouth | Young | 1")
+  layout = headed_by([Tier { name: "region", at: 0 }, Tier { ..sex, at: 1 }, Tier { ..age, at: 1 }])
+  expect unstack.inspect(cells, layout).problems == [:empty_panel(1, [1])]
 }
 
 test "panels may stand over indented tiers" {
