@@ -4,9 +4,10 @@
 import decimal
 import random
 import unstack {
-  Direction, Figures, Fixed, Heading, Layout, Mark, Position, Problem, Problems, Table, Tier,
-  Verdict,
+  Direction, Figures, Fixed, Heading, Indent, Layout, Mark, Position, Problem, Problems, Table,
+  Tier, Verdict,
 }
+import ./helpers { covers, shown }
 
 // There are few labels, so that they often repeat. T, S, G and N mark subtotals, in either case,
 // and with or without a footnote.
@@ -38,6 +39,8 @@ data Sample {
   across: Side,
   prefixes: List<Text>,
   figures: Figures,
+  // These are for the cells in columns whose tiers give an indent.
+  indents: Map<Position, Size> = Map(),
 }
 
 fn pick(edit rng: random.Rng, choices: [Text]) -> Text { choices[rng.below(choices.size)] }
@@ -107,6 +110,55 @@ fn random_sample(edit rng: random.Rng) -> Sample {
   Sample { grid, down, across, prefixes, figures }
 }
 
+// Moves the tiers of row headings into each other's columns, and indents what's written there.
+fn shared_sample(edit rng: random.Rng) -> Sample {
+  var sample = random_sample(edit rng)
+  while sample.across.tiers.is_empty() { sample = random_sample(edit rng) }
+  before = sample.across.tiers.map(tier => tier.at)
+  homes = before.first_items(1 + rng.below(2))
+  for edit tier in sample.across.tiers { tier.at = homes[rng.below(homes.size)] }
+
+  // A column that lost its tier may now be data, so it's given values in place of its labels.
+  for column in before.filter(at => not sample.across.has_tier(at)) {
+    for row, edit texts in sample.grid {
+      if not sample.down.has_tier(row) { texts[column] = pick(edit rng, values) }
+    }
+  }
+
+  for column in homes.filter(at => sample.across.has_tier(at)) {
+    count = sample.across.tiers.count(tier => tier.at == column)
+    has_panels = count > 1 and rng.below(2) == 0
+    gives_indents = count - Int(has_panels) > 1 or rng.below(2) == 0
+    var is_first = true, least = rng.below(2)
+    for edit tier in sample.across.tiers {
+      if tier.at != column { continue }
+      tier.holds_panels = has_panels and is_first
+      is_first = false
+      if tier.holds_panels or not gives_indents { continue }
+      most = least + rng.below(2)
+      tier.indent = if most == least { Indent.exactly(least) } else { :between(least, most) }
+      least = most + 1 + rng.below(2)
+    }
+
+    for row, edit texts in sample.grid {
+      if gives_indents {
+        sample.indents[Position { row, column }] = rng.below(least + 1)
+      }
+
+      if sample.down.has_tier(row) or rng.below(4) > 0 { continue }
+
+      // A row with just a heading, or with that and notes.
+      for at, edit text in texts {
+        if not sample.across.has_tier(at) and not sample.across.is_note(at) { text = "" }
+      }
+
+      texts[column] = pick(edit rng, labels)
+    }
+  }
+
+  sample
+}
+
 fn Sample.layout(self) -> Layout {
   Layout {
     heading_rows: @down.tiers,
@@ -142,7 +194,7 @@ fn Sample.written(self, edit rng: random.Rng) -> List<List<Text>> {
       texts.truncate((texts.find_last_where(text => text != "") else -1) + 1)
     }
 
-    for edit text in texts {
+    for column, edit text in texts {
       spelled = if labels.has(text) {
         gap = pick(edit rng, [" ", "  ", "\r\n", "\u{a0}"])
         text.replace(" ", gap).replace("é", pick(edit rng, ["é", "e\u{301}"]))
@@ -151,7 +203,14 @@ fn Sample.written(self, edit rng: random.Rng) -> List<List<Text>> {
       }
 
       margins: List<Text> = ["", "", "", " ", "\t", "\u{a0}", "\u{feff}", "\u{200b} "]
-      text = pick(edit rng, margins) + spelled + pick(edit rng, margins)
+      before = if @indents.get(Position { row, column }) is some(indent) {
+        spaces: List<Text> = [" ", " ", "\t", "\u{a0}", "\u{feff} ", " \u{200b}"]
+        List.filled_by(indent, _ => pick(edit rng, spaces)).join("")
+      } else {
+        pick(edit rng, margins)
+      }
+
+      text = before + spelled + pick(edit rng, margins)
     }
   }
 
@@ -177,18 +236,51 @@ fn Sample.with_footnotes(self) -> Side {
   Side { ..@down, notes: @down.notes + footnotes }
 }
 
+fn Sample.has_figures(self, row: Size) -> Bool {
+  not @with_footnotes().is_note(row) and indexes(@across.size).any(column => {
+    @grid[row][column] != "" and not @across.has_tier(column) and not @across.is_note(column)
+  })
+}
+
+fn indents_of(tier: Tier) -> List<Size> {
+  match tier.indent {
+    some(:exactly(only)) => [only]
+    some(:between(least, most)) => indexes(most + 1).filter(indent => indent >= least)
+    none => []
+  }
+}
+
+// Returns the tier of a cell in a column of row headings, and whether its indent is a stray.
+fn Sample.place(self, at: Position) -> (Tier, Bool) {
+  sharing = @across.tiers.filter(tier => tier.at == at.column)
+  if sharing[0].holds_panels and not @has_figures(at.row) { return (sharing[0], false) }
+  others = sharing.filter(tier => not tier.holds_panels)
+  indent = @indents.get(at) else return (others[0], false)
+  if others.first_where(tier => indents_of(tier).has(indent)) is some(tier) { return (tier, false) }
+  (others.last_where(tier => indents_of(tier).all(own => own < indent)) else others[0], true)
+}
+
+fn Sample.row_label(self, row: Size, tier: Tier) -> Text {
+  if @place(Position { row, column: tier.at }).0 == tier { @grid[row][tier.at] } else { "" }
+}
+
 // A line that isn't a tier, a note or a spacer, with its heading in each tier.
 data Line { at: Size, path: List<Text> }
 
 // Copies the line before, until a tier says something new. From there on, nothing is copied.
-fn lines_of(grid: [List<Text>], side: Side, across: Side) -> List<Line> {
+fn lines_of(
+  grid: [List<Text>],
+  side: Side,
+  across: Side,
+  label: fn(Size, Tier) -> Text,
+) -> List<Line> {
   var lines = List<Line>(), path = List.filled(across.tiers.size, Text(""))
   for at in 0..side.size {
     is_spacer = indexes(across.size).all(other => grid[at][other] == "" or across.is_note(other))
     if is_spacer or side.is_note(at) or side.has_tier(at) { continue }
     var is_new = false
     for depth, tier in across.tiers {
-      text = grid[at][tier.at]
+      text = label(at, tier)
       if text != "" and text != path[depth] { is_new = true }
       if is_new { path[depth] = text }
     }
@@ -361,6 +453,32 @@ fn missing_headings(
   problems
 }
 
+fn Sample.stray_indents(self, rows: [Line]) -> List<Problem> {
+  indexes(@across.size).filter(column => @across.has_tier(column)).filter_map(column => {
+    strays = rows.map(row => row.at).filter(row => {
+      at = Position { row, column }
+      @text(at) != "" and @place(at).1 and not is_marked(@text(at), @down)
+    })
+
+    if strays.is_empty() { none } else { Problem.stray_indent(column, strays) }
+  })
+}
+
+fn Sample.empty_panels(self, rows: [Line]) -> List<Problem> {
+  @across.tiers.filter(tier => tier.holds_panels).filter_map(tier => {
+    empty = headings_of(rows, @across.tiers, :row).filter(panel => {
+      panel.tier == tier.name
+        and not rows.any(row => panel.first <= row.at <= panel.last and @has_figures(row.at))
+    })
+
+    if empty.is_empty() {
+      none
+    } else {
+      Problem.empty_panel(tier.at, empty.map(panel => panel.first))
+    }
+  })
+}
+
 fn places_in(text: Str) -> Int { text.cut('.').1?.size else 0 }
 
 fn hundredths(text: Str) -> Int? {
@@ -397,8 +515,8 @@ fn Sample.verdict(self, total: Position, rows: [Size], columns: [Size]) -> Verdi
 fn expect_as_modeled(sample: Sample, found: Table) {
   (grid, down, across) = (sample.grid, sample.with_footnotes(), sample.across)
   turned = List.filled_by(across.size, column => grid.map(row => row[column]))
-  rows = lines_of(grid, down, across)
-  columns = lines_of(turned, across, down)
+  rows = lines_of(grid, down, across, (row, tier) => sample.row_label(row, tier))
+  columns = lines_of(turned, across, down, (column, tier) => grid[tier.at][column])
   expect found.row_headings.map(each => each.value) == headings_of(rows, across.tiers, :row)
   expect found.column_headings.map(each => each.value) == headings_of(columns, down.tiers, :column)
 
@@ -429,6 +547,8 @@ fn expect_as_modeled(sample: Sample, found: Table) {
 
   var problems = unused_marks(rows, down).map(mark => Problem.unused_mark(:row, mark))
     + unused_marks(columns, across).map(mark => Problem.unused_mark(:column, mark))
+    + sample.stray_indents(rows)
+    + sample.empty_panels(rows)
     + missing_headings(rows, records.map(record => record.0.row), across.tiers, :row)
     + missing_headings(columns, records.map(record => record.0.column), down.tiers, :column)
   for (at, _, path) in records {
@@ -464,6 +584,7 @@ fn expect_no_harm(sample: Sample, found: Table) {
     for at, child in headings {
       expect grid[child.at.row][child.at.column] == child.text
       for outer in headings[..at] {
+        expect outer.at != child.at
         is_inside = outer.first <= child.first and child.last <= outer.last
         is_apart = outer.last < child.first or child.last < outer.first
         expect is_apart or (is_inside and outer.tier != child.tier)
@@ -472,24 +593,83 @@ fn expect_no_harm(sample: Sample, found: Table) {
   }
 }
 
+fn expect_read_rightly(sample: Sample, edit rng: random.Rng) {
+  (cells, layout) = (sample.written(edit rng), sample.layout())
+  found = unstack.inspect(cells, layout)
+  expect_as_modeled(sample, found)
+  expect_no_harm(sample, found)
+  for cell in found.heading_cells + found.notes {
+    expect cell.text == cells[cell.at.row][cell.at.column]
+  }
+
+  if found.problems.is_empty() {
+    expect unstack.read(cells, layout) == found
+  } else {
+    expect unstack.read(cells, layout) fails Problems { all } and all == found.problems
+  }
+}
+
 test "random grids are read as the model reads them" (seed: u64) {
   var rng = random.new(seed)
-  for _ in 0..10 {
-    sample = random_sample(edit rng)
-    (cells, layout) = (sample.written(edit rng), sample.layout())
-    found = unstack.inspect(cells, layout)
-    expect_as_modeled(sample, found)
-    expect_no_harm(sample, found)
-    for cell in found.heading_cells + found.notes {
-      expect cell.text == cells[cell.at.row][cell.at.column]
-    }
+  for _ in 0..10 { expect_read_rightly(random_sample(edit rng), edit rng) }
+}
 
-    if found.problems.is_empty() {
-      expect unstack.read(cells, layout) == found
-    } else {
-      expect unstack.read(cells, layout) fails Problems { all } and all == found.problems
+test "random grids with indents and panels are read as the model reads them" (seed: u64) {
+  var rng = random.new(seed)
+  for _ in 0..5 { expect_read_rightly(shared_sample(edit rng), edit rng) }
+}
+
+// Reads the grid with two blank columns after each of its own. If it's split, each tier of row
+// headings gets one of those three to itself, so the other cells are in the same places either way.
+fn Sample.read_widened(self, cells: [List<Text>], is_split: Bool) -> Table {
+  var tiers = copy @across.tiers
+  for depth, edit tier in tiers {
+    plain = Tier { name: tier.name, at: 3 * tier.at + depth, may_start_late: tier.may_start_late }
+    tier = if is_split { plain } else { Tier { ..tier, at: 3 * tier.at } }
+  }
+
+  var wide = List.filled(cells.size, List.filled(3 * @across.size, Text("")))
+  for row, texts in cells {
+    for column, text in texts {
+      owner = if @across.has_tier(column) { @place(Position { row, column }).0.name } else { "" }
+      wide[row][tiers.first_where(tier => tier.name == owner)?.at else (3 * column)] = text
     }
   }
+
+  unstack.inspect(wide, Layout {
+    ..@layout(),
+    heading_columns: tiers,
+    note_columns: @across.notes.map(column => Size(3 * column)),
+    subtotal_columns: @across.marks.map(mark => {
+      :fixed(Fixed { at, first, last }) = mark else return mark
+      :fixed(Fixed { at: 3 * at, first: 3 * first, last: 3 * last })
+    }),
+  })
+}
+
+test "a shared column reads as it would with each tier in its own" (seed: u64) {
+  var rng = random.new(seed)
+  for _ in 0..5 {
+    sample = shared_sample(edit rng)
+    cells = sample.written(edit rng)
+    (together, apart) = (sample.read_widened(cells, false), sample.read_widened(cells, true))
+    expect without_places(together) == without_places(apart)
+    expect together.problems.filter(each => each is not :stray_indent(_, _) | :empty_panel(_, _))
+      == apart.problems
+  }
+}
+
+// All that a table says, but for its problems and the columns where its text is written.
+fn without_places(found: Table) -> List<Text> {
+  shown(found.records)
+    + shown(found.subtotals.map(total => total.cell))
+    + covers(found)
+    + found.subtotals.map(total => "{total.verdict}")
+    + (found.row_headings + found.column_headings).map(heading => {
+      "{heading.tier} {heading.text} {heading.first} {heading.last}"
+    })
+    + found.heading_cells.map(cell => "heading {cell.at.row} {cell.text}")
+    + found.notes.map(cell => "note {cell.at.row} {cell.text}")
 }
 
 // Otherwise a change to the generator could leave the model with nothing to compare.
@@ -511,4 +691,26 @@ test "random grids have every kind of verdict and problem, and some have no prob
     "agrees", "ambiguous", "differs", "missing_heading", "no problem", "not_a_number",
     "unused_mark", "withheld", "within_rounding",
   ]
+}
+
+test "random shared columns have strays, empty panels and three tiers, and some have no problem" {
+  var rng = random.new(1), seen = Set<Text>()
+  for _ in 0..300 {
+    sample = shared_sample(edit rng)
+    found = unstack.inspect(sample.written(edit rng), sample.layout())
+    if found.problems.is_empty() and not found.records.is_empty() { seen.add("no problem") }
+    for problem in found.problems {
+      if problem is :stray_indent(_, _) { seen.add("stray_indent") }
+      if problem is :empty_panel(_, _) { seen.add("empty_panel") }
+    }
+
+    for record in found.records {
+      columns = record.headings.map(heading => heading.at.column)
+      if columns.count(column => column == sample.across.tiers[0].at) == 3 {
+        seen.add("three tiers")
+      }
+    }
+  }
+
+  expect seen.keys().sorted() == ["empty_panel", "no problem", "stray_indent", "three tiers"]
 }
