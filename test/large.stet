@@ -74,6 +74,33 @@ fn untidy(countries: Int) -> List<List<Text>> {
   grid
 }
 
+// Each panel has ten regions, each with its own total over eight towns. Every other town is a
+// stray.
+fn in_one_column(panels: Int, years: Int) -> List<List<Text>> {
+  var grid: List<List<Text>> = [[Text("")].list() + List.filled_by(years, year => Text("{year}"))]
+  for panel in 0..panels {
+    grid.push(["panel {panel}"])
+    for region in 0..10 {
+      grid.push([Text("region {region}")].list() + List.filled(years, Text("8")))
+      for town in 0..8 {
+        grid.push([" ".repeat(2 + town % 2) + "town {town}"].list() + List.filled(years, Text("1")))
+      }
+    }
+  }
+
+  grid
+}
+
+const shared_layout = Layout {
+  heading_rows: [Tier { name: "year", at: 0 }],
+  heading_columns: [
+    Tier { name: "panel", at: 0, holds_panels: true },
+    Tier { name: "region", at: 0, indent: :exactly(0) },
+    Tier { name: "town", at: 0, indent: :exactly(2) },
+  ],
+  subtotal_rows: [:unlabeled],
+}
+
 fn timed(name: Str, grid: [List<Text>], plan: Layout) -> Table {
   start = Clock.monotonic()
   found = tasks.isolated(limits: limits, () => unstack.inspect(grid, plan))
@@ -103,6 +130,12 @@ fn main() -> u8 {
 
   [:missing_heading(_, :row, rows)] = late.problems else return 1
   if late.records.size != 100_000 or rows.size != 50_000 { return 1 }
+
+  for (name, panels, years) in [("shared block", 125, 100), ("shared tall", 5_500, 1)] {
+    found = timed(name, in_one_column(panels, years), shared_layout)
+    [:stray_indent(0, strays)] = found.problems else return 1
+    if found.records.size != 80 * panels * years or strays.size != 40 * panels { return 1 }
+  }
 
   // The mark should have been :section, so every total covers the whole table, and is wrong.
   items = List.filled_by(
