@@ -287,7 +287,7 @@ pub fn inspect(cells: [List<Text>], plan: Layout) -> Table fails LayoutError {
   panels = empty_panels(plan.heading_columns, rows, records, subtotals)
   early_rows = missing_headings(records, rows, :row, plan.heading_columns)
   early_columns = missing_headings(records, columns, :column, plan.heading_rows)
-  spec (in_rows, in_columns) = (early_rows, early_columns)
+  spec (in_rows, in_columns, of_strays, of_panels) = (early_rows, early_columns, strays, panels)
   problems = row_covers.unused.map(mark => Problem.unused_mark(:row, mark))
     + column_covers.unused.map(mark => Problem.unused_mark(:column, mark))
     + strays
@@ -298,6 +298,7 @@ pub fn inspect(cells: [List<Text>], plan: Layout) -> Table fails LayoutError {
     + bad_subtotals(subtotals)
   proof stay_reported(in_rows, problems, records, left.headings, :row, plan.heading_columns)
   proof stay_reported(in_columns, problems, records, top.headings, :column, plan.heading_rows)
+  proof strays_stay_reported(of_strays, problems, cells, plan, before)
   found = Table {
     records,
     subtotals,
@@ -308,6 +309,7 @@ pub fn inspect(cells: [List<Text>], plan: Layout) -> Table fails LayoutError {
     problems,
   }
 
+  proof panels_stay_reported(of_panels, found, plan.heading_columns)
   proof marks_are_followed(found, plan, left, top, row_covers, column_covers, before, lines)
   proof no_record_is_marked(found, plan, left, top)
   proof covered_cells_are_data(found, plan, left, top, row_covers, column_covers, before, lines)
@@ -428,14 +430,38 @@ fn empty_panels(
     )
 
     if not tier.holds_panels { continue }
-    is_used = rows_with_figures(side.over.size, records, subtotals)
-    rows = side.headings
-      .filter(panel => panel.tier == tier.name and not is_used[panel.first..=panel.last].has(true))
-      .map(panel => panel.first)
+    rows = unused_headings(tier, side, records, subtotals)
     if not rows.is_empty() { problems.push(:empty_panel(tier.at, rows)) }
   }
 
   problems
+}
+
+// Returns the first row of each heading in a tier that reaches no record or subtotal.
+fn unused_headings(tier: Tier, side: Band, records: [Record], subtotals: [Subtotal]) -> List<Size> {
+  proved require every heading in side.headings { heading.first <= heading.last < side.over.size }
+  proved require every record in records { record.at.row < side.over.size }
+  proved require every total in subtotals { total.cell.at.row < side.over.size }
+
+  claim every row: Size {
+    result.has(row) == rules.heads_nothing(tier, row, side.headings, records, subtotals)
+  }
+
+  is_used = rows_with_figures(side.over.size, records, subtotals)
+  var rows = List<Size>()
+  for index, heading in side.headings {
+    invariant every row: Size {
+      rows.has(row) == rules.heads_nothing(tier, row, side.headings[..index], records, subtotals)
+    }
+
+    if heading.tier != tier.name { continue }
+    is_empty = not is_used[heading.first..=heading.last].has(true)
+    prove is_empty == every row in heading.first..heading.last + 1 { not is_used[row] }
+    prove is_empty == rules.reaches_no_cell(heading.value, records, subtotals)
+    if is_empty { rows.push(heading.first) }
+  }
+
+  rows
 }
 
 fn rows_with_figures(row_count: Size, records: [Record], subtotals: [Subtotal]) -> List<Bool> {

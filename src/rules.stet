@@ -178,12 +178,18 @@ pub spec fn heads_nothing(
   records: [Record],
   subtotals: [Subtotal],
 ) -> Bool {
+  opaque
   any heading in headings {
     heading.tier == tier.name
       and heading.first == row
-      and (every record in records { not heading.value.reaches(record.at.row) })
-      and every total in subtotals { not heading.value.reaches(total.cell.at.row) }
+      and reaches_no_cell(heading.value, records, subtotals)
   }
+}
+
+pub spec fn reaches_no_cell(heading: Heading, records: [Record], subtotals: [Subtotal]) -> Bool {
+  opaque
+  (every record in records { not heading.reaches(record.at.row) })
+    and every total in subtotals { not heading.reaches(total.cell.at.row) }
 }
 
 // Each empty panel is in a problem for its column, and no other row is.

@@ -61,6 +61,34 @@ proof fn stay_reported(
   claim rules.reports_missing_headings(all, records, headings, direction, tiers)
 }
 
+proof fn strays_stay_reported(
+  own: [Problem],
+  all: [Problem],
+  cells: [List<Text>],
+  plan: Layout,
+  lines: kinds.Kinds,
+) {
+  require rules.reports_strays(own, cells, plan, lines)
+  require every problem in own { all.has(problem) }
+  require every problem in all {
+    if problem is :stray_indent(_, _) { own.has(problem) }
+  }
+
+  claim rules.reports_strays(all, cells, plan, lines)
+}
+
+proof fn panels_stay_reported(own: [Problem], found: Table, tiers: [Tier]) {
+  require rules.reports_empty_panels(own, tiers, found.row_headings, found.records, found.subtotals)
+  require every problem in own { found.problems.has(problem) }
+  require every problem in found.problems {
+    if problem is :empty_panel(_, _) { own.has(problem) }
+  }
+
+  claim rules.reports_empty_panels(
+    found.problems, tiers, found.row_headings, found.records, found.subtotals,
+  )
+}
+
 spec fn has_role(at: Position, wanted: kinds.Role, lines: kinds.Kinds) -> Bool {
   at.row < lines.rows.size
     and at.column < lines.columns.size
