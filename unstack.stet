@@ -6,7 +6,7 @@ pub module
 must not panic
 must terminate
 
-part src/proofs/unstack
+part src/proofs/unstack, src/proofs/sharing
 
 import ./src/ambiguity
 import ./src/audit { Auditor, Tally }
@@ -212,6 +212,11 @@ pub fn inspect(cells: [List<Text>], plan: Layout) -> Table fails LayoutError {
     )
   }
 
+  // So where tiers share a column, no heading is lost or doubled, and no panel has figures beside
+  // it.
+  claim if succeeds { rules.puts_each_in_one_tier(result, plan) }
+  claim if succeeds { rules.finds_panels(result, plan) }
+
   // A record or a subtotal has just the headings that reach it.
   claim if succeeds { rules.attaches_headings(result) }
 
@@ -310,6 +315,8 @@ pub fn inspect(cells: [List<Text>], plan: Layout) -> Table fails LayoutError {
   }
 
   proof panels_stay_reported(of_panels, found, plan.heading_columns)
+  proof headings_are_in_one_tier(found, cells, plan, before)
+  proof panels_have_no_figures(found, cells, plan, before)
   proof marks_are_followed(found, plan, left, top, row_covers, column_covers, before, lines)
   proof no_record_is_marked(found, plan, left, top)
   proof covered_cells_are_data(found, plan, left, top, row_covers, column_covers, before, lines)

@@ -4,11 +4,11 @@ import ../unstack { Problem, Record, Subtotal, Table }
 import ./audit { Value }
 import ./band { Band }
 import ./figure { Figure }
-import ./grid { Position, is_filled, trim }
+import ./grid { Cell, Position, is_filled, tidied, trim }
 import ./heading { Heading, is_reached, names_of, share_parents }
 import ./kinds { Kinds, is_note, is_on_tier }
 import ./label { is_increasing, label_for, patterns_for }
-import ./layout { Direction, Layout, Mark, Tier, is_fixed }
+import ./layout { Direction, Layout, Mark, Tier, is_fixed, is_tier }
 import ./marks { are_covered, is_total }
 import ./sharing { is_stray }
 
@@ -143,6 +143,41 @@ pub spec fn lists_line(problems: [Problem], tier: Text, direction: Direction, li
       and side == direction
       and lines.has(line)
   }
+}
+
+// No cell is written down as two headings, and none that heads a row is left out of every tier.
+pub spec fn puts_each_in_one_tier(found: Table, plan: Layout) -> Bool {
+  (every a in 0..found.row_headings.size {
+    every b in 0..a { found.row_headings[a].at != found.row_headings[b].at }
+  })
+    and every cell in found.heading_cells {
+      is_tier(plan.heading_rows, cell.at.row) or is_in_a_tier(cell, found.row_headings)
+    }
+}
+
+// Only the tests show that a cell which isn't blank is never tidied to nothing.
+pub spec fn is_in_a_tier(cell: Cell, headings: [Frozen<Heading>]) -> Bool {
+  tidied(cell.text) == "" or any heading in headings {
+    heading.at.column == cell.at.column
+      and heading.value.reaches(cell.at.row)
+      and heading.text == tidied(cell.text)
+  }
+}
+
+// In a column that has panels, they're just the headings whose rows have no record or subtotal.
+pub spec fn finds_panels(found: Table, plan: Layout) -> Bool {
+  every tier in plan.heading_columns {
+    every heading in found.row_headings {
+      if tier.holds_panels and heading.at.column == tier.at {
+        (heading.tier == tier.name) == not has_figures(found, heading.at.row)
+      }
+    }
+  }
+}
+
+pub spec fn has_figures(found: Table, row: Int) -> Bool {
+  (any record in found.records { record.at.row == row })
+    or any total in found.subtotals { total.cell.at.row == row }
 }
 
 // Each heading with a stray indent is in a problem for its column, and no other cell is.

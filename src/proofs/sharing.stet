@@ -1,0 +1,163 @@
+// Gets from the rule that gives each heading its tier to what a caller sees of a shared column.
+
+part of unstack
+
+// The kinds are those from before any line was marked.
+spec fn has_kinds(cells: [List<Text>], plan: Layout, lines: kinds.Kinds) -> Bool {
+  lines.rows.size == cells.size
+    and (every texts in cells { texts.size <= lines.columns.size })
+    and (every row, kind in lines.rows {
+      (kind is :tier) == layout.is_tier(plan.heading_rows, row)
+    })
+    and (every column, kind in lines.columns {
+      (kind is :tier) == layout.is_tier(plan.heading_columns, column)
+    })
+    and is_unmarked(lines)
+    and every at: Position {
+      if grid.is_filled(cells, at) {
+        (lines.rows[at.row] is :aside or lines.columns[at.column] is :aside)
+          == kinds.is_note(cells, plan, at)
+      }
+    }
+}
+
+proof fn one_tier_takes_it(tiers: [Tier], column: Size, indent: Size, is_a_panel: Bool) {
+  require layout.can_share(tiers), layout.is_tier(tiers, column)
+  require if is_a_panel {
+    any tier in tiers { tier.at == column and tier.holds_panels }
+  }
+
+  claim any depth in 0..tiers.size {
+    tiers[depth].at == column and sharing.takes(tiers, depth, indent, is_a_panel)
+  }
+
+  inner = tiers.find_last_where(tier => {
+    tier.at == column and tier.indent is some(own) and own.least() <= indent
+  })
+
+  outer = tiers.find_where(tier => tier.at == column and not tier.holds_panels)
+  if not is_a_panel {
+    prove outer is not none
+    prove (inner else outer) is some(depth) and sharing.takes(tiers, depth, indent, false)
+  }
+}
+
+proof fn no_two_tiers_take_it(tiers: [Tier], indent: Size, is_a_panel: Bool, a: Int, b: Int) {
+  require layout.can_share(tiers), 0 <= b < a < tiers.size, tiers[a].at == tiers[b].at
+  claim not (sharing.takes(tiers, a, indent, is_a_panel)
+    and sharing.takes(tiers, b, indent, is_a_panel))
+}
+
+proof fn headings_are_in_one_tier(
+  found: Table,
+  cells: [List<Text>],
+  plan: Layout,
+  lines: kinds.Kinds,
+) {
+  require layout.can_share(plan.heading_columns), layout.have_own_names(plan.heading_columns)
+  require has_kinds(cells, plan, lines), rules.sorts_cells(found, cells, plan)
+  require heading.are_right(found.row_headings, cells, :row, plan.heading_columns, lines)
+  claim rules.puts_each_in_one_tier(found, plan)
+
+  (tiers, headings) = (plan.heading_columns, found.row_headings)
+  prove every a in 0..headings.size {
+    every b in 0..a { headings[a].at != headings[b].at }
+  } by {
+    are_written_apart(headings, cells, tiers, lines, a, b)
+  }
+
+  prove every cell in found.heading_cells {
+    if not layout.is_tier(plan.heading_rows, cell.at.row) { rules.is_in_a_tier(cell, headings) }
+  } by {
+    cell_is_in_a_tier(cell, headings, cells, tiers, lines)
+  }
+}
+
+proof fn are_written_apart(
+  headings: [Frozen<Heading>],
+  cells: [List<Text>],
+  tiers: [Tier],
+  lines: kinds.Kinds,
+  a: Int,
+  b: Int,
+) {
+  require layout.can_share(tiers), 0 <= b < a < headings.size
+  require heading.are_written(headings, cells, :row, tiers, lines),
+    heading.are_in_order(headings, tiers)
+  claim headings[a].at != headings[b].at
+
+  at = headings[a].at
+  (inner, outer) = (headings[a].value.depth(tiers), headings[b].value.depth(tiers))
+  if at == headings[b].at and outer < inner {
+    is_a_panel = sharing.reads_as_panel(cells, at, tiers, lines)
+    no_two_tiers_take_it(tiers, grid.indent_at(cells, at), is_a_panel, inner, outer)
+  }
+}
+
+proof fn cell_is_in_a_tier(
+  cell: Cell,
+  headings: [Frozen<Heading>],
+  cells: [List<Text>],
+  tiers: [Tier],
+  lines: kinds.Kinds,
+) {
+  require layout.can_share(tiers),
+    layout.have_own_names(tiers),
+    layout.is_tier(tiers, cell.at.column)
+  require cell.is_from(cells), lines.rows.get(cell.at.row) == kinds.Kind.data
+  require heading.are_written(headings, cells, :row, tiers, lines)
+  require heading.miss_no_label(headings, cells, :row, tiers, lines)
+  claim rules.is_in_a_tier(cell, headings)
+
+  is_a_panel = sharing.reads_as_panel(cells, cell.at, tiers, lines)
+  one_tier_takes_it(tiers, cell.at.column, grid.indent_at(cells, cell.at), is_a_panel)
+}
+
+proof fn panels_have_no_figures(
+  found: Table,
+  cells: [List<Text>],
+  plan: Layout,
+  lines: kinds.Kinds,
+) {
+  require layout.can_share(plan.heading_columns), layout.have_own_names(plan.heading_columns)
+  require has_kinds(cells, plan, lines), rules.sorts_cells(found, cells, plan)
+  require every at: Position { found.times_listed(at) == Int(grid.is_filled(cells, at)) }
+  require heading.are_written(found.row_headings, cells, :row, plan.heading_columns, lines)
+  claim rules.finds_panels(found, plan)
+
+  prove every each in found.row_headings {
+    rules.has_figures(found, each.at.row) == has_body_cell(cells, lines, each.at.row)
+  } by {
+    figures_are_body_cells(found, cells, plan, lines, each.at.row)
+  }
+}
+
+spec fn has_body_cell(cells: [List<Text>], lines: kinds.Kinds, row: Size) -> Bool {
+  any column in 0..lines.columns.size {
+    lines.columns[column] is :data and grid.is_filled(cells, Position { row, column })
+  }
+}
+
+proof fn figures_are_body_cells(
+  found: Table,
+  cells: [List<Text>],
+  plan: Layout,
+  lines: kinds.Kinds,
+  row: Size,
+) {
+  require has_kinds(cells, plan, lines), rules.sorts_cells(found, cells, plan)
+  require every at: Position { found.times_listed(at) == Int(grid.is_filled(cells, at)) }
+  require lines.rows.get(row) == kinds.Kind.data
+  claim rules.has_figures(found, row) == has_body_cell(cells, lines, row)
+
+  prove every column in 0..lines.columns.size {
+    if lines.columns[column] is :data and grid.is_filled(cells, Position { row, column }) {
+      rules.has_figures(found, row)
+    }
+  } by {
+    at = Position { row, column }
+    prove found.times_listed(at) == 1
+    prove found.notes.count(cell => cell.at == at) == 0
+    prove found.heading_cells.count(cell => cell.at == at) == 0
+  }
+}
