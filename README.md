@@ -43,7 +43,7 @@ demo/main.stet is a larger example to start from.
 
 ## The two calls
 Both take a grid, which is a list of rows of text that may differ in length, and a `Layout`. Both fail with a `LayoutError` if the layout contradicts itself or doesn't fit the grid.
-- `read` also fails, with `Problems`, if data cells have identical headings, a heading is missing, a subtotal is wrong or covers a cell that isn't a number, or a subtotal mark finds nothing.
+- `read` also fails, with `Problems`, if data cells have identical headings, a heading is missing, an indent fits no tier, a panel is empty, a subtotal is wrong or covers a cell that isn't a number, or a subtotal mark finds nothing.
 - `inspect` returns the table anyway, with those in its `problems`.
 
 | A `Table` has | Which are |
@@ -56,7 +56,7 @@ Both take a grid, which is a list of rows of text that may differ in length, and
 Rows and columns count from 0. A position has `row` and `column`, and prints as a spreadsheet names it.
 
 ## Headings and notes
-List the tiers with parents first. A heading reaches right or down, over blanks, spacers and notes, until another heading in its tier or the edge of its parent. So a heading has to be written where its reach starts. Each tier needs a row or a column of its own: indents don't make one.
+List the tiers with parents first. A heading reaches right or down, over blanks, spacers and notes, until another heading in its tier or the edge of its parent. So a heading has to be written where its reach starts. Each tier of column headings needs a row of its own, but tiers of row headings may share a column.
 
 A heading that's centered starts too late, and the grid can't say by how much. So the problem `:missing_heading(tier, direction, lines)`, as in "column B has no year", lists the rows or columns where all of these hold. Subtotals don't count, on either side.
 - A record has no heading in the tier, though it has one in a tier below.
@@ -65,6 +65,57 @@ A heading that's centered starts too late, and the grid can't say by how much. S
 If that's how the table is meant to be, as with an "Area" column before the years, write `Tier { name: "year", at: 0, may_start_late: true }`.
 
 The data starts below and to the right of the last tiers. Other lines before that, such as a title, are notes. Mark later ones with `note_rows`, `note_columns` or `note_prefixes`. A row that starts with a prefix is a note if it has no data. If the prefix ends in a colon, as "Source:" and "Source: " do, and starts the row's first cell outside the columns of notes, the row is a note whatever else it holds. A row of column headings is never a note.
+
+## Several tiers in one column
+Give tiers of row headings the same `at`, and say what tells them apart.
+
+```stet
+import csv
+import tables/unstack { Layout, Tier }
+
+const workers = """
+  ,2023
+  Men
+  Employed,10
+    Full-time,7
+    Part-time,3
+  Unemployed,2
+  Women
+  Unemployed,1
+  """
+
+fn main() {
+  var reader = csv.reader_with_blank_lines(workers, ',')
+  found = unstack.read(reader.read_all(), Layout {
+    heading_rows: [Tier { name: "year", at: 0 }],
+    heading_columns: [
+      Tier { name: "sex", at: 0, holds_panels: true },
+      Tier { name: "status", at: 0, indent: :exactly(0) },
+      Tier { name: "hours", at: 0, indent: :between(2, 3) },
+    ],
+    subtotal_rows: [:unlabeled],
+  })
+
+  for record in found.records {
+    headings = record.headings.map(heading => heading.text).join(", ")
+    Console.print("{record.at}: {headings} = {record.value}")
+  }
+}
+```
+```text
+B4: Men, Employed, Full-time, 2023 = 7
+B5: Men, Employed, Part-time, 2023 = 3
+B6: Men, Unemployed, 2023 = 2
+B8: Women, Unemployed, 2023 = 1
+```
+- **A heading belongs to the tier whose `indent` it has.** That's the count of whitespace characters before its first visible one. A tab or a no-break space counts as one, and a byte-order mark or a zero-width space as none. A range includes both ends, and each tier's indents have to be greater than those above it in its column.
+- **A tier that `holds_panels` takes each heading whose row has no data or subtotal cell,** whatever its indent. It gives no indent, and has to be the outermost of two or more in its column. If there's just one other, that needn't give an indent, and then takes the rest.
+
+The table is then read as if each tier had its own column, though positions are those of your grid. So a parent's row with figures, such as "Employed", is a subtotal if you mark `:unlabeled`, and is otherwise a record. Notes and the corner belong to no tier.
+
+Each of these problems is listed once for a column, with its rows in order:
+- `:stray_indent(column, rows)` is for headings whose indent fits no tier. Each goes in the innermost indented tier whose indent it exceeds, or else in the outermost. One that fits a subtotal's label goes there too, but isn't reported. A tier that's alone in its column may give an indent, to have strays reported.
+- `:empty_panel(column, rows)` is for panels that reach no data or subtotal cell. That's likely to be a footer, which you can mark as a note, or the upper of two panel headings.
 
 ## Subtotals
 Mark them in `subtotal_rows` and `subtotal_columns`. A label ignores case, and a `*` in it stands for any text. The first label that matches is used, so put `:grand("Grand total")` before `:named("* total")`. A heading that fits no label is tried again without the footnote marks at its end, which are any run of `*`, `†`, `‡` and superscript digits, and any space before it. It keeps its text.
@@ -93,15 +144,18 @@ These give wrong records with no problem listed, unless a subtotal or an ambigui
 - **A heading that's taken for a note.** "* South" on a row with no data is a note if "*" is a prefix, and so is a heading on a line of notes. The heading before it reaches on in its place.
 - **A subtotal whose label has anything but footnote marks after it.** "Total (a)" is data if the label is "Total", and the mark isn't reported as unused if it finds another line. The label "Total*" finds both.
 - **A note that runs into a data column,** if its prefix doesn't end in a colon, or is in a column of notes. List it in `note_rows`.
-- **Tiers that are only told apart by indents.** They're read as one tier.
+- **An indent that's only a cell's formatting.** It isn't in the text, so it can't be seen, and the heading has an indent of 0.
+- **An item that has no figures, in a column with panels.** It's taken for a panel, and heads the items after it. It's only reported if there are none.
 
 A right total is refused if `:named("Total *")` finds "Total South*", since that fits as it stands, and so names "South*" and not "South".
 
 ## What's proved, and what's tested
 These are proved of what `inspect` returns, for every grid and layout:
-- **Only a bad layout is refused.** That's one with a line outside the grid or with two jobs, two tiers of one name, a backward `:fixed` range, a `:named` label with no `*`, or a `rounded_to` that isn't a number of 0 or more. Which `LayoutError` you get is only tested.
+- **Only a bad layout is refused.** That's one with a line outside the grid or with two jobs, two tiers of one name, a backward `:fixed` range, a `:named` label with no `*`, a `rounded_to` that isn't a number of 0 or more, or indents, panels or a shared line that the rules above don't allow. Which `LayoutError` you get is only tested.
 - **Every nonblank cell is listed just once, in the right list,** with its own text, and nothing else is listed. The notes are just the cells on title lines, note lines, footnotes and source lines, and the headings are the other cells on the tiers.
 - **A heading never reaches past the edge of one above it,** or into another in its tier. It starts at the cell where it's written, and reaches every line of data until a new heading above it or another text in its own tier. No label is passed over, unless it's on a line of notes or in the corner.
+- **Each heading in a shared column is in just one tier,** which is the one that the rules above give it. The panels are just the headings in their column whose rows have no record or subtotal. The other rules here hold of each tier's own headings.
+- **Just the stray indents and the empty panels are reported as such,** each under its own column.
 - **Each record and subtotal has just the headings that reach it.**
 - **A line is reported as missing a heading exactly when the rule above says so,** unless its tier may start late. So `read` never returns a record on such a line.
 - **Any two records with identical headings are reported together as ambiguous, and no others are.**
@@ -112,12 +166,12 @@ These are proved of what `inspect` returns, for every grid and layout:
 `read` is proved to return the same table exactly when that lists no problem, and otherwise to fail with all of them. Both calls are proved to end and not to panic, unless memory runs out.
 
 **The proofs stop at the text of a single cell.** They take these as the code has them, and so these are only tested:
-- what counts as blank, and how a value is trimmed and a heading tidied
+- what counts as blank, how an indent is counted, and how a value is trimmed and a heading tidied
 - whether a heading fits a mark's label, what counts as a footnote mark, and whether a cell starts with a note prefix and that ends in a colon
 - which number a cell holds, or whether it stands for zero or is withheld
 
-Also only tested are which marks are reported as unused, the order of the records, cells and problems, that a tier's missing headings make one problem with its lines in order, the sum that a verdict prints, the messages, and `Record.heading`.
+Also only tested are which marks are reported as unused, the order of the records, cells and problems, that a tier's missing headings or a column's strays or empty panels make one problem with its lines in order, that a table with a shared column gives the very same answer as with each tier in its own, the sum that a verdict prints, the messages, and `Record.heading`.
 
-The tests compare whole tables with a plain model on random grids. Those have titles, footnotes, tiers in any order, differences of case and spacing, decimals, withheld cells and rounding. One script reads a million cells, which takes a second or two. Another limits the time and memory for 72 ways to stack marks, and a third runs the example above in a new project.
+The tests compare whole tables with a plain model on random grids. Those have titles, footnotes, tiers in any order, indents, panels, differences of case and spacing, decimals, withheld cells and rounding. One script reads a million cells, which takes a second or two. Another limits the time and memory for 72 ways to stack marks, and a third runs the two programs above in a new project.
 
 Your own claims can rely on the package's, as slow/rely.sh shows. To prove that a call of yours doesn't panic, write `claim never panics except ["deep recursion"]`, since `must not panic` in your file doesn't accept the package's proofs.

@@ -1,5 +1,5 @@
 // The limits that README.md gives. If one of these stops holding, take it off that list.
-import unstack { Layout, Table }
+import unstack { Layout, Table, Tier }
 import ./helpers { drawn, problems, shown, stacked }
 
 fn by_town(picture: Str) -> Table {
@@ -31,4 +31,23 @@ test "a name that ends a label keeps its footnote" {
   layout = Layout { ..stacked([], ["region"]), subtotal_rows: [:named("Total *")] }
   expect problems(unstack.inspect(drawn("South | 1\nTotal South* | 1"), layout))
     == ["the subtotal in B2 differs from its cells' sum of 0"]
+}
+
+test "headings whose indents were only formatting all go in the outermost tier" {
+  found = unstack.read(drawn("North | 3\nLeeds | 1"), Layout {
+    heading_columns: [
+      Tier { name: "region", at: 0, indent: :exactly(0) },
+      Tier { name: "town", at: 0, indent: :exactly(2) },
+    ],
+  })
+
+  expect found.records.map(record => Text(record.heading("region") else "")) == ["North", "Leeds"]
+}
+
+test "an item that has no figures is taken for a panel" {
+  found = unstack.read(drawn("Men\nYoung | 1\nMiddle\nOld | 2"), Layout {
+    heading_columns: [Tier { name: "sex", at: 0, holds_panels: true }, Tier { name: "age", at: 0 }],
+  })
+
+  expect shown(found.records) == ["B2 Men/Young = 1", "B4 Middle/Old = 2"]
 }
