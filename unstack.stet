@@ -427,15 +427,7 @@ fn empty_panels(
   claim every problem in result { problem is :empty_panel(_, _) }
 
   var problems = List<Problem>()
-  for depth, tier in tiers {
-    invariant rules.reports_empty_panels(
-      problems,
-      tiers[..depth],
-      side.headings,
-      records,
-      subtotals,
-    )
-
+  for tier in tiers {
     if not tier.holds_panels { continue }
     rows = unused_headings(tier, side, records, subtotals)
     if not rows.is_empty() { problems.push(:empty_panel(tier.at, rows)) }

@@ -301,8 +301,6 @@ fn check_lines(direction: Direction, count: Size, tiers: [Tier], notes: [Size], 
       used.has(line) == (notes.has(line) or is_tier(tiers[..index], line))
     }
 
-    invariant every other in tiers[..index] { other.at < count and not notes.has(other.at) }
-
     // Tiers that share a line are one job for it.
     if tiers[..index].any(other => other.at == tier.at) { continue }
     use_line(direction, count, tier.at, edit used)

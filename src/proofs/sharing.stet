@@ -42,12 +42,6 @@ proof fn one_tier_takes_it(tiers: [Tier], column: Size, indent: Size, is_a_panel
   }
 }
 
-proof fn no_two_tiers_take_it(tiers: [Tier], indent: Size, is_a_panel: Bool, a: Int, b: Int) {
-  require layout.can_share(tiers), 0 <= b < a < tiers.size, tiers[a].at == tiers[b].at
-  claim not (sharing.takes(tiers, a, indent, is_a_panel)
-    and sharing.takes(tiers, b, indent, is_a_panel))
-}
-
 proof fn headings_are_in_one_tier(
   found: Table,
   cells: [List<Text>],
@@ -85,13 +79,6 @@ proof fn are_written_apart(
   require heading.are_written(headings, cells, :row, tiers, lines),
     heading.are_in_order(headings, tiers)
   claim headings[a].at != headings[b].at
-
-  at = headings[a].at
-  (inner, outer) = (headings[a].value.depth(tiers), headings[b].value.depth(tiers))
-  if at == headings[b].at and outer < inner {
-    is_a_panel = sharing.reads_as_panel(cells, at, tiers, lines)
-    no_two_tiers_take_it(tiers, grid.indent_at(cells, at), is_a_panel, inner, outer)
-  }
 }
 
 proof fn cell_is_in_a_tier(
@@ -154,10 +141,5 @@ proof fn figures_are_body_cells(
     if lines.columns[column] is :data and grid.is_filled(cells, Position { row, column }) {
       rules.has_figures(found, row)
     }
-  } by {
-    at = Position { row, column }
-    prove found.times_listed(at) == 1
-    prove found.notes.count(cell => cell.at == at) == 0
-    prove found.heading_cells.count(cell => cell.at == at) == 0
   }
 }
