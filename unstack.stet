@@ -456,6 +456,10 @@ fn unused_headings(tier: Tier, side: Band, records: [Record], subtotals: [Subtot
     if heading.tier != tier.name { continue }
     is_empty = not is_used[heading.first..=heading.last].has(true)
     prove is_empty == every row in heading.first..heading.last + 1 { not is_used[row] }
+
+    // An importer's proofs need to be shown each cell's row.
+    prove every record in records { is_used[record.at.row] }
+    prove every total in subtotals { is_used[total.cell.at.row] }
     prove is_empty == rules.reaches_no_cell(heading.value, records, subtotals)
     if is_empty { rows.push(heading.first) }
   }

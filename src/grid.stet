@@ -59,13 +59,18 @@ pub fn indent(text: Str) -> Size {
   unicode.split_prefix_where(text, is_invisible).0.char_list().count(c => c.is_space())
 }
 
+// This and `is_filled` test a text's size for the same reason as `tidied`.
 pub spec fn indent_at(grid: [List<Text>], at: Position) -> Size {
   is_in_grid = at.row < grid.size and at.column < grid[at.row].size
-  indent(if is_in_grid { grid[at.row][at.column] } else { "" })
+  text = if is_in_grid { grid[at.row][at.column] } else { "" }
+  if text.size <= Size.max_items() { indent(text) } else { 0 }
 }
 
 pub spec fn is_filled(grid: [List<Text>], at: Position) -> Bool {
-  at.row < grid.size and at.column < grid[at.row].size and not is_blank(grid[at.row][at.column])
+  at.row < grid.size
+    and at.column < grid[at.row].size
+    and grid[at.row][at.column].size <= Size.max_items()
+    and not is_blank(grid[at.row][at.column])
 }
 
 pub spec fn Cell.is_from(self, grid: [List<Text>]) -> Bool {
