@@ -145,7 +145,7 @@ These give wrong records with no problem listed, unless a subtotal or an ambigui
 - **A subtotal whose label has anything but footnote marks after it.** "Total (a)" is data if the label is "Total", and the mark isn't reported as unused if it finds another line. The label "Total*" finds both.
 - **A note that runs into a data column,** if its prefix doesn't end in a colon, or is in a column of notes. List it in `note_rows`.
 - **An indent that's only a cell's formatting.** It isn't in the text, so it can't be seen, and the heading has an indent of 0.
-- **An item that has no figures, in a column with panels.** It's taken for a panel, and heads the items after it. It's only reported if there are none.
+- **An item that has no figures, in a column with panels.** It's taken for a panel, and heads the items after it. That's only reported if it leaves a panel empty.
 
 A right total is refused if `:named("Total *")` finds "Total South*", since that fits as it stands, and so names "South*" and not "South".
 
