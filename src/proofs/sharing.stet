@@ -2,23 +2,23 @@
 
 part of unstack
 
-// The kinds are those from before any line was marked.
-spec fn has_kinds(cells: [List<Text>], plan: Layout, lines: kinds.Kinds) -> Bool {
-  lines.rows.size == cells.size
-    and (every texts in cells { texts.size <= lines.columns.size })
-    and (every row, kind in lines.rows {
-      (kind is :tier) == layout.is_tier(plan.heading_rows, row)
-    })
-    and (every column, kind in lines.columns {
-      (kind is :tier) == layout.is_tier(plan.heading_columns, column)
-    })
-    and is_unmarked(lines)
-    and every at: Position {
-      if grid.is_filled(cells, at) {
-        (lines.rows[at.row] is :aside or lines.columns[at.column] is :aside)
-          == kinds.is_note(cells, plan, at)
-      }
-    }
+// Whether each cell is in the list that its lines call for, before any of them was marked.
+spec fn is_sorted_by(found: Table, cells: [List<Text>], lines: kinds.Kinds) -> Bool {
+  is_unmarked(lines)
+    and kinds.are_all(found.notes, :note, cells, lines)
+    and kinds.are_all(found.heading_cells, :heading, cells, lines)
+    and (every record in found.records { is_figure(record.at, cells, lines) })
+    and every total in found.subtotals { is_figure(total.cell.at, cells, lines) }
+}
+
+spec fn is_figure(at: Position, cells: [List<Text>], lines: kinds.Kinds) -> Bool {
+  grid.is_filled(cells, at) and has_role(at, :data, lines)
+}
+
+spec fn are_on_tiers(lines: [kinds.Kind], tiers: [Tier]) -> Bool {
+  every line, kind in lines {
+    if kind is :tier { layout.is_tier(tiers, line) }
+  }
 }
 
 proof fn one_tier_takes_it(tiers: [Tier], column: Size, indent: Size, is_a_panel: Bool) {
@@ -49,7 +49,9 @@ proof fn headings_are_in_one_tier(
   lines: kinds.Kinds,
 ) {
   require layout.can_share(plan.heading_columns), layout.have_own_names(plan.heading_columns)
-  require has_kinds(cells, plan, lines), rules.sorts_cells(found, cells, plan)
+  require is_sorted_by(found, cells, lines)
+  require are_on_tiers(lines.rows, plan.heading_rows),
+    are_on_tiers(lines.columns, plan.heading_columns)
   require heading.are_right(found.row_headings, cells, :row, plan.heading_columns, lines)
   claim rules.puts_each_in_one_tier(found, plan)
 
@@ -107,7 +109,7 @@ proof fn panels_have_no_figures(
   lines: kinds.Kinds,
 ) {
   require layout.can_share(plan.heading_columns), layout.have_own_names(plan.heading_columns)
-  require has_kinds(cells, plan, lines), rules.sorts_cells(found, cells, plan)
+  require is_sorted_by(found, cells, lines)
   require every at: Position { found.times_listed(at) == Int(grid.is_filled(cells, at)) }
   require heading.are_written(found.row_headings, cells, :row, plan.heading_columns, lines)
   claim rules.finds_panels(found, plan)
@@ -115,7 +117,7 @@ proof fn panels_have_no_figures(
   prove every each in found.row_headings {
     rules.has_figures(found, each.at.row) == has_body_cell(cells, lines, each.at.row)
   } by {
-    figures_are_body_cells(found, cells, plan, lines, each.at.row)
+    figures_are_body_cells(found, cells, lines, each.at.row)
   }
 }
 
@@ -125,14 +127,8 @@ spec fn has_body_cell(cells: [List<Text>], lines: kinds.Kinds, row: Size) -> Boo
   }
 }
 
-proof fn figures_are_body_cells(
-  found: Table,
-  cells: [List<Text>],
-  plan: Layout,
-  lines: kinds.Kinds,
-  row: Size,
-) {
-  require has_kinds(cells, plan, lines), rules.sorts_cells(found, cells, plan)
+proof fn figures_are_body_cells(found: Table, cells: [List<Text>], lines: kinds.Kinds, row: Size) {
+  require is_sorted_by(found, cells, lines)
   require every at: Position { found.times_listed(at) == Int(grid.is_filled(cells, at)) }
   require lines.rows.get(row) == kinds.Kind.data
   claim rules.has_figures(found, row) == has_body_cell(cells, lines, row)
