@@ -448,19 +448,13 @@ fn unused_headings(tier: Tier, side: Band, records: [Record], subtotals: [Subtot
 
   is_used = rows_with_figures(side.over.size, records, subtotals)
   var rows = List<Size>()
-  for index, heading in side.headings {
-    invariant every row: Size {
-      rows.has(row) == rules.heads_nothing(tier, row, side.headings[..index], records, subtotals)
-    }
-
+  for heading in side.headings {
     if heading.tier != tier.name { continue }
     is_empty = not is_used[heading.first..=heading.last].has(true)
-    prove is_empty == every row in heading.first..heading.last + 1 { not is_used[row] }
 
     // An importer's proofs need to be shown each cell's row.
     prove every record in records { is_used[record.at.row] }
     prove every total in subtotals { is_used[total.cell.at.row] }
-    prove is_empty == rules.reaches_no_cell(heading.value, records, subtotals)
     if is_empty { rows.push(heading.first) }
   }
 

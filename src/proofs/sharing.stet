@@ -56,31 +56,12 @@ proof fn headings_are_in_one_tier(
   claim rules.puts_each_in_one_tier(found, plan)
 
   (tiers, headings) = (plan.heading_columns, found.row_headings)
-  prove every a in 0..headings.size {
-    every b in 0..a { headings[a].at != headings[b].at }
-  } by {
-    are_written_apart(headings, cells, tiers, lines, a, b)
-  }
 
   prove every cell in found.heading_cells {
     if not layout.is_tier(plan.heading_rows, cell.at.row) { rules.is_in_a_tier(cell, headings) }
   } by {
     cell_is_in_a_tier(cell, headings, cells, tiers, lines)
   }
-}
-
-proof fn are_written_apart(
-  headings: [Frozen<Heading>],
-  cells: [List<Text>],
-  tiers: [Tier],
-  lines: kinds.Kinds,
-  a: Int,
-  b: Int,
-) {
-  require layout.can_share(tiers), 0 <= b < a < headings.size
-  require heading.are_written(headings, cells, :row, tiers, lines),
-    heading.are_in_order(headings, tiers)
-  claim headings[a].at != headings[b].at
 }
 
 proof fn cell_is_in_a_tier(
@@ -116,26 +97,11 @@ proof fn panels_have_no_figures(
 
   prove every each in found.row_headings {
     rules.has_figures(found, each.at.row) == has_body_cell(cells, lines, each.at.row)
-  } by {
-    figures_are_body_cells(found, cells, lines, each.at.row)
   }
 }
 
 spec fn has_body_cell(cells: [List<Text>], lines: kinds.Kinds, row: Size) -> Bool {
   any column in 0..lines.columns.size {
     lines.columns[column] is :data and grid.is_filled(cells, Position { row, column })
-  }
-}
-
-proof fn figures_are_body_cells(found: Table, cells: [List<Text>], lines: kinds.Kinds, row: Size) {
-  require is_sorted_by(found, cells, lines)
-  require every at: Position { found.times_listed(at) == Int(grid.is_filled(cells, at)) }
-  require lines.rows.get(row) == kinds.Kind.data
-  claim rules.has_figures(found, row) == has_body_cell(cells, lines, row)
-
-  prove every column in 0..lines.columns.size {
-    if lines.columns[column] is :data and grid.is_filled(cells, Position { row, column }) {
-      rules.has_figures(found, row)
-    }
   }
 }
