@@ -2,10 +2,11 @@
 
 ## Open questions
 These are the readings taken, for the owner to confirm.
-- **Is an indented total reported if no label marks it?** Taken as yes. Only a label in
-  `subtotal_rows` excuses a stray indent, so one on a `:fixed` or `:unlabeled` line is reported.
-- **Which rows does an empty panel list if it's written again at once?** Taken as just the first,
-  since it's one heading. A stray indent is listed on every row that has it, repeated or not.
+- **What does a continuation do under a new parent?** In "Copper | Chile" and then "Zinc | do.", one
+  Chile would reach past the edge of Copper, against rule 1. So there "do." starts a second heading,
+  which has the text "Chile" and the position of the "do.".
+- **Is a stray indent reported on a cell that carries on a total?** Taken as no. A subtotal's label
+  is matched against the heading that's carried on, and never against the cell's own text.
 
 ## Rules that must always hold
 1. A heading never reaches past the edge of its parent heading.
@@ -18,10 +19,17 @@ These are the readings taken, for the owner to confirm.
    under the same parents has one in that tier, unless the tier may start late.
 8. A table with a shared column reads just as it would with each tier in its own, apart from
    positions, stray indents and empty panels. Each of that column's headings is in just one tier.
+9. A record has the text of the heading that's carried on, and never the continuation in its place.
 
 ## Other rules
 - A spacer doesn't end a heading, so a town after a gap is in the region before.
 - A heading that's written again at once is the same one. "2023, 2023" is one over two columns.
+- A cell is compared with the heading's text, and not with the last cell that carried it on. So
+  "North (continued) (continued)" doesn't carry on "North", and nor does "North (continued)" carry
+  on "North*".
+- A subtotal's label is a heading, so "do." just after "Total" in its tier is a subtotal too.
+- A heading that's carried on doesn't end the ones under it, so the last town before
+  "North (continued)" reaches on until the next.
 - A blank cell gives no record, and an indent means nothing unless a tier in its column gives one.
 - Each whitespace character in an indent counts as one, even a line break.
 - Tiers that share a column needn't be next to each other in the layout, and several columns may be
@@ -29,6 +37,10 @@ These are the readings taken, for the owner to confirm.
 - A row of notes isn't a panel's data, and nor is a cell in a column of notes or in another tier. A
   cell that's withheld or isn't a number is.
 - A heading with no figures is a panel even if it fits a subtotal's label, and is never a stray.
+- Only a label in `subtotal_rows` excuses a stray indent, so one on a `:fixed` or `:unlabeled` line
+  is reported.
+- An empty panel that's written again at once, or carried on, lists just its first row. A stray
+  indent is listed on every row that has it, whether or not that's repeated or carried on.
 - A subtotal is checked against data cells only, so one wrong cell shows in every total over it.
 - A withheld part may be any number, so 100 and "x" may total 5.
 - A `:group` total under a blank goes up to the nearest heading, or the whole table.
