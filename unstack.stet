@@ -119,7 +119,8 @@ pub Problems is Shown {
 pub data Table {
   records: List<Record>,
   subtotals: List<Subtotal>,
-  // These include repeated headings, and the corner where the two bands cross.
+  // These include headings that are repeated or carried on, and the corner where the two bands
+  // cross.
   heading_cells: List<Cell>,
   notes: List<Cell>,
   // Each heading with its reach, a tier at a time.
@@ -199,6 +200,7 @@ pub fn inspect(cells: [List<Text>], plan: Layout) -> Table fails LayoutError {
       :row,
       plan.heading_columns,
       kinds.of_lines(cells, plan),
+      plan.continuations,
     )
   }
 
@@ -209,6 +211,7 @@ pub fn inspect(cells: [List<Text>], plan: Layout) -> Table fails LayoutError {
       :column,
       plan.heading_rows,
       kinds.of_lines(cells, plan),
+      plan.continuations,
     )
   }
 
@@ -252,8 +255,8 @@ pub fn inspect(cells: [List<Text>], plan: Layout) -> Table fails LayoutError {
   // A marked cell is a subtotal, and covers just the lines of data that its marks say.
   claim if succeeds {
     unmarked = kinds.of_lines(cells, plan)
-    down = Band.read(cells, :row, plan.heading_columns, unmarked)
-    across = Band.read(cells, :column, plan.heading_rows, unmarked)
+    down = Band.read(cells, :row, plan.heading_columns, unmarked, plan.continuations)
+    across = Band.read(cells, :column, plan.heading_rows, unmarked, plan.continuations)
     rules.follows_marks(result, plan, down, across, unmarked)
   }
 
@@ -273,8 +276,8 @@ pub fn inspect(cells: [List<Text>], plan: Layout) -> Table fails LayoutError {
 
   var lines = kinds.of_lines(cells, plan)
   step = layout.rounding_step(plan.figures)
-  rows = Band.read(cells, :row, plan.heading_columns, lines)
-  columns = Band.read(cells, :column, plan.heading_rows, lines)
+  rows = Band.read(cells, :row, plan.heading_columns, lines, plan.continuations)
+  columns = Band.read(cells, :column, plan.heading_rows, lines, plan.continuations)
   strays = stray_indents(cells, plan, lines)
   spec (left, top, before) = (rows, columns, lines)
   row_covers = cover.mark_subtotals(rows, plan.subtotal_rows, edit lines.rows)

@@ -2,10 +2,11 @@
 
 part proofs/band
 
+import ./continuation
 import ./grid { indent, text_at, tidy }
 import ./heading {
   Heading, are_in_order, are_nested, are_written, is_label, is_reached, miss_no_label,
-  none_stops_short, position, share_parents,
+  none_stops_short, position, share_parents, written_in,
 }
 import ./kinds { Kind, Kinds }
 import ./layout { Direction, Tier, can_share, have_own_names }
@@ -13,7 +14,7 @@ import ./reach { Runs, are_levels }
 import ./sharing { is_panel, tier_for }
 
 pub type Band {
-  // For each tier, what's written on each line.
+  // For each tier, what's written on each line, or the heading that this carries on.
   pub readonly labels: List<List<Text>>,
   // The runs of the whole table and then of each tier, so a tier's index finds its parent's.
   pub readonly levels: List<Runs>,
@@ -49,7 +50,13 @@ pub spec fn Band.runs_match_headings(self, tiers: [Tier], line: Size, other: Siz
 
 // Reads the headings of a grid's rows, or those of its columns.
 // allow(slow-guard): there are only a few tiers.
-pub fn Band.read(cells: [List<Text>], direction: Direction, tiers: [Tier], lines: Kinds) -> Band {
+pub fn Band.read(
+  cells: [List<Text>],
+  direction: Direction,
+  tiers: [Tier],
+  lines: Kinds,
+  continuations: [Text],
+) -> Band {
   require every a in 0..tiers.size {
     every b in 0..a { tiers[a].name != tiers[b].name }
   }
@@ -67,7 +74,9 @@ pub fn Band.read(cells: [List<Text>], direction: Direction, tiers: [Tier], lines
 
   claim if can_share(tiers) {
     every depth, texts in result.labels {
-      every line, text in texts { is_label(text, cells, direction, tiers, depth, line, lines) }
+      every line, text in texts {
+        is_label(text, cells, direction, tiers, depth, line, lines, continuations)
+      }
     }
   }
 
@@ -80,16 +89,22 @@ pub fn Band.read(cells: [List<Text>], direction: Direction, tiers: [Tier], lines
     }
   }
 
-  claim if can_share(tiers) { are_written(result.headings, cells, direction, tiers, lines) }
+  claim if can_share(tiers) {
+    are_written(result.headings, cells, direction, tiers, lines, continuations)
+  }
+
   claim are_nested(result.headings, tiers)
   claim if can_share(tiers) {
-    miss_no_label(result.headings, cells, direction, tiers, lines)
+    miss_no_label(result.headings, cells, direction, tiers, lines, continuations)
   }
 
   claim none_stops_short(result.headings, tiers, lines.of(direction))
 
   kinds = lines.of(direction)
-  labels = List.filled_by(tiers.size, depth => labels_in(cells, direction, tiers, depth, lines))
+  labels = List.filled_by(tiers.size, depth => {
+    continuation.write_out(texts_in(cells, direction, tiers, depth, lines), continuations)
+  })
+
   levels = reach.nest(kinds.size, labels)
   headings = headings_of(direction, tiers, labels, levels, kinds)
   proof reaches_are_nested(headings, direction, tiers, labels, levels, kinds)
@@ -166,7 +181,7 @@ pub fn Band.early_lines(self, depth: Size, counted: [Bool]) -> List<Size> {
   lines.reversed()
 }
 
-fn labels_in(
+fn texts_in(
   cells: [List<Text>],
   direction: Direction,
   tiers: [Tier],
@@ -182,9 +197,7 @@ fn labels_in(
 
   claim result.size == lines.of(direction).size
   claim every line, text in result { text.is_empty() or lines.of(direction)[line] is :data }
-  claim if can_share(tiers) {
-    every line, text in result { is_label(text, cells, direction, tiers, depth, line, lines) }
-  }
+  claim if can_share(tiers) { result == written_in(cells, direction, tiers, depth, lines) }
 
   (tier, kinds) = (tiers[depth], lines.of(direction))
   List.filled_by(kinds.size, line => {

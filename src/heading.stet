@@ -1,4 +1,5 @@
 // A heading, and the rules that the headings along one side of a grid keep.
+import ./continuation { text_on }
 import ./grid { Position, tidied }
 import ./kinds { Kind, Kinds }
 import ./layout { Direction, Tier }
@@ -64,6 +65,34 @@ pub spec fn share_parents(
 
 // What's written for a line in a tier. That's nothing unless it's a line of data, or if the heading
 // there belongs to another tier.
+pub spec fn written_on(
+  cells: [List<Text>],
+  direction: Direction,
+  tiers: [Tier],
+  depth: Int,
+  line: Int,
+  lines: Kinds,
+) -> Text {
+  kinds = lines.of(direction)
+  if depth < 0 or depth >= tiers.size or line < 0 or line >= kinds.size { return "" }
+  at = position(direction, tiers[depth], line)
+  if kinds[line] is not :data or not belongs(cells, at, tiers, depth, lines) { return "" }
+  is_in_grid = at.row < cells.size and at.column < cells[at.row].size
+  tidied(if is_in_grid { cells[at.row][at.column] } else { "" })
+}
+
+pub spec fn written_in(
+  cells: [List<Text>],
+  direction: Direction,
+  tiers: [Tier],
+  depth: Int,
+  lines: Kinds,
+) -> [Text] {
+  range_list(0, lines.of(direction).size)
+    .map(line => written_on(cells, direction, tiers, depth, line, lines))
+}
+
+// A line's label in a tier is what's written there, or the heading that this carries on.
 pub spec fn is_label(
   text: Str,
   cells: [List<Text>],
@@ -72,13 +101,11 @@ pub spec fn is_label(
   depth: Int,
   line: Size,
   lines: Kinds,
+  continuations: [Text],
 ) -> Bool {
-  kinds = lines.of(direction)
-  if depth < 0 or depth >= tiers.size or line >= kinds.size { return false }
-  at = position(direction, tiers[depth], line)
-  if kinds[line] is not :data or not belongs(cells, at, tiers, depth, lines) { return text == "" }
-  is_in_grid = at.row < cells.size and at.column < cells[at.row].size
-  text == tidied(if is_in_grid { cells[at.row][at.column] } else { "" })
+  0 <= depth < tiers.size
+    and line < lines.of(direction).size
+    and text == text_on(written_in(cells, direction, tiers, depth, lines), line, continuations)
 }
 
 pub spec fn are_right(
@@ -87,10 +114,11 @@ pub spec fn are_right(
   direction: Direction,
   tiers: [Tier],
   lines: Kinds,
+  continuations: [Text],
 ) -> Bool {
-  are_written(headings, cells, direction, tiers, lines)
+  are_written(headings, cells, direction, tiers, lines, continuations)
     and are_nested(headings, tiers)
-    and miss_no_label(headings, cells, direction, tiers, lines)
+    and miss_no_label(headings, cells, direction, tiers, lines, continuations)
     and none_stops_short(headings, tiers, lines.of(direction))
 }
 
@@ -101,6 +129,7 @@ pub spec fn are_written(
   direction: Direction,
   tiers: [Tier],
   lines: Kinds,
+  continuations: [Text],
 ) -> Bool {
   kinds = lines.of(direction)
   every heading in headings {
@@ -116,6 +145,7 @@ pub spec fn are_written(
         heading.value.depth(tiers),
         heading.first,
         lines,
+        continuations,
       )
       and kinds[heading.last] is :data
   }
@@ -151,14 +181,16 @@ pub spec fn miss_no_label(
   direction: Direction,
   tiers: [Tier],
   lines: Kinds,
+  continuations: [Text],
 ) -> Bool {
   every depth, tier in tiers {
     every line in 0..lines.of(direction).size {
-      is_label("", cells, direction, tiers, depth, line, lines) or any heading in headings {
-        heading.tier == tier.name
-          and heading.value.reaches(line)
-          and is_label(heading.text, cells, direction, tiers, depth, line, lines)
-      }
+      is_label("", cells, direction, tiers, depth, line, lines, continuations)
+        or any heading in headings {
+          heading.tier == tier.name
+            and heading.value.reaches(line)
+            and is_label(heading.text, cells, direction, tiers, depth, line, lines, continuations)
+        }
     }
   }
 }

@@ -98,6 +98,9 @@ pub data Layout {
   // A row is a note if it starts with one of these, such as "*", and has no data after it. One that
   // ends in a colon, such as "Source:", takes the row whatever else it holds.
   note_prefixes: List<Text> = [],
+  // A heading's cell carries on the last heading in its tier if it's one of these, such as "do." or
+  // "(continued)", or that heading's text and then one of these. Their case is ignored.
+  continuations: List<Text> = [],
   figures: Figures = Figures {},
 }
 

@@ -3,6 +3,7 @@
 import ../unstack { Problem, Record, Subtotal, Table }
 import ./audit { Value }
 import ./band { Band }
+import ./continuation { carries_on }
 import ./figure { Figure }
 import ./grid { Cell, Position, is_filled, tidied, trim }
 import ./heading { Heading, is_reached, names_of, share_parents }
@@ -151,16 +152,18 @@ pub spec fn puts_each_in_one_tier(found: Table, plan: Layout) -> Bool {
     every b in 0..a { found.row_headings[a].at != found.row_headings[b].at }
   })
     and every cell in found.heading_cells {
-      is_tier(plan.heading_rows, cell.at.row) or is_in_a_tier(cell, found.row_headings)
+      is_tier(plan.heading_rows, cell.at.row)
+        or is_in_a_tier(cell, found.row_headings, plan.continuations)
     }
 }
 
 // Only the tests show that a cell which isn't blank is never tidied to nothing.
-pub spec fn is_in_a_tier(cell: Cell, headings: [Frozen<Heading>]) -> Bool {
+pub spec fn is_in_a_tier(cell: Cell, headings: [Frozen<Heading>], continuations: [Text]) -> Bool {
   tidied(cell.text) == "" or any heading in headings {
     heading.at.column == cell.at.column
       and heading.value.reaches(cell.at.row)
-      and heading.text == tidied(cell.text)
+      and (heading.text == tidied(cell.text)
+        or carries_on(tidied(cell.text), heading.text, continuations))
   }
 }
 

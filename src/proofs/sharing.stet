@@ -52,15 +52,19 @@ proof fn headings_are_in_one_tier(
   require is_sorted_by(found, cells, lines)
   require are_on_tiers(lines.rows, plan.heading_rows),
     are_on_tiers(lines.columns, plan.heading_columns)
-  require heading.are_right(found.row_headings, cells, :row, plan.heading_columns, lines)
+  require heading.are_right(
+    found.row_headings, cells, :row, plan.heading_columns, lines, plan.continuations,
+  )
   claim rules.puts_each_in_one_tier(found, plan)
 
   (tiers, headings) = (plan.heading_columns, found.row_headings)
 
   prove every cell in found.heading_cells {
-    if not layout.is_tier(plan.heading_rows, cell.at.row) { rules.is_in_a_tier(cell, headings) }
+    if not layout.is_tier(plan.heading_rows, cell.at.row) {
+      rules.is_in_a_tier(cell, headings, plan.continuations)
+    }
   } by {
-    cell_is_in_a_tier(cell, headings, cells, tiers, lines)
+    cell_is_in_a_tier(cell, headings, cells, tiers, lines, plan.continuations)
   }
 }
 
@@ -70,14 +74,15 @@ proof fn cell_is_in_a_tier(
   cells: [List<Text>],
   tiers: [Tier],
   lines: kinds.Kinds,
+  continuations: [Text],
 ) {
   require layout.can_share(tiers),
     layout.have_own_names(tiers),
     layout.is_tier(tiers, cell.at.column)
   require cell.is_from(cells), lines.rows.get(cell.at.row) == kinds.Kind.data
-  require heading.are_written(headings, cells, :row, tiers, lines)
-  require heading.miss_no_label(headings, cells, :row, tiers, lines)
-  claim rules.is_in_a_tier(cell, headings)
+  require heading.are_written(headings, cells, :row, tiers, lines, continuations)
+  require heading.miss_no_label(headings, cells, :row, tiers, lines, continuations)
+  claim rules.is_in_a_tier(cell, headings, continuations)
 
   is_a_panel = sharing.reads_as_panel(cells, cell.at, tiers, lines)
   one_tier_takes_it(tiers, cell.at.column, grid.indent_at(cells, cell.at), is_a_panel)
@@ -92,7 +97,9 @@ proof fn panels_have_no_figures(
   require layout.can_share(plan.heading_columns), layout.have_own_names(plan.heading_columns)
   require is_sorted_by(found, cells, lines)
   require every at: Position { found.times_listed(at) == Int(grid.is_filled(cells, at)) }
-  require heading.are_written(found.row_headings, cells, :row, plan.heading_columns, lines)
+  require heading.are_written(
+    found.row_headings, cells, :row, plan.heading_columns, lines, plan.continuations,
+  )
   claim rules.finds_panels(found, plan)
 
   prove every each in found.row_headings {
