@@ -242,7 +242,9 @@ pub fn inspect(cells: [List<Text>], plan: Layout) -> Table fails LayoutError {
 
   // The headings whose indents fit no tier are reported, and no others are.
   claim if succeeds {
-    rules.reports_strays(result.problems, cells, plan, kinds.of_lines(cells, plan))
+    unmarked = kinds.of_lines(cells, plan)
+    down = Band.read(cells, :row, plan.heading_columns, unmarked, plan.continuations)
+    rules.reports_strays(result.problems, cells, plan, unmarked, down.labels)
   }
 
   // So are the panels that reach no record or subtotal.
@@ -278,7 +280,7 @@ pub fn inspect(cells: [List<Text>], plan: Layout) -> Table fails LayoutError {
   step = layout.rounding_step(plan.figures)
   rows = Band.read(cells, :row, plan.heading_columns, lines, plan.continuations)
   columns = Band.read(cells, :column, plan.heading_rows, lines, plan.continuations)
-  strays = stray_indents(cells, plan, lines)
+  strays = stray_indents(cells, plan, lines, rows.labels)
   spec (left, top, before) = (rows, columns, lines)
   row_covers = cover.mark_subtotals(rows, plan.subtotal_rows, edit lines.rows)
   column_covers = cover.mark_subtotals(columns, plan.subtotal_columns, edit lines.columns)
@@ -306,7 +308,7 @@ pub fn inspect(cells: [List<Text>], plan: Layout) -> Table fails LayoutError {
     + bad_subtotals(subtotals)
   proof stay_reported(in_rows, problems, records, left.headings, :row, plan.heading_columns)
   proof stay_reported(in_columns, problems, records, top.headings, :column, plan.heading_rows)
-  proof strays_stay_reported(of_strays, problems, cells, plan, before)
+  proof strays_stay_reported(of_strays, problems, cells, plan, before, left.labels)
   found = Table {
     records,
     subtotals,
@@ -395,21 +397,28 @@ fn audit_all(cells: [Record], down: Covers, across: Covers, auditor: Auditor) ->
   subtotals
 }
 
-fn stray_indents(cells: [List<Text>], plan: Layout, lines: kinds.Kinds) -> List<Problem> {
+fn stray_indents(
+  cells: [List<Text>],
+  plan: Layout,
+  lines: kinds.Kinds,
+  labels: [List<Text>],
+) -> List<Problem> {
   proved require lines.rows.size == cells.size and lines.columns.size == grid.width(cells)
+  proved require labels.size == plan.heading_columns.size
+  proved require every texts in labels { texts.size == cells.size }
 
-  claim rules.reports_strays(result, cells, plan, lines)
+  claim rules.reports_strays(result, cells, plan, lines, labels)
   claim every problem in result { problem is :stray_indent(_, _) }
 
   var problems = List<Problem>()
   for column in 0..lines.columns.size {
     invariant every at: Position {
-      if at.column < column and sharing.is_stray(cells, plan, lines, at) {
+      if at.column < column and sharing.is_stray(cells, plan, lines, labels, at) {
         rules.lists_stray(problems, at)
       }
     }
 
-    rows = sharing.stray_rows(cells, plan, lines, column)
+    rows = sharing.stray_rows(cells, plan, lines, labels, column)
     if not rows.is_empty() { problems.push(:stray_indent(column, rows)) }
   }
 

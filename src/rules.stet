@@ -189,15 +189,16 @@ pub spec fn reports_strays(
   cells: [List<Text>],
   plan: Layout,
   lines: Kinds,
+  labels: [List<Text>],
 ) -> Bool {
   (every at: Position {
-    if is_stray(cells, plan, lines, at) { lists_stray(problems, at) }
+    if is_stray(cells, plan, lines, labels, at) { lists_stray(problems, at) }
   })
     and every problem in problems {
       if problem is :stray_indent(column, rows) {
-        rows.size > 0
-          and is_increasing(rows)
-          and every row in rows { is_stray(cells, plan, lines, Position { row, column }) }
+        rows.size > 0 and is_increasing(rows) and every row in rows {
+          is_stray(cells, plan, lines, labels, Position { row, column })
+        }
       }
     }
 }

@@ -1,8 +1,8 @@
 // Says which tier each heading belongs to, where several tiers share a column.
-import ./grid { Position, indent_at, is_blank, is_filled, text_at, tidied, tidy }
+import ./grid { Position, indent_at, is_blank, is_filled, text_at }
 import ./kinds { Kind, Kinds }
 import ./label { is_increasing, label_for, label_of, patterns_for, patterns_of }
-import ./layout { Layout, Tier, can_share }
+import ./layout { Layout, Mark, Tier, can_share }
 
 // Whether the heading in a tier's own line at this position belongs to that tier.
 pub spec fn belongs(
@@ -82,22 +82,66 @@ pub fn tier_for(tiers: [Tier], column: Size, indent: Size, is_a_panel: Bool) -> 
 }
 
 // Whether a cell is a heading whose indent fits none of those in its column. Accounts indent their
-// totals further, so one that fits a subtotal's label doesn't count.
-pub spec fn is_stray(cells: [List<Text>], plan: Layout, lines: Kinds, at: Position) -> Bool {
+// totals further, so one that fits a subtotal's label, or carries on one that does, doesn't count.
+// The labels are those of each tier of row headings.
+pub spec fn is_stray(
+  cells: [List<Text>],
+  plan: Layout,
+  lines: Kinds,
+  labels: [List<Text>],
+  at: Position,
+) -> Bool {
   is_filled(cells, at)
     and lines.rows.get(at.row) == Kind.data
     and (any tier in plan.heading_columns { tier.at == at.column and tier.indent is not none })
     and not reads_as_panel(cells, at, plan.heading_columns, lines)
     and not fits_a_tier(plan.heading_columns, at.column, indent_at(cells, at))
-    and label_for(tidied(cells[at.row][at.column]), patterns_for(plan.subtotal_rows)).mark is none
+    and not fits_a_label(labels, plan.heading_columns, at, patterns_for(plan.subtotal_rows))
 }
 
-pub fn stray_rows(cells: [List<Text>], plan: Layout, lines: Kinds, column: Size) -> List<Size> {
-  require lines.rows.size == cells.size
+// Whether a cell's label, in whichever of its column's tiers has it, marks a subtotal.
+pub spec fn fits_a_label(
+  labels: [List<Text>],
+  tiers: [Tier],
+  at: Position,
+  patterns: [(Text, Mark)],
+) -> Bool {
+  any depth in 0..tiers.size {
+    tiers[depth].at == at.column
+      and labels.get(depth) is some(texts)
+      and texts.get(at.row) is some(text)
+      and text != ""
+      and label_for(text, patterns).mark is not none
+  }
+}
+
+fn is_marked(labels: [List<Text>], tiers: [Tier], at: Position, patterns: [(Text, Mark)]) -> Bool {
+  proved require labels.size == tiers.size and every texts in labels { at.row < texts.size }
+
+  claim result == fits_a_label(labels, tiers, at, patterns)
+
+  for depth, tier in tiers {
+    text = labels[depth][at.row]
+    if tier.at != at.column or text.is_empty() { continue }
+    if label_of(text, patterns).mark is not none { return true }
+  }
+
+  false
+}
+
+pub fn stray_rows(
+  cells: [List<Text>],
+  plan: Layout,
+  lines: Kinds,
+  labels: [List<Text>],
+  column: Size,
+) -> List<Size> {
+  require lines.rows.size == cells.size and labels.size == plan.heading_columns.size
+  require labels.all(texts => texts.size == cells.size)
 
   claim is_increasing(result)
   claim every row: Size {
-    result.has(row) == is_stray(cells, plan, lines, Position { row, column })
+    result.has(row) == is_stray(cells, plan, lines, labels, Position { row, column })
   }
 
   tiers = plan.heading_columns
@@ -107,7 +151,7 @@ pub fn stray_rows(cells: [List<Text>], plan: Layout, lines: Kinds, column: Size)
   for row, kind in lines.rows {
     invariant every done: Size {
       rows.has(done)
-        == (done < row and is_stray(cells, plan, lines, Position { row: done, column }))
+        == (done < row and is_stray(cells, plan, lines, labels, Position { row: done, column }))
     }
 
     text = text_at(cells, row, column)
@@ -118,7 +162,7 @@ pub fn stray_rows(cells: [List<Text>], plan: Layout, lines: Kinds, column: Size)
       continue
     }
 
-    if label_of(tidy(text), patterns).mark is none { rows.push(row) }
+    if not is_marked(labels, tiers, Position { row, column }, patterns) { rows.push(row) }
   }
 
   rows

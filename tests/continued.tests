@@ -198,6 +198,32 @@ test "a panel is carried on, and is only empty if none of its pages has figures"
   expect problems(found) == ["row 7 is an empty panel in column A"]
 }
 
+test "a stray is carried on in the tier that it goes in, and is reported unless that's a total" {
+  cells = with_indents("""
+                            | 2023
+    England                 |
+    ··North                 |
+    ····Leeds               | 1
+    ···do.                  |
+    ····York                | 2
+    ······Total             | 3
+    ······Total (continued) | 3
+    ······do.               | 3
+    """)
+  found = unstack.inspect(cells, indented)
+  expect reaches(found, "region") == ["North at A3: 2 to 8"]
+  expect verdicts(found) == ["agrees", "agrees", "agrees"]
+  expect problems(found) == ["row 5 has a stray indent in column A"]
+}
+
+test "a subtotal's label is matched against the heading, and not the cell that carries it on" {
+  cells = with_indents("England\n··North\n····Leeds | 1\n······do. | 2")
+  found =
+    unstack.inspect(cells, Layout { ..indented, heading_rows: [], subtotal_rows: [:group("do.")] })
+  expect found.problems.first_items(2) == [:unused_mark(:row, :group("do.")), :stray_indent(0, [3])]
+  expect found.subtotals.is_empty()
+}
+
 // Returns the text of the heading over the second of two cells.
 fn after(first: Str, second: Str, continuations: [Text]) -> Text {
   cells: List<List<Text>> = [[first, "1"], [second, "2"]]

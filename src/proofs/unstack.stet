@@ -67,14 +67,15 @@ proof fn strays_stay_reported(
   cells: [List<Text>],
   plan: Layout,
   lines: kinds.Kinds,
+  labels: [List<Text>],
 ) {
-  require rules.reports_strays(own, cells, plan, lines)
+  require rules.reports_strays(own, cells, plan, lines, labels)
   require every problem in own { all.has(problem) }
   require every problem in all {
     if problem is :stray_indent(_, _) { own.has(problem) }
   }
 
-  claim rules.reports_strays(all, cells, plan, lines)
+  claim rules.reports_strays(all, cells, plan, lines, labels)
 }
 
 proof fn panels_stay_reported(own: [Problem], found: Table, tiers: [Tier]) {
