@@ -17,6 +17,9 @@ const labels: List<Text> = [
   "T*", "S ¹²", "G†", "a N‡", "a*", "†",
 ]
 
+// A layout may list "dó" and "(c c)" as continuations. The last of these only looks like one.
+const dittos: List<Text> = ["dó", "dó", "dó", "Dó", "(c c)", "(C c)", "(c"]
+
 const marks: List<Mark> = [:group("T"), :section(" s"), :grand("G"), :named("*  N")]
 const values: List<Text> = ["", "", "", "0", "0", "1", "1", "2", "-1", "0.5", "1.0", "-0.25"]
 
@@ -41,6 +44,7 @@ data Sample {
   figures: Figures,
   // These are for the cells in columns whose tiers give an indent.
   indents: Map<Position, Size> = Map(),
+  continuations: List<Text> = [],
 }
 
 fn pick(edit rng: random.Rng, choices: [Text]) -> Text { choices[rng.below(choices.size)] }
@@ -159,6 +163,31 @@ fn shared_sample(edit rng: random.Rng) -> Sample {
   sample
 }
 
+// Lists some continuations, and writes them over half of the headings, often after an earlier one.
+fn continued_sample(edit rng: random.Rng) -> Sample {
+  var sample = if rng.below(2) == 0 { random_sample(edit rng) } else { shared_sample(edit rng) }
+  choices: List<Text> = ["Dó", "(c c)", "", "*"]
+  sample.continuations = choices.filter(_ => rng.below(4) > 0)
+  for row in 0..sample.down.size {
+    for column in 0..sample.across.size {
+      heads_column = sample.down.has_tier(row)
+      if not heads_column and not sample.across.has_tier(column) { continue }
+      if sample.grid[row][column] == "" or rng.below(2) == 0 { continue }
+      earlier = if heads_column {
+        copy sample.grid[row][..column]
+      } else {
+        sample.grid[..row].map(texts => texts[column])
+      }
+
+      last = Text(earlier.last_where(text => text != "" and not dittos.has(text)) else "")
+      start = pick(edit rng, ["", "", last, "{last} ", "{last} ", "a "])
+      sample.grid[row][column] = (start + pick(edit rng, dittos)).trim()
+    }
+  }
+
+  sample
+}
+
 fn Sample.layout(self) -> Layout {
   Layout {
     heading_rows: @down.tiers,
@@ -168,6 +197,7 @@ fn Sample.layout(self) -> Layout {
     note_rows: @down.notes,
     note_columns: @across.notes,
     note_prefixes: @prefixes,
+    continuations: @continuations,
     figures: @figures,
   }
 }
@@ -195,9 +225,12 @@ fn Sample.written(self, edit rng: random.Rng) -> List<List<Text>> {
     }
 
     for column, edit text in texts {
-      spelled = if labels.has(text) {
+      spelled = if labels.has(text) or dittos.any(ditto => text.ends_with(ditto)) {
         gap = pick(edit rng, [" ", "  ", "\r\n", "\u{a0}"])
-        text.replace(" ", gap).replace("é", pick(edit rng, ["é", "e\u{301}"]))
+        text
+          .replace(" ", gap)
+          .replace("é", pick(edit rng, ["é", "e\u{301}"]))
+          .replace("ó", pick(edit rng, ["ó", "o\u{301}"]))
       } else {
         printed(text, @figures)
       }
@@ -267,11 +300,21 @@ fn Sample.row_label(self, row: Size, tier: Tier) -> Text {
 // A line that isn't a tier, a note or a spacer, with its heading in each tier.
 data Line { at: Size, path: List<Text> }
 
+// Tries every place to cut a cell into the heading, or nothing, and then a continuation.
+fn carries_on(text: Str, heading: Str, continuations: [Text]) -> Bool {
+  heading != "" and indexes(text.size).any(cut => {
+    (before, after) = (text.bytes[..cut], text.bytes[cut..])
+    (before.is_empty() or before.trim_end() == heading.bytes)
+      and continuations.any(listed => after.equals_no_case_ascii(listed))
+  })
+}
+
 // Copies the line before, until a tier says something new. From there on, nothing is copied.
 fn lines_of(
   grid: [List<Text>],
   side: Side,
   across: Side,
+  continuations: [Text],
   label: fn(Size, Tier) -> Text,
 ) -> List<Line> {
   var lines = List<Line>(), path = List.filled(across.tiers.size, Text(""))
@@ -280,7 +323,11 @@ fn lines_of(
     if is_spacer or side.is_note(at) or side.has_tier(at) { continue }
     var is_new = false
     for depth, tier in across.tiers {
-      text = label(at, tier)
+      var text = label(at, tier)
+      if lines.last_where(line => line.path[depth] != "") is some(last) {
+        if carries_on(text, last.path[depth], continuations) { text = last.path[depth] }
+      }
+
       if text != "" and text != path[depth] { is_new = true }
       if is_new { path[depth] = text }
     }
@@ -455,9 +502,11 @@ fn missing_headings(
 
 fn Sample.stray_indents(self, rows: [Line]) -> List<Problem> {
   indexes(@across.size).filter(column => @across.has_tier(column)).filter_map(column => {
-    strays = rows.map(row => row.at).filter(row => {
-      at = Position { row, column }
-      @text(at) != "" and @place(at).1 and not is_marked(@text(at), @down)
+    strays = rows.filter_map(row => {
+      at = Position { row: row.at, column }
+      (tier, is_stray) = @place(at)
+      heading = row.path[@across.tiers.find(tier) else panic("it's one of them")]
+      if @text(at) != "" and is_stray and not is_marked(heading, @down) { row.at } else { none }
     })
 
     if strays.is_empty() { none } else { Problem.stray_indent(column, strays) }
@@ -515,8 +564,10 @@ fn Sample.verdict(self, total: Position, rows: [Size], columns: [Size]) -> Verdi
 fn expect_as_modeled(sample: Sample, found: Table) {
   (grid, down, across) = (sample.grid, sample.with_footnotes(), sample.across)
   turned = List.filled_by(across.size, column => grid.map(row => row[column]))
-  rows = lines_of(grid, down, across, (row, tier) => sample.row_label(row, tier))
-  columns = lines_of(turned, across, down, (column, tier) => grid[tier.at][column])
+  rows =
+    lines_of(grid, down, across, sample.continuations, (row, tier) => sample.row_label(row, tier))
+  columns =
+    lines_of(turned, across, down, sample.continuations, (column, tier) => grid[tier.at][column])
   expect found.row_headings.map(each => each.value) == headings_of(rows, across.tiers, :row)
   expect found.column_headings.map(each => each.value) == headings_of(columns, down.tiers, :column)
 
@@ -582,7 +633,11 @@ fn expect_no_harm(sample: Sample, found: Table) {
   // Headings in different tiers are nested or apart, and those in one tier are apart.
   for headings in [found.row_headings, found.column_headings] {
     for at, child in headings {
-      expect grid[child.at.row][child.at.column] == child.text
+      // A heading has its cell's text, unless that carries on the one before it in its tier.
+      written = sample.text(child.at)
+      before = headings[..at].last_where(other => other.tier == child.tier)?.text else ""
+      expect child.text
+        == if carries_on(written, before, sample.continuations) { before } else { written }
       for outer in headings[..at] {
         expect outer.at != child.at
         is_inside = outer.first <= child.first and child.last <= outer.last
@@ -619,6 +674,11 @@ test "random grids with indents and panels are read as the model reads them" (se
   for _ in 0..5 { expect_read_rightly(shared_sample(edit rng), edit rng) }
 }
 
+test "random grids with continuations are read as the model reads them" (seed: u64) {
+  var rng = random.new(seed)
+  for _ in 0..5 { expect_read_rightly(continued_sample(edit rng), edit rng) }
+}
+
 // Reads the grid with two blank columns after each of its own. If it's split, each tier of row
 // headings gets one of those three to itself, so the other cells are in the same places either way.
 fn Sample.read_widened(self, cells: [List<Text>], is_split: Bool) -> Table {
@@ -649,14 +709,16 @@ fn Sample.read_widened(self, cells: [List<Text>], is_split: Bool) -> Table {
 
 test "a shared column reads as it would with each tier in its own" (seed: u64) {
   var rng = random.new(seed)
-  for _ in 0..5 {
-    sample = shared_sample(edit rng)
-    cells = sample.written(edit rng)
-    (together, apart) = (sample.read_widened(cells, false), sample.read_widened(cells, true))
-    expect without_places(together) == without_places(apart)
-    expect together.problems.filter(each => each is not :stray_indent(_, _) | :empty_panel(_, _))
-      == apart.problems
-  }
+  for _ in 0..5 { expect_same_apart(shared_sample(edit rng), edit rng) }
+  for _ in 0..2 { expect_same_apart(continued_sample(edit rng), edit rng) }
+}
+
+fn expect_same_apart(sample: Sample, edit rng: random.Rng) {
+  cells = sample.written(edit rng)
+  (together, apart) = (sample.read_widened(cells, false), sample.read_widened(cells, true))
+  expect without_places(together) == without_places(apart)
+  expect together.problems.filter(each => each is not :stray_indent(_, _) | :empty_panel(_, _))
+    == apart.problems
 }
 
 // All that a table says, but for its problems and the columns where its text is written.
@@ -713,4 +775,23 @@ test "random shared columns have strays, empty panels and three tiers, and some 
   }
 
   expect seen.keys().sorted() == ["empty_panel", "no problem", "stray_indent", "three tiers"]
+}
+
+test "random continuations are carried on, stand under new parents, and have no heading before them" {
+  var rng = random.new(1), seen = Set<Text>()
+  for _ in 0..100 {
+    sample = continued_sample(edit rng)
+    if not sample.continuations.has("Dó") { continue }
+    found = unstack.inspect(sample.written(edit rng), sample.layout())
+    for heading in found.row_headings {
+      if heading.text == "dó" { seen.add("no heading before") }
+      if heading.text != sample.text(heading.at) { seen.add("new parent") }
+      for row in heading.first + 1..=heading.last {
+        text = sample.text(Position { row, column: heading.at.column })
+        if text == "{heading.text} dó" { seen.add("carried on") }
+      }
+    }
+  }
+
+  expect seen.keys().sorted() == ["carried on", "new parent", "no heading before"]
 }
