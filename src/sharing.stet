@@ -129,6 +129,7 @@ fn is_marked(labels: [List<Text>], tiers: [Tier], at: Position, patterns: [(Text
   false
 }
 
+// allow(slow-guard): there are only a few tiers.
 pub fn stray_rows(
   cells: [List<Text>],
   plan: Layout,

@@ -101,6 +101,30 @@ const shared_layout = Layout {
   subtotal_rows: [:unlabeled],
 }
 
+// Each region has pages of ten towns, and then a total. Every cell beside a town has a heading.
+fn in_pages(regions: Int, towns: Int, years: Int) -> List<List<Text>> {
+  corner: List<Text> = ["", ""]
+  var grid: List<List<Text>> = [corner + List.filled_by(years, year => Text("{year}"))]
+  for region in 0..regions {
+    for town in 0..towns {
+      again = if town % 10 == 0 { "region {region} (Continued)" } else { Text("Do.") }
+      name = if town == 0 { "region {region}" } else { again }
+      grid.push([name, "town {town}"].list() + List.filled(years, Text("1")))
+    }
+
+    grid.push([Text("do."), "Total"].list() + List.filled(years, Text("{towns}")))
+  }
+
+  grid
+}
+
+const paged_layout = Layout {
+  heading_rows: [Tier { name: "year", at: 0 }],
+  heading_columns: [Tier { name: "region", at: 0 }, Tier { name: "town", at: 1 }],
+  subtotal_rows: [:group("Total")],
+  continuations: ["(continued)", "—Con.", "do."],
+}
+
 fn timed(name: Str, grid: [List<Text>], plan: Layout) -> Table {
   start = Clock.monotonic()
   found = tasks.isolated(limits: limits, () => unstack.inspect(grid, plan))
@@ -135,6 +159,14 @@ fn main() -> u8 {
     found = timed(name, in_one_column(panels, years), shared_layout)
     [:stray_indent(0, strays)] = found.problems else return 1
     if found.records.size != 80 * panels * years or strays.size != 40 * panels { return 1 }
+  }
+
+  for (name, regions, towns, years) in [
+    ("paged block", 100, 100, 100),
+    ("paged tall", 2, 167_000, 1),
+  ] {
+    found = timed(name, in_pages(regions, towns, years), paged_layout)
+    if found.records.size != regions * towns * years or not found.problems.is_empty() { return 1 }
   }
 
   // The mark should have been :section, so every total covers the whole table, and is wrong.
