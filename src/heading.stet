@@ -1,5 +1,5 @@
 // A heading, and the rules that the headings along one side of a grid keep.
-import ./continuation { text_on }
+import ./continuation { carries_on, text_on }
 import ./grid { Position, tidied }
 import ./kinds { Kind, Kinds }
 import ./layout { Direction, Tier }
@@ -88,6 +88,13 @@ pub spec fn written_in(
   depth: Int,
   lines: Kinds,
 ) -> [Text] {
+  opaque
+
+  claim result.size == lines.of(direction).size
+  claim every line, text in result {
+    text == written_on(cells, direction, tiers, depth, line, lines)
+  }
+
   range_list(0, lines.of(direction).size)
     .map(line => written_on(cells, direction, tiers, depth, line, lines))
 }
@@ -103,6 +110,12 @@ pub spec fn is_label(
   lines: Kinds,
   continuations: [Text],
 ) -> Bool {
+  claim if result {
+    written = written_on(cells, direction, tiers, depth, line, lines)
+    (text == "") == (written == "")
+      and (text == written or carries_on(written, text, continuations))
+  }
+
   0 <= depth < tiers.size
     and line < lines.of(direction).size
     and text == text_on(written_in(cells, direction, tiers, depth, lines), line, continuations)
