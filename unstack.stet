@@ -6,7 +6,7 @@ pub module
 must not panic
 must terminate
 
-part src/proofs/unstack, src/proofs/sharing
+part src/proofs/unstack, src/proofs/sharing, src/proofs/continuation
 
 import ./src/ambiguity
 import ./src/audit { Auditor, Tally }
@@ -220,6 +220,12 @@ pub fn inspect(cells: [List<Text>], plan: Layout) -> Table fails LayoutError {
   claim if succeeds { rules.puts_each_in_one_tier(result, plan) }
   claim if succeeds { rules.finds_panels(result, plan) }
 
+  // And no heading has a continuation in place of the text that it carries on.
+  claim if succeeds {
+    heading.are_carried_on(result.row_headings, cells, plan.continuations)
+      and heading.are_carried_on(result.column_headings, cells, plan.continuations)
+  }
+
   // A record or a subtotal has just the headings that reach it.
   claim if succeeds { rules.attaches_headings(result) }
 
@@ -321,6 +327,12 @@ pub fn inspect(cells: [List<Text>], plan: Layout) -> Table fails LayoutError {
 
   proof panels_stay_reported(of_panels, found, plan.heading_columns)
   proof headings_are_in_one_tier(found, cells, plan, before)
+  proof headings_are_carried_on(
+    left.headings, cells, :row, plan.heading_columns, before, plan.continuations,
+  )
+  proof headings_are_carried_on(
+    top.headings, cells, :column, plan.heading_rows, before, plan.continuations,
+  )
   proof panels_have_no_figures(found, cells, plan, before)
   proof marks_are_followed(found, plan, left, top, row_covers, column_covers, before, lines)
   proof no_record_is_marked(found, plan, left, top)

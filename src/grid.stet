@@ -93,3 +93,8 @@ pub fn starts_with(text: Str, prefix: Str) -> Bool {
 pub spec fn tidied(text: Text) -> Text {
   if text.size <= Size.max_items() { tidy(text) } else { "" }
 }
+
+pub spec fn tidied_at(grid: [List<Text>], at: Position) -> Text {
+  is_in_grid = at.row < grid.size and at.column < grid[at.row].size
+  tidied(if is_in_grid { grid[at.row][at.column] } else { "" })
+}

@@ -1,6 +1,6 @@
 // A heading, and the rules that the headings along one side of a grid keep.
 import ./continuation { carries_on, text_on }
-import ./grid { Position, tidied }
+import ./grid { Position, tidied_at }
 import ./kinds { Kind, Kinds }
 import ./layout { Direction, Tier }
 import ./sharing { belongs }
@@ -77,8 +77,7 @@ pub spec fn written_on(
   if depth < 0 or depth >= tiers.size or line < 0 or line >= kinds.size { return "" }
   at = position(direction, tiers[depth], line)
   if kinds[line] is not :data or not belongs(cells, at, tiers, depth, lines) { return "" }
-  is_in_grid = at.row < cells.size and at.column < cells[at.row].size
-  tidied(if is_in_grid { cells[at.row][at.column] } else { "" })
+  tidied_at(cells, at)
 }
 
 pub spec fn written_in(
@@ -224,4 +223,23 @@ pub spec fn none_stops_short(headings: [Frozen<Heading>], tiers: [Tier], kinds: 
 pub spec fn Heading.cuts_off(self, earlier: Heading, tiers: [Tier]) -> Bool {
   earlier.last < @first
     and (@depth(tiers) < earlier.depth(tiers) or (@tier == earlier.tier and @text != earlier.text))
+}
+
+// Each heading has its own cell's text, unless that carries on the heading before it in its tier.
+// Then it has that one's text, and never the continuation.
+pub spec fn are_carried_on(
+  headings: [Frozen<Heading>],
+  cells: [List<Text>],
+  continuations: [Text],
+) -> Bool {
+  every index, heading in headings {
+    (written, before) = (tidied_at(cells, heading.at), text_before(headings, index))
+    heading.text == if carries_on(written, before, continuations) { before } else { written }
+  }
+}
+
+// The text of the heading before this one in its tier, which is empty if it's the first.
+pub spec fn text_before(headings: [Frozen<Heading>], index: Int) -> Text {
+  has_one = 0 < index < headings.size and headings[index - 1].tier == headings[index].tier
+  if has_one { headings[index - 1].text } else { "" }
 }

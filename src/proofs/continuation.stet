@@ -1,0 +1,76 @@
+// Gets from each line's label to the rule about a heading and the one before it.
+
+part of unstack
+
+import ../continuation { last_heading, text_on }
+
+proof fn headings_are_carried_on(
+  headings: [Frozen<Heading>],
+  cells: [List<Text>],
+  direction: Direction,
+  tiers: [Tier],
+  lines: kinds.Kinds,
+  continuations: [Text],
+) {
+  require layout.have_own_names(tiers)
+  require heading.are_right(headings, cells, direction, tiers, lines, continuations)
+  claim heading.are_carried_on(headings, cells, continuations)
+
+  prove every index, each in headings {
+    texts = heading.written_in(cells, direction, tiers, each.value.depth(tiers), lines)
+    last_heading(texts[..each.first], continuations) == heading.text_before(headings, index)
+  } by {
+    finds_heading_before(
+      index,
+      headings[index].first,
+      headings,
+      cells,
+      direction,
+      tiers,
+      lines,
+      continuations,
+    )
+  }
+}
+
+// Going back from a heading over blanks, the first cell that's met is reached by the one before it.
+proof fn finds_heading_before(
+  index: Int,
+  end: Int,
+  headings: [Frozen<Heading>],
+  cells: [List<Text>],
+  direction: Direction,
+  tiers: [Tier],
+  lines: kinds.Kinds,
+  continuations: [Text],
+) {
+  require layout.have_own_names(tiers), heading.are_in_order(headings, tiers)
+  require heading.are_written(headings, cells, direction, tiers, lines, continuations)
+  require heading.miss_no_label(headings, cells, direction, tiers, lines, continuations)
+  require 0 <= index < headings.size, 0 <= end <= headings[index].first
+  require if index > 0 and headings[index - 1].tier == headings[index].tier {
+    headings[index - 1].first < end
+  }
+
+  decreases end
+
+  depth = headings[index].value.depth(tiers)
+  texts = heading.written_in(cells, direction, tiers, depth, lines)
+  claim last_heading(texts[..end], continuations) == heading.text_before(headings, index)
+
+  if end == 0 { return }
+  line = end - 1
+  if texts[line] == "" {
+    finds_heading_before(index, line, headings, cells, direction, tiers, lines, continuations)
+  } else {
+    prove not heading.is_label("", cells, direction, tiers, depth, line, lines, continuations)
+    prove any other in 0..index {
+      headings[other].tier == headings[index].tier
+        and headings[other].value.reaches(line)
+        and headings[other].text == text_on(texts, line, continuations)
+    }
+
+    prove index > 0 and headings[index - 1].tier == headings[index].tier
+    prove headings[index - 1].text == text_on(texts, line, continuations)
+  }
+}
