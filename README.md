@@ -117,6 +117,48 @@ Each of these problems is listed once for a column, with its rows in order:
 - `:stray_indent(column, rows)` is for headings whose indent fits no tier. Each goes in the innermost indented tier whose indent it exceeds, or else in the outermost. One that fits a subtotal's label goes there too, but isn't reported. A tier that's alone in its column may give an indent, to have strays reported.
 - `:empty_panel(column, rows)` is for panels that reach no data or subtotal cell. That's likely to be a footer, which you can mark as a note, or the upper of two panel headings.
 
+## Headings that are carried on
+List the words that mean "the same heading again" as `continuations`.
+
+```stet
+import csv
+import tables/unstack { Layout, Tier }
+
+const output = """
+  Metal,Country,2023
+  Copper,Chile,5
+  Do.,Peru,2
+  Copper (continued),Zambia,1
+  Zinc,do.,3
+  """
+
+fn main() {
+  var reader = csv.reader_with_blank_lines(output, ',')
+  found = unstack.read(reader.read_all(), Layout {
+    heading_rows: [Tier { name: "year", at: 0 }],
+    heading_columns: [Tier { name: "metal", at: 0 }, Tier { name: "country", at: 1 }],
+    continuations: ["(continued)", "do."],
+  })
+
+  for record in found.records {
+    headings = record.headings.map(heading => heading.text).join(", ")
+    Console.print("{record.at}: {headings} = {record.value}")
+  }
+}
+```
+```text
+C2: Copper, Chile, 2023 = 5
+C3: Copper, Peru, 2023 = 2
+C4: Copper, Zambia, 2023 = 1
+C5: Zinc, Zambia, 2023 = 3
+```
+A row or column heading's cell carries on the last heading before it in its tier if it's just a continuation, or that heading's text and then a continuation, with or without space between them. The two are then one heading, which keeps the first one's text and position, and reaches over the lines of both. That may happen any number of times, and each cell is among the `heading_cells` with its own text.
+- **A continuation is compared as a heading is, but its case is ignored.** The case of the text before it counts. A `*` in it is only a star, and a blank one matches nothing.
+- **A heading still stops at the edge of its parent.** So under a new parent, as beside "Zinc", the cell starts a second heading with the same text.
+- **Any other cell is a heading with its whole text,** even a continuation with no heading before it in its tier. Data, notes and the corner are never continuations.
+
+In a shared column, a cell's tier is settled first, by its indent or as a panel. A subtotal's label is matched against the heading that's carried on.
+
 ## Subtotals
 Mark them in `subtotal_rows` and `subtotal_columns`. A label ignores case, and a `*` in it stands for any text. The first label that matches is used, so put `:grand("Grand total")` before `:named("* total")`. A heading that fits no label is tried again without the footnote marks at its end, which are any run of `*`, `†`, `‡` and superscript digits, and any space before it. It keeps its text.
 
@@ -144,6 +186,8 @@ These give wrong records with no problem listed, unless a subtotal or an ambigui
 - **A heading that's taken for a note.** "* South" on a row with no data is a note if "*" is a prefix, and so is a heading on a line of notes. The heading before it reaches on in its place.
 - **A subtotal whose label has anything but footnote marks after it.** "Total (a)" is data if the label is "Total", and the mark isn't reported as unused if it finds another line. The label "Total*" finds both.
 - **A note that runs into a data column,** if its prefix doesn't end in a colon, or is in a column of notes. List it in `note_rows`.
+- **"North (continued)" after another heading in North's tier,** such as a page's total. It's a heading of its own, unless you mark the line between as a note.
+- **A heading that happens to be the one before it and then a continuation.** If "s" is listed, "Rates" just after "Rate" carries it on.
 - **An indent that's only a cell's formatting.** It isn't in the text, so it can't be seen, and the heading has an indent of 0.
 - **An item that has no figures, in a column with panels.** It's taken for a panel, and heads the items after it. That's only reported if it leaves a panel empty.
 
@@ -153,7 +197,8 @@ A right total is refused if `:named("Total *")` finds "Total South*", since that
 These are proved of what `inspect` returns, for every grid and layout:
 - **Only a bad layout is refused.** That's one with a line outside the grid or with two jobs, two tiers of one name, a backward `:fixed` range, a `:named` label with no `*`, a `rounded_to` that isn't a number of 0 or more, or indents, panels or a shared line that the rules above don't allow. Which `LayoutError` you get is only tested.
 - **Every nonblank cell is listed just once, in the right list,** with its own text, and nothing else is listed. The notes are just the cells on title lines, note lines, footnotes and source lines, and the headings are the other cells on the tiers.
-- **A heading never reaches past the edge of one above it,** or into another in its tier. It starts at the cell where it's written, and reaches every line of data until a new heading above it or another text in its own tier. No label is passed over, unless it's on a line of notes or in the corner.
+- **A heading never reaches past the edge of one above it,** or into another in its tier. It starts at the cell where it's written, and reaches every line of data until a new heading above it or a heading with another text in its own tier. No label is passed over, unless it's on a line of notes or in the corner.
+- **A cell that carries a heading on is reached by a heading with that one's text, and never the continuation in its place.** Any other heading has its own cell's text, as they all do if no continuations are listed.
 - **Each heading in a shared column is in just one tier,** which is the one that the rules above give it. The panels are just the headings in their column whose rows have no record or subtotal. The other rules here hold of each tier's own headings.
 - **Just the stray indents and the empty panels are reported as such,** each under its own column.
 - **Each record and subtotal has just the headings that reach it.**
@@ -167,11 +212,12 @@ These are proved of what `inspect` returns, for every grid and layout:
 
 **The proofs stop at the text of a single cell.** They take these as the code has them, and so these are only tested:
 - what counts as blank, how an indent is counted, and how a value is trimmed and a heading tidied
+- how case is ignored, and so whether a text is the same as a continuation
 - whether a heading fits a mark's label, what counts as a footnote mark, and whether a cell starts with a note prefix and that ends in a colon
 - which number a cell holds, or whether it stands for zero or is withheld
 
 Also only tested are which marks are reported as unused, the order of the records, cells and problems, that a tier's missing headings or a column's strays or empty panels make one problem with its lines in order, that a table with a shared column gives the very same answer as with each tier in its own, the sum that a verdict prints, the messages, and `Record.heading`.
 
-The tests compare whole tables with a plain model on random grids. Those have titles, footnotes, tiers in any order, indents, panels, differences of case and spacing, decimals, withheld cells and rounding. One script reads a million cells, which takes a second or two. Another limits the time and memory for 72 ways to stack marks, and a third runs the two programs above in a new project.
+The tests compare whole tables with a plain model on random grids. Those have titles, footnotes, tiers in any order, indents, panels, continuations, differences of case and spacing, decimals, withheld cells and rounding. One script reads a million cells, which takes a second or two. Another limits the time and memory for 72 ways to stack marks, and a third runs the three programs above in a new project.
 
 Your own claims can rely on the package's, as slow/rely.sh shows. To prove that a call of yours doesn't panic, write `claim never panics except ["deep recursion"]`, since `must not panic` in your file doesn't accept the package's proofs.

@@ -17,7 +17,7 @@ block() {
 }
 
 rm -f src/main.tests
-for number in 1 2; do
+for number in 1 2 3; do
   block stet $number > src/main.stet
   stet run src/main.stet > printed
   block text $number | diff - printed
