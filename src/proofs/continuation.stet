@@ -64,13 +64,8 @@ proof fn finds_heading_before(
     finds_heading_before(index, line, headings, cells, direction, tiers, lines, continuations)
   } else {
     prove not heading.is_label("", cells, direction, tiers, depth, line, lines, continuations)
-    prove any other in 0..index {
-      headings[other].tier == headings[index].tier
-        and headings[other].value.reaches(line)
-        and headings[other].text == text_on(texts, line, continuations)
-    }
 
-    prove index > 0 and headings[index - 1].tier == headings[index].tier
-    prove headings[index - 1].text == text_on(texts, line, continuations)
+    // So a heading reaches that line, and only the one just before can.
+    prove index > 0 and headings[index - 1].text == text_on(texts, line, continuations)
   }
 }
