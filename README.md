@@ -218,6 +218,6 @@ These are proved of what `inspect` returns, for every grid and layout:
 
 Also only tested are which marks are reported as unused, the order of the records, cells and problems, that a tier's missing headings or a column's strays or empty panels make one problem with its lines in order, that a table with a shared column gives the very same answer as with each tier in its own, the sum that a verdict prints, the messages, and `Record.heading`.
 
-The tests compare whole tables with a plain model on random grids. Those have titles, footnotes, tiers in any order, indents, panels, continuations, differences of case and spacing, decimals, withheld cells and rounding. One script reads a million cells, which takes a second or two. Another limits the time and memory for 72 ways to stack marks, and a third runs the three programs above in a new project.
+The tests compare whole tables with a plain model on random grids. Those have titles, footnotes, tiers in any order, indents, panels, continuations, differences of case and spacing, decimals, withheld cells and rounding. One script reads a million cells, which takes a second or two. Another runs the three programs above in a new project. slow/growth.stet, which is run by hand, limits the time and memory for 72 ways to stack marks.
 
 Your own claims can rely on the package's, as slow/rely.sh shows. To prove that a call of yours doesn't panic, write `claim never panics except ["deep recursion"]`, since `must not panic` in your file doesn't accept the package's proofs.
