@@ -197,27 +197,35 @@ A right total is refused if `:named("Total *")` finds "Total South*", since that
 These are proved of what `inspect` returns, for every grid and layout:
 - **Only a bad layout is refused.** That's one with a line outside the grid or with two jobs, two tiers of one name, a backward `:fixed` range, a `:named` label with no `*`, a `rounded_to` that isn't a number of 0 or more, or indents, panels or a shared line that the rules above don't allow. Which `LayoutError` you get is only tested.
 - **Every nonblank cell is listed just once, in the right list,** with its own text, and nothing else is listed. The notes are just the cells on title lines, note lines, footnotes and source lines, and the headings are the other cells on the tiers.
-- **A heading never reaches past the edge of one above it,** or into another in its tier. It starts at the cell where it's written, and reaches every line of data until a new heading above it or a heading with another text in its own tier. No label is passed over, unless it's on a line of notes or in the corner.
-- **A cell that carries a heading on is reached by a heading with that one's text, and never the continuation in its place.** Any other heading has its own cell's text, as they all do if no continuations are listed.
+- **A heading never reaches past the edge of one above it,** or into another in its tier. It starts at the cell where it's written, and reaches every line of data until a new heading above it or a heading with another text in its own tier. Every nonblank cell in a tier starts a heading or is part of one, unless it's a note or in the corner.
+- **A cell that carries a heading on gives that heading's text, and never the continuation.** Any other heading has its own cell's text.
 - **Each heading in a shared column is in just one tier,** which is the one that the rules above give it. The panels are just the headings in their column whose rows have no record or subtotal. The other rules here hold of each tier's own headings.
-- **Just the stray indents and the empty panels are reported as such,** each under its own column.
+- **Every stray indent and empty panel is reported,** under its own column, and nothing else is reported as one.
 - **Each record and subtotal has just the headings that reach it.**
 - **A line is reported as missing a heading exactly when the rule above says so,** unless its tier may start late. So `read` never returns a record on such a line.
 - **Any two records with identical headings are reported together as ambiguous, and no others are.**
-- **The subtotals are just the cells on marked lines,** and each covers just the lines of data that its marks say, once each. It never covers another subtotal, a heading or a note. src/marks.stet says what each mark means.
-- **A subtotal agrees exactly when it equals the sum of the numbers that it covers,** and none of its cells is withheld or unreadable. If it's not equal, it's within rounding exactly when it has two or more numbers, and is off by at most half a step for itself and for each. A verdict that names a cell names one that's really withheld, or really isn't a number.
+- **The subtotals are just the cells on marked lines,** and each covers just the lines of data that its marks say, once each. It never covers another subtotal, a heading or a note. That's proved of the marks as src/marks.stet defines them, and there `:unlabeled` finds more than it should. It takes a region with no towns for a subtotal if a grand total stands under it, so that region's records are lost (REVIEWS.md, bug 1).
+- **A subtotal agrees exactly when it equals the sum of the numbers that it covers,** and none of its cells is withheld or unreadable. A verdict that names a cell names one that's really withheld, or really isn't a number.
+- **A subtotal that's off is within rounding exactly when it covers two or more numbers, and the gap is small enough.** The allowance is half of `rounded_to` for each of those numbers, and another half for the subtotal.
 - **A subtotal is among the problems exactly when it differs or has a cell that isn't a number.**
 
 `read` is proved to return the same table exactly when that lists no problem, and otherwise to fail with all of them. Both calls are proved to end and not to panic, unless memory runs out.
 
-**The proofs stop at the text of a single cell.** They take these as the code has them, and so these are only tested:
+**How one cell's text is read is only tested,** and the rules above depend on it:
 - what counts as blank, how an indent is counted, and how a value is trimmed and a heading tidied
 - how case is ignored, and so whether a text is the same as a continuation
-- whether a heading fits a mark's label, what counts as a footnote mark, and whether a cell starts with a note prefix and that ends in a colon
-- which number a cell holds, or whether it stands for zero or is withheld
+- whether a heading fits a mark's label, which heading a `:named` label names, and what counts as a footnote mark
+- whether a cell starts with a note prefix, and whether that prefix ends in a colon
+- which number a cell or `rounded_to` holds, and whether a cell stands for zero or is withheld
 
-Also only tested are which marks are reported as unused, the order of the records, cells and problems, that a tier's missing headings or a column's strays or empty panels make one problem with its lines in order, that a table with a shared column gives the very same answer as with each tier in its own, the sum that a verdict prints, the messages, and `Record.heading`.
+These are only tested too:
+- which marks are reported as unused
+- the order of the records, cells and problems
+- that a tier's missing headings make one problem with its lines in order, as do a column's strays and its empty panels
+- that a table with a shared column gives the same answer as with each tier in its own
+- the sum that a verdict prints, the messages, and `Record.heading`
+- speed. The shapes that are tested take a second or two for a million cells, but a large table with a "Total" over many tiers can take minutes (REVIEWS.md, bug 2).
 
-The tests compare whole tables with a plain model on random grids. Those have titles, footnotes, tiers in any order, indents, panels, continuations, differences of case and spacing, decimals, withheld cells and rounding. One script reads a million cells, which takes a second or two. Another runs the three programs above in a new project. slow/growth.stet, which is run by hand, limits the time and memory for 72 ways to stack marks.
+The tests compare whole tables with a plain model on random grids. Those have titles, footnotes, tiers in any order, indents, panels, continuations, differences of case and spacing, decimals, withheld cells and rounding. One script reads a million cells. Another runs the three programs above in a new project. slow/growth.stet, which is run by hand, limits the time and memory for 72 ways to stack marks.
 
 Your own claims can rely on the package's, as slow/rely.sh shows. To prove that a call of yours doesn't panic, write `claim never panics except ["deep recursion"]`, since `must not panic` in your file doesn't accept the package's proofs.
