@@ -83,7 +83,7 @@ A comment on `Mark` and a test speak of just the first `*`, so it may be README.
 ### For the owner to decide
 These follow the rules as written. Each was seen, and **none lists a problem**.
 
-README.md doesn't warn of these:
+README.md's list of limits doesn't spell these out:
 - **A second page with other column headings.** If the row "Region | Town | 2025 | 2026" comes again
   in the body, it gives the records Region, Town, 2023 = 2025 and so on. If it's listed in
   `note_rows`, as in the ticket's case 4, the page's figures go to the first page's years.
