@@ -111,3 +111,100 @@ README.md or NOTES.md names these, and they can still hurt:
 
 One more is reported, but refuses a common form of accounts. With tiers at indents 0 and 2,
 `:named("Total *")` on "····Total assets" looks for "Assets" in the inner tier, and covers nothing.
+
+## 2027-01-07, a second look, at 27b502d
+The code is as it was, so bugs 1 to 3 stand, and the numbers go on from them. Everything was tried
+through callers in other projects, which aren't committed:
+- 8,000 tables built from known answers, with marks inside marks: a total that's broken down as the
+  data is, with its own sections and named totals. They had one to four tiers, headings with no
+  children, headings on rows of their own, `:fixed` lines, shared columns and page breaks. Every
+  record was right. 173 had a subtotal that covered too much, all with the shape of bug 4.
+- 20,000 numbers, printed with signs, symbols, exponents and marks between thousands. All were right.
+- Every Unicode character as a heading, and 1,525 letters against their capitals in a label. The only
+  miss was the Turkish one above.
+- About a million cells with 500 labels, 50,000 `:fixed` marks or rows of notes, 500,000 columns,
+  `:named` totals with breakdowns, or the wrong mark. Each took two seconds or less. But 30 note
+  prefixes took 3.8 s on 500,000 rows, against 0.4 s with none, and 10 s with long Russian headings.
+- The package in an importer's `stet test`, `stet run` and `stet release`, the demo and
+  slow/rely.sh. All worked.
+
+In both bugs, region is in column A and product in column B, and the marks are `:group("Total")` and
+`:section("Subtotal")`.
+
+### Bug 4: a section under a Total that has its own row takes in regions with no products
+```text
+           |        |2023
+North      |Apples  |1
+           |Pears   |2
+           |Subtotal|3
+           |Beans   |4
+Unallocated|        |5
+Total      |        |12
+           |Apples  |1
+           |Pears   |2
+           |Subtotal|3
+           |Beans   |4
+```
+**Right:** C10 covers rows 2 and 3, and agrees. Its section is apples and pears, and README.md says
+that the headings under a marked one narrow it. Unallocated is in no section. The program does give
+this answer if row 7 is left out and "Total" is written beside "Apples".
+
+**Seen:** C10 covers rows 2, 3 and 6, and is said to differ from a sum of 8, so a right table is
+refused. A wrong one passes too. With 8 in C10, it agrees and no problem is listed. If C6 and C7 are
+withheld, C10 isn't checked, and may be 999.
+
+It's the same if C7 is blank, and with column headings. It's also the same in a shared column, where
+"Total" can only have a row of its own.
+
+### Bug 5: a section under a Total takes in another section's heading of the same name
+Column C is a third tier, so no two records have identical headings.
+```text
+     |        |     |2023
+North|Apples  |Red  |1
+     |Other   |Pears|2
+     |Subtotal|     |3
+     |Beans   |Broad|4
+     |Other   |Peas |5
+     |Subtotal|     |9
+Total|Apples  |Red  |1
+     |Other   |Pears|2
+     |Subtotal|     |3
+     |Beans   |Broad|4
+     |Other   |Peas |5
+     |Subtotal|     |9
+```
+**Right:** D10 covers rows 2 and 3, and D13 rows 5 and 6, as D4 and D7 do. README.md says that a
+section covers "what's before it under its parent, back to the last marked heading in its tier".
+Peas come after D10, and pears are in the section before D13's.
+
+**Seen:** each covers both pears and peas. D10 is said to differ from a sum of 8, and D13 from a sum
+of 11, so a right table is refused.
+
+README.md calls it proved that each subtotal "covers just the lines of data that its marks say", as
+src/marks.stet defines them. It names bug 1 as a gap in that, but not yet these two.
+
+### For the owner to decide
+Each of these was seen, and **none lists a problem**:
+- **Spacing inside a heading counts,** though NOTES.md says that headings are compared "without
+  regard to spacing". If "Sub-total" is wrapped after its hyphen, it's a record, and its region is
+  counted twice. So is "合　計" with the label "合計". "South—Con." wrapped after its dash is a new
+  region. A missed label is only reported if it finds no other line.
+- **Two footnotes on a total.** "Total¹ ²", "Total¹,²" and "Total¹⁾" are records. README.md's limit
+  speaks of "anything but footnote marks", and a reader would take these for nothing else.
+- **An indented "Do." in a shared column** takes the inner tier's last heading, from any parent.
+  After "Copper", "··Ore" and "Zinc", a "··Do." gives Zinc, Ore. With no inner heading before it,
+  the record is Copper, Do.
+- **Row headings to the right of the figures,** as in a table with English on the left and French on
+  the right. If that column is a tier, every figure is a note, and there are no records.
+- **A total with no label, after a row with no figures.** After "Hull" with a blank cell, a last row
+  that has only the total gives the record Hull = 3.
+- **A column with no year, after the years.** "Area" after 2023's quarters gives the record 2023,
+  Area. Only one that comes before the years is reported.
+- **A first panel that's written in the corner,** as in "North | 2023", is lost. Its towns have no
+  region, and "South | 2023" further down gives the record South, 2023 = 2023.
+
+These are reported, but refuse a right table:
+- `:named("* total")` on "North total" covers nothing if the region is written "North¹". README.md
+  names only the opposite case, with the footnote on the total.
+- "Total | Subtotal" covers nothing if the Total lists no products of its own.
+- `zeros: [" -   "]`, copied from a cell with its padding, matches no cell, not even that one.
