@@ -1,4 +1,4 @@
-import unstack { Cell, Layout, Record, Tier }
+import unstack { Cell, Layout, Mark, Record, Tier }
 
 // A grid is drawn with a bar between cells.
 pub fn drawn(picture: Str) -> List<List<Text>> {
@@ -32,4 +32,20 @@ pub fn problems(found: unstack.Table) -> List<Text> { found.problems.map(problem
 // Each subtotal, with the rows and the columns that it covers.
 pub fn covers(found: unstack.Table) -> List<Text> {
   found.subtotals.map(total => "{total.cell.at} {total.rows.value} x {total.columns.value}")
+}
+
+// Reads a grid with years across its top. Turned on its side, it has to give the same answer.
+pub fn both_ways(side: [Str], marks: [Mark], cells: [List<Text>]) -> unstack.Table {
+  down = unstack.inspect(cells, Layout { ..stacked(["year"], side), subtotal_rows: marks })
+  turned = List.filled_by(cells[0].size, column => cells.map(row => row[column]))
+  across = unstack.inspect(turned, Layout { ..stacked(side, ["year"]), subtotal_columns: marks })
+  expect across.records.map(record => record.at.column) == down.records.map(record => record.at.row)
+  expect across.subtotals.map(total => (total.columns.value, total.verdict))
+    == down.subtotals.map(total => (total.rows.value, total.verdict))
+  expect across.problems.size == down.problems.size
+  down
+}
+
+pub fn record_places(found: unstack.Table) -> Text {
+  found.records.map(record => "{record.at}").join(" ")
 }
