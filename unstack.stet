@@ -268,7 +268,15 @@ pub fn inspect(cells: [List<Text>], plan: Layout) -> Table fails LayoutError {
     rules.follows_marks(result, plan, down, across, unmarked)
   }
 
-  // So a subtotal never passes for data, and nothing is counted twice in checking one.
+  // No record is lost to an unlabeled total that has nothing to add up.
+  claim if succeeds {
+    unmarked = kinds.of_lines(cells, plan)
+    down = Band.read(cells, :row, plan.heading_columns, unmarked, plan.continuations)
+    across = Band.read(cells, :column, plan.heading_rows, unmarked, plan.continuations)
+    rules.unlabeled_totals_cover_data(result, plan, down, across)
+  }
+
+  // A subtotal never passes for data, and nothing is counted twice in checking one.
   claim if succeeds { rules.has_no_marked_record(result, plan) }
   claim if succeeds { rules.counts_nothing_twice(result) }
 

@@ -34,6 +34,11 @@ pub spec fn is_total(band: Band, marks: [Mark], line: Int) -> Bool {
     or any depth in 0..band.labels.size { is_own_line(band, marks, depth, line) }
 }
 
+// Whether a line is a subtotal by a :fixed mark or by a label.
+pub spec fn is_declared(band: Band, marks: [Mark], line: Int) -> Bool {
+  is_fixed(marks, line) or has_marked_heading(band, marks, line)
+}
+
 pub spec fn has_marked_heading(band: Band, marks: [Mark], line: Int) -> Bool {
   any depth in 0..band.labels.size { label_at(band, marks, depth, line).mark is not none }
 }

@@ -10,7 +10,7 @@ import ./heading { Heading, is_reached, names_of, share_parents }
 import ./kinds { Kinds, is_note, is_on_tier }
 import ./label { is_increasing, label_for, patterns_for }
 import ./layout { Direction, Layout, Mark, Tier, is_fixed, is_tier }
-import ./marks { are_covered, is_total }
+import ./marks { are_covered, is_declared, is_total }
 import ./sharing { is_stray }
 
 // Notes are where the layout puts them, headings are on its tiers, and the rest is in the body.
@@ -283,6 +283,14 @@ pub spec fn follows_marks(
 
 pub spec fn is_marked(at: Position, plan: Layout, rows: Band, columns: Band) -> Bool {
   is_total(rows, plan.subtotal_rows, at.row) or is_total(columns, plan.subtotal_columns, at.column)
+}
+
+// Only a label or a :fixed mark can make a subtotal of no lines.
+pub spec fn unlabeled_totals_cover_data(found: Table, plan: Layout, rows: Band, columns: Band) -> Bool {
+  every total in found.subtotals {
+    (total.rows.value.size > 0 or is_declared(rows, plan.subtotal_rows, total.cell.at.row))
+      and (total.columns.value.size > 0 or is_declared(columns, plan.subtotal_columns, total.cell.at.column))
+  }
 }
 
 // No record is on a :fixed line, or under a heading that fits a mark's label.

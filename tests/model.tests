@@ -439,8 +439,13 @@ fn takes_in(lines: [Line], total: Size, other: Size, side: Side) -> Bool? {
   }
 
   count = 1 + try path.find_last_where(text => text != "")
-  has_children =
-    indexes(lines.size).any(at => are_together(lines, total, at, count) and lines[at].path != path)
+  has_children = indexes(lines.size).any(at => {
+    are_together(lines, total, at, count)
+      and lines[at].path[count..].any(text => text != "")
+      and fixed_mark(lines[at], side) is none
+      and top_mark(lines[at], side) is none
+  })
+
   if side.marks.has(:unlabeled) and has_children {
     are_together(lines, total, other, count)
   } else {
