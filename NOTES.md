@@ -1,12 +1,7 @@
 # Notes
 
 ## Open questions
-These are the readings taken, for the owner to confirm.
-- **What does a continuation do under a new parent?** In "Copper | Chile" and then "Zinc | do.", one
-  Chile would reach past the edge of Copper, against rule 1. So there "do." starts a second heading,
-  which has the text "Chile" and the position of the "do.".
-- **Is a stray indent reported on a cell that carries on a total?** Taken as no. A subtotal's label
-  is matched against the heading that's carried on, and never against the cell's own text.
+None.
 
 ## Rules that must always hold
 1. A heading never reaches past the edge of its parent heading.
@@ -20,6 +15,8 @@ These are the readings taken, for the owner to confirm.
 8. A table with a shared column reads just as it would with each tier in its own, apart from
    positions, stray indents and empty panels. Each of that column's headings is in just one tier.
 9. A record has the text of the heading that's carried on, and never the continuation in its place.
+10. A line is never taken for an unlabeled total when there are only labeled or fixed subtotals
+    under it.
 
 ## Other rules
 - A spacer doesn't end a heading, so a town after a gap is in the region before.
@@ -27,6 +24,7 @@ These are the readings taken, for the owner to confirm.
 - A cell is compared with the heading's text, and not with the last cell that carried it on. So
   "North (continued) (continued)" doesn't carry on "North", and nor does "North (continued)" carry
   on "North*".
+- Under a new parent, the heading that "do." starts has the position of the "do.".
 - A subtotal's label is a heading, so "do." just after "Total" in its tier is a subtotal too.
 - A heading that's carried on doesn't end the ones under it, so the last town before
   "North (continued)" reaches on until the next.
@@ -38,7 +36,7 @@ These are the readings taken, for the owner to confirm.
   cell that's withheld or isn't a number is.
 - A heading with no figures is a panel even if it fits a subtotal's label, and is never a stray.
 - Only a label in `subtotal_rows` excuses a stray indent, so one on a `:fixed` or `:unlabeled` line
-  is reported.
+  is reported. A cell that carries on a total is excused too.
 - An empty panel that's written again at once, or carried on, lists just its first row. A stray
   indent is listed on every row that has it, whether or not that's repeated or carried on.
 - A subtotal is checked against data cells only, so one wrong cell shows in every total over it.

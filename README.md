@@ -171,6 +171,8 @@ Mark them in `subtotal_rows` and `subtotal_columns`. A label ignores case, and a
 | `:unlabeled` | For a region's own row above its towns, those towns. |
 | `:fixed(Fixed { at: 9, first: 3, last: 8 })` | The lines that you give. |
 
+A line is an `:unlabeled` total only if some line under it has a further heading, and isn't a subtotal by a label or a `:fixed` mark. That line needn't have figures. So a region with no towns is a record, even if a grand total stands under it.
+
 Headings under a marked one narrow it, so "Total" over "Q1" covers just the first quarters. One that repeats the marked heading just above it, ignoring case, doesn't, so a merged cell may be exported as "North total | North total". A `:section` label that starts on a later line than that heading isn't a repeat, and covers its own section.
 
 Sums are exact, and a blank cell adds nothing. Numbers such as `1,234.5`, `1 234`, `(12)` and `1.2E+05` are read as they are. For anything else, give the layout its `figures`:
@@ -204,7 +206,8 @@ These are proved of what `inspect` returns, for every grid and layout:
 - **Each record and subtotal has just the headings that reach it.**
 - **A line is reported as missing a heading exactly when the rule above says so,** unless its tier may start late. So `read` never returns a record on such a line.
 - **Any two records with identical headings are reported together as ambiguous, and no others are.**
-- **The subtotals are just the cells on marked lines,** and each covers just the lines of data that its marks say, once each. It never covers another subtotal, a heading or a note. That's proved of the marks as src/marks.stet defines them, and there `:unlabeled` finds more than it should. It takes a region with no towns for a subtotal if a grand total stands under it, so that region's records are lost (REVIEWS.md, bug 1).
+- **The subtotals are just the cells on marked lines,** and each covers just the lines of data that its marks say, once each. It never covers another subtotal, a heading or a note. That's proved of the marks as src/marks.stet defines them.
+- **An unlabeled total always covers at least one line of data.** So a line that has only subtotals under it is never taken for one.
 - **A subtotal agrees exactly when it equals the sum of the numbers that it covers,** and none of its cells is withheld or unreadable. A verdict that names a cell names one that's really withheld, or really isn't a number.
 - **A subtotal that's off is within rounding exactly when it covers two or more numbers, and the gap is small enough.** The allowance is half of `rounded_to` for each of those numbers, and another half for the subtotal.
 - **A subtotal is among the problems exactly when it differs or has a cell that isn't a number.**

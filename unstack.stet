@@ -343,6 +343,7 @@ pub fn inspect(cells: [List<Text>], plan: Layout) -> Table fails LayoutError {
   )
   proof panels_have_no_figures(found, cells, plan, before)
   proof marks_are_followed(found, plan, left, top, row_covers, column_covers, before, lines)
+  proof unlabeled_totals_have_parts(found, plan, left, top, before)
   proof no_record_is_marked(found, plan, left, top)
   proof covered_cells_are_data(found, plan, left, top, row_covers, column_covers, before, lines)
   found

@@ -14,6 +14,8 @@ import ./reach { Runs, are_levels }
 import ./sharing { is_panel, tier_for }
 
 pub type Band {
+  // What each line is for, before any is marked as a subtotal.
+  pub readonly kinds: List<Kind>,
   // For each tier, what's written on each line, or the heading that this carries on.
   pub readonly labels: List<List<Text>>,
   // The runs of the whole table and then of each tier, so a tier's index finds its parent's.
@@ -23,7 +25,7 @@ pub type Band {
   // For each line, the headings that reach it, from the outermost in.
   pub readonly over: List<List<Frozen<Heading>>>,
 }
-  claim are_levels(@levels, @over.size, @labels)
+  claim are_levels(@levels, @over.size, @labels) and @kinds.size == @over.size
 
 // Whether the runs and the headings agree about what each line's text is.
 pub spec fn Band.has_texts_of_its_headings(self, tiers: [Tier]) -> Bool {
@@ -68,6 +70,7 @@ pub fn Band.read(
   }
 
   claim result.over.size == lines.of(direction).size and result.labels.size == tiers.size
+  claim result.kinds == lines.of(direction)
   claim every line, reaching in result.over {
     reaching == result.headings.filter(heading => heading.value.reaches(line))
   }
@@ -110,7 +113,7 @@ pub fn Band.read(
   proof reaches_are_nested(headings, direction, tiers, labels, levels, kinds)
   proof reaches_are_whole(headings, direction, tiers, labels, levels, kinds)
   proof reaches_are_runs(headings, direction, tiers, labels, levels, kinds)
-  Band { labels, levels, headings, over: spread(headings, kinds.size) }
+  Band { kinds, labels, levels, headings, over: spread(headings, kinds.size) }
 }
 
 pub fn Band.is_headed(self, depth: Size, line: Size) -> Bool {

@@ -4,8 +4,8 @@ import ./kinds { Kind }
 import ./label { Labels, Sections, is_increasing, patterns_of }
 import ./layout { Fixed, Mark, is_fixed }
 import ./marks {
-  are_covered, are_together, fixed_on, has_marked_heading, has_wanted_heading, is_own_line,
-  is_top_mark, is_total, label_at, looks_over, shares_headings_above, takes_in,
+  are_covered, are_together, can_be_child, fixed_on, has_marked_heading, has_wanted_heading,
+  is_own_line, is_top_mark, is_total, label_at, looks_over, shares_headings_above, takes_in,
 }
 
 pub type Covers {
@@ -139,7 +139,8 @@ type Finder {
   section_starts: List<List<Size>>,
   sections: List<Sections>,
   fixed: Map<Size, Fixed>,
-  finds_unlabeled: Bool,
+  // The lines that can be children of an unlabeled total, or none if those aren't marked.
+  children: List<Size>?,
 }
   claim @labels.size == @section_starts.size == @sections.size == @band.labels.size
   claim every depth, tier in @labels {
@@ -147,12 +148,26 @@ type Finder {
       and tier.are_section_starts(@section_starts[depth], @band.levels[depth])
       and tier.has_sections(@sections[depth], @section_starts[depth], @band.over.size)
   }
-  claim every depth, tier in @labels {
-    every line, label in tier.by_line { label == label_at(@band, @marks, depth, line) }
-  }
+  claim are_labels(@labels, @band, @marks)
   claim every _, fixed in @fixed { fixed.first <= fixed.last < @band.over.size }
   claim are_fixed_marks(@fixed, @marks)
-  claim @finds_unlabeled == @marks.has(:unlabeled)
+  claim (@children is not none) == @marks.has(:unlabeled)
+  claim if @children is some(lines) { are_children(lines, @band, @marks, @band.over.size) }
+
+spec fn are_children(lines: [Size], band: Band, marks: [Mark], end: Size) -> Bool {
+  is_increasing(lines)
+    and (every line in lines { line < end and can_be_child(band, marks, line) })
+    and every line in 0..end {
+      if can_be_child(band, marks, line) { lines.has(line) }
+    }
+}
+
+spec fn are_labels(labels: [Labels], band: Band, marks: [Mark]) -> Bool {
+  labels.size == band.labels.size and every depth, tier in labels {
+    tier.by_line.size == band.over.size
+      and every line, label in tier.by_line { label == label_at(band, marks, depth, line) }
+  }
+}
 
 spec fn are_fixed_marks(by_line: Map<Size, Fixed>, marks: [Mark]) -> Bool {
   every line: Size { by_line.get(line) == fixed_on(marks, line) }
@@ -180,15 +195,24 @@ fn Finder.new(band: Band, marks: [Mark]) -> Finder {
     if mark is :fixed(given) { _ = fixed.get_or_insert(given.at, given) }
   }
 
-  Finder {
-    band,
-    marks,
-    labels,
-    section_starts,
-    sections,
-    fixed,
-    finds_unlabeled: marks.has(:unlabeled),
+  children = if marks.has(:unlabeled) { children_in(band, marks, labels, fixed) } else { none }
+  Finder { band, marks, labels, section_starts, sections, fixed, children }
+}
+
+fn children_in(band: Band, marks: [Mark], labels: [Labels], fixed: Map<Size, Fixed>) -> List<Size> {
+  proved require are_labels(labels, band, marks) and are_fixed_marks(fixed, marks)
+
+  claim are_children(result, band, marks, band.over.size)
+
+  var lines = List<Size>()
+  for line, kind in band.kinds {
+    invariant are_children(lines, band, marks, line)
+
+    is_labeled = labels.any(tier => tier.by_line[line].mark is not none)
+    if kind is :data and not is_labeled and not fixed.has(line) { lines.push(line) }
   }
+
+  lines
 }
 
 // Whether a scope's lines and tiers are all in the band.
@@ -248,22 +272,26 @@ fn Finder.unlabeled_scope(self, line: Size, edit used: Set<Mark>) -> Scope? {
   claim (result is not none) == is_total(@band, @marks, line)
   claim if result is some(scope) { @is_scope_of(scope, line) }
 
-  if not @finds_unlabeled { return none }
+  children = try @children
   depth = try @labels.find_last_where(tier => not tier.by_line[line].key.is_empty())
   own = @band.levels[depth + 1]
-  spec child = @band.levels[@labels.size].last_of(line) + 1
-  prove child <= own.last_of(line) + 1
-  prove if child <= own.last_of(line) {
-    are_together(@band, depth + 1, line, child)
-      and not are_together(@band, @labels.size, line, child)
+
+  // The lines after this one's innermost run have a further heading, until its own heading ends.
+  last_alike = @band.levels[@labels.size].last_of(line)
+  next = children.partition_point(child => child <= last_alike)
+  has_child = next < children.size and children[next] <= own.last_of(line)
+  prove if has_child {
+    are_together(@band, depth + 1, line, children[next])
+      and not are_together(@band, @labels.size, line, children[next])
   }
 
   prove every tier in 0..@labels.size {
-    is_own_line(@band, @marks, tier, line) == (tier == depth and child <= own.last_of(line))
+    is_own_line(@band, @marks, tier, line) == (tier == depth and has_child)
   }
 
-  // A heading that has no children at all, such as a region with no towns, heads plain data.
-  if @band.levels[@labels.size].last_of(line) == own.last_of(line) { return none }
+  // A heading with nothing but subtotals under it, such as a region with no towns, heads plain
+  // data.
+  if not has_child { return none }
   used.add(:unlabeled)
   Scope { first: own.starts[line], end: own.last_of(line) + 1 }
 }

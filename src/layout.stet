@@ -45,7 +45,8 @@ pub type Mark =
   // Covers the heading beside it that the * stands for, as "* total" does in "North total".
   | named(Text)
   // A line that has a heading but none of that heading's children, such as a region's own row
-  // above its towns. It covers the rest of the heading's reach.
+  // above its towns. It covers the rest of the heading's reach. A line that's a subtotal by a label
+  // or a fixed mark doesn't count as a child.
   | unlabeled
   // For any other subtotal. It comes before the marks that go by headings.
   | fixed(Fixed)

@@ -29,8 +29,7 @@ pub spec fn label_at(band: Band, marks: [Mark], depth: Int, line: Int) -> Label 
 
 pub spec fn is_total(band: Band, marks: [Mark], line: Int) -> Bool {
   opaque
-  is_fixed(marks, line)
-    or has_marked_heading(band, marks, line)
+  is_declared(band, marks, line)
     or any depth in 0..band.labels.size { is_own_line(band, marks, depth, line) }
 }
 
@@ -43,6 +42,11 @@ pub spec fn has_marked_heading(band: Band, marks: [Mark], line: Int) -> Bool {
   any depth in 0..band.labels.size { label_at(band, marks, depth, line).mark is not none }
 }
 
+// Whether a line can be a child of an unlabeled total. It needn't have figures.
+pub spec fn can_be_child(band: Band, marks: [Mark], line: Int) -> Bool {
+  band.kinds.get(line) == Kind.data and not is_declared(band, marks, line)
+}
+
 // Whether :unlabeled finds a line: its last heading is in this tier, and has children further on.
 pub spec fn is_own_line(band: Band, marks: [Mark], depth: Int, line: Int) -> Bool {
   marks.has(:unlabeled)
@@ -53,6 +57,7 @@ pub spec fn is_own_line(band: Band, marks: [Mark], depth: Int, line: Int) -> Boo
     and any child in line + 1..band.over.size {
       are_together(band, depth + 1, line, child)
         and not are_together(band, band.labels.size, line, child)
+        and can_be_child(band, marks, child)
     }
 }
 

@@ -286,10 +286,16 @@ pub spec fn is_marked(at: Position, plan: Layout, rows: Band, columns: Band) -> 
 }
 
 // Only a label or a :fixed mark can make a subtotal of no lines.
-pub spec fn unlabeled_totals_cover_data(found: Table, plan: Layout, rows: Band, columns: Band) -> Bool {
+pub spec fn unlabeled_totals_cover_data(
+  found: Table,
+  plan: Layout,
+  rows: Band,
+  columns: Band,
+) -> Bool {
   every total in found.subtotals {
     (total.rows.value.size > 0 or is_declared(rows, plan.subtotal_rows, total.cell.at.row))
-      and (total.columns.value.size > 0 or is_declared(columns, plan.subtotal_columns, total.cell.at.column))
+      and (total.columns.value.size > 0
+        or is_declared(columns, plan.subtotal_columns, total.cell.at.column))
   }
 }
 

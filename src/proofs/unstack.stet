@@ -123,6 +123,50 @@ proof fn marks_are_followed(
   claim rules.follows_marks(found, plan, rows, columns, before)
 }
 
+proof fn unlabeled_totals_have_parts(
+  found: Table,
+  plan: Layout,
+  rows: Band,
+  columns: Band,
+  lines: kinds.Kinds,
+) {
+  require rows.kinds == lines.rows and columns.kinds == lines.columns
+  require rules.follows_marks(found, plan, rows, columns, lines)
+  claim rules.unlabeled_totals_cover_data(found, plan, rows, columns)
+
+  prove every total in found.subtotals {
+    (total.rows.value.size > 0 or marks.is_declared(rows, plan.subtotal_rows, total.cell.at.row))
+      and (total.columns.value.size > 0
+        or marks.is_declared(columns, plan.subtotal_columns, total.cell.at.column))
+  } by {
+    line_has_a_part(total.rows.value, total.cell.at.row, rows, plan.subtotal_rows)
+    line_has_a_part(total.columns.value, total.cell.at.column, columns, plan.subtotal_columns)
+  }
+}
+
+proof fn line_has_a_part(covered: [Size], total: Size, side: Band, given: [Mark]) {
+  require marks.are_covered(covered, total, side, given, side.kinds)
+  claim covered.size > 0 or marks.is_declared(side, given, total)
+
+  if marks.is_declared(side, given, total) { return }
+  depths = range_list(0, side.labels.size)
+  if depths.first_where(depth => marks.is_own_line(side, given, depth, total)) is some(depth) {
+    // The last child has none of its own, so it's data.
+    last = range_list(0, side.over.size).find_last_where(line => {
+      marks.are_together(side, depth + 1, total, line) and marks.can_be_child(side, given, line)
+    })
+
+    prove last is not none
+    if last is some(child) {
+      prove total < child
+      prove not marks.label_at(side, given, depth, child).key.is_empty()
+      prove every inner in 0..side.labels.size { not marks.is_own_line(side, given, inner, child) }
+      prove not marks.is_total(side, given, child) and marks.takes_in(side, given, total, child)
+      prove covered.has(child)
+    }
+  }
+}
+
 proof fn no_record_is_marked(found: Table, plan: Layout, rows: Band, columns: Band) {
   require found.row_headings == rows.headings and found.column_headings == columns.headings
   require rows.has_texts_of_its_headings(plan.heading_columns)
