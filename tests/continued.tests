@@ -254,3 +254,70 @@ test "a blank continuation matches nothing" {
   expect unstack.inspect(cells, Layout { ..plain, continuations: [each("", " ", "\u{200b}")] })
     == unstack.inspect(cells, plain)
 }
+
+const by_hours = Layout {
+  ..areas,
+  heading_columns: [
+    Tier { name: "sex", at: 0, holds_panels: true },
+    Tier { name: "status", at: 0, indent: :exactly(0) },
+    Tier { name: "hours", at: 0, indent: :exactly(2) },
+  ],
+}
+
+// The second page starts with these rows, which have no figures.
+fn workers(repeated: Str) -> List<List<Text>> {
+  with_indents("""
+                | 2023
+    Men         |
+    Employed    | 10
+    ··Full-time | 7
+    {repeated}
+    ··Part-time | 3
+    """)
+}
+
+test "a heading that's carried on under a panel needs no figures" {
+  cells = workers("Men (continued)\nEmployed (continued)")
+  found = unstack.read(cells, by_hours)
+  expect shown(found.records) == [
+    "B3 Men/Employed/2023 = 10",
+    "B4 Men/Employed/Full-time/2023 = 7",
+    "B7 Men/Employed/Part-time/2023 = 3",
+  ]
+
+  expect reaches(found, "sex") == ["Men at A2: 1 to 6"]
+  expect reaches(found, "status") == ["Employed at A3: 2 to 6"]
+
+  marked = unstack.read(cells, Layout { ..by_hours, subtotal_rows: [:unlabeled] })
+  expect marked.records.map(record => "{record.at}") == ["B4", "B7"]
+  expect covers(marked) == ["B3 [3, 4, 5, 6] x [1]"] and verdicts(marked) == ["agrees"]
+}
+
+test "any other heading with no figures is a panel" {
+  text = each("Women (continued)", "··Employed (continued)", "employed (continued)", "Employed")
+  found = unstack.inspect(workers("Men (continued)\n{text}"), by_hours)
+  expect shown(found.records)[2] == "B7 {text.trim_prefix("··")}/Part-time/2023 = 3"
+}
+
+test "a continuation alone with no figures stays among the panels, even if it's the first" {
+  expect reaches(unstack.read(workers("do."), by_hours), "sex") == ["Men at A2: 1 to 5"]
+  found = unstack.read(drawn("| 2023\nEmployed | 1\ndo.\nIdle | 2"), Layout {
+    ..by_hours,
+    heading_columns: by_hours.heading_columns.map(tier => Tier { ..tier, may_start_late: true }),
+  })
+
+  expect shown(found.records) == ["B2 Employed/2023 = 1", "B4 do./Idle/2023 = 2"]
+}
+
+test "a cell that carries on both the last panel and a heading under it is the panel" {
+  found = unstack.read(drawn("| 2023\nAll\nAll | 1\nAll (continued)\nIdle | 2"), by_hours)
+  expect reaches(found, "sex") == ["All at A2: 1 to 4"]
+  found_under = unstack.inspect(drawn("| 2023\nAll\nAll | 1\nWomen\nAll (continued)"), by_hours)
+  expect reaches(found_under, "status") == ["All at A3: 2 to 2", "All at A5: 4 to 4"]
+}
+
+test "a heading that's carried on with no figures is a stray as it would be with them" {
+  found = unstack.inspect(workers("·Employed (continued)"), by_hours)
+  expect shown(found.records)[2] == "B6 Men/Employed/Part-time/2023 = 3"
+  expect problems(found) == ["row 5 has a stray indent in column A"]
+}
