@@ -1,3 +1,4 @@
+import random
 import unstack { Heading, Layout, Table, Tier }
 import ./helpers { covers, drawn, problems, shown, stacked, with_indents }
 
@@ -320,4 +321,33 @@ test "a heading that's carried on with no figures is a stray as it would be with
   found = unstack.inspect(workers("·Employed (continued)"), by_hours)
   expect shown(found.records)[2] == "B6 Men/Employed/Part-time/2023 = 3"
   expect problems(found) == ["row 5 has a stray indent in column A"]
+}
+
+// All that a table says of its figures, but for where they are.
+fn figures_of(found: Table) -> List<Text> {
+  (found.records + found.subtotals.map(total => total.cell)).map(record => {
+    "{record.headings.map(heading => (heading.tier, heading.text))} = {record.value}"
+  }) + verdicts(found)
+}
+
+test "page breaks that repeat a row's parents change no record or verdict" (seed: u64) {
+  var rng = random.new(seed), path = List<Text>()
+  var whole: List<List<Text>> = [["", "2023"]], paged = copy whole
+  for _ in 0..30 {
+    depth = rng.below(min(path.size, 2) + 1)
+    path.truncate(depth)
+    if rng.below(3) == 0 {
+      for parent in path.filter(_ => rng.below(4) > 0) {
+        paged.push([parent + if rng.below(2) == 0 { " (Continued)" } else { "—Con." }])
+      }
+    }
+
+    path.push(["sex", "status", "  hours"][depth] + " {rng.below(3)}")
+    row: List<Text> = [path[depth], if depth == 0 { "" } else { "{rng.below(3)}" }]
+    whole.push(row)
+    paged.push(row)
+  }
+
+  layout = Layout { ..by_hours, subtotal_rows: if rng.below(2) == 0 { [] } else { [:unlabeled] } }
+  expect figures_of(unstack.inspect(paged, layout)) == figures_of(unstack.inspect(whole, layout))
 }

@@ -188,6 +188,29 @@ fn continued_sample(edit rng: random.Rng) -> Sample {
   sample
 }
 
+// Has a column of panels in which many rows repeat an earlier cell, with a continuation after it.
+fn paged_sample(edit rng: random.Rng) -> Sample {
+  var sample = shared_sample(edit rng)
+  while not sample.across.tiers.any(tier => tier.holds_panels) { sample = shared_sample(edit rng) }
+  sample.continuations = ["Dó", "(c c)"]
+  for column in sample.across.tiers.filter(tier => tier.holds_panels).map(tier => tier.at) {
+    for row in 1..sample.down.size {
+      if sample.down.has_tier(row) or rng.below(2) == 0 { continue }
+      earlier = Position { row: max(row - 1 - rng.below(3), 0), column }
+      sample.grid[row][column] = "{sample.text(earlier)} {pick(edit rng, dittos)}".trim()
+      if sample.indents.get(earlier) is some(indent) and rng.below(4) > 0 {
+        sample.indents[Position { row, column }] = indent
+      }
+
+      for at, edit text in sample.grid[row] {
+        if not sample.across.has_tier(at) { text = "" }
+      }
+    }
+  }
+
+  sample
+}
+
 fn Sample.layout(self) -> Layout {
   Layout {
     heading_rows: @down.tiers,
@@ -285,9 +308,37 @@ fn indents_of(tier: Tier) -> List<Size> {
 
 // Returns the tier of a cell in a column of row headings, and whether its indent is a stray.
 fn Sample.place(self, at: Position) -> (Tier, Bool) {
-  sharing = @across.tiers.filter(tier => tier.at == at.column)
-  if sharing[0].holds_panels and not @has_figures(at.row) { return (sharing[0], false) }
-  others = sharing.filter(tier => not tier.holds_panels)
+  outermost = @across.tiers.filter(tier => tier.at == at.column)[0]
+  if outermost.holds_panels and not @has_figures(at.row) and not @resumes(at, outermost) {
+    return (outermost, false)
+  }
+
+  @place_with_figures(at)
+}
+
+// Whether a cell with no figures repeats a heading under the panels, with a continuation after it.
+fn Sample.resumes(self, at: Position, panels: Tier) -> Bool {
+  if @continuations.is_empty() { return false }
+  down = @with_footnotes()
+  var last = Map.of(@across.tiers, tier => (tier.name, Text("")))
+  for row in 0..=at.row {
+    cell = Position { row, column: at.column }
+    text = @text(cell)
+    if text == "" or down.is_note(row) or down.has_tier(row) { continue }
+    inner = @place_with_figures(cell).0.name
+    resumes = text.starts_with(last[inner])
+      and carries_on(text, last[inner], @continuations)
+      and not carries_on(text, last[panels.name], @continuations)
+    if row == at.row { return resumes }
+    own = if resumes or @has_figures(row) { inner } else { panels.name }
+    if not carries_on(text, last[own], @continuations) { last[own] = text }
+  }
+
+  false
+}
+
+fn Sample.place_with_figures(self, at: Position) -> (Tier, Bool) {
+  others = @across.tiers.filter(tier => tier.at == at.column and not tier.holds_panels)
   indent = @indents.get(at) else return (others[0], false)
   if others.first_where(tier => indents_of(tier).has(indent)) is some(tier) { return (tier, false) }
   (others.last_where(tier => indents_of(tier).all(own => own < indent)) else others[0], true)
@@ -682,6 +733,12 @@ test "random grids with indents and panels are read as the model reads them" (se
 test "random grids with continuations are read as the model reads them" (seed: u64) {
   var rng = random.new(seed)
   for _ in 0..5 { expect_read_rightly(continued_sample(edit rng), edit rng) }
+}
+
+test "random page breaks under panels are read as the model reads them" (seed: u64) {
+  var rng = random.new(seed)
+  for _ in 0..2 { expect_read_rightly(paged_sample(edit rng), edit rng) }
+  expect_same_apart(paged_sample(edit rng), edit rng)
 }
 
 // Reads the grid with two blank columns after each of its own. If it's split, each tier of row
