@@ -17,6 +17,8 @@ None.
 9. A record has the text of the heading that's carried on, and never the continuation in its place.
 10. A line is never taken for an unlabeled total when there are only labeled or fixed subtotals
     under it.
+11. A tier's last heading, repeated at its indent with a continuation after it, is carried on even if
+    its row has no figures.
 
 ## Other rules
 - A spacer doesn't end a heading, so a town after a gap is in the region before.
@@ -34,7 +36,8 @@ None.
   shared.
 - A row of notes isn't a panel's data, and nor is a cell in a column of notes or in another tier. A
   cell that's withheld or isn't a number is.
-- A heading with no figures is a panel even if it fits a subtotal's label, and is never a stray.
+- A heading with no figures is a panel even if it fits a subtotal's label, and a panel is never a
+  stray. A cell with no figures that carries on a heading under the panels may be one.
 - Only a label in `subtotal_rows` excuses a stray indent, so one on a `:fixed` or `:unlabeled` line
   is reported. A cell that carries on a total is excused too.
 - An empty panel that's written again at once, or carried on, lists just its first row. A stray

@@ -109,7 +109,7 @@ B6: Men, Unemployed, 2023 = 2
 B8: Women, Unemployed, 2023 = 1
 ```
 - **A heading belongs to the tier whose `indent` it has.** That's the count of whitespace characters before its first visible one. A tab or a no-break space counts as one, and a byte-order mark or a zero-width space as none. A range includes both ends, and each tier's indents have to be greater than those above it in its column.
-- **A tier that `holds_panels` takes each heading whose row has no data or subtotal cell,** whatever its indent. It gives no indent, and has to be the outermost of two or more in its column. If there's just one other, that needn't give an indent, and then takes the rest.
+- **A tier that `holds_panels` takes each heading whose row has no data or subtotal cell,** whatever its indent, unless that carries on a heading under the panels (see the next section). It gives no indent, and has to be the outermost of two or more in its column. If there's just one other, that needn't give an indent, and then takes the rest.
 
 The table is then read as if each tier had its own column, though positions are those of your grid. So a parent's row with figures, such as "Employed", is a subtotal if you mark `:unlabeled`, and is otherwise a record. Notes and the corner belong to no tier.
 
@@ -157,7 +157,9 @@ A row or column heading's cell carries on the last heading before it in its tier
 - **A heading still stops at the edge of its parent.** So under a new parent, as beside "Zinc", the cell starts a second heading with the same text.
 - **Any other cell is a heading with its whole text,** even a continuation with no heading before it in its tier. Data, notes and the corner are never continuations.
 
-In a shared column, a cell's tier is settled first, by its indent or as a panel. A subtotal's label is matched against the heading that's carried on.
+A subtotal's label is matched against the heading that's carried on.
+
+In a shared column, a cell's tier is settled first, by its indent or as a panel. But after a page break, parents are often repeated on rows with no figures. So in a column with panels, take the tier that such a cell would have if its row had figures. If the cell is the text of that tier's last heading and then a continuation, as "Employed (continued)" is, it goes in that tier just as if it had figures. It stays in the tier of panels if it also carries on the last panel. So does any other cell with no figures, including a continuation alone.
 
 ## Subtotals
 Mark them in `subtotal_rows` and `subtotal_columns`. A label ignores case, and a `*` in it stands for any text. The first label that matches is used, so put `:grand("Grand total")` before `:named("* total")`. A heading that fits no label is tried again without the footnote marks at its end, which are any run of `*`, `†`, `‡` and superscript digits, and any space before it. It keeps its text.
@@ -201,7 +203,7 @@ These are proved of what `inspect` returns, for every grid and layout:
 - **Every nonblank cell is listed just once, in the right list,** with its own text, and nothing else is listed. The notes are just the cells on title lines, note lines, footnotes and source lines, and the headings are the other cells on the tiers.
 - **A heading never reaches past the edge of one above it,** or into another in its tier. It starts at the cell where it's written, and reaches every line of data until a new heading above it or a heading with another text in its own tier. Every nonblank cell in a tier starts a heading or is part of one, unless it's a note or in the corner.
 - **A cell that carries a heading on gives that heading's text, and never the continuation.** Any other heading has its own cell's text.
-- **Each heading in a shared column is in just one tier,** which is the one that the rules above give it. The panels are just the headings in their column whose rows have no record or subtotal. The other rules here hold of each tier's own headings.
+- **Each heading in a shared column is in just one tier,** which is the one that the rules above give it. No panel's row has a record or a subtotal. Every other heading in that column has one on its row, unless its cell is its text and then a continuation. The other rules here hold of each tier's own headings.
 - **Every stray indent and empty panel is reported,** under its own column, and nothing else is reported as one.
 - **Each record and subtotal has just the headings that reach it.**
 - **A line is reported as missing a heading exactly when the rule above says so,** unless its tier may start late. So `read` never returns a record on such a line.

@@ -218,7 +218,7 @@ pub fn inspect(cells: [List<Text>], plan: Layout) -> Table fails LayoutError {
   // So where tiers share a column, no heading is lost or doubled, and no panel has figures beside
   // it.
   claim if succeeds { rules.puts_each_in_one_tier(result, plan) }
-  claim if succeeds { rules.finds_panels(result, plan) }
+  claim if succeeds { rules.finds_panels(result, cells, plan) }
 
   // And no heading has a continuation in place of the text that it carries on.
   claim if succeeds {

@@ -2,11 +2,11 @@
 
 part proofs/band
 
-import ./continuation
+import ./continuation { Continuations, heading_after }
 import ./grid { indent, text_at, tidy }
 import ./heading {
-  Heading, are_in_order, are_nested, are_written, is_label, is_reached, miss_no_label,
-  none_stops_short, position, share_parents, written_in,
+  Heading, are_in_order, are_nested, are_written, is_label, is_reached, last_headings,
+  miss_no_label, none_stops_short, position, share_parents, written_on,
 }
 import ./kinds { Kind, Kinds }
 import ./layout { Direction, Tier, can_share, have_own_names }
@@ -104,10 +104,7 @@ pub fn Band.read(
   claim none_stops_short(result.headings, tiers, lines.of(direction))
 
   kinds = lines.of(direction)
-  labels = List.filled_by(tiers.size, depth => {
-    continuation.write_out(texts_in(cells, direction, tiers, depth, lines), continuations)
-  })
-
+  labels = labels_of(cells, direction, tiers, lines, Continuations.new(continuations))
   levels = reach.nest(kinds.size, labels)
   headings = headings_of(direction, tiers, labels, levels, kinds)
   proof reaches_are_nested(headings, direction, tiers, labels, levels, kinds)
@@ -184,32 +181,123 @@ pub fn Band.early_lines(self, depth: Size, counted: [Bool]) -> List<Size> {
   lines.reversed()
 }
 
-fn texts_in(
+// Puts a heading's text in place of each cell that carries it on. That's then one heading written
+// again, which reaches on as far as its parent lets it. The tiers are read together, since a cell's
+// tier may depend on the last heading in another.
+fn labels_of(
   cells: [List<Text>],
   direction: Direction,
   tiers: [Tier],
-  depth: Size,
   lines: Kinds,
-) -> List<Text> {
-  proved require depth < tiers.size
-  proved require if direction is :row {
-    lines.rows.size == cells.size
-  } else {
-    tiers[depth].at < cells.size
+  continuations: Continuations,
+) -> List<List<Text>> {
+  proved require are_in_grid(cells, direction, tiers, lines)
+
+  spec kinds = lines.of(direction)
+  spec listed = continuations.listed
+  claim result.size == tiers.size
+  claim every texts in result { texts.size == kinds.size and are_on_data(texts, kinds) }
+  claim if can_share(tiers) {
+    every depth, texts in result {
+      every line, text in texts {
+        is_label(text, cells, direction, tiers, depth, line, lines, listed)
+      }
+    }
   }
 
-  claim result.size == lines.of(direction).size
-  claim every line, text in result { text.is_empty() or lines.of(direction)[line] is :data }
-  claim if can_share(tiers) { result == written_in(cells, direction, tiers, depth, lines) }
+  var labels = List.filled(tiers.size, List<Text>()), last = List.filled(tiers.size, Text(""))
+  for line in 0..lines.of(direction).size {
+    invariant labels.size == last.size == tiers.size
+    invariant every texts in labels { texts.size == line and are_on_data(texts, kinds) }
+    invariant if can_share(tiers) {
+      last == last_headings(cells, direction, tiers, line, lines, listed)
+        and every depth, texts in labels {
+          every done, text in texts {
+            is_label(text, cells, direction, tiers, depth, done, lines, listed)
+          }
+        }
+    }
 
-  (tier, kinds) = (tiers[depth], lines.of(direction))
-  List.filled_by(kinds.size, line => {
-    if kinds[line] is not :data { return Text("") }
-    at = position(direction, tier, line)
+    add_line(
+      texts_on(cells, direction, tiers, line, lines, last, continuations),
+      edit labels,
+      edit last,
+      continuations,
+    )
+  }
+
+  labels
+}
+
+spec fn are_in_grid(
+  cells: [List<Text>],
+  direction: Direction,
+  tiers: [Tier],
+  lines: Kinds,
+) -> Bool {
+  if direction is :row {
+    lines.rows.size == cells.size
+  } else {
+    every tier in tiers { tier.at < cells.size }
+  }
+}
+
+spec fn are_on_data(texts: [Text], kinds: [Kind]) -> Bool {
+  texts.size <= kinds.size and every line, text in texts { text.is_empty() or kinds[line] is :data }
+}
+
+// Returns what's written for a line in each tier.
+fn texts_on(
+  cells: [List<Text>],
+  direction: Direction,
+  tiers: [Tier],
+  line: Size,
+  lines: Kinds,
+  last: [Text],
+  continuations: Continuations,
+) -> List<Text> {
+  proved require are_in_grid(cells, direction, tiers, lines)
+  proved require line < lines.of(direction).size and last.size == tiers.size
+
+  claim result.size == tiers.size
+  claim every text in result { text.is_empty() or lines.of(direction)[line] is :data }
+  claim if can_share(tiers) {
+    every depth, text in result {
+      text == written_on(cells, direction, tiers, depth, line, lines, last, continuations.listed)
+    }
+  }
+
+  List.filled_by(tiers.size, depth => {
+    if lines.of(direction)[line] is not :data { return Text("") }
+    at = position(direction, tiers[depth], line)
     text = text_at(cells, at.row, at.column)
-    owner = tier_for(tiers, tier.at, indent(text), is_panel(cells, at, tiers, lines))
+    is_a_panel = is_panel(cells, at, tiers, lines, last, continuations)
+    owner = tier_for(tiers, tiers[depth].at, indent(text), is_a_panel)
     if owner == depth { tidy(text) } else { Text("") }
   })
+}
+
+fn add_line(
+  written: [Text],
+  edit labels: List<List<Text>>,
+  edit last: List<Text>,
+  continuations: Continuations,
+) {
+  proved require written.size == labels.size == last.size
+
+  claim written.size == labels.size == last.size
+  claim every depth, text in written {
+    last[depth] == heading_after((old last)[depth], text, continuations.listed)
+      and labels[depth] == (old labels)[depth] + [if text == "" { text } else { last[depth] }]
+  }
+
+  for depth, text in written {
+    if not text.is_empty() and not continuations.is_carried(text, last[depth]) {
+      last[depth] = text
+    }
+
+    labels[depth].push(if text.is_empty() { text } else { last[depth] })
+  }
 }
 
 fn headings_of(

@@ -6,61 +6,60 @@ pub spec fn is_continuation(text: Text, continuations: [Text]) -> Bool {
   key_for(text) != "" and any listed in continuations { key_for(listed) == key_for(text) }
 }
 
-// Whether a cell carries on a heading, which is empty if there's none.
-pub spec fn carries_on(text: Text, heading: Text, continuations: [Text]) -> Bool {
+// Whether a cell is a heading's text and then a continuation. The heading is empty if there's none.
+pub spec fn repeats(text: Text, heading: Text, continuations: [Text]) -> Bool {
   opaque
   heading != ""
-    and (is_continuation(text, continuations)
-      or (text.strip_prefix(heading) is some(rest) and is_continuation(rest, continuations)))
+    and text.strip_prefix(heading) is some(rest)
+    and is_continuation(rest, continuations)
 }
 
-// The text of the last heading among a tier's cells, which is empty if they're all blank.
-pub spec fn last_heading(texts: [Text], continuations: [Text]) -> Text {
-  text = texts.last() else return ""
-  before = last_heading(texts[..texts.size - 1], continuations)
+// Whether a cell carries on a heading, by repeating it or by being just a continuation.
+pub spec fn carries_on(text: Text, heading: Text, continuations: [Text]) -> Bool {
+  opaque
+  (heading != "" and is_continuation(text, continuations)) or repeats(text, heading, continuations)
+}
+
+// A tier's last heading after one more of its cells, which may be blank.
+pub spec fn heading_after(before: Text, text: Text, continuations: [Text]) -> Text {
+  // With no continuations, every cell says just what it did without them.
+  claim if text != "" and continuations.size == 0 { result == text }
+
   if text == "" or carries_on(text, before, continuations) { before } else { text }
 }
 
-// What a tier says on a line: the text of the heading that its cell starts or carries on.
-pub spec fn text_on(texts: [Text], line: Int, continuations: [Text]) -> Text {
-  claim if 0 <= line < texts.size and texts[line] != "" {
-    result != "" and (result == texts[line] or carries_on(texts[line], result, continuations))
+pub type Continuations {
+  // Only the claims read these.
+  pub readonly listed: [Text],
+  keys: Set<Text>,
+}
+  claim every key: Text {
+    @keys.has(key) == any text in @listed { key_for(text) == key }
   }
 
-  // With no continuations, every cell says just what it did without them.
-  claim if 0 <= line < texts.size and continuations.size == 0 { result == texts[line] }
+pub fn Continuations.new(listed: [Text]) -> Continuations {
+  claim result.listed == listed
 
-  if line < 0 or line >= texts.size or texts[line] == "" { return "" }
-  last_heading(texts[..line + 1], continuations)
+  Continuations { listed, keys: Set.of(listed.map(text => key_of(text))) }
 }
 
-// Puts a heading's text in place of each of a tier's cells that carries it on. That's then one
-// heading written again, which reaches on as far as its parent lets it.
-pub fn write_out(take texts: List<Text>, continuations: [Text]) -> List<Text> {
-  claim result.size == (old texts).size
-  claim every line, text in result { text == text_on(old texts, line, continuations) }
+pub fn Continuations.is_repeated(self, text: Str, heading: Str) -> Bool {
+  claim result == repeats(text, heading, @listed)
 
-  if continuations.is_empty() { return texts }
-  keys = Set.of(continuations.map(listed => key_of(listed)))
-  var heading = ""
-  for line, edit text in texts {
-    invariant heading == last_heading((old texts)[..line], continuations)
-    invariant every done in 0..line { texts[done] == text_on(old texts, done, continuations) }
-    invariant every later in line..texts.size { texts[later] == (old texts)[later] }
-
-    if text.is_empty() { continue }
-    if is_carried(text, heading, keys) { text = heading } else { heading = text }
-  }
-
-  texts
+  not heading.is_empty() and text.strip_prefix(heading) is some(rest) and @has(rest)
 }
 
-fn is_carried(text: Str, heading: Str, keys: Set<Text>) -> Bool {
-  if heading.is_empty() { return false }
-  is_listed(text, keys) or (text.strip_prefix(heading) is some(rest) and is_listed(rest, keys))
+pub fn Continuations.is_carried(self, text: Str, heading: Str) -> Bool {
+  claim result == carries_on(text, heading, @listed)
+
+  (not heading.is_empty() and @has(text)) or @is_repeated(text, heading)
 }
 
-fn is_listed(text: Str, keys: Set<Text>) -> Bool {
+fn Continuations.has(self, text: Str) -> Bool {
+  claim result == is_continuation(text, @listed)
+
+  prove @keys.has(key_for(text)) == any each in @listed { key_for(each) == key_for(text) }
+  if @keys.is_empty() { return false }
   key = key_of(text)
-  not key.is_empty() and keys.has(key)
+  not key.is_empty() and @keys.has(key)
 }

@@ -1,9 +1,9 @@
 // A heading, and the rules that the headings along one side of a grid keep.
-import ./continuation { carries_on, text_on }
-import ./grid { Position, tidied_at }
+import ./continuation { carries_on, heading_after }
+import ./grid { Position, indent_at, tidied_at }
 import ./kinds { Kind, Kinds }
 import ./layout { Direction, Tier }
-import ./sharing { belongs }
+import ./sharing { reads_as_panel, takes }
 
 pub data Heading {
   tier: Text,
@@ -64,7 +64,7 @@ pub spec fn share_parents(
 }
 
 // What's written for a line in a tier. That's nothing unless it's a line of data, or if the heading
-// there belongs to another tier.
+// there belongs to another tier. `last` has the text of each tier's last heading before the line.
 pub spec fn written_on(
   cells: [List<Text>],
   direction: Direction,
@@ -72,30 +72,40 @@ pub spec fn written_on(
   depth: Int,
   line: Int,
   lines: Kinds,
+  last: [Text],
+  continuations: [Text],
 ) -> Text {
+  opaque
   kinds = lines.of(direction)
   if depth < 0 or depth >= tiers.size or line < 0 or line >= kinds.size { return "" }
   at = position(direction, tiers[depth], line)
-  if kinds[line] is not :data or not belongs(cells, at, tiers, depth, lines) { return "" }
+  is_a_panel = reads_as_panel(cells, at, tiers, lines, last, continuations)
+  if kinds[line] is not :data or not takes(tiers, depth, indent_at(cells, at), is_a_panel) {
+    return ""
+  }
+
   tidied_at(cells, at)
 }
 
-pub spec fn written_in(
+// The text of each tier's last heading before a line, which is empty if it has had none.
+pub spec fn last_headings(
   cells: [List<Text>],
   direction: Direction,
   tiers: [Tier],
-  depth: Int,
+  line: Int,
   lines: Kinds,
+  continuations: [Text],
 ) -> [Text] {
-  opaque
+  decreases line
 
-  claim result.size == lines.of(direction).size
-  claim every line, text in result {
-    text == written_on(cells, direction, tiers, depth, line, lines)
-  }
+  claim result.size == tiers.size
 
-  range_list(0, lines.of(direction).size)
-    .map(line => written_on(cells, direction, tiers, depth, line, lines))
+  if line <= 0 { return tiers.map(_ => Text("")) }
+  last = last_headings(cells, direction, tiers, line - 1, lines, continuations)
+  range_list(0, tiers.size).map(depth => {
+    text = written_on(cells, direction, tiers, depth, line - 1, lines, last, continuations)
+    heading_after(last[depth], text, continuations)
+  })
 }
 
 // A line's label in a tier is what's written there, or the heading that this carries on.
@@ -110,14 +120,16 @@ pub spec fn is_label(
   continuations: [Text],
 ) -> Bool {
   claim if result {
-    written = written_on(cells, direction, tiers, depth, line, lines)
+    last = last_headings(cells, direction, tiers, line, lines, continuations)
+    written = written_on(cells, direction, tiers, depth, line, lines, last, continuations)
     (text == "") == (written == "")
       and (text == written or carries_on(written, text, continuations))
   }
 
-  0 <= depth < tiers.size
-    and line < lines.of(direction).size
-    and text == text_on(written_in(cells, direction, tiers, depth, lines), line, continuations)
+  if depth < 0 or depth >= tiers.size or line >= lines.of(direction).size { return false }
+  last = last_headings(cells, direction, tiers, line, lines, continuations)
+  written = written_on(cells, direction, tiers, depth, line, lines, last, continuations)
+  text == if written == "" { written } else { heading_after(last[depth], written, continuations) }
 }
 
 pub spec fn are_right(

@@ -11,7 +11,8 @@ pub data Tier {
   may_start_late: Bool = false,
   // The indent of its headings, which tells it from other tiers of row headings in its column.
   indent: Indent? = none,
-  // Whether it takes the headings in its column that have no figures on their rows.
+  // Whether it takes the headings in its column that have no figures on their rows, apart from
+  // those that repeat a heading under it with a continuation.
   holds_panels: Bool = false,
 }
 

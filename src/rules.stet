@@ -3,9 +3,9 @@
 import ../unstack { Problem, Record, Subtotal, Table }
 import ./audit { Value }
 import ./band { Band }
-import ./continuation { carries_on }
+import ./continuation { carries_on, repeats }
 import ./figure { Figure }
-import ./grid { Cell, Position, is_filled, tidied, trim }
+import ./grid { Cell, Position, is_filled, tidied, tidied_at, trim }
 import ./heading { Heading, is_reached, names_of, share_parents }
 import ./kinds { Kinds, is_note, is_on_tier }
 import ./label { is_increasing, label_for, patterns_for }
@@ -167,12 +167,18 @@ pub spec fn is_in_a_tier(cell: Cell, headings: [Frozen<Heading>], continuations:
   }
 }
 
-// In a column that has panels, they're just the headings whose rows have no record or subtotal.
-pub spec fn finds_panels(found: Table, plan: Layout) -> Bool {
+// In a column that has panels, no panel's row has a record or a subtotal. Every other heading's row
+// has one, unless its cell is that heading's text and then a continuation.
+pub spec fn finds_panels(found: Table, cells: [List<Text>], plan: Layout) -> Bool {
   every tier in plan.heading_columns {
     every heading in found.row_headings {
       if tier.holds_panels and heading.at.column == tier.at {
-        (heading.tier == tier.name) == not has_figures(found, heading.at.row)
+        if heading.tier == tier.name {
+          not has_figures(found, heading.at.row)
+        } else {
+          has_figures(found, heading.at.row)
+            or repeats(tidied_at(cells, heading.at), heading.text, plan.continuations)
+        }
       }
     }
   }

@@ -1,26 +1,54 @@
 // Says which tier each heading belongs to, where several tiers share a column.
-import ./grid { Position, indent_at, is_blank, is_filled, text_at }
+import ./continuation { Continuations, carries_on, repeats }
+import ./grid { Position, indent_at, is_blank, is_filled, text_at, tidied_at, tidy }
 import ./kinds { Kind, Kinds }
 import ./label { is_increasing, label_for, label_of, patterns_for, patterns_of }
 import ./layout { Layout, Mark, Tier, can_share }
 
-// Whether the heading in a tier's own line at this position belongs to that tier.
-pub spec fn belongs(
+// Whether a cell is a panel. `last` has the text of each tier's last heading before its row.
+pub spec fn reads_as_panel(
   cells: [List<Text>],
   at: Position,
   tiers: [Tier],
-  depth: Int,
   lines: Kinds,
+  last: [Text],
+  continuations: [Text],
 ) -> Bool {
-  takes(tiers, depth, indent_at(cells, at), reads_as_panel(cells, at, tiers, lines))
+  opaque
+  (any tier in tiers { tier.at == at.column and tier.holds_panels })
+    and not has_body_cell(cells, lines, at.row)
+    and not resumes(cells, at, tiers, last, continuations)
 }
 
-// Whether a cell is in a column that has panels, and its row has nothing in a column of data. The
-// kinds are those from before any line was marked, so subtotals count too.
-pub spec fn reads_as_panel(cells: [List<Text>], at: Position, tiers: [Tier], lines: Kinds) -> Bool {
-  (any tier in tiers { tier.at == at.column and tier.holds_panels })
-    and every column, kind in lines.columns {
-      not (kind is :data and is_filled(cells, Position { row: at.row, column }))
+// Whether a row has anything in a column of data. The kinds are those from before any line was
+// marked, so subtotals count too.
+pub spec fn has_body_cell(cells: [List<Text>], lines: Kinds, row: Size) -> Bool {
+  any column in 0..lines.columns.size {
+    lines.columns[column] is :data and is_filled(cells, Position { row, column })
+  }
+}
+
+// Whether a cell repeats the last heading of the tier that it would have with figures, and doesn't
+// carry on the last panel.
+pub spec fn resumes(
+  cells: [List<Text>],
+  at: Position,
+  tiers: [Tier],
+  last: [Text],
+  continuations: [Text],
+) -> Bool {
+  opaque
+  text = tidied_at(cells, at)
+  last.size == tiers.size
+    and (any depth in 0..tiers.size {
+      tiers[depth].at == at.column
+        and takes(tiers, depth, indent_at(cells, at), false)
+        and repeats(text, last[depth], continuations)
+    })
+    and every depth, tier in tiers {
+      if tier.at == at.column and tier.holds_panels {
+        not carries_on(text, last[depth], continuations)
+      }
     }
 }
 
@@ -51,21 +79,61 @@ pub spec fn exceeds(tier: Tier, indent: Int) -> Bool {
   tier.indent is some(own) and own.most() < indent
 }
 
-pub fn is_panel(cells: [List<Text>], at: Position, tiers: [Tier], lines: Kinds) -> Bool {
-  require at.row < cells.size
+pub fn is_panel(
+  cells: [List<Text>],
+  at: Position,
+  tiers: [Tier],
+  lines: Kinds,
+  last: [Text],
+  continuations: Continuations,
+) -> Bool {
+  require at.row < cells.size and last.size == tiers.size
 
-  claim result == reads_as_panel(cells, at, tiers, lines)
+  claim if can_share(tiers) {
+    result == reads_as_panel(cells, at, tiers, lines, last, continuations.listed)
+  }
 
-  if not tiers.any(tier => tier.at == at.column and tier.holds_panels) { return false }
+  panels = tiers.find_where(tier => tier.at == at.column and tier.holds_panels) else return false
   for column, text in cells[at.row] {
     if lines.columns.get(column) == Kind.data and not is_blank(text) { return false }
   }
 
-  true
+  // After a page break, each parent is repeated on a row with no figures.
+  not is_resumed(cells, at, tiers, panels, last, continuations)
+}
+
+fn is_resumed(
+  cells: [List<Text>],
+  at: Position,
+  tiers: [Tier],
+  panels: Size,
+  last: [Text],
+  continuations: Continuations,
+) -> Bool {
+  proved require at.row < cells.size and panels < last.size == tiers.size
+  proved require tiers[panels].at == at.column and tiers[panels].holds_panels
+
+  claim if can_share(tiers) {
+    result == resumes(cells, at, tiers, last, continuations.listed)
+  }
+
+  written = text_at(cells, at.row, at.column)
+  (text, indent) = (tidy(written), grid.indent(written))
+  prove text == tidied_at(cells, at) and indent == indent_at(cells, at)
+  prove if can_share(tiers) {
+    every depth, tier in tiers {
+      if tier.at == at.column and tier.holds_panels { depth == panels }
+    }
+  }
+
+  tier_for(tiers, at.column, indent, false) is some(inner)
+    and continuations.is_repeated(text, last[inner])
+    and not continuations.is_carried(text, last[panels])
 }
 
 // Returns the depth of the one tier in a column that takes a heading.
 pub fn tier_for(tiers: [Tier], column: Size, indent: Size, is_a_panel: Bool) -> Int? {
+  claim if result is some(depth) { 0 <= depth < tiers.size and tiers[depth].at == column }
   claim if can_share(tiers) {
     every depth, tier in tiers {
       if tier.at == column { takes(tiers, depth, indent, is_a_panel) == (result == depth) }
@@ -94,9 +162,20 @@ pub spec fn is_stray(
   is_filled(cells, at)
     and lines.rows.get(at.row) == Kind.data
     and (any tier in plan.heading_columns { tier.at == at.column and tier.indent is not none })
-    and not reads_as_panel(cells, at, plan.heading_columns, lines)
+    and not is_among_panels(labels, plan.heading_columns, at)
     and not fits_a_tier(plan.heading_columns, at.column, indent_at(cells, at))
     and not fits_a_label(labels, plan.heading_columns, at, patterns_for(plan.subtotal_rows))
+}
+
+// Whether a cell's label is in its column's tier of panels.
+pub spec fn is_among_panels(labels: [List<Text>], tiers: [Tier], at: Position) -> Bool {
+  any depth in 0..tiers.size {
+    tiers[depth].at == at.column
+      and tiers[depth].holds_panels
+      and labels.get(depth) is some(texts)
+      and texts.get(at.row) is some(text)
+      and text != ""
+  }
 }
 
 // Whether a cell's label, in whichever of its column's tiers has it, marks a subtotal.
@@ -113,6 +192,18 @@ pub spec fn fits_a_label(
       and text != ""
       and label_for(text, patterns).mark is not none
   }
+}
+
+fn is_in_panels(labels: [List<Text>], tiers: [Tier], at: Position) -> Bool {
+  proved require labels.size == tiers.size and every texts in labels { at.row < texts.size }
+
+  claim result == is_among_panels(labels, tiers, at)
+
+  for depth, tier in tiers {
+    if tier.at == at.column and tier.holds_panels and labels[depth][at.row] != "" { return true }
+  }
+
+  false
 }
 
 fn is_marked(labels: [List<Text>], tiers: [Tier], at: Position, patterns: [(Text, Mark)]) -> Bool {
@@ -157,7 +248,7 @@ pub fn stray_rows(
 
     text = text_at(cells, row, column)
     if kind is not :data or is_blank(text) { continue }
-    if is_panel(cells, Position { row, column }, tiers, lines) { continue }
+    if is_in_panels(labels, tiers, Position { row, column }) { continue }
     indent = grid.indent(text)
     if tiers.any(tier => tier.at == column and tier.indent is some(own) and own.has(indent)) {
       continue

@@ -2,8 +2,6 @@
 
 part of unstack
 
-import ../continuation { last_heading, text_on }
-
 proof fn headings_are_carried_on(
   headings: [Frozen<Heading>],
   cells: [List<Text>],
@@ -17,8 +15,8 @@ proof fn headings_are_carried_on(
   claim heading.are_carried_on(headings, cells, continuations)
 
   prove every index, each in headings {
-    texts = heading.written_in(cells, direction, tiers, each.value.depth(tiers), lines)
-    last_heading(texts[..each.first], continuations) == heading.text_before(headings, index)
+    last = heading.last_headings(cells, direction, tiers, each.first, lines, continuations)
+    last[each.value.depth(tiers)] == heading.text_before(headings, index)
   } by {
     finds_heading_before(
       index,
@@ -55,17 +53,15 @@ proof fn finds_heading_before(
   decreases end
 
   depth = headings[index].value.depth(tiers)
-  texts = heading.written_in(cells, direction, tiers, depth, lines)
-  claim last_heading(texts[..end], continuations) == heading.text_before(headings, index)
+  last = heading.last_headings(cells, direction, tiers, end, lines, continuations)
+  claim last[depth] == heading.text_before(headings, index)
 
   if end == 0 { return }
   line = end - 1
-  if texts[line] == "" {
+  if heading.is_label("", cells, direction, tiers, depth, line, lines, continuations) {
     finds_heading_before(index, line, headings, cells, direction, tiers, lines, continuations)
   } else {
-    prove not heading.is_label("", cells, direction, tiers, depth, line, lines, continuations)
-
-    // So a heading reaches that line, and only the one just before can.
-    prove index > 0 and headings[index - 1].text == text_on(texts, line, continuations)
+    // A heading reaches that line, and only the one just before can.
+    prove index > 0 and headings[index - 1].text == last[depth]
   }
 }

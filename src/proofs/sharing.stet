@@ -84,7 +84,8 @@ proof fn cell_is_in_a_tier(
   require heading.miss_no_label(headings, cells, :row, tiers, lines, continuations)
   claim rules.is_in_a_tier(cell, headings, continuations)
 
-  is_a_panel = sharing.reads_as_panel(cells, cell.at, tiers, lines)
+  last = heading.last_headings(cells, :row, tiers, cell.at.row, lines, continuations)
+  is_a_panel = sharing.reads_as_panel(cells, cell.at, tiers, lines, last, continuations)
   one_tier_takes_it(tiers, cell.at.column, grid.indent_at(cells, cell.at), is_a_panel)
 }
 
@@ -100,15 +101,9 @@ proof fn panels_have_no_figures(
   require heading.are_written(
     found.row_headings, cells, :row, plan.heading_columns, lines, plan.continuations,
   )
-  claim rules.finds_panels(found, plan)
+  claim rules.finds_panels(found, cells, plan)
 
   prove every each in found.row_headings {
-    rules.has_figures(found, each.at.row) == has_body_cell(cells, lines, each.at.row)
-  }
-}
-
-spec fn has_body_cell(cells: [List<Text>], lines: kinds.Kinds, row: Size) -> Bool {
-  any column in 0..lines.columns.size {
-    lines.columns[column] is :data and grid.is_filled(cells, Position { row, column })
+    rules.has_figures(found, each.at.row) == sharing.has_body_cell(cells, lines, each.at.row)
   }
 }
