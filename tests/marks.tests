@@ -1,5 +1,5 @@
 import unstack { Fixed, Layout, Mark, Table }
-import ./helpers { covers, drawn, problems, shown, stacked }
+import ./helpers { both_ways, covers, drawn, problems, record_places, shown, stacked }
 
 fn marked(side: [Str], marks: [Mark], picture: Str) -> Table {
   unstack.inspect(drawn(picture), Layout { ..stacked([], side), subtotal_rows: marks })
@@ -288,4 +288,29 @@ test "any other label is still a repeat if it starts after the same one above it
                 | North total | 3
     """)
   expect covers(found) == ["C3 [0] x [2]", "C4 [0, 1] x [2]"] and found.problems.is_empty()
+}
+
+test "a label with a star at each end finds a total that has no star" {
+  found = both_ways(["region", "town"], [:group("*total*")], drawn("""
+          |        | 2023
+    North | Leeds  | 1
+          | York   | 2
+          | Total  | 99
+    South | Bath   | 4
+          | Total* | 4
+    """))
+  expect record_places(found) == "C2 C3 C5" and covers(found) == ["C4 [1, 2] x [2]", "C6 [4] x [2]"]
+  expect problems(found) == ["the subtotal in C4 differs from its cells' sum of 3"]
+}
+
+test "a label's first star gives the name, and its second takes what follows" {
+  found = both_ways(["region", "town"], [:named("* total*")], drawn("""
+                    |       | 2023
+    North           | Leeds | 1
+    North total     |       | 1
+    South           | Bath  | 4
+    South total (a) |       | 4
+    """))
+  expect record_places(found) == "C2 C4" and covers(found) == ["C3 [1] x [2]", "C5 [3] x [2]"]
+  expect found.problems.is_empty()
 }
