@@ -9,12 +9,46 @@ test "a label matches the whole heading, whatever its case, spacing and accents"
   expect starred("Total", each("Subtotal", "Totals", "Total 2023", "Tótal", "")) is none
 }
 
-test "a label's first * stands for any text" {
+test "each * in a label stands for any text" {
   expect starred("* total", "North East Total") == "north east"
   expect starred("Total*", "Total") == "" and starred("Total*", "Total North") == "north"
   expect starred("All * towns", "All northern towns") == "northern"
   expect starred("* total*", "North total*") == "north"
-  expect starred("* total*", "North totals") is none
+  expect starred("* total*", "North totals") == "north"
+  expect starred("* total*", "North total total (a)") == "north total"
+}
+
+// Tries every length for a star, from the longest down.
+fn plainly_starred(pattern: Str, key: Str) -> Text? {
+  if pattern.is_empty() {
+    return if key.is_empty() { "" } else { none }
+  }
+
+  if pattern[0] != '*' {
+    return plainly_starred(pattern[1..], try key.strip_prefix(pattern[..1]))
+  }
+
+  for end in reverse 0..=key.size {
+    if plainly_starred(pattern[1..], key[end..]) is not none { return key[..end] }
+  }
+
+  none
+}
+
+// Every text of up to so many letters, including the empty one.
+fn texts_of(letters: [Str], most: Int) -> List<Text> {
+  if most == 0 { return [""] }
+  [Text("")].list()
+    + texts_of(letters, most - 1).flat_map(rest => letters.map(first => first + rest))
+}
+
+test "every short label fits just the headings that it should, and its first * takes the most" {
+  keys = texts_of(["a", "b", "*"], 4) + texts_of(["a", "b"], 6)
+  for pattern in texts_of(["a", "b", "*"], 6) {
+    for key in keys {
+      expect matched(pattern, key).map(name => Text(name)) == plainly_starred(pattern, key)
+    }
+  }
 }
 
 test "the two ends of a label can't overlap, and no label matches a blank" {
