@@ -162,14 +162,14 @@ A subtotal's label is matched against the heading that's carried on.
 In a shared column, a cell's tier is settled first, by its indent or as a panel. But after a page break, parents are often repeated on rows with no figures. So in a column with panels, take the tier that such a cell would have if its row had figures. If the cell is the text of that tier's last heading and then a continuation, as "Employed (continued)" is, it goes in that tier just as if it had figures. It stays in the tier of panels if it also carries on the last panel. So does any other cell with no figures, including a continuation alone.
 
 ## Subtotals
-Mark them in `subtotal_rows` and `subtotal_columns`. A label ignores case, and a `*` in it stands for any text. The first label that matches is used, so put `:grand("Grand total")` before `:named("* total")`. A heading that fits no label is tried again without the footnote marks at its end, which are any run of `*`, `†`, `‡` and superscript digits, and any space before it. It keeps its text.
+Mark them in `subtotal_rows` and `subtotal_columns`. A label ignores case, and every `*` in it stands for any text, or for none. The first label that matches is used, so put `:grand("Grand total")` before `:named("* total")`. A heading that fits no label is tried again without the footnote marks at its end, which are any run of `*`, `†`, `‡` and superscript digits, and any space before it. It keeps its text.
 
 | Mark | What the marked line covers |
 |-|-|
 | `:group("Total")` | Everything under the nearest heading above it, or the whole table if it has none. |
 | `:section("Subtotal")` | What's before it under its parent, back to the last marked heading in its tier. |
 | `:grand("Grand total")` | The whole table, whichever tier it's written in. |
-| `:named("* total")` | The heading in its own tier that it names, as "North total" names "North". |
+| `:named("* total")` | The heading in its own tier that it names, as "North total" names "North". The label's first `*` gives the name, and takes the longest text that fits. |
 | `:unlabeled` | For a region's own row above its towns, those towns. |
 | `:fixed(Fixed { at: 9, first: 3, last: 8 })` | The lines that you give. |
 

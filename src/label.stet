@@ -9,7 +9,7 @@ pub data Label {
   // This is empty if the line has no heading there.
   key: Text,
   mark: Mark? = none,
-  // What the mark's * stands for.
+  // What the mark's first * stands for.
   starred: Text = "",
 }
 
@@ -96,17 +96,26 @@ pub spec fn first_match(key: Text, patterns: [(Text, Mark)]) -> Label {
 
 fn starred_in(pattern: Str, key: Str) -> Text { (matched(pattern, key) else "").trim() }
 
-// If the key fits the pattern, returns the part of it that the * stands for.
+// If the key fits the pattern, returns the longest part of it that the first * can stand for.
 fn matched(pattern: Str, key: Str) -> Str? {
   (before, after) = pattern.cut('*')
   rest = try key.strip_prefix(before)
-  if after is some(ending) {
-    rest.strip_suffix(ending)
-  } else if rest.is_empty() {
-    rest
-  } else {
-    none
+  if after is none {
+    return if rest.is_empty() { rest } else { none }
   }
+
+  (starred, ending) = pattern.cut_last('*')
+
+  // Each piece between two stars goes as late as it can, so none is ever tried twice.
+  var name = try rest.strip_suffix(try ending), left = starred
+  while left.cut_last('*') is (earlier, some(piece)) {
+    decreases left.size
+
+    (head, some(_)) = name.cut_last_text(piece) else return none
+    (name, left) = (head, earlier)
+  }
+
+  name
 }
 
 pub spec fn is_increasing(lines: [Size]) -> Bool {

@@ -34,8 +34,8 @@ pub fn Indent.most(self) -> Size {
 pub fn Indent.has(self, count: Size) -> Bool { @least() <= count <= @most() }
 
 // Marks lines as subtotals, and says what they cover. A label is matched against headings in every
-// tier, ignoring case, and its first * stands for any text. The first mark that matches is used.
-// A heading that fits none is tried again without the footnote marks at its end.
+// tier, ignoring case, and each * stands for any text, or for none. The first mark that matches is
+// used. A heading that fits none is tried again without the footnote marks at its end.
 pub type Mark =
   // Covers everything under the nearest heading above it, or the whole table if there's none.
   | group(Text)
@@ -43,7 +43,8 @@ pub type Mark =
   | section(Text)
   // Covers the whole table, whichever tier it's written in.
   | grand(Text)
-  // Covers the heading beside it that the * stands for, as "* total" does in "North total".
+  // Covers the heading beside it that its first * stands for, as "* total" does in "North total".
+  // That * takes the longest text that fits.
   | named(Text)
   // A line that has a heading but none of that heading's children, such as a region's own row
   // above its towns. It covers the rest of the heading's reach. A line that's a subtotal by a label

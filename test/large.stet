@@ -181,6 +181,19 @@ fn main() -> u8 {
 
   if mismarked.problems.size != 10_000 { return 1 }
 
+  // Each heading has every piece of the label but the one in its middle.
+  stars = "*a".repeat(500)
+  starred = timed(
+    "starred",
+    List.filled_by(4, at => ["a".repeat(250_000 + at), "1"].list()),
+    Layout {
+      heading_columns: [Tier { name: "item", at: 0 }],
+      subtotal_rows: [:group("{stars}*{"a".repeat(1_000)}b{stars}*")],
+    },
+  )
+
+  if starred.records.size != 4 { return 1 }
+
   // One row is very long and the rest are short. With no headings, all the cells are ambiguous.
   var ragged = List.filled(100_000, [Text("1")].list())
   ragged.push(List.filled(100_000, Text("1")))
