@@ -139,7 +139,7 @@ pub spec fn has_wanted_heading(
   match own.mark {
     none => own.key.is_empty() or key == own.key
     some(:named(_)) => key == own.starred
-    some(:section(_)) if is_under_mark => any other in 0..band.over.size {
+    some(:section(_)) if is_under_mark => not key.is_empty() and any other in 0..band.over.size {
       looks_over(band, marks, depth, total, other)
         and label_at(band, marks, depth, other).key == key
     }

@@ -471,7 +471,7 @@ fn takes_in(lines: [Line], total: Size, other: Size, side: Side) -> Bool? {
       fits = match mark_of(path[tier], side) {
         none => path[tier] == "" or is_alike(theirs, path[tier])
         some(:section(_)) if tier == top => is_in_section(lines, total, other, tier, side)
-        some(:section(_)) => indexes(lines.size).any(at => {
+        some(:section(_)) => theirs != "" and indexes(lines.size).any(at => {
           is_in_section(lines, total, at, tier, side) and is_alike(lines[at].path[tier], theirs)
         })
         some(:named(_)) => is_alike(bare(path[tier]), "{theirs} N")

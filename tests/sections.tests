@@ -1,4 +1,5 @@
 // Sections under a marked heading, such as a Total that's broken down as the regions are.
+import random
 import unstack { Mark, Table }
 import ./helpers { both_ways, covers, drawn, problems, record_places }
 
@@ -25,4 +26,59 @@ test "a section under a Total leaves out a region with no products" {
   expect record_places(found) == "C2 C3 C5 C6" and found.problems.is_empty()
   expect covers(found).has("C7 [1, 2, 4, 5] x [2]") and covers(found).has("C10 [1, 2] x [2]")
   expect problems(with_unallocated("8")) == ["the subtotal in C10 differs from its cells' sum of 3"]
+}
+
+// A line of the catalog that the regions and their Total are broken down by.
+data Item { section: Int, product: Text, kind: Text }
+
+fn random_catalog(edit rng: random.Rng) -> List<Item> {
+  var items = List<Item>()
+  for section in 0..1 + rng.below(3) {
+    for kind in 0..1 + rng.below(3) {
+      items.push(Item {
+        section,
+        product: "product {section}.{rng.below(2)}",
+        kind: "kind {section}.{kind}",
+      })
+    }
+  }
+
+  items
+}
+
+test "each section under a Total covers just the regions' lines in that section" (seed: u64) {
+  var rng = random.new(seed), cells: List<List<Text>> = [["", "", "", "2023"]]
+  sections = random_catalog(edit rng).chunks_by(item => item.section).map(items => copy items)
+  var parts = List.filled(sections.size, List<Size>()), subtotal_rows = List<Size>()
+  regions = 2 + rng.below(4)
+  total = rng.below(regions)
+  for region in 0..regions {
+    name = if region == total { Text("Total") } else { "region {region}" }
+    if rng.below(2) == 0 { cells.push([name, "", "", "1"]) }
+
+    // Some regions have no products.
+    if region != total and rng.below(3) == 0 { continue }
+    for section, items in sections {
+      for item in items {
+        if region != total and rng.below(4) == 0 { continue }
+        if region != total { parts[section].push(cells.size) }
+        texts: List<Text> = [name, item.product, item.kind, "1"]
+        cells.push(
+          if rng.below(3) == 0 {
+            [name].list() + texts[1..].map(text => Text(text.upper_ascii()))
+          } else {
+            texts
+          }
+        )
+      }
+
+      if region == total { subtotal_rows.push(cells.size) }
+      cells.push([name, "Subtotal", "", "1"])
+    }
+  }
+
+  found = both_ways(["region", "product", "kind"], marks, cells)
+  expect parts == found.subtotals
+    .filter(each => subtotal_rows.has(each.cell.at.row))
+    .map(each => each.rows.value)
 }
