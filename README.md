@@ -177,6 +177,8 @@ A line is an `:unlabeled` total only if some line under it has a further heading
 
 Headings under a marked one narrow it, so "Total" over "Q1" covers just the first quarters. One that repeats the marked heading just above it, ignoring case, doesn't, so a merged cell may be exported as "North total | North total". A `:section` label that starts on a later line than that heading isn't a repeat, and covers its own section.
 
+A section under a marked heading, such as a "Subtotal" under "Total", stands for the headings in it. It covers the lines that have one of those in the section's tier. So it never covers a region with no products, whether or not the Total has a row of its own.
+
 Sums are exact, and a blank cell adds nothing. Numbers such as `1,234.5`, `1 234`, `(12)` and `1.2E+05` are read as they are. For anything else, give the layout its `figures`:
 
 ```stet

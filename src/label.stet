@@ -162,10 +162,11 @@ pub fn Labels.new(texts: [Text], runs: Runs, patterns: [(Text, Mark)]) -> Labels
   Labels { by_line, lines_with }
 }
 
-// Whether these are just the keys that the lines in a range have.
+// Whether these are just the keys of the headings that the lines in a range have.
 pub spec fn Labels.are_keys_in(self, keys: Set<Text>, first: Size, end: Size) -> Bool {
   end <= @by_line.size
-    and (every line in first..end { keys.has(@by_line[line].key) })
+    and not keys.has("")
+    and (every line in first..end { @by_line[line].key == "" or keys.has(@by_line[line].key) })
     and every key in keys {
       any line in first..end { @by_line[line].key == key }
     }
@@ -177,7 +178,10 @@ fn Labels.keys_in(self, first: Size, end: Size) -> Set<Text> {
   claim @are_keys_in(result, first, end)
 
   var keys = Set<Text>()
-  for line in first..end { keys.add(@by_line[line].key) }
+  for line in first..end {
+    if not @by_line[line].key.is_empty() { keys.add(@by_line[line].key) }
+  }
+
   keys
 }
 
