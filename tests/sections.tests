@@ -28,6 +28,68 @@ test "a section under a Total leaves out a region with no products" {
   expect problems(with_unallocated("8")) == ["the subtotal in C10 differs from its cells' sum of 3"]
 }
 
+fn by_kind(picture: Str) -> Table {
+  both_ways(["region", "product", "kind"], marks, drawn(picture))
+}
+
+test "a section under a Total leaves out what the Total lists only in another section" {
+  found = by_kind("""
+          |          |       | 2023
+    North | Apples   | Red   | 1
+          | Other    | Pears | 2
+          | Subtotal |       | 3
+          | Beans    | Broad | 4
+          | Other    | Peas  | 5
+          | Subtotal |       | 9
+    Total | Apples   | Red   | 1
+          | Other    | Pears | 2
+          | Subtotal |       | 3
+          | Beans    | Broad | 4
+          | {each("Other | Peas", "OTHER | peas")} | 5
+          | Subtotal |       | 9
+    """)
+  expect record_places(found) == "D2 D3 D5 D6" and found.problems.is_empty()
+  expect covers(found).has("D10 [1, 2] x [3]") and covers(found).has("D13 [4, 5] x [3]")
+}
+
+test "a section still covers a line with one of its headings that the Total doesn't list" {
+  found = by_kind("""
+          |          |     | 2023
+    North | Apples   |     | 5
+    South | Apples   | Red | 1
+    Total | Apples   | Red | 1
+          | Subtotal |     | 6
+    """)
+  expect covers(found) == ["D4 [2] x [3]", "D5 [1, 2] x [3]"] and found.problems.is_empty()
+}
+
+test "a line that the Total lists after its last section is outside it" {
+  found = by_kind("""
+          |          |       | 2023
+    North | Other    | Pears | 1
+          | Other    | Peas  | 2
+          | Other    | Nuts  | 4
+    Total | Other    | Pears | 1
+          | Subtotal |       | 5
+          | Other    | Peas  | 2
+    """)
+  expect covers(found)[1] == "D6 [1, 3] x [3]" and found.problems.is_empty()
+}
+
+test "all of a Total is outside its section, even under another parent, but another Total isn't" {
+  found = both_ways(["region", "sex", "product", "kind"], marks + [:group("All")], drawn("""
+          |       |          |       | 2023
+    North | Men   | Other    | Pears | 1
+          |       |          | Peas  | 2
+          |       |          | Nuts  | 4
+    Total | Men   | Other    | Pears | 1
+          |       | Subtotal |       | 5
+          | Women | Other    | Peas  | 0
+    All   | Men   | Other    | Nuts  | 4
+    """))
+  expect covers(found)[1] == "E6 [1, 3] x [4]" and found.problems.is_empty()
+}
+
 // A line of the catalog that the regions and their Total are broken down by.
 data Item { section: Int, product: Text, kind: Text }
 
