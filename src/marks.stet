@@ -81,6 +81,9 @@ pub spec fn takes_in(band: Band, marks: [Mark], total: Int, line: Int) -> Bool {
         and every depth in top..band.labels.size {
           has_wanted_heading(band, marks, depth, total, line, depth > top)
         }
+        and every depth in top + 1..band.labels.size {
+          not is_listed_elsewhere(band, marks, top, depth, total, line)
+        }
     }
   } else {
     any depth in 0..band.labels.size {
@@ -144,6 +147,35 @@ pub spec fn has_wanted_heading(
         and label_at(band, marks, depth, other).key == key
     }
     some(_) => true
+  }
+}
+
+// Whether a subtotal ends a section in a tier, and the marked heading in the top tier lists a
+// line's headings only outside that section.
+pub spec fn is_listed_elsewhere(
+  band: Band,
+  marks: [Mark],
+  top: Int,
+  depth: Int,
+  total: Int,
+  line: Int,
+) -> Bool {
+  opaque
+  label_at(band, marks, depth, total).mark is some(:section(_))
+    and not repeats_mark(band, marks, depth, total)
+    and (any other in 0..band.over.size {
+      are_together(band, top + 1, total, other) and are_alike(band, marks, depth, line, other)
+    })
+    and every other in 0..band.over.size {
+      not (looks_over(band, marks, depth, total, other)
+        and are_alike(band, marks, depth, line, other))
+    }
+}
+
+// Whether two lines have the same headings from a tier down, ignoring case.
+pub spec fn are_alike(band: Band, marks: [Mark], depth: Int, a: Int, b: Int) -> Bool {
+  every inner in depth..band.labels.size {
+    label_at(band, marks, inner, a).key == label_at(band, marks, inner, b).key
   }
 }
 

@@ -211,6 +211,33 @@ fn paged_sample(edit rng: random.Rng) -> Sample {
   sample
 }
 
+// Has three or four tiers of row headings with few labels, so that sections often stand under
+// marks, and share some of their headings.
+fn sectioned_sample(edit rng: random.Rng) -> Sample {
+  depth = 3 + rng.below(2)
+  grid = List.filled_by(10 + rng.below(15), _ => {
+    List.filled_by(depth + 1, at => {
+      if at == depth { return pick(edit rng, values) }
+      if at < depth - 2 and rng.below(4 - at) > 0 { return Text("") }
+      if at == 0 {
+        return pick(edit rng, ["a", "a", "c", "T", "t", "T", "S", "a N"])
+      }
+
+      if rng.below(20) == 0 { return pick(edit rng, labels) }
+      pick(edit rng, ["", "a", "a", "A", "c", if at == depth - 1 { "b é" } else { "S" }])
+    })
+  })
+
+  tiers = List.filled_by(depth, at => Tier { name: "tier {at}", at })
+  Sample {
+    grid,
+    down: Side { size: grid.size, tiers: [], notes: [], marks },
+    across: Side { size: depth + 1, tiers, notes: [], marks: [] },
+    prefixes: [],
+    figures: Figures {},
+  }
+}
+
 fn Sample.layout(self) -> Layout {
   Layout {
     heading_rows: @down.tiers,
@@ -471,9 +498,17 @@ fn takes_in(lines: [Line], total: Size, other: Size, side: Side) -> Bool? {
       fits = match mark_of(path[tier], side) {
         none => path[tier] == "" or is_alike(theirs, path[tier])
         some(:section(_)) if tier == top => is_in_section(lines, total, other, tier, side)
-        some(:section(_)) => theirs != "" and indexes(lines.size).any(at => {
-          is_in_section(lines, total, at, tier, side) and is_alike(lines[at].path[tier], theirs)
-        })
+        some(:section(_)) => {
+          inside = indexes(lines.size).filter(at => is_in_section(lines, total, at, tier, side))
+          listed = indexes(lines.size).filter(at => {
+            are_together(lines, total, at, top + 1)
+              and is_alike(lines[at].path[tier..].join("|"), lines[other].path[tier..].join("|"))
+          })
+
+          theirs != ""
+            and inside.any(at => is_alike(lines[at].path[tier], theirs))
+            and (listed.is_empty() or listed.any(at => inside.has(at)))
+        }
         some(:named(_)) => is_alike(bare(path[tier]), "{theirs} N")
         some(_) => true
       }
@@ -739,6 +774,11 @@ test "random page breaks under panels are read as the model reads them" (seed: u
   var rng = random.new(seed)
   for _ in 0..2 { expect_read_rightly(paged_sample(edit rng), edit rng) }
   expect_same_apart(paged_sample(edit rng), edit rng)
+}
+
+test "random sections under marks are read as the model reads them" (seed: u64) {
+  var rng = random.new(seed)
+  expect_read_rightly(sectioned_sample(edit rng), edit rng)
 }
 
 // Reads the grid with two blank columns after each of its own. If it's split, each tier of row

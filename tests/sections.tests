@@ -90,7 +90,8 @@ test "all of a Total is outside its section, even under another parent, but anot
   expect covers(found)[1] == "E6 [1, 3] x [4]" and found.problems.is_empty()
 }
 
-// A line of the catalog that the regions and their Total are broken down by.
+// A line of the catalog that the regions and their Total are broken down by. Sections may share a
+// product, but never a kind.
 data Item { section: Int, product: Text, kind: Text }
 
 fn random_catalog(edit rng: random.Rng) -> List<Item> {
@@ -99,7 +100,7 @@ fn random_catalog(edit rng: random.Rng) -> List<Item> {
     for kind in 0..1 + rng.below(3) {
       items.push(Item {
         section,
-        product: "product {section}.{rng.below(2)}",
+        product: if rng.below(2) == 0 { Text("other") } else { "product {section}.{rng.below(2)}" },
         kind: "kind {section}.{kind}",
       })
     }
