@@ -1,7 +1,11 @@
 # Notes
 
 ## Open questions
-None.
+This is the reading taken, for the owner to confirm.
+- **How much of a Total is "outside the section", if a tier stands between the two?** Taken as all
+  of it, and of the outer one if marks are nested. So if "Other | Peas" is listed under
+  "Total | Women" alone, the sections under "Total | Men" leave men's peas out. It only matters
+  where the Total doesn't list a line under that line's own parents.
 
 ## Rules that must always hold
 1. A heading never reaches past the edge of its parent heading.
@@ -19,6 +23,7 @@ None.
     under it.
 11. A tier's last heading, repeated at its indent with a continuation after it, is carried on even if
     its row has no figures.
+12. A section under a Total never covers a line that the Total lists only outside that section.
 
 ## Other rules
 - A spacer doesn't end a heading, so a town after a gap is in the region before.
@@ -68,6 +73,8 @@ None.
   "North total* | North total" narrows, covers nothing, and is said to differ.
 - A section's label isn't a repeat if it starts on a later line than the marked heading above it, so
   it covers its own section. Any other label is a repeat wherever that heading reaches it.
+- A Total lists a line's headings only if they match in every tier from the section's down, blanks
+  included. So its row for "Other" alone doesn't list "Other | Peas". That row needn't have figures.
 - A `:grand` total keeps the headings that reach it, though they don't limit what it covers.
 - A subtotal that covers no numbers is compared with 0, and a blank subtotal isn't checked.
 - A text that's listed in both `withheld` and `zeros` is withheld. Each has to be the whole cell, so

@@ -177,7 +177,7 @@ A line is an `:unlabeled` total only if some line under it has a further heading
 
 Headings under a marked one narrow it, so "Total" over "Q1" covers just the first quarters. One that repeats the marked heading just above it, ignoring case, doesn't, so a merged cell may be exported as "North total | North total". A `:section` label that starts on a later line than that heading isn't a repeat, and covers its own section.
 
-A section under a marked heading, such as a "Subtotal" under "Total", stands for the headings in it. It covers the lines that have one of those in the section's tier. So it never covers a region with no products, whether or not the Total has a row of its own.
+A section under a marked heading, such as a "Subtotal" under "Total", stands for the headings in it. It covers the lines that have one of those in the section's tier. So it never covers a region with no products, whether or not the Total has a row of its own. Sections may share a heading, such as "Other", so headings are also compared from the section's tier down, ignoring case. If the Total lists a line's headings outside the section, and doesn't list them inside it, the section leaves that line out.
 
 Sums are exact, and a blank cell adds nothing. Numbers such as `1,234.5`, `1 234`, `(12)` and `1.2E+05` are read as they are. For anything else, give the layout its `figures`:
 
@@ -199,6 +199,8 @@ These give wrong records with no problem listed, unless a subtotal or an ambigui
 
 A right total is refused if `:named("Total *")` finds "Total South*", since that fits as it stands, and so names "South*" and not "South".
 
+Where the headings can't tell two sections under a Total apart, both cover the line. That's when the Total lists the line's headings in both, as with an "Other" in each and no tier below it. It's also when both have the line's heading in their own tier, and the Total doesn't list the ones below it at all. A right subtotal is then refused, and one that takes in the other section's line agrees.
+
 ## What's proved, and what's tested
 These are proved of what `inspect` returns, for every grid and layout:
 - **Only a bad layout is refused.** That's one with a line outside the grid or with two jobs, two tiers of one name, a backward `:fixed` range, a `:named` label with no `*`, a `rounded_to` that isn't a number of 0 or more, or indents, panels or a shared line that the rules above don't allow. Which `LayoutError` you get is only tested.
@@ -210,7 +212,7 @@ These are proved of what `inspect` returns, for every grid and layout:
 - **Each record and subtotal has just the headings that reach it.**
 - **A line is reported as missing a heading exactly when the rule above says so,** unless its tier may start late. So `read` never returns a record on such a line.
 - **Any two records with identical headings are reported together as ambiguous, and no others are.**
-- **The subtotals are just the cells on marked lines,** and each covers just the lines of data that its marks say, once each. It never covers another subtotal, a heading or a note. That's proved of the marks as src/marks.stet defines them.
+- **The subtotals are just the cells on marked lines,** and each covers just the lines of data that its marks say, once each. It never covers another subtotal, a heading or a note. That's proved of the marks as src/marks.stet defines them. So a section under a Total never covers a line with no heading in its tier, or one that the Total lists only outside it.
 - **An unlabeled total always covers at least one line of data.** So a line that has only subtotals under it is never taken for one.
 - **A subtotal agrees exactly when it equals the sum of the numbers that it covers,** and none of its cells is withheld or unreadable. A verdict that names a cell names one that's really withheld, or really isn't a number.
 - **A subtotal that's off is within rounding exactly when it covers two or more numbers, and the gap is small enough.** The allowance is half of `rounded_to` for each of those numbers, and another half for the subtotal.

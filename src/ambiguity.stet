@@ -1,5 +1,4 @@
 // Finds the items that can't be told apart.
-import ./heading { Name }
 
 // Returns the positions of each set of two or more equal keys.
 pub fn repeats(keys: [(Size, Size)]) -> List<List<Size>> {
@@ -43,14 +42,14 @@ pub spec fn are_alike(keys: [(Size, Size)], group: [Size]) -> Bool {
 
 // Returns a number for each line, which two lines share exactly when their headings are the same.
 // A cell's headings are then two numbers, however long they are.
-pub fn number_paths(paths: [List<Name>]) -> List<Size> {
+pub fn number_paths<T: Key + Copy>(paths: [List<T>]) -> List<Size> {
   claim result.size == paths.size
   claim every a in 0..paths.size {
     every b in 0..paths.size { (result[a] == result[b]) == (paths[a] == paths[b]) }
   }
 
   // A path's number is the first line that has it.
-  var first_with = Map<List<Name>, Size>(), numbers = List<Size>()
+  var first_with = Map<List<T>, Size>(), numbers = List<Size>()
   for line, path in paths {
     invariant numbers.size == line
     invariant every done in 0..line { first_with.get(paths[done]) == numbers[done] }

@@ -1,3 +1,5 @@
+import ./heading { Name }
+
 expect repeats([(1, 2), (2, 1), (1, 2), (0, 0), (2, 1), (1, 2)]) == [[0, 2, 5], [1, 4]]
 expect repeats([]).is_empty()
 

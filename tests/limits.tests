@@ -1,6 +1,6 @@
 // The limits that README.md gives. If one of these stops holding, take it off that list.
 import unstack { Layout, Table, Tier }
-import ./helpers { drawn, problems, shown, stacked }
+import ./helpers { covers, drawn, problems, shown, stacked }
 
 fn by_town(picture: Str) -> Table {
   plain = stacked([], ["region", "town"])
@@ -50,4 +50,21 @@ test "an item that has no figures is taken for a panel" {
   })
 
   expect shown(found.records) == ["B2 Men/Young = 1", "B4 Middle/Old = 2"]
+}
+
+test "two sections under a Total both cover a line if its headings can't tell them apart" {
+  (first, second) = each(("Peas", "Peas"), ("Pears", "Beans"))
+  cells = drawn("""
+    North | Other    | Peas     | 1
+    Total | Other    | {first}  | 1
+          | Subtotal |          | 1
+          | Other    | {second} | 1
+          | Subtotal |          | 1
+    """)
+  found = covers(unstack.inspect(cells, Layout {
+    ..stacked([], ["region", "product", "kind"]),
+    subtotal_rows: [:group("Total"), :section("Subtotal")],
+  }))
+
+  expect found.has("D3 [0] x [3]") and found.has("D5 [0] x [3]")
 }
