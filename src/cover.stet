@@ -1,4 +1,7 @@
 // Finds the lines that are marked as subtotals, and the lines of data that each one covers.
+
+part listing
+
 import ./band { Band }
 import ./kinds { Kind }
 import ./label { Labels, Sections, is_increasing, patterns_of }
@@ -133,10 +136,6 @@ data Scope { first: Size, end: Size, wanted: List<Wanted> = [], listings: List<L
 data Wanted { depth: Size, keys: Keys }
 type Keys = one(Text) | of_section(Size)
 
-// A section in a tier, and the marked heading that it's under. It leaves out the lines whose
-// headings, from that tier down, are listed under the total but not in the section.
-data Listing { depth: Size, section: Span, total: Span }
-
 type Finder {
   band: read Band,
   // Only the claims read these.
@@ -147,6 +146,8 @@ type Finder {
   sections: List<Sections>,
   // For the tiers that may have a listing.
   paths: Map<Size, Paths>,
+  // Listings that make no difference, as most don't.
+  needless: Set<Listing>,
   fixed: Map<Size, Fixed>,
   // The lines that can be children of an unlabeled total, or none if those aren't marked.
   children: List<Size>?,
@@ -162,6 +163,7 @@ type Finder {
     if may_have_listing(@labels, depth) { @paths.has(depth) }
   }
   claim every depth, paths in @paths { are_paths(paths, @band, @marks, depth) }
+  claim every listing in @needless { shares_no_key(@labels, listing) }
   claim every _, fixed in @fixed { fixed.first <= fixed.last < @band.over.size }
   claim are_fixed_marks(@fixed, @marks)
   claim (@children is not none) == @marks.has(:unlabeled)
@@ -179,12 +181,6 @@ spec fn are_labels(labels: [Labels], band: Band, marks: [Mark]) -> Bool {
   labels.size == band.labels.size and every depth, tier in labels {
     tier.by_line.size == band.over.size
       and every line, label in tier.by_line { label == label_at(band, marks, depth, line) }
-  }
-}
-
-spec fn are_paths(paths: Paths, band: Band, marks: [Mark], depth: Size) -> Bool {
-  paths.numbers.size == band.over.size and every a, number in paths.numbers {
-    every b, other in paths.numbers { (number == other) == are_alike(band, marks, depth, a, b) }
   }
 }
 
@@ -215,41 +211,10 @@ fn Finder.new(band: Band, marks: [Mark]) -> Finder {
   }
 
   children = if marks.has(:unlabeled) { children_in(band, marks, labels, fixed) } else { none }
-  paths = paths_in(band, marks, labels)
-  Finder { band, marks, labels, section_starts, sections, paths, fixed, children }
-}
-
-fn paths_in(band: Band, marks: [Mark], labels: [Labels]) -> Map<Size, Paths> {
-  proved require are_labels(labels, band, marks)
-
-  claim every depth in 0..labels.size {
-    if may_have_listing(labels, depth) { result.has(depth) }
-  }
-
-  claim every depth, paths in result { are_paths(paths, band, marks, depth) }
-
-  var by_tier = Map<Size, Paths>()
-  for depth in 0..labels.size {
-    invariant every done in 0..depth {
-      if may_have_listing(labels, done) { by_tier.has(done) }
-    }
-
-    invariant every done, paths in by_tier { are_paths(paths, band, marks, done) }
-
-    if not may_have_listing(labels, depth) { continue }
-    paths = Paths.new(labels, depth, band.over.size)
-    prove are_paths(paths, band, marks, depth)
-    by_tier[depth] = paths
-  }
-
-  by_tier
-}
-
-// A section needs one if it's under a mark, and has a tier below it to tell its lines apart.
-fn may_have_listing(labels: [Labels], depth: Size) -> Bool {
-  depth + 1 < labels.size
-    and labels[depth].by_line.any(label => label.mark is some(:section(_)))
-    and labels[..depth].any(tier => tier.by_line.any(label => label.mark is not none))
+  listings = listings_in(band, labels, section_starts)
+  needless = needless_among(listings, labels)
+  paths = paths_in(band, marks, labels, listings.filter(listing => not needless.has(listing)))
+  Finder { band, marks, labels, section_starts, sections, paths, needless, fixed, children }
 }
 
 fn children_in(band: Band, marks: [Mark], labels: [Labels], fixed: Map<Size, Fixed>) -> List<Size> {
@@ -287,13 +252,6 @@ spec fn Finder.admits(self, wanted: Wanted, line: Size) -> Bool {
     :one(only) => key == only
     :of_section(number) => @sections[wanted.depth].keys[number].has(key)
   }
-}
-
-spec fn Finder.leaves_out(self, listing: Listing, line: Size) -> Bool {
-  opaque
-  @paths.get(listing.depth) is some(paths)
-    and paths.lists(listing.total, line)
-    and not paths.lists(listing.section, line)
 }
 
 spec fn Finder.includes(self, scope: Scope, line: Size) -> Bool {
@@ -390,79 +348,6 @@ fn Finder.labeled_scope(self, line: Size, edit used: Set<Mark>) -> Scope? {
 
   (first, end) = @range(outer, line)
   Scope { first, end, wanted, listings: @listings(outer, line) }
-}
-
-// Returns a listing for each section that a line ends under its marked heading in the top tier.
-fn Finder.listings(self, top: Size, line: Size) -> List<Listing> {
-  proved require top < @labels.size and line < @band.over.size
-  proved require @labels[top].by_line[line].mark is not none
-
-  claim every listing in result { @paths.has(listing.depth) }
-  claim every other in 0..@band.over.size {
-    if every depth in top + 1..@labels.size {
-      has_wanted_heading(@band, @marks, depth, line, other, true)
-    } {
-      (every listing in result { not @leaves_out(listing, other) })
-        == every depth in top + 1..@labels.size {
-          not is_listed_elsewhere(@band, @marks, top, depth, line, other)
-        }
-    }
-  }
-
-  var listings = List<Listing>()
-  for depth in top + 1..@labels.size {
-    invariant every listing in listings { @paths.has(listing.depth) }
-    invariant every other in 0..@band.over.size {
-      if every each in top + 1..@labels.size {
-        has_wanted_heading(@band, @marks, each, line, other, true)
-      } {
-        (every listing in listings { not @leaves_out(listing, other) })
-          == every done in top + 1..depth {
-            not is_listed_elsewhere(@band, @marks, top, done, line, other)
-          }
-      }
-    }
-
-    if @listing(top, depth, line) is some(listing) { listings.push(listing) }
-  }
-
-  listings
-}
-
-// Returns none if the headings that are wanted in a tier say all that there is to say.
-fn Finder.listing(self, top: Size, depth: Size, line: Size) -> Listing? {
-  proved require top < depth < @labels.size and line < @band.over.size
-  proved require @labels[top].by_line[line].mark is not none
-
-  claim if result is some(listing) { @paths.has(listing.depth) }
-  claim every other in 0..@band.over.size {
-    if has_wanted_heading(@band, @marks, depth, line, other, true) {
-      is_listed_elsewhere(@band, @marks, top, depth, line, other)
-        == (result is some(listing) and @leaves_out(listing, other))
-    }
-  }
-
-  is_section = @labels[depth].by_line[line].mark is some(:section(_))
-  if not is_section or @is_repeat(depth, line) or depth + 1 == @labels.size { return none }
-  (first, end) = @range(depth, line)
-  runs = @band.levels[top + 1]
-  section = Span { first, end }
-  total = Span { first: runs.starts[line], end: runs.last_of(line) + 1 }
-  prove may_have_listing(@labels, depth)
-  spec paths = @paths[depth]
-  prove every other in 0..@band.over.size {
-    paths.lists(total, other) == any at in 0..@band.over.size {
-      are_together(@band, top + 1, line, at) and are_alike(@band, @marks, depth, other, at)
-    }
-  }
-
-  prove every other in 0..@band.over.size {
-    paths.lists(section, other) == any at in 0..@band.over.size {
-      looks_over(@band, @marks, depth, line, at) and are_alike(@band, @marks, depth, other, at)
-    }
-  }
-
-  Listing { depth, section, total }
 }
 
 // A cell that's merged across tiers is often exported with its text in each. A section's label
@@ -590,21 +475,6 @@ fn Finder.has_wanted_keys(self, scope: Scope, line: Size) -> Bool {
   }
 
   true
-}
-
-fn Finder.is_left_out(self, scope: Scope, line: Size) -> Bool {
-  proved require @holds(scope) and line < @band.over.size
-
-  claim result == any listing in scope.listings { @leaves_out(listing, line) }
-
-  for listing in scope.listings {
-    paths = @paths[listing.depth]
-    if not paths.is_listed(listing.section, line) and paths.is_listed(listing.total, line) {
-      return true
-    }
-  }
-
-  false
 }
 
 // Starts from the rarest wanted headings. Scanning the whole range for each line under "Total"

@@ -3,14 +3,27 @@ import ./ambiguity { number_paths }
 import ./label { Labels, is_increasing }
 
 // The lines from `first` to the one before `end`.
-pub data Span { first: Size, end: Size }
+pub data Span { first: Size, end: Size } where first <= end
+
+pub spec fn Span.has(self, line: Int) -> Bool { @first <= line < @end }
 
 pub type Paths {
   // Two lines have the same number just when they have the same headings.
   pub readonly numbers: List<Size>,
   lines_with: Map<Size, List<Size>>,
+  // For some spans, the first that has the same headings.
+  originals: Map<Span, Span>,
 }
   claim is_index(@lines_with, @numbers)
+  claim every span, original in @originals { hold_the_same(@numbers, span, original) }
+
+spec fn holds(numbers: [Size], span: Span, number: Size) -> Bool {
+  any line in 0..numbers.size { span.has(line) and numbers[line] == number }
+}
+
+spec fn hold_the_same(numbers: [Size], a: Span, b: Span) -> Bool {
+  every number: Size { holds(numbers, a, number) == holds(numbers, b, number) }
+}
 
 spec fn is_index(lines_with: Map<Size, List<Size>>, numbers: [Size]) -> Bool {
   (every line, number in numbers { lines_with.get(number) is some(lines) and lines.has(line) })
@@ -20,9 +33,11 @@ spec fn is_index(lines_with: Map<Size, List<Size>>, numbers: [Size]) -> Bool {
     }
 }
 
-// allow(slow-guard): there are only a few tiers.
-pub fn Paths.new(tiers: [Labels], depth: Size, line_count: Size) -> Paths {
+// The spans are those that `original` will be asked about.
+// allow(slow-guard): it goes through the tiers and the spans anyway.
+pub fn Paths.new(tiers: [Labels], depth: Size, line_count: Size, spans: Set<Span>) -> Paths {
   require depth <= tiers.size and tiers.all(tier => tier.by_line.size == line_count)
+  require spans.all(span => span.end <= line_count)
 
   claim result.numbers.size == line_count
   claim every a in 0..line_count {
@@ -43,14 +58,56 @@ pub fn Paths.new(tiers: [Labels], depth: Size, line_count: Size) -> Paths {
     lines_with.get_or_insert(number, []).push(line)
   }
 
-  Paths { numbers, lines_with }
+  originals = originals_of(numbers, spans)
+  Paths { numbers, lines_with, originals }
+}
+
+fn originals_of(numbers: [Size], spans: Set<Span>) -> Map<Span, Span> {
+  proved require every span in spans { span.end <= numbers.size }
+
+  claim every span, original in result { hold_the_same(numbers, span, original) }
+
+  var originals = Map<Span, Span>(), first_with = Map<List<Size>, Span>()
+  for span in spans {
+    invariant every done, original in originals { hold_the_same(numbers, done, original) }
+    invariant every held, first in first_with {
+      every number: Size { held.has(number) == holds(numbers, first, number) }
+    }
+
+    originals[span] = first_with.get_or_insert(numbers_in(numbers, span), span)
+  }
+
+  originals
+}
+
+// Returns each number once, in order.
+fn numbers_in(numbers: [Size], span: Span) -> List<Size> {
+  proved require span.end <= numbers.size
+
+  claim every number: Size { result.has(number) == holds(numbers, span, number) }
+
+  var held = Set<Size>()
+  for line in span.first..span.end {
+    invariant every number: Size {
+      held.has(number) == any done in span.first..line { numbers[done] == number }
+    }
+
+    held.add(numbers[line])
+  }
+
+  held.keys().sorted()
 }
 
 // Whether some line in a span has the same headings as this one.
 pub spec fn Paths.lists(self, span: Span, line: Size) -> Bool {
-  line < @numbers.size and any other in 0..@numbers.size {
-    span.first <= other < span.end and @numbers[other] == @numbers[line]
-  }
+  line < @numbers.size and holds(@numbers, span, @numbers[line])
+}
+
+// Returns a span that lists the same lines, so that subtotals can share what they cover.
+pub fn Paths.original(self, span: Span) -> Span {
+  claim every line: Size { @lists(result, line) == @lists(span, line) }
+
+  @originals.get(span) else span
 }
 
 pub fn Paths.is_listed(self, span: Span, line: Size) -> Bool {
@@ -63,11 +120,11 @@ pub fn Paths.is_listed(self, span: Span, line: Size) -> Bool {
 
 fn Paths.having(self, number: Size, span: Span) -> [Size] {
   claim every line in result {
-    span.first <= line < span.end and line < @numbers.size and @numbers[line] == number
+    span.has(line) and line < @numbers.size and @numbers[line] == number
   }
 
   claim every line, own in @numbers {
-    if span.first <= line < span.end and own == number { result.has(line) }
+    if span.has(line) and own == number { result.has(line) }
   }
 
   lines = @lines_with.get(number) else return []

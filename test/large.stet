@@ -60,6 +60,30 @@ fn sectioned(products: Int) -> List<List<Text>> {
   grid
 }
 
+const sectioned_layout = Layout {
+  heading_columns: List.filled_by(3, at => Tier { name: "tier {at}", at }),
+  subtotal_rows: [:group("Total"), :section("Subtotal")],
+}
+
+// Each region has a Total after it, with two sections. They share their second product or they
+// don't, and their kinds are the region's own or they aren't.
+fn totaled_regions(regions: Int, shares_product: Bool, has_own_kinds: Bool) -> List<List<Text>> {
+  var grid = List<List<Text>>()
+  for at in 0..regions {
+    owner = if has_own_kinds { at } else { 0 }
+    for region in [Text("region {at}"), "Total"] {
+      for section in 0..2 {
+        second = if shares_product { Text("Other") } else { "second {section}" }
+        grid.push([region, "first {section}", "kind {owner}", "1"])
+        grid.push([region, second, "kind {owner} {section}", "1"])
+        grid.push([region, "Subtotal", "", "2"])
+      }
+    }
+  }
+
+  grid
+}
+
 // Each country has a town before its first region, a merged total with a footnote, and a source.
 fn untidy(countries: Int) -> List<List<Text>> {
   var grid = List<List<Text>>()
@@ -139,12 +163,17 @@ fn main() -> u8 {
   tall = timed("tall", grid_of(lines(2, 100_000), lines(1, 1)), layout)
   if tall.records.size != 200_000 or not tall.problems.is_empty() { return 1 }
 
-  sections = timed("sections", sectioned(50_000), Layout {
-    heading_columns: List.filled_by(3, at => Tier { name: "tier {at}", at }),
-    subtotal_rows: [:group("Total"), :section("Subtotal")],
-  })
-
+  sections = timed("sections", sectioned(50_000), sectioned_layout)
   if sections.records.size != 100_000 or not sections.problems.is_empty() { return 1 }
+
+  // Each Total should have been marked as a :section, so its own sections cover every region.
+  for (name, shares_product, has_own_kinds) in [
+    ("alike totals", true, false),
+    ("unlike totals", false, true),
+  ] {
+    found = timed(name, totaled_regions(10_000, shares_product, has_own_kinds), sectioned_layout)
+    if found.subtotals.last()?.rows.value.size != 20_000 { return 1 }
+  }
 
   late = timed("untidy", untidy(50_000), Layout {
     heading_columns: List.filled_by(3, at => Tier { name: "tier {at}", at }),

@@ -1,0 +1,237 @@
+// Tells apart the sections under a marked heading when they share a heading, such as "Other".
+
+part of cover
+
+// A section in a tier, and the marked heading that it's under. It leaves out the lines whose
+// headings, from that tier down, are listed under the total but not in the section.
+data Listing { depth: Size, section: Span, total: Span }
+
+spec fn Listing.is_in(self, band: Band) -> Bool {
+  @depth < band.labels.size and @section.end <= band.over.size and @total.end <= band.over.size
+}
+
+spec fn Finder.leaves_out(self, listing: Listing, line: Size) -> Bool {
+  opaque
+  @paths.get(listing.depth) is some(paths)
+    and paths.lists(listing.total, line)
+    and not paths.lists(listing.section, line)
+}
+
+fn Finder.is_left_out(self, scope: Scope, line: Size) -> Bool {
+  proved require @holds(scope) and line < @band.over.size
+
+  claim result == any listing in scope.listings { @leaves_out(listing, line) }
+
+  for listing in scope.listings {
+    paths = @paths[listing.depth]
+    if not paths.is_listed(listing.section, line) and paths.is_listed(listing.total, line) {
+      return true
+    }
+  }
+
+  false
+}
+
+// Returns a listing for each section that a line ends under its marked heading in the top tier.
+fn Finder.listings(self, top: Size, line: Size) -> List<Listing> {
+  proved require top < @labels.size and line < @band.over.size
+  proved require @labels[top].by_line[line].mark is not none
+
+  claim every listing in result { @paths.has(listing.depth) }
+  claim every other in 0..@band.over.size {
+    if every depth in top + 1..@labels.size {
+      has_wanted_heading(@band, @marks, depth, line, other, true)
+    } {
+      (every listing in result { not @leaves_out(listing, other) })
+        == every depth in top + 1..@labels.size {
+          not is_listed_elsewhere(@band, @marks, top, depth, line, other)
+        }
+    }
+  }
+
+  var listings = List<Listing>()
+  for depth in top + 1..@labels.size {
+    invariant every listing in listings { @paths.has(listing.depth) }
+    invariant every other in 0..@band.over.size {
+      if every each in top + 1..@labels.size {
+        has_wanted_heading(@band, @marks, each, line, other, true)
+      } {
+        (every listing in listings { not @leaves_out(listing, other) })
+          == every done in top + 1..depth {
+            not is_listed_elsewhere(@band, @marks, top, done, line, other)
+          }
+      }
+    }
+
+    if @listing(top, depth, line) is some(listing) { listings.push(listing) }
+  }
+
+  listings
+}
+
+// Returns none if the headings that are wanted in a tier say all that there is to say.
+fn Finder.listing(self, top: Size, depth: Size, line: Size) -> Listing? {
+  proved require top < depth < @labels.size and line < @band.over.size
+  proved require @labels[top].by_line[line].mark is not none
+
+  claim if result is some(listing) { @paths.has(listing.depth) }
+  claim every other in 0..@band.over.size {
+    if has_wanted_heading(@band, @marks, depth, line, other, true) {
+      is_listed_elsewhere(@band, @marks, top, depth, line, other)
+        == (result is some(listing) and @leaves_out(listing, other))
+    }
+  }
+
+  is_section = @labels[depth].by_line[line].mark is some(:section(_))
+  if not is_section or @is_repeat(depth, line) or depth + 1 == @labels.size { return none }
+  (first, end) = @range(depth, line)
+  (section, total) = (Span { first, end }, reach_of(@band, top, line))
+  if @needless.has(Listing { depth, section, total }) { return none }
+  prove may_have_listing(@labels, depth)
+  paths = @paths[depth]
+  prove every other in 0..@band.over.size {
+    paths.lists(total, other) == any at in 0..@band.over.size {
+      are_together(@band, top + 1, line, at) and are_alike(@band, @marks, depth, other, at)
+    }
+  }
+
+  prove every other in 0..@band.over.size {
+    paths.lists(section, other) == any at in 0..@band.over.size {
+      looks_over(@band, @marks, depth, line, at) and are_alike(@band, @marks, depth, other, at)
+    }
+  }
+
+  Listing { depth, section: paths.original(section), total: paths.original(total) }
+}
+
+fn reach_of(band: Band, depth: Size, line: Size) -> Span {
+  proved require depth < band.labels.size and line < band.over.size
+
+  claim result.end <= band.over.size
+  claim every other in 0..band.over.size {
+    result.has(other) == are_together(band, depth + 1, line, other)
+  }
+
+  runs = band.levels[depth + 1]
+  Span { first: runs.starts[line], end: runs.last_of(line) + 1 }
+}
+
+// A section needs one if it's under a mark, and has a tier below it to tell its lines apart.
+fn may_have_listing(labels: [Labels], depth: Size) -> Bool {
+  depth + 1 < labels.size
+    and labels[depth].by_line.any(label => label.mark is some(:section(_)))
+    and labels[..depth].any(tier => tier.by_line.any(label => label.mark is not none))
+}
+
+// Returns a listing for each section, under each of the marks above it.
+fn listings_in(band: Band, labels: [Labels], section_starts: [List<Size>]) -> List<Listing> {
+  proved require labels.size == section_starts.size == band.labels.size
+  proved require every depth, tier in labels {
+    tier.by_line.size == section_starts[depth].size == band.over.size
+      and every line, start in section_starts[depth] { start <= line }
+  }
+
+  claim every listing in result { listing.is_in(band) }
+
+  var listings = List<Listing>()
+  for depth, tier in labels {
+    if not may_have_listing(labels, depth) { continue }
+    for line, label in tier.by_line {
+      if label.mark is not some(:section(_)) or band.levels[depth + 1].starts[line] < line {
+        continue
+      }
+
+      section = Span { first: section_starts[depth][line], end: line }
+      for top in 0..depth {
+        if labels[top].by_line[line].mark is none { continue }
+        listings.push(Listing { depth, section, total: reach_of(band, top, line) })
+      }
+    }
+  }
+
+  listings
+}
+
+// Whether none of a section's headings in its own tier comes again under the total, outside it.
+spec fn shares_no_key(labels: [Labels], listing: Listing) -> Bool {
+  opaque
+  listing.depth < labels.size and every inside, own in labels[listing.depth].by_line {
+    every outside, other in labels[listing.depth].by_line {
+      if listing.section.has(inside)
+          and listing.total.has(outside)
+          and not listing.section.has(outside) {
+        own.key == "" or own.key != other.key
+      }
+    }
+  }
+}
+
+fn needless_among(listings: [Listing], labels: [Labels]) -> Set<Listing> {
+  proved require every listing in listings {
+    listing.depth < labels.size and listing.section.end <= labels[listing.depth].by_line.size
+  }
+
+  claim every listing in result { shares_no_key(labels, listing) }
+
+  var needless = Set<Listing>()
+  for listing in listings {
+    if is_needless(labels, listing) { needless.add(listing) }
+  }
+
+  needless
+}
+
+fn is_needless(labels: [Labels], listing: Listing) -> Bool {
+  proved require listing.depth < labels.size
+    and listing.section.end <= labels[listing.depth].by_line.size
+
+  claim if result { shares_no_key(labels, listing) }
+
+  Listing { depth, section, total } = listing
+  tier = labels[depth]
+  for line in section.first..section.end {
+    key = tier.by_line[line].key
+    if key.is_empty() { continue }
+    lines = tier.having(key, total.first, total.end)
+    if lines.size > 0 and (lines[0] < section.first or lines[lines.size - 1] >= section.end) {
+      return false
+    }
+  }
+
+  true
+}
+
+spec fn are_paths(paths: Paths, band: Band, marks: [Mark], depth: Size) -> Bool {
+  paths.numbers.size == band.over.size and every a, number in paths.numbers {
+    every b, other in paths.numbers { (number == other) == are_alike(band, marks, depth, a, b) }
+  }
+}
+
+fn paths_in(band: Band, marks: [Mark], labels: [Labels], listings: [Listing]) -> Map<Size, Paths> {
+  proved require are_labels(labels, band, marks)
+    and every listing in listings { listing.is_in(band) }
+
+  claim every depth in 0..labels.size {
+    if may_have_listing(labels, depth) { result.has(depth) }
+  }
+
+  claim every depth, paths in result { are_paths(paths, band, marks, depth) }
+
+  var by_tier = Map<Size, Paths>()
+  for depth in 0..labels.size {
+    invariant every done in 0..depth {
+      if may_have_listing(labels, done) { by_tier.has(done) }
+    }
+
+    invariant every done, paths in by_tier { are_paths(paths, band, marks, done) }
+
+    if not may_have_listing(labels, depth) { continue }
+    own = listings.filter(listing => listing.depth == depth)
+    spans = Set.of(own.map(listing => listing.section) + own.map(listing => listing.total))
+    paths = Paths.new(labels, depth, band.over.size, spans)
+    prove are_paths(paths, band, marks, depth)
+    by_tier[depth] = paths
+  }
+
+  by_tier
+}
