@@ -100,6 +100,7 @@ pub fn mark_subtotals(band: Band, marks: [Mark], edit kinds: List<Kind>) -> Cove
   // Any number of subtotals may cover the same long range, so they share one list.
   var lines = Map<Size, Frozen<List<Size>>>()
   var first_with = Map<Scope, Size>(), originals = Map<Size, Size>()
+  var unlisted = Map<Scope, List<Size>>()
   for line, scope in scopes {
     invariant every total: Size {
       lines.has(total) == (scopes.has(total) and not _rest.has(total))
@@ -113,10 +114,13 @@ pub fn mark_subtotals(band: Band, marks: [Mark], edit kinds: List<Kind>) -> Cove
 
     invariant repeat_their_originals(originals, lines)
     invariant every known, first in first_with { lines.has(first) and scopes.get(first) == known }
+    invariant every wider, found in unlisted { finder.are_candidates(found, wider, kinds) }
 
     original = first_with.get_or_insert(scope, line)
     if original == line {
-      lines[line] = Frozen.of(finder.covered(scope, kinds))
+      candidates =
+        finder.listed_candidates(scope, kinds, edit unlisted) else finder.candidates(scope)
+      lines[line] = Frozen.of(finder.covered(scope, candidates, kinds))
     } else {
       lines[line] = lines[original]
       originals[line] = original
@@ -237,7 +241,7 @@ fn children_in(band: Band, marks: [Mark], labels: [Labels], fixed: Map<Size, Fix
 spec fn Finder.holds(self, scope: Scope) -> Bool {
   scope.first <= scope.end <= @band.over.size
     and (every wanted in scope.wanted { @knows(wanted) })
-    and every listing in scope.listings { @paths.has(listing.depth) }
+    and every listing in scope.listings { @has_paths_for(listing) }
 }
 
 spec fn Finder.knows(self, wanted: Wanted) -> Bool {
@@ -434,8 +438,18 @@ fn Finder.wanted_keys(self, depth: Size, line: Size, is_under_mark: Bool) -> Key
   }
 }
 
-fn Finder.covered(self, scope: Scope, kinds: [Kind]) -> List<Size> {
+// Whether these lines are in order and in a scope's range, and have all of its data among them.
+spec fn Finder.are_candidates(self, lines: [Size], scope: Scope, kinds: [Kind]) -> Bool {
+  is_increasing(lines)
+    and (every line in lines { scope.first <= line < scope.end })
+    and every line, kind in kinds {
+      if kind is :data and @includes(scope, line) { lines.has(line) }
+    }
+}
+
+fn Finder.covered(self, scope: Scope, candidates: [Size], kinds: [Kind]) -> List<Size> {
   proved require @holds(scope) and kinds.size == @band.over.size
+  proved require @are_candidates(candidates, scope, kinds)
 
   // It's every line of data in the scope, once each.
   claim is_increasing(result) and are_data(result, kinds)
@@ -443,7 +457,6 @@ fn Finder.covered(self, scope: Scope, kinds: [Kind]) -> List<Size> {
     result.has(line) == (kind is :data and @includes(scope, line))
   }
 
-  candidates = @candidates(scope)
   var lines = List<Size>()
   for index, line in candidates {
     invariant every kept in lines { @includes(scope, kept) and candidates[..index].has(kept) }
@@ -487,6 +500,22 @@ fn Finder.candidates(self, scope: Scope) -> List<Size> {
     if @includes(scope, line) { result.has(line) }
   }
 
+  Wanted { depth, keys } = @rarest(scope).0
+    else return List.filled_by(scope.end - scope.first, at => Size(scope.first + at))
+
+  match keys {
+    :one(key) => copy @labels[depth].having(key, scope.first, scope.end)
+    :of_section(number) =>
+      @labels[depth].having_any(@sections[depth].keys[number], scope.first, scope.end)
+  }
+}
+
+// Returns the wanted headings that the fewest lines in the range have, and how many lines that is.
+fn Finder.rarest(self, scope: Scope) -> (Wanted?, i128) {
+  proved require @holds(scope)
+
+  claim if result.0 is some(chosen) { scope.wanted.has(chosen) }
+
   // Counting a section's lines takes a step for each of its keys, so single keys are tried first,
   // and a section is passed over if it has more keys than they have lines.
   var rarest: Wanted? = none, fewest = i128(scope.end - scope.first)
@@ -506,12 +535,5 @@ fn Finder.candidates(self, scope: Scope) -> List<Size> {
     if count < fewest { (rarest, fewest) = (wanted, count) }
   }
 
-  Wanted { depth, keys } =
-    rarest else return List.filled_by(scope.end - scope.first, at => Size(scope.first + at))
-
-  match keys {
-    :one(key) => copy @labels[depth].having(key, scope.first, scope.end)
-    :of_section(number) =>
-      @labels[depth].having_any(@sections[depth].keys[number], scope.first, scope.end)
-  }
+  (rarest, fewest)
 }

@@ -10,6 +10,10 @@ spec fn Listing.is_in(self, band: Band) -> Bool {
   @depth < band.labels.size and @section.end <= band.over.size and @total.end <= band.over.size
 }
 
+spec fn Finder.has_paths_for(self, listing: Listing) -> Bool {
+  @paths.has(listing.depth) and listing.section.end <= @band.over.size
+}
+
 spec fn Finder.leaves_out(self, listing: Listing, line: Size) -> Bool {
   opaque
   @paths.get(listing.depth) is some(paths)
@@ -32,12 +36,68 @@ fn Finder.is_left_out(self, scope: Scope, line: Size) -> Bool {
   false
 }
 
+// Starts from the lines that a section lists, and those that its total doesn't list at all. If many
+// sections have an "Other", going through all of those for each would take quadratic time. The
+// total's sections share the second part, which is kept in `unlisted`. Returns none if the wanted
+// headings have fewer lines.
+fn Finder.listed_candidates(
+  self,
+  scope: Scope,
+  kinds: [Kind],
+  edit unlisted: Map<Scope, List<Size>>,
+) -> List<Size>? {
+  proved require @holds(scope) and kinds.size == @band.over.size
+  proved require every wider, lines in unlisted { @are_candidates(lines, wider, kinds) }
+
+  claim every wider, lines in unlisted { @are_candidates(lines, wider, kinds) }
+  claim if result is some(lines) { @are_candidates(lines, scope, kinds) }
+
+  if scope.listings.is_empty() { return none }
+  (range, fewest) = (Span { first: scope.first, end: scope.end }, @rarest(scope).1)
+  for listing in scope.listings {
+    invariant every wider, lines in unlisted { @are_candidates(lines, wider, kinds) }
+
+    paths = @paths[listing.depth]
+    if listing.section.end - listing.section.first > fewest { continue }
+    count = paths.count_listed_by(listing.section, range)
+    if count >= fewest { continue }
+    wider = @without_section(scope, listing)
+    others = unlisted.get_or_insert_by(wider, () => @covered(wider, @candidates(wider), kinds))
+    if others.size >= fewest - count { continue }
+    var lines = paths.listed_by(listing.section, range) + others
+    lines.sort()
+    lines.dedup()
+    return lines
+  }
+
+  none
+}
+
+// Returns a scope for the lines that a listing's total doesn't list, whichever section it has.
+fn Finder.without_section(self, scope: Scope, listing: Listing) -> Scope {
+  proved require @holds(scope) and scope.listings.has(listing)
+
+  claim @holds(result) and result.first == scope.first and result.end == scope.end
+  claim every line in scope.first..scope.end {
+    if @includes(scope, line) {
+      @paths[listing.depth].lists(listing.section, line) or @includes(result, line)
+    }
+  }
+
+  Scope {
+    first: scope.first,
+    end: scope.end,
+    wanted: scope.wanted.filter(wanted => wanted.depth != listing.depth),
+    listings: [Listing { ..listing, section: Span { first: 0, end: 0 } }],
+  }
+}
+
 // Returns a listing for each section that a line ends under its marked heading in the top tier.
 fn Finder.listings(self, top: Size, line: Size) -> List<Listing> {
   proved require top < @labels.size and line < @band.over.size
   proved require @labels[top].by_line[line].mark is not none
 
-  claim every listing in result { @paths.has(listing.depth) }
+  claim every listing in result { @has_paths_for(listing) }
   claim every other in 0..@band.over.size {
     if every depth in top + 1..@labels.size {
       has_wanted_heading(@band, @marks, depth, line, other, true)
@@ -51,7 +111,7 @@ fn Finder.listings(self, top: Size, line: Size) -> List<Listing> {
 
   var listings = List<Listing>()
   for depth in top + 1..@labels.size {
-    invariant every listing in listings { @paths.has(listing.depth) }
+    invariant every listing in listings { @has_paths_for(listing) }
     invariant every other in 0..@band.over.size {
       if every each in top + 1..@labels.size {
         has_wanted_heading(@band, @marks, each, line, other, true)
@@ -74,7 +134,7 @@ fn Finder.listing(self, top: Size, depth: Size, line: Size) -> Listing? {
   proved require top < depth < @labels.size and line < @band.over.size
   proved require @labels[top].by_line[line].mark is not none
 
-  claim if result is some(listing) { @paths.has(listing.depth) }
+  claim if result is some(listing) { @has_paths_for(listing) }
   claim every other in 0..@band.over.size {
     if has_wanted_heading(@band, @marks, depth, line, other, true) {
       is_listed_elsewhere(@band, @marks, top, depth, line, other)

@@ -15,7 +15,9 @@ pub type Paths {
   originals: Map<Span, Span>,
 }
   claim is_index(@lines_with, @numbers)
-  claim every span, original in @originals { hold_the_same(@numbers, span, original) }
+  claim every span, original in @originals {
+    original.end <= @numbers.size and hold_the_same(@numbers, span, original)
+  }
 
 spec fn holds(numbers: [Size], span: Span, number: Size) -> Bool {
   any line in 0..numbers.size { span.has(line) and numbers[line] == number }
@@ -65,13 +67,19 @@ pub fn Paths.new(tiers: [Labels], depth: Size, line_count: Size, spans: Set<Span
 fn originals_of(numbers: [Size], spans: Set<Span>) -> Map<Span, Span> {
   proved require every span in spans { span.end <= numbers.size }
 
-  claim every span, original in result { hold_the_same(numbers, span, original) }
+  claim every span, original in result {
+    original.end <= numbers.size and hold_the_same(numbers, span, original)
+  }
 
   var originals = Map<Span, Span>(), first_with = Map<List<Size>, Span>()
   for span in spans {
-    invariant every done, original in originals { hold_the_same(numbers, done, original) }
+    invariant every done, original in originals {
+      original.end <= numbers.size and hold_the_same(numbers, done, original)
+    }
+
     invariant every held, first in first_with {
-      every number: Size { held.has(number) == holds(numbers, first, number) }
+      first.end <= numbers.size
+        and every number: Size { held.has(number) == holds(numbers, first, number) }
     }
 
     originals[span] = first_with.get_or_insert(numbers_in(numbers, span), span)
@@ -105,6 +113,7 @@ pub spec fn Paths.lists(self, span: Span, line: Size) -> Bool {
 
 // Returns a span that lists the same lines, so that subtotals can share what they cover.
 pub fn Paths.original(self, span: Span) -> Span {
+  claim if span.end <= @numbers.size { result.end <= @numbers.size }
   claim every line: Size { @lists(result, line) == @lists(span, line) }
 
   @originals.get(span) else span
@@ -116,6 +125,38 @@ pub fn Paths.is_listed(self, span: Span, line: Size) -> Bool {
   claim result == @lists(span, line)
 
   not @having(@numbers[line], span).is_empty()
+}
+
+// Returns the lines in a range that a span lists, in no order.
+pub fn Paths.listed_by(self, span: Span, range: Span) -> List<Size> {
+  require span.end <= @numbers.size
+
+  claim every line in result { range.has(line) }
+  claim every line in 0..@numbers.size {
+    if range.has(line) and @lists(span, line) { result.has(line) }
+  }
+
+  var lines = List<Size>()
+  held = numbers_in(@numbers, span)
+  for index, number in held {
+    invariant every line in lines { range.has(line) }
+    invariant every line, own in @numbers {
+      if range.has(line) and held[..index].has(own) { lines.has(line) }
+    }
+
+    lines.extend(@having(number, range))
+  }
+
+  lines
+}
+
+// Counts those lines, with a step for each line of the span.
+pub fn Paths.count_listed_by(self, span: Span, range: Span) -> i128 {
+  require span.end <= @numbers.size
+
+  claim 0 <= result <= 1 << 112
+
+  numbers_in(@numbers, span).sum(number => i128(@having(number, range).size))
 }
 
 fn Paths.having(self, number: Size, span: Span) -> [Size] {

@@ -60,6 +60,19 @@ fn sectioned(products: Int) -> List<List<Text>> {
   grid
 }
 
+// Two regions and their total, in which every section has the same products, but its own kinds.
+fn with_others(sections: Int) -> List<List<Text>> {
+  var grid = List<List<Text>>()
+  for (region, value) in [("North", 1), ("South", 2), ("Total", 3)] {
+    for at in 0..sections {
+      for product in ["Fresh", "Other"] { grid.push([region, product, "kind {at}", "{value}"]) }
+      grid.push([region, "Subtotal", "", "{2 * value}"])
+    }
+  }
+
+  grid
+}
+
 const sectioned_layout = Layout {
   heading_columns: List.filled_by(3, at => Tier { name: "tier {at}", at }),
   subtotal_rows: [:group("Total"), :section("Subtotal")],
@@ -165,6 +178,9 @@ fn main() -> u8 {
 
   sections = timed("sections", sectioned(50_000), sectioned_layout)
   if sections.records.size != 100_000 or not sections.problems.is_empty() { return 1 }
+
+  others = timed("others", with_others(20_000), sectioned_layout)
+  if others.records.size != 80_000 or not others.problems.is_empty() { return 1 }
 
   // Each Total should have been marked as a :section, so its own sections cover every region.
   for (name, shares_product, has_own_kinds) in [
