@@ -207,7 +207,6 @@ fn labels_of(
 
   var labels = List.filled(tiers.size, List<Text>()), last = List.filled(tiers.size, Text(""))
   for line in 0..lines.of(direction).size {
-    invariant labels.size == last.size == tiers.size
     invariant every texts in labels { texts.size == line and are_on_data(texts, kinds) }
     invariant if can_share(tiers) {
       last == last_headings(cells, direction, tiers, line, lines, listed)

@@ -520,8 +520,6 @@ fn Finder.rarest(self, scope: Scope) -> (Wanted?, i128) {
   // and a section is passed over if it has more keys than they have lines.
   var rarest: Wanted? = none, fewest = i128(scope.end - scope.first)
   for wanted in scope.wanted.sorted_by(each => each.keys is :of_section(_)) {
-    invariant if rarest is some(chosen) { scope.wanted.has(chosen) }
-
     tier = @labels[wanted.depth]
     count = match wanted.keys {
       :one(key) => i128(tier.having(key, scope.first, scope.end).size)

@@ -111,7 +111,6 @@ fn Finder.listings(self, top: Size, line: Size) -> List<Listing> {
 
   var listings = List<Listing>()
   for depth in top + 1..@labels.size {
-    invariant every listing in listings { @has_paths_for(listing) }
     invariant every other in 0..@band.over.size {
       if every each in top + 1..@labels.size {
         has_wanted_heading(@band, @marks, each, line, other, true)
@@ -146,7 +145,17 @@ fn Finder.listing(self, top: Size, depth: Size, line: Size) -> Listing? {
   if not is_section or @is_repeat(depth, line) or depth + 1 == @labels.size { return none }
   (first, end) = @range(depth, line)
   (section, total) = (Span { first, end }, reach_of(@band, top, line))
-  if @needless.has(Listing { depth, section, total }) { return none }
+  if @needless.has(Listing { depth, section, total }) {
+    // Any line under the total that has a wanted heading is then inside the section.
+    prove every at in 0..@band.over.size {
+      if total.has(at) and has_wanted_heading(@band, @marks, depth, line, at, true) {
+        looks_over(@band, @marks, depth, line, at)
+      }
+    }
+
+    return none
+  }
+
   prove may_have_listing(@labels, depth)
   paths = @paths[depth]
   prove every other in 0..@band.over.size {
@@ -279,12 +288,6 @@ fn paths_in(band: Band, marks: [Mark], labels: [Labels], listings: [Listing]) ->
 
   var by_tier = Map<Size, Paths>()
   for depth in 0..labels.size {
-    invariant every done in 0..depth {
-      if may_have_listing(labels, done) { by_tier.has(done) }
-    }
-
-    invariant every done, paths in by_tier { are_paths(paths, band, marks, done) }
-
     if not may_have_listing(labels, depth) { continue }
     own = listings.filter(listing => listing.depth == depth)
     spans = Set.of(own.map(listing => listing.section) + own.map(listing => listing.total))

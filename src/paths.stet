@@ -73,10 +73,6 @@ fn originals_of(numbers: [Size], spans: Set<Span>) -> Map<Span, Span> {
 
   var originals = Map<Span, Span>(), first_with = Map<List<Size>, Span>()
   for span in spans {
-    invariant every done, original in originals {
-      original.end <= numbers.size and hold_the_same(numbers, done, original)
-    }
-
     invariant every held, first in first_with {
       first.end <= numbers.size
         and every number: Size { held.has(number) == holds(numbers, first, number) }
@@ -139,7 +135,6 @@ pub fn Paths.listed_by(self, span: Span, range: Span) -> List<Size> {
   var lines = List<Size>()
   held = numbers_in(@numbers, span)
   for index, number in held {
-    invariant every line in lines { range.has(line) }
     invariant every line, own in @numbers {
       if range.has(line) and held[..index].has(own) { lines.has(line) }
     }

@@ -119,13 +119,6 @@ fn is_resumed(
 
   written = text_at(cells, at.row, at.column)
   (text, indent) = (tidy(written), grid.indent(written))
-  prove text == tidied_at(cells, at) and indent == indent_at(cells, at)
-  prove if can_share(tiers) {
-    every depth, tier in tiers {
-      if tier.at == at.column and tier.holds_panels { depth == panels }
-    }
-  }
-
   tier_for(tiers, at.column, indent, false) is some(inner)
     and continuations.is_repeated(text, last[inner])
     and not continuations.is_carried(text, last[panels])

@@ -178,8 +178,10 @@ proof fn no_record_is_marked(found: Table, plan: Layout, rows: Band, columns: Ba
     rules.is_plain(record.at.row, rows.headings, plan.subtotal_rows)
       and rules.is_plain(record.at.column, columns.headings, plan.subtotal_columns)
   } by {
-    // The same argument holds on both sides.
+    // For the record's row.
     line_is_plain(record.at.row, rows, plan.heading_columns, plan.subtotal_rows)
+
+    // The same argument holds for its column.
     line_is_plain(record.at.column, columns, plan.heading_rows, plan.subtotal_columns)
   }
 }
