@@ -195,6 +195,7 @@ These give wrong records with no problem listed, unless a subtotal or an ambigui
 - **"North (continued)" after another heading in North's tier,** such as a page's total. It's a heading of its own, unless you mark the line between as a note.
 - **A heading that happens to be the one before it and then a continuation.** If "s" is listed, "Rates" just after "Rate" carries it on.
 - **An indent that's only a cell's formatting.** It isn't in the text, so it can't be seen, and the heading has an indent of 0.
+- **A parent that's repeated with no figures and no continuation, in a column with panels.** It's a new panel, and so is "Employed (continued)" at another tier's indent.
 - **An item that has no figures, in a column with panels.** It's taken for a panel, and heads the items after it. That's only reported if it leaves a panel empty.
 
 A right total is refused if `:named("Total *")` finds "Total South*", since that fits as it stands, and so names "South*" and not "South".
@@ -213,7 +214,7 @@ These are proved of what `inspect` returns, for every grid and layout:
 - **A line is reported as missing a heading exactly when the rule above says so,** unless its tier may start late. So `read` never returns a record on such a line.
 - **Any two records with identical headings are reported together as ambiguous, and no others are.**
 - **The subtotals are just the cells on marked lines,** and each covers just the lines of data that its marks say, once each. It never covers another subtotal, a heading or a note. That's proved of the marks as src/marks.stet defines them. So a section under a Total never covers a line with no heading in its tier, or one that the Total lists only outside it.
-- **An unlabeled total always covers at least one line of data.** So a line that has only subtotals under it is never taken for one.
+- **An unlabeled total always covers at least one line of data.** A line is never taken for one if there are only labeled or fixed subtotals under it.
 - **A subtotal agrees exactly when it equals the sum of the numbers that it covers,** and none of its cells is withheld or unreadable. A verdict that names a cell names one that's really withheld, or really isn't a number.
 - **A subtotal that's off is within rounding exactly when it covers two or more numbers, and the gap is small enough.** The allowance is half of `rounded_to` for each of those numbers, and another half for the subtotal.
 - **A subtotal is among the problems exactly when it differs or has a cell that isn't a number.**
@@ -233,8 +234,8 @@ These are only tested too:
 - that a tier's missing headings make one problem with its lines in order, as do a column's strays and its empty panels
 - that a table with a shared column gives the same answer as with each tier in its own
 - the sum that a verdict prints, the messages, and `Record.heading`
-- speed. The shapes that are tested take a second or two for a million cells, but a large table with a "Total" over many tiers can take minutes (REVIEWS.md, bug 2).
+- speed. The shapes that are tested take a second or two for a million cells, but a large table with a "Total" over many tiers can take minutes (REVIEWS.md, bug 2). So can thousands of Totals over the same lines, if their sections share a heading and each leaves out different lines, since every such subtotal lists its own.
 
-The tests compare whole tables with a plain model on random grids. Those have titles, footnotes, tiers in any order, indents, panels, continuations, differences of case and spacing, decimals, withheld cells and rounding. One script reads a million cells. Another runs the three programs above in a new project. slow/growth.stet, which is run by hand, limits the time and memory for 72 ways to stack marks.
+The tests compare whole tables with a plain model on random grids. Those have titles, footnotes, tiers in any order, indents, panels, continuations, differences of case and spacing, decimals, withheld cells and rounding. Other random tables have sections that are known beforehand, or are read with and without page breaks. Every short label is compared with a plain matcher. One script reads a million cells, and matches long headings against a thousand stars. Another runs the three programs above in a new project. slow/growth.stet, which is run by hand, limits the time and memory for 72 ways to stack marks.
 
 Your own claims can rely on the package's, as slow/rely.sh shows. To prove that a call of yours doesn't panic, write `claim never panics except ["deep recursion"]`, since `must not panic` in your file doesn't accept the package's proofs.

@@ -1,4 +1,6 @@
 # Reviews
+Each review describes the commit that it names. Bugs 1, 3, 4 and 5 have since been fixed, and so has
+"Employed (continued)" in a column with panels. Bug 2 is open.
 
 ## 2027-01-07, at 33da819
 Everything was tried through a caller in another project, which isn't committed:
