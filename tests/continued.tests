@@ -310,6 +310,11 @@ test "a continuation alone with no figures stays among the panels, even if it's 
   expect shown(found.records) == ["B2 Employed/2023 = 1", "B4 do./Idle/2023 = 2"]
 }
 
+test "a continuation alone is a panel even if the last heading under the panels has its text" {
+  found = unstack.inspect(drawn("| 2023\ndo. | 1\ndo.\nIdle | 2"), by_hours)
+  expect shown(found.records) == ["B2 do./2023 = 1", "B4 do./Idle/2023 = 2"]
+}
+
 test "a cell that carries on both the last panel and a heading under it is the panel" {
   found = unstack.read(drawn("| 2023\nAll\nAll | 1\nAll (continued)\nIdle | 2"), by_hours)
   expect reaches(found, "sex") == ["All at A2: 1 to 4"]

@@ -353,8 +353,9 @@ fn Sample.resumes(self, at: Position, panels: Tier) -> Bool {
     text = @text(cell)
     if text == "" or down.is_note(row) or down.has_tier(row) { continue }
     inner = @place_with_figures(cell).0.name
-    resumes = text.starts_with(last[inner])
-      and carries_on(text, last[inner], @continuations)
+    rest = text.strip_prefix(last[inner]) else ""
+    resumes = last[inner] != ""
+      and @continuations.any(listed => listed != "" and is_alike(rest.trim(), listed))
       and not carries_on(text, last[panels.name], @continuations)
     if row == at.row { return resumes }
     own = if resumes or @has_figures(row) { inner } else { panels.name }
