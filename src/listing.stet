@@ -146,12 +146,11 @@ fn Finder.listing(self, top: Size, depth: Size, line: Size) -> Listing? {
   (first, end) = @range(depth, line)
   (section, total) = (Span { first, end }, reach_of(@band, top, line))
   if @needless.has(Listing { depth, section, total }) {
-    // Any line under the total that has a wanted heading is then inside the section.
-    prove every at in 0..@band.over.size {
-      if total.has(at) and has_wanted_heading(@band, @marks, depth, line, at, true) {
-        looks_over(@band, @marks, depth, line, at)
-      }
-    }
+    proof wanted_lines_are_inside(@band, @marks, @labels, top, line, Listing {
+      depth,
+      section,
+      total,
+    })
 
     return none
   }
@@ -232,6 +231,46 @@ spec fn shares_no_key(labels: [Labels], listing: Listing) -> Bool {
         own.key == "" or own.key != other.key
       }
     }
+  }
+}
+
+// So a line under the total that has one of the section's headings is inside the section.
+proof fn wanted_lines_are_inside(
+  band: Band,
+  marks: [Mark],
+  labels: [Labels],
+  top: Size,
+  line: Size,
+  listing: Listing,
+) {
+  require are_labels(labels, band, marks),
+    shares_no_key(labels, listing),
+    listing.depth < labels.size
+  require every at in 0..band.over.size {
+    listing.section.has(at) == looks_over(band, marks, listing.depth, line, at)
+      and listing.total.has(at) == are_together(band, top + 1, line, at)
+  }
+
+  claim every other in 0..band.over.size {
+    if has_wanted_heading(band, marks, listing.depth, line, other, true) {
+      not is_listed_elsewhere(band, marks, top, listing.depth, line, other)
+    }
+  }
+
+  depth = listing.depth
+  prove every inside in 0..band.over.size {
+    every at in 0..band.over.size {
+      key = label_at(band, marks, depth, inside).key
+      if listing.section.has(inside)
+          and listing.total.has(at)
+          and key != ""
+          and key == label_at(band, marks, depth, at).key {
+        listing.section.has(at)
+      }
+    }
+  } by {
+    prove labels[depth].by_line[inside] == label_at(band, marks, depth, inside)
+    prove labels[depth].by_line[at] == label_at(band, marks, depth, at)
   }
 }
 
