@@ -269,8 +269,9 @@ proof fn wanted_lines_are_inside(
       }
     }
   } by {
+    // shares_no_key speaks of the labels of both lines.
     prove labels[depth].by_line[inside] == label_at(band, marks, depth, inside)
-    prove labels[depth].by_line[at] == label_at(band, marks, depth, at)
+      and labels[depth].by_line[at] == label_at(band, marks, depth, at)
   }
 }
 
