@@ -21,8 +21,8 @@ This is the reading taken, for the owner to confirm.
 9. A record has the text of the heading that's carried on, and never the continuation in its place.
 10. A line is never taken for an unlabeled total when there are only labeled or fixed subtotals
     under it.
-11. A tier's last heading, repeated at its indent with a continuation after it, is carried on even if
-    its row has no figures.
+11. A tier's last heading, repeated at its indent with a continuation after it, is carried on even
+    if its row has no figures.
 12. A section under a Total never covers a line that the Total lists only outside that section.
 
 ## Other rules
@@ -31,7 +31,7 @@ This is the reading taken, for the owner to confirm.
 - A cell is compared with the heading's text, and not with the last cell that carried it on. So
   "North (continued) (continued)" doesn't carry on "North", and nor does "North (continued)" carry
   on "North*".
-- Under a new parent, the heading that "do." starts has the position of the "do.".
+- Under a new parent, the heading that "do." starts has that cell's position.
 - A subtotal's label is a heading, so "do." just after "Total" in its tier is a subtotal too.
 - A heading that's carried on doesn't end the ones under it, so the last town before
   "North (continued)" reaches on until the next.
