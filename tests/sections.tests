@@ -90,6 +90,27 @@ test "all of a Total is outside its section, even under another parent, but anot
   expect covers(found)[1] == "E6 [1, 3] x [4]" and found.problems.is_empty()
 }
 
+test "two Totals may list their sections in opposite orders" {
+  found = both_ways(["country", "region", "product", "kind"], marks, drawn("""
+            |       |          |       | 2023
+    England | North | Other    | Pears | 1
+            |       |          | Peas  | 2
+            | Total | Other    | Pears | 1
+            |       | Subtotal |       | 1
+            |       | Other    | Peas  | 2
+            |       | Subtotal |       | 2
+    Wales   | West  | Other    | Pears | 4
+            |       |          | Peas  | 8
+            | Total | Other    | Peas  | 8
+            |       | Subtotal |       | 8
+            |       | Other    | Pears | 4
+            |       | Subtotal |       | 4
+    """))
+  expect record_places(found) == "E2 E3 E8 E9" and found.problems.is_empty()
+  expect covers(found).has(each("E5 [1] x [4]", "E7 [2] x [4]", "E11 [8] x [4]", "E13 [7] x [4]"))
+  expect found.subtotals.all(total => total.verdict is :agrees)
+}
+
 // A line of the catalog that the regions and their Total are broken down by. Sections may share a
 // product, but never a kind.
 data Item { section: Int, product: Text, kind: Text }
