@@ -250,7 +250,7 @@ pub fn inspect(cells: [List<Text>], plan: Layout) -> Table fails LayoutError {
   claim if succeeds {
     unmarked = kinds.of_lines(cells, plan)
     down = Band.read(cells, :row, plan.heading_columns, unmarked, plan.continuations)
-    rules.reports_strays(result.problems, cells, plan, unmarked, down.labels)
+    rules.reports_strays(result.problems, cells, plan, unmarked, down.texts)
   }
 
   // So are the panels that reach no record or subtotal.
@@ -294,7 +294,7 @@ pub fn inspect(cells: [List<Text>], plan: Layout) -> Table fails LayoutError {
   step = layout.rounding_step(plan.figures)
   rows = Band.read(cells, :row, plan.heading_columns, lines, plan.continuations)
   columns = Band.read(cells, :column, plan.heading_rows, lines, plan.continuations)
-  strays = stray_indents(cells, plan, lines, rows.labels)
+  strays = stray_indents(cells, plan, lines, rows.texts)
   spec (left, top, before) = (rows, columns, lines)
   row_covers = cover.mark_subtotals(rows, plan.subtotal_rows, edit lines.rows)
   column_covers = cover.mark_subtotals(columns, plan.subtotal_columns, edit lines.columns)
@@ -322,7 +322,7 @@ pub fn inspect(cells: [List<Text>], plan: Layout) -> Table fails LayoutError {
     + bad_subtotals(subtotals)
   proof stay_reported(in_rows, problems, records, left.headings, :row, plan.heading_columns)
   proof stay_reported(in_columns, problems, records, top.headings, :column, plan.heading_rows)
-  proof strays_stay_reported(of_strays, problems, cells, plan, before, left.labels)
+  proof strays_stay_reported(of_strays, problems, cells, plan, before, left.texts)
   found = Table {
     records,
     subtotals,
@@ -422,24 +422,24 @@ fn stray_indents(
   cells: [List<Text>],
   plan: Layout,
   lines: kinds.Kinds,
-  labels: [List<Text>],
+  texts: [List<Text>],
 ) -> List<Problem> {
   proved require lines.rows.size == cells.size and lines.columns.size == grid.width(cells)
-  proved require labels.size == plan.heading_columns.size
-  proved require every texts in labels { texts.size == cells.size }
+  proved require texts.size == plan.heading_columns.size
+  proved require every in_tier in texts { in_tier.size == cells.size }
 
-  claim rules.reports_strays(result, cells, plan, lines, labels)
+  claim rules.reports_strays(result, cells, plan, lines, texts)
   claim every problem in result { problem is :stray_indent(_, _) }
 
   var problems = List<Problem>()
   for column in 0..lines.columns.size {
     invariant every at: Position {
-      if at.column < column and sharing.is_stray(cells, plan, lines, labels, at) {
+      if at.column < column and sharing.is_stray(cells, plan, lines, texts, at) {
         rules.lists_stray(problems, at)
       }
     }
 
-    rows = sharing.stray_rows(cells, plan, lines, labels, column)
+    rows = sharing.stray_rows(cells, plan, lines, texts, column)
     if not rows.is_empty() { problems.push(:stray_indent(column, rows)) }
   }
 
@@ -462,7 +462,7 @@ fn empty_panels(
   var problems = List<Problem>()
   for tier in tiers {
     if not tier.holds_panels { continue }
-    rows = unused_headings(tier, side, records, subtotals)
+    rows = empty_panel_rows(tier, side, records, subtotals)
     if not rows.is_empty() { problems.push(:empty_panel(tier.at, rows)) }
   }
 
@@ -470,7 +470,12 @@ fn empty_panels(
 }
 
 // Returns the first row of each heading in a tier that reaches no record or subtotal.
-fn unused_headings(tier: Tier, side: Band, records: [Record], subtotals: [Subtotal]) -> List<Size> {
+fn empty_panel_rows(
+  tier: Tier,
+  side: Band,
+  records: [Record],
+  subtotals: [Subtotal],
+) -> List<Size> {
   proved require every heading in side.headings { heading.first <= heading.last < side.over.size }
   proved require every record in records { record.at.row < side.over.size }
   proved require every total in subtotals { total.cell.at.row < side.over.size }
@@ -517,7 +522,7 @@ fn missing_headings(
   direction: Direction,
   tiers: [Tier],
 ) -> List<Problem> {
-  proved require side.labels.size == tiers.size
+  proved require side.texts.size == tiers.size
   proved require every record in records { direction.line_of(record.at) < side.over.size }
   proved require every a in records {
     every b in records {
@@ -578,7 +583,7 @@ fn ambiguities(records: [Record], rows: Band, columns: Band) -> List<Problem> {
     twins_match_on_both_sides(records[a], records[b], rows, columns)
   }
 
-  ambiguity.repeats(keys).map(group => Problem.ambiguous(group.map(at => records[at].at)))
+  ambiguity.equal_groups(keys).map(group => Problem.ambiguous(group.map(at => records[at].at)))
 }
 
 fn bad_subtotals(subtotals: [Subtotal]) -> List<Problem> {

@@ -10,12 +10,12 @@ const layout = Layout {
   subtotal_rows: [:group("*group"), :section("*section"), :grand("grand"), :named("* named")],
 }
 
-// A tier of 20,000 labels, with a marked one after every so many.
+// A tier of 20,000 headings, with a marked one after every so many.
 fn long_tier(marked: Str, period: Int) -> List<Text> {
   List.filled_by(20_000, at => if (at + 1) % period == 0 { Text(marked) } else { "{at}" })
 }
 
-// Every label of each tier stands under every label of the one before.
+// Every heading of each tier stands under every heading of the one before.
 fn grid_of(tiers: [List<Text>]) -> List<List<Text>> {
   tiers[0].flat_map(a => tiers[1].flat_map(b => tiers[2].map(c => [a, b, c, "1"].list())))
 }
@@ -25,7 +25,7 @@ fn main() {
     for period in [2, 20_000] {
       for (outer, inner) in [("group", "section"), ("section", "group"), ("section", "section")] {
         for depth in 0..3 {
-          // Each tier has its own labels, since one that's repeated wouldn't narrow its subtotal.
+          // Each tier has its own headings, since one that's repeated wouldn't narrow its subtotal.
           var tiers: List<List<Text>> = [["0", "outer {outer}"], ["0", "inner {inner}"]]
           tiers.insert(depth, long_tier(marked, period))
           grid = grid_of(tiers)

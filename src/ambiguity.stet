@@ -1,7 +1,7 @@
 // Finds the items that can't be told apart.
 
 // Returns the positions of each set of two or more equal keys.
-pub fn repeats(keys: [(Size, Size)]) -> List<List<Size>> {
+pub fn equal_groups(keys: [(Size, Size)]) -> List<List<Size>> {
   // Any two equal keys are reported together.
   claim every a in 0..keys.size {
     every b in 0..a {
@@ -12,7 +12,7 @@ pub fn repeats(keys: [(Size, Size)]) -> List<List<Size>> {
   }
 
   // No others are.
-  claim every group in result { group.size > 1 and are_alike(keys, group) }
+  claim every group in result { group.size > 1 and hold_one_key(keys, group) }
 
   var groups = Map<(Size, Size), List<Size>>()
   for at, key in keys {
@@ -34,7 +34,7 @@ pub fn repeats(keys: [(Size, Size)]) -> List<List<Size>> {
 }
 
 // Whether these are different positions that all hold the same key.
-pub spec fn are_alike(keys: [(Size, Size)], group: [Size]) -> Bool {
+pub spec fn hold_one_key(keys: [(Size, Size)], group: [Size]) -> Bool {
   (every at in group { at < keys.size }) and every i in 0..group.size {
     every j in 0..i { group[j] < group[i] and keys[group[j]] == keys[group[i]] }
   }

@@ -5,8 +5,8 @@ part proofs/band
 import ./continuation { Continuations, heading_after }
 import ./grid { indent, text_at, tidy }
 import ./heading {
-  Heading, are_in_order, are_nested, are_written, is_label, is_reached, last_headings,
-  miss_no_label, none_stops_short, position, share_parents, written_on,
+  Heading, are_in_order, are_nested, are_written, is_text_for, is_reached, last_headings,
+  miss_no_text, none_stops_short, position, share_parents, written_on,
 }
 import ./kinds { Kind, Kinds }
 import ./layout { Direction, Tier, can_share, have_own_names }
@@ -17,7 +17,7 @@ pub type Band {
   // What each line is for, before any is marked as a subtotal.
   pub readonly kinds: List<Kind>,
   // For each tier, what's written on each line, or the heading that this carries on.
-  pub readonly labels: List<List<Text>>,
+  pub readonly texts: List<List<Text>>,
   // The runs of the whole table and then of each tier, so a tier's index finds its parent's.
   pub readonly levels: List<Runs>,
   // Every heading, a tier at a time.
@@ -25,23 +25,23 @@ pub type Band {
   // For each line, the headings that reach it, from the outermost in.
   pub readonly over: List<List<Frozen<Heading>>>,
 }
-  claim are_levels(@levels, @over.size, @labels) and @kinds.size == @over.size
+  claim are_levels(@levels, @over.size, @texts) and @kinds.size == @over.size
 
 // Whether the runs and the headings agree about what each line's text is.
 pub spec fn Band.has_texts_of_its_headings(self, tiers: [Tier]) -> Bool {
   every heading in @headings {
     depth = heading.value.depth(tiers)
-    0 <= depth < @labels.size
+    0 <= depth < @texts.size
       and heading.last < @over.size
       and every line in heading.first..heading.last + 1 {
-        @labels[depth][@levels[depth + 1].starts[line]] == heading.text
+        @texts[depth][@levels[depth + 1].starts[line]] == heading.text
       }
   }
 }
 
 // Whether they agree about where one line has headings, and whether a later one has its parents.
 pub spec fn Band.runs_match_headings(self, tiers: [Tier], line: Size, other: Size) -> Bool {
-  line < @over.size and other < @over.size and every depth in 0..@labels.size {
+  line < @over.size and other < @over.size and every depth in 0..@texts.size {
     is_reached(@headings, tiers, depth, line) == @is_headed(depth, line)
       and if line < other {
         share_parents(@headings, tiers, depth, line, other)
@@ -69,16 +69,16 @@ pub fn Band.read(
     tiers.all(tier => tier.at < cells.size)
   }
 
-  claim result.over.size == lines.of(direction).size and result.labels.size == tiers.size
+  claim result.over.size == lines.of(direction).size and result.texts.size == tiers.size
   claim result.kinds == lines.of(direction)
   claim every line, reaching in result.over {
     reaching == result.headings.filter(heading => heading.value.reaches(line))
   }
 
   claim if can_share(tiers) {
-    every depth, texts in result.labels {
-      every line, text in texts {
-        is_label(text, cells, direction, tiers, depth, line, lines, continuations)
+    every depth, in_tier in result.texts {
+      every line, text in in_tier {
+        is_text_for(text, cells, direction, tiers, depth, line, lines, continuations)
       }
     }
   }
@@ -98,37 +98,37 @@ pub fn Band.read(
 
   claim are_nested(result.headings, tiers)
   claim if can_share(tiers) {
-    miss_no_label(result.headings, cells, direction, tiers, lines, continuations)
+    miss_no_text(result.headings, cells, direction, tiers, lines, continuations)
   }
 
   claim none_stops_short(result.headings, tiers, lines.of(direction))
 
   kinds = lines.of(direction)
-  labels = labels_of(cells, direction, tiers, lines, Continuations.new(continuations))
-  levels = reach.nest(kinds.size, labels)
-  headings = headings_of(direction, tiers, labels, levels, kinds)
-  proof reaches_are_nested(headings, direction, tiers, labels, levels, kinds)
-  proof reaches_are_whole(headings, direction, tiers, labels, levels, kinds)
-  proof reaches_are_runs(headings, direction, tiers, labels, levels, kinds)
-  Band { kinds, labels, levels, headings, over: spread(headings, kinds.size) }
+  texts = texts_of(cells, direction, tiers, lines, Continuations.new(continuations))
+  levels = reach.nest(kinds.size, texts)
+  headings = headings_of(direction, tiers, texts, levels, kinds)
+  proof reaches_are_nested(headings, direction, tiers, texts, levels, kinds)
+  proof reaches_are_whole(headings, direction, tiers, texts, levels, kinds)
+  proof reaches_are_runs(headings, direction, tiers, texts, levels, kinds)
+  Band { kinds, texts, levels, headings, over: spread(headings, kinds.size) }
 }
 
 pub fn Band.is_headed(self, depth: Size, line: Size) -> Bool {
-  require depth < @labels.size and line < @over.size
+  require depth < @texts.size and line < @over.size
 
-  not @labels[depth][@levels[depth + 1].starts[line]].is_empty()
+  not @texts[depth][@levels[depth + 1].starts[line]].is_empty()
 }
 
 // Whether a line has no heading in a tier, though it has one in a tier below.
 pub fn Band.skips(self, depth: Size, line: Size) -> Bool {
-  require depth < @labels.size and line < @over.size
+  require depth < @texts.size and line < @over.size
 
   claim result
     == (not @is_headed(depth, line)
-      and any below in depth + 1..@labels.size { @is_headed(below, line) })
+      and any below in depth + 1..@texts.size { @is_headed(below, line) })
 
   if @is_headed(depth, line) { return false }
-  for below in depth + 1..@labels.size {
+  for below in depth + 1..@texts.size {
     if @is_headed(below, line) { return true }
   }
 
@@ -138,7 +138,7 @@ pub fn Band.skips(self, depth: Size, line: Size) -> Bool {
 // Whether a line skips a tier in which a later line under the same parents has a heading. Lines
 // that aren't counted play no part.
 pub spec fn Band.is_early(self, depth: Size, line: Size, counted: [Bool]) -> Bool {
-  depth < @labels.size
+  depth < @texts.size
     and line < counted.size == @over.size
     and counted[line]
     and @skips(depth, line)
@@ -151,7 +151,7 @@ pub spec fn Band.is_early(self, depth: Size, line: Size, counted: [Bool]) -> Boo
 
 // Returns the early lines in order. A run has no gaps, so only the next headed line can matter.
 pub fn Band.early_lines(self, depth: Size, counted: [Bool]) -> List<Size> {
-  require depth < @labels.size and counted.size == @over.size
+  require depth < @texts.size and counted.size == @over.size
 
   claim every line: Size { result.has(line) == @is_early(depth, line, counted) }
 
@@ -184,7 +184,7 @@ pub fn Band.early_lines(self, depth: Size, counted: [Bool]) -> List<Size> {
 // Puts a heading's text in place of each cell that carries it on. That's then one heading written
 // again, which reaches on as far as its parent lets it. The tiers are read together, since a cell's
 // tier may depend on the last heading in another.
-fn labels_of(
+fn texts_of(
   cells: [List<Text>],
   direction: Direction,
   tiers: [Tier],
@@ -196,36 +196,36 @@ fn labels_of(
   spec kinds = lines.of(direction)
   spec listed = continuations.listed
   claim result.size == tiers.size
-  claim every texts in result { texts.size == kinds.size and are_on_data(texts, kinds) }
+  claim every in_tier in result { in_tier.size == kinds.size and are_on_data(in_tier, kinds) }
   claim if can_share(tiers) {
-    every depth, texts in result {
-      every line, text in texts {
-        is_label(text, cells, direction, tiers, depth, line, lines, listed)
+    every depth, in_tier in result {
+      every line, text in in_tier {
+        is_text_for(text, cells, direction, tiers, depth, line, lines, listed)
       }
     }
   }
 
-  var labels = List.filled(tiers.size, List<Text>()), last = List.filled(tiers.size, Text(""))
+  var texts = List.filled(tiers.size, List<Text>()), last = List.filled(tiers.size, Text(""))
   for line in 0..lines.of(direction).size {
-    invariant every texts in labels { texts.size == line and are_on_data(texts, kinds) }
+    invariant every in_tier in texts { in_tier.size == line and are_on_data(in_tier, kinds) }
     invariant if can_share(tiers) {
       last == last_headings(cells, direction, tiers, line, lines, listed)
-        and every depth, texts in labels {
-          every done, text in texts {
-            is_label(text, cells, direction, tiers, depth, done, lines, listed)
+        and every depth, in_tier in texts {
+          every done, text in in_tier {
+            is_text_for(text, cells, direction, tiers, depth, done, lines, listed)
           }
         }
     }
 
     add_line(
       texts_on(cells, direction, tiers, line, lines, last, continuations),
-      edit labels,
+      edit texts,
       edit last,
       continuations,
     )
   }
 
-  labels
+  texts
 }
 
 spec fn are_in_grid(
@@ -241,8 +241,9 @@ spec fn are_in_grid(
   }
 }
 
-spec fn are_on_data(texts: [Text], kinds: [Kind]) -> Bool {
-  texts.size <= kinds.size and every line, text in texts { text.is_empty() or kinds[line] is :data }
+spec fn are_on_data(in_tier: [Text], kinds: [Kind]) -> Bool {
+  in_tier.size <= kinds.size
+    and every line, text in in_tier { text.is_empty() or kinds[line] is :data }
 }
 
 // Returns what's written for a line in each tier.
@@ -278,16 +279,16 @@ fn texts_on(
 
 fn add_line(
   written: [Text],
-  edit labels: List<List<Text>>,
+  edit texts: List<List<Text>>,
   edit last: List<Text>,
   continuations: Continuations,
 ) {
-  proved require written.size == labels.size == last.size
+  proved require written.size == texts.size == last.size
 
-  claim written.size == labels.size == last.size
+  claim written.size == texts.size == last.size
   claim every depth, text in written {
     last[depth] == heading_after((old last)[depth], text, continuations.listed)
-      and labels[depth] == (old labels)[depth] + [if text == "" { text } else { last[depth] }]
+      and texts[depth] == (old texts)[depth] + [if text == "" { text } else { last[depth] }]
   }
 
   for depth, text in written {
@@ -295,24 +296,24 @@ fn add_line(
       last[depth] = text
     }
 
-    labels[depth].push(if text.is_empty() { text } else { last[depth] })
+    texts[depth].push(if text.is_empty() { text } else { last[depth] })
   }
 }
 
 fn headings_of(
   direction: Direction,
   tiers: [Tier],
-  labels: [List<Text>],
+  texts: [List<Text>],
   levels: [Runs],
   kinds: [Kind],
 ) -> List<Frozen<Heading>> {
-  proved require are_sound(tiers, labels, levels, kinds)
+  proved require are_sound(tiers, texts, levels, kinds)
 
-  claim are_runs(result, direction, tiers, labels, levels, kinds)
+  claim are_runs(result, direction, tiers, texts, levels, kinds)
   claim are_in_order(result, tiers)
   claim every depth, tier in tiers {
     every line in 0..kinds.size {
-      has_heading(result, tier, labels[depth], levels[depth + 1], line)
+      has_heading(result, tier, texts[depth], levels[depth + 1], line)
     }
   }
 
@@ -320,7 +321,7 @@ fn headings_of(
   for depth, tier in tiers {
     invariant every heading in headings { heading.value.depth(tiers) < depth }
 
-    headings.append(headings_in(direction, tier, labels[depth], levels[depth + 1], kinds))
+    headings.append(headings_in(direction, tier, texts[depth], levels[depth + 1], kinds))
   }
 
   headings
@@ -329,32 +330,32 @@ fn headings_of(
 fn headings_in(
   direction: Direction,
   tier: Tier,
-  labels: [Text],
+  texts: [Text],
   runs: Runs,
   kinds: [Kind],
 ) -> List<Frozen<Heading>> {
-  proved require labels.size == runs.starts.size == kinds.size
-  proved require every line, text in labels { text.is_empty() or kinds[line] is :data }
+  proved require texts.size == runs.starts.size == kinds.size
+  proved require every line, text in texts { text.is_empty() or kinds[line] is :data }
 
   claim every heading in result {
     heading.tier == tier.name
       and heading.at == position(direction, tier, heading.first)
-      and is_run(heading.value, labels, runs, kinds)
+      and is_run(heading.value, texts, runs, kinds)
   }
 
   claim every index, later in result {
     every earlier in result[..index] { earlier.last < later.first }
   }
 
-  claim every line in 0..kinds.size { has_heading(result, tier, labels, runs, line) }
+  claim every line in 0..kinds.size { has_heading(result, tier, texts, runs, line) }
 
   var headings = List<Frozen<Heading>>()
-  for first, text in labels {
+  for first, text in texts {
     invariant every heading in headings {
       heading.first < first
         and heading.tier == tier.name
         and heading.at == position(direction, tier, heading.first)
-        and is_run(heading.value, labels, runs, kinds)
+        and is_run(heading.value, texts, runs, kinds)
     }
 
     if text.is_empty() or runs.starts[first] != first { continue }

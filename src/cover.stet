@@ -4,12 +4,12 @@ part listing
 
 import ./band { Band }
 import ./kinds { Kind }
-import ./label { Labels, Sections, is_increasing, patterns_of }
+import ./label { MatchedTier, Sections, is_increasing, patterns_of }
 import ./layout { Fixed, Mark, is_fixed }
 import ./marks {
   are_alike, are_covered, are_together, can_be_child, fixed_on, has_marked_heading,
-  has_wanted_heading, is_listed_elsewhere, is_own_line, is_top_mark, is_total, label_at, looks_over,
-  repeats_mark, shares_headings_above, takes_in,
+  has_wanted_heading, is_listed_elsewhere, is_own_line, is_top_mark, is_total, heading_at,
+  looks_over, repeats_mark, shares_headings_above, takes_in,
 }
 import ./paths { Paths, Span }
 
@@ -145,7 +145,7 @@ type Finder {
   // Only the claims read these.
   marks: [Mark],
   // These three have an item for each tier.
-  labels: List<Labels>,
+  tiers: List<MatchedTier>,
   section_starts: List<List<Size>>,
   sections: List<Sections>,
   // For the tiers that may have a listing.
@@ -156,18 +156,18 @@ type Finder {
   // The lines that can be children of an unlabeled total, or none if those aren't marked.
   children: List<Size>?,
 }
-  claim @labels.size == @section_starts.size == @sections.size == @band.labels.size
-  claim every depth, tier in @labels {
+  claim @tiers.size == @section_starts.size == @sections.size == @band.texts.size
+  claim every depth, tier in @tiers {
     tier.by_line.size == @section_starts[depth].size == @band.over.size
       and tier.are_section_starts(@section_starts[depth], @band.levels[depth])
       and tier.has_sections(@sections[depth], @section_starts[depth], @band.over.size)
   }
-  claim are_labels(@labels, @band, @marks)
-  claim every depth in 0..@labels.size {
-    if may_have_listing(@labels, depth) { @paths.has(depth) }
+  claim are_matched(@tiers, @band, @marks)
+  claim every depth in 0..@tiers.size {
+    if may_have_listing(@tiers, depth) { @paths.has(depth) }
   }
   claim every depth, paths in @paths { are_paths(paths, @band, @marks, depth) }
-  claim every listing in @needless { shares_no_key(@labels, listing) }
+  claim every listing in @needless { shares_no_key(@tiers, listing) }
   claim every _, fixed in @fixed { fixed.first <= fixed.last < @band.over.size }
   claim are_fixed_marks(@fixed, @marks)
   claim (@children is not none) == @marks.has(:unlabeled)
@@ -181,10 +181,10 @@ spec fn are_children(lines: [Size], band: Band, marks: [Mark], end: Size) -> Boo
     }
 }
 
-spec fn are_labels(labels: [Labels], band: Band, marks: [Mark]) -> Bool {
-  labels.size == band.labels.size and every depth, tier in labels {
+spec fn are_matched(tiers: [MatchedTier], band: Band, marks: [Mark]) -> Bool {
+  tiers.size == band.texts.size and every depth, tier in tiers {
     tier.by_line.size == band.over.size
-      and every line, label in tier.by_line { label == label_at(band, marks, depth, line) }
+      and every line, heading in tier.by_line { heading == heading_at(band, marks, depth, line) }
   }
 }
 
@@ -200,13 +200,13 @@ fn Finder.new(band: Band, marks: [Mark]) -> Finder {
   claim identical(result.band, band) and result.marks == marks
 
   patterns = patterns_of(marks)
-  labels = List.filled_by(
-    band.labels.size,
-    depth => Labels.new(band.labels[depth], band.levels[depth + 1], patterns),
+  tiers = List.filled_by(
+    band.texts.size,
+    depth => MatchedTier.new(band.texts[depth], band.levels[depth + 1], patterns),
   )
   section_starts =
-    List.filled_by(labels.size, depth => labels[depth].section_starts(band.levels[depth]))
-  sections = List.filled_by(labels.size, depth => labels[depth].sections(section_starts[depth]))
+    List.filled_by(tiers.size, depth => tiers[depth].section_starts(band.levels[depth]))
+  sections = List.filled_by(tiers.size, depth => tiers[depth].sections(section_starts[depth]))
   var fixed = Map<Size, Fixed>()
   for index, mark in marks {
     invariant are_fixed_marks(fixed, marks[..index])
@@ -214,15 +214,20 @@ fn Finder.new(band: Band, marks: [Mark]) -> Finder {
     if mark is :fixed(given) { _ = fixed.get_or_insert(given.at, given) }
   }
 
-  children = if marks.has(:unlabeled) { children_in(band, marks, labels, fixed) } else { none }
-  listings = listings_in(band, labels, section_starts)
-  needless = needless_among(listings, labels)
-  paths = paths_in(band, marks, labels, listings.filter(listing => not needless.has(listing)))
-  Finder { band, marks, labels, section_starts, sections, paths, needless, fixed, children }
+  children = if marks.has(:unlabeled) { children_in(band, marks, tiers, fixed) } else { none }
+  listings = listings_in(band, tiers, section_starts)
+  needless = needless_among(listings, tiers)
+  paths = paths_in(band, marks, tiers, listings.filter(listing => not needless.has(listing)))
+  Finder { band, marks, tiers, section_starts, sections, paths, needless, fixed, children }
 }
 
-fn children_in(band: Band, marks: [Mark], labels: [Labels], fixed: Map<Size, Fixed>) -> List<Size> {
-  proved require are_labels(labels, band, marks) and are_fixed_marks(fixed, marks)
+fn children_in(
+  band: Band,
+  marks: [Mark],
+  tiers: [MatchedTier],
+  fixed: Map<Size, Fixed>,
+) -> List<Size> {
+  proved require are_matched(tiers, band, marks) and are_fixed_marks(fixed, marks)
 
   claim are_children(result, band, marks, band.over.size)
 
@@ -230,7 +235,7 @@ fn children_in(band: Band, marks: [Mark], labels: [Labels], fixed: Map<Size, Fix
   for line, kind in band.kinds {
     invariant are_children(lines, band, marks, line)
 
-    is_labeled = labels.any(tier => tier.by_line[line].mark is not none)
+    is_labeled = tiers.any(tier => tier.by_line[line].mark is not none)
     if kind is :data and not is_labeled and not fixed.has(line) { lines.push(line) }
   }
 
@@ -245,13 +250,13 @@ spec fn Finder.holds(self, scope: Scope) -> Bool {
 }
 
 spec fn Finder.knows(self, wanted: Wanted) -> Bool {
-  wanted.depth < @labels.size
+  wanted.depth < @tiers.size
     and if wanted.keys is :of_section(number) { number < @sections[wanted.depth].keys.size }
 }
 
 spec fn Finder.admits(self, wanted: Wanted, line: Size) -> Bool {
   if line >= @band.over.size or not @knows(wanted) { return false }
-  key = @labels[wanted.depth].by_line[line].key
+  key = @tiers[wanted.depth].by_line[line].key
   match wanted.keys {
     :one(only) => key == only
     :of_section(number) => @sections[wanted.depth].keys[number].has(key)
@@ -299,19 +304,19 @@ fn Finder.unlabeled_scope(self, line: Size, edit used: Set<Mark>) -> Scope? {
   claim if result is some(scope) { @is_scope_of(scope, line) }
 
   children = try @children
-  depth = try @labels.find_last_where(tier => not tier.by_line[line].key.is_empty())
+  depth = try @tiers.find_last_where(tier => not tier.by_line[line].key.is_empty())
   own = @band.levels[depth + 1]
 
   // The lines after this one's innermost run have a further heading, until its own heading ends.
-  last_alike = @band.levels[@labels.size].last_of(line)
+  last_alike = @band.levels[@tiers.size].last_of(line)
   next = children.partition_point(child => child <= last_alike)
   has_child = next < children.size and children[next] <= own.last_of(line)
   prove if has_child {
     are_together(@band, depth + 1, line, children[next])
-      and not are_together(@band, @labels.size, line, children[next])
+      and not are_together(@band, @tiers.size, line, children[next])
   }
 
-  prove every tier in 0..@labels.size {
+  prove every tier in 0..@tiers.size {
     is_own_line(@band, @marks, tier, line) == (tier == depth and has_child)
   }
 
@@ -332,11 +337,11 @@ fn Finder.labeled_scope(self, line: Size, edit used: Set<Mark>) -> Scope? {
   claim if result is some(scope) { @is_scope_of(scope, line) }
 
   // A grand total in an inner tier only happens to stand under the last group.
-  outer = try (@labels.find_last_where(tier => tier.by_line[line].mark is some(:grand(_)))
-    else @labels.find_where(tier => tier.by_line[line].mark is not none))
-  prove every top in 0..@labels.size { is_top_mark(@band, @marks, top, line) == (top == outer) }
+  outer = try (@tiers.find_last_where(tier => tier.by_line[line].mark is some(:grand(_)))
+    else @tiers.find_where(tier => tier.by_line[line].mark is not none))
+  prove every top in 0..@tiers.size { is_top_mark(@band, @marks, top, line) == (top == outer) }
   var wanted = List<Wanted>()
-  for depth in outer..@labels.size {
+  for depth in outer..@tiers.size {
     invariant every each in wanted { @knows(each) }
     invariant every other in 0..@band.over.size {
       (every each in wanted { @admits(each, other) }) == every done in outer..depth {
@@ -344,7 +349,7 @@ fn Finder.labeled_scope(self, line: Size, edit used: Set<Mark>) -> Scope? {
       }
     }
 
-    if @labels[depth].by_line[line].mark is some(mark) { used.add(mark) }
+    if @tiers[depth].by_line[line].mark is some(mark) { used.add(mark) }
     if @wanted_keys(depth, line, depth > outer) is some(keys) {
       wanted.push(Wanted { depth, keys })
     }
@@ -357,20 +362,20 @@ fn Finder.labeled_scope(self, line: Size, edit used: Set<Mark>) -> Scope? {
 // A cell that's merged across tiers is often exported with its text in each. A section's label
 // that starts further on is another cell, which ends a section of its own.
 fn Finder.is_repeat(self, depth: Size, line: Size) -> Bool {
-  proved require 0 < depth < @labels.size and line < @band.over.size
+  proved require 0 < depth < @tiers.size and line < @band.over.size
 
   claim result == repeats_mark(@band, @marks, depth, line)
 
-  above = @labels[depth - 1].by_line[line]
-  label = @labels[depth].by_line[line]
+  above = @tiers[depth - 1].by_line[line]
+  heading = @tiers[depth].by_line[line]
   starts_later = @band.levels[depth + 1].starts[line] > @band.levels[depth].starts[line]
-  ends_section = label.mark is some(:section(_)) and starts_later
-  above.mark is not none and above.key == label.key and not ends_section
+  ends_section = heading.mark is some(:section(_)) and starts_later
+  above.mark is not none and above.key == heading.key and not ends_section
 }
 
 // Returns the lines that a marked heading looks over, as the first and the one after the last.
 fn Finder.range(self, depth: Size, line: Size) -> (Size, Size) {
-  proved require depth < @labels.size and line < @band.over.size
+  proved require depth < @tiers.size and line < @band.over.size
 
   claim result.0 <= result.1 <= @band.over.size
   claim every other in 0..@band.over.size {
@@ -378,7 +383,7 @@ fn Finder.range(self, depth: Size, line: Size) -> (Size, Size) {
   }
 
   start = @band.levels[depth + 1].starts[line]
-  level = match @labels[depth].by_line[line].mark {
+  level = match @tiers[depth].by_line[line].mark {
     some(:grand(_)) => 0
     some(:section(_)) => return (@section_starts[depth][start], start)
     some(:group(_)) => @parent_level(depth, line)
@@ -390,7 +395,7 @@ fn Finder.range(self, depth: Size, line: Size) -> (Size, Size) {
 
 // Returns the level of a line's nearest heading above a tier, or the whole table's if it has none.
 fn Finder.parent_level(self, depth: Size, line: Size) -> Size {
-  proved require depth < @labels.size and line < @band.over.size
+  proved require depth < @tiers.size and line < @band.over.size
 
   claim result <= depth
   claim every other in 0..@band.over.size {
@@ -399,13 +404,13 @@ fn Finder.parent_level(self, depth: Size, line: Size) -> Size {
   }
 
   parent =
-    @labels[..depth].find_last_where(tier => not tier.by_line[line].key.is_empty()) else return 0
+    @tiers[..depth].find_last_where(tier => not tier.by_line[line].key.is_empty()) else return 0
   parent + 1
 }
 
 // Returns the keys that a covered line may have in a tier, or none if any will do.
 fn Finder.wanted_keys(self, depth: Size, line: Size, is_under_mark: Bool) -> Keys? {
-  proved require depth < @labels.size and line < @band.over.size
+  proved require depth < @tiers.size and line < @band.over.size
 
   claim if result is some(keys) { @knows(Wanted { depth, keys }) }
   claim every other in 0..@band.over.size {
@@ -414,21 +419,21 @@ fn Finder.wanted_keys(self, depth: Size, line: Size, is_under_mark: Bool) -> Key
   }
 
   if is_under_mark and depth > 0 and @is_repeat(depth, line) { return none }
-  label = @labels[depth].by_line[line]
-  match label.mark {
-    none => if label.key.is_empty() { none } else { :one(label.key) }
-    some(:named(_)) => :one(label.starred)
+  heading = @tiers[depth].by_line[line]
+  match heading.mark {
+    none => if heading.key.is_empty() { none } else { :one(heading.key) }
+    some(:named(_)) => :one(heading.starred)
     some(:section(_)) if is_under_mark => {
       // The section's own lines are subtotals too, so it stands for their headings.
       start = @band.levels[depth + 1].starts[line]
-      prove @labels[depth].by_line[start] == label
+      prove @tiers[depth].by_line[start] == heading
       spec (first, end) = @range(depth, line)
       number = @sections[depth].numbers[start]
-      prove @labels[depth].are_keys_in(@sections[depth].keys[number], first, end)
+      prove @tiers[depth].are_keys_in(@sections[depth].keys[number], first, end)
       prove every key in @sections[depth].keys[number] {
         any other in 0..@band.over.size {
           looks_over(@band, @marks, depth, line, other)
-            and label_at(@band, @marks, depth, other).key == key
+            and heading_at(@band, @marks, depth, other).key == key
         }
       }
 
@@ -478,7 +483,7 @@ fn Finder.has_wanted_keys(self, scope: Scope, line: Size) -> Bool {
   claim result == every wanted in scope.wanted { @admits(wanted, line) }
 
   for wanted in scope.wanted {
-    key = @labels[wanted.depth].by_line[line].key
+    key = @tiers[wanted.depth].by_line[line].key
     is_wanted = match wanted.keys {
       :one(only) => key == only
       :of_section(number) => @sections[wanted.depth].keys[number].has(key)
@@ -504,9 +509,9 @@ fn Finder.candidates(self, scope: Scope) -> List<Size> {
     else return List.filled_by(scope.end - scope.first, at => Size(scope.first + at))
 
   match keys {
-    :one(key) => copy @labels[depth].having(key, scope.first, scope.end)
+    :one(key) => copy @tiers[depth].having(key, scope.first, scope.end)
     :of_section(number) =>
-      @labels[depth].having_any(@sections[depth].keys[number], scope.first, scope.end)
+      @tiers[depth].having_any(@sections[depth].keys[number], scope.first, scope.end)
   }
 }
 
@@ -520,7 +525,7 @@ fn Finder.rarest(self, scope: Scope) -> (Wanted?, i128) {
   // and a section is passed over if it has more keys than they have lines.
   var rarest: Wanted? = none, fewest = i128(scope.end - scope.first)
   for wanted in scope.wanted.sorted_by(each => each.keys is :of_section(_)) {
-    tier = @labels[wanted.depth]
+    tier = @tiers[wanted.depth]
     count = match wanted.keys {
       :one(key) => i128(tier.having(key, scope.first, scope.end).size)
       :of_section(number) => {

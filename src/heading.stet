@@ -29,7 +29,7 @@ pub spec fn names_of(headings: [Frozen<Heading>]) -> [Name] {
   headings.map(heading => Name { tier: heading.tier, text: heading.text })
 }
 
-// Returns where a tier has its label for a line.
+// Returns where a tier has its cell for a line.
 pub fn position(direction: Direction, tier: Tier, line: Size) -> Position {
   match direction {
     :row => Position { row: line, column: tier.at }
@@ -108,8 +108,8 @@ pub spec fn last_headings(
   })
 }
 
-// A line's label in a tier is what's written there, or the heading that this carries on.
-pub spec fn is_label(
+// A line's text in a tier is what's written there, or the heading that this carries on.
+pub spec fn is_text_for(
   text: Str,
   cells: [List<Text>],
   direction: Direction,
@@ -142,11 +142,11 @@ pub spec fn are_right(
 ) -> Bool {
   are_written(headings, cells, direction, tiers, lines, continuations)
     and are_nested(headings, tiers)
-    and miss_no_label(headings, cells, direction, tiers, lines, continuations)
+    and miss_no_text(headings, cells, direction, tiers, lines, continuations)
     and none_stops_short(headings, tiers, lines.of(direction))
 }
 
-// Each heading is a label in one of the tiers, and its reach runs from there to a line of data.
+// Each heading is a text in one of the tiers, and its reach runs from there to a line of data.
 pub spec fn are_written(
   headings: [Frozen<Heading>],
   cells: [List<Text>],
@@ -161,7 +161,7 @@ pub spec fn are_written(
       and heading.at == position(direction, tiers[heading.value.depth(tiers)], heading.first)
       and heading.first <= heading.last < kinds.size
       and not heading.text.is_empty()
-      and is_label(
+      and is_text_for(
         heading.text,
         cells,
         direction,
@@ -198,8 +198,8 @@ pub spec fn are_in_order(headings: [Frozen<Heading>], tiers: [Tier]) -> Bool {
   }
 }
 
-// A line of data with a label of its own is reached by a heading that says the same.
-pub spec fn miss_no_label(
+// A line of data with a text of its own is reached by a heading that says the same.
+pub spec fn miss_no_text(
   headings: [Frozen<Heading>],
   cells: [List<Text>],
   direction: Direction,
@@ -209,11 +209,13 @@ pub spec fn miss_no_label(
 ) -> Bool {
   every depth, tier in tiers {
     every line in 0..lines.of(direction).size {
-      is_label("", cells, direction, tiers, depth, line, lines, continuations)
+      is_text_for("", cells, direction, tiers, depth, line, lines, continuations)
         or any heading in headings {
           heading.tier == tier.name
             and heading.value.reaches(line)
-            and is_label(heading.text, cells, direction, tiers, depth, line, lines, continuations)
+            and is_text_for(
+              heading.text, cells, direction, tiers, depth, line, lines, continuations,
+            )
         }
     }
   }

@@ -1,11 +1,11 @@
-// Matches the headings of one tier against the marks for subtotals.
+// Matches the headings of one tier against the labels of the marks for subtotals.
 import unicode
 import ./grid { tidy }
 import ./layout { Mark }
 import ./reach { Runs }
 
-// A line's heading in one tier.
-pub data Label {
+// A line's heading in one tier, with the mark whose label it fits.
+pub data Matched {
   // This is empty if the line has no heading there.
   key: Text,
   mark: Mark? = none,
@@ -28,28 +28,28 @@ pub fn patterns_of(marks: [Mark]) -> List<(Text, Mark)> {
   patterns
 }
 
-pub fn label_of(text: Text, patterns: [(Text, Mark)]) -> Label {
-  claim result == label_for(text, patterns)
+pub fn match_heading(text: Text, patterns: [(Text, Mark)]) -> Matched {
+  claim result == matched_for(text, patterns)
 
   key = key_of(text)
-  as_written = label_by(key, patterns)
+  as_written = match_key(key, patterns)
   if as_written.mark is not none { return as_written }
   bare = without_footnote(key)
-  if bare == key { as_written } else { Label { ..label_by(bare, patterns), key } }
+  if bare == key { as_written } else { Matched { ..match_key(bare, patterns), key } }
 }
 
-fn label_by(key: Text, patterns: [(Text, Mark)]) -> Label {
+fn match_key(key: Text, patterns: [(Text, Mark)]) -> Matched {
   claim result == first_match(key, patterns)
 
   for index, (pattern, mark) in patterns {
     invariant first_match(key, patterns[index..]) == first_match(key, patterns)
 
-    if not key.is_empty() and matched(pattern, key) is not none {
-      return Label { key, mark, starred: starred_in(pattern, key) }
+    if not key.is_empty() and starred_part(pattern, key) is not none {
+      return Matched { key, mark, starred: starred_in(pattern, key) }
     }
   }
 
-  Label { key }
+  Matched { key }
 }
 
 fn is_footnote_mark(c: Char) -> Bool { c is '*' | '†' | '‡' | '⁰' | '¹' | '²' | '³' | '⁴'..='⁹' }
@@ -74,30 +74,30 @@ pub spec fn patterns_for(marks: [Mark]) -> [(Text, Mark)] {
 }
 
 // A heading takes the first mark that it fits, or else the first that it fits without its footnote.
-pub spec fn label_for(text: Text, patterns: [(Text, Mark)]) -> Label {
+pub spec fn matched_for(text: Text, patterns: [(Text, Mark)]) -> Matched {
   key = key_for(text)
   if first_match(key, patterns).mark is not none or key.size > Size.max_items() {
     first_match(key, patterns)
   } else {
-    Label { ..first_match(without_footnote(key), patterns), key }
+    Matched { ..first_match(without_footnote(key), patterns), key }
   }
 }
 
-pub spec fn first_match(key: Text, patterns: [(Text, Mark)]) -> Label {
-  if key.size > Size.max_items() { return Label { key: "" } }
-  if patterns.size == 0 { return Label { key } }
+pub spec fn first_match(key: Text, patterns: [(Text, Mark)]) -> Matched {
+  if key.size > Size.max_items() { return Matched { key: "" } }
+  if patterns.size == 0 { return Matched { key } }
   (pattern, mark) = patterns[0]
-  if key.size > 0 and pattern.size <= Size.max_items() and matched(pattern, key) is not none {
-    Label { key, mark, starred: starred_in(pattern, key) }
+  if key.size > 0 and pattern.size <= Size.max_items() and starred_part(pattern, key) is not none {
+    Matched { key, mark, starred: starred_in(pattern, key) }
   } else {
     first_match(key, patterns[1..])
   }
 }
 
-fn starred_in(pattern: Str, key: Str) -> Text { (matched(pattern, key) else "").trim() }
+fn starred_in(pattern: Str, key: Str) -> Text { (starred_part(pattern, key) else "").trim() }
 
 // If the key fits the pattern, returns the longest part of it that the first * can stand for.
-fn matched(pattern: Str, key: Str) -> Str? {
+fn starred_part(pattern: Str, key: Str) -> Str? {
   (before, after) = pattern.cut('*')
   rest = try key.strip_prefix(before)
   if after is none {
@@ -124,46 +124,48 @@ pub spec fn is_increasing(lines: [Size]) -> Bool {
   }
 }
 
-pub type Labels {
-  pub readonly by_line: List<Label>,
+pub type MatchedTier {
+  pub readonly by_line: List<Matched>,
   // The lines that have each key.
   lines_with: Map<Text, List<Size>>,
 }
   claim is_index(@lines_with, @by_line)
 
-spec fn is_index(lines_with: Map<Text, List<Size>>, labels: [Label]) -> Bool {
-  (every line, label in labels { lines_with.get(label.key) is some(lines) and lines.has(line) })
+spec fn is_index(lines_with: Map<Text, List<Size>>, by_line: [Matched]) -> Bool {
+  (every line, heading in by_line {
+    lines_with.get(heading.key) is some(lines) and lines.has(line)
+  })
     and every key, lines in lines_with {
       is_increasing(lines)
-        and every line in lines { line < labels.size and labels[line].key == key }
+        and every line in lines { line < by_line.size and by_line[line].key == key }
     }
 }
 
-pub fn Labels.new(texts: [Text], runs: Runs, patterns: [(Text, Mark)]) -> Labels {
+pub fn MatchedTier.new(texts: [Text], runs: Runs, patterns: [(Text, Mark)]) -> MatchedTier {
   require texts.size == runs.starts.size
 
   claim result.by_line.size == texts.size
   claim every line, start in runs.starts {
-    result.by_line[line] == label_for(texts[start], patterns)
+    result.by_line[line] == matched_for(texts[start], patterns)
   }
 
-  var by_line = List<Label>(), lines_with = Map<Text, List<Size>>()
+  var by_line = List<Matched>(), lines_with = Map<Text, List<Size>>()
   for line, start in runs.starts {
     invariant by_line.size == line and is_index(lines_with, by_line)
     invariant every done in 0..line {
-      by_line[done] == label_for(texts[runs.starts[done]], patterns)
+      by_line[done] == matched_for(texts[runs.starts[done]], patterns)
     }
 
-    label = if start < line { by_line[start] } else { label_of(texts[line], patterns) }
-    lines_with.get_or_insert(label.key, []).push(line)
-    by_line.push(label)
+    heading = if start < line { by_line[start] } else { match_heading(texts[line], patterns) }
+    lines_with.get_or_insert(heading.key, []).push(line)
+    by_line.push(heading)
   }
 
-  Labels { by_line, lines_with }
+  MatchedTier { by_line, lines_with }
 }
 
 // Whether these are just the keys of the headings that the lines in a range have.
-pub spec fn Labels.are_keys_in(self, keys: Set<Text>, first: Size, end: Size) -> Bool {
+pub spec fn MatchedTier.are_keys_in(self, keys: Set<Text>, first: Size, end: Size) -> Bool {
   end <= @by_line.size
     and not keys.has("")
     and (every line in first..end { @by_line[line].key == "" or keys.has(@by_line[line].key) })
@@ -172,7 +174,7 @@ pub spec fn Labels.are_keys_in(self, keys: Set<Text>, first: Size, end: Size) ->
     }
 }
 
-fn Labels.keys_in(self, first: Size, end: Size) -> Set<Text> {
+fn MatchedTier.keys_in(self, first: Size, end: Size) -> Set<Text> {
   require first <= end <= @by_line.size
 
   claim @are_keys_in(result, first, end)
@@ -192,7 +194,7 @@ pub data Sections {
   keys: List<Set<Text>>,
 }
 
-pub spec fn Labels.has_sections(self, sections: Sections, starts: [Size], done: Int) -> Bool {
+pub spec fn MatchedTier.has_sections(self, sections: Sections, starts: [Size], done: Int) -> Bool {
   done <= starts.size == @by_line.size and every end in 0..done {
     if @by_line[end].mark is some(:section(_)) {
       sections.numbers.get(end) is some(number)
@@ -203,20 +205,20 @@ pub spec fn Labels.has_sections(self, sections: Sections, starts: [Size], done: 
 }
 
 // allow(slow-guard): it goes through the lines anyway.
-pub fn Labels.sections(self, starts: [Size]) -> Sections {
+pub fn MatchedTier.sections(self, starts: [Size]) -> Sections {
   require starts.size == @by_line.size and every end, start in starts { start <= end }
 
   claim @has_sections(result, starts, starts.size)
 
   var sections = Sections { numbers: Map(), keys: [] }, known = Map<List<Text>, Size>()
-  for end, label in @by_line {
+  for end, heading in @by_line {
     invariant @has_sections(sections, starts, end)
     invariant every listed, number in known {
       number < sections.keys.size
         and every key: Text { sections.keys[number].has(key) == listed.has(key) }
     }
 
-    if label.mark is not some(:section(_)) { continue }
+    if heading.mark is not some(:section(_)) { continue }
     keys = @keys_in(starts[end], end)
     listed = keys.keys().sorted()
     prove every key: Text { keys.has(key) == listed.has(key) }
@@ -230,7 +232,7 @@ pub fn Labels.sections(self, starts: [Size]) -> Sections {
 }
 
 // Returns the lines in a range that have a key.
-pub fn Labels.having(self, key: Str, first: Size, end: Size) -> [Size] {
+pub fn MatchedTier.having(self, key: Str, first: Size, end: Size) -> [Size] {
   require first <= end
 
   claim is_increasing(result)
@@ -238,8 +240,8 @@ pub fn Labels.having(self, key: Str, first: Size, end: Size) -> [Size] {
     first <= line < end and line < @by_line.size and @by_line[line].key == key
   }
 
-  claim every line, label in @by_line {
-    if first <= line < end and label.key == key { result.has(line) }
+  claim every line, heading in @by_line {
+    if first <= line < end and heading.key == key { result.has(line) }
   }
 
   lines = @lines_with.get(key) else return []
@@ -247,12 +249,12 @@ pub fn Labels.having(self, key: Str, first: Size, end: Size) -> [Size] {
 }
 
 // Returns the lines in a range that have one of the keys.
-pub fn Labels.having_any(self, keys: Set<Text>, first: Size, end: Size) -> List<Size> {
+pub fn MatchedTier.having_any(self, keys: Set<Text>, first: Size, end: Size) -> List<Size> {
   require first <= end
 
   claim is_increasing(result) and every line in result { first <= line < end }
-  claim every line, label in @by_line {
-    if first <= line < end and keys.has(label.key) { result.has(line) }
+  claim every line, heading in @by_line {
+    if first <= line < end and keys.has(heading.key) { result.has(line) }
   }
 
   var lines = List<Size>()
@@ -265,8 +267,8 @@ pub fn Labels.having_any(self, keys: Set<Text>, first: Size, end: Size) -> List<
       first <= line < end and line < @by_line.size and not _rest.has(@by_line[line].key)
     }
 
-    invariant every line, label in @by_line {
-      if first <= line < end and keys.has(label.key) and not _rest.has(label.key) {
+    invariant every line, heading in @by_line {
+      if first <= line < end and keys.has(heading.key) and not _rest.has(heading.key) {
         lines.has(line)
       }
     }
@@ -280,7 +282,7 @@ pub fn Labels.having_any(self, keys: Set<Text>, first: Size, end: Size) -> List<
 
 // Returns, for each line, the one after the last marked line before it, or else where its parent
 // starts.
-pub fn Labels.section_starts(self, parent: Runs) -> List<Size> {
+pub fn MatchedTier.section_starts(self, parent: Runs) -> List<Size> {
   require parent.starts.size == @by_line.size
 
   claim result.size == @by_line.size and @are_section_starts(result, parent)
@@ -296,7 +298,7 @@ pub fn Labels.section_starts(self, parent: Runs) -> List<Size> {
   starts
 }
 
-pub spec fn Labels.are_section_starts(self, starts: [Size], parent: Runs) -> Bool {
+pub spec fn MatchedTier.are_section_starts(self, starts: [Size], parent: Runs) -> Bool {
   starts.size <= parent.starts.size == @by_line.size and every line, start in starts {
     parent.starts[line] <= start <= line
       and (start == parent.starts[line] or @by_line[start - 1].mark is not none)

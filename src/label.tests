@@ -1,7 +1,7 @@
 // The claims take these helpers as they are, so only tests say that they're right.
 fn starred(pattern: Str, heading: Text) -> Text? {
-  label = label_of(heading, patterns_of([:group(Text(pattern))]))
-  if label.mark is none { none } else { label.starred }
+  matched = match_heading(heading, patterns_of([:group(Text(pattern))]))
+  if matched.mark is none { none } else { matched.starred }
 }
 
 test "a label matches the whole heading, whatever its case, spacing and accents" {
@@ -46,7 +46,7 @@ test "every short label fits just the headings that it should, and its first * t
   keys = texts_of(["a", "b", "*"], 4) + texts_of(["a", "b"], 6)
   for pattern in texts_of(["a", "b", "*"], 6) {
     for key in keys {
-      expect matched(pattern, key).map(name => Text(name)) == plainly_starred(pattern, key)
+      expect starred_part(pattern, key).map(name => Text(name)) == plainly_starred(pattern, key)
     }
   }
 }
@@ -58,8 +58,8 @@ test "the two ends of a label can't overlap, and no label matches a blank" {
 
 test "the first mark that matches is used" {
   marks: List<Mark> = [:unlabeled, :grand("Grand total"), :named("* total")]
-  expect label_of("Grand total", patterns_of(marks)).mark == marks[1]
-  expect label_of("Grand total", patterns_of(marks.reversed())).mark == marks[2]
+  expect match_heading("Grand total", patterns_of(marks)).mark == marks[1]
+  expect match_heading("Grand total", patterns_of(marks.reversed())).mark == marks[2]
 }
 
 test "a footnote is one run of marks at the end, with any space before it" {
@@ -71,7 +71,7 @@ test "a footnote is one run of marks at the end, with any space before it" {
 
 test "a heading is tried against every label as it stands, before its footnote is dropped" {
   marks: List<Mark> = [:group("Total"), :grand("Total†")]
-  expect label_of("Total†", patterns_of(marks)).mark == marks[1]
-  expect label_of("Total‡", patterns_of(marks)).mark == marks[0]
+  expect match_heading("Total†", patterns_of(marks)).mark == marks[1]
+  expect match_heading("Total‡", patterns_of(marks)).mark == marks[0]
   expect starred("Total *", "Total South*") == "south*"
 }

@@ -7,7 +7,7 @@ part of cover
 data Listing { depth: Size, section: Span, total: Span }
 
 spec fn Listing.is_in(self, band: Band) -> Bool {
-  @depth < band.labels.size and @section.end <= band.over.size and @total.end <= band.over.size
+  @depth < band.texts.size and @section.end <= band.over.size and @total.end <= band.over.size
 }
 
 spec fn Finder.has_paths_for(self, listing: Listing) -> Bool {
@@ -94,25 +94,25 @@ fn Finder.without_section(self, scope: Scope, listing: Listing) -> Scope {
 
 // Returns a listing for each section that a line ends under its marked heading in the top tier.
 fn Finder.listings(self, top: Size, line: Size) -> List<Listing> {
-  proved require top < @labels.size and line < @band.over.size
-  proved require @labels[top].by_line[line].mark is not none
+  proved require top < @tiers.size and line < @band.over.size
+  proved require @tiers[top].by_line[line].mark is not none
 
   claim every listing in result { @has_paths_for(listing) }
   claim every other in 0..@band.over.size {
-    if every depth in top + 1..@labels.size {
+    if every depth in top + 1..@tiers.size {
       has_wanted_heading(@band, @marks, depth, line, other, true)
     } {
       (every listing in result { not @leaves_out(listing, other) })
-        == every depth in top + 1..@labels.size {
+        == every depth in top + 1..@tiers.size {
           not is_listed_elsewhere(@band, @marks, top, depth, line, other)
         }
     }
   }
 
   var listings = List<Listing>()
-  for depth in top + 1..@labels.size {
+  for depth in top + 1..@tiers.size {
     invariant every other in 0..@band.over.size {
-      if every each in top + 1..@labels.size {
+      if every each in top + 1..@tiers.size {
         has_wanted_heading(@band, @marks, each, line, other, true)
       } {
         (every listing in listings { not @leaves_out(listing, other) })
@@ -130,8 +130,8 @@ fn Finder.listings(self, top: Size, line: Size) -> List<Listing> {
 
 // Returns none if the headings that are wanted in a tier say all that there is to say.
 fn Finder.listing(self, top: Size, depth: Size, line: Size) -> Listing? {
-  proved require top < depth < @labels.size and line < @band.over.size
-  proved require @labels[top].by_line[line].mark is not none
+  proved require top < depth < @tiers.size and line < @band.over.size
+  proved require @tiers[top].by_line[line].mark is not none
 
   claim if result is some(listing) { @has_paths_for(listing) }
   claim every other in 0..@band.over.size {
@@ -141,12 +141,12 @@ fn Finder.listing(self, top: Size, depth: Size, line: Size) -> Listing? {
     }
   }
 
-  is_section = @labels[depth].by_line[line].mark is some(:section(_))
-  if not is_section or @is_repeat(depth, line) or depth + 1 == @labels.size { return none }
+  is_section = @tiers[depth].by_line[line].mark is some(:section(_))
+  if not is_section or @is_repeat(depth, line) or depth + 1 == @tiers.size { return none }
   (first, end) = @range(depth, line)
   (section, total) = (Span { first, end }, reach_of(@band, top, line))
   if @needless.has(Listing { depth, section, total }) {
-    proof wanted_lines_are_inside(@band, @marks, @labels, top, line, Listing {
+    proof wanted_lines_are_inside(@band, @marks, @tiers, top, line, Listing {
       depth,
       section,
       total,
@@ -155,7 +155,7 @@ fn Finder.listing(self, top: Size, depth: Size, line: Size) -> Listing? {
     return none
   }
 
-  prove may_have_listing(@labels, depth)
+  prove may_have_listing(@tiers, depth)
   paths = @paths[depth]
   prove every other in 0..@band.over.size {
     paths.lists(total, other) == any at in 0..@band.over.size {
@@ -173,7 +173,7 @@ fn Finder.listing(self, top: Size, depth: Size, line: Size) -> Listing? {
 }
 
 fn reach_of(band: Band, depth: Size, line: Size) -> Span {
-  proved require depth < band.labels.size and line < band.over.size
+  proved require depth < band.texts.size and line < band.over.size
 
   claim result.end <= band.over.size
   claim every other in 0..band.over.size {
@@ -185,16 +185,16 @@ fn reach_of(band: Band, depth: Size, line: Size) -> Span {
 }
 
 // A section needs one if it's under a mark, and has a tier below it to tell its lines apart.
-fn may_have_listing(labels: [Labels], depth: Size) -> Bool {
-  depth + 1 < labels.size
-    and labels[depth].by_line.any(label => label.mark is some(:section(_)))
-    and labels[..depth].any(tier => tier.by_line.any(label => label.mark is not none))
+fn may_have_listing(tiers: [MatchedTier], depth: Size) -> Bool {
+  depth + 1 < tiers.size
+    and tiers[depth].by_line.any(heading => heading.mark is some(:section(_)))
+    and tiers[..depth].any(tier => tier.by_line.any(heading => heading.mark is not none))
 }
 
 // Returns a listing for each section, under each of the marks above it.
-fn listings_in(band: Band, labels: [Labels], section_starts: [List<Size>]) -> List<Listing> {
-  proved require labels.size == section_starts.size == band.labels.size
-  proved require every depth, tier in labels {
+fn listings_in(band: Band, tiers: [MatchedTier], section_starts: [List<Size>]) -> List<Listing> {
+  proved require tiers.size == section_starts.size == band.texts.size
+  proved require every depth, tier in tiers {
     tier.by_line.size == section_starts[depth].size == band.over.size
       and every line, start in section_starts[depth] { start <= line }
   }
@@ -202,16 +202,16 @@ fn listings_in(band: Band, labels: [Labels], section_starts: [List<Size>]) -> Li
   claim every listing in result { listing.is_in(band) }
 
   var listings = List<Listing>()
-  for depth, tier in labels {
-    if not may_have_listing(labels, depth) { continue }
-    for line, label in tier.by_line {
-      if label.mark is not some(:section(_)) or band.levels[depth + 1].starts[line] < line {
+  for depth, tier in tiers {
+    if not may_have_listing(tiers, depth) { continue }
+    for line, heading in tier.by_line {
+      if heading.mark is not some(:section(_)) or band.levels[depth + 1].starts[line] < line {
         continue
       }
 
       section = Span { first: section_starts[depth][line], end: line }
       for top in 0..depth {
-        if labels[top].by_line[line].mark is none { continue }
+        if tiers[top].by_line[line].mark is none { continue }
         listings.push(Listing { depth, section, total: reach_of(band, top, line) })
       }
     }
@@ -221,10 +221,10 @@ fn listings_in(band: Band, labels: [Labels], section_starts: [List<Size>]) -> Li
 }
 
 // Whether none of a section's headings in its own tier comes again under the total, outside it.
-spec fn shares_no_key(labels: [Labels], listing: Listing) -> Bool {
+spec fn shares_no_key(tiers: [MatchedTier], listing: Listing) -> Bool {
   opaque
-  listing.depth < labels.size and every inside, own in labels[listing.depth].by_line {
-    every outside, other in labels[listing.depth].by_line {
+  listing.depth < tiers.size and every inside, own in tiers[listing.depth].by_line {
+    every outside, other in tiers[listing.depth].by_line {
       if listing.section.has(inside)
           and listing.total.has(outside)
           and not listing.section.has(outside) {
@@ -238,14 +238,12 @@ spec fn shares_no_key(labels: [Labels], listing: Listing) -> Bool {
 proof fn wanted_lines_are_inside(
   band: Band,
   marks: [Mark],
-  labels: [Labels],
+  tiers: [MatchedTier],
   top: Size,
   line: Size,
   listing: Listing,
 ) {
-  require are_labels(labels, band, marks),
-    shares_no_key(labels, listing),
-    listing.depth < labels.size
+  require are_matched(tiers, band, marks), shares_no_key(tiers, listing), listing.depth < tiers.size
   require every at in 0..band.over.size {
     listing.section.has(at) == looks_over(band, marks, listing.depth, line, at)
       and listing.total.has(at) == are_together(band, top + 1, line, at)
@@ -260,44 +258,44 @@ proof fn wanted_lines_are_inside(
   depth = listing.depth
   prove every inside in 0..band.over.size {
     every at in 0..band.over.size {
-      key = label_at(band, marks, depth, inside).key
+      key = heading_at(band, marks, depth, inside).key
       if listing.section.has(inside)
           and listing.total.has(at)
           and key != ""
-          and key == label_at(band, marks, depth, at).key {
+          and key == heading_at(band, marks, depth, at).key {
         listing.section.has(at)
       }
     }
   } by {
-    // shares_no_key speaks of the labels of both lines.
-    prove labels[depth].by_line[inside] == label_at(band, marks, depth, inside)
-      and labels[depth].by_line[at] == label_at(band, marks, depth, at)
+    // shares_no_key speaks of the tiers of both lines.
+    prove tiers[depth].by_line[inside] == heading_at(band, marks, depth, inside)
+      and tiers[depth].by_line[at] == heading_at(band, marks, depth, at)
   }
 }
 
-fn needless_among(listings: [Listing], labels: [Labels]) -> Set<Listing> {
+fn needless_among(listings: [Listing], tiers: [MatchedTier]) -> Set<Listing> {
   proved require every listing in listings {
-    listing.depth < labels.size and listing.section.end <= labels[listing.depth].by_line.size
+    listing.depth < tiers.size and listing.section.end <= tiers[listing.depth].by_line.size
   }
 
-  claim every listing in result { shares_no_key(labels, listing) }
+  claim every listing in result { shares_no_key(tiers, listing) }
 
   var needless = Set<Listing>()
   for listing in listings {
-    if is_needless(labels, listing) { needless.add(listing) }
+    if is_needless(tiers, listing) { needless.add(listing) }
   }
 
   needless
 }
 
-fn is_needless(labels: [Labels], listing: Listing) -> Bool {
-  proved require listing.depth < labels.size
-    and listing.section.end <= labels[listing.depth].by_line.size
+fn is_needless(tiers: [MatchedTier], listing: Listing) -> Bool {
+  proved require listing.depth < tiers.size
+    and listing.section.end <= tiers[listing.depth].by_line.size
 
-  claim if result { shares_no_key(labels, listing) }
+  claim if result { shares_no_key(tiers, listing) }
 
   Listing { depth, section, total } = listing
-  tier = labels[depth]
+  tier = tiers[depth]
   for line in section.first..section.end {
     key = tier.by_line[line].key
     if key.is_empty() { continue }
@@ -316,22 +314,27 @@ spec fn are_paths(paths: Paths, band: Band, marks: [Mark], depth: Size) -> Bool 
   }
 }
 
-fn paths_in(band: Band, marks: [Mark], labels: [Labels], listings: [Listing]) -> Map<Size, Paths> {
-  proved require are_labels(labels, band, marks)
+fn paths_in(
+  band: Band,
+  marks: [Mark],
+  tiers: [MatchedTier],
+  listings: [Listing],
+) -> Map<Size, Paths> {
+  proved require are_matched(tiers, band, marks)
     and every listing in listings { listing.is_in(band) }
 
-  claim every depth in 0..labels.size {
-    if may_have_listing(labels, depth) { result.has(depth) }
+  claim every depth in 0..tiers.size {
+    if may_have_listing(tiers, depth) { result.has(depth) }
   }
 
   claim every depth, paths in result { are_paths(paths, band, marks, depth) }
 
   var by_tier = Map<Size, Paths>()
-  for depth in 0..labels.size {
-    if not may_have_listing(labels, depth) { continue }
+  for depth in 0..tiers.size {
+    if not may_have_listing(tiers, depth) { continue }
     own = listings.filter(listing => listing.depth == depth)
     spans = Set.of(own.map(listing => listing.section) + own.map(listing => listing.total))
-    paths = Paths.new(labels, depth, band.over.size, spans)
+    paths = Paths.new(tiers, depth, band.over.size, spans)
     prove are_paths(paths, band, marks, depth)
     by_tier[depth] = paths
   }

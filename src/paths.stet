@@ -1,6 +1,6 @@
 // Finds the lines that have the same headings from one tier down, ignoring case.
 import ./ambiguity { number_paths }
-import ./label { Labels, is_increasing }
+import ./label { MatchedTier, is_increasing }
 
 // The lines from `first` to the one before `end`.
 pub data Span { first: Size, end: Size } where first <= end
@@ -37,7 +37,7 @@ spec fn is_index(lines_with: Map<Size, List<Size>>, numbers: [Size]) -> Bool {
 
 // The spans are those that `original` will be asked about.
 // allow(slow-guard): it goes through the tiers and the spans anyway.
-pub fn Paths.new(tiers: [Labels], depth: Size, line_count: Size, spans: Set<Span>) -> Paths {
+pub fn Paths.new(tiers: [MatchedTier], depth: Size, line_count: Size, spans: Set<Span>) -> Paths {
   require depth <= tiers.size and tiers.all(tier => tier.by_line.size == line_count)
   require spans.all(span => span.end <= line_count)
 

@@ -1,7 +1,7 @@
 // Works out how far headings reach.
 //
-// A tier is a list of labels, one for each line, which is empty where nothing is written. It
-// divides the lines into runs. A run that starts at a label is the reach of that heading. One that
+// A tier is a list of texts, one for each line, which is empty where nothing is written. It
+// divides the lines into runs. A run that starts at a text is the reach of that heading. One that
 // starts at a blank has no heading in this tier, because its parent began without one.
 
 // For each line, the line where its run starts.
@@ -27,32 +27,32 @@ pub fn Runs.whole(line_count: Size) -> Runs {
   Runs { starts: List.filled(line_count, Size(0)) }
 }
 
-// Whether these are the runs that a tier's labels make under a parent.
-pub spec fn Runs.divides(self, parent: Runs, labels: [Text]) -> Bool {
-  @starts.size == labels.size
+// Whether these are the runs that a tier's texts make under a parent.
+pub spec fn Runs.divides(self, parent: Runs, texts: [Text]) -> Bool {
+  @starts.size == texts.size
     // No heading reaches past the edge of its parent.
     and @is_inside(parent)
-    // No label is passed over: a line with one of its own is in a run that starts with it.
-    and (every line, start in @starts { labels[line].is_empty() or labels[line] == labels[start] })
-    // No heading stops short: only its parent's edge or another label ends it.
-    and every line in 1..labels.size {
+    // No text is passed over: a line with one of its own is in a run that starts with it.
+    and (every line, start in @starts { texts[line].is_empty() or texts[line] == texts[start] })
+    // No heading stops short: only its parent's edge or another text ends it.
+    and every line in 1..texts.size {
       if @starts[line] == line {
         parent.starts[line] == line
-          or (not labels[line].is_empty() and labels[line] != labels[@starts[line - 1]])
+          or (not texts[line].is_empty() and texts[line] != texts[@starts[line - 1]])
       }
     }
 }
 
-// Divides a parent tier's runs by the labels of the next tier. A blank continues a heading, and so
-// does the same label written again.
-pub fn Runs.divide(self, labels: [Text]) -> Runs {
-  require labels.size == @starts.size
+// Divides a parent tier's runs by the texts of the next tier. A blank continues a heading, and so
+// does the same text written again.
+pub fn Runs.divide(self, texts: [Text]) -> Runs {
+  require texts.size == @starts.size
 
-  claim result.divides(self, labels)
+  claim result.divides(self, texts)
 
   var starts = List<Size>()
-  for line, label in labels {
-    continues = @starts[line] < line and (label.is_empty() or label == labels[starts[line - 1]])
+  for line, text in texts {
+    continues = @starts[line] < line and (text.is_empty() or text == texts[starts[line - 1]])
     starts.push(if continues { starts[line - 1] } else { line })
   }
 
@@ -76,7 +76,7 @@ pub spec fn are_levels(levels: [Runs], line_count: Size, tiers: [List<Text>]) ->
   levels.size == tiers.size + 1
     and (every runs in levels { runs.starts.size == line_count })
     and (every start in levels[0].starts { start == 0 })
-    and (every depth, labels in tiers { levels[depth + 1].divides(levels[depth], labels) })
+    and (every depth, texts in tiers { levels[depth + 1].divides(levels[depth], texts) })
     // No heading reaches past the edge of any heading above it.
     and every inner in 0..levels.size {
       every outer in 0..inner { levels[inner].is_inside(levels[outer]) }
@@ -84,21 +84,21 @@ pub spec fn are_levels(levels: [Runs], line_count: Size, tiers: [List<Text>]) ->
 }
 
 pub fn nest(line_count: Size, tiers: [List<Text>]) -> List<Runs> {
-  require tiers.all(labels => labels.size == line_count)
+  require tiers.all(texts => texts.size == line_count)
 
   claim are_levels(result, line_count, tiers)
 
   var levels: List<Runs> = [Runs.whole(line_count)]
-  for tier, labels in tiers {
+  for tier, texts in tiers {
     invariant are_levels(levels, line_count, tiers[..tier])
 
-    levels.push(levels[tier].divide(labels))
+    levels.push(levels[tier].divide(texts))
   }
 
   levels
 }
 
-// Returns the tier whose label starts a run, which is the run's own or one above it.
+// Returns the tier whose text starts a run, which is the run's own or one above it.
 pub spec fn starter(levels: [Runs], depth: Int, line: Int) -> Int {
   decreases depth
 
@@ -109,8 +109,8 @@ pub spec fn starter(levels: [Runs], depth: Int, line: Int) -> Int {
   }
 }
 
-// Every run but the first starts at a label, in its own tier or one above it.
-pub proof fn starts_at_a_label(
+// Every run but the first starts at a text, in its own tier or one above it.
+pub proof fn starts_at_a_text(
   levels: [Runs],
   line_count: Size,
   tiers: [List<Text>],
@@ -124,6 +124,6 @@ pub proof fn starts_at_a_label(
   claim levels[starter(levels, depth, line)].starts[line] != line
 
   if levels[depth].starts[line] == line {
-    starts_at_a_label(levels, line_count, tiers, depth - 1, line)
+    starts_at_a_text(levels, line_count, tiers, depth - 1, line)
   }
 }

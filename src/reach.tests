@@ -1,7 +1,7 @@
 // Each tier is written as one character for each line, with a dot for a blank.
 fn starts_of(tiers: [Str]) -> List<List<Size>> {
-  labels = tiers.map(tier => tier.chars.map(c => if c == '.' { Text("") } else { "{c}" }))
-  nest(labels[0].size, labels)[1..].map(runs => runs.starts)
+  texts = tiers.map(tier => tier.chars.map(c => if c == '.' { Text("") } else { "{c}" }))
+  nest(texts[0].size, texts)[1..].map(runs => runs.starts)
 }
 
 test "a heading continues over blanks" { expect starts_of(["a..b."]) == [[0, 0, 0, 3, 3]] }
@@ -14,7 +14,7 @@ test "a heading stops at the edge of its grandparent, where it has no parent" {
   expect starts_of(["a.b.", "....", "x..."])[2] == [0, 0, 2, 2]
 }
 
-test "a repeated label is one heading, but only under one parent" {
+test "a repeated text is one heading, but only under one parent" {
   expect starts_of(["aabba", "xxxxx"]) == [[0, 0, 2, 2, 4], [0, 0, 2, 2, 4]]
 }
 

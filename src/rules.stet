@@ -8,7 +8,7 @@ import ./figure { Figure }
 import ./grid { Cell, Position, is_filled, tidied, tidied_at, trim }
 import ./heading { Heading, is_reached, names_of, share_parents }
 import ./kinds { Kinds, is_note, is_on_tier }
-import ./label { is_increasing, label_for, patterns_for }
+import ./label { is_increasing, matched_for, patterns_for }
 import ./layout { Direction, Layout, Mark, Tier, is_fixed, is_tier }
 import ./marks { are_covered, is_declared, is_total }
 import ./sharing { is_stray }
@@ -195,15 +195,15 @@ pub spec fn reports_strays(
   cells: [List<Text>],
   plan: Layout,
   lines: Kinds,
-  labels: [List<Text>],
+  texts: [List<Text>],
 ) -> Bool {
   (every at: Position {
-    if is_stray(cells, plan, lines, labels, at) { lists_stray(problems, at) }
+    if is_stray(cells, plan, lines, texts, at) { lists_stray(problems, at) }
   })
     and every problem in problems {
       if problem is :stray_indent(column, rows) {
         rows.size > 0 and is_increasing(rows) and every row in rows {
-          is_stray(cells, plan, lines, labels, Position { row, column })
+          is_stray(cells, plan, lines, texts, Position { row, column })
         }
       }
     }
@@ -277,9 +277,9 @@ pub spec fn follows_marks(
   columns: Band,
   lines: Kinds,
 ) -> Bool {
-  (every record in found.records { not is_marked(record.at, plan, rows, columns) })
+  (every record in found.records { not is_on_a_total(record.at, plan, rows, columns) })
     and every total in found.subtotals {
-      is_marked(total.cell.at, plan, rows, columns)
+      is_on_a_total(total.cell.at, plan, rows, columns)
         and are_covered(total.rows.value, total.cell.at.row, rows, plan.subtotal_rows, lines.rows)
         and are_covered(
           total.columns.value, total.cell.at.column, columns, plan.subtotal_columns, lines.columns,
@@ -287,7 +287,7 @@ pub spec fn follows_marks(
     }
 }
 
-pub spec fn is_marked(at: Position, plan: Layout, rows: Band, columns: Band) -> Bool {
+pub spec fn is_on_a_total(at: Position, plan: Layout, rows: Band, columns: Band) -> Bool {
   is_total(rows, plan.subtotal_rows, at.row) or is_total(columns, plan.subtotal_columns, at.column)
 }
 
@@ -315,7 +315,7 @@ pub spec fn has_no_marked_record(found: Table, plan: Layout) -> Bool {
 
 pub spec fn is_plain(line: Size, headings: [Frozen<Heading>], marks: [Mark]) -> Bool {
   not is_fixed(marks, line) and every heading in headings {
-    if heading.value.reaches(line) { label_for(heading.text, patterns_for(marks)).mark is none }
+    if heading.value.reaches(line) { matched_for(heading.text, patterns_for(marks)).mark is none }
   }
 }
 

@@ -2,7 +2,7 @@
 import ./continuation { Continuations, carries_on, repeats }
 import ./grid { Position, indent_at, is_blank, is_filled, text_at, tidied_at, tidy }
 import ./kinds { Kind, Kinds }
-import ./label { is_increasing, label_for, label_of, patterns_for, patterns_of }
+import ./label { is_increasing, matched_for, match_heading, patterns_for, patterns_of }
 import ./layout { Layout, Mark, Tier, can_share }
 
 // Whether a cell is a panel. `last` has the text of each tier's last heading before its row.
@@ -144,70 +144,75 @@ pub fn tier_for(tiers: [Tier], column: Size, indent: Size, is_a_panel: Bool) -> 
 
 // Whether a cell is a heading whose indent fits none of those in its column. Accounts indent their
 // totals further, so one that fits a subtotal's label, or carries on one that does, doesn't count.
-// The labels are those of each tier of row headings.
+// The texts are those of each tier of row headings.
 pub spec fn is_stray(
   cells: [List<Text>],
   plan: Layout,
   lines: Kinds,
-  labels: [List<Text>],
+  texts: [List<Text>],
   at: Position,
 ) -> Bool {
   is_filled(cells, at)
     and lines.rows.get(at.row) == Kind.data
     and (any tier in plan.heading_columns { tier.at == at.column and tier.indent is not none })
-    and not is_among_panels(labels, plan.heading_columns, at)
+    and not is_among_panels(texts, plan.heading_columns, at)
     and not fits_a_tier(plan.heading_columns, at.column, indent_at(cells, at))
-    and not fits_a_label(labels, plan.heading_columns, at, patterns_for(plan.subtotal_rows))
+    and not fits_a_label(texts, plan.heading_columns, at, patterns_for(plan.subtotal_rows))
 }
 
-// Whether a cell's label is in its column's tier of panels.
-pub spec fn is_among_panels(labels: [List<Text>], tiers: [Tier], at: Position) -> Bool {
+// Whether a cell's text is in its column's tier of panels.
+pub spec fn is_among_panels(texts: [List<Text>], tiers: [Tier], at: Position) -> Bool {
   any depth in 0..tiers.size {
     tiers[depth].at == at.column
       and tiers[depth].holds_panels
-      and labels.get(depth) is some(texts)
-      and texts.get(at.row) is some(text)
+      and texts.get(depth) is some(in_tier)
+      and in_tier.get(at.row) is some(text)
       and text != ""
   }
 }
 
-// Whether a cell's label, in whichever of its column's tiers has it, marks a subtotal.
+// Whether a cell's text, in whichever of its column's tiers has it, marks a subtotal.
 pub spec fn fits_a_label(
-  labels: [List<Text>],
+  texts: [List<Text>],
   tiers: [Tier],
   at: Position,
   patterns: [(Text, Mark)],
 ) -> Bool {
   any depth in 0..tiers.size {
     tiers[depth].at == at.column
-      and labels.get(depth) is some(texts)
-      and texts.get(at.row) is some(text)
+      and texts.get(depth) is some(in_tier)
+      and in_tier.get(at.row) is some(text)
       and text != ""
-      and label_for(text, patterns).mark is not none
+      and matched_for(text, patterns).mark is not none
   }
 }
 
-fn is_in_panels(labels: [List<Text>], tiers: [Tier], at: Position) -> Bool {
-  proved require labels.size == tiers.size and every texts in labels { at.row < texts.size }
+fn is_in_panels(texts: [List<Text>], tiers: [Tier], at: Position) -> Bool {
+  proved require texts.size == tiers.size and every in_tier in texts { at.row < in_tier.size }
 
-  claim result == is_among_panels(labels, tiers, at)
+  claim result == is_among_panels(texts, tiers, at)
 
   for depth, tier in tiers {
-    if tier.at == at.column and tier.holds_panels and labels[depth][at.row] != "" { return true }
+    if tier.at == at.column and tier.holds_panels and texts[depth][at.row] != "" { return true }
   }
 
   false
 }
 
-fn is_marked(labels: [List<Text>], tiers: [Tier], at: Position, patterns: [(Text, Mark)]) -> Bool {
-  proved require labels.size == tiers.size and every texts in labels { at.row < texts.size }
+fn heads_a_total(
+  texts: [List<Text>],
+  tiers: [Tier],
+  at: Position,
+  patterns: [(Text, Mark)],
+) -> Bool {
+  proved require texts.size == tiers.size and every in_tier in texts { at.row < in_tier.size }
 
-  claim result == fits_a_label(labels, tiers, at, patterns)
+  claim result == fits_a_label(texts, tiers, at, patterns)
 
   for depth, tier in tiers {
-    text = labels[depth][at.row]
+    text = texts[depth][at.row]
     if tier.at != at.column or text.is_empty() { continue }
-    if label_of(text, patterns).mark is not none { return true }
+    if match_heading(text, patterns).mark is not none { return true }
   }
 
   false
@@ -218,15 +223,15 @@ pub fn stray_rows(
   cells: [List<Text>],
   plan: Layout,
   lines: Kinds,
-  labels: [List<Text>],
+  texts: [List<Text>],
   column: Size,
 ) -> List<Size> {
-  require lines.rows.size == cells.size and labels.size == plan.heading_columns.size
-  require labels.all(texts => texts.size == cells.size)
+  require lines.rows.size == cells.size and texts.size == plan.heading_columns.size
+  require texts.all(in_tier => in_tier.size == cells.size)
 
   claim is_increasing(result)
   claim every row: Size {
-    result.has(row) == is_stray(cells, plan, lines, labels, Position { row, column })
+    result.has(row) == is_stray(cells, plan, lines, texts, Position { row, column })
   }
 
   tiers = plan.heading_columns
@@ -236,18 +241,18 @@ pub fn stray_rows(
   for row, kind in lines.rows {
     invariant every done: Size {
       rows.has(done)
-        == (done < row and is_stray(cells, plan, lines, labels, Position { row: done, column }))
+        == (done < row and is_stray(cells, plan, lines, texts, Position { row: done, column }))
     }
 
     text = text_at(cells, row, column)
     if kind is not :data or is_blank(text) { continue }
-    if is_in_panels(labels, tiers, Position { row, column }) { continue }
+    if is_in_panels(texts, tiers, Position { row, column }) { continue }
     indent = grid.indent(text)
     if tiers.any(tier => tier.at == column and tier.indent is some(own) and own.has(indent)) {
       continue
     }
 
-    if not is_marked(labels, tiers, Position { row, column }, patterns) { rows.push(row) }
+    if not heads_a_total(texts, tiers, Position { row, column }, patterns) { rows.push(row) }
   }
 
   rows

@@ -12,7 +12,7 @@ const layout = Layout {
 // These are several times what any of the grids needs.
 const limits = tasks.Limits { cpu: :total(30s), memory: 3 << 30 }
 
-// A line's two labels, and how many lines of data it stands for.
+// A line's two headings, and how many lines of data it stands for.
 data Line { outer: Text, inner: Text, weight: Int }
 
 // Each group has a total, and a last group totals the others.

@@ -2,12 +2,12 @@
 
 part of band
 
-// Whether a heading is a run that starts at a label, up to its last line of data.
-spec fn is_run(heading: Heading, labels: [Text], runs: Runs, kinds: [Kind]) -> Bool {
-  labels.size == runs.starts.size == kinds.size
+// Whether a heading is a run that starts at a text, up to its last line of data.
+spec fn is_run(heading: Heading, texts: [Text], runs: Runs, kinds: [Kind]) -> Bool {
+  texts.size == runs.starts.size == kinds.size
     and heading.first <= heading.last < kinds.size
     and not heading.text.is_empty()
-    and heading.text == labels[heading.first]
+    and heading.text == texts[heading.first]
     and runs.starts[heading.last] == heading.first
     and kinds[heading.last] is :data
     and every line in heading.last + 1..kinds.size {
@@ -19,37 +19,37 @@ spec fn are_runs(
   headings: [Frozen<Heading>],
   direction: Direction,
   tiers: [Tier],
-  labels: [List<Text>],
+  texts: [List<Text>],
   levels: [Runs],
   kinds: [Kind],
 ) -> Bool {
-  labels.size == tiers.size and levels.size == tiers.size + 1 and every heading in headings {
+  texts.size == tiers.size and levels.size == tiers.size + 1 and every heading in headings {
     depth = heading.value.depth(tiers)
     depth >= 0
       and heading.at == position(direction, tiers[depth], heading.first)
-      and is_run(heading.value, labels[depth], levels[depth + 1], kinds)
+      and is_run(heading.value, texts[depth], levels[depth + 1], kinds)
   }
 }
 
-// Whether a label that starts a run on this line has its heading.
+// Whether a text that starts a run on this line has its heading.
 spec fn has_heading(
   headings: [Frozen<Heading>],
   tier: Tier,
-  labels: [Text],
+  texts: [Text],
   runs: Runs,
   line: Size,
 ) -> Bool {
-  if line < labels.size and not labels[line].is_empty() and runs.starts.get(line) == line {
+  if line < texts.size and not texts[line].is_empty() and runs.starts.get(line) == line {
     any heading in headings { heading.tier == tier.name and heading.first == line }
   }
 }
 
-spec fn are_sound(tiers: [Tier], labels: [List<Text>], levels: [Runs], kinds: [Kind]) -> Bool {
+spec fn are_sound(tiers: [Tier], texts: [List<Text>], levels: [Runs], kinds: [Kind]) -> Bool {
   have_own_names(tiers)
-    and labels.size == tiers.size
-    and are_levels(levels, kinds.size, labels)
-    and every texts in labels {
-      every line, text in texts { text.is_empty() or kinds[line] is :data }
+    and texts.size == tiers.size
+    and are_levels(levels, kinds.size, texts)
+    and every in_tier in texts {
+      every line, text in in_tier { text.is_empty() or kinds[line] is :data }
     }
 }
 
@@ -57,12 +57,12 @@ proof fn reaches_are_nested(
   headings: [Frozen<Heading>],
   direction: Direction,
   tiers: [Tier],
-  labels: [List<Text>],
+  texts: [List<Text>],
   levels: [Runs],
   kinds: [Kind],
 ) {
-  require are_sound(tiers, labels, levels, kinds), are_in_order(headings, tiers)
-  require are_runs(headings, direction, tiers, labels, levels, kinds)
+  require are_sound(tiers, texts, levels, kinds), are_in_order(headings, tiers)
+  require are_runs(headings, direction, tiers, texts, levels, kinds)
   claim are_nested(headings, tiers)
 }
 
@@ -70,21 +70,21 @@ proof fn reaches_are_whole(
   headings: [Frozen<Heading>],
   direction: Direction,
   tiers: [Tier],
-  labels: [List<Text>],
+  texts: [List<Text>],
   levels: [Runs],
   kinds: [Kind],
 ) {
-  require are_sound(tiers, labels, levels, kinds)
-  require are_runs(headings, direction, tiers, labels, levels, kinds)
+  require are_sound(tiers, texts, levels, kinds)
+  require are_runs(headings, direction, tiers, texts, levels, kinds)
   require every depth, tier in tiers {
     every line in 0..kinds.size {
-      has_heading(headings, tier, labels[depth], levels[depth + 1], line)
+      has_heading(headings, tier, texts[depth], levels[depth + 1], line)
     }
   }
 
   claim none_stops_short(headings, tiers, kinds)
-  claim every depth, texts in labels {
-    every line, text in texts {
+  claim every depth, in_tier in texts {
+    every line, text in in_tier {
       text.is_empty() or any heading in headings {
         heading.tier == tiers[depth].name and heading.value.reaches(line) and heading.text == text
       }
@@ -100,26 +100,26 @@ proof fn reaches_are_whole(
       }
     }
   } by {
-    is_cut_off(heading, line, headings, direction, tiers, labels, levels, kinds)
+    is_cut_off(heading, line, headings, direction, tiers, texts, levels, kinds)
   }
 }
 
-// The next run starts at a label, and that label's heading is the one that ends this one.
+// The next run starts at a text, and that text's heading is the one that ends this one.
 proof fn is_cut_off(
   heading: Frozen<Heading>,
   line: Int,
   headings: [Frozen<Heading>],
   direction: Direction,
   tiers: [Tier],
-  labels: [List<Text>],
+  texts: [List<Text>],
   levels: [Runs],
   kinds: [Kind],
 ) {
-  require are_sound(tiers, labels, levels, kinds)
-  require are_runs(headings, direction, tiers, labels, levels, kinds)
+  require are_sound(tiers, texts, levels, kinds)
+  require are_runs(headings, direction, tiers, texts, levels, kinds)
   require every depth, tier in tiers {
     every at in 0..kinds.size {
-      has_heading(headings, tier, labels[depth], levels[depth + 1], at)
+      has_heading(headings, tier, texts[depth], levels[depth + 1], at)
     }
   }
 
@@ -132,32 +132,32 @@ proof fn is_cut_off(
   runs = levels[own + 1]
   edge = runs.last_of(heading.last) + 1
 
-  // A new run starts there, so one of these tiers has a label on that line.
+  // A new run starts there, so one of these tiers has a text on that line.
   prove runs.starts[edge] == edge
-  reach.starts_at_a_label(levels, kinds.size, labels, own, edge)
+  reach.starts_at_a_text(levels, kinds.size, texts, own, edge)
 }
 
 proof fn reaches_are_runs(
   headings: [Frozen<Heading>],
   direction: Direction,
   tiers: [Tier],
-  labels: [List<Text>],
+  texts: [List<Text>],
   levels: [Runs],
   kinds: [Kind],
 ) {
-  require are_sound(tiers, labels, levels, kinds)
-  require are_runs(headings, direction, tiers, labels, levels, kinds)
+  require are_sound(tiers, texts, levels, kinds)
+  require are_runs(headings, direction, tiers, texts, levels, kinds)
   require every depth, tier in tiers {
     every line in 0..kinds.size {
-      has_heading(headings, tier, labels[depth], levels[depth + 1], line)
+      has_heading(headings, tier, texts[depth], levels[depth + 1], line)
     }
   }
 
-  claim every depth, texts in labels {
+  claim every depth, in_tier in texts {
     every line, kind in kinds {
       if kind is :data {
         is_reached(headings, tiers, depth, line)
-          == not texts[levels[depth + 1].starts[line]].is_empty()
+          == not in_tier[levels[depth + 1].starts[line]].is_empty()
       }
     }
   }
@@ -172,11 +172,11 @@ proof fn reaches_are_runs(
       }
     }
   } by {
-    parents_are_runs(depth, a, b, headings, direction, tiers, labels, levels, kinds)
+    parents_are_runs(depth, a, b, headings, direction, tiers, texts, levels, kinds)
   }
 }
 
-// If the later line is in another run, that run starts at a label whose heading reaches only it.
+// If the later line is in another run, that run starts at a text whose heading reaches only it.
 proof fn parents_are_runs(
   depth: Int,
   a: Int,
@@ -184,15 +184,15 @@ proof fn parents_are_runs(
   headings: [Frozen<Heading>],
   direction: Direction,
   tiers: [Tier],
-  labels: [List<Text>],
+  texts: [List<Text>],
   levels: [Runs],
   kinds: [Kind],
 ) {
-  require are_sound(tiers, labels, levels, kinds)
-  require are_runs(headings, direction, tiers, labels, levels, kinds)
+  require are_sound(tiers, texts, levels, kinds)
+  require are_runs(headings, direction, tiers, texts, levels, kinds)
   require every outer, tier in tiers {
     every line in 0..kinds.size {
-      has_heading(headings, tier, labels[outer], levels[outer + 1], line)
+      has_heading(headings, tier, texts[outer], levels[outer + 1], line)
     }
   }
 
@@ -204,6 +204,6 @@ proof fn parents_are_runs(
 
   start = levels[depth].starts[b]
   if a < start {
-    reach.starts_at_a_label(levels, kinds.size, labels, depth - 1, start)
+    reach.starts_at_a_text(levels, kinds.size, texts, depth - 1, start)
   }
 }

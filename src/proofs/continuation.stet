@@ -1,4 +1,4 @@
-// Gets from each line's label to the rule about a heading and the one before it.
+// Gets from each line's text to the rule about a heading and the one before it.
 
 part of unstack
 
@@ -44,7 +44,7 @@ proof fn finds_heading_before(
 ) {
   require layout.have_own_names(tiers), heading.are_in_order(headings, tiers)
   require heading.are_written(headings, cells, direction, tiers, lines, continuations)
-  require heading.miss_no_label(headings, cells, direction, tiers, lines, continuations)
+  require heading.miss_no_text(headings, cells, direction, tiers, lines, continuations)
   require 0 <= index < headings.size, 0 <= end <= headings[index].first
   require if index > 0 and headings[index - 1].tier == headings[index].tier {
     headings[index - 1].first < end
@@ -58,7 +58,7 @@ proof fn finds_heading_before(
 
   if end == 0 { return }
   line = end - 1
-  if heading.is_label("", cells, direction, tiers, depth, line, lines, continuations) {
+  if heading.is_text_for("", cells, direction, tiers, depth, line, lines, continuations) {
     finds_heading_before(index, line, headings, cells, direction, tiers, lines, continuations)
   } else {
     // A heading reaches that line, and only the one just before can.

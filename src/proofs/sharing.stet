@@ -81,7 +81,7 @@ proof fn cell_is_in_a_tier(
     layout.is_tier(tiers, cell.at.column)
   require cell.is_from(cells), lines.rows.get(cell.at.row) == kinds.Kind.data
   require heading.are_written(headings, cells, :row, tiers, lines, continuations)
-  require heading.miss_no_label(headings, cells, :row, tiers, lines, continuations)
+  require heading.miss_no_text(headings, cells, :row, tiers, lines, continuations)
   claim rules.is_in_a_tier(cell, headings, continuations)
 
   last = heading.last_headings(cells, :row, tiers, cell.at.row, lines, continuations)

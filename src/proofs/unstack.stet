@@ -67,15 +67,15 @@ proof fn strays_stay_reported(
   cells: [List<Text>],
   plan: Layout,
   lines: kinds.Kinds,
-  labels: [List<Text>],
+  texts: [List<Text>],
 ) {
-  require rules.reports_strays(own, cells, plan, lines, labels)
+  require rules.reports_strays(own, cells, plan, lines, texts)
   require every problem in own { all.has(problem) }
   require every problem in all {
     if problem is :stray_indent(_, _) { own.has(problem) }
   }
 
-  claim rules.reports_strays(all, cells, plan, lines, labels)
+  claim rules.reports_strays(all, cells, plan, lines, texts)
 }
 
 proof fn panels_stay_reported(own: [Problem], found: Table, tiers: [Tier]) {
@@ -149,7 +149,7 @@ proof fn line_has_a_part(covered: [Size], total: Size, side: Band, given: [Mark]
   claim covered.size > 0 or marks.is_declared(side, given, total)
 
   if marks.is_declared(side, given, total) { return }
-  depths = range_list(0, side.labels.size)
+  depths = range_list(0, side.texts.size)
   if depths.first_where(depth => marks.is_own_line(side, given, depth, total)) is some(depth) {
     // The last child has none of its own, so it's data.
     last = range_list(0, side.over.size).find_last_where(line => {
@@ -159,8 +159,8 @@ proof fn line_has_a_part(covered: [Size], total: Size, side: Band, given: [Mark]
     prove last is not none
     if last is some(child) {
       prove total < child
-      prove not marks.label_at(side, given, depth, child).key.is_empty()
-      prove every inner in 0..side.labels.size { not marks.is_own_line(side, given, inner, child) }
+      prove not marks.heading_at(side, given, depth, child).key.is_empty()
+      prove every inner in 0..side.texts.size { not marks.is_own_line(side, given, inner, child) }
       prove not marks.is_total(side, given, child) and marks.takes_in(side, given, total, child)
       prove covered.has(child)
     }
@@ -171,7 +171,7 @@ proof fn no_record_is_marked(found: Table, plan: Layout, rows: Band, columns: Ba
   require found.row_headings == rows.headings and found.column_headings == columns.headings
   require rows.has_texts_of_its_headings(plan.heading_columns)
   require columns.has_texts_of_its_headings(plan.heading_rows)
-  require every record in found.records { not rules.is_marked(record.at, plan, rows, columns) }
+  require every record in found.records { not rules.is_on_a_total(record.at, plan, rows, columns) }
   claim rules.has_no_marked_record(found, plan)
 
   prove every record in found.records {
