@@ -4,14 +4,15 @@ part listing
 
 import ./band { Band }
 import ./kinds { Kind }
-import ./label { MatchedTier, Sections, is_increasing, patterns_of }
+import ./label { MatchedTier, Sections, patterns_of }
 import ./layout { Fixed, Mark, is_fixed }
 import ./marks {
   are_alike, are_covered, are_together, can_be_child, fixed_on, has_marked_heading,
   has_wanted_heading, is_listed_elsewhere, is_own_line, is_top_mark, is_total, heading_at,
   looks_over, repeats_mark, shares_headings_above, takes_in,
 }
-import ./paths { Paths, Span }
+import ./paths { Paths }
+import ./span { Span, is_increasing }
 
 pub type Covers {
   // For each line of subtotals, the lines that it covers, in order.
@@ -136,7 +137,7 @@ pub spec fn are_data(lines: [Size], kinds: [Kind]) -> Bool {
 
 // A subtotal covers the lines of data in a range that have the wanted headings, apart from
 // those that a listing leaves out.
-data Scope { first: Size, end: Size, wanted: List<Wanted> = [], listings: List<Listing> = [] }
+data Scope { span: Span, wanted: List<Wanted> = [], listings: List<Listing> = [] }
 data Wanted { depth: Size, keys: Keys }
 type Keys = one(Text) | of_section(Size)
 
@@ -244,7 +245,7 @@ fn children_in(
 
 // Whether a scope's lines and tiers are all in the band.
 spec fn Finder.holds(self, scope: Scope) -> Bool {
-  scope.first <= scope.end <= @band.over.size
+  scope.span.end <= @band.over.size
     and (every wanted in scope.wanted { @knows(wanted) })
     and every listing in scope.listings { @has_paths_for(listing) }
 }
@@ -264,7 +265,7 @@ spec fn Finder.admits(self, wanted: Wanted, line: Size) -> Bool {
 }
 
 spec fn Finder.includes(self, scope: Scope, line: Size) -> Bool {
-  scope.first <= line < scope.end
+  scope.span.has(line)
     and (every wanted in scope.wanted { @admits(wanted, line) })
     and every listing in scope.listings { not @leaves_out(listing, line) }
 }
@@ -293,7 +294,7 @@ fn Finder.fixed_scope(self, line: Size, edit used: Set<Mark>) -> Scope? {
 
   fixed = try @fixed.get(line)
   used.add(:fixed(fixed))
-  Scope { first: fixed.first, end: fixed.last + 1 }
+  Scope { span: Span { first: fixed.first, end: fixed.last + 1 } }
 }
 
 fn Finder.unlabeled_scope(self, line: Size, edit used: Set<Mark>) -> Scope? {
@@ -305,12 +306,12 @@ fn Finder.unlabeled_scope(self, line: Size, edit used: Set<Mark>) -> Scope? {
 
   children = try @children
   depth = try @tiers.find_last_where(tier => not tier.by_line[line].key.is_empty())
-  own = @band.levels[depth + 1]
+  span = @band.levels[depth + 1].span_of(line)
 
   // The lines after this one's innermost run have a further heading, until its own heading ends.
   last_alike = @band.levels[@tiers.size].last_of(line)
   next = children.partition_point(child => child <= last_alike)
-  has_child = next < children.size and children[next] <= own.last_of(line)
+  has_child = next < children.size and children[next] < span.end
   prove if has_child {
     are_together(@band, depth + 1, line, children[next])
       and not are_together(@band, @tiers.size, line, children[next])
@@ -324,7 +325,7 @@ fn Finder.unlabeled_scope(self, line: Size, edit used: Set<Mark>) -> Scope? {
   // data.
   if not has_child { return none }
   used.add(:unlabeled)
-  Scope { first: own.starts[line], end: own.last_of(line) + 1 }
+  Scope { span }
 }
 
 // The line's outermost mark gives the range. The headings under that narrow it, so that
@@ -355,8 +356,7 @@ fn Finder.labeled_scope(self, line: Size, edit used: Set<Mark>) -> Scope? {
     }
   }
 
-  (first, end) = @range(outer, line)
-  Scope { first, end, wanted, listings: @listings(outer, line) }
+  Scope { span: @span_of(outer, line), wanted, listings: @listings(outer, line) }
 }
 
 // A cell that's merged across tiers is often exported with its text in each. A section's label
@@ -373,24 +373,24 @@ fn Finder.is_repeat(self, depth: Size, line: Size) -> Bool {
   above.mark is not none and above.key == heading.key and not ends_section
 }
 
-// Returns the lines that a marked heading looks over, as the first and the one after the last.
-fn Finder.range(self, depth: Size, line: Size) -> (Size, Size) {
+// Returns the lines that a marked heading looks over.
+fn Finder.span_of(self, depth: Size, line: Size) -> Span {
   proved require depth < @tiers.size and line < @band.over.size
 
-  claim result.0 <= result.1 <= @band.over.size
+  claim result.end <= @band.over.size
   claim every other in 0..@band.over.size {
-    (result.0 <= other < result.1) == looks_over(@band, @marks, depth, line, other)
+    result.has(other) == looks_over(@band, @marks, depth, line, other)
   }
 
   start = @band.levels[depth + 1].starts[line]
   level = match @tiers[depth].by_line[line].mark {
     some(:grand(_)) => 0
-    some(:section(_)) => return (@section_starts[depth][start], start)
+    some(:section(_)) => return Span { first: @section_starts[depth][start], end: start }
     some(:group(_)) => @parent_level(depth, line)
     else => depth
   }
 
-  (@band.levels[level].starts[line], @band.levels[level].last_of(line) + 1)
+  @band.levels[level].span_of(line)
 }
 
 // Returns the level of a line's nearest heading above a tier, or the whole table's if it has none.
@@ -427,9 +427,9 @@ fn Finder.wanted_keys(self, depth: Size, line: Size, is_under_mark: Bool) -> Key
       // The section's own lines are subtotals too, so it stands for their headings.
       start = @band.levels[depth + 1].starts[line]
       prove @tiers[depth].by_line[start] == heading
-      spec (first, end) = @range(depth, line)
+      spec span = @span_of(depth, line)
       number = @sections[depth].numbers[start]
-      prove @tiers[depth].are_keys_in(@sections[depth].keys[number], first, end)
+      prove @tiers[depth].are_keys_in(@sections[depth].keys[number], span)
       prove every key in @sections[depth].keys[number] {
         any other in 0..@band.over.size {
           looks_over(@band, @marks, depth, line, other)
@@ -446,7 +446,7 @@ fn Finder.wanted_keys(self, depth: Size, line: Size, is_under_mark: Bool) -> Key
 // Whether these lines are in order and in a scope's range, and have all of its data among them.
 spec fn Finder.are_candidates(self, lines: [Size], scope: Scope, kinds: [Kind]) -> Bool {
   is_increasing(lines)
-    and (every line in lines { scope.first <= line < scope.end })
+    and (every line in lines { scope.span.has(line) })
     and every line, kind in kinds {
       if kind is :data and @includes(scope, line) { lines.has(line) }
     }
@@ -500,18 +500,17 @@ fn Finder.has_wanted_keys(self, scope: Scope, line: Size) -> Bool {
 fn Finder.candidates(self, scope: Scope) -> List<Size> {
   proved require @holds(scope)
 
-  claim is_increasing(result) and every line in result { scope.first <= line < scope.end }
-  claim every line in scope.first..scope.end {
+  claim is_increasing(result) and every line in result { scope.span.has(line) }
+  claim every line in scope.span.first..scope.span.end {
     if @includes(scope, line) { result.has(line) }
   }
 
   Wanted { depth, keys } = @rarest(scope).0
-    else return List.filled_by(scope.end - scope.first, at => Size(scope.first + at))
+    else return List.filled_by(scope.span.size(), at => Size(scope.span.first + at))
 
   match keys {
-    :one(key) => copy @tiers[depth].having(key, scope.first, scope.end)
-    :of_section(number) =>
-      @tiers[depth].having_any(@sections[depth].keys[number], scope.first, scope.end)
+    :one(key) => copy @tiers[depth].index.having(key, scope.span)
+    :of_section(number) => @tiers[depth].having_any(@sections[depth].keys[number], scope.span)
   }
 }
 
@@ -523,15 +522,15 @@ fn Finder.rarest(self, scope: Scope) -> (Wanted?, i128) {
 
   // Counting a section's lines takes a step for each of its keys, so single keys are tried first,
   // and a section is passed over if it has more keys than they have lines.
-  var rarest: Wanted? = none, fewest = i128(scope.end - scope.first)
+  var rarest: Wanted? = none, fewest = i128(scope.span.size())
   for wanted in scope.wanted.sorted_by(each => each.keys is :of_section(_)) {
     tier = @tiers[wanted.depth]
     count = match wanted.keys {
-      :one(key) => i128(tier.having(key, scope.first, scope.end).size)
+      :one(key) => i128(tier.index.having(key, scope.span).size)
       :of_section(number) => {
         keys = @sections[wanted.depth].keys[number]
         if keys.size > fewest { continue }
-        keys.keys().sum(key => i128(tier.having(key, scope.first, scope.end).size))
+        keys.keys().sum(key => i128(tier.index.having(key, scope.span).size))
       }
     }
 

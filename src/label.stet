@@ -1,8 +1,10 @@
 // Matches the headings of one tier against the labels of the marks for subtotals.
 import unicode
 import ./grid { tidy }
+import ./index { Index }
 import ./layout { Mark }
 import ./reach { Runs }
+import ./span { Span, is_increasing }
 
 // A line's heading in one tier, with the mark whose label it fits.
 pub data Matched {
@@ -118,27 +120,15 @@ fn starred_part(pattern: Str, key: Str) -> Str? {
   name
 }
 
-pub spec fn is_increasing(lines: [Size]) -> Bool {
-  every a in 0..lines.size {
-    every b in 0..a { lines[b] < lines[a] }
-  }
-}
+pub type MatchedTier { pub readonly by_line: List<Matched>, pub readonly index: Index<Text> }
+  claim is_index_of(@index, @by_line)
 
-pub type MatchedTier {
-  pub readonly by_line: List<Matched>,
-  // The lines that have each key.
-  lines_with: Map<Text, List<Size>>,
-}
-  claim is_index(@lines_with, @by_line)
-
-spec fn is_index(lines_with: Map<Text, List<Size>>, by_line: [Matched]) -> Bool {
-  (every line, heading in by_line {
-    lines_with.get(heading.key) is some(lines) and lines.has(line)
-  })
-    and every key, lines in lines_with {
-      is_increasing(lines)
-        and every line in lines { line < by_line.size and by_line[line].key == key }
+spec fn is_index_of(index: Index<Text>, by_line: [Matched]) -> Bool {
+  index.size == by_line.size and every line: Size {
+    every key: Text {
+      index.files(line, key) == (line < by_line.size and by_line[line].key == key)
     }
+  }
 }
 
 pub fn MatchedTier.new(texts: [Text], runs: Runs, patterns: [(Text, Mark)]) -> MatchedTier {
@@ -149,38 +139,40 @@ pub fn MatchedTier.new(texts: [Text], runs: Runs, patterns: [(Text, Mark)]) -> M
     result.by_line[line] == matched_for(texts[start], patterns)
   }
 
-  var by_line = List<Matched>(), lines_with = Map<Text, List<Size>>()
+  var by_line = List<Matched>(), index = Index<Text>.new()
   for line, start in runs.starts {
-    invariant by_line.size == line and is_index(lines_with, by_line)
+    invariant by_line.size == line and is_index_of(index, by_line)
     invariant every done in 0..line {
       by_line[done] == matched_for(texts[runs.starts[done]], patterns)
     }
 
     heading = if start < line { by_line[start] } else { match_heading(texts[line], patterns) }
-    lines_with.get_or_insert(heading.key, []).push(line)
+    index.push(heading.key)
     by_line.push(heading)
   }
 
-  MatchedTier { by_line, lines_with }
+  MatchedTier { by_line, index }
 }
 
-// Whether these are just the keys of the headings that the lines in a range have.
-pub spec fn MatchedTier.are_keys_in(self, keys: Set<Text>, first: Size, end: Size) -> Bool {
-  end <= @by_line.size
+// Whether these are just the keys of the headings that the lines in a span have.
+pub spec fn MatchedTier.are_keys_in(self, keys: Set<Text>, span: Span) -> Bool {
+  span.end <= @by_line.size
     and not keys.has("")
-    and (every line in first..end { @by_line[line].key == "" or keys.has(@by_line[line].key) })
+    and (every line in span.first..span.end {
+      @by_line[line].key == "" or keys.has(@by_line[line].key)
+    })
     and every key in keys {
-      any line in first..end { @by_line[line].key == key }
+      any line in span.first..span.end { @by_line[line].key == key }
     }
 }
 
-fn MatchedTier.keys_in(self, first: Size, end: Size) -> Set<Text> {
-  require first <= end <= @by_line.size
+fn MatchedTier.keys_in(self, span: Span) -> Set<Text> {
+  require span.end <= @by_line.size
 
-  claim @are_keys_in(result, first, end)
+  claim @are_keys_in(result, span)
 
   var keys = Set<Text>()
-  for line in first..end {
+  for line in span.first..span.end {
     if not @by_line[line].key.is_empty() { keys.add(@by_line[line].key) }
   }
 
@@ -198,8 +190,9 @@ pub spec fn MatchedTier.has_sections(self, sections: Sections, starts: [Size], d
   done <= starts.size == @by_line.size and every end in 0..done {
     if @by_line[end].mark is some(:section(_)) {
       sections.numbers.get(end) is some(number)
+        and starts[end] <= end
         and number < sections.keys.size
-        and @are_keys_in(sections.keys[number], starts[end], end)
+        and @are_keys_in(sections.keys[number], Span { first: starts[end], end })
     }
   }
 }
@@ -219,42 +212,24 @@ pub fn MatchedTier.sections(self, starts: [Size]) -> Sections {
     }
 
     if heading.mark is not some(:section(_)) { continue }
-    keys = @keys_in(starts[end], end)
+    span = Span { first: starts[end], end }
+    keys = @keys_in(span)
     listed = keys.keys().sorted()
     prove every key: Text { keys.has(key) == listed.has(key) }
     number = known.get_or_insert(listed, sections.keys.size)
     if number == sections.keys.size { sections.keys.push(keys) }
-    prove @are_keys_in(sections.keys[number], starts[end], end)
+    prove @are_keys_in(sections.keys[number], span)
     sections.numbers[end] = number
   }
 
   sections
 }
 
-// Returns the lines in a range that have a key.
-pub fn MatchedTier.having(self, key: Str, first: Size, end: Size) -> [Size] {
-  require first <= end
-
-  claim is_increasing(result)
-  claim every line in result {
-    first <= line < end and line < @by_line.size and @by_line[line].key == key
-  }
-
+// Returns the lines in a span that have one of the keys.
+pub fn MatchedTier.having_any(self, keys: Set<Text>, span: Span) -> List<Size> {
+  claim is_increasing(result) and every line in result { span.has(line) }
   claim every line, heading in @by_line {
-    if first <= line < end and heading.key == key { result.has(line) }
-  }
-
-  lines = @lines_with.get(key) else return []
-  lines[lines.partition_point(line => line < first)..lines.partition_point(line => line < end)]
-}
-
-// Returns the lines in a range that have one of the keys.
-pub fn MatchedTier.having_any(self, keys: Set<Text>, first: Size, end: Size) -> List<Size> {
-  require first <= end
-
-  claim is_increasing(result) and every line in result { first <= line < end }
-  claim every line, heading in @by_line {
-    if first <= line < end and keys.has(heading.key) { result.has(line) }
+    if span.has(line) and keys.has(heading.key) { result.has(line) }
   }
 
   var lines = List<Size>()
@@ -264,16 +239,14 @@ pub fn MatchedTier.having_any(self, keys: Set<Text>, first: Size, end: Size) -> 
     }
 
     invariant every line in lines {
-      first <= line < end and line < @by_line.size and not _rest.has(@by_line[line].key)
+      span.has(line) and line < @by_line.size and not _rest.has(@by_line[line].key)
     }
 
     invariant every line, heading in @by_line {
-      if first <= line < end and keys.has(heading.key) and not _rest.has(heading.key) {
-        lines.has(line)
-      }
+      if span.has(line) and keys.has(heading.key) and not _rest.has(heading.key) { lines.has(line) }
     }
 
-    lines.extend(@having(key, first, end))
+    lines.extend(@index.having(key, span))
   }
 
   lines.sort()

@@ -53,18 +53,18 @@ fn Finder.listed_candidates(
   claim if result is some(lines) { @are_candidates(lines, scope, kinds) }
 
   if scope.listings.is_empty() { return none }
-  (range, fewest) = (Span { first: scope.first, end: scope.end }, @rarest(scope).1)
+  fewest = @rarest(scope).1
   for listing in scope.listings {
     invariant every wider, lines in unlisted { @are_candidates(lines, wider, kinds) }
 
     paths = @paths[listing.depth]
-    if listing.section.end - listing.section.first > fewest { continue }
-    count = paths.count_listed_by(listing.section, range)
+    if listing.section.size() > fewest { continue }
+    count = paths.count_listed_by(listing.section, scope.span)
     if count >= fewest { continue }
     wider = @without_section(scope, listing)
     others = unlisted.get_or_insert_by(wider, () => @covered(wider, @candidates(wider), kinds))
     if others.size >= fewest - count { continue }
-    var lines = paths.listed_by(listing.section, range) + others
+    var lines = paths.listed_by(listing.section, scope.span) + others
     lines.sort()
     lines.dedup()
     return lines
@@ -77,16 +77,15 @@ fn Finder.listed_candidates(
 fn Finder.without_section(self, scope: Scope, listing: Listing) -> Scope {
   proved require @holds(scope) and scope.listings.has(listing)
 
-  claim @holds(result) and result.first == scope.first and result.end == scope.end
-  claim every line in scope.first..scope.end {
+  claim @holds(result) and result.span == scope.span
+  claim every line in scope.span.first..scope.span.end {
     if @includes(scope, line) {
       @paths[listing.depth].lists(listing.section, line) or @includes(result, line)
     }
   }
 
   Scope {
-    first: scope.first,
-    end: scope.end,
+    span: scope.span,
     wanted: scope.wanted.filter(wanted => wanted.depth != listing.depth),
     listings: [Listing { ..listing, section: Span { first: 0, end: 0 } }],
   }
@@ -143,8 +142,7 @@ fn Finder.listing(self, top: Size, depth: Size, line: Size) -> Listing? {
 
   is_section = @tiers[depth].by_line[line].mark is some(:section(_))
   if not is_section or @is_repeat(depth, line) or depth + 1 == @tiers.size { return none }
-  (first, end) = @range(depth, line)
-  (section, total) = (Span { first, end }, reach_of(@band, top, line))
+  (section, total) = (@span_of(depth, line), @band.levels[top + 1].span_of(line))
   if @needless.has(Listing { depth, section, total }) {
     proof wanted_lines_are_inside(@band, @marks, @tiers, top, line, Listing {
       depth,
@@ -170,18 +168,6 @@ fn Finder.listing(self, top: Size, depth: Size, line: Size) -> Listing? {
   }
 
   Listing { depth, section: paths.original(section), total: paths.original(total) }
-}
-
-fn reach_of(band: Band, depth: Size, line: Size) -> Span {
-  proved require depth < band.texts.size and line < band.over.size
-
-  claim result.end <= band.over.size
-  claim every other in 0..band.over.size {
-    result.has(other) == are_together(band, depth + 1, line, other)
-  }
-
-  runs = band.levels[depth + 1]
-  Span { first: runs.starts[line], end: runs.last_of(line) + 1 }
 }
 
 // A section needs one if it's under a mark, and has a tier below it to tell its lines apart.
@@ -212,7 +198,7 @@ fn listings_in(band: Band, tiers: [MatchedTier], section_starts: [List<Size>]) -
       section = Span { first: section_starts[depth][line], end: line }
       for top in 0..depth {
         if tiers[top].by_line[line].mark is none { continue }
-        listings.push(Listing { depth, section, total: reach_of(band, top, line) })
+        listings.push(Listing { depth, section, total: band.levels[top + 1].span_of(line) })
       }
     }
   }
@@ -299,7 +285,7 @@ fn is_needless(tiers: [MatchedTier], listing: Listing) -> Bool {
   for line in section.first..section.end {
     key = tier.by_line[line].key
     if key.is_empty() { continue }
-    lines = tier.having(key, total.first, total.end)
+    lines = tier.index.having(key, total)
     if lines.size > 0 and (lines[0] < section.first or lines[lines.size - 1] >= section.end) {
       return false
     }

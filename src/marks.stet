@@ -2,8 +2,9 @@
 // and cover.stet is the fast way to the same answers.
 import ./band { Band }
 import ./kinds { Kind }
-import ./label { Matched, is_increasing, matched_for, patterns_for }
+import ./label { Matched, matched_for, patterns_for }
 import ./layout { Fixed, Mark, is_fixed }
+import ./span { is_increasing }
 
 // Where a line's run starts at a level. Level 0 is the whole table, and a tier's is its depth + 1.
 pub spec fn start_of(band: Band, level: Int, line: Int) -> Int {

@@ -1,20 +1,17 @@
 // Finds the lines that have the same headings from one tier down, ignoring case.
 import ./ambiguity { number_paths }
-import ./label { MatchedTier, is_increasing }
-
-// The lines from `first` to the one before `end`.
-pub data Span { first: Size, end: Size } where first <= end
-
-pub spec fn Span.has(self, line: Int) -> Bool { @first <= line < @end }
+import ./index { Index }
+import ./label { MatchedTier }
+import ./span { Span }
 
 pub type Paths {
   // Two lines have the same number just when they have the same headings.
   pub readonly numbers: List<Size>,
-  lines_with: Map<Size, List<Size>>,
+  index: Index<Size>,
   // For some spans, the first that has the same headings.
   originals: Map<Span, Span>,
 }
-  claim is_index(@lines_with, @numbers)
+  claim is_index_of(@index, @numbers)
   claim every span, original in @originals {
     original.end <= @numbers.size and hold_the_same(@numbers, span, original)
   }
@@ -27,12 +24,10 @@ spec fn hold_the_same(numbers: [Size], a: Span, b: Span) -> Bool {
   every number: Size { holds(numbers, a, number) == holds(numbers, b, number) }
 }
 
-spec fn is_index(lines_with: Map<Size, List<Size>>, numbers: [Size]) -> Bool {
-  (every line, number in numbers { lines_with.get(number) is some(lines) and lines.has(line) })
-    and every number, lines in lines_with {
-      is_increasing(lines)
-        and every line in lines { line < numbers.size and numbers[line] == number }
-    }
+spec fn is_index_of(index: Index<Size>, numbers: [Size]) -> Bool {
+  index.size == numbers.size and every line: Size {
+    every number: Size { index.files(line, number) == (numbers.get(line) == number) }
+  }
 }
 
 // The spans are those that `original` will be asked about.
@@ -53,15 +48,15 @@ pub fn Paths.new(tiers: [MatchedTier], depth: Size, line_count: Size, spans: Set
   numbers = number_paths(
     List.filled_by(line_count, line => tiers[depth..].map(tier => tier.by_line[line].key))
   )
-  var lines_with = Map<Size, List<Size>>()
+  var index = Index<Size>.new()
   for line, number in numbers {
-    invariant is_index(lines_with, numbers[..line])
+    invariant is_index_of(index, numbers[..line])
 
-    lines_with.get_or_insert(number, []).push(line)
+    index.push(number)
   }
 
   originals = originals_of(numbers, spans)
-  Paths { numbers, lines_with, originals }
+  Paths { numbers, index, originals }
 }
 
 fn originals_of(numbers: [Size], spans: Set<Span>) -> Map<Span, Span> {
@@ -120,7 +115,7 @@ pub fn Paths.is_listed(self, span: Span, line: Size) -> Bool {
 
   claim result == @lists(span, line)
 
-  not @having(@numbers[line], span).is_empty()
+  not @index.having(@numbers[line], span).is_empty()
 }
 
 // Returns the lines in a range that a span lists, in no order.
@@ -134,12 +129,12 @@ pub fn Paths.listed_by(self, span: Span, range: Span) -> List<Size> {
 
   var lines = List<Size>()
   held = numbers_in(@numbers, span)
-  for index, number in held {
+  for at, number in held {
     invariant every line, own in @numbers {
-      if range.has(line) and held[..index].has(own) { lines.has(line) }
+      if range.has(line) and held[..at].has(own) { lines.has(line) }
     }
 
-    lines.extend(@having(number, range))
+    lines.extend(@index.having(number, range))
   }
 
   lines
@@ -151,19 +146,5 @@ pub fn Paths.count_listed_by(self, span: Span, range: Span) -> i128 {
 
   claim 0 <= result <= 1 << 112
 
-  numbers_in(@numbers, span).sum(number => i128(@having(number, range).size))
-}
-
-fn Paths.having(self, number: Size, span: Span) -> [Size] {
-  claim every line in result {
-    span.has(line) and line < @numbers.size and @numbers[line] == number
-  }
-
-  claim every line, own in @numbers {
-    if span.has(line) and own == number { result.has(line) }
-  }
-
-  lines = @lines_with.get(number) else return []
-  later = lines[lines.partition_point(line => line < span.first)..]
-  later[..later.partition_point(line => line < span.end)]
+  numbers_in(@numbers, span).sum(number => i128(@index.having(number, range).size))
 }

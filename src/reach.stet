@@ -3,6 +3,7 @@
 // A tier is a list of texts, one for each line, which is empty where nothing is written. It
 // divides the lines into runs. A run that starts at a text is the reach of that heading. One that
 // starts at a blank has no heading in this tier, because its parent began without one.
+import ./span { Span }
 
 // For each line, the line where its run starts.
 pub type Runs { pub readonly starts: List<Size> }
@@ -69,6 +70,16 @@ pub fn Runs.last_of(self, line: Size) -> Size {
   }
 
   @starts.partition_point(start => start <= line) - 1
+}
+
+// Returns all of the run that has the given line.
+pub fn Runs.span_of(self, line: Size) -> Span {
+  require line < @starts.size
+
+  claim result.first == @starts[line] and line < result.end <= @starts.size
+  claim every other, start in @starts { result.has(other) == (start == @starts[line]) }
+
+  Span { first: @starts[line], end: @last_of(line) + 1 }
 }
 
 // Whether these are the runs of the whole table, and then those of each tier from the outermost in.

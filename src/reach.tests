@@ -21,6 +21,7 @@ test "a repeated text is one heading, but only under one parent" {
 test "a run's last line is found from any of its lines" {
   runs = Runs.whole(5).divide(["", "a", "", "", "b"])
   expect List.filled_by(5, line => runs.last_of(line)) == [0, 3, 3, 3, 4]
+  expect runs.span_of(each(1, 2, 3)) == Span { first: 1, end: 4 }
 }
 
 expect starts_of([""]) == [[]]

@@ -8,10 +8,11 @@ import ./figure { Figure }
 import ./grid { Cell, Position, is_filled, tidied, tidied_at, trim }
 import ./heading { Heading, is_reached, names_of, share_parents }
 import ./kinds { Kinds, is_note, is_on_tier }
-import ./label { is_increasing, matched_for, patterns_for }
+import ./label { matched_for, patterns_for }
 import ./layout { Direction, Layout, Mark, Tier, is_fixed, is_tier }
 import ./marks { are_covered, is_declared, is_total }
 import ./sharing { is_stray }
+import ./span { is_increasing }
 
 // Notes are where the layout puts them, headings are on its tiers, and the rest is in the body.
 pub spec fn sorts_cells(found: Table, cells: [List<Text>], plan: Layout) -> Bool {

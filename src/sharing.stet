@@ -2,8 +2,9 @@
 import ./continuation { Continuations, carries_on, repeats }
 import ./grid { Position, indent_at, is_blank, is_filled, text_at, tidied_at, tidy }
 import ./kinds { Kind, Kinds }
-import ./label { is_increasing, matched_for, match_heading, patterns_for, patterns_of }
+import ./label { matched_for, match_heading, patterns_for, patterns_of }
 import ./layout { Layout, Mark, Tier, can_share }
+import ./span { is_increasing }
 
 // Whether a cell is a panel. `last` has the text of each tier's last heading before its row.
 pub spec fn reads_as_panel(
