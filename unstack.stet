@@ -379,7 +379,7 @@ fn audit_all(cells: [Record], down: Covers, across: Covers, auditor: Auditor) ->
     cell.at.row < auditor.values.size and cell.at.column < auditor.values[cell.at.row].size
   }
 
-  proved require every _, covered in down.lines {
+  proved require every _, covered in down.found.lines {
     every row in covered.value { row < auditor.values.size }
   }
 

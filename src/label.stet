@@ -1,10 +1,7 @@
-// Matches the headings of one tier against the labels of the marks for subtotals.
+// Matches a heading against the labels of the marks for subtotals.
 import unicode
 import ./grid { tidy }
-import ./index { Index }
 import ./layout { Mark }
-import ./reach { Runs }
-import ./span { Span, is_increasing }
 
 // A line's heading in one tier, with the mark whose label it fits.
 pub data Matched {
@@ -118,163 +115,4 @@ fn starred_part(pattern: Str, key: Str) -> Str? {
   }
 
   name
-}
-
-pub type MatchedTier { pub readonly by_line: List<Matched>, pub readonly index: Index<Text> }
-  claim is_index_of(@index, @by_line)
-
-spec fn is_index_of(index: Index<Text>, by_line: [Matched]) -> Bool {
-  index.size == by_line.size and every line: Size {
-    every key: Text {
-      index.files(line, key) == (line < by_line.size and by_line[line].key == key)
-    }
-  }
-}
-
-pub fn MatchedTier.new(texts: [Text], runs: Runs, patterns: [(Text, Mark)]) -> MatchedTier {
-  require texts.size == runs.starts.size
-
-  claim result.by_line.size == texts.size
-  claim every line, start in runs.starts {
-    result.by_line[line] == matched_for(texts[start], patterns)
-  }
-
-  var by_line = List<Matched>(), index = Index<Text>.new()
-  for line, start in runs.starts {
-    invariant by_line.size == line and is_index_of(index, by_line)
-    invariant every done in 0..line {
-      by_line[done] == matched_for(texts[runs.starts[done]], patterns)
-    }
-
-    heading = if start < line { by_line[start] } else { match_heading(texts[line], patterns) }
-    index.push(heading.key)
-    by_line.push(heading)
-  }
-
-  MatchedTier { by_line, index }
-}
-
-// Whether these are just the keys of the headings that the lines in a span have.
-pub spec fn MatchedTier.are_keys_in(self, keys: Set<Text>, span: Span) -> Bool {
-  span.end <= @by_line.size
-    and not keys.has("")
-    and (every line in span.first..span.end {
-      @by_line[line].key == "" or keys.has(@by_line[line].key)
-    })
-    and every key in keys {
-      any line in span.first..span.end { @by_line[line].key == key }
-    }
-}
-
-fn MatchedTier.keys_in(self, span: Span) -> Set<Text> {
-  require span.end <= @by_line.size
-
-  claim @are_keys_in(result, span)
-
-  var keys = Set<Text>()
-  for line in span.first..span.end {
-    if not @by_line[line].key.is_empty() { keys.add(@by_line[line].key) }
-  }
-
-  keys
-}
-
-// The keys in each section of a tier. Sections that have the same keys share a number.
-pub data Sections {
-  // By the line where the section's mark is.
-  numbers: Map<Size, Size>,
-  keys: List<Set<Text>>,
-}
-
-pub spec fn MatchedTier.has_sections(self, sections: Sections, starts: [Size], done: Int) -> Bool {
-  done <= starts.size == @by_line.size and every end in 0..done {
-    if @by_line[end].mark is some(:section(_)) {
-      sections.numbers.get(end) is some(number)
-        and starts[end] <= end
-        and number < sections.keys.size
-        and @are_keys_in(sections.keys[number], Span { first: starts[end], end })
-    }
-  }
-}
-
-// allow(slow-guard): it goes through the lines anyway.
-pub fn MatchedTier.sections(self, starts: [Size]) -> Sections {
-  require starts.size == @by_line.size and every end, start in starts { start <= end }
-
-  claim @has_sections(result, starts, starts.size)
-
-  var sections = Sections { numbers: Map(), keys: [] }, known = Map<List<Text>, Size>()
-  for end, heading in @by_line {
-    invariant @has_sections(sections, starts, end)
-    invariant every listed, number in known {
-      number < sections.keys.size
-        and every key: Text { sections.keys[number].has(key) == listed.has(key) }
-    }
-
-    if heading.mark is not some(:section(_)) { continue }
-    span = Span { first: starts[end], end }
-    keys = @keys_in(span)
-    listed = keys.keys().sorted()
-    prove every key: Text { keys.has(key) == listed.has(key) }
-    number = known.get_or_insert(listed, sections.keys.size)
-    if number == sections.keys.size { sections.keys.push(keys) }
-    prove @are_keys_in(sections.keys[number], span)
-    sections.numbers[end] = number
-  }
-
-  sections
-}
-
-// Returns the lines in a span that have one of the keys.
-pub fn MatchedTier.having_any(self, keys: Set<Text>, span: Span) -> List<Size> {
-  claim is_increasing(result) and every line in result { span.has(line) }
-  claim every line, heading in @by_line {
-    if span.has(line) and keys.has(heading.key) { result.has(line) }
-  }
-
-  var lines = List<Size>()
-  for key in keys {
-    invariant every a in 0..lines.size {
-      every b in 0..a { lines[a] != lines[b] }
-    }
-
-    invariant every line in lines {
-      span.has(line) and line < @by_line.size and not _rest.has(@by_line[line].key)
-    }
-
-    invariant every line, heading in @by_line {
-      if span.has(line) and keys.has(heading.key) and not _rest.has(heading.key) { lines.has(line) }
-    }
-
-    lines.extend(@index.having(key, span))
-  }
-
-  lines.sort()
-  lines
-}
-
-// Returns, for each line, the one after the last marked line before it, or else where its parent
-// starts.
-pub fn MatchedTier.section_starts(self, parent: Runs) -> List<Size> {
-  require parent.starts.size == @by_line.size
-
-  claim result.size == @by_line.size and @are_section_starts(result, parent)
-
-  var starts = List<Size>()
-  for line, parent_start in parent.starts {
-    invariant starts.size == line and @are_section_starts(starts, parent)
-
-    is_first = parent_start == line or @by_line[line - 1].mark is not none
-    starts.push(if is_first { line } else { starts[line - 1] })
-  }
-
-  starts
-}
-
-pub spec fn MatchedTier.are_section_starts(self, starts: [Size], parent: Runs) -> Bool {
-  starts.size <= parent.starts.size == @by_line.size and every line, start in starts {
-    parent.starts[line] <= start <= line
-      and (start == parent.starts[line] or @by_line[start - 1].mark is not none)
-      and every between in start..line { @by_line[between].mark is none }
-  }
 }

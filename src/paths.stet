@@ -1,7 +1,8 @@
 // Finds the lines that have the same headings from one tier down, ignoring case.
 import ./ambiguity { number_paths }
 import ./index { Index }
-import ./label { MatchedTier }
+import ./matched { MatchedTier }
+import ./scope
 import ./span { Span }
 
 pub type Paths {
@@ -30,24 +31,30 @@ spec fn is_index_of(index: Index<Size>, numbers: [Size]) -> Bool {
   }
 }
 
+// Whether they list just what the tiers' own headings do, from this one down.
+pub spec fn Paths.are_of(self, tiers: [MatchedTier], depth: Size, line_count: Size) -> Bool {
+  @numbers.size == line_count and every span: Span {
+    every line in 0..line_count { @lists(span, line) == scope.lists(tiers, depth, span, line) }
+  }
+}
+
 // The spans are those that `original` will be asked about.
 // allow(slow-guard): it goes through the tiers and the spans anyway.
 pub fn Paths.new(tiers: [MatchedTier], depth: Size, line_count: Size, spans: Set<Span>) -> Paths {
   require depth <= tiers.size and tiers.all(tier => tier.by_line.size == line_count)
   require spans.all(span => span.end <= line_count)
 
-  claim result.numbers.size == line_count
-  claim every a in 0..line_count {
-    every b in 0..line_count {
-      (result.numbers[a] == result.numbers[b]) == every inner in depth..tiers.size {
-        tiers[inner].by_line[a].key == tiers[inner].by_line[b].key
-      }
-    }
-  }
+  claim if depth < tiers.size { result.are_of(tiers, depth, line_count) }
 
   numbers = number_paths(
     List.filled_by(line_count, line => tiers[depth..].map(tier => tier.by_line[line].key))
   )
+  prove every a in 0..line_count {
+    every b in 0..line_count {
+      (numbers[a] == numbers[b]) == scope.have_same_keys(tiers, depth, a, b)
+    }
+  }
+
   var index = Index<Size>.new()
   for line, number in numbers {
     invariant is_index_of(index, numbers[..line])
@@ -144,6 +151,8 @@ pub fn Paths.listed_by(self, span: Span, range: Span) -> List<Size> {
 pub fn Paths.count_listed_by(self, span: Span, range: Span) -> i128 {
   require span.end <= @numbers.size
 
+  // It adds at most 2^56 sizes, each of at most 2^56. That's why it's an i128, and why a caller's
+  // arithmetic on it can't overflow.
   claim 0 <= result <= 1 << 112
 
   numbers_in(@numbers, span).sum(number => i128(@index.having(number, range).size))
