@@ -265,7 +265,7 @@ pub fn inspect(cells: [List<Text>], plan: Layout) -> Table fails LayoutError {
     unmarked = kinds.of_lines(cells, plan)
     down = Band.read(cells, :row, plan.heading_columns, unmarked, plan.continuations)
     across = Band.read(cells, :column, plan.heading_rows, unmarked, plan.continuations)
-    rules.follows_marks(result, plan, down, across, unmarked)
+    rules.follows_marks(result, plan, down, across)
   }
 
   // No record is lost to an unlabeled total that has nothing to add up.
@@ -290,15 +290,16 @@ pub fn inspect(cells: [List<Text>], plan: Layout) -> Table fails LayoutError {
     rules.reports_bad_subtotals(result.problems, result.subtotals)
   }
 
-  var lines = kinds.of_lines(cells, plan)
+  lines = kinds.of_lines(cells, plan)
   step = layout.rounding_step(plan.figures)
   rows = Band.read(cells, :row, plan.heading_columns, lines, plan.continuations)
   columns = Band.read(cells, :column, plan.heading_rows, lines, plan.continuations)
   strays = stray_indents(cells, plan, lines, rows.texts)
-  spec (left, top, before) = (rows, columns, lines)
-  row_covers = cover.mark_subtotals(rows, plan.subtotal_rows, edit lines.rows)
-  column_covers = cover.mark_subtotals(columns, plan.subtotal_columns, edit lines.columns)
-  account = kinds.account_for(cells, lines)
+  spec (left, top) = (rows, columns)
+  row_covers = Covers.find(rows, plan.subtotal_rows)
+  column_covers = Covers.find(columns, plan.subtotal_columns)
+  marked = kinds.Kinds { rows: row_covers.kinds, columns: column_covers.kinds }
+  account = kinds.account_for(cells, marked)
   subtotals = if account.subtotals.is_empty() {
     List<Subtotal>()  // This saves parsing the numbers.
   } else {
@@ -322,7 +323,7 @@ pub fn inspect(cells: [List<Text>], plan: Layout) -> Table fails LayoutError {
     + bad_subtotals(subtotals)
   proof stay_reported(in_rows, problems, records, left.headings, :row, plan.heading_columns)
   proof stay_reported(in_columns, problems, records, top.headings, :column, plan.heading_rows)
-  proof strays_stay_reported(of_strays, problems, cells, plan, before, left.texts)
+  proof strays_stay_reported(of_strays, problems, cells, plan, lines, left.texts)
   found = Table {
     records,
     subtotals,
@@ -334,18 +335,18 @@ pub fn inspect(cells: [List<Text>], plan: Layout) -> Table fails LayoutError {
   }
 
   proof panels_stay_reported(of_panels, found, plan.heading_columns)
-  proof headings_are_in_one_tier(found, cells, plan, before)
+  proof headings_are_in_one_tier(found, cells, plan, lines)
   proof headings_are_carried_on(
-    left.headings, cells, :row, plan.heading_columns, before, plan.continuations,
+    left.headings, cells, :row, plan.heading_columns, lines, plan.continuations,
   )
   proof headings_are_carried_on(
-    top.headings, cells, :column, plan.heading_rows, before, plan.continuations,
+    top.headings, cells, :column, plan.heading_rows, lines, plan.continuations,
   )
-  proof panels_have_no_figures(found, cells, plan, before)
-  proof marks_are_followed(found, plan, left, top, row_covers, column_covers, before, lines)
-  proof unlabeled_totals_have_parts(found, plan, left, top, before)
+  proof panels_have_no_figures(found, cells, plan, lines)
+  proof marks_are_followed(found, plan, left, top, row_covers, column_covers, marked)
+  proof unlabeled_totals_have_parts(found, plan, left, top)
   proof no_record_is_marked(found, plan, left, top)
-  proof covered_cells_are_data(found, plan, left, top, row_covers, column_covers, before, lines)
+  proof covered_cells_are_data(found, plan, left, top, row_covers, column_covers, marked)
   found
 }
 

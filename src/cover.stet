@@ -8,6 +8,8 @@ import ./search { Found, find_lines }
 import ./span { is_increasing }
 
 pub type Covers {
+  // What each line is for, now that some are subtotals.
+  pub readonly kinds: List<Kind>,
   pub readonly found: Found,
   // The marks that found no line.
   pub readonly unused: List<Mark>,
@@ -34,49 +36,38 @@ pub fn Covers.original(self, line: Size) -> Size {
 }
 
 // Whether just the marked lines of data became subtotals, each with the lines that it covers.
-pub spec fn Covers.are_right(
-  self,
-  band: Band,
-  marks: [Mark],
-  before: [Kind],
-  after: [Kind],
-) -> Bool {
-  after.size == before.size == band.over.size
-    and (every line, kind in before {
-      is_marked = kind is :data and is_total(band, marks, line)
-      @found.lines.has(line) == is_marked
-        and after[line] == if is_marked { Kind.subtotal } else { kind }
+pub spec fn Covers.are_right(self, band: Band, marks: [Mark]) -> Bool {
+  @kinds.size == band.kinds.size
+    and (every line, kind in band.kinds {
+      is_subtotal = kind is :data and is_total(band, marks, line)
+      @found.lines.has(line) == is_subtotal
+        and @kinds[line] == if is_subtotal { Kind.subtotal } else { kind }
     })
-    and every total, covered in @found.lines {
-      are_covered(covered.value, total, band, marks, before)
-    }
+    and every total, covered in @found.lines { are_covered(covered.value, total, band, marks) }
 }
 
-// Changes the kind of each marked line to :subtotal.
 // allow(slow-guard): it goes through the marks anyway.
-pub fn mark_subtotals(band: Band, marks: [Mark], edit kinds: List<Kind>) -> Covers {
-  require kinds == band.kinds
+pub fn Covers.find(band: Band, marks: [Mark]) -> Covers {
   require marks.all(mark => if mark is :fixed(fixed) {
-    fixed.first <= fixed.last < kinds.size
+    fixed.first <= fixed.last < band.over.size
   } else {
     true
   })
 
-  claim result.are_right(band, marks, old kinds, kinds)
+  claim result.are_right(band, marks)
 
   // Nothing is counted twice, whether directly or by way of another subtotal.
   claim every _, covered in result.found.lines {
-    is_increasing(covered.value) and are_data(covered.value, kinds)
+    is_increasing(covered.value) and are_data(covered.value, result.kinds)
   }
 
-  if marks.is_empty() {
-    return Covers { found: Found { lines: Map(), originals: Map() }, unused: [] }
-  }
-
+  var kinds = copy band.kinds
+  if marks.is_empty() { return Covers { kinds, found: Found {}, unused: [] } }
   tiers = match_tiers(band, marks)
   (scopes, unused) = scopes_of(band, marks, tiers)
   for total, _ in scopes { kinds[total] = :subtotal }
-  Covers { found: find_lines(scopes, tiers, kinds), unused }
+  found = find_lines(scopes, tiers, kinds)
+  Covers { kinds, found, unused }
 }
 
 pub spec fn are_data(lines: [Size], kinds: [Kind]) -> Bool {

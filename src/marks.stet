@@ -193,19 +193,12 @@ pub spec fn repeats_mark(band: Band, marks: [Mark], depth: Int, line: Int) -> Bo
     }
 }
 
-// Whether these are the lines that a cell on a line covers, in order and once each. The kinds are
-// those from before any line was marked.
-pub spec fn are_covered(
-  lines: [Size],
-  total: Size,
-  band: Band,
-  marks: [Mark],
-  kinds: [Kind],
-) -> Bool {
+// Whether these are the lines that a cell on a line covers, in order and once each.
+pub spec fn are_covered(lines: [Size], total: Size, band: Band, marks: [Mark]) -> Bool {
   if not is_total(band, marks, total) { return lines == [total] }
   is_increasing(lines)
-    and (every line in lines { line < kinds.size })
-    and every line, kind in kinds {
+    and (every line in lines { line < band.kinds.size })
+    and every line, kind in band.kinds {
       lines.has(line)
         == (kind is :data
           and not is_total(band, marks, line)

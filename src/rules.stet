@@ -271,20 +271,12 @@ pub spec fn lists_panel(problems: [Problem], column: Size, row: Size) -> Bool {
 }
 
 // The subtotals are the cells on marked lines, and each covers just what its marks say.
-pub spec fn follows_marks(
-  found: Table,
-  plan: Layout,
-  rows: Band,
-  columns: Band,
-  lines: Kinds,
-) -> Bool {
+pub spec fn follows_marks(found: Table, plan: Layout, rows: Band, columns: Band) -> Bool {
   (every record in found.records { not is_on_a_total(record.at, plan, rows, columns) })
     and every total in found.subtotals {
       is_on_a_total(total.cell.at, plan, rows, columns)
-        and are_covered(total.rows.value, total.cell.at.row, rows, plan.subtotal_rows, lines.rows)
-        and are_covered(
-          total.columns.value, total.cell.at.column, columns, plan.subtotal_columns, lines.columns,
-        )
+        and are_covered(total.rows.value, total.cell.at.row, rows, plan.subtotal_rows)
+        and are_covered(total.columns.value, total.cell.at.column, columns, plan.subtotal_columns)
     }
 }
 

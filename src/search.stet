@@ -10,9 +10,9 @@ import ./span { Span, is_increasing }
 
 pub data Found {
   // For each line of subtotals, the lines that it covers, in order.
-  lines: Map<Size, Frozen<List<Size>>>,
+  lines: Map<Size, Frozen<List<Size>>> = Map(),
   // For a line that has the same scope as an earlier one, the first of those.
-  originals: Map<Size, Size>,
+  originals: Map<Size, Size> = Map(),
 }
 
 pub spec fn Found.repeats_originals(self) -> Bool {
@@ -99,7 +99,7 @@ fn Search.find_each(self, scopes: Map<Size, Scope>) -> Found {
 
   claim result.is_for(scopes, @tiers, @kinds) and result.repeats_originals()
 
-  var found = Found { lines: Map(), originals: Map() }, first_with = Map<Scope, Size>()
+  var found = Found {}, first_with = Map<Scope, Size>()
   var unlisted = Map<Scope, List<Size>>()
   for total, scope in scopes {
     invariant found.repeats_originals()

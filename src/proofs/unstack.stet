@@ -107,12 +107,12 @@ proof fn marks_are_followed(
   columns: Band,
   down: Covers,
   across: Covers,
-  before: kinds.Kinds,
   after: kinds.Kinds,
 ) {
-  require is_unmarked(before)
-  require down.are_right(rows, plan.subtotal_rows, before.rows, after.rows)
-  require across.are_right(columns, plan.subtotal_columns, before.columns, after.columns)
+  require not rows.kinds.has(:subtotal), not columns.kinds.has(:subtotal)
+  require after.rows == down.kinds, after.columns == across.kinds
+  require down.are_right(rows, plan.subtotal_rows)
+  require across.are_right(columns, plan.subtotal_columns)
   require every record in found.records { has_role(record.at, :data, after) }
   require every total in found.subtotals {
     has_role(total.cell.at, :subtotal, after)
@@ -120,18 +120,11 @@ proof fn marks_are_followed(
       and across.gives(total.cell.at.column, total.columns.value)
   }
 
-  claim rules.follows_marks(found, plan, rows, columns, before)
+  claim rules.follows_marks(found, plan, rows, columns)
 }
 
-proof fn unlabeled_totals_have_parts(
-  found: Table,
-  plan: Layout,
-  rows: Band,
-  columns: Band,
-  lines: kinds.Kinds,
-) {
-  require rows.kinds == lines.rows and columns.kinds == lines.columns
-  require rules.follows_marks(found, plan, rows, columns, lines)
+proof fn unlabeled_totals_have_parts(found: Table, plan: Layout, rows: Band, columns: Band) {
+  require rules.follows_marks(found, plan, rows, columns)
   claim rules.unlabeled_totals_cover_data(found, plan, rows, columns)
 
   prove every total in found.subtotals {
@@ -145,7 +138,7 @@ proof fn unlabeled_totals_have_parts(
 }
 
 proof fn line_has_a_part(covered: [Size], total: Size, side: Band, given: [Mark]) {
-  require marks.are_covered(covered, total, side, given, side.kinds)
+  require marks.are_covered(covered, total, side, given)
   claim covered.size > 0 or marks.is_declared(side, given, total)
 
   if marks.is_declared(side, given, total) { return }
@@ -198,13 +191,13 @@ proof fn covered_cells_are_data(
   columns: Band,
   down: Covers,
   across: Covers,
-  before: kinds.Kinds,
   after: kinds.Kinds,
 ) {
-  require is_unmarked(before)
-  require down.are_right(rows, plan.subtotal_rows, before.rows, after.rows)
-  require across.are_right(columns, plan.subtotal_columns, before.columns, after.columns)
-  require rules.follows_marks(found, plan, rows, columns, before)
+  require not rows.kinds.has(:subtotal), not columns.kinds.has(:subtotal)
+  require after.rows == down.kinds, after.columns == across.kinds
+  require down.are_right(rows, plan.subtotal_rows)
+  require across.are_right(columns, plan.subtotal_columns)
+  require rules.follows_marks(found, plan, rows, columns)
   require every cell in found.notes { has_role(cell.at, :note, after) }
   require every cell in found.heading_cells { has_role(cell.at, :heading, after) }
   require every total in found.subtotals { has_role(total.cell.at, :subtotal, after) }
