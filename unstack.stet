@@ -19,6 +19,8 @@ import ./src/kinds
 import ./src/layout
 import ./src/rules
 import ./src/sharing
+import ./src/side { Side }
+import ./src/strays { is_stray, stray_rows }
 
 pub type Layout = layout.Layout
 pub type Tier = layout.Tier
@@ -194,24 +196,13 @@ pub fn inspect(cells: [List<Text>], plan: Layout) -> Table fails LayoutError {
 
   // Each heading reaches as far as it should, and never past the edge of one above it.
   claim if succeeds {
-    heading.are_right(
-      result.row_headings,
-      cells,
-      :row,
-      plan.heading_columns,
-      kinds.of_lines(cells, plan),
-      plan.continuations,
-    )
+    heading.are_right(result.row_headings, Side.of_rows(cells, plan, kinds.of_lines(cells, plan)))
   }
 
   claim if succeeds {
     heading.are_right(
       result.column_headings,
-      cells,
-      :column,
-      plan.heading_rows,
-      kinds.of_lines(cells, plan),
-      plan.continuations,
+      Side.of_columns(cells, plan, kinds.of_lines(cells, plan)),
     )
   }
 
@@ -249,8 +240,8 @@ pub fn inspect(cells: [List<Text>], plan: Layout) -> Table fails LayoutError {
   // The headings whose indents fit no tier are reported, and no others are.
   claim if succeeds {
     unmarked = kinds.of_lines(cells, plan)
-    down = Band.read(cells, :row, plan.heading_columns, unmarked, plan.continuations)
-    rules.reports_strays(result.problems, cells, plan, unmarked, down.texts)
+    down = Band.read(Side.of_rows(cells, plan, unmarked))
+    rules.reports_strays(result.problems, down, plan.subtotal_rows)
   }
 
   // So are the panels that reach no record or subtotal.
@@ -263,16 +254,16 @@ pub fn inspect(cells: [List<Text>], plan: Layout) -> Table fails LayoutError {
   // A marked cell is a subtotal, and covers just the lines of data that its marks say.
   claim if succeeds {
     unmarked = kinds.of_lines(cells, plan)
-    down = Band.read(cells, :row, plan.heading_columns, unmarked, plan.continuations)
-    across = Band.read(cells, :column, plan.heading_rows, unmarked, plan.continuations)
+    down = Band.read(Side.of_rows(cells, plan, unmarked))
+    across = Band.read(Side.of_columns(cells, plan, unmarked))
     rules.follows_marks(result, plan, down, across)
   }
 
   // No record is lost to an unlabeled total that has nothing to add up.
   claim if succeeds {
     unmarked = kinds.of_lines(cells, plan)
-    down = Band.read(cells, :row, plan.heading_columns, unmarked, plan.continuations)
-    across = Band.read(cells, :column, plan.heading_rows, unmarked, plan.continuations)
+    down = Band.read(Side.of_rows(cells, plan, unmarked))
+    across = Band.read(Side.of_columns(cells, plan, unmarked))
     rules.unlabeled_totals_cover_data(result, plan, down, across)
   }
 
@@ -292,9 +283,9 @@ pub fn inspect(cells: [List<Text>], plan: Layout) -> Table fails LayoutError {
 
   lines = kinds.of_lines(cells, plan)
   step = layout.rounding_step(plan.figures)
-  rows = Band.read(cells, :row, plan.heading_columns, lines, plan.continuations)
-  columns = Band.read(cells, :column, plan.heading_rows, lines, plan.continuations)
-  strays = stray_indents(cells, plan, lines, rows.texts)
+  rows = Band.read(Side.of_rows(cells, plan, lines))
+  columns = Band.read(Side.of_columns(cells, plan, lines))
+  indents = stray_indents(rows, plan.subtotal_rows)
   spec (left, top) = (rows, columns)
   row_covers = Covers.find(rows, plan.subtotal_rows)
   column_covers = Covers.find(columns, plan.subtotal_columns)
@@ -312,10 +303,10 @@ pub fn inspect(cells: [List<Text>], plan: Layout) -> Table fails LayoutError {
   panels = empty_panels(plan.heading_columns, rows, records, subtotals)
   early_rows = missing_headings(records, rows, :row, plan.heading_columns)
   early_columns = missing_headings(records, columns, :column, plan.heading_rows)
-  spec (in_rows, in_columns, of_strays, of_panels) = (early_rows, early_columns, strays, panels)
+  spec (in_rows, in_columns, of_strays, of_panels) = (early_rows, early_columns, indents, panels)
   problems = row_covers.unused.map(mark => Problem.unused_mark(:row, mark))
     + column_covers.unused.map(mark => Problem.unused_mark(:column, mark))
-    + strays
+    + indents
     + panels
     + early_rows
     + early_columns
@@ -323,7 +314,7 @@ pub fn inspect(cells: [List<Text>], plan: Layout) -> Table fails LayoutError {
     + bad_subtotals(subtotals)
   proof stay_reported(in_rows, problems, records, left.headings, :row, plan.heading_columns)
   proof stay_reported(in_columns, problems, records, top.headings, :column, plan.heading_rows)
-  proof strays_stay_reported(of_strays, problems, cells, plan, lines, left.texts)
+  proof strays_stay_reported(of_strays, problems, left, plan.subtotal_rows)
   found = Table {
     records,
     subtotals,
@@ -335,14 +326,10 @@ pub fn inspect(cells: [List<Text>], plan: Layout) -> Table fails LayoutError {
   }
 
   proof panels_stay_reported(of_panels, found, plan.heading_columns)
-  proof headings_are_in_one_tier(found, cells, plan, lines)
-  proof headings_are_carried_on(
-    left.headings, cells, :row, plan.heading_columns, lines, plan.continuations,
-  )
-  proof headings_are_carried_on(
-    top.headings, cells, :column, plan.heading_rows, lines, plan.continuations,
-  )
-  proof panels_have_no_figures(found, cells, plan, lines)
+  proof headings_are_in_one_tier(found, plan, left.side)
+  proof headings_are_carried_on(left.headings, left.side)
+  proof headings_are_carried_on(top.headings, top.side)
+  proof panels_have_no_figures(found, plan, left.side)
   proof marks_are_followed(found, plan, left, top, row_covers, column_covers, marked)
   proof unlabeled_totals_have_parts(found, plan, left, top)
   proof no_record_is_marked(found, plan, left, top)
@@ -419,29 +406,21 @@ fn audit_all(cells: [Record], down: Covers, across: Covers, auditor: Auditor) ->
   subtotals
 }
 
-fn stray_indents(
-  cells: [List<Text>],
-  plan: Layout,
-  lines: kinds.Kinds,
-  texts: [List<Text>],
-) -> List<Problem> {
-  proved require lines.rows.size == cells.size and lines.columns.size == grid.width(cells)
-  proved require texts.size == plan.heading_columns.size
-  proved require every in_tier in texts { in_tier.size == cells.size }
+fn stray_indents(rows: Band, marks: [Mark]) -> List<Problem> {
+  proved require rows.over.size == rows.side.cells.size
+  proved require rows.side.lines.columns.size == grid.width(rows.side.cells)
 
-  claim rules.reports_strays(result, cells, plan, lines, texts)
+  claim rules.reports_strays(result, rows, marks)
   claim every problem in result { problem is :stray_indent(_, _) }
 
   var problems = List<Problem>()
-  for column in 0..lines.columns.size {
+  for column in 0..rows.side.lines.columns.size {
     invariant every at: Position {
-      if at.column < column and sharing.is_stray(cells, plan, lines, texts, at) {
-        rules.lists_stray(problems, at)
-      }
+      if at.column < column and is_stray(rows, marks, at) { rules.lists_stray(problems, at) }
     }
 
-    rows = sharing.stray_rows(cells, plan, lines, texts, column)
-    if not rows.is_empty() { problems.push(:stray_indent(column, rows)) }
+    listed = stray_rows(rows, marks, column)
+    if not listed.is_empty() { problems.push(:stray_indent(column, listed)) }
   }
 
   problems
@@ -449,21 +428,21 @@ fn stray_indents(
 
 fn empty_panels(
   tiers: [Tier],
-  side: Band,
+  band: Band,
   records: [Record],
   subtotals: [Subtotal],
 ) -> List<Problem> {
-  proved require every heading in side.headings { heading.first <= heading.last < side.over.size }
-  proved require every record in records { record.at.row < side.over.size }
-  proved require every total in subtotals { total.cell.at.row < side.over.size }
+  proved require every heading in band.headings { heading.first <= heading.last < band.over.size }
+  proved require every record in records { record.at.row < band.over.size }
+  proved require every total in subtotals { total.cell.at.row < band.over.size }
 
-  claim rules.reports_empty_panels(result, tiers, side.headings, records, subtotals)
+  claim rules.reports_empty_panels(result, tiers, band.headings, records, subtotals)
   claim every problem in result { problem is :empty_panel(_, _) }
 
   var problems = List<Problem>()
   for tier in tiers {
     if not tier.holds_panels { continue }
-    rows = empty_panel_rows(tier, side, records, subtotals)
+    rows = empty_panel_rows(tier, band, records, subtotals)
     if not rows.is_empty() { problems.push(:empty_panel(tier.at, rows)) }
   }
 
@@ -473,21 +452,21 @@ fn empty_panels(
 // Returns the first row of each heading in a tier that reaches no record or subtotal.
 fn empty_panel_rows(
   tier: Tier,
-  side: Band,
+  band: Band,
   records: [Record],
   subtotals: [Subtotal],
 ) -> List<Size> {
-  proved require every heading in side.headings { heading.first <= heading.last < side.over.size }
-  proved require every record in records { record.at.row < side.over.size }
-  proved require every total in subtotals { total.cell.at.row < side.over.size }
+  proved require every heading in band.headings { heading.first <= heading.last < band.over.size }
+  proved require every record in records { record.at.row < band.over.size }
+  proved require every total in subtotals { total.cell.at.row < band.over.size }
 
   claim every row: Size {
-    result.has(row) == rules.heads_nothing(tier, row, side.headings, records, subtotals)
+    result.has(row) == rules.heads_nothing(tier, row, band.headings, records, subtotals)
   }
 
-  is_used = rows_with_figures(side.over.size, records, subtotals)
+  is_used = rows_with_figures(band.over.size, records, subtotals)
   var rows = List<Size>()
-  for heading in side.headings {
+  for heading in band.headings {
     if heading.tier != tier.name { continue }
     is_empty = not is_used[heading.first..=heading.last].has(true)
 
@@ -519,22 +498,22 @@ fn rows_with_figures(row_count: Size, records: [Record], subtotals: [Subtotal]) 
 
 fn missing_headings(
   records: [Record],
-  side: Band,
+  band: Band,
   direction: Direction,
   tiers: [Tier],
 ) -> List<Problem> {
-  proved require side.texts.size == tiers.size
-  proved require every record in records { direction.line_of(record.at) < side.over.size }
+  proved require band.side.tiers == tiers
+  proved require every record in records { direction.line_of(record.at) < band.over.size }
   proved require every a in records {
     every b in records {
-      side.runs_match_headings(tiers, direction.line_of(a.at), direction.line_of(b.at))
+      band.runs_match_headings(direction.line_of(a.at), direction.line_of(b.at))
     }
   }
 
-  claim rules.reports_missing_headings(result, records, side.headings, direction, tiers)
+  claim rules.reports_missing_headings(result, records, band.headings, direction, tiers)
   claim every problem in result { problem is :missing_heading(_, own, _) and own == direction }
 
-  var has_record = List.filled(side.over.size, false)
+  var has_record = List.filled(band.over.size, false)
   for index, record in records {
     invariant every line, is_used in has_record {
       is_used == any done in records[..index] { direction.line_of(done.at) == line }
@@ -548,16 +527,16 @@ fn missing_headings(
     // The tiers that are done have all of their lines listed.
     invariant every done in 0..depth {
       every line: Size {
-        if rules.misses_heading(line, done, records, side.headings, direction, tiers) {
+        if rules.misses_heading(line, done, records, band.headings, direction, tiers) {
           rules.lists_line(problems, tiers[done].name, direction, line)
         }
       }
     }
 
     if tier.may_start_late { continue }
-    lines = side.early_lines(depth, has_record)
+    lines = band.early_lines(depth, has_record)
     prove every line: Size {
-      lines.has(line) == rules.misses_heading(line, depth, records, side.headings, direction, tiers)
+      lines.has(line) == rules.misses_heading(line, depth, records, band.headings, direction, tiers)
     }
 
     if not lines.is_empty() { problems.push(:missing_heading(tier.name, direction, lines)) }

@@ -6,16 +6,16 @@ import ./continuation { Continuations, heading_after }
 import ./grid { indent, text_at, tidy }
 import ./heading {
   Heading, are_in_order, are_nested, are_written, is_text_for, is_reached, last_headings,
-  miss_no_text, none_stops_short, position, share_parents, written_on,
+  miss_no_text, none_stops_short, share_parents, written_on,
 }
-import ./kinds { Kind, Kinds }
-import ./layout { Direction, Tier, can_share, have_own_names }
+import ./kinds { Kind }
+import ./layout { Tier, can_share, have_own_names }
 import ./reach { Runs, are_levels }
 import ./sharing { is_panel, tier_for }
+import ./side { Side }
 
 pub type Band {
-  // What each line is for, before any is marked as a subtotal.
-  pub readonly kinds: List<Kind>,
+  pub readonly side: Side,
   // For each tier, what's written on each line, or the heading that this carries on.
   pub readonly texts: List<List<Text>>,
   // The runs of the whole table and then of each tier, so a tier's index finds its parent's.
@@ -25,12 +25,13 @@ pub type Band {
   // For each line, the headings that reach it, from the outermost in.
   pub readonly over: List<List<Frozen<Heading>>>,
 }
-  claim are_levels(@levels, @over.size, @texts) and @kinds.size == @over.size
+  claim are_levels(@levels, @over.size, @texts)
+  claim @side.kinds().size == @over.size and @side.tiers.size == @texts.size
 
 // Whether the runs and the headings agree about what each line's text is.
-pub spec fn Band.has_texts_of_its_headings(self, tiers: [Tier]) -> Bool {
+pub spec fn Band.has_texts_of_its_headings(self) -> Bool {
   every heading in @headings {
-    depth = heading.value.depth(tiers)
+    depth = heading.value.depth(@side.tiers)
     0 <= depth < @texts.size
       and heading.last < @over.size
       and every line in heading.first..heading.last + 1 {
@@ -40,11 +41,11 @@ pub spec fn Band.has_texts_of_its_headings(self, tiers: [Tier]) -> Bool {
 }
 
 // Whether they agree about where one line has headings, and whether a later one has its parents.
-pub spec fn Band.runs_match_headings(self, tiers: [Tier], line: Size, other: Size) -> Bool {
+pub spec fn Band.runs_match_headings(self, line: Size, other: Size) -> Bool {
   line < @over.size and other < @over.size and every depth in 0..@texts.size {
-    is_reached(@headings, tiers, depth, line) == @is_headed(depth, line)
+    is_reached(@headings, @side.tiers, depth, line) == @is_headed(depth, line)
       and if line < other {
-        share_parents(@headings, tiers, depth, line, other)
+        share_parents(@headings, @side.tiers, depth, line, other)
           == (@levels[depth].starts[line] == @levels[depth].starts[other])
       }
   }
@@ -52,65 +53,48 @@ pub spec fn Band.runs_match_headings(self, tiers: [Tier], line: Size, other: Siz
 
 // Reads the headings of a grid's rows, or those of its columns.
 // allow(slow-guard): there are only a few tiers.
-pub fn Band.read(
-  cells: [List<Text>],
-  direction: Direction,
-  tiers: [Tier],
-  lines: Kinds,
-  continuations: [Text],
-) -> Band {
-  require every a in 0..tiers.size {
-    every b in 0..a { tiers[a].name != tiers[b].name }
+pub fn Band.read(take side: Side) -> Band {
+  require every a in 0..side.tiers.size {
+    every b in 0..a { side.tiers[a].name != side.tiers[b].name }
   }
 
-  require if direction is :row {
-    lines.rows.size == cells.size
+  require if side.direction is :row {
+    side.lines.rows.size == side.cells.size
   } else {
-    tiers.all(tier => tier.at < cells.size)
+    side.tiers.all(tier => tier.at < side.cells.size)
   }
 
-  claim result.over.size == lines.of(direction).size and result.texts.size == tiers.size
-  claim result.kinds == lines.of(direction)
+  claim identical(result.side, old side)
   claim every line, reaching in result.over {
     reaching == result.headings.filter(heading => heading.value.reaches(line))
   }
 
-  claim if can_share(tiers) {
+  claim if can_share(side.tiers) {
     every depth, in_tier in result.texts {
-      every line, text in in_tier {
-        is_text_for(text, cells, direction, tiers, depth, line, lines, continuations)
-      }
+      every line, text in in_tier { is_text_for(text, side, depth, line) }
     }
   }
 
-  claim result.has_texts_of_its_headings(tiers)
-  claim every a in 0..lines.of(direction).size {
-    every b in 0..lines.of(direction).size {
-      if lines.of(direction)[a] is :data and lines.of(direction)[b] is :data {
-        result.runs_match_headings(tiers, a, b)
-      }
+  claim result.has_texts_of_its_headings()
+  claim every a in 0..side.kinds().size {
+    every b in 0..side.kinds().size {
+      if side.kinds()[a] is :data and side.kinds()[b] is :data { result.runs_match_headings(a, b) }
     }
   }
 
-  claim if can_share(tiers) {
-    are_written(result.headings, cells, direction, tiers, lines, continuations)
-  }
+  claim if can_share(side.tiers) { are_written(result.headings, side) }
+  claim are_nested(result.headings, side.tiers)
+  claim if can_share(side.tiers) { miss_no_text(result.headings, side) }
+  claim none_stops_short(result.headings, side.tiers, side.kinds())
 
-  claim are_nested(result.headings, tiers)
-  claim if can_share(tiers) {
-    miss_no_text(result.headings, cells, direction, tiers, lines, continuations)
-  }
-
-  claim none_stops_short(result.headings, tiers, lines.of(direction))
-
-  kinds = lines.of(direction)
-  texts = texts_of(cells, direction, tiers, lines, Continuations.new(continuations))
-  levels = reach.nest(kinds.size, texts)
-  headings = headings_of(direction, tiers, texts, levels, kinds)
-  proof reaches_are_nested(headings, direction, tiers, texts, levels, kinds)
-  proof reaches_are_whole(headings, direction, tiers, texts, levels, kinds)
-  proof reaches_are_runs(headings, direction, tiers, texts, levels, kinds)
-  Band { kinds, texts, levels, headings, over: spread(headings, kinds.size) }
+  texts = texts_of(side)
+  levels = reach.nest(side.kinds().size, texts)
+  headings = headings_of(side, texts, levels)
+  proof reaches_are_nested(headings, side, texts, levels)
+  proof reaches_are_whole(headings, side, texts, levels)
+  proof reaches_are_runs(headings, side, texts, levels)
+  over = spread(headings, side.kinds().size)
+  Band { side, texts, levels, headings, over }
 }
 
 pub fn Band.is_headed(self, depth: Size, line: Size) -> Bool {
@@ -184,61 +168,32 @@ pub fn Band.early_lines(self, depth: Size, counted: [Bool]) -> List<Size> {
 // Puts a heading's text in place of each cell that carries it on. That's then one heading written
 // again, which reaches on as far as its parent lets it. The tiers are read together, since a cell's
 // tier may depend on the last heading in another.
-fn texts_of(
-  cells: [List<Text>],
-  direction: Direction,
-  tiers: [Tier],
-  lines: Kinds,
-  continuations: Continuations,
-) -> List<List<Text>> {
-  proved require are_in_grid(cells, direction, tiers, lines)
+fn texts_of(side: Side) -> List<List<Text>> {
+  proved require side.is_in_grid()
 
-  spec kinds = lines.of(direction)
-  spec listed = continuations.listed
-  claim result.size == tiers.size
+  spec kinds = side.kinds()
+  claim result.size == side.tiers.size
   claim every in_tier in result { in_tier.size == kinds.size and are_on_data(in_tier, kinds) }
-  claim if can_share(tiers) {
+  claim if can_share(side.tiers) {
     every depth, in_tier in result {
-      every line, text in in_tier {
-        is_text_for(text, cells, direction, tiers, depth, line, lines, listed)
-      }
+      every line, text in in_tier { is_text_for(text, side, depth, line) }
     }
   }
 
-  var texts = List.filled(tiers.size, List<Text>()), last = List.filled(tiers.size, Text(""))
-  for line in 0..lines.of(direction).size {
+  var texts = List.filled(side.tiers.size, List<Text>())
+  var last = List.filled(side.tiers.size, Text(""))
+  for line in 0..side.kinds().size {
     invariant every in_tier in texts { in_tier.size == line and are_on_data(in_tier, kinds) }
-    invariant if can_share(tiers) {
-      last == last_headings(cells, direction, tiers, line, lines, listed)
-        and every depth, in_tier in texts {
-          every done, text in in_tier {
-            is_text_for(text, cells, direction, tiers, depth, done, lines, listed)
-          }
-        }
+    invariant if can_share(side.tiers) {
+      last == last_headings(side, line) and every depth, in_tier in texts {
+        every done, text in in_tier { is_text_for(text, side, depth, done) }
+      }
     }
 
-    add_line(
-      texts_on(cells, direction, tiers, line, lines, last, continuations),
-      edit texts,
-      edit last,
-      continuations,
-    )
+    add_line(texts_on(side, line, last), edit texts, edit last, side.continuations)
   }
 
   texts
-}
-
-spec fn are_in_grid(
-  cells: [List<Text>],
-  direction: Direction,
-  tiers: [Tier],
-  lines: Kinds,
-) -> Bool {
-  if direction is :row {
-    lines.rows.size == cells.size
-  } else {
-    every tier in tiers { tier.at < cells.size }
-  }
 }
 
 spec fn are_on_data(in_tier: [Text], kinds: [Kind]) -> Bool {
@@ -247,32 +202,22 @@ spec fn are_on_data(in_tier: [Text], kinds: [Kind]) -> Bool {
 }
 
 // Returns what's written for a line in each tier.
-fn texts_on(
-  cells: [List<Text>],
-  direction: Direction,
-  tiers: [Tier],
-  line: Size,
-  lines: Kinds,
-  last: [Text],
-  continuations: Continuations,
-) -> List<Text> {
-  proved require are_in_grid(cells, direction, tiers, lines)
-  proved require line < lines.of(direction).size and last.size == tiers.size
+fn texts_on(side: Side, line: Size, last: [Text]) -> List<Text> {
+  proved require side.is_in_grid()
+  proved require line < side.kinds().size and last.size == side.tiers.size
 
-  claim result.size == tiers.size
-  claim every text in result { text.is_empty() or lines.of(direction)[line] is :data }
-  claim if can_share(tiers) {
-    every depth, text in result {
-      text == written_on(cells, direction, tiers, depth, line, lines, last, continuations.listed)
-    }
+  claim result.size == side.tiers.size
+  claim every text in result { text.is_empty() or side.kinds()[line] is :data }
+  claim if can_share(side.tiers) {
+    every depth, text in result { text == written_on(side, depth, line, last) }
   }
 
-  List.filled_by(tiers.size, depth => {
-    if lines.of(direction)[line] is not :data { return Text("") }
-    at = position(direction, tiers[depth], line)
-    text = text_at(cells, at.row, at.column)
-    is_a_panel = is_panel(cells, at, tiers, lines, last, continuations)
-    owner = tier_for(tiers, tiers[depth].at, indent(text), is_a_panel)
+  List.filled_by(side.tiers.size, depth => {
+    if side.kinds()[line] is not :data { return Text("") }
+    at = side.position(side.tiers[depth], line)
+    text = text_at(side.cells, at.row, at.column)
+    is_a_panel = is_panel(side, at, last)
+    owner = tier_for(side.tiers, side.tiers[depth].at, indent(text), is_a_panel)
     if owner == depth { tidy(text) } else { Text("") }
   })
 }
@@ -300,77 +245,65 @@ fn add_line(
   }
 }
 
-fn headings_of(
-  direction: Direction,
-  tiers: [Tier],
-  texts: [List<Text>],
-  levels: [Runs],
-  kinds: [Kind],
-) -> List<Frozen<Heading>> {
-  proved require are_sound(tiers, texts, levels, kinds)
+fn headings_of(side: Side, texts: [List<Text>], levels: [Runs]) -> List<Frozen<Heading>> {
+  proved require are_sound(side, texts, levels)
 
-  claim are_runs(result, direction, tiers, texts, levels, kinds)
-  claim are_in_order(result, tiers)
-  claim every depth, tier in tiers {
-    every line in 0..kinds.size {
+  claim are_runs(result, side, texts, levels)
+  claim are_in_order(result, side.tiers)
+  claim every depth, tier in side.tiers {
+    every line in 0..side.kinds().size {
       has_heading(result, tier, texts[depth], levels[depth + 1], line)
     }
   }
 
   var headings = List<Frozen<Heading>>()
-  for depth, tier in tiers {
-    invariant every heading in headings { heading.value.depth(tiers) < depth }
+  for depth, tier in side.tiers {
+    invariant every heading in headings { heading.value.depth(side.tiers) < depth }
 
-    headings.append(headings_in(direction, tier, texts[depth], levels[depth + 1], kinds))
+    headings.append(headings_in(side, tier, texts[depth], levels[depth + 1]))
   }
 
   headings
 }
 
-fn headings_in(
-  direction: Direction,
-  tier: Tier,
-  texts: [Text],
-  runs: Runs,
-  kinds: [Kind],
-) -> List<Frozen<Heading>> {
-  proved require texts.size == runs.starts.size == kinds.size
-  proved require every line, text in texts { text.is_empty() or kinds[line] is :data }
+fn headings_in(side: Side, tier: Tier, texts: [Text], runs: Runs) -> List<Frozen<Heading>> {
+  proved require texts.size == runs.starts.size == side.kinds().size
+  proved require every line, text in texts { text.is_empty() or side.kinds()[line] is :data }
 
   claim every heading in result {
     heading.tier == tier.name
-      and heading.at == position(direction, tier, heading.first)
-      and is_run(heading.value, texts, runs, kinds)
+      and heading.at == side.position(tier, heading.first)
+      and is_run(heading.value, texts, runs, side.kinds())
   }
 
   claim every index, later in result {
     every earlier in result[..index] { earlier.last < later.first }
   }
 
-  claim every line in 0..kinds.size { has_heading(result, tier, texts, runs, line) }
+  claim every line in 0..side.kinds().size { has_heading(result, tier, texts, runs, line) }
 
   var headings = List<Frozen<Heading>>()
   for first, text in texts {
     invariant every heading in headings {
       heading.first < first
         and heading.tier == tier.name
-        and heading.at == position(direction, tier, heading.first)
-        and is_run(heading.value, texts, runs, kinds)
+        and heading.at == side.position(tier, heading.first)
+        and is_run(heading.value, texts, runs, side.kinds())
     }
 
     if text.is_empty() or runs.starts[first] != first { continue }
 
     // A run may end with spacers and notes, which aren't part of the heading's reach.
     var last = runs.last_of(first)
-    while kinds[last] is not :data {
-      invariant every line in last + 1..kinds.size {
-        runs.starts[line] != first or kinds[line] is not :data
+    while side.kinds()[last] is not :data {
+      invariant every line in last + 1..side.kinds().size {
+        runs.starts[line] != first or side.kinds()[line] is not :data
       }
 
       last -= 1
     }
 
-    at = position(direction, tier, first)
+    at = side.position(tier, first)
     headings.push(Frozen.of(Heading { tier: tier.name, text, at, first, last }))
   }
 

@@ -37,8 +37,8 @@ pub fn Covers.original(self, line: Size) -> Size {
 
 // Whether just the marked lines of data became subtotals, each with the lines that it covers.
 pub spec fn Covers.are_right(self, band: Band, marks: [Mark]) -> Bool {
-  @kinds.size == band.kinds.size
-    and (every line, kind in band.kinds {
+  @kinds.size == band.side.kinds().size
+    and (every line, kind in band.side.kinds() {
       is_subtotal = kind is :data and is_total(band, marks, line)
       @found.lines.has(line) == is_subtotal
         and @kinds[line] == if is_subtotal { Kind.subtotal } else { kind }
@@ -61,7 +61,7 @@ pub fn Covers.find(band: Band, marks: [Mark]) -> Covers {
     is_increasing(covered.value) and are_data(covered.value, result.kinds)
   }
 
-  var kinds = copy band.kinds
+  var kinds = copy band.side.kinds()
   if marks.is_empty() { return Covers { kinds, found: Found {}, unused: [] } }
   tiers = match_tiers(band, marks)
   (scopes, unused) = scopes_of(band, marks, tiers)

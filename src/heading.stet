@@ -1,9 +1,10 @@
 // A heading, and the rules that the headings along one side of a grid keep.
 import ./continuation { carries_on, heading_after }
 import ./grid { Position, indent_at, tidied_at }
-import ./kinds { Kind, Kinds }
-import ./layout { Direction, Tier }
+import ./kinds { Kind }
+import ./layout { Tier }
 import ./sharing { reads_as_panel, takes }
+import ./side { Side }
 
 pub data Heading {
   tier: Text,
@@ -27,14 +28,6 @@ pub fn names(headings: [Frozen<Heading>]) -> List<Name> {
 
 pub spec fn names_of(headings: [Frozen<Heading>]) -> [Name] {
   headings.map(heading => Name { tier: heading.tier, text: heading.text })
-}
-
-// Returns where a tier has its cell for a line.
-pub fn position(direction: Direction, tier: Tier, line: Size) -> Position {
-  match direction {
-    :row => Position { row: line, column: tier.at }
-    :column => Position { row: tier.at, column: line }
-  }
 }
 
 pub spec fn Heading.reaches(self, line: Int) -> Bool { @first <= line <= @last }
@@ -65,112 +58,66 @@ pub spec fn share_parents(
 
 // What's written for a line in a tier. That's nothing unless it's a line of data, or if the heading
 // there belongs to another tier. `last` has the text of each tier's last heading before the line.
-pub spec fn written_on(
-  cells: [List<Text>],
-  direction: Direction,
-  tiers: [Tier],
-  depth: Int,
-  line: Int,
-  lines: Kinds,
-  last: [Text],
-  continuations: [Text],
-) -> Text {
+pub spec fn written_on(side: Side, depth: Int, line: Int, last: [Text]) -> Text {
   opaque
-  kinds = lines.of(direction)
-  if depth < 0 or depth >= tiers.size or line < 0 or line >= kinds.size { return "" }
-  at = position(direction, tiers[depth], line)
-  is_a_panel = reads_as_panel(cells, at, tiers, lines, last, continuations)
-  if kinds[line] is not :data or not takes(tiers, depth, indent_at(cells, at), is_a_panel) {
+  kinds = side.kinds()
+  if depth < 0 or depth >= side.tiers.size or line < 0 or line >= kinds.size { return "" }
+  at = side.position(side.tiers[depth], line)
+  is_a_panel = reads_as_panel(side, at, last)
+  if kinds[line] is not :data
+      or not takes(side.tiers, depth, indent_at(side.cells, at), is_a_panel) {
     return ""
   }
 
-  tidied_at(cells, at)
+  tidied_at(side.cells, at)
 }
 
 // The text of each tier's last heading before a line, which is empty if it has had none.
-pub spec fn last_headings(
-  cells: [List<Text>],
-  direction: Direction,
-  tiers: [Tier],
-  line: Int,
-  lines: Kinds,
-  continuations: [Text],
-) -> [Text] {
+pub spec fn last_headings(side: Side, line: Int) -> [Text] {
   decreases line
 
-  claim result.size == tiers.size
+  claim result.size == side.tiers.size
 
-  if line <= 0 { return tiers.map(_ => Text("")) }
-  last = last_headings(cells, direction, tiers, line - 1, lines, continuations)
-  range_list(0, tiers.size).map(depth => {
-    text = written_on(cells, direction, tiers, depth, line - 1, lines, last, continuations)
-    heading_after(last[depth], text, continuations)
+  if line <= 0 { return side.tiers.map(_ => Text("")) }
+  last = last_headings(side, line - 1)
+  range_list(0, side.tiers.size).map(depth => {
+    text = written_on(side, depth, line - 1, last)
+    heading_after(last[depth], text, side.continuations.listed)
   })
 }
 
 // A line's text in a tier is what's written there, or the heading that this carries on.
-pub spec fn is_text_for(
-  text: Str,
-  cells: [List<Text>],
-  direction: Direction,
-  tiers: [Tier],
-  depth: Int,
-  line: Size,
-  lines: Kinds,
-  continuations: [Text],
-) -> Bool {
+pub spec fn is_text_for(text: Str, side: Side, depth: Int, line: Size) -> Bool {
   claim if result {
-    last = last_headings(cells, direction, tiers, line, lines, continuations)
-    written = written_on(cells, direction, tiers, depth, line, lines, last, continuations)
+    last = last_headings(side, line)
+    written = written_on(side, depth, line, last)
     (text == "") == (written == "")
-      and (text == written or carries_on(written, text, continuations))
+      and (text == written or carries_on(written, text, side.continuations.listed))
   }
 
-  if depth < 0 or depth >= tiers.size or line >= lines.of(direction).size { return false }
-  last = last_headings(cells, direction, tiers, line, lines, continuations)
-  written = written_on(cells, direction, tiers, depth, line, lines, last, continuations)
-  text == if written == "" { written } else { heading_after(last[depth], written, continuations) }
+  if depth < 0 or depth >= side.tiers.size or line >= side.kinds().size { return false }
+  last = last_headings(side, line)
+  written = written_on(side, depth, line, last)
+  if written == "" { return text == "" }
+  text == heading_after(last[depth], written, side.continuations.listed)
 }
 
-pub spec fn are_right(
-  headings: [Frozen<Heading>],
-  cells: [List<Text>],
-  direction: Direction,
-  tiers: [Tier],
-  lines: Kinds,
-  continuations: [Text],
-) -> Bool {
-  are_written(headings, cells, direction, tiers, lines, continuations)
-    and are_nested(headings, tiers)
-    and miss_no_text(headings, cells, direction, tiers, lines, continuations)
-    and none_stops_short(headings, tiers, lines.of(direction))
+pub spec fn are_right(headings: [Frozen<Heading>], side: Side) -> Bool {
+  are_written(headings, side)
+    and are_nested(headings, side.tiers)
+    and miss_no_text(headings, side)
+    and none_stops_short(headings, side.tiers, side.kinds())
 }
 
 // Each heading is a text in one of the tiers, and its reach runs from there to a line of data.
-pub spec fn are_written(
-  headings: [Frozen<Heading>],
-  cells: [List<Text>],
-  direction: Direction,
-  tiers: [Tier],
-  lines: Kinds,
-  continuations: [Text],
-) -> Bool {
-  kinds = lines.of(direction)
+pub spec fn are_written(headings: [Frozen<Heading>], side: Side) -> Bool {
+  kinds = side.kinds()
   every heading in headings {
-    heading.value.depth(tiers) >= 0
-      and heading.at == position(direction, tiers[heading.value.depth(tiers)], heading.first)
+    heading.value.depth(side.tiers) >= 0
+      and heading.at == side.position(side.tiers[heading.value.depth(side.tiers)], heading.first)
       and heading.first <= heading.last < kinds.size
       and not heading.text.is_empty()
-      and is_text_for(
-        heading.text,
-        cells,
-        direction,
-        tiers,
-        heading.value.depth(tiers),
-        heading.first,
-        lines,
-        continuations,
-      )
+      and is_text_for(heading.text, side, heading.value.depth(side.tiers), heading.first)
       and kinds[heading.last] is :data
   }
 }
@@ -199,24 +146,14 @@ pub spec fn are_in_order(headings: [Frozen<Heading>], tiers: [Tier]) -> Bool {
 }
 
 // A line of data with a text of its own is reached by a heading that says the same.
-pub spec fn miss_no_text(
-  headings: [Frozen<Heading>],
-  cells: [List<Text>],
-  direction: Direction,
-  tiers: [Tier],
-  lines: Kinds,
-  continuations: [Text],
-) -> Bool {
-  every depth, tier in tiers {
-    every line in 0..lines.of(direction).size {
-      is_text_for("", cells, direction, tiers, depth, line, lines, continuations)
-        or any heading in headings {
-          heading.tier == tier.name
-            and heading.value.reaches(line)
-            and is_text_for(
-              heading.text, cells, direction, tiers, depth, line, lines, continuations,
-            )
-        }
+pub spec fn miss_no_text(headings: [Frozen<Heading>], side: Side) -> Bool {
+  every depth, tier in side.tiers {
+    every line in 0..side.kinds().size {
+      is_text_for("", side, depth, line) or any heading in headings {
+        heading.tier == tier.name
+          and heading.value.reaches(line)
+          and is_text_for(heading.text, side, depth, line)
+      }
     }
   }
 }

@@ -37,17 +37,18 @@ internal fn scopes_of(
   proved require are_matched(tiers, band, marks) and fixed_marks_fit(marks, band)
 
   claim every line: Size {
-    result.0.has(line) == (band.kinds.get(line) is some(:data) and is_total(band, marks, line))
+    result.0.has(line)
+      == (band.side.kinds().get(line) is some(:data) and is_total(band, marks, line))
   }
 
   claim every total, scope in result.0 { is_scope_of(scope, total, band, marks, tiers) }
 
   marker = Marker.new(band, marks, tiers)
   var scopes = Map<Size, Scope>(), used = Set<Mark>()
-  for line, kind in band.kinds {
+  for line, kind in band.side.kinds() {
     invariant every total, scope in scopes { is_scope_of(scope, total, band, marks, tiers) }
     invariant every at: Size {
-      scopes.has(at) == (at < line and band.kinds[at] is :data and is_total(band, marks, at))
+      scopes.has(at) == (at < line and band.side.kinds()[at] is :data and is_total(band, marks, at))
     }
 
     if kind is :data and marker.scope(line, edit used) is some(scope) { scopes[line] = scope }
@@ -131,7 +132,7 @@ fn children_in(
   claim are_children(result, band, marks, band.over.size)
 
   var lines = List<Size>()
-  for line, kind in band.kinds {
+  for line, kind in band.side.kinds() {
     invariant are_children(lines, band, marks, line)
 
     is_labeled = tiers.any(tier => tier.by_line[line].mark is not none)

@@ -45,7 +45,7 @@ pub spec fn has_marked_heading(band: Band, marks: [Mark], line: Int) -> Bool {
 
 // Whether a line can be a child of an unlabeled total. It needn't have figures.
 pub spec fn can_be_child(band: Band, marks: [Mark], line: Int) -> Bool {
-  band.kinds.get(line) == Kind.data and not is_declared(band, marks, line)
+  band.side.kinds().get(line) == Kind.data and not is_declared(band, marks, line)
 }
 
 // Whether :unlabeled finds a line: its last heading is in this tier, and has children further on.
@@ -197,8 +197,8 @@ pub spec fn repeats_mark(band: Band, marks: [Mark], depth: Int, line: Int) -> Bo
 pub spec fn are_covered(lines: [Size], total: Size, band: Band, marks: [Mark]) -> Bool {
   if not is_total(band, marks, total) { return lines == [total] }
   is_increasing(lines)
-    and (every line in lines { line < band.kinds.size })
-    and every line, kind in band.kinds {
+    and (every line in lines { line < band.side.kinds().size })
+    and every line, kind in band.side.kinds() {
       lines.has(line)
         == (kind is :data
           and not is_total(band, marks, line)

@@ -7,12 +7,12 @@ import ./continuation { carries_on, repeats }
 import ./figure { Figure }
 import ./grid { Cell, Position, is_filled, tidied, tidied_at, trim }
 import ./heading { Heading, is_reached, names_of, share_parents }
-import ./kinds { Kinds, is_note, is_on_tier }
+import ./kinds { is_note, is_on_tier }
 import ./label { matched_for, patterns_for }
 import ./layout { Direction, Layout, Mark, Tier, is_fixed, is_tier }
 import ./marks { are_covered, is_declared, is_total }
-import ./sharing { is_stray }
 import ./span { is_increasing }
+import ./strays { is_stray }
 
 // Notes are where the layout puts them, headings are on its tiers, and the rest is in the body.
 pub spec fn sorts_cells(found: Table, cells: [List<Text>], plan: Layout) -> Bool {
@@ -191,21 +191,15 @@ pub spec fn has_figures(found: Table, row: Int) -> Bool {
 }
 
 // Each heading with a stray indent is in a problem for its column, and no other cell is.
-pub spec fn reports_strays(
-  problems: [Problem],
-  cells: [List<Text>],
-  plan: Layout,
-  lines: Kinds,
-  texts: [List<Text>],
-) -> Bool {
+pub spec fn reports_strays(problems: [Problem], rows: Band, marks: [Mark]) -> Bool {
   (every at: Position {
-    if is_stray(cells, plan, lines, texts, at) { lists_stray(problems, at) }
+    if is_stray(rows, marks, at) { lists_stray(problems, at) }
   })
     and every problem in problems {
-      if problem is :stray_indent(column, rows) {
-        rows.size > 0 and is_increasing(rows) and every row in rows {
-          is_stray(cells, plan, lines, texts, Position { row, column })
-        }
+      if problem is :stray_indent(column, listed) {
+        listed.size > 0
+          and is_increasing(listed)
+          and every row in listed { is_stray(rows, marks, Position { row, column }) }
       }
     }
 }

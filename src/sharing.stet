@@ -1,54 +1,39 @@
 // Says which tier each heading belongs to, where several tiers share a column.
-import ./continuation { Continuations, carries_on, repeats }
+import ./continuation { carries_on, repeats }
 import ./grid { Position, indent_at, is_blank, is_filled, text_at, tidied_at, tidy }
-import ./kinds { Kind, Kinds }
-import ./label { matched_for, match_heading, patterns_for, patterns_of }
-import ./layout { Layout, Mark, Tier, can_share }
-import ./span { is_increasing }
+import ./kinds { Kind }
+import ./layout { Tier, can_share }
+import ./side { Side }
 
 // Whether a cell is a panel. `last` has the text of each tier's last heading before its row.
-pub spec fn reads_as_panel(
-  cells: [List<Text>],
-  at: Position,
-  tiers: [Tier],
-  lines: Kinds,
-  last: [Text],
-  continuations: [Text],
-) -> Bool {
+pub spec fn reads_as_panel(side: Side, at: Position, last: [Text]) -> Bool {
   opaque
-  (any tier in tiers { tier.at == at.column and tier.holds_panels })
-    and not has_body_cell(cells, lines, at.row)
-    and not resumes(cells, at, tiers, last, continuations)
+  (any tier in side.tiers { tier.at == at.column and tier.holds_panels })
+    and not has_body_cell(side, at.row)
+    and not resumes(side, at, last)
 }
 
-// Whether a row has anything in a column of data. The kinds are those from before any line was
-// marked, so subtotals count too.
-pub spec fn has_body_cell(cells: [List<Text>], lines: Kinds, row: Size) -> Bool {
-  any column in 0..lines.columns.size {
-    lines.columns[column] is :data and is_filled(cells, Position { row, column })
+// Whether a row has anything in a column of data. No line is marked yet, so subtotals count too.
+pub spec fn has_body_cell(side: Side, row: Size) -> Bool {
+  any column in 0..side.lines.columns.size {
+    side.lines.columns[column] is :data and is_filled(side.cells, Position { row, column })
   }
 }
 
 // Whether a cell repeats the last heading of the tier that it would have with figures, and doesn't
 // carry on the last panel.
-pub spec fn resumes(
-  cells: [List<Text>],
-  at: Position,
-  tiers: [Tier],
-  last: [Text],
-  continuations: [Text],
-) -> Bool {
+pub spec fn resumes(side: Side, at: Position, last: [Text]) -> Bool {
   opaque
-  text = tidied_at(cells, at)
-  last.size == tiers.size
-    and (any depth in 0..tiers.size {
-      tiers[depth].at == at.column
-        and takes(tiers, depth, indent_at(cells, at), false)
-        and repeats(text, last[depth], continuations)
+  text = tidied_at(side.cells, at)
+  last.size == side.tiers.size
+    and (any depth in 0..side.tiers.size {
+      side.tiers[depth].at == at.column
+        and takes(side.tiers, depth, indent_at(side.cells, at), false)
+        and repeats(text, last[depth], side.continuations.listed)
     })
-    and every depth, tier in tiers {
+    and every depth, tier in side.tiers {
       if tier.at == at.column and tier.holds_panels {
-        not carries_on(text, last[depth], continuations)
+        not carries_on(text, last[depth], side.continuations.listed)
       }
     }
 }
@@ -80,49 +65,32 @@ pub spec fn exceeds(tier: Tier, indent: Int) -> Bool {
   tier.indent is some(own) and own.most() < indent
 }
 
-pub fn is_panel(
-  cells: [List<Text>],
-  at: Position,
-  tiers: [Tier],
-  lines: Kinds,
-  last: [Text],
-  continuations: Continuations,
-) -> Bool {
-  require at.row < cells.size and last.size == tiers.size
+pub fn is_panel(side: Side, at: Position, last: [Text]) -> Bool {
+  require at.row < side.cells.size and last.size == side.tiers.size
 
-  claim if can_share(tiers) {
-    result == reads_as_panel(cells, at, tiers, lines, last, continuations.listed)
-  }
+  claim if can_share(side.tiers) { result == reads_as_panel(side, at, last) }
 
-  panels = tiers.find_where(tier => tier.at == at.column and tier.holds_panels) else return false
-  for column, text in cells[at.row] {
-    if lines.columns.get(column) == Kind.data and not is_blank(text) { return false }
+  panels =
+    side.tiers.find_where(tier => tier.at == at.column and tier.holds_panels) else return false
+  for column, text in side.cells[at.row] {
+    if side.lines.columns.get(column) == Kind.data and not is_blank(text) { return false }
   }
 
   // After a page break, each parent is repeated on a row with no figures.
-  not is_resumed(cells, at, tiers, panels, last, continuations)
+  not is_resumed(side, at, panels, last)
 }
 
-fn is_resumed(
-  cells: [List<Text>],
-  at: Position,
-  tiers: [Tier],
-  panels: Size,
-  last: [Text],
-  continuations: Continuations,
-) -> Bool {
-  proved require at.row < cells.size and panels < last.size == tiers.size
-  proved require tiers[panels].at == at.column and tiers[panels].holds_panels
+fn is_resumed(side: Side, at: Position, panels: Size, last: [Text]) -> Bool {
+  proved require at.row < side.cells.size and panels < last.size == side.tiers.size
+  proved require side.tiers[panels].at == at.column and side.tiers[panels].holds_panels
 
-  claim if can_share(tiers) {
-    result == resumes(cells, at, tiers, last, continuations.listed)
-  }
+  claim if can_share(side.tiers) { result == resumes(side, at, last) }
 
-  written = text_at(cells, at.row, at.column)
+  written = text_at(side.cells, at.row, at.column)
   (text, indent) = (tidy(written), grid.indent(written))
-  tier_for(tiers, at.column, indent, false) is some(inner)
-    and continuations.is_repeated(text, last[inner])
-    and not continuations.is_carried(text, last[panels])
+  tier_for(side.tiers, at.column, indent, false) is some(inner)
+    and side.continuations.is_repeated(text, last[inner])
+    and not side.continuations.is_carried(text, last[panels])
 }
 
 // Returns the depth of the one tier in a column that takes a heading.
@@ -141,120 +109,4 @@ pub fn tier_for(tiers: [Tier], column: Size, indent: Size, is_a_panel: Bool) -> 
   tiers.find_last_where(tier => {
     tier.at == column and tier.indent is some(own) and own.least() <= indent
   }) else tiers.find_where(tier => tier.at == column and not tier.holds_panels)
-}
-
-// Whether a cell is a heading whose indent fits none of those in its column. Accounts indent their
-// totals further, so one that fits a subtotal's label, or carries on one that does, doesn't count.
-// The texts are those of each tier of row headings.
-pub spec fn is_stray(
-  cells: [List<Text>],
-  plan: Layout,
-  lines: Kinds,
-  texts: [List<Text>],
-  at: Position,
-) -> Bool {
-  is_filled(cells, at)
-    and lines.rows.get(at.row) == Kind.data
-    and (any tier in plan.heading_columns { tier.at == at.column and tier.indent is not none })
-    and not is_among_panels(texts, plan.heading_columns, at)
-    and not fits_a_tier(plan.heading_columns, at.column, indent_at(cells, at))
-    and not fits_a_label(texts, plan.heading_columns, at, patterns_for(plan.subtotal_rows))
-}
-
-// Whether a cell's text is in its column's tier of panels.
-pub spec fn is_among_panels(texts: [List<Text>], tiers: [Tier], at: Position) -> Bool {
-  any depth in 0..tiers.size {
-    tiers[depth].at == at.column
-      and tiers[depth].holds_panels
-      and texts.get(depth) is some(in_tier)
-      and in_tier.get(at.row) is some(text)
-      and text != ""
-  }
-}
-
-// Whether a cell's text, in whichever of its column's tiers has it, marks a subtotal.
-pub spec fn fits_a_label(
-  texts: [List<Text>],
-  tiers: [Tier],
-  at: Position,
-  patterns: [(Text, Mark)],
-) -> Bool {
-  any depth in 0..tiers.size {
-    tiers[depth].at == at.column
-      and texts.get(depth) is some(in_tier)
-      and in_tier.get(at.row) is some(text)
-      and text != ""
-      and matched_for(text, patterns).mark is not none
-  }
-}
-
-fn is_in_panels(texts: [List<Text>], tiers: [Tier], at: Position) -> Bool {
-  proved require texts.size == tiers.size and every in_tier in texts { at.row < in_tier.size }
-
-  claim result == is_among_panels(texts, tiers, at)
-
-  for depth, tier in tiers {
-    if tier.at == at.column and tier.holds_panels and texts[depth][at.row] != "" { return true }
-  }
-
-  false
-}
-
-fn heads_a_total(
-  texts: [List<Text>],
-  tiers: [Tier],
-  at: Position,
-  patterns: [(Text, Mark)],
-) -> Bool {
-  proved require texts.size == tiers.size and every in_tier in texts { at.row < in_tier.size }
-
-  claim result == fits_a_label(texts, tiers, at, patterns)
-
-  for depth, tier in tiers {
-    text = texts[depth][at.row]
-    if tier.at != at.column or text.is_empty() { continue }
-    if match_heading(text, patterns).mark is not none { return true }
-  }
-
-  false
-}
-
-// allow(slow-guard): there are only a few tiers.
-pub fn stray_rows(
-  cells: [List<Text>],
-  plan: Layout,
-  lines: Kinds,
-  texts: [List<Text>],
-  column: Size,
-) -> List<Size> {
-  require lines.rows.size == cells.size and texts.size == plan.heading_columns.size
-  require texts.all(in_tier => in_tier.size == cells.size)
-
-  claim is_increasing(result)
-  claim every row: Size {
-    result.has(row) == is_stray(cells, plan, lines, texts, Position { row, column })
-  }
-
-  tiers = plan.heading_columns
-  if not tiers.any(tier => tier.at == column and tier.indent is not none) { return [] }
-  patterns = patterns_of(plan.subtotal_rows)
-  var rows = List<Size>()
-  for row, kind in lines.rows {
-    invariant every done: Size {
-      rows.has(done)
-        == (done < row and is_stray(cells, plan, lines, texts, Position { row: done, column }))
-    }
-
-    text = text_at(cells, row, column)
-    if kind is not :data or is_blank(text) { continue }
-    if is_in_panels(texts, tiers, Position { row, column }) { continue }
-    indent = grid.indent(text)
-    if tiers.any(tier => tier.at == column and tier.indent is some(own) and own.has(indent)) {
-      continue
-    }
-
-    if not heads_a_total(texts, tiers, Position { row, column }, patterns) { rows.push(row) }
-  }
-
-  rows
 }

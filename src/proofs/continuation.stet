@@ -2,49 +2,24 @@
 
 part of unstack
 
-proof fn headings_are_carried_on(
-  headings: [Frozen<Heading>],
-  cells: [List<Text>],
-  direction: Direction,
-  tiers: [Tier],
-  lines: kinds.Kinds,
-  continuations: [Text],
-) {
-  require layout.have_own_names(tiers)
-  require heading.are_right(headings, cells, direction, tiers, lines, continuations)
-  claim heading.are_carried_on(headings, cells, continuations)
+proof fn headings_are_carried_on(headings: [Frozen<Heading>], side: Side) {
+  require layout.have_own_names(side.tiers)
+  require heading.are_right(headings, side)
+  claim heading.are_carried_on(headings, side.cells, side.continuations.listed)
 
   prove every index, each in headings {
-    last = heading.last_headings(cells, direction, tiers, each.first, lines, continuations)
-    last[each.value.depth(tiers)] == heading.text_before(headings, index)
+    last = heading.last_headings(side, each.first)
+    last[each.value.depth(side.tiers)] == heading.text_before(headings, index)
   } by {
-    finds_heading_before(
-      index,
-      headings[index].first,
-      headings,
-      cells,
-      direction,
-      tiers,
-      lines,
-      continuations,
-    )
+    finds_heading_before(index, headings[index].first, headings, side)
   }
 }
 
 // Going back from a heading over blanks, the first cell that's met is reached by the one before it.
-proof fn finds_heading_before(
-  index: Int,
-  end: Int,
-  headings: [Frozen<Heading>],
-  cells: [List<Text>],
-  direction: Direction,
-  tiers: [Tier],
-  lines: kinds.Kinds,
-  continuations: [Text],
-) {
-  require layout.have_own_names(tiers), heading.are_in_order(headings, tiers)
-  require heading.are_written(headings, cells, direction, tiers, lines, continuations)
-  require heading.miss_no_text(headings, cells, direction, tiers, lines, continuations)
+proof fn finds_heading_before(index: Int, end: Int, headings: [Frozen<Heading>], side: Side) {
+  require layout.have_own_names(side.tiers), heading.are_in_order(headings, side.tiers)
+  require heading.are_written(headings, side)
+  require heading.miss_no_text(headings, side)
   require 0 <= index < headings.size, 0 <= end <= headings[index].first
   require if index > 0 and headings[index - 1].tier == headings[index].tier {
     headings[index - 1].first < end
@@ -52,14 +27,14 @@ proof fn finds_heading_before(
 
   decreases end
 
-  depth = headings[index].value.depth(tiers)
-  last = heading.last_headings(cells, direction, tiers, end, lines, continuations)
+  depth = headings[index].value.depth(side.tiers)
+  last = heading.last_headings(side, end)
   claim last[depth] == heading.text_before(headings, index)
 
   if end == 0 { return }
   line = end - 1
-  if heading.is_text_for("", cells, direction, tiers, depth, line, lines, continuations) {
-    finds_heading_before(index, line, headings, cells, direction, tiers, lines, continuations)
+  if heading.is_text_for("", side, depth, line) {
+    finds_heading_before(index, line, headings, side)
   } else {
     // A heading reaches that line, and only the one just before can.
     prove index > 0 and headings[index - 1].text == last[depth]

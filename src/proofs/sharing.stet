@@ -42,68 +42,48 @@ proof fn one_tier_takes_it(tiers: [Tier], column: Size, indent: Size, is_a_panel
   }
 }
 
-proof fn headings_are_in_one_tier(
-  found: Table,
-  cells: [List<Text>],
-  plan: Layout,
-  lines: kinds.Kinds,
-) {
-  require layout.can_share(plan.heading_columns), layout.have_own_names(plan.heading_columns)
-  require is_sorted_by(found, cells, lines)
-  require are_on_tiers(lines.rows, plan.heading_rows),
-    are_on_tiers(lines.columns, plan.heading_columns)
-  require heading.are_right(
-    found.row_headings, cells, :row, plan.heading_columns, lines, plan.continuations,
-  )
+proof fn headings_are_in_one_tier(found: Table, plan: Layout, side: Side) {
+  require side.direction is :row, side.continuations.listed == plan.continuations
+  require layout.can_share(side.tiers), layout.have_own_names(side.tiers)
+  require is_sorted_by(found, side.cells, side.lines)
+  require are_on_tiers(side.lines.rows, plan.heading_rows)
+  require are_on_tiers(side.lines.columns, side.tiers)
+  require heading.are_right(found.row_headings, side)
   claim rules.puts_each_in_one_tier(found, plan)
-
-  (tiers, headings) = (plan.heading_columns, found.row_headings)
 
   prove every cell in found.heading_cells {
     if not layout.is_tier(plan.heading_rows, cell.at.row) {
-      rules.is_in_a_tier(cell, headings, plan.continuations)
+      rules.is_in_a_tier(cell, found.row_headings, plan.continuations)
     }
   } by {
-    cell_is_in_a_tier(cell, headings, cells, tiers, lines, plan.continuations)
+    cell_is_in_a_tier(cell, found.row_headings, side)
   }
 }
 
-proof fn cell_is_in_a_tier(
-  cell: Cell,
-  headings: [Frozen<Heading>],
-  cells: [List<Text>],
-  tiers: [Tier],
-  lines: kinds.Kinds,
-  continuations: [Text],
-) {
-  require layout.can_share(tiers),
-    layout.have_own_names(tiers),
-    layout.is_tier(tiers, cell.at.column)
-  require cell.is_from(cells), lines.rows.get(cell.at.row) == kinds.Kind.data
-  require heading.are_written(headings, cells, :row, tiers, lines, continuations)
-  require heading.miss_no_text(headings, cells, :row, tiers, lines, continuations)
-  claim rules.is_in_a_tier(cell, headings, continuations)
+proof fn cell_is_in_a_tier(cell: Cell, headings: [Frozen<Heading>], side: Side) {
+  require side.direction is :row, layout.can_share(side.tiers), layout.have_own_names(side.tiers)
+  require layout.is_tier(side.tiers, cell.at.column)
+  require cell.is_from(side.cells), side.lines.rows.get(cell.at.row) == kinds.Kind.data
+  require heading.are_written(headings, side), heading.miss_no_text(headings, side)
+  claim rules.is_in_a_tier(cell, headings, side.continuations.listed)
 
-  last = heading.last_headings(cells, :row, tiers, cell.at.row, lines, continuations)
-  is_a_panel = sharing.reads_as_panel(cells, cell.at, tiers, lines, last, continuations)
-  one_tier_takes_it(tiers, cell.at.column, grid.indent_at(cells, cell.at), is_a_panel)
+  is_a_panel = sharing.reads_as_panel(side, cell.at, heading.last_headings(side, cell.at.row))
+  one_tier_takes_it(side.tiers, cell.at.column, grid.indent_at(side.cells, cell.at), is_a_panel)
 }
 
-proof fn panels_have_no_figures(
-  found: Table,
-  cells: [List<Text>],
-  plan: Layout,
-  lines: kinds.Kinds,
-) {
-  require layout.can_share(plan.heading_columns), layout.have_own_names(plan.heading_columns)
-  require is_sorted_by(found, cells, lines)
-  require every at: Position { found.times_listed(at) == Int(grid.is_filled(cells, at)) }
-  require heading.are_written(
-    found.row_headings, cells, :row, plan.heading_columns, lines, plan.continuations,
-  )
-  claim rules.finds_panels(found, cells, plan)
+proof fn panels_have_no_figures(found: Table, plan: Layout, side: Side) {
+  require side.direction is :row, side.tiers == plan.heading_columns
+  require side.continuations.listed == plan.continuations
+  require layout.can_share(side.tiers), layout.have_own_names(side.tiers)
+  require is_sorted_by(found, side.cells, side.lines)
+  require every at: Position {
+    found.times_listed(at) == Int(grid.is_filled(side.cells, at))
+  }
+
+  require heading.are_written(found.row_headings, side)
+  claim rules.finds_panels(found, side.cells, plan)
 
   prove every each in found.row_headings {
-    rules.has_figures(found, each.at.row) == sharing.has_body_cell(cells, lines, each.at.row)
+    rules.has_figures(found, each.at.row) == sharing.has_body_cell(side, each.at.row)
   }
 }

@@ -21,8 +21,8 @@ spec fn share_no_tier(rows: Band, columns: Band) -> Bool {
   }
 }
 
-spec fn uses_only(side: Band, tiers: [Tier]) -> Bool {
-  every path in side.over {
+spec fn uses_only(band: Band, tiers: [Tier]) -> Bool {
+  every path in band.over {
     every each in path { each.value.depth(tiers) >= 0 }
   }
 }
@@ -55,27 +55,20 @@ proof fn stay_reported(
   require rules.reports_missing_headings(own, records, headings, direction, tiers)
   require every problem in own { all.has(problem) }
   require every problem in all {
-    if problem is :missing_heading(_, side, _) and side == direction { own.has(problem) }
+    if problem is :missing_heading(_, theirs, _) and theirs == direction { own.has(problem) }
   }
 
   claim rules.reports_missing_headings(all, records, headings, direction, tiers)
 }
 
-proof fn strays_stay_reported(
-  own: [Problem],
-  all: [Problem],
-  cells: [List<Text>],
-  plan: Layout,
-  lines: kinds.Kinds,
-  texts: [List<Text>],
-) {
-  require rules.reports_strays(own, cells, plan, lines, texts)
+proof fn strays_stay_reported(own: [Problem], all: [Problem], rows: Band, given: [Mark]) {
+  require rules.reports_strays(own, rows, given)
   require every problem in own { all.has(problem) }
   require every problem in all {
     if problem is :stray_indent(_, _) { own.has(problem) }
   }
 
-  claim rules.reports_strays(all, cells, plan, lines, texts)
+  claim rules.reports_strays(all, rows, given)
 }
 
 proof fn panels_stay_reported(own: [Problem], found: Table, tiers: [Tier]) {
@@ -109,7 +102,7 @@ proof fn marks_are_followed(
   across: Covers,
   after: kinds.Kinds,
 ) {
-  require not rows.kinds.has(:subtotal), not columns.kinds.has(:subtotal)
+  require not rows.side.kinds().has(:subtotal), not columns.side.kinds().has(:subtotal)
   require after.rows == down.kinds, after.columns == across.kinds
   require down.are_right(rows, plan.subtotal_rows)
   require across.are_right(columns, plan.subtotal_columns)
@@ -137,24 +130,24 @@ proof fn unlabeled_totals_have_parts(found: Table, plan: Layout, rows: Band, col
   }
 }
 
-proof fn line_has_a_part(covered: [Size], total: Size, side: Band, given: [Mark]) {
-  require marks.are_covered(covered, total, side, given)
-  claim covered.size > 0 or marks.is_declared(side, given, total)
+proof fn line_has_a_part(covered: [Size], total: Size, band: Band, given: [Mark]) {
+  require marks.are_covered(covered, total, band, given)
+  claim covered.size > 0 or marks.is_declared(band, given, total)
 
-  if marks.is_declared(side, given, total) { return }
-  depths = range_list(0, side.texts.size)
-  if depths.first_where(depth => marks.is_own_line(side, given, depth, total)) is some(depth) {
+  if marks.is_declared(band, given, total) { return }
+  depths = range_list(0, band.texts.size)
+  if depths.first_where(depth => marks.is_own_line(band, given, depth, total)) is some(depth) {
     // The last child has none of its own, so it's data.
-    last = range_list(0, side.over.size).find_last_where(line => {
-      marks.are_together(side, depth + 1, total, line) and marks.can_be_child(side, given, line)
+    last = range_list(0, band.over.size).find_last_where(line => {
+      marks.are_together(band, depth + 1, total, line) and marks.can_be_child(band, given, line)
     })
 
     prove last is not none
     if last is some(child) {
       prove total < child
-      prove not marks.heading_at(side, given, depth, child).key.is_empty()
-      prove every inner in 0..side.texts.size { not marks.is_own_line(side, given, inner, child) }
-      prove not marks.is_total(side, given, child) and marks.takes_in(side, given, total, child)
+      prove not marks.heading_at(band, given, depth, child).key.is_empty()
+      prove every inner in 0..band.texts.size { not marks.is_own_line(band, given, inner, child) }
+      prove not marks.is_total(band, given, child) and marks.takes_in(band, given, total, child)
       prove covered.has(child)
     }
   }
@@ -162,8 +155,8 @@ proof fn line_has_a_part(covered: [Size], total: Size, side: Band, given: [Mark]
 
 proof fn no_record_is_marked(found: Table, plan: Layout, rows: Band, columns: Band) {
   require found.row_headings == rows.headings and found.column_headings == columns.headings
-  require rows.has_texts_of_its_headings(plan.heading_columns)
-  require columns.has_texts_of_its_headings(plan.heading_rows)
+  require rows.has_texts_of_its_headings()
+  require columns.has_texts_of_its_headings()
   require every record in found.records { not rules.is_on_a_total(record.at, plan, rows, columns) }
   claim rules.has_no_marked_record(found, plan)
 
@@ -172,16 +165,16 @@ proof fn no_record_is_marked(found: Table, plan: Layout, rows: Band, columns: Ba
       and rules.is_plain(record.at.column, columns.headings, plan.subtotal_columns)
   } by {
     // For the record's row.
-    line_is_plain(record.at.row, rows, plan.heading_columns, plan.subtotal_rows)
+    line_is_plain(record.at.row, rows, plan.subtotal_rows)
 
     // The same argument holds for its column.
-    line_is_plain(record.at.column, columns, plan.heading_rows, plan.subtotal_columns)
+    line_is_plain(record.at.column, columns, plan.subtotal_columns)
   }
 }
 
-proof fn line_is_plain(line: Size, side: Band, tiers: [Tier], given: [Mark]) {
-  require side.has_texts_of_its_headings(tiers), not marks.is_total(side, given, line)
-  claim rules.is_plain(line, side.headings, given)
+proof fn line_is_plain(line: Size, band: Band, given: [Mark]) {
+  require band.has_texts_of_its_headings(), not marks.is_total(band, given, line)
+  claim rules.is_plain(line, band.headings, given)
 }
 
 proof fn covered_cells_are_data(
@@ -193,7 +186,7 @@ proof fn covered_cells_are_data(
   across: Covers,
   after: kinds.Kinds,
 ) {
-  require not rows.kinds.has(:subtotal), not columns.kinds.has(:subtotal)
+  require not rows.side.kinds().has(:subtotal), not columns.side.kinds().has(:subtotal)
   require after.rows == down.kinds, after.columns == across.kinds
   require down.are_right(rows, plan.subtotal_rows)
   require across.are_right(columns, plan.subtotal_columns)
