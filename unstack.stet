@@ -6,21 +6,19 @@ pub module
 must not panic
 must terminate
 
-part src/proofs/unstack, src/proofs/sharing, src/proofs/continuation
+part src/records, src/problems
+part src/proofs/unstack, src/proofs/problems, src/proofs/sharing, src/proofs/continuation
 
-import ./src/ambiguity
 import ./src/audit { Auditor, Tally }
 import ./src/band { Band }
 import ./src/cover { Covers }
 import ./src/figure
 import ./src/grid
 import ./src/heading
-import ./src/kinds
+import ./src/kinds { Kinds }
 import ./src/layout
 import ./src/rules
-import ./src/sharing
 import ./src/side { Side }
-import ./src/strays { is_stray, stray_rows }
 
 pub type Layout = layout.Layout
 pub type Tier = layout.Tier
@@ -237,34 +235,23 @@ pub fn inspect(cells: [List<Text>], plan: Layout) -> Table fails LayoutError {
     )
   }
 
-  // The headings whose indents fit no tier are reported, and no others are.
-  claim if succeeds {
-    unmarked = kinds.of_lines(cells, plan)
-    down = Band.read(Side.of_rows(cells, plan, unmarked))
-    rules.reports_strays(result.problems, down, plan.subtotal_rows)
-  }
-
-  // So are the panels that reach no record or subtotal.
+  // The panels that reach no record or subtotal are reported, and no others are.
   claim if succeeds {
     rules.reports_empty_panels(
       result.problems, plan.heading_columns, result.row_headings, result.records, result.subtotals,
     )
   }
 
-  // A marked cell is a subtotal, and covers just the lines of data that its marks say.
+  // A marked cell is a subtotal, and covers just the lines of data that its marks say. No record is
+  // lost to an unlabeled total that has nothing to add up. The headings whose indents fit no tier
+  // are reported, and no others are.
   claim if succeeds {
-    unmarked = kinds.of_lines(cells, plan)
-    down = Band.read(Side.of_rows(cells, plan, unmarked))
-    across = Band.read(Side.of_columns(cells, plan, unmarked))
-    rules.follows_marks(result, plan, down, across)
-  }
-
-  // No record is lost to an unlabeled total that has nothing to add up.
-  claim if succeeds {
-    unmarked = kinds.of_lines(cells, plan)
-    down = Band.read(Side.of_rows(cells, plan, unmarked))
-    across = Band.read(Side.of_columns(cells, plan, unmarked))
-    rules.unlabeled_totals_cover_data(result, plan, down, across)
+    lines = kinds.of_lines(cells, plan)
+    rows = Band.read(Side.of_rows(cells, plan, lines))
+    columns = Band.read(Side.of_columns(cells, plan, lines))
+    rules.follows_marks(result, plan, rows, columns)
+      and rules.unlabeled_totals_cover_data(result, plan, rows, columns)
+      and rules.reports_strays(result.problems, rows, plan.subtotal_rows)
   }
 
   // A subtotal never passes for data, and nothing is counted twice in checking one.
@@ -285,12 +272,9 @@ pub fn inspect(cells: [List<Text>], plan: Layout) -> Table fails LayoutError {
   step = layout.rounding_step(plan.figures)
   rows = Band.read(Side.of_rows(cells, plan, lines))
   columns = Band.read(Side.of_columns(cells, plan, lines))
-  indents = stray_indents(rows, plan.subtotal_rows)
-  spec (left, top) = (rows, columns)
   row_covers = Covers.find(rows, plan.subtotal_rows)
   column_covers = Covers.find(columns, plan.subtotal_columns)
-  marked = kinds.Kinds { rows: row_covers.kinds, columns: column_covers.kinds }
-  account = kinds.account_for(cells, marked)
+  account = kinds.account_for(cells, Kinds { rows: row_covers.kinds, columns: column_covers.kinds })
   subtotals = if account.subtotals.is_empty() {
     List<Subtotal>()  // This saves parsing the numbers.
   } else {
@@ -299,22 +283,8 @@ pub fn inspect(cells: [List<Text>], plan: Layout) -> Table fails LayoutError {
   }
 
   records = records_of(account.data, rows, columns)
-  proof bands_share_no_tier(rows, columns, plan.heading_columns, plan.heading_rows)
-  panels = empty_panels(plan.heading_columns, rows, records, subtotals)
-  early_rows = missing_headings(records, rows, :row, plan.heading_columns)
-  early_columns = missing_headings(records, columns, :column, plan.heading_rows)
-  spec (in_rows, in_columns, of_strays, of_panels) = (early_rows, early_columns, indents, panels)
-  problems = row_covers.unused.map(mark => Problem.unused_mark(:row, mark))
-    + column_covers.unused.map(mark => Problem.unused_mark(:column, mark))
-    + indents
-    + panels
-    + early_rows
-    + early_columns
-    + ambiguities(records, rows, columns)
-    + bad_subtotals(subtotals)
-  proof stay_reported(in_rows, problems, records, left.headings, :row, plan.heading_columns)
-  proof stay_reported(in_columns, problems, records, top.headings, :column, plan.heading_rows)
-  proof strays_stay_reported(of_strays, problems, left, plan.subtotal_rows)
+  problems = problems_in(records, subtotals, plan, rows, columns, row_covers, column_covers)
+  spec steps = Steps { rows, columns, row_covers, column_covers }
   found = Table {
     records,
     subtotals,
@@ -325,258 +295,6 @@ pub fn inspect(cells: [List<Text>], plan: Layout) -> Table fails LayoutError {
     problems,
   }
 
-  proof panels_stay_reported(of_panels, found, plan.heading_columns)
-  proof headings_are_in_one_tier(found, plan, left.side)
-  proof headings_are_carried_on(left.headings, left.side)
-  proof headings_are_carried_on(top.headings, top.side)
-  proof panels_have_no_figures(found, plan, left.side)
-  proof marks_are_followed(found, plan, left, top, row_covers, column_covers, marked)
-  proof unlabeled_totals_have_parts(found, plan, left, top)
-  proof no_record_is_marked(found, plan, left, top)
-  proof covered_cells_are_data(found, plan, left, top, row_covers, column_covers, marked)
+  proof keeps_the_rules(found, plan, steps)
   found
-}
-
-fn records_of(cells: [Cell], rows: Band, columns: Band) -> List<Record> {
-  proved require every cell in cells {
-    cell.at.row < rows.over.size and cell.at.column < columns.over.size
-  }
-
-  claim result.size == cells.size
-  claim every index, record in result {
-    record.at == cells[index].at
-      and record.value == grid.trim(cells[index].text)
-      and record.headings == rows.over[record.at.row] + columns.over[record.at.column]
-  }
-
-  claim every at: Position {
-    result.count(record => record.at == at) == cells.count(cell => cell.at == at)
-  }
-
-  var records = List<Record>()
-  for cell in cells {
-    headings = rows.over[cell.at.row] + columns.over[cell.at.column]
-    records.push(Record { at: cell.at, value: grid.trim(cell.text), headings })
-  }
-
-  records
-}
-
-fn audit_all(cells: [Record], down: Covers, across: Covers, auditor: Auditor) -> List<Subtotal> {
-  proved require every cell in cells {
-    cell.at.row < auditor.values.size and cell.at.column < auditor.values[cell.at.row].size
-  }
-
-  proved require every _, covered in down.found.lines {
-    every row in covered.value { row < auditor.values.size }
-  }
-
-  claim rules.have_right_verdicts(result, auditor.values, auditor.step)
-  claim result.size == cells.size
-  claim every index, total in result {
-    total.cell == cells[index]
-      and down.gives(total.cell.at.row, total.rows.value)
-      and across.gives(total.cell.at.column, total.columns.value)
-  }
-
-  claim every at: Position {
-    result.count(total => total.cell.at == at) == cells.count(record => record.at == at)
-  }
-
-  // Subtotals that cover the same cells share a sum, which is only kept once it has been repeated.
-  var subtotals = List<Subtotal>(), tallies = Map<Position, Tally>()
-  for cell in cells {
-    invariant every at, tally in tallies {
-      tally.is_right(auditor.values)
-        and down.gives(at.row, tally.rows.value)
-        and across.gives(at.column, tally.columns.value)
-    }
-
-    (rows, columns) = (down.of(cell.at.row), across.of(cell.at.column))
-    first = Position { row: down.original(cell.at.row), column: across.original(cell.at.column) }
-    tally = if first == cell.at {
-      auditor.add_up(rows, columns)
-    } else {
-      tallies.get_or_insert_by(first, () => auditor.add_up(rows, columns))
-    }
-
-    subtotals.push(Subtotal { cell, rows, columns, verdict: auditor.check(cell.at, tally) })
-  }
-
-  subtotals
-}
-
-fn stray_indents(rows: Band, marks: [Mark]) -> List<Problem> {
-  proved require rows.over.size == rows.side.cells.size
-  proved require rows.side.lines.columns.size == grid.width(rows.side.cells)
-
-  claim rules.reports_strays(result, rows, marks)
-  claim every problem in result { problem is :stray_indent(_, _) }
-
-  var problems = List<Problem>()
-  for column in 0..rows.side.lines.columns.size {
-    invariant every at: Position {
-      if at.column < column and is_stray(rows, marks, at) { rules.lists_stray(problems, at) }
-    }
-
-    listed = stray_rows(rows, marks, column)
-    if not listed.is_empty() { problems.push(:stray_indent(column, listed)) }
-  }
-
-  problems
-}
-
-fn empty_panels(
-  tiers: [Tier],
-  band: Band,
-  records: [Record],
-  subtotals: [Subtotal],
-) -> List<Problem> {
-  proved require every heading in band.headings { heading.first <= heading.last < band.over.size }
-  proved require every record in records { record.at.row < band.over.size }
-  proved require every total in subtotals { total.cell.at.row < band.over.size }
-
-  claim rules.reports_empty_panels(result, tiers, band.headings, records, subtotals)
-  claim every problem in result { problem is :empty_panel(_, _) }
-
-  var problems = List<Problem>()
-  for tier in tiers {
-    if not tier.holds_panels { continue }
-    rows = empty_panel_rows(tier, band, records, subtotals)
-    if not rows.is_empty() { problems.push(:empty_panel(tier.at, rows)) }
-  }
-
-  problems
-}
-
-// Returns the first row of each heading in a tier that reaches no record or subtotal.
-fn empty_panel_rows(
-  tier: Tier,
-  band: Band,
-  records: [Record],
-  subtotals: [Subtotal],
-) -> List<Size> {
-  proved require every heading in band.headings { heading.first <= heading.last < band.over.size }
-  proved require every record in records { record.at.row < band.over.size }
-  proved require every total in subtotals { total.cell.at.row < band.over.size }
-
-  claim every row: Size {
-    result.has(row) == rules.heads_nothing(tier, row, band.headings, records, subtotals)
-  }
-
-  is_used = rows_with_figures(band.over.size, records, subtotals)
-  var rows = List<Size>()
-  for heading in band.headings {
-    if heading.tier != tier.name { continue }
-    is_empty = not is_used[heading.first..=heading.last].has(true)
-
-    // An importer's proofs need to be shown each cell's row.
-    prove every record in records { is_used[record.at.row] }
-    prove every total in subtotals { is_used[total.cell.at.row] }
-    if is_empty { rows.push(heading.first) }
-  }
-
-  rows
-}
-
-fn rows_with_figures(row_count: Size, records: [Record], subtotals: [Subtotal]) -> List<Bool> {
-  proved require every record in records { record.at.row < row_count }
-  proved require every total in subtotals { total.cell.at.row < row_count }
-
-  claim result.size == row_count
-  claim every row, is_used in result {
-    is_used
-      == ((any record in records { record.at.row == row })
-        or any total in subtotals { total.cell.at.row == row })
-  }
-
-  var is_used = List.filled(row_count, false)
-  for record in records { is_used[record.at.row] = true }
-  for total in subtotals { is_used[total.cell.at.row] = true }
-  is_used
-}
-
-fn missing_headings(
-  records: [Record],
-  band: Band,
-  direction: Direction,
-  tiers: [Tier],
-) -> List<Problem> {
-  proved require band.side.tiers == tiers
-  proved require every record in records { direction.line_of(record.at) < band.over.size }
-  proved require every a in records {
-    every b in records {
-      band.runs_match_headings(direction.line_of(a.at), direction.line_of(b.at))
-    }
-  }
-
-  claim rules.reports_missing_headings(result, records, band.headings, direction, tiers)
-  claim every problem in result { problem is :missing_heading(_, own, _) and own == direction }
-
-  var has_record = List.filled(band.over.size, false)
-  for index, record in records {
-    invariant every line, is_used in has_record {
-      is_used == any done in records[..index] { direction.line_of(done.at) == line }
-    }
-
-    has_record[direction.line_of(record.at)] = true
-  }
-
-  var problems = List<Problem>()
-  for depth, tier in tiers {
-    // The tiers that are done have all of their lines listed.
-    invariant every done in 0..depth {
-      every line: Size {
-        if rules.misses_heading(line, done, records, band.headings, direction, tiers) {
-          rules.lists_line(problems, tiers[done].name, direction, line)
-        }
-      }
-    }
-
-    if tier.may_start_late { continue }
-    lines = band.early_lines(depth, has_record)
-    prove every line: Size {
-      lines.has(line) == rules.misses_heading(line, depth, records, band.headings, direction, tiers)
-    }
-
-    if not lines.is_empty() { problems.push(:missing_heading(tier.name, direction, lines)) }
-  }
-
-  problems
-}
-
-fn ambiguities(records: [Record], rows: Band, columns: Band) -> List<Problem> {
-  proved require share_no_tier(rows, columns)
-  proved require every record in records { is_headed_by(record, rows, columns) }
-
-  claim rules.reports_all_twins(result, records) and rules.reports_only_twins(result, records)
-  claim every problem in result { problem is :ambiguous(_) }
-
-  row_numbers = ambiguity.number_paths(rows.over.map(path => heading.names(path)))
-  column_numbers = ambiguity.number_paths(columns.over.map(path => heading.names(path)))
-  keys = records.map(record => (row_numbers[record.at.row], column_numbers[record.at.column]))
-  prove every a in 0..records.size {
-    every b in 0..a {
-      (keys[a] == keys[b]) == rules.are_twins(records[a], records[b])
-    }
-  } by {
-    twins_match_on_both_sides(records[a], records[b], rows, columns)
-  }
-
-  ambiguity.equal_groups(keys).map(group => Problem.ambiguous(group.map(at => records[at].at)))
-}
-
-fn bad_subtotals(subtotals: [Subtotal]) -> List<Problem> {
-  claim rules.reports_bad_subtotals(result, subtotals)
-  claim every problem in result { problem is :wrong_subtotal(_, _) | :unchecked_subtotal(_, _) }
-
-  subtotals.filter_map(problem_with)
-}
-
-fn problem_with(subtotal: Subtotal) -> Problem? {
-  match subtotal.verdict {
-    :agrees | :within_rounding(_) | :withheld(_) => none
-    :differs(sum) => :wrong_subtotal(subtotal.cell.at, sum)
-    :not_a_number(cell) => :unchecked_subtotal(subtotal.cell.at, cell)
-  }
 }

@@ -2,8 +2,11 @@
 
 part of unstack
 
+import ../continuation
+import ../sharing
+
 // Whether each cell is in the list that its lines call for, before any of them was marked.
-spec fn is_sorted_by(found: Table, cells: [List<Text>], lines: kinds.Kinds) -> Bool {
+spec fn is_sorted_by(found: Table, cells: [List<Text>], lines: Kinds) -> Bool {
   is_unmarked(lines)
     and kinds.are_all(found.notes, :note, cells, lines)
     and kinds.are_all(found.heading_cells, :heading, cells, lines)
@@ -11,7 +14,7 @@ spec fn is_sorted_by(found: Table, cells: [List<Text>], lines: kinds.Kinds) -> B
     and every total in found.subtotals { is_figure(total.cell.at, cells, lines) }
 }
 
-spec fn is_figure(at: Position, cells: [List<Text>], lines: kinds.Kinds) -> Bool {
+spec fn is_figure(at: Position, cells: [List<Text>], lines: Kinds) -> Bool {
   grid.is_filled(cells, at) and has_role(at, :data, lines)
 }
 
@@ -86,4 +89,33 @@ proof fn panels_have_no_figures(found: Table, plan: Layout, side: Side) {
   prove every each in found.row_headings {
     rules.has_figures(found, each.at.row) == sharing.has_body_cell(side, each.at.row)
   }
+
+  prove every each in found.row_headings {
+    if sharing.resumes(side, each.at, heading.last_headings(side, each.first)) {
+      continuation.repeats(grid.tidied_at(side.cells, each.at), each.text, plan.continuations)
+    }
+  } by {
+    keeps_the_text_it_resumes(each.value, side)
+  }
+}
+
+proof fn keeps_the_text_it_resumes(each: Heading, side: Side) {
+  depth = each.depth(side.tiers)
+  last = heading.last_headings(side, each.first)
+
+  require side.direction is :row, layout.can_share(side.tiers), depth >= 0, each.text != ""
+  require each.at == side.position(side.tiers[depth], each.first)
+  require heading.is_text_for(each.text, side, depth, each.first)
+
+  claim if sharing.resumes(side, each.at, last) {
+    continuation.repeats(grid.tidied_at(side.cells, each.at), each.text, side.continuations.listed)
+  }
+
+  if not sharing.resumes(side, each.at, last) { return }
+  written = grid.tidied_at(side.cells, each.at)
+  prove not sharing.reads_as_panel(side, each.at, last)
+  prove heading.written_on(side, depth, each.first, last) == written
+  prove sharing.takes(side.tiers, depth, grid.indent_at(side.cells, each.at), false)
+  prove continuation.repeats(written, last[depth], side.continuations.listed)
+  prove each.text == last[depth]
 }

@@ -5,92 +5,68 @@ part of unstack
 import ../label
 import ../marks
 
-spec fn is_headed_by(record: Record, rows: Band, columns: Band) -> Bool {
-  record.at.row < rows.over.size
-    and record.at.column < columns.over.size
-    and record.headings == rows.over[record.at.row] + columns.over[record.at.column]
-}
-
-spec fn share_no_tier(rows: Band, columns: Band) -> Bool {
-  every down in rows.over {
-    every across in columns.over {
-      every a in down {
-        every b in across { a.tier != b.tier }
-      }
-    }
-  }
-}
-
-spec fn uses_only(band: Band, tiers: [Tier]) -> Bool {
-  every path in band.over {
-    every each in path { each.value.depth(tiers) >= 0 }
-  }
-}
-
-proof fn bands_share_no_tier(rows: Band, columns: Band, down: [Tier], across: [Tier]) {
-  require layout.have_own_names(across + down), uses_only(rows, down), uses_only(columns, across)
-  claim share_no_tier(rows, columns)
-}
-
-// A record's headings show where the row's end and the column's begin, by the names of their tiers.
-proof fn twins_match_on_both_sides(a: Record, b: Record, rows: Band, columns: Band) {
-  require share_no_tier(rows, columns),
-    is_headed_by(a, rows, columns),
-    is_headed_by(b, rows, columns)
-  claim rules.are_twins(a, b)
-    == (heading.names_of(rows.over[a.at.row]) == heading.names_of(rows.over[b.at.row])
-      and heading.names_of(columns.over[a.at.column])
-        == heading.names_of(columns.over[b.at.column]))
-}
-
-// One side's missing headings are still reported rightly among problems of other kinds.
-proof fn stay_reported(
-  own: [Problem],
-  all: [Problem],
-  records: [Record],
-  headings: [Frozen<Heading>],
-  direction: Direction,
-  tiers: [Tier],
-) {
-  require rules.reports_missing_headings(own, records, headings, direction, tiers)
-  require every problem in own { all.has(problem) }
-  require every problem in all {
-    if problem is :missing_heading(_, theirs, _) and theirs == direction { own.has(problem) }
-  }
-
-  claim rules.reports_missing_headings(all, records, headings, direction, tiers)
-}
-
-proof fn strays_stay_reported(own: [Problem], all: [Problem], rows: Band, given: [Mark]) {
-  require rules.reports_strays(own, rows, given)
-  require every problem in own { all.has(problem) }
-  require every problem in all {
-    if problem is :stray_indent(_, _) { own.has(problem) }
-  }
-
-  claim rules.reports_strays(all, rows, given)
-}
-
-proof fn panels_stay_reported(own: [Problem], found: Table, tiers: [Tier]) {
-  require rules.reports_empty_panels(own, tiers, found.row_headings, found.records, found.subtotals)
-  require every problem in own { found.problems.has(problem) }
-  require every problem in found.problems {
-    if problem is :empty_panel(_, _) { own.has(problem) }
-  }
-
-  claim rules.reports_empty_panels(
-    found.problems, tiers, found.row_headings, found.records, found.subtotals,
-  )
-}
-
-spec fn has_role(at: Position, wanted: kinds.Role, lines: kinds.Kinds) -> Bool {
+spec fn has_role(at: Position, wanted: kinds.Role, lines: Kinds) -> Bool {
   at.row < lines.rows.size
     and at.column < lines.columns.size
     and kinds.role(lines.rows[at.row], lines.columns[at.column]) == wanted
 }
 
-spec fn is_unmarked(lines: kinds.Kinds) -> Bool {
+spec fn is_unmarked(lines: Kinds) -> Bool {
   not lines.rows.has(:subtotal) and not lines.columns.has(:subtotal)
+}
+
+// Whether each cell is in the list that its lines call for once they're marked, and each subtotal
+// has the lines that were found for it.
+spec fn follows_covers(found: Table, row_covers: Covers, column_covers: Covers) -> Bool {
+  marked = Kinds { rows: row_covers.kinds, columns: column_covers.kinds }
+  (every cell in found.notes { has_role(cell.at, :note, marked) })
+    and (every cell in found.heading_cells { has_role(cell.at, :heading, marked) })
+    and (every record in found.records { has_role(record.at, :data, marked) })
+    and every total in found.subtotals {
+      has_role(total.cell.at, :subtotal, marked)
+        and row_covers.gives(total.cell.at.row, total.rows.value)
+        and column_covers.gives(total.cell.at.column, total.columns.value)
+    }
+}
+
+// What `inspect` worked out on its way to a table, which takes the bands' headings from it.
+spec data Steps { rows: Band, columns: Band, row_covers: Covers, column_covers: Covers }
+
+// The rules that don't follow at once from the claims of the functions that `inspect` calls.
+proof fn keeps_the_rules(found: Table, plan: Layout, steps: Steps) {
+  (rows, columns) = (steps.rows, steps.columns)
+  (row_covers, column_covers) = (steps.row_covers, steps.column_covers)
+  (cells, lines) = (rows.side.cells, rows.side.lines)
+
+  require rows.side.direction is :row, rows.side.tiers == plan.heading_columns
+  require rows.side.continuations.listed == plan.continuations
+  require columns.side.direction is :column, columns.side.is_from(cells, plan, lines)
+  require layout.can_share(rows.side.tiers)
+  require layout.have_own_names(rows.side.tiers), layout.have_own_names(columns.side.tiers)
+  require are_on_tiers(lines.rows, plan.heading_rows), are_on_tiers(lines.columns, rows.side.tiers)
+  require is_sorted_by(found, cells, lines)
+  require every at: Position { found.times_listed(at) == Int(grid.is_filled(cells, at)) }
+  require found.row_headings == rows.headings, found.column_headings == columns.headings
+  require heading.are_right(rows.headings, rows.side), rows.has_texts_of_its_headings()
+  require heading.are_right(columns.headings, columns.side), columns.has_texts_of_its_headings()
+  require row_covers.are_right(rows, plan.subtotal_rows)
+  require column_covers.are_right(columns, plan.subtotal_columns)
+  require follows_covers(found, row_covers, column_covers)
+
+  claim rules.puts_each_in_one_tier(found, plan) and rules.finds_panels(found, cells, plan)
+  claim heading.are_carried_on(found.row_headings, cells, plan.continuations)
+  claim heading.are_carried_on(found.column_headings, cells, plan.continuations)
+  claim rules.follows_marks(found, plan, rows, columns)
+  claim rules.unlabeled_totals_cover_data(found, plan, rows, columns)
+  claim rules.has_no_marked_record(found, plan) and rules.counts_nothing_twice(found)
+
+  headings_are_in_one_tier(found, plan, rows.side)
+  panels_have_no_figures(found, plan, rows.side)
+  headings_are_carried_on(rows.headings, rows.side)
+  headings_are_carried_on(columns.headings, columns.side)
+  marks_are_followed(found, plan, rows, columns, row_covers, column_covers)
+  unlabeled_totals_have_parts(found, plan, rows, columns)
+  no_record_is_marked(found, plan, rows, columns)
 }
 
 proof fn marks_are_followed(
@@ -98,22 +74,15 @@ proof fn marks_are_followed(
   plan: Layout,
   rows: Band,
   columns: Band,
-  down: Covers,
-  across: Covers,
-  after: kinds.Kinds,
+  row_covers: Covers,
+  column_covers: Covers,
 ) {
   require not rows.side.kinds().has(:subtotal), not columns.side.kinds().has(:subtotal)
-  require after.rows == down.kinds, after.columns == across.kinds
-  require down.are_right(rows, plan.subtotal_rows)
-  require across.are_right(columns, plan.subtotal_columns)
-  require every record in found.records { has_role(record.at, :data, after) }
-  require every total in found.subtotals {
-    has_role(total.cell.at, :subtotal, after)
-      and down.gives(total.cell.at.row, total.rows.value)
-      and across.gives(total.cell.at.column, total.columns.value)
-  }
-
+  require row_covers.are_right(rows, plan.subtotal_rows)
+  require column_covers.are_right(columns, plan.subtotal_columns)
+  require follows_covers(found, row_covers, column_covers)
   claim rules.follows_marks(found, plan, rows, columns)
+  claim rules.counts_nothing_twice(found)
 }
 
 proof fn unlabeled_totals_have_parts(found: Table, plan: Layout, rows: Band, columns: Band) {
@@ -175,24 +144,4 @@ proof fn no_record_is_marked(found: Table, plan: Layout, rows: Band, columns: Ba
 proof fn line_is_plain(line: Size, band: Band, given: [Mark]) {
   require band.has_texts_of_its_headings(), not marks.is_total(band, given, line)
   claim rules.is_plain(line, band.headings, given)
-}
-
-proof fn covered_cells_are_data(
-  found: Table,
-  plan: Layout,
-  rows: Band,
-  columns: Band,
-  down: Covers,
-  across: Covers,
-  after: kinds.Kinds,
-) {
-  require not rows.side.kinds().has(:subtotal), not columns.side.kinds().has(:subtotal)
-  require after.rows == down.kinds, after.columns == across.kinds
-  require down.are_right(rows, plan.subtotal_rows)
-  require across.are_right(columns, plan.subtotal_columns)
-  require rules.follows_marks(found, plan, rows, columns)
-  require every cell in found.notes { has_role(cell.at, :note, after) }
-  require every cell in found.heading_cells { has_role(cell.at, :heading, after) }
-  require every total in found.subtotals { has_role(total.cell.at, :subtotal, after) }
-  claim rules.counts_nothing_twice(found)
 }
