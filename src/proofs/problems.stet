@@ -9,10 +9,10 @@ spec fn is_headed_by(record: Record, rows: Band, columns: Band) -> Bool {
 }
 
 spec fn share_no_tier(rows: Band, columns: Band) -> Bool {
-  every down in rows.over {
-    every across in columns.over {
-      every a in down {
-        every b in across { a.tier != b.tier }
+  every row_path in rows.over {
+    every column_path in columns.over {
+      every a in row_path {
+        every b in column_path { a.tier != b.tier }
       }
     }
   }
