@@ -261,76 +261,115 @@ fn is_in_section(lines: [Line], total: Size, other: Size, tier: Size, axis: Axis
     and not lines[other..start].any(line => is_marked(line.path[tier], axis))
 }
 
-// Returns none if the line isn't a subtotal, and otherwise whether it takes in the other line.
-fn takes_in(lines: [Line], total: Size, other: Size, axis: Axis) -> Bool? {
+// Whether a line's heading in a tier only says the marked one above it again.
+fn is_repeat(lines: [Line], total: Size, tier: Size, axis: Axis) -> Bool {
+  path = lines[total].path
+  starts_later = indexes(total).any(at => {
+    are_together(lines, at, total, tier) and not are_together(lines, at, total, tier + 1)
+  })
+
+  is_marked(path[tier - 1], axis)
+    and is_alike(path[tier], path[tier - 1])
+    and not (starts_later and mark_of(path[tier], axis) is some(:section(_)))
+}
+
+// Whether a total such as "a N" names the other line's heading.
+fn is_named(lines: [Line], total: Size, other: Size, tier: Size) -> Bool {
+  is_alike(bare(lines[total].path[tier]), "{lines[other].path[tier]} N")
+}
+
+// Whether the mark in the top tier takes in the other line, before any heading under it narrows it.
+fn top_mark_takes(lines: [Line], total: Size, other: Size, top: Size, axis: Axis) -> Bool {
+  path = lines[total].path
+  match mark_of(path[top], axis) {
+    some(:grand(_)) => true
+    some(:group(_)) =>
+      indexes(top).all(tier => path[tier] == "" or are_together(lines, total, other, tier + 1))
+    some(:section(_)) => is_in_section(lines, total, other, top, axis)
+    some(:named(_)) => are_together(lines, total, other, top) and is_named(lines, total, other, top)
+    else => panic("the top tier's heading fits a label")
+  }
+}
+
+// Whether a subtotal's heading in a tier under its top mark lets the other line through.
+fn lets_through(
+  lines: [Line],
+  total: Size,
+  other: Size,
+  top: Size,
+  tier: Size,
+  axis: Axis,
+) -> Bool {
+  if is_repeat(lines, total, tier, axis) { return true }
+  own = lines[total].path[tier]
+  match mark_of(own, axis) {
+    none => own == "" or is_alike(lines[other].path[tier], own)
+    some(:named(_)) => is_named(lines, total, other, tier)
+    some(:section(_)) => inner_section_takes(lines, total, other, top, tier, axis)
+    some(_) => true
+  }
+}
+
+// The other line needs one of the section's headings, and mustn't be listed only outside it.
+fn inner_section_takes(
+  lines: [Line],
+  total: Size,
+  other: Size,
+  top: Size,
+  tier: Size,
+  axis: Axis,
+) -> Bool {
+  theirs = lines[other].path[tier..]
+  inside = indexes(lines.size).filter(at => is_in_section(lines, total, at, tier, axis))
+  listed = indexes(lines.size).filter(at => {
+    are_together(lines, total, at, top + 1)
+      and is_alike(lines[at].path[tier..].join("|"), theirs.join("|"))
+  })
+
+  theirs[0] != ""
+    and inside.any(at => is_alike(lines[at].path[tier], theirs[0]))
+    and (listed.is_empty() or listed.any(at => inside.has(at)))
+}
+
+// Counts the tiers down to a line's last heading.
+fn headed_tiers(line: Line) -> Size { 1 + (line.path.find_last_where(text => text != "") else -1) }
+
+fn is_declared(line: Line, axis: Axis) -> Bool {
+  fixed_mark(line, axis) is not none or top_mark(line, axis) is not none
+}
+
+fn is_unlabeled_total(lines: [Line], total: Size, axis: Axis) -> Bool {
+  count = headed_tiers(lines[total])
+  axis.marks.has(:unlabeled) and count > 0 and indexes(lines.size).any(at => {
+    are_together(lines, total, at, count)
+      and headed_tiers(lines[at]) > count
+      and not is_declared(lines[at], axis)
+  })
+}
+
+fn is_total(lines: [Line], at: Size, axis: Axis) -> Bool {
+  is_declared(lines[at], axis) or is_unlabeled_total(lines, at, axis)
+}
+
+// Whether the subtotal on one line takes in another, if that's a line of data.
+fn takes_in(lines: [Line], total: Size, other: Size, axis: Axis) -> Bool {
   if fixed_mark(lines[total], axis) is some(:fixed(fixed)) {
     return fixed.first <= lines[other].at <= fixed.last
   }
 
-  path = lines[total].path
   if top_mark(lines[total], axis) is some(top) {
-    for tier in top..path.size {
-      starts_later = indexes(total).any(at => {
-        are_together(lines, at, total, tier) and not are_together(lines, at, total, tier + 1)
-      })
-
-      is_repeat = tier > top
-        and is_alike(path[tier], path[tier - 1])
-        and not (starts_later and mark_of(path[tier], axis) is some(:section(_)))
-      if is_repeat and is_marked(path[tier - 1], axis) { continue }
-      theirs = lines[other].path[tier]
-      fits = match mark_of(path[tier], axis) {
-        none => path[tier] == "" or is_alike(theirs, path[tier])
-        some(:section(_)) if tier == top => is_in_section(lines, total, other, tier, axis)
-        some(:section(_)) => {
-          inside = indexes(lines.size).filter(at => is_in_section(lines, total, at, tier, axis))
-          listed = indexes(lines.size).filter(at => {
-            are_together(lines, total, at, top + 1)
-              and is_alike(lines[at].path[tier..].join("|"), lines[other].path[tier..].join("|"))
-          })
-
-          theirs != ""
-            and inside.any(at => is_alike(lines[at].path[tier], theirs))
-            and (listed.is_empty() or listed.any(at => inside.has(at)))
-        }
-        some(:named(_)) => is_alike(bare(path[tier]), "{theirs} N")
-        some(_) => true
-      }
-
-      if not fits { return false }
-    }
-
-    if mark_of(path[top], axis) is some(:group(_)) {
-      return indexes(top)
-        .all(tier => path[tier] == "" or are_together(lines, total, other, tier + 1))
-    }
-
-    return bare(path[top]) == "G" or are_together(lines, total, other, top)
+    below = indexes(lines[total].path.size).filter(tier => tier > top)
+    return top_mark_takes(lines, total, other, top, axis)
+      and below.all(tier => lets_through(lines, total, other, top, tier, axis))
   }
 
-  count = 1 + try path.find_last_where(text => text != "")
-  has_children = indexes(lines.size).any(at => {
-    are_together(lines, total, at, count)
-      and lines[at].path[count..].any(text => text != "")
-      and fixed_mark(lines[at], axis) is none
-      and top_mark(lines[at], axis) is none
-  })
-
-  if axis.marks.has(:unlabeled) and has_children {
-    are_together(lines, total, other, count)
-  } else {
-    none
-  }
-}
-
-fn is_total(lines: [Line], at: Size, axis: Axis) -> Bool {
-  takes_in(lines, at, at, axis) is not none
+  are_together(lines, total, other, headed_tiers(lines[total]))
 }
 
 fn covered(lines: [Line], total: Size, axis: Axis) -> List<Size> {
   if not is_total(lines, total, axis) { return [lines[total].at] }
   indexes(lines.size)
-    .filter(at => not is_total(lines, at, axis) and takes_in(lines, total, at, axis) == true)
+    .filter(at => not is_total(lines, at, axis) and takes_in(lines, total, at, axis))
     .map(at => lines[at].at)
 }
 
