@@ -1,6 +1,6 @@
 import random
 import unstack { Heading, Layout, Table, Tier }
-import ./helpers { covers, drawn, problems, shown, stacked, with_indents }
+import ./helpers { covers, drawn, hours, problems, sex, shown, stacked, status, with_indents }
 
 fn continued(top: [Str], side: [Str]) -> Layout {
   Layout { ..stacked(top, side), continuations: ["(continued)", "—Con.", "do."] }
@@ -256,14 +256,7 @@ test "a blank continuation matches nothing" {
     == unstack.inspect(cells, plain)
 }
 
-const by_hours = Layout {
-  ..areas,
-  heading_columns: [
-    Tier { name: "sex", at: 0, holds_panels: true },
-    Tier { name: "status", at: 0, indent: :exactly(0) },
-    Tier { name: "hours", at: 0, indent: :exactly(2) },
-  ],
-}
+const by_hours = Layout { ..areas, heading_columns: [sex, status, hours] }
 
 // The second page starts with these rows, which have no figures.
 fn workers(repeated: Str) -> List<List<Text>> {

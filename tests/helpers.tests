@@ -19,6 +19,12 @@ pub fn stacked(top: [Str], side: [Str]) -> Layout {
   Layout { heading_rows: tiers(top), heading_columns: tiers(side) }
 }
 
+// These share column A, as in a table of men and women, employed or not, and full-time or
+// part-time.
+pub const sex = Tier { name: "sex", at: 0, holds_panels: true }
+pub const status = Tier { name: "status", at: 0, indent: :exactly(0) }
+pub const hours = Tier { name: "hours", at: 0, indent: :exactly(2) }
+
 pub fn shown(records: [Record]) -> List<Text> {
   records.map(record => {
     "{record.at} {record.headings.map(heading => heading.text).join("/")} = {record.value}"

@@ -1,6 +1,8 @@
 // The limits that README.md gives. If one of these stops holding, take it off that list.
 import unstack { Figures, Layout, Table, Tier }
-import ./helpers { covers, drawn, problems, record_places, shown, stacked, with_indents }
+import ./helpers {
+  covers, drawn, hours, problems, record_places, sex, shown, stacked, status, with_indents,
+}
 
 fn by_town(picture: Str) -> Table {
   plain = stacked([], ["region", "town"])
@@ -46,7 +48,7 @@ test "headings whose indents were only formatting all go in the outermost tier" 
 
 test "an item that has no figures is taken for a panel" {
   found = unstack.read(drawn("Men\nYoung | 1\nMiddle\nOld | 2"), Layout {
-    heading_columns: [Tier { name: "sex", at: 0, holds_panels: true }, Tier { name: "age", at: 0 }],
+    heading_columns: [sex, Tier { name: "age", at: 0 }],
   })
 
   expect shown(found.records) == ["B2 Men/Young = 1", "B4 Middle/Old = 2"]
@@ -181,8 +183,7 @@ test "a blank prefix takes every row with no data, and a star takes a lone figur
 
 test "a panel counts as an unlabeled total, so lost indents leave no mark unused" {
   found = unstack.read(drawn("Men\nEmployed | 10\nFull-time | 7\nPart-time | 3"), Layout {
-    heading_columns: [Tier { name: "sex", at: 0, holds_panels: true }]
-      + indented("status", "hours").heading_columns,
+    heading_columns: [sex, status, hours],
     subtotal_rows: [:unlabeled],
   })
 

@@ -1,7 +1,6 @@
 import unstack { Layout, Problems, Table, Tier }
-import ./helpers { covers, places, problems, shown, stacked, with_indents }
+import ./helpers { covers, hours, places, problems, sex, shown, stacked, status, with_indents }
 
-const sex = Tier { name: "sex", at: 0, holds_panels: true }
 const age = Tier { name: "age", at: 0 }
 
 fn headed_by(tiers: [Tier]) -> Layout { Layout { ..stacked(["year"], []), heading_columns: tiers } }
@@ -84,8 +83,6 @@ test "panels may stand over indented tiers" {
     ··Full-time | 5
     Unemployed  | 1
     """)
-  status = Tier { name: "status", at: 0, indent: :exactly(0) }
-  hours = Tier { name: "hours", at: 0, indent: :exactly(2) }
   found = unstack.inspect(cells, Layout {
     ..headed_by([sex, status, hours]),
     subtotal_rows: [:unlabeled],

@@ -1,5 +1,7 @@
-import unstack { Fixed, Figures, Layout, Mark, Table, Tier }
-import ./helpers { both_ways, covers, drawn, record_places, shown, stacked, with_indents }
+import unstack { Fixed, Figures, Layout, Mark, Table }
+import ./helpers {
+  both_ways, covers, drawn, hours, record_places, shown, stacked, status, with_indents,
+}
 
 fn with_islands(mark: Mark, last_rows: Str) -> Table {
   both_ways(["region", "town"], [mark, :unlabeled], drawn("""
@@ -47,10 +49,7 @@ test "a withheld figure keeps its record above an indented total" {
     """)
   found = unstack.read(cells, Layout {
     ..stacked(["year"], []),
-    heading_columns: [
-      Tier { name: "status", at: 0, indent: :exactly(0) },
-      Tier { name: "hours", at: 0, indent: :exactly(2) },
-    ],
+    heading_columns: [status, hours],
     subtotal_rows: [:grand("Total"), :unlabeled],
     figures: Figures { withheld: ["x"] },
   })
