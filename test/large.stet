@@ -162,33 +162,55 @@ const paged_layout = Layout {
   continuations: ["(continued)", "—Con.", "do."],
 }
 
-fn timed(name: Str, grid: [List<Text>], plan: Layout) -> Table {
+// What was read from one of the grids.
+data Run { name: Text, found: Table }
+
+data WrongAnswer { grid: Text, what: Text }
+
+WrongAnswer is Shown {
+  fn text(self) -> Text { "the grid \"{@grid}\" gave {@what}" }
+}
+
+fn timed(name: Str, grid: [List<Text>], plan: Layout) -> Run {
   start = Clock.monotonic()
   found = tasks.isolated(limits: limits, () => unstack.inspect(grid, plan))
   Console.print("{name}: {found.records.size} records in {Clock.monotonic() - start}")
-  found
+  Run { name, found }
 }
 
-fn main() -> u8 {
-  block = timed("block", grid_of(lines(100, 100), lines(10, 10)), layout)
-  if block.records.size != 1_000_000 or not block.problems.is_empty() { return 1 }
+fn Run.check_count(self, what: Str, count: Int, wanted: Int) {
+  if count != wanted {
+    fail WrongAnswer { grid: @name, what: "{count} {what}, and not {wanted}" }
+  }
+}
 
-  tall = timed("tall", grid_of(lines(2, 100_000), lines(1, 1)), layout)
-  if tall.records.size != 200_000 or not tall.problems.is_empty() { return 1 }
+fn Run.check_records(self, wanted: Int) { @check_count("records", @found.records.size, wanted) }
 
-  sections = timed("sections", sectioned(50_000), sectioned_layout)
-  if sections.records.size != 100_000 or not sections.problems.is_empty() { return 1 }
+fn Run.check_clean(self, records: Int) {
+  @check_records(records)
+  if not @found.problems.is_empty() { fail @wrong_problems("none") }
+}
 
-  others = timed("others", with_others(20_000), sectioned_layout)
-  if others.records.size != 80_000 or not others.problems.is_empty() { return 1 }
+fn Run.wrong_problems(self, wanted: Str) -> WrongAnswer {
+  first = @found.problems.first_items(1).map(problem => "{problem}").join("")
+  what = "{@found.problems.size} problems ({first.first_bytes(200)}), and should give {wanted}"
+  WrongAnswer { grid: @name, what }
+}
+
+fn main() {
+  timed("block", grid_of(lines(100, 100), lines(10, 10)), layout).check_clean(1_000_000)
+  timed("tall", grid_of(lines(2, 100_000), lines(1, 1)), layout).check_clean(200_000)
+  timed("sections", sectioned(50_000), sectioned_layout).check_clean(100_000)
+  timed("others", with_others(20_000), sectioned_layout).check_clean(80_000)
 
   // Each Total should have been marked as a :section, so its own sections cover every region.
   for (name, shares_product, has_own_kinds) in [
     ("alike totals", true, false),
     ("unlike totals", false, true),
   ] {
-    found = timed(name, totaled_regions(10_000, shares_product, has_own_kinds), sectioned_layout)
-    if found.subtotals.last()?.rows.value.size != 20_000 { return 1 }
+    run = timed(name, totaled_regions(10_000, shares_product, has_own_kinds), sectioned_layout)
+    last = run.found.subtotals.last() else fail WrongAnswer { grid: name, what: "no subtotals" }
+    run.check_count("rows under its last subtotal", last.rows.value.size, 20_000)
   }
 
   late = timed("untidy", untidy(50_000), Layout {
@@ -197,21 +219,24 @@ fn main() -> u8 {
     note_prefixes: ["Source:"],
   })
 
-  [:missing_heading(_, :row, rows)] = late.problems else return 1
-  if late.records.size != 100_000 or rows.size != 50_000 { return 1 }
+  late.check_records(100_000)
+  [:missing_heading(_, :row, rows)] =
+    late.found.problems else fail late.wrong_problems("just a missing heading")
+  late.check_count("rows with a missing heading", rows.size, 50_000)
 
   for (name, panels, years) in [("shared block", 125, 100), ("shared tall", 5_500, 1)] {
-    found = timed(name, in_one_column(panels, years), shared_layout)
-    [:stray_indent(0, strays)] = found.problems else return 1
-    if found.records.size != 80 * panels * years or strays.size != 40 * panels { return 1 }
+    run = timed(name, in_one_column(panels, years), shared_layout)
+    run.check_records(80 * panels * years)
+    [:stray_indent(0, strays)] =
+      run.found.problems else fail run.wrong_problems("just the strays in column A")
+    run.check_count("strays", strays.size, 40 * panels)
   }
 
   for (name, regions, towns, years) in [
     ("paged block", 100, 100, 100),
     ("paged tall", 2, 167_000, 1),
   ] {
-    found = timed(name, in_pages(regions, towns, years), paged_layout)
-    if found.records.size != regions * towns * years or not found.problems.is_empty() { return 1 }
+    timed(name, in_pages(regions, towns, years), paged_layout).check_clean(regions * towns * years)
   }
 
   // The mark should have been :section, so every total covers the whole table, and is wrong.
@@ -224,7 +249,7 @@ fn main() -> u8 {
     subtotal_rows: [:group("Total")],
   })
 
-  if mismarked.problems.size != 10_000 { return 1 }
+  mismarked.check_count("problems", mismarked.found.problems.size, 10_000)
 
   // Each heading has every piece of the label but the one in its middle.
   stars = "*a".repeat(500)
@@ -237,11 +262,12 @@ fn main() -> u8 {
     },
   )
 
-  if starred.records.size != 4 { return 1 }
+  starred.check_records(4)
 
   // One row is very long and the rest are short. With no headings, all the cells are ambiguous.
-  var ragged = List.filled(100_000, [Text("1")].list())
-  ragged.push(List.filled(100_000, Text("1")))
-  [:ambiguous(cells)] = timed("ragged", ragged, Layout {}).problems else return 1
-  if cells.size == 200_000 { 0 } else { 1 }
+  var uneven = List.filled(100_000, [Text("1")].list())
+  uneven.push(List.filled(100_000, Text("1")))
+  ragged = timed("ragged", uneven, Layout {})
+  [:ambiguous(cells)] = ragged.found.problems else fail ragged.wrong_problems("just one ambiguity")
+  ragged.check_count("ambiguous cells", cells.size, 200_000)
 }
