@@ -31,27 +31,35 @@ fn problems_in(
   claim rules.reports_bad_subtotals(result, subtotals)
 
   proof bands_share_no_tier(rows, columns)
-  marks = plan.subtotal_rows
-  problems = row_covers.unused.map(mark => Problem.unused_mark(:row, mark))
-    + column_covers.unused.map(mark => Problem.unused_mark(:column, mark))
-    + stray_indents(rows, marks)
-    + empty_panels(rows, records, subtotals)
-    + missing_headings(records, rows)
-    + missing_headings(records, columns)
-    + ambiguities(records, rows, columns)
-    + bad_subtotals(subtotals)
+  by_kind = ByKind {
+    unused_marks: row_covers.unused.map(mark => Problem.unused_mark(:row, mark))
+      + column_covers.unused.map(mark => Problem.unused_mark(:column, mark)),
+    strays: stray_indents(rows, plan.subtotal_rows),
+    panels: empty_panels(rows, records, subtotals),
+    early_rows: missing_headings(records, rows),
+    early_columns: missing_headings(records, columns),
+    twins: ambiguities(records, rows, columns),
+    subtotals: bad_subtotals(subtotals),
+  }
 
-  proof strays_stay_reported(stray_indents(rows, marks), problems, rows, marks)
-  proof panels_stay_reported(
-    empty_panels(rows, records, subtotals),
-    problems,
-    rows,
-    records,
-    subtotals,
-  )
-  proof early_lines_stay_reported(missing_headings(records, rows), problems, records, rows)
-  proof early_lines_stay_reported(missing_headings(records, columns), problems, records, columns)
-  problems
+  proof stay_reported(by_kind, records, subtotals, plan.subtotal_rows, rows, columns)
+  by_kind.into_list()
+}
+
+data ByKind {
+  unused_marks: List<Problem>,
+  strays: List<Problem>,
+  panels: List<Problem>,
+  early_rows: List<Problem>,
+  early_columns: List<Problem>,
+  twins: List<Problem>,
+  subtotals: List<Problem>,
+}
+
+fn ByKind.into_list(take self) -> List<Problem> {
+  claim result == (old self).all()
+
+  @unused_marks + @strays + @panels + @early_rows + @early_columns + @twins + @subtotals
 }
 
 fn stray_indents(rows: Band, marks: [Mark]) -> List<Problem> {

@@ -58,6 +58,60 @@ spec fn reports_early_lines(problems: [Problem], records: [Record], band: Band) 
   )
 }
 
+spec fn ByKind.all(self) -> [Problem] {
+  @unused_marks + @strays + @panels + @early_rows + @early_columns + @twins + @subtotals
+}
+
+// Whether each list has only the problems that it's named for.
+spec fn ByKind.is_sorted(self) -> Bool {
+  (every problem in @unused_marks { problem is :unused_mark(_, _) })
+    and (every problem in @strays { problem is :stray_indent(_, _) })
+    and (every problem in @panels { problem is :empty_panel(_, _) })
+    and (every problem in @early_rows { problem is :missing_heading(_, :row, _) })
+    and (every problem in @early_columns { problem is :missing_heading(_, :column, _) })
+    and (every problem in @twins { problem is :ambiguous(_) })
+    and every problem in @subtotals { problem is :wrong_subtotal(_, _) | :unchecked_subtotal(_, _) }
+}
+
+// The rule for each kind of problem still holds when they're all in one list.
+proof fn stay_reported(
+  by_kind: ByKind,
+  records: [Record],
+  subtotals: [Subtotal],
+  given: [Mark],
+  rows: Band,
+  columns: Band,
+) {
+  all = by_kind.all()
+
+  require by_kind.is_sorted(), rows.side.direction is :row, columns.side.direction is :column
+  require rules.reports_strays(by_kind.strays, rows, given)
+  require rules.reports_empty_panels(
+    by_kind.panels, rows.side.tiers, rows.headings, records, subtotals,
+  )
+  require reports_early_lines(by_kind.early_rows, records, rows)
+  require reports_early_lines(by_kind.early_columns, records, columns)
+
+  claim rules.reports_strays(all, rows, given)
+  claim rules.reports_empty_panels(all, rows.side.tiers, rows.headings, records, subtotals)
+  claim reports_early_lines(all, records, rows) and reports_early_lines(all, records, columns)
+
+  has_its_parts(by_kind)
+  strays_stay_reported(by_kind.strays, all, rows, given)
+  panels_stay_reported(by_kind.panels, all, rows, records, subtotals)
+  early_lines_stay_reported(by_kind.early_rows, all, records, rows)
+  early_lines_stay_reported(by_kind.early_columns, all, records, columns)
+}
+
+// An importer's proofs need to be shown this by itself.
+proof fn has_its_parts(by_kind: ByKind) {
+  all = by_kind.all()
+  claim every problem in by_kind.strays { all.has(problem) }
+  claim every problem in by_kind.panels { all.has(problem) }
+  claim every problem in by_kind.early_rows { all.has(problem) }
+  claim every problem in by_kind.early_columns { all.has(problem) }
+}
+
 // One band's missing headings are still reported rightly among problems of other kinds.
 proof fn early_lines_stay_reported(own: [Problem], all: [Problem], records: [Record], band: Band) {
   require reports_early_lines(own, records, band)
