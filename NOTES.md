@@ -28,8 +28,8 @@ These are the ones that neither SPEC.md nor README.md gives.
 - Byte-order marks, zero-width spaces, word joiners, soft hyphens and marks of direction are dropped
   from a heading, and from the ends of a value. A cell with only those and whitespace is blank.
 - A note prefix is compared as a heading is, but a space at its end has to be there, so "Source: "
-  doesn't find a cell that's just "Source:". Only ":" is a colon, and not "：". A prefix with no
-  colon also counts on a cell that has only columns of notes before it.
+  doesn't find a cell that's just "Source:". Only ":" is a colon, and not "：". It counts on a
+  row's first cell, or on one with only columns of notes before it.
 
 ### Headings
 - A heading that's written again at once is the same one. "2023, 2023" is one over two columns.

@@ -1,7 +1,10 @@
 # unstack
-Turns a grid with several tiers of row and column headings into plain records. You pass the grid and say where its headings are. The package works out how far each heading reaches, gives you one record for each data cell, sets aside subtotals, notes and blank spacers, and checks the subtotals.
+Published tables often put years above quarters and regions beside towns, and leave blanks where a heading continues. This Stet package turns such a table into plain records, one for each data cell, with all of the headings that apply to it. It sets aside notes and subtotals, and checks that the subtotals add up.
 
-Add it to your project with `stet add PATH_TO_THIS_FOLDER tables/unstack`.
+## Reading a table
+Add the package to your project with `stet add PATH_TO_THIS_FOLDER tables/unstack`.
+
+You pass it a *grid*, which is a list of rows of text that may differ in length, and a `Layout`, which says where the headings are. A *tier* is one level of headings, such as the years or the towns. List the tiers with parents first, and give each a name and the row or column that it's written in, counting from 0.
 
 ```stet
 import csv
@@ -39,35 +42,45 @@ E4: North, Leeds, 2024, Q1 = 30
 C5: North, York, 2023, Q1 = 1
 E5: North, York, 2024, Q1 = 3
 ```
-demo/main.stet is a larger example to start from.
 
-## The two calls
-Both take a grid, which is a list of rows of text that may differ in length, and a `Layout`. Both fail with a `LayoutError` if the layout contradicts itself or doesn't fit the grid.
-- `read` also fails, with `Problems`, if data cells have identical headings, a heading is missing, an indent fits no tier, a panel is empty, a subtotal is wrong or covers a cell that isn't a number, or a subtotal mark finds nothing.
-- `inspect` returns the table anyway, with those in its `problems`.
+A *line* is a row or a column. Each heading *reaches* right or down, over blanks, empty lines and notes, until another heading in its tier or the edge of its parent. So York is in the North, and Q2 is in 2023. The title and the source are notes, and the row of totals was checked and set aside. demo/main.stet is a larger example to start from.
 
+## What you get back
 | A `Table` has | Which are |
 |-|-|
-| `records` | The nonblank data cells. Each has `at`, `value` and `headings`, and `heading("town")` finds one by its tier, or returns none. |
+| `records` | The nonblank data cells. Each has `at`, `value` and `headings`. `heading("town")` finds one by its tier, or returns none if no town reaches the cell. |
 | `subtotals` | Each has its `cell` as a record, the `rows` and `columns` that it covers, and a `verdict`. |
 | `heading_cells`, `notes` | The rest of the nonblank cells. |
 | `row_headings`, `column_headings` | Each heading, with where it's written and the `first` and `last` lines that it reaches. |
+| `problems` | Reasons not to trust the records, such as a wrong subtotal, or data cells that are *ambiguous* because they have identical headings. |
 
-Rows and columns count from 0. A position has `row` and `column`, and prints as a spreadsheet names it.
+A position such as `at` has a `row` and a `column`, and prints as a spreadsheet names it.
 
-## Headings and notes
-List the tiers with parents first. A heading reaches right or down, over blanks, spacers and notes, until another heading in its tier or the edge of its parent. So a heading has to be written where its reach starts. Each tier of column headings needs a row of its own, but tiers of row headings may share a column.
+`read` fails with `Problems` if the table has any. `inspect` takes the same arguments, and returns the table anyway. Both fail with a `LayoutError` if the layout contradicts itself or doesn't fit the grid.
 
-A heading that's centered starts too late, and the grid can't say by how much. So the problem `:missing_heading(tier, direction, lines)`, as in "column B has no year", lists the rows or columns where all of these hold. Subtotals don't count, on either side.
-- A record has no heading in the tier, though it has one in a tier below.
-- A later record under the same parents does have a heading in the tier.
+## Notes
+The data starts below and to the right of the last tiers, and any other line before that is a note. List later ones in `note_rows` or `note_columns`, or give the text that they start with in `note_prefixes`.
 
-If that's how the table is meant to be, as with an "Area" column before the years, write `Tier { name: "year", at: 0, may_start_late: true }`.
+A row that starts with a prefix is a note if it has no data. If the prefix ends in a colon, as "Source:" and "Source: " do, and starts the row's first cell outside the columns of notes, the row is a note whatever else it holds. A row of column headings is never a note.
 
-The data starts below and to the right of the last tiers. Other lines before that, such as a title, are notes. Mark later ones with `note_rows`, `note_columns` or `note_prefixes`. A row that starts with a prefix is a note if it has no data. If the prefix ends in a colon, as "Source:" and "Source: " do, and starts the row's first cell outside the columns of notes, the row is a note whatever else it holds. A row of column headings is never a note.
+## Subtotals
+A *mark* in `subtotal_rows` or `subtotal_columns` says which lines are subtotals, and what they cover. Most marks have a *label*, which is a pattern for the subtotal's heading. A label ignores case, and every `*` in it stands for any text, or for none. The first label that fits is used, so put `:grand("Grand total")` before `:named("* total")`. A mark that finds no line is a problem.
+
+| Mark | What the marked line covers |
+|-|-|
+| `:group("Total")` | Everything under the nearest heading above it, or the whole table if it has none. |
+| `:section("Subtotal")` | Its *section*, which is what's before it under its parent, back to the last marked heading in its tier. |
+| `:grand("Grand total")` | The whole table, whichever tier it's written in. |
+| `:named("* total")` | The heading in its own tier that it names, as "North total" names "North". The first `*` gives the name, and takes the longest text that fits. |
+| `:unlabeled` | For a region's own row above its towns, those towns. |
+| `:fixed(Fixed { at: 9, first: 3, last: 8 })` | The lines that you give. |
+
+Sums are exact, and a blank cell adds nothing. Numbers such as `1,234.5`, `1 234`, `(12)` and `1.2E+05` are read as they are. For anything else, give the layout its `figures`, such as `Figures { decimal_mark: :comma, symbols: ["€", "*"], zeros: ["-"], withheld: ["x"], rounded_to: "0.1" }`.
+
+A subtotal's verdict is `:agrees`, `:within_rounding(sum)`, `:withheld(cell)`, `:differs(sum)` or `:not_a_number(cell)`, and only the last two are problems. Every subtotal is checked as a sum, so use `inspect` for a table of averages.
 
 ## Several tiers in one column
-Give tiers of row headings the same `at`, and say what tells them apart.
+Each tier of column headings needs a row of its own, but tiers of row headings may share a column. Give them the same `at`, and tell them apart by their indents. The outermost may instead hold *panels*, which are headings on rows with no figures, like "Men" here.
 
 ```stet
 import csv
@@ -108,17 +121,11 @@ B5: Men, Employed, Part-time, 2023 = 3
 B6: Men, Unemployed, 2023 = 2
 B8: Women, Unemployed, 2023 = 1
 ```
-- **A heading belongs to the tier whose `indent` it has.** That's the count of whitespace characters before its first visible one. A tab or a no-break space counts as one, and a byte-order mark or a zero-width space as none. A range includes both ends, and each tier's indents have to be greater than those above it in its column.
-- **A tier that `holds_panels` takes each heading whose row has no data or subtotal cell,** whatever its indent, unless that carries on a heading under the panels (see the next section). It gives no indent, and has to be the outermost of two or more in its column. If there's just one other, that needn't give an indent, and then takes the rest.
 
-The table is then read as if each tier had its own column, though positions are those of your grid. So a parent's row with figures, such as "Employed", is a subtotal if you mark `:unlabeled`, and is otherwise a record. Notes and the corner belong to no tier.
-
-Each of these problems is listed once for a column, with its rows in order:
-- `:stray_indent(column, rows)` is for headings whose indent fits no tier. Each goes in the innermost indented tier whose indent it exceeds, or else in the outermost. One that fits a subtotal's label goes there too, but isn't reported. A tier that's alone in its column may give an indent, to have strays reported.
-- `:empty_panel(column, rows)` is for panels that reach no data or subtotal cell. That's likely to be a footer, which you can mark as a note, or the upper of two panel headings.
+The table is read as if each tier had its own column, though positions are those of your grid. So a parent's row with figures, such as "Employed", is a subtotal if you mark `:unlabeled`, and is otherwise a record.
 
 ## Headings that are carried on
-List the words that mean "the same heading again" as `continuations`.
+A *continuation* is a text that means "the same heading again". List yours in `continuations`.
 
 ```stet
 import csv
@@ -152,90 +159,94 @@ C3: Copper, Peru, 2023 = 2
 C4: Copper, Zambia, 2023 = 1
 C5: Zinc, Zambia, 2023 = 3
 ```
-A row or column heading's cell carries on the last heading before it in its tier if it's just a continuation, or that heading's text and then a continuation, with or without space between them. The two are then one heading, which keeps the first one's text and position, and reaches over the lines of both. That may happen any number of times, and each cell is among the `heading_cells` with its own text.
-- **A continuation is compared as a heading is, but its case is ignored.** The case of the text before it counts. A `*` in it is only a star, and a blank one matches nothing.
-- **A heading still stops at the edge of its parent.** So under a new parent, as beside "Zinc", the cell starts a second heading with the same text.
-- **Any other cell is a heading with its whole text,** even a continuation with no heading before it in its tier. Data, notes and the corner are never continuations.
 
-A subtotal's label is matched against the heading that's carried on.
+A row or column heading's cell *carries on* the last heading in its tier if it's just a continuation, or that heading's text and then a continuation. The two are then one heading, with the first one's text and position. It still stops at the edge of its parent, so beside "Zinc" the cell starts a second heading with the same text.
 
-In a shared column, a cell's tier is settled first, by its indent or as a panel. But after a page break, parents are often repeated on rows with no figures. So in a column with panels, take the tier that such a cell would have if its row had figures. If the cell is the text of that tier's last heading and then a continuation, as "Employed (continued)" is, it goes in that tier just as if it had figures. It stays in the tier of panels if it also carries on the last panel. So does any other cell with no figures, including a continuation alone.
+## Fine points
+### Centered headings
+A heading has to be written where its reach starts, so one that's centered starts too late. The problem `:missing_heading(tier, direction, lines)`, as in "column B has no year", lists each line where a record has no heading in a tier but has one below, while a later record under the same parents has one in that tier. Subtotals don't count, on either side. If the table is meant to be like that, as with an "Area" column before the years, give the tier `may_start_late: true`.
 
-## Subtotals
-Mark them in `subtotal_rows` and `subtotal_columns`. A label ignores case, and every `*` in it stands for any text, or for none. The first label that matches is used, so put `:grand("Grand total")` before `:named("* total")`. A heading that fits no label is tried again without the footnote marks at its end, which are any run of `*`, `†`, `‡` and superscript digits, and any space before it. It keeps its text.
+### What a subtotal covers
+- A heading that fits no label is tried again without the *footnote marks* at its end, which are any run of `*`, `†`, `‡` and superscript digits, and any space before it. It keeps its text.
+- A line is an `:unlabeled` total only if some line under it has a further heading, and isn't a subtotal by a label or a `:fixed` mark. That line needn't have figures.
+- Headings under a marked one narrow it, ignoring case, so "Total" over "Q1" covers just the first quarters. One that repeats the marked heading just above it doesn't, since a merged cell may be exported as "North total | North total". A `:section` heading that starts on a later line isn't a repeat, and covers its own section.
+- A section under a marked heading, such as a "Subtotal" under a "Total", covers the lines that have one of its headings in its tier, so never a region with no products. Sections may share a heading, such as "Other", so headings are also compared from that tier down, ignoring case. The section leaves a line out if the Total lists its headings only outside the section.
 
-| Mark | What the marked line covers |
-|-|-|
-| `:group("Total")` | Everything under the nearest heading above it, or the whole table if it has none. |
-| `:section("Subtotal")` | What's before it under its parent, back to the last marked heading in its tier. |
-| `:grand("Grand total")` | The whole table, whichever tier it's written in. |
-| `:named("* total")` | The heading in its own tier that it names, as "North total" names "North". The label's first `*` gives the name, and takes the longest text that fits. |
-| `:unlabeled` | For a region's own row above its towns, those towns. |
-| `:fixed(Fixed { at: 9, first: 3, last: 8 })` | The lines that you give. |
+### Indents and panels
+- An indent is the count of whitespace characters before the first visible one. A tab, a line break or a no-break space counts as one, and a byte-order mark or a zero-width space as none. A range includes both ends, and each tier's indents have to be greater than those above it in its column.
+- A tier of panels gives no indent, takes its headings whatever theirs, and needs another tier in its column. If there's just one other, that needn't give an indent either. Notes belong to no tier, and nor does the corner where the row and column headings cross.
+- A heading whose indent fits no tier is a *stray*. It goes in the innermost indented tier whose indent it exceeds, or else in the outermost, and is reported as `:stray_indent(column, rows)` unless it fits a mark's label. A tier that's alone in its column may give an indent, to have strays reported.
+- A panel that reaches no data or subtotal cell is reported as `:empty_panel(column, rows)`. It's likely to be a footer, or the upper of two panel headings. Each of these two problems is listed once for a column, with its rows in order.
 
-A line is an `:unlabeled` total only if some line under it has a further heading, and isn't a subtotal by a label or a `:fixed` mark. That line needn't have figures. So a region with no towns is a record, even if a grand total stands under it.
-
-Headings under a marked one narrow it, so "Total" over "Q1" covers just the first quarters. One that repeats the marked heading just above it, ignoring case, doesn't, so a merged cell may be exported as "North total | North total". A `:section` label that starts on a later line than that heading isn't a repeat, and covers its own section.
-
-A section under a marked heading, such as a "Subtotal" under "Total", stands for the headings in it. It covers the lines that have one of those in the section's tier. So it never covers a region with no products, whether or not the Total has a row of its own. Sections may share a heading, such as "Other", so headings are also compared from the section's tier down, ignoring case. If the Total lists a line's headings outside the section, and doesn't list them inside it, the section leaves that line out.
-
-Sums are exact, and a blank cell adds nothing. Numbers such as `1,234.5`, `1 234`, `(12)` and `1.2E+05` are read as they are. For anything else, give the layout its `figures`:
-
-```stet
-Figures { decimal_mark: :comma, symbols: ["€", "*"], zeros: ["-"], withheld: ["x"], rounded_to: "0.1" }
-```
-A verdict is `:agrees`, `:within_rounding(sum)`, `:withheld(cell)`, `:differs(sum)` or `:not_a_number(cell)`. Only the last two are problems. Every subtotal is checked as a sum, so one in a column of averages will differ. Use `inspect` for such a table.
+### Continuations
+- A continuation is compared as a heading is, but its case is ignored, and it needs no space before it. The case of the heading's text before it counts. A `*` in it is only a star, and a blank one matches nothing.
+- A heading may be carried on any number of times. Each cell is among the `heading_cells` with its own text, but labels are matched against the heading.
+- A continuation with no heading before it in its tier is an ordinary heading. Data, notes and the corner are never continuations.
+- In a shared column, a cell's tier is settled first, with one exception for page breaks. A cell with no figures, such as "Employed (continued)", isn't a panel if it repeats the last heading of the tier that it would have with figures, and then has a continuation. It stays a panel if it also carries on the last panel, or is just a continuation.
 
 ## Limits
-These give wrong records with no problem listed, unless a subtotal or an ambiguity shows it:
-- **A centered heading that the rule for missing headings doesn't find.** That's when the lines before its tier's first heading have no records or no heading below, or the tier may start late. It's also when the first heading is written at its start and a later one isn't: if 2023 is over its first month and 2024 over its second, January 2024 goes to 2023.
-- **A heading that's taken for a note.** "* South" on a row with no data is a note if "*" is a prefix, and so is a heading on a line of notes. The heading before it reaches on in its place.
-- **A subtotal whose label has anything but footnote marks after it.** "Total (a)" is data if the label is "Total", and the mark isn't reported as unused if it finds another line. The label "Total*" finds both.
-- **A note that runs into a data column,** if its prefix doesn't end in a colon, or is in a column of notes. List it in `note_rows`.
-- **"North (continued)" after another heading in North's tier,** such as a page's total. It's a heading of its own, unless you mark the line between as a note.
-- **A heading that happens to be the one before it and then a continuation.** If "s" is listed, "Rates" just after "Rate" carries it on.
-- **An indent that's only a cell's formatting.** It isn't in the text, so it can't be seen, and the heading has an indent of 0.
-- **A parent that's repeated with no figures and no continuation, in a column with panels.** It's a new panel, and so is "Employed (continued)" at another tier's indent.
-- **An item that has no figures, in a column with panels.** It's taken for a panel, and heads the items after it. That's only reported if it leaves a panel empty.
+The first five groups here give wrong records with no problem listed, unless a subtotal or an ambiguity shows it.
 
-A right total is refused if `:named("Total *")` finds "Total South*", since that fits as it stands, and so names "South*" and not "South".
+**A heading reaches the wrong lines.**
+- A centered heading is missed if the lines before it have no records or no heading below, if its tier may start late, or if it isn't the first. If 2023 is over its first month and 2024 over its second, January 2024 goes to 2023.
+- A last line that's meant to have no heading gets the one before, as with an "Area" column after the years, or a total with no heading after a town with no figures.
+- Column headings that come again on a second page give records. Listing their row in `note_rows` stops that, but the page's figures still get the first page's headings.
 
-Where the headings can't tell two sections under a Total apart, both cover the line. That's when the Total lists the line's headings in both, as with an "Other" in each and no tier below it. It's also when both have the line's heading in their own tier, and the Total doesn't list the ones below it at all. A right subtotal is then refused, and one that takes in the other section's line agrees.
+**A note and data are confused.**
+- A heading on a line of notes is a note, and so is "* South", or a lone figure "*5", if "*" is a prefix. A blank prefix takes every row with no data. The heading before reaches on instead.
+- A note that runs into a data column gives a record, if its prefix doesn't end in a colon or is in a column of notes.
+- If a tier of row headings is to the right of the figures, they're all notes.
 
-## What's proved, and what's tested
+**A label misses a subtotal, which becomes a record.** The mark isn't reported if it finds another line.
+- The label "Total" misses "Total (a)", "Total¹,²", "Total¹ ²" and "Total¹⁾". The label "Total*" finds them all.
+- A label or a continuation misses a text with a space or a line break inside a word, or with the Turkish "I" for "ı".
+
+**The wrong heading is carried on, or none is.**
+- "North (continued)" is a heading of its own after "North¹", or after another heading in its tier, such as a page's total that you haven't listed as a note.
+- "do." takes its tier's last heading from any parent, so it may give zinc the "Ore" under copper. After "Total" it's a subtotal, and gives no record.
+- If "s" is a continuation, "Rates" just after "Rate" carries it on.
+
+**A heading in a shared column gets the wrong tier.**
+- An indent that's only a cell's formatting counts as 0. If there are panels, they count as lines that `:unlabeled` found, so that mark isn't reported either.
+- An item with no figures is taken for a panel, and heads the items after it. So is a parent that's repeated with no continuation, or at another tier's indent.
+- A first panel that's written in the corner, beside the column headings, is lost.
+
+**A subtotal is checked wrongly.** A right one is then refused, and a wrong one may agree.
+- A `:named` total covers nothing if the name and the heading differ by a footnote mark, as with "North total" for "North¹", or "Total South*" for "South". It also covers nothing if it's indented under the heading that it names, so use `:group` for such accounts.
+- A section under a Total covers nothing if the Total has no lines before it. Two sections both cover a line if the Total lists its headings in both, or if both have its heading in their own tier and the Total doesn't list the ones below.
+- A total for "mW" also covers "MW".
+- An entry in `zeros` or `withheld` matches no cell if it has space around it.
+
+**Some shapes are slow,** though the ones that are tested take a second or two for a million cells.
+- A "Total" that's broken down by many tiers is slow. With five tiers under it, 150,000 rows took about 4 seconds, against 0.3 with no mark, and a million rows took about 80.
+- Many note prefixes are slow too. Thirty of them took about 5 seconds on 500,000 rows, against 0.5 with none.
+- Thousands of Totals over the same lines can take minutes, if their sections share a heading and each leaves out different lines.
+
+## What's proved, and what's only tested
 These are proved of what `inspect` returns, for every grid and layout:
-- **Only a bad layout is refused.** That's one with a line outside the grid or with two jobs, two tiers of one name, a backward `:fixed` range, a `:named` label with no `*`, a `rounded_to` that isn't a number of 0 or more, or indents, panels or a shared line that the rules above don't allow. Which `LayoutError` you get is only tested.
-- **Every nonblank cell is listed just once, in the right list,** with its own text, and nothing else is listed. The notes are just the cells on title lines, note lines, footnotes and source lines, and the headings are the other cells on the tiers.
-- **A heading never reaches past the edge of one above it,** or into another in its tier. It starts at the cell where it's written, and reaches every line of data until a new heading above it or a heading with another text in its own tier. Every nonblank cell in a tier starts a heading or is part of one, unless it's a note or in the corner.
-- **A cell that carries a heading on gives that heading's text, and never the continuation.** Any other heading has its own cell's text.
-- **Each heading in a shared column is in just one tier,** which is the one that the rules above give it. No panel's row has a record or a subtotal. Every other heading in that column has one on its row, unless its cell is its text and then a continuation. The other rules here hold of each tier's own headings.
-- **Every stray indent and empty panel is reported,** under its own column, and nothing else is reported as one.
-- **Each record and subtotal has just the headings that reach it.**
-- **A line is reported as missing a heading exactly when the rule above says so,** unless its tier may start late. So `read` never returns a record on such a line.
-- **Any two records with identical headings are reported together as ambiguous, and no others are.**
-- **The subtotals are just the cells on marked lines,** and each covers just the lines of data that its marks say, once each. It never covers another subtotal, a heading or a note. That's proved of the marks as src/marks.stet defines them. So a section under a Total never covers a line with no heading in its tier, or one that the Total lists only outside it.
-- **An unlabeled total always covers at least one line of data.** A line is never taken for one if there are only labeled or fixed subtotals under it.
+- **Only a bad layout is refused.** That's one with a line outside the grid or with two jobs, two tiers of one name, a backward `:fixed` range, a `:named` label with no `*`, a `rounded_to` that isn't a number of 0 or more, or indents, panels or a shared line that the rules above don't allow.
+- **Every nonblank cell is listed just once,** in the right list and with its own text, and nothing else is listed.
+- **Each heading reaches just as far as it should,** and never past the edge of one above it. Every nonblank cell in a tier starts a heading or is part of one, unless it's a note or in the corner.
+- **Each record and subtotal has just the headings that reach it.** A heading has its own cell's text, or the text that it carries on.
+- **Each heading in a shared column is in just one tier,** which is the one that the rules above give it. No panel's row has a record or a subtotal.
+- **Ambiguous records, missing headings, strays, empty panels and bad subtotals are reported** exactly when the rules above say so.
+- **The subtotals are just the cells on marked lines.** Each covers just the lines of data that its marks say, once each, as src/marks.stet defines them. It never covers another subtotal, a heading or a note, and an unlabeled total covers at least one line.
 - **A subtotal agrees exactly when it equals the sum of the numbers that it covers,** and none of its cells is withheld or unreadable. A verdict that names a cell names one that's really withheld, or really isn't a number.
 - **A subtotal that's off is within rounding exactly when it covers two or more numbers, and the gap is small enough.** The allowance is half of `rounded_to` for each of those numbers, and another half for the subtotal.
-- **A subtotal is among the problems exactly when it differs or has a cell that isn't a number.**
 
 `read` is proved to return the same table exactly when that lists no problem, and otherwise to fail with all of them. Both calls are proved to end and not to panic, unless memory runs out.
 
-**How one cell's text is read is only tested,** and the rules above depend on it:
-- what counts as blank, how an indent is counted, and how a value is trimmed and a heading tidied
-- how case is ignored, and so whether a text is the same as a continuation
-- whether a heading fits a mark's label, which heading a `:named` label names, and what counts as a footnote mark
-- whether a cell starts with a note prefix, and whether that prefix ends in a colon
+**How one cell's text is read is only tested,** and the proofs depend on it. That covers:
+- what counts as blank, how an indent is counted, how a value is trimmed and a heading tidied, and how case is ignored
+- whether a text fits a label, a continuation or a note prefix, which heading a `:named` label names, and what counts as a footnote mark or a colon
 - which number a cell or `rounded_to` holds, and whether a cell stands for zero or is withheld
 
 These are only tested too:
-- which marks are reported as unused
-- the order of the records, cells and problems
-- that a tier's missing headings make one problem with its lines in order, as do a column's strays and its empty panels
+- which `LayoutError` you get, and which marks are reported as unused
+- the order of the records, cells and problems, and how lines are grouped into problems
 - that a table with a shared column gives the same answer as with each tier in its own
-- the sum that a verdict prints, the messages, and `Record.heading`
-- speed. The shapes that are tested take a second or two for a million cells, but a large table with a "Total" over many tiers can take minutes (REVIEWS.md, bug 2). So can thousands of Totals over the same lines, if their sections share a heading and each leaves out different lines, since every such subtotal lists its own.
+- the sum that a verdict prints, the messages, `Record.heading`, and speed
 
-The tests compare whole tables with a plain model on random grids. Those have titles, footnotes, tiers in any order, indents, panels, continuations, differences of case and spacing, decimals, withheld cells and rounding. Other random tables have sections that are known beforehand, or are read with and without page breaks. Every short label is compared with a plain matcher. One script reads a million cells, and matches long headings against a thousand stars. Another runs the three programs above in a new project. slow/growth.stet, which is run by hand, limits the time and memory for 72 ways to stack marks.
+The tests compare whole tables with a plain model on random grids, read a million cells, and run the three programs above in a new project.
 
 Your own claims can rely on the package's, as slow/rely.sh shows. To prove that a call of yours doesn't panic, write `claim never panics except ["deep recursion"]`, since `must not panic` in your file doesn't accept the package's proofs.
