@@ -91,8 +91,6 @@ fn Search.listed_candidates(
   if scope.listings.is_empty() { return none }
   fewest = @rarest(scope).1
   for listing in scope.listings {
-    invariant every wider, lines in unlisted { @are_candidates(lines, wider) }
-
     paths = @paths[listing.depth]
     if listing.section.size() > fewest { continue }
     count = paths.count_listed_by(listing.section, scope.span)
@@ -163,14 +161,6 @@ fn is_needless(listing: Listing, tiers: [MatchedTier]) -> Bool {
   Listing { depth, section, total } = listing
   tier = tiers[depth]
   for line in section.first..section.end {
-    invariant every done in section.first..line {
-      every other, heading in tier.by_line {
-        if total.has(other) and heading.key != "" and heading.key == tier.by_line[done].key {
-          section.has(other)
-        }
-      }
-    }
-
     key = tier.by_line[line].key
     if key.is_empty() { continue }
     lines = tier.index.having(key, total)

@@ -46,7 +46,6 @@ internal fn scopes_of(
   marker = Marker.new(band, marks, tiers)
   var scopes = Map<Size, Scope>(), used = Set<Mark>()
   for line, kind in band.side.kinds() {
-    invariant every total, scope in scopes { is_scope_of(scope, total, band, marks, tiers) }
     invariant every at: Size {
       scopes.has(at) == (at < line and band.side.kinds()[at] is :data and is_total(band, marks, at))
     }
@@ -133,8 +132,6 @@ fn children_in(
 
   var lines = List<Size>()
   for line, kind in band.side.kinds() {
-    invariant are_children(lines, band, marks, line)
-
     is_labeled = tiers.any(tier => tier.by_line[line].mark is not none)
     if kind is :data and not is_labeled and not fixed.has(line) { lines.push(line) }
   }

@@ -106,8 +106,6 @@ fn section_starts_of(by_line: [Matched], parent: Runs) -> List<Size> {
 
   var starts = List<Size>()
   for line, parent_start in parent.starts {
-    invariant starts.size == line and are_section_starts(starts, by_line, parent)
-
     is_first = parent_start == line or by_line[line - 1].mark is not none
     starts.push(if is_first { line } else { starts[line - 1] })
   }

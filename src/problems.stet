@@ -30,6 +30,7 @@ fn problems_in(
   claim rules.reports_all_twins(result, records) and rules.reports_only_twins(result, records)
   claim rules.reports_bad_subtotals(result, subtotals)
 
+  // This is why records with the same headings match on their rows and on their columns.
   proof bands_share_no_tier(rows, columns)
   by_kind = ByKind {
     unused_marks: row_covers.unused.map(mark => Problem.unused_mark(:row, mark))
@@ -42,6 +43,7 @@ fn problems_in(
     subtotals: bad_subtotals(subtotals),
   }
 
+  // Only an importer's proofs need this step, as slow/rely.sh shows.
   proof stay_reported(by_kind, records, subtotals, plan.subtotal_rows, rows, columns)
   by_kind.into_list()
 }

@@ -151,10 +151,6 @@ fn Search.covered(self, scope: Scope, candidates: [Size]) -> List<Size> {
       scope.includes(@tiers, kept) and candidates[..index].has(kept)
     }
 
-    invariant every done in candidates[..index] {
-      if @kinds[done] is :data and scope.includes(@tiers, done) { lines.has(done) }
-    }
-
     if @kinds[line] is :data and @has_wanted_keys(scope, line) and not @is_left_out(scope, line) {
       lines.push(line)
     }

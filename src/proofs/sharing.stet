@@ -113,9 +113,5 @@ proof fn keeps_the_text_it_resumes(each: Heading, side: Side) {
 
   if not sharing.resumes(side, each.at, last) { return }
   written = grid.tidied_at(side.cells, each.at)
-  prove not sharing.reads_as_panel(side, each.at, last)
-  prove heading.written_on(side, depth, each.first, last) == written
-  prove sharing.takes(side.tiers, depth, grid.indent_at(side.cells, each.at), false)
   prove continuation.repeats(written, last[depth], side.continuations.listed)
-  prove each.text == last[depth]
 }

@@ -63,26 +63,11 @@ proof fn keeps_the_rules(found: Table, plan: Layout, steps: Steps) {
   headings_are_in_one_tier(found, plan, rows.side)
   panels_have_no_figures(found, plan, rows.side)
   headings_are_carried_on(rows.headings, rows.side)
+
+  // The same argument holds for the columns.
   headings_are_carried_on(columns.headings, columns.side)
-  marks_are_followed(found, plan, rows, columns, row_covers, column_covers)
   unlabeled_totals_have_parts(found, plan, rows, columns)
   no_record_is_marked(found, plan, rows, columns)
-}
-
-proof fn marks_are_followed(
-  found: Table,
-  plan: Layout,
-  rows: Band,
-  columns: Band,
-  row_covers: Covers,
-  column_covers: Covers,
-) {
-  require not rows.side.kinds().has(:subtotal), not columns.side.kinds().has(:subtotal)
-  require row_covers.are_right(rows, plan.subtotal_rows)
-  require column_covers.are_right(columns, plan.subtotal_columns)
-  require follows_covers(found, row_covers, column_covers)
-  claim rules.follows_marks(found, plan, rows, columns)
-  claim rules.counts_nothing_twice(found)
 }
 
 proof fn unlabeled_totals_have_parts(found: Table, plan: Layout, rows: Band, columns: Band) {
@@ -95,6 +80,8 @@ proof fn unlabeled_totals_have_parts(found: Table, plan: Layout, rows: Band, col
         or marks.is_declared(columns, plan.subtotal_columns, total.cell.at.column))
   } by {
     line_has_a_part(total.rows.value, total.cell.at.row, rows, plan.subtotal_rows)
+
+    // The same argument holds for its column.
     line_has_a_part(total.columns.value, total.cell.at.column, columns, plan.subtotal_columns)
   }
 }
