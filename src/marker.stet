@@ -191,7 +191,7 @@ fn Marker.unlabeled_scope(self, line: Size, edit used: Set<Mark>) -> Scope? {
   Scope { span }
 }
 
-// The line's outermost mark gives the range. The headings under that narrow it, so that
+// The line's outermost mark gives the span. The headings under that narrow it, so that
 // "Total / Q1" covers just the first quarters.
 fn Marker.labeled_scope(self, line: Size, edit used: Set<Mark>) -> Scope? {
   proved require line < @band.over.size
@@ -222,7 +222,7 @@ fn Marker.labeled_scope(self, line: Size, edit used: Set<Mark>) -> Scope? {
   Scope { span: @span_of(outer, line), wanted, listings: @listings(outer, line) }
 }
 
-// A cell that's merged across tiers is often exported with its text in each. A section's label
+// A cell that's merged across tiers is often exported with its text in each. A section's heading
 // that starts further on is another cell, which ends a section of its own.
 fn Marker.is_repeat(self, depth: Size, line: Size) -> Bool {
   proved require 0 < depth < @tiers.size and line < @band.over.size

@@ -182,7 +182,7 @@ pub spec fn are_alike(band: Band, marks: [Mark], depth: Int, a: Int, b: Int) -> 
 }
 
 // Whether a line's heading says the same as a marked one in the tier just above. A section's
-// label also has to start on the same line as that one.
+// heading also has to start on the same line as that one.
 pub spec fn repeats_mark(band: Band, marks: [Mark], depth: Int, line: Int) -> Bool {
   above = heading_at(band, marks, depth - 1, line)
   own = heading_at(band, marks, depth, line)
